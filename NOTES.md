@@ -1,0 +1,39 @@
+# Notes
+
+## Open questions
+1. **Does a test survive a change that no marked ratio sees?** The brief lets ratios decide, but also says that a test counts only for the amounts its tester saw. We took the safer reading. A test stops vouching for other amounts once the author adds, removes or renames an ingredient, or changes how much there is per serving of one that's in no ratio. Ingredients that are in ratios are judged by those ratios alone, so doubling both sides of one needs no new test.
+2. **What does a failed test do?** The brief doesn't say. Here the latest test of exactly the same amounts has the last word on them. So a failure holds its version back even if that's within tolerance of a success, and an earlier success with those amounts stops vouching for others.
+3. **What if a weight per cup or per piece is corrected?** Nobody then knows what a tester's cup held, so a test that measured that ingredient by the cup or the piece stops vouching for other amounts. One that weighed it still does.
+4. **May authors test their own recipes?** They may, and the desk marks those tests.
+
+## Rules that must always hold
+A *version* is a recipe at one yield, in grams or in cups.
+
+- A reader only gets a version if a tester cooked exactly those amounts and it worked, or if every marked ratio is within the author's tolerance of one and the same successful test.
+- A reader never gets amounts whose latest test failed.
+- Ratios are worked out from the rounded amounts that are printed, for the version and for the test.
+- Eggs and other indivisible ingredients come in whole numbers, in grams and in cups.
+- Every amount in cups can be measured with ordinary cups and spoons, and no ingredient is rounded away to nothing.
+- A test's amounts are the ones that its tester saw when they started it, and nothing ever changes them.
+- Only its tester can report on a test, take the report back or give the test up.
+- Only its author can change a recipe.
+- Readers can't see untested amounts, or who tested what and what they wrote.
+
+| Who | May |
+|-|-|
+| A visitor | Join, as a reader, or sign in |
+| A reader | Read the released versions |
+| A tester | Also see every recipe, version and test at the desk, and test any version |
+| An author | Also write recipes, and invite or disable readers and testers |
+| An admin | Also give roles, and shelve anyone's recipe |
+
+## Other rules
+- A recipe has 2 to 40 ingredients with different names, and 1 to 12 ratios. With no ratio, one test would release everything.
+- Each side of a ratio adds up one or more ingredients, and each ratio has its own tolerance, from 0 to 50%.
+- Drift is a percentage of the ratio that it's measured from. It's shown rounded up to a tenth, so one that's over its tolerance never looks as if it's within it. Exactly at the tolerance is within it.
+- Versions are judged by the ratios and tolerances that the recipe has now. Changing the title, the headnote or the method needs no new test.
+- Grams are rounded to a whole gram from 10 g, to a half from 1 g, and to a tenth below that.
+- Cups are US cups of 16 tablespoons. Amounts go from ⅛ teaspoon, by ¼ teaspoon up to a tablespoon, by ½ teaspoon up to ¼ cup, by a tablespoon or ⅓ cup up to 4 cups, and then by ¼ or ⅓ cup. Halfway rounds up.
+- The author chooses which yields are offered: the one that the recipe is written for, and up to 11 others. A new recipe starts with half and double.
+- A test that's still being cooked counts for nothing. Reported tests keep counting if their tester leaves.
+- A recipe is never deleted. Shelving it hides it from readers and stops new tests, though one that has begun can still be reported.
