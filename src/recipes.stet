@@ -1,0 +1,42 @@
+// What an author does to a recipe.
+import calls
+import fields
+import server/backend { Tx, User }
+import server/private_rows { Private }
+import ../share/recipe { Recipe, Yield }
+import ./access
+import ./account
+import ./state { Entry, State }
+
+pub data Listed { key id: Text, title: Text, author: Text }
+
+pub Listed is fields.Fields
+
+export query list(user: User, db: State) -> List<Listed> {
+  access.folders(db, user).map(folder => Listed {
+    id: folder.id,
+    title: folder.entry.recipe.title,
+    author: account.name_of(db, folder.author_id),
+  })
+}
+
+// Returns the new recipe's id.
+export mutation add(user: User, edit db: State, edit tx: Tx, recipe: Recipe) -> Text {
+  access.check_is_author(user)
+  check_sound(recipe)
+  id = tx.new_id()
+  entry = Entry { recipe, other_yields: half_and_double(recipe.makes) }
+  db.recipes.insert(id, Private(user.id, entry))
+  id
+}
+
+fn check_sound(recipe: Recipe) {
+  if recipe.problem() is some(problem) { fail calls.invalid(problem) }
+}
+
+fn half_and_double(makes: Yield) -> List<Yield> {
+  [makes / 2, makes * 2].filter_map(other => Yield.of(other))
+}
+
+expect half_and_double(9) == [4, 18] and half_and_double(1) == [2]
+expect half_and_double(300) == [150]
