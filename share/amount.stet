@@ -1,0 +1,66 @@
+// An amount that a cook can measure, and how a cookbook prints it.
+
+pub type Amount =
+  | weighed(tenths: Count)   // of a gram
+  | spooned(eighths: Count)  // of a teaspoon
+  | counted(pieces: Count)
+
+pub type Count = Int where 1 <= it <= 200_000_000_000
+
+// An eighth of a teaspoon is the smallest spoon in a set.
+pub const teaspoon = 8
+pub const tablespoon = 24
+pub const quarter_cup = 96
+pub const third_cup = 128
+pub const cup = 384
+
+pub fn Amount.text(self) -> Text {
+  match self {
+    :weighed(tenths) => grams_text(tenths)
+    :spooned(eighths) => spoons_text(eighths)
+    :counted(pieces) => pieces.with_commas()
+  }
+}
+
+pub fn grams_text(tenths: Int) -> Text { "{tenths_text(tenths)} g" }
+
+// Leaves off a trailing ".0".
+pub fn tenths_text(tenths: Int) -> Text {
+  whole = (tenths / 10).with_commas()
+  if tenths % 10 == 0 { whole } else { "{whole}.{tenths % 10}" }
+}
+
+fn spoons_text(eighths: Count) -> Text {
+  in_cups = if eighths % third_cup == 0 { eighths } else { eighths - eighths % quarter_cup }
+  rest = eighths - in_cups
+  var parts = List<Text>()
+  if in_cups > 0 {
+    parts.push("{mixed_number(in_cups, cup)} {if in_cups > cup { "cups" } else { "cup" }}")
+  }
+
+  if rest >= tablespoon { parts.push("{rest / tablespoon} tbsp") }
+  if rest % tablespoon > 0 {
+    parts.push("{mixed_number(rest % tablespoon, teaspoon)} tsp")
+  }
+
+  parts.join(" + ")
+}
+
+fn mixed_number(eighths: Int, measure: Int) -> Text {
+  part = fraction(eighths % measure * 24 / measure)
+  if eighths < measure { part } else { "{(eighths / measure).with_commas()}{part}" }
+}
+
+table fraction(twenty_fourths: Int) -> Str {
+  0    => ""
+  3    => "⅛"
+  6    => "¼"
+  8    => "⅓"
+  9    => "⅜"
+  12   => "½"
+  15   => "⅝"
+  16   => "⅔"
+  18   => "¾"
+  21   => "⅞"
+  else => panic("teaspoons come in eighths, and cups in quarters and thirds")
+}

@@ -1,0 +1,82 @@
+// Rounds an exact quantity to one that a kitchen can measure. Each function takes the quantity as
+// the fraction `top / bottom`, so that nothing has been rounded before it gets here. Halfway rounds
+// up, and nothing rounds to zero.
+import ../share/amount { Count, cup, quarter_cup, tablespoon, third_cup }
+
+// This has room for the heaviest ingredient at the largest yield.
+pub type Term = Int where 1 <= it <= 100_000_000_000
+
+// Whether `chosen` is at least as near to `top / bottom` as `other` is.
+pub spec fn is_as_near(chosen: Int, other: Int, top: Int, bottom: Int) -> Bool {
+  (chosen * bottom - top).abs() <= (other * bottom - top).abs()
+}
+
+pub fn to_pieces(top: Term, bottom: Term) -> Count {
+  claim every other: Count { is_as_near(result, other, top, bottom) }
+
+  max(1, (2 * top + bottom) / (2 * bottom))
+}
+
+// ## On a scale, in tenths of a gram
+
+pub spec fn is_on_scale(tenths: Int) -> Bool {
+  1 <= tenths <= 10
+    or (10 < tenths <= 100 and tenths % 5 == 0)
+    or (tenths > 100 and tenths % 10 == 0)
+}
+
+pub fn to_scale(top: Term, bottom: Term) -> Count {
+  claim is_on_scale(result)
+  claim every other: Count {
+    if is_on_scale(other) { is_as_near(result, other, top, bottom) }
+  }
+
+  floor = top / bottom
+  step = if floor < 10 { 1 } else if floor < 100 { 5 } else { 10 }
+  below = floor - floor % step
+  nearer(below, below + step, top, bottom)
+}
+
+// ## In cups and spoons, in eighths of a teaspoon
+
+// The amounts that a cookbook would print. None needs more than two kinds of measure.
+pub spec fn is_in_spoons(eighths: Int) -> Bool {
+  eighths >= 1
+    and (eighths == 1
+      or (eighths <= tablespoon and eighths % 2 == 0)
+      or (eighths <= quarter_cup and eighths % 4 == 0)
+      or (eighths <= 4 * cup and eighths % tablespoon == 0)
+      or eighths % quarter_cup == 0
+      or eighths % third_cup == 0)
+}
+
+pub fn to_spoons(top: Term, bottom: Term) -> Count {
+  claim is_in_spoons(result)
+  claim every other: Count {
+    if is_in_spoons(other) { is_as_near(result, other, top, bottom) }
+  }
+
+  floor = top / bottom
+  step = spoon_step(floor)
+  (by_step, by_thirds) = (floor - floor % step, floor - floor % third_cup)
+  nearer(max(by_step, by_thirds), min(by_step + step, by_thirds + third_cup), top, bottom)
+}
+
+table spoon_step(eighths: Int) -> Int {
+  0..=1      => 1
+  2..=23     => 2
+  24..=95    => 4
+  96..=1_535 => tablespoon
+  else       => quarter_cup
+}
+
+// Chooses between the two marks on each side of the quantity.
+fn nearer(below: Int, above: Int, top: Term, bottom: Term) -> Int {
+  proved require 0 <= below <= top / bottom < above
+  claim result == above or (result == below and below > 0)
+  claim every other: Count {
+    if other <= below or other >= above { is_as_near(result, other, top, bottom) }
+  }
+
+  if below == 0 or 2 * top >= (below + above) * bottom { above } else { below }
+}
