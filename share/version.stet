@@ -1,0 +1,6 @@
+// A version is a recipe at one yield, in one way of measuring.
+import ./recipe { Yield }
+
+pub type Measure = grams | cups
+
+pub data Version { makes: Yield, measure: Measure }
