@@ -1,0 +1,66 @@
+import ../share/recipe { Tenths, pancakes }
+import ../share/version { Measure }
+import ./card { card_of }
+
+fn worked(card: Card) -> Finding { Finding { card, has_worked: true } }
+fn failed(card: Card) -> Finding { Finding { card, has_worked: false } }
+
+fn with_milk(grams: Int) -> Card {
+  var recipe = pancakes()
+  recipe.ingredients[1].grams = Tenths(grams)
+  card_of(10, :grams, recipe)
+}
+
+fn verdict_of(card: Card, findings: [Finding]) -> Verdict {
+  judge(card, pancakes().ratios, findings)
+}
+
+test "only a success releases anything" {
+  expect verdict_of(card_of(10, :grams), []) == :untested
+  expect verdict_of(card_of(20, :grams), [failed(card_of(10, :grams))]) == :untested
+}
+
+test "one test covers the versions that rounding has left alike, and no others" {
+  findings = [worked(card_of(10, :grams))]
+  expect verdict_of(card_of(10, :grams), findings) == :worked(0)
+  expect verdict_of(card_of(each(10, 20), :cups), findings) == :covered(0)
+
+  // An egg and a half becomes two.
+  expect verdict_of(card_of(5, each(:grams, :cups)), findings) == :drifted(0)
+}
+
+test "a ratio that's exactly at its tolerance is within it" {
+  expect verdict_of(with_milk(300), [worked(with_milk(315))]) == :covered(0)
+  expect verdict_of(with_milk(300), [worked(with_milk(316))]) == :drifted(0)
+  expect verdict_of(with_milk(300), [worked(with_milk(285))]) == :covered(0)
+  expect verdict_of(with_milk(300), [worked(with_milk(284))]) == :drifted(0)
+}
+
+test "two tests can't each cover one of the ratios" {
+  findings = [worked(with_milk(400)), worked(card_of(5, :grams))]
+  expect verdict_of(card_of(10, :grams), findings) == :drifted(1)
+}
+
+test "the latest test of the same amounts has the last word" {
+  (single, double) = (card_of(10, :grams), card_of(20, :grams))
+  expect verdict_of(double, [failed(double), worked(single)]) == :failed(0)
+  expect verdict_of(single, [failed(single), worked(single)]) == :worked(1)
+  expect verdict_of(double, [failed(single), worked(single)]) == :covered(1)
+  expect verdict_of(single, [worked(single), failed(single)]) == :failed(1)
+  expect verdict_of(double, [worked(single), failed(single)]) == :untested
+}
+
+test "a failure sticks to its amounts, however the recipe lists them" {
+  var recipe = pancakes()
+  recipe.ingredients[3].id = 9
+  recipe.ingredients.reverse()
+  expect verdict_of(card_of(10, :grams, recipe), [failed(card_of(10, :grams))]) == :failed(0)
+}
+
+test "after an edit that no ratio sees, a test only counts for its own amounts" {
+  var recipe = pancakes()
+  recipe.ingredients[3].grams = 3.2  // That's still half a teaspoon.
+  findings = [worked(card_of(10, :cups))]
+  expect verdict_of(card_of(10, :cups, recipe), findings) == :worked(0)
+  expect verdict_of(card_of(20, :cups, recipe), findings) == :untested
+}
