@@ -4,3 +4,6 @@ import ./recipe { Yield }
 pub type Measure = grams | cups
 
 pub data Version { makes: Yield, measure: Measure }
+
+// What a tester says about a version that they've cooked.
+pub type Outcome = worked | failed

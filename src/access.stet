@@ -2,12 +2,9 @@
 // test the user themselves.
 import calls
 import server/backend { User }
-import server/private_rows { Private }
+import ./folder { Filed, Folder }
 import ./roles { Role }
-import ./state { Entry, State }
-
-// A recipe with everything that the desk knows about it.
-pub data Folder { id: Text, author_id: Text, entry: Entry }
+import ./state { State, Trial, inside }
 
 pub fn check_is_author(user: User) {
   if user.role < Role.author.rank() { fail calls.forbidden("Only authors can write recipes.") }
@@ -19,21 +16,52 @@ fn check_at_desk(user: User) {
   }
 }
 
+// ## Recipes
+
 // Testers and authors see each other's work, and readers see none of it.
-pub fn open_at_desk<T: Copy + Owned>(user: User, stored: Private<T>) -> T {
-  claim succeeds == (user.role >= Role.tester.rank())
-
-  check_at_desk(user)
-  stored.read(private_rows.read_as(stored.owner)) else panic("that reader is its owner's")
-}
-
 pub fn folder(db: State, user: User, id: Str) -> Folder {
+  claim if succeeds { user.role >= Role.tester.rank() }
+
   check_at_desk(user)
-  stored = db.recipes.get(id) else fail calls.not_found("There's no such recipe.")
-  Folder { id, author_id: stored.owner, entry: open_at_desk(user, stored) }
+  load(db, id) else fail calls.not_found("There's no such recipe.")
 }
 
 pub fn folders(db: State, user: User) -> List<Folder> {
   check_at_desk(user)
   db.recipes.all().keys().map(id => folder(db, user, id))
+}
+
+fn load(db: State, id: Str) -> Folder? {
+  row = try db.recipes.get(id)
+  entry = inside(row)
+  trials = db.trials.all_with_key(it => it.recipe, id).map(found => {
+    stored = found.value()
+    Filed { id: found.key(), tester_id: stored.owner, trial: inside(stored) }
+  })
+
+  Folder {
+    id,
+    author_id: row.owner,
+    recipe: entry.recipe,
+    other_yields: entry.other_yields,
+    trials,
+  }
+}
+
+// ## Tests
+
+pub fn trial(db: State, user: User, id: Str) -> Filed {
+  claim if succeeds { user.role >= Role.tester.rank() }
+
+  check_at_desk(user)
+  row = db.trials.get(id) else fail calls.not_found("That test has been given up.")
+  Filed { id, tester_id: row.owner, trial: inside(row) }
+}
+
+pub fn is_own_trial(user: User, filed: Filed) -> Bool { filed.tester_id == user.id }
+
+pub fn own_trial(db: State, user: User, id: Str) -> Trial {
+  filed = trial(db, user, id)
+  if not is_own_trial(user, filed) { fail calls.forbidden("Only its tester can change a test.") }
+  filed.trial
 }

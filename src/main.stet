@@ -17,8 +17,8 @@ import ./people
 import ./routes
 import ./state { database }
 
-// Only these can look inside a saved recipe.
-claim never uses private_rows.read_as except [access.open_at_desk, state.State.rules]
+// Only these can look inside a saved recipe or test.
+claim never uses private_rows.read_as except [access.folder, access.trial, state.State.rules]
 
 fn main() {
   system.private_file_modes()  // so that this machine's other users can't read what it saves

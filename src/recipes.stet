@@ -15,7 +15,7 @@ pub Listed is fields.Fields
 export query list(user: User, db: State) -> List<Listed> {
   access.folders(db, user).map(folder => Listed {
     id: folder.id,
-    title: folder.entry.recipe.title,
+    title: folder.recipe.title,
     author: account.name_of(db, folder.author_id),
   })
 }

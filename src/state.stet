@@ -4,7 +4,9 @@ import server/members
 import server/private_rows { Private }
 import server/saved_state
 import server/store
-import ../share/recipe { Recipe, Yield }
+import ../share/recipe { Prose, Recipe, Yield }
+import ../share/version { Outcome, Version }
+import ./card { Card }
 import ./roles { Role }
 
 // A form shows the message that follows each `where`.
@@ -14,12 +16,44 @@ pub type UserName = Text
 // A recipe, and the yields that it's offered in besides its own.
 pub data Entry { recipe: Recipe, other_yields: List<Yield> }
 
+// What a tester cooks from. It's a copy, so no later edit of the recipe can reach it.
+pub data Sheet { title: Text, yield_text: Text, card: Card, method: Text }
+
+pub fn Sheet.new(recipe: Recipe, version: Version) -> Sheet {
+  Sheet {
+    title: recipe.title,
+    yield_text: recipe.yield_text(version.makes),
+    card: Card(recipe, version),
+    method: recipe.method,
+  }
+}
+
+// A later report's id sorts after an earlier one's, even if the clock has been put back.
+pub data Report { id: Text, outcome: Outcome, notes: Prose, at: Moment }
+
+// One test of one version. It has no report while it's being cooked.
+pub data Trial { recipe_id: Text, sheet: Sheet, started: Moment, report: Report? = none }
+
+pub fn Trial.has_worked(self) -> Bool { @report?.outcome == :worked }
+
+pub data TrialIndexes { recipe: store.Index<Text> }
+
+pub TrialIndexes is store.Indexes<Text, Private<Trial>> {
+  fn add_keys(edit self, _id: Text, row: Private<Trial>) {
+    recipe_id = copy row.read_for_index(@recipe).recipe_id
+    @recipe.add(recipe_id)
+  }
+}
+
 pub type State {
   // By user id. Show these to others, and not email addresses.
   pub names: store.Table<Text, UserName> = store.Table(),
 
   // By id. A row's owner is its author.
   pub recipes: store.Table<Text, Private<Entry>> = store.Table(),
+
+  // By id. A row's owner is its tester.
+  pub trials: store.Table<Text, Private<Trial>, store.InMemory, TrialIndexes> = store.Table(),
 }
 
 pub State is store.Tables
@@ -44,25 +78,57 @@ pub State is saved_state.Stored {
 
   // This runs after every change, and nothing is saved if a rule is broken.
   fn rules(before: State, after: State, edit tx: saved_state.Tx) {
-    State { names, recipes } = after
+    State { names, recipes, trials } = after
     is_author = tx.role >= Role.author.rank()
 
     only_own_name = names.all_changes(before.names, (member_id, _, _) => member_id == tx.user_id)
     tx.guard_rule("only an author can set someone else's name", only_own_name or is_author)
 
     only_own_recipes = recipes.all_changes(before.recipes, (_, old_row, new_row) => {
-      is_author
-        and new_row?.owner == tx.user_id
-        and (old_row is none or old_row?.owner == tx.user_id)
+      is_author and new_row is not none and are_owned_by(tx.user_id, old_row, new_row)
     })
 
     tx.guard_rule("only its author can change a recipe, and nobody removes one", only_own_recipes)
 
     are_sound = recipes.all_changes(before.recipes, (_, _, new_row) => {
-      row = new_row else return true
-      row.read(private_rows.read_as(row.owner)) is some(entry) and entry.recipe.problem() is none
+      inside(new_row else return true).recipe.problem() is none
     })
 
     tx.guard_rule("a recipe's ratios and ingredients fit together", are_sound)
+
+    only_own_trials = trials.all_changes(before.trials, (_, old_row, new_row) => {
+      tx.role >= Role.tester.rank() and are_owned_by(tx.user_id, old_row, new_row)
+    })
+
+    tx.guard_rule("only its tester can change a test", only_own_trials)
+
+    start_as_written = trials.all_changes(before.trials, (_, old_row, new_row) => {
+      if old_row is not none { return true }
+      trial = inside(new_row else return true)
+      entry = recipes.get(trial.recipe_id) else return false
+      trial.sheet == Sheet(inside(entry).recipe, trial.sheet.card.version)
+    })
+
+    tx.guard_rule("a test starts with the recipe's amounts as they are then", start_as_written)
+
+    keep_their_sheets = trials.all_changes(before.trials, (_, old_row, new_row) => {
+      was = inside(old_row else return true)
+      now = inside(new_row else return was.report is none)
+      now.recipe_id == was.recipe_id and now.sheet == was.sheet
+    })
+
+    tx.guard_rule("a test's amounts never change, and a reported one stays", keep_their_sheets)
   }
+}
+
+// Whether a row is this person's both before and after a change, wherever it exists.
+fn are_owned_by<T>(user_id: Str, old_row: Private<T>?, new_row: Private<T>?) -> Bool {
+  (old_row is none or old_row?.owner == user_id) and (new_row is none or new_row?.owner == user_id)
+}
+
+// main.stet lists the few functions that may reach this.
+pub fn inside<T>(row: Private<T>) -> read T {
+  from row
+
+  row.read(private_rows.read_as(row.owner)) else panic("that reader is its owner's")
 }

@@ -6,11 +6,28 @@ fn entry_of(author: Str, recipe: Recipe = pancakes()) -> Private<Entry> {
   Private(author, Entry { recipe, other_yields: [5] })
 }
 
-// Returns whether the rules let this person make this edit, starting from a State in which Ann has
-// one recipe.
+fn trial_of(tester: Str, recipe: Recipe = pancakes(), report: Report? = none) -> Private<Trial> {
+  sheet = Sheet(recipe, Version { makes: 5, measure: :cups })
+  Private(tester, Trial { recipe_id: "pancakes", sheet, started: Moment.epoch(), report })
+}
+
+fn success() -> Report {
+  Report { id: "1", outcome: :worked, notes: "", at: Moment.epoch() }
+}
+
+fn with_more_milk() -> Recipe {
+  var recipe = pancakes()
+  recipe.ingredients[1].grams = 400
+  recipe
+}
+
+// Returns whether the rules let this person make this edit. Ann has one recipe, and Bo is cooking
+// one test of it and has reported another.
 fn is_allowed(user_id: Str, role: Role, make_edit: fn(edit State)) -> Bool {
   var before = State {}
   before.recipes.insert("pancakes", entry_of("ann"))
+  before.trials.insert("cooking", trial_of("bo"))
+  before.trials.insert("reported", trial_of("bo", report: success()))
   var after = copy before, tx = saved_state.fake_tx(user_id, Moment.epoch(), role.rank())
   make_edit(edit after)
   saved_state.run_rules(before, after, edit tx)
@@ -38,4 +55,25 @@ test "only its author can change a recipe, and nobody removes one" {
 test "a recipe's ratios and ingredients fit together" {
   unmarked = entry_of("ann", Recipe { ..pancakes(), ratios: [] })
   expect not is_allowed("ann", :author, db => db.recipes.put(each("pancakes", "new"), unmarked))
+}
+
+test "only its tester can change a test" {
+  reported = trial_of("bo", report: success())
+  expect is_allowed("bo", :tester, db => db.trials.put("cooking", reported))
+  expect not is_allowed("bo", :reader, db => db.trials.put("cooking", reported))
+  expect not is_allowed("ann", :admin, db => db.trials.put(each("cooking", "new"), reported))
+  expect not is_allowed("ann", :admin, db => db.trials.put("reported", trial_of("ann")))
+  expect not is_allowed("ann", :admin, db => db.trials.remove("cooking"))
+}
+
+test "a test starts with the recipe's amounts as they are then" {
+  expect is_allowed("bo", :tester, db => db.trials.put("new", trial_of("bo")))
+  expect not is_allowed("bo", :tester, db => db.trials.put("new", trial_of("bo", with_more_milk())))
+}
+
+test "a test's amounts never change, and a reported one stays" {
+  wetter = trial_of("bo", with_more_milk())
+  expect not is_allowed("bo", :tester, db => db.trials.put(each("cooking", "reported"), wetter))
+  expect not is_allowed("bo", :tester, db => db.trials.remove("reported"))
+  expect is_allowed("bo", :tester, db => db.trials.remove("cooking"))
 }

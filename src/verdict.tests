@@ -1,5 +1,4 @@
 import ../share/recipe { Tenths, pancakes }
-import ../share/version { Measure }
 import ./card { card_of }
 
 fn worked(card: Card) -> Finding { Finding { card, has_worked: true } }

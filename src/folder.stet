@@ -1,0 +1,47 @@
+// A recipe with all of its tests, and what follows from them. access.stet hands these out.
+import ../share/recipe { Recipe, Yield }
+import ../share/version { Measure, Version }
+import ./card { Card }
+import ./state { Trial }
+import ./verdict { Finding, Verdict }
+
+pub data Filed { id: Text, tester_id: Text, trial: Trial }
+
+pub data Folder {
+  id: Text,
+  author_id: Text,
+  recipe: Recipe,
+  other_yields: List<Yield>,
+  trials: List<Filed>,  // in the order that they were started
+}
+
+pub data Judged { card: Card, verdict: Verdict }
+
+// From the smallest to the largest.
+pub fn Folder.yields(self) -> List<Yield> {
+  var yields = @other_yields.filter(makes => makes != @recipe.makes)
+  yields.push(@recipe.makes)
+  yields.sorted()
+}
+
+pub fn Folder.versions(self) -> List<Version> {
+  @yields().flat_map(makes => Measure.all.map(measure => Version { makes, measure }))
+}
+
+// In the order that they were reported, which is the one that a verdict's position refers to.
+pub fn Folder.reported(self) -> List<Filed> {
+  @trials.filter(it => it.trial.report is not none).sorted_by(it => it.trial.report?.id else "")
+}
+
+pub fn Folder.findings(self) -> List<Finding> {
+  @reported().map(it => Finding { card: it.trial.sheet.card, has_worked: it.trial.has_worked() })
+}
+
+// Every version as the recipe is now.
+pub fn Folder.judged(self) -> List<Judged> {
+  findings = @findings()
+  @versions().map(version => {
+    card = Card(@recipe, version)
+    Judged { card, verdict: verdict.judge(card, @recipe.ratios, findings) }
+  })
+}
