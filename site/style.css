@@ -18,3 +18,8 @@
 .sign-in-again > .row { order: -1 }
 .sign-in-again::backdrop { background: var(--background) }
 fieldset[name=code] { display: contents }
+
+/* Recipes and their versions */
+.recipe-title { font-family: var(--font-heading); font-size: 1.1rem }
+.versions td small { display: block }
+.version { display: grid; justify-items: start; gap: 0.2rem; padding: 0.45rem 0.5rem; border-radius: var(--radius) }

@@ -6,8 +6,10 @@ import ./folder { Filed, Folder }
 import ./roles { Role }
 import ./state { State, Trial, inside }
 
+pub fn is_author(user: User) -> Bool { user.role >= Role.author.rank() }
+
 pub fn check_is_author(user: User) {
-  if user.role < Role.author.rank() { fail calls.forbidden("Only authors can write recipes.") }
+  if not is_author(user) { fail calls.forbidden("Only authors can write recipes.") }
 }
 
 fn check_at_desk(user: User) {

@@ -43,6 +43,10 @@ pub fn between(actual: Proportion, reference: Proportion) -> Drift {
   per_thousand(ours - theirs, theirs)
 }
 
+pub fn from_written(ratio: Ratio, card: Card, recipe: Recipe) -> Drift {
+  between(on_card(ratio, card), as_written(ratio, recipe))
+}
+
 fn per_thousand(part: i128, whole: i128) -> Int {
   proved require part >= 0 and whole > 0
   claim 0 <= result <= 10_000

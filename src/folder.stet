@@ -45,3 +45,7 @@ pub fn Folder.judged(self) -> List<Judged> {
     Judged { card, verdict: verdict.judge(card, @recipe.ratios, findings) }
   })
 }
+
+pub fn find(judged: [Judged], version: Version) -> read Judged? {
+  judged.first_where(it => it.card.version == version)
+}

@@ -1,24 +1,11 @@
 // What an author does to a recipe.
 import calls
-import fields
 import server/backend { Tx, User }
 import server/private_rows { Private }
 import ../share/recipe { Recipe, Yield }
 import ./access
 import ./account
 import ./state { Entry, State }
-
-pub data Listed { key id: Text, title: Text, author: Text }
-
-pub Listed is fields.Fields
-
-export query list(user: User, db: State) -> List<Listed> {
-  access.folders(db, user).map(folder => Listed {
-    id: folder.id,
-    title: folder.recipe.title,
-    author: account.name_of(db, folder.author_id),
-  })
-}
 
 // Returns the new recipe's id.
 export mutation add(user: User, edit db: State, edit tx: Tx, recipe: Recipe) -> Text {

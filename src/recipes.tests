@@ -1,4 +1,3 @@
-import test_tabs { css }
 import server/scenarios { anonymous }
 import ../share/recipe { pancakes }
 import ./account { joined }
@@ -6,14 +5,6 @@ import ./main { play }
 import ./people { invited }
 
 with scenarios
-
-test "an author's recipe is listed at the desk" with test_tabs {
-  play(() => {
-    (ann, _) = invited("Ann", :author)
-    _ = ann.send(Server.recipes.add(pancakes()))
-    expect ann.open_tab("/desk").texts(css("tbody td")) == ["Pancakes", "Ann"]
-  })
-}
 
 test "only an author can add a recipe, and only one that fits together" {
   play(() => {

@@ -1,5 +1,6 @@
 // Decides whether readers may have a card, from the tests that have been reported.
 import ../share/recipe { Ratio, is_same_name }
+import ../share/version { Status }
 import ./card { Card }
 import ./carryover
 import ./drift
@@ -16,6 +17,13 @@ pub type Verdict =
   | untested
 
 pub fn Verdict.is_released(self) -> Bool { self is :worked(_) | :covered(_) }
+
+pub table Verdict.status(self) -> Status {
+  :worked(_)               => :tested
+  :failed(_)               => :failed
+  :covered(_)              => :covered
+  :drifted(_) or :untested => :needs_test
+}
 
 pub fn judge(card: Card, ratios: [Ratio], findings: [Finding]) -> Verdict {
   // What's released was cooked with success, or has every ratio near that of one success.

@@ -4,6 +4,7 @@ import calls { CallError }
 import site
 import ./layout { Plain }
 import ./account_screen
+import ./board_screen
 import ./cookbook_screen
 import ./desk_screen
 import ./people_screen

@@ -1,14 +1,48 @@
-// Every recipe at the desk.
-import extra/data_table { DataTable }
-import ../../src/recipes
+// Every recipe at the desk, and how many of its versions readers can have.
+import extra/data_table
+import ../../src/desk
 import ./layout { Shell }
+import ./statuses { Legend, Strip }
 
 view DeskScreen() at "/desk" in Shell {
-  live listed = await Server.recipes.list()
-  live columns = [data_table.column("title", "Recipe"), data_table.column("author", "Author")]
-  live table = data_table.table(@listed, recipe => recipe.id, @columns, default_sort: "title")
+  live list = await Server.desk.list()
+  live columns = [
+    data_table.column("title", "Recipe", cell_class: "wrap"),
+    data_table.column("author", "Author", filter: true),
+    data_table.column("versions", "Versions", has_data: false),
+    data_table.column("released", "Released"),
+    data_table.column("tests", "Tests"),
+  ]
+
+  live table = data_table.table(@list.recipes, recipe => recipe.id, @columns, default_sort: "title")
 
   <title>"The desk"</title>
-  <h1>"The desk"</h1>
-  <DataTable table={@table} label="Recipes"/>
+  <header>
+    <hgroup>
+      <h1>"The desk"</h1>
+      <p>"Every recipe, and which of its versions have earned their way to readers."</p>
+    </hgroup>
+  </header>
+  if @list.recipes.is_empty() {
+    <p class="empty">"Nobody has written a recipe yet."</p>
+  } else {
+    <div class="stack">
+      <div class="row">
+        <data_table.Search table={@table}/>
+        <data_table.Filter table={@table} field="author"/>
+        <Legend/>
+      </div>
+      <data_table.Table table={@table} label="Recipes">
+        view cell(recipe, field) {
+          match field {
+            "title" => <a class="row-link recipe-title" href="/desk/{recipe.id}">{recipe.title}</a>
+            "versions" => <Strip statuses={recipe.statuses}/>
+            "released" => "{recipe.released} of {recipe.statuses.size}"
+            else => "{@table.cell_text(recipe, field)}"
+          }
+        }
+      </data_table.Table>
+      if @table.page_count > 1 { <data_table.Footer table={@table}/> }
+    </div>
+  }
 }
