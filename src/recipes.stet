@@ -5,11 +5,23 @@ import server/private_rows { Private }
 import ../share/recipe { Recipe, Yield }
 import ./access
 import ./account
+import ./samples
 import ./state { Entry, State }
 
 // Returns the new recipe's id.
 export mutation add(user: User, edit db: State, edit tx: Tx, recipe: Recipe) -> Text {
   access.check_is_author(user)
+  insert(user, edit db, edit tx, recipe)
+}
+
+// This is only for an empty desk, so that two authors can't both add them.
+export mutation add_samples(user: User, edit db: State, edit tx: Tx) {
+  access.check_is_author(user)
+  if db.recipes.size() > 0 { fail calls.invalid("The desk already has recipes.") }
+  for recipe in samples.all() { _ = insert(user, edit db, edit tx, recipe) }
+}
+
+fn insert(user: User, edit db: State, edit tx: Tx, recipe: Recipe) -> Text {
   check_sound(recipe)
   id = tx.new_id()
   entry = Entry { recipe, other_yields: half_and_double(recipe.makes) }

@@ -1,6 +1,7 @@
 // Every recipe at the desk, and how many of its versions readers can have.
 import extra/data_table
 import ../../src/desk
+import ../../src/recipes
 import ./layout { Shell }
 import ./statuses { Legend, Strip }
 
@@ -24,7 +25,12 @@ view DeskScreen() at "/desk" in Shell {
     </hgroup>
   </header>
   if @list.recipes.is_empty() {
-    <p class="empty">"Nobody has written a recipe yet."</p>
+    <div class="empty">
+      <p>"Nobody has written a recipe yet."</p>
+      if @list.may_write {
+        <button on.click={await Server.recipes.add_samples()}>"Add three samples"</button>
+      }
+    </div>
   } else {
     <div class="stack">
       <div class="row">
