@@ -1,9 +1,14 @@
 // A version is a recipe at one yield, in one way of measuring.
-import ./recipe { Yield }
+import ./recipe { Recipe, Yield }
 
 pub type Measure = grams | cups
 
 pub data Version { makes: Yield, measure: Measure }
+
+// Such as "12 muffins in cups".
+pub fn Version.text(self, recipe: Recipe) -> Text {
+  "{recipe.yield_text(@makes)} in {@measure.name}"
+}
 
 // What a tester says about a version that they've cooked.
 pub type Outcome = worked | failed

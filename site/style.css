@@ -23,3 +23,20 @@ fieldset[name=code] { display: contents }
 .recipe-title { font-family: var(--font-heading); font-size: 1.1rem }
 .versions td small { display: block }
 .version { display: grid; justify-items: start; gap: 0.2rem; padding: 0.45rem 0.5rem; border-radius: var(--radius) }
+.versions td:has(.version) { padding: 0.25rem }
+a.version { color: inherit; text-decoration: none }
+a.version:hover { background: var(--muted) }
+a.version[aria-current] { background: var(--card); box-shadow: inset 0 0 0 2px var(--primary) }
+.hint { font-size: 0.85rem }
+
+.board { display: grid; gap: 2rem; align-items: start; grid-template-columns: minmax(0, 1fr) }
+@media (width >= 62rem) { .board { grid-template-columns: 23rem minmax(0, 1fr) } }
+
+.panel { display: grid; gap: 1rem; grid-template-columns: minmax(0, 1fr) }
+.panel > header { display: flex; flex-wrap: wrap; justify-content: space-between; align-items: start; gap: 1rem }
+.panel > header > hgroup { flex: 1 1 18rem }
+.panel h2 { display: flex; flex-wrap: wrap; align-items: center; gap: 0.25rem 0.75rem; font-size: 1.4rem }
+.panel h2 span { font-family: var(--font-sans) }
+.panel h3 { margin-top: 0.5rem; font: 600 0.75rem var(--font-sans); letter-spacing: 0.06em; text-transform: uppercase; color: var(--muted-foreground) }
+.gauges { display: grid; gap: 1.25rem; margin: 0; padding: 0; list-style: none }
+.measured { font-weight: 600 }

@@ -17,12 +17,12 @@ pub type UserName = Text
 pub data Entry { recipe: Recipe, other_yields: List<Yield> }
 
 // What a tester cooks from. It's a copy, so no later edit of the recipe can reach it.
-pub data Sheet { title: Text, yield_text: Text, card: Card, method: Text }
+pub data Sheet { title: Text, label: Text, card: Card, method: Text }
 
 pub fn Sheet.new(recipe: Recipe, version: Version) -> Sheet {
   Sheet {
     title: recipe.title,
-    yield_text: recipe.yield_text(version.makes),
+    label: version.text(recipe),
     card: Card(recipe, version),
     method: recipe.method,
   }

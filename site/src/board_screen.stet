@@ -1,10 +1,19 @@
-// One recipe at the desk.
+// One recipe at the desk. The address says which version is chosen.
+import ../../share/recipe { Yield }
+import ../../share/version { Measure }
 import ../../src/desk
+import ../../src/inspection
 import ./layout { Shell }
+import ./version_panel { VersionPanel }
 import ./versions_table { CellSummary, VersionsTable }
 
-view BoardScreen(id: Text) at "/desk/{id}" in Shell {
+view BoardScreen(
+  id: Text,
+  makes: Yield? = none,
+  measure: Measure = :grams,
+) at "/desk/{id}" in Shell {
   live board = await Server.desk.board(id)
+  live chosen = await Server.inspection.get(id, makes, measure)
   live cells = @board.rows.flat_map(row => [row.grams, row.cups])
   live released = @cells.count(cell => cell.status.is_released())
 
@@ -15,7 +24,24 @@ view BoardScreen(id: Text) at "/desk/{id}" in Shell {
       <p>"By {@board.author} · {@released} of {@cells.size} versions released"</p>
     </hgroup>
   </header>
-  <VersionsTable rows={@board.rows}>
-    view version(cell, _label) { <div class="version"><CellSummary cell={cell}/></div> }
-  </VersionsTable>
+  <div class="board">
+    <div class="stack">
+      <VersionsTable rows={@board.rows}>
+        view version(cell, label) {
+          <a
+            class="version"
+            href="/desk/{id}?makes={cell.version.makes}&measure={cell.version.measure.name}"
+            aria-label="{label} in {cell.version.measure.name}: {cell.status.label}"
+            aria-current={if cell.version == @chosen.card.version { "true" }}
+          >
+            <CellSummary cell={cell}/>
+          </a>
+        }
+      </VersionsTable>
+      <p class="muted hint">
+        "Readers get a version once it's tested, or covered by a successful test whose ratios are close enough."
+      </p>
+    </div>
+    <VersionPanel inspection={@chosen}/>
+  </div>
 }

@@ -1,0 +1,120 @@
+// One version up close: what rounding did to each amount and each ratio, and why it stands as it
+// does.
+import fields
+import server/backend { User }
+import ../share/amount { grams_text }
+import ../share/recipe { Ratio, Recipe, Yield }
+import ../share/version { Measure, Status, Version }
+import ./access
+import ./account
+import ./card { Card, Line, weight_of_tenth }
+import ./drift { Drift, Proportion }
+import ./folder { Filed, Folder, find }
+import ./state { State }
+import ./verdict { Verdict }
+
+// `exact` is the scaled weight before rounding, and `weighs` is that of the rounded amount.
+pub data AmountRow { key id: Int, name: Text, amount: Text, exact: Text, weighs: Text, off: Drift }
+
+pub AmountRow is fields.Fields
+
+// A value that a version's ratio is compared with, and the version's drift from it.
+pub data Reference { ratio: Text, drift: Drift }
+
+pub data Gauge {
+  key id: Int,
+  name: Text,
+  ratio: Text,
+  tolerance: Drift,
+  written: Reference,
+  tested: Reference?,  // the success that the verdict rests on, if it's of other amounts
+}
+
+pub data Inspection {
+  card: Card,
+  label: Text,
+  status: Status,
+  reason: Text,
+  amounts: List<AmountRow>,
+  gauges: List<Gauge>,
+}
+
+// A yield that isn't offered, as in an old link, gives the recipe's own.
+export query get(user: User, db: State, id: Text, makes: Yield?, measure: Measure) -> Inspection {
+  folder = access.folder(db, user, id)
+  (recipe, judged) = (folder.recipe, folder.judged())
+  offered = if makes is some(it) and folder.yields().has(it) { it } else { recipe.makes }
+  found = find(judged, Version { makes: offered, measure }) else panic("that yield is offered")
+  card = found.card
+  tested = match found.verdict {
+    :covered(at) | :drifted(at) => some(folder.reported()[at].trial.sheet.card)
+    else => none
+  }
+
+  Inspection {
+    card,
+    label: card.version.text(recipe),
+    status: found.verdict.status(),
+    reason: explain(db, folder, found.verdict),
+    amounts: card.lines.map(line => amount_row(line, card)),
+    gauges: recipe.ratios.map(ratio => gauge(ratio, recipe, card, tested)),
+  }
+}
+
+fn explain(db: State, folder: Folder, verdict: Verdict) -> Text {
+  reported = folder.reported()
+  match verdict {
+    :worked(at) => "{tester(db, reported[at])} cooked exactly these amounts, and they worked."
+    :failed(at) => "{tester(db, reported[at])} cooked exactly these amounts, and they didn't work."
+    :covered(at) => "Every ratio is within tolerance of {test_text(db, reported[at])}."
+    :drifted(at) => "It's too far from the nearest success, {test_text(db, reported[at])}."
+    :untested => "No successful test counts for these amounts yet."
+  }
+}
+
+fn tester(db: State, filed: Filed) -> Text { account.name_of(db, filed.tester_id) }
+
+fn test_text(db: State, filed: Filed) -> Text {
+  "{tester(db, filed)}'s test of {filed.trial.sheet.label}"
+}
+
+fn amount_row(line: Line, card: Card) -> AmountRow {
+  scaled = line.ingredient.grams.units * card.version.makes
+  AmountRow {
+    id: line.ingredient.id,
+    name: line.ingredient.name,
+    amount: line.amount.text(),
+    exact: weight_text(scaled, card.written_for),
+    weighs: weight_text(line.weight(), weight_of_tenth),
+    off: drift.between(
+      Proportion { first: line.weight(), second: weight_of_tenth },
+      Proportion { first: scaled, second: card.written_for },
+    ),
+  }
+}
+
+// Prints `top / bottom` tenths of a gram, to the nearest.
+fn weight_text(top: Int, bottom: Int) -> Text {
+  tenths = (2 * top + bottom) / (2 * bottom)
+  if tenths == 0 { "under 0.1 g" } else { grams_text(tenths) }
+}
+
+fn gauge(ratio: Ratio, recipe: Recipe, card: Card, tested: Card?) -> Gauge {
+  actual = drift.on_card(ratio, card)
+  Gauge {
+    id: ratio.id,
+    name: "{side_text(ratio.first, recipe)} to {side_text(ratio.second, recipe)}",
+    ratio: actual.text(),
+    tolerance: ratio.tolerance.units,
+    written: compare(actual, drift.as_written(ratio, recipe)),
+    tested: tested.map(it => compare(actual, drift.on_card(ratio, it))),
+  }
+}
+
+fn compare(actual: Proportion, reference: Proportion) -> Reference {
+  Reference { ratio: reference.text(), drift: drift.between(actual, reference) }
+}
+
+fn side_text(ids: [Int], recipe: Recipe) -> Text {
+  recipe.ingredients.filter(it => ids.has(it.id)).map(it => it.name).join(" + ")
+}
