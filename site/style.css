@@ -21,6 +21,7 @@ fieldset[name=code] { display: contents }
 
 /* Recipes and their versions */
 .recipe-title { font-family: var(--font-heading); font-size: 1.1rem }
+.versions .yield { white-space: normal }
 .versions td small { display: block }
 .version { display: grid; justify-items: start; gap: 0.2rem; padding: 0.45rem 0.5rem; border-radius: var(--radius) }
 .versions td:has(.version) { padding: 0.25rem }
@@ -30,7 +31,7 @@ a.version[aria-current] { background: var(--card); box-shadow: inset 0 0 0 2px v
 .hint { font-size: 0.85rem }
 
 .board { display: grid; gap: 2rem; align-items: start; grid-template-columns: minmax(0, 1fr) }
-@media (width >= 62rem) { .board { grid-template-columns: 23rem minmax(0, 1fr) } }
+@media (width >= 62rem) { .board { grid-template-columns: 25rem minmax(0, 1fr) } }
 
 .panel { display: grid; gap: 1rem; grid-template-columns: minmax(0, 1fr) }
 .panel > header { display: flex; flex-wrap: wrap; justify-content: space-between; align-items: start; gap: 1rem }
@@ -40,3 +41,16 @@ a.version[aria-current] { background: var(--card); box-shadow: inset 0 0 0 2px v
 .panel h3 { margin-top: 0.5rem; font: 600 0.75rem var(--font-sans); letter-spacing: 0.06em; text-transform: uppercase; color: var(--muted-foreground) }
 .gauges { display: grid; gap: 1.25rem; margin: 0; padding: 0; list-style: none }
 .measured { font-weight: 600 }
+
+/* The editor */
+.editor { display: grid; gap: 2rem; max-width: 50rem; grid-template-columns: minmax(0, 1fr) }
+.editor :is(input, select, textarea) { width: 100%; min-width: 0; max-width: none }
+.editor label.input { white-space: nowrap; font-weight: 400 }
+.yield-fields { display: grid; gap: 1rem; grid-template-columns: 6rem 1fr 1fr }
+.add-row { align-self: start; justify-self: start }
+
+.ingredient-row, .ratio-row { display: grid; flex: 1; gap: 0.5rem; align-items: start }
+.ingredient-row { grid-template-columns: minmax(0, 1fr) 6.5rem 8.5rem 8.5rem 2rem }
+.ingredient-row.headings { flex: none; margin: 0 0 -0.5rem 2.25rem; font-size: 0.85rem; color: var(--muted-foreground) }
+.ratio-row { grid-template-columns: minmax(0, 1fr) auto minmax(0, 1fr) 6.5rem 2rem }
+.ratio-row > span { line-height: 2rem }

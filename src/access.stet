@@ -33,6 +33,16 @@ pub fn folders(db: State, user: User) -> List<Folder> {
   db.recipes.all().keys().map(id => folder(db, user, id))
 }
 
+pub fn may_edit(user: User, found: Folder) -> Bool {
+  is_author(user) and found.author_id == user.id
+}
+
+pub fn own_folder(db: State, user: User, id: Str) -> Folder {
+  found = folder(db, user, id)
+  if not may_edit(user, found) { fail calls.forbidden("Only its author can change a recipe.") }
+  found
+}
+
 fn load(db: State, id: Str) -> Folder? {
   row = try db.recipes.get(id)
   entry = inside(row)

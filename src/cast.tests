@@ -1,5 +1,5 @@
 // The people and the recipe that most scenes start with.
-import calls { Seen }
+import calls { Edit, Seen }
 import server/scenarios { TestClient }
 import ../share/recipe { Recipe, Yield, pancakes }
 import ../share/version { Measure, Outcome }
@@ -26,4 +26,14 @@ pub fn Cast.cook(self, makes: Yield, measure: Measure, outcome: Outcome) -> igno
   trial = @start(makes, measure)
   @bo.send(Server.trials.report(trial, outcome, "Cooked on a griddle."))
   trial
+}
+
+pub fn Cast.saved(self) -> Recipe { @ann.send(Server.recipes.own(@id)) }
+
+// Ann edits the recipe.
+pub fn Cast.revise(self, change: fn(edit Recipe)) {
+  was = @saved()
+  var revised = copy was
+  change(edit revised)
+  _ = @ann.send(Server.recipes.update(@id, Edit.of(was, revised)))
 }

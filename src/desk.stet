@@ -46,13 +46,14 @@ pub data YieldRow { key makes: Yield, label: Text, is_own: Bool, grams: Cell, cu
 
 pub YieldRow is fields.Fields
 
-pub data Board { title: Text, author: Text, rows: List<YieldRow> }
+pub data Board { title: Text, author: Text, may_edit: Bool, rows: List<YieldRow> }
 
 export query board(user: User, db: State, id: Text) -> Board {
   folder = access.folder(db, user, id)
   Board {
     title: folder.recipe.title,
     author: account.name_of(db, folder.author_id),
+    may_edit: access.may_edit(user, folder),
     rows: yield_rows(folder),
   }
 }

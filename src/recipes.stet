@@ -1,5 +1,5 @@
 // What an author does to a recipe.
-import calls
+import calls { Edit }
 import server/backend { Tx, User }
 import server/private_rows { Private }
 import ../share/recipe { Recipe, Yield }
@@ -7,6 +7,13 @@ import ./access
 import ./account
 import ./samples
 import ./state { Entry, State }
+
+// Lets the editor turn someone away before they've typed a whole recipe.
+export query check_may_write(user: User) { access.check_is_author(user) }
+
+export query own(user: User, db: State, id: Text) -> Recipe {
+  access.own_folder(db, user, id).recipe
+}
 
 // Returns the new recipe's id.
 export mutation add(user: User, edit db: State, edit tx: Tx, recipe: Recipe) -> Text {
@@ -27,6 +34,15 @@ fn insert(user: User, edit db: State, edit tx: Tx, recipe: Recipe) -> Text {
   entry = Entry { recipe, other_yields: half_and_double(recipe.makes) }
   db.recipes.insert(id, Private(user.id, entry))
   id
+}
+
+// Tests are left alone, and every version is judged against them afresh.
+export mutation update(user: User, edit db: State, id: Text, change: Edit<Recipe>) -> Recipe {
+  folder = access.own_folder(db, user, id)
+  recipe = change.over(folder.recipe)
+  check_sound(recipe)
+  db.recipes.put(id, Private(user.id, Entry { recipe, other_yields: folder.other_yields }))
+  recipe
 }
 
 fn check_sound(recipe: Recipe) {

@@ -1,7 +1,8 @@
-import test_tabs { css }
-import server/scenarios { anonymous }
-import ../share/recipe { pancakes }
+import test_tabs { BrowserTab, css, role }
+import server/scenarios { anonymous, wait }
+import ../share/recipe { Ingredient, Ratio, pancakes }
 import ./account { joined }
+import ./cast { Cast }
 import ./main { play }
 import ./people { invited }
 
@@ -30,5 +31,91 @@ test "an author can fill an empty desk with samples, once" with test_tabs {
     expect tab.count(css("tbody tr")) == 3
     expect ann.send(Server.recipes.add_samples()) fails e
       and e.message == "The desk already has recipes."
+  })
+}
+
+test "only its author can open a recipe's editor, or save it" with test_tabs {
+  play(() => {
+    cast = Cast()
+    saving = Server.recipes.update(cast.id, Edit.of(pancakes(), Recipe { ..pancakes(), makes: 2 }))
+    for other in [copy cast.bo, invited("Cy", :author).0, invited("Di", :admin).0] {
+      expect other.send(saving) fails e and e.message == "Only its author can change a recipe."
+      tab = other.open_tab("/desk/{cast.id}")
+      expect tab.is_visible("Pancakes") and not tab.is_visible("Edit")
+      tab.visit("/desk/{cast.id}/edit")
+      expect tab.is_visible("Only its author can change a recipe.")
+    }
+
+    expect cast.bo.open_tab("/desk/new").is_visible("Only authors can write recipes.")
+  })
+}
+
+// ## The editor
+
+fn pick(tab: BrowserTab, field: Str, option: Str) {
+  tab.type(field, option[..3])
+  tab.click(role(:option, option))
+}
+
+test "an author writes a recipe, with weights from the pantry or their own" with test_tabs {
+  play(() => {
+    (ann, _) = invited("Ann", :author)
+    tab = ann.open_tab("/desk")
+    tab.click("New recipe")
+    tab.type("Title", "Pasta")
+    tab.type("Makes", "4")
+    tab.type("Several are called", "plates")
+    tab.type("One is called", "plate")
+    tab.type("Ingredient 1", "Semolina")
+    tab.type("Grams of ingredient 1", "400")
+    tab.type("Grams per cup of ingredient 1", "163.5")
+    pick(tab, "Ingredient 2", "Large eggs")
+    tab.type("Grams of ingredient 2", "200")
+    tab.click("Save the recipe")
+    expect tab.is_visible("Ratio 1 needs an ingredient on each side.")
+
+    pick(tab, "First side of ratio 1", "Semolina")
+    pick(tab, "Second side of ratio 1", "Large eggs")
+    tab.type("Tolerance of ratio 1", "2.5")
+    tab.click("Save the recipe")
+    saved = ann.send(Server.recipes.own(tab.address().replace("/desk/", "")))
+    expect saved.yield_text(1) == "1 plate" and saved.makes == 4
+    expect saved.ratios == [Ratio { id: 1, first: [1], second: [2], tolerance: 2.5 }]
+    expect saved.ingredients == [
+      Ingredient { id: 1, name: "Semolina", grams: 400, unit: :cup, grams_per_unit: 163.5 },
+      Ingredient { id: 2, name: "Large eggs", grams: 200, unit: :piece, grams_per_unit: 50 },
+    ]
+  })
+}
+
+test "a mistake is explained, and a removed ingredient leaves its ratios" with test_tabs {
+  play(() => {
+    cast = Cast()
+    tab = cast.ann.open_tab("/desk/{cast.id}/edit")
+    pick(tab, "Second side of ratio 1", "Salt")
+    tab.click("Remove ingredient 2")
+    tab.click("Remove ratio 2")
+    tab.type("Grams of ingredient 1", "0")
+    tab.click("Save the recipe")
+    expect tab.is_visible("Enter 0.1 to 20,000 grams.") and cast.saved() == pancakes()
+
+    tab.type("Grams of ingredient 1", "250")
+    tab.click("Save the recipe")
+    expect cast.saved().ingredients.map(it => it.name) == ["Flour", "Eggs", "Salt"]
+    expect cast.saved().ratios == [Ratio { id: 1, first: [1], second: [4], tolerance: 5 }]
+  })
+}
+
+test "an edit on one device doesn't undo one from another" with test_tabs {
+  play(() => {
+    cast = Cast()
+    tab = cast.ann.open_tab("/desk/{cast.id}/edit")
+    tab.type("Grams of ingredient 1", "210")
+    cast.revise(it => it.ingredients[1].grams = 320)
+    wait(5s)
+    tab.click("Save the recipe")
+    expect cast.saved().ingredients[0].grams == 200
+    tab.click("Save the recipe")
+    expect cast.saved().ingredients.map(it => it.grams.units) == [2_100, 3_200, 1_500, 30]
   })
 }

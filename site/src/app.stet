@@ -7,6 +7,7 @@ import ./account_screen
 import ./board_screen
 import ./cookbook_screen
 import ./desk_screen
+import ./editor_screens
 import ./people_screen
 import ./reset_screens
 import ./sign_in { SignInForm }

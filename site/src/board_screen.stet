@@ -1,4 +1,5 @@
 // One recipe at the desk. The address says which version is chosen.
+import icons { Icon }
 import ../../share/recipe { Yield }
 import ../../share/version { Measure }
 import ../../src/desk
@@ -23,6 +24,9 @@ view BoardScreen(
       <h1>{@board.title}</h1>
       <p>"By {@board.author} · {@released} of {@cells.size} versions released"</p>
     </hgroup>
+    if @board.may_edit {
+      <a class="button" href="/desk/{id}/edit"><Icon name={icons.pencil}/>"Edit"</a>
+    }
   </header>
   <div class="board">
     <div class="stack">

@@ -1,4 +1,5 @@
 // Every recipe at the desk, and how many of its versions readers can have.
+import icons { Icon }
 import extra/data_table
 import ../../src/desk
 import ../../src/recipes
@@ -23,6 +24,9 @@ view DeskScreen() at "/desk" in Shell {
       <h1>"The desk"</h1>
       <p>"Every recipe, and which of its versions have earned their way to readers."</p>
     </hgroup>
+    if @list.may_write {
+      <a class="button primary" href="/desk/new"><Icon name={icons.plus}/>"New recipe"</a>
+    }
   </header>
   if @list.recipes.is_empty() {
     <div class="empty">

@@ -11,6 +11,6 @@ svg { width: 100%; height: 24px }
 line { stroke: var(--muted-foreground); stroke-width: 1.5 }
 circle { fill: var(--needle); stroke: var(--card); stroke-width: 2 }
 
-.figures { display: flex; flex-wrap: wrap; gap: 0.1rem 1.25rem; margin: 0; font-size: 0.85rem; color: var(--muted-foreground) }
+.figures { display: flex; flex-wrap: wrap; gap: 0.1rem 1.25rem; margin: 0; max-width: none; font-size: 0.85rem; color: var(--muted-foreground) }
 .figures b { color: var(--foreground) }
 .figures .decides, .figures .end { color: var(--needle); font-weight: 600 }

@@ -7,7 +7,7 @@ import ./statuses { StatusBadge }
 // `version` draws a cell, given its yield's label.
 pub view VersionsTable(rows: List<YieldRow>, version: view(Cell, Text)) {
   live columns = [
-    data_table.column("label", "Makes", sortable: false, cell_class: "wrap"),
+    data_table.column("label", "Makes", sortable: false, cell_class: "yield"),
     data_table.column("in_grams", "In grams", has_data: false),
     data_table.column("in_cups", "In cups", has_data: false),
   ]
