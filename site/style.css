@@ -7,6 +7,7 @@
   --font-heading: "Iowan Old Style", "Palatino Linotype", Palatino, Charter, Georgia, serif;
 }
 
+h2 { font-family: var(--font-heading); font-size: 1.3rem }
 .brand { font-family: var(--font-heading); font-size: 1.2rem }
 .account { display: flex; align-items: center; gap: 0.5rem; color: inherit; text-decoration: none }
 .short-form { max-width: 28rem }
@@ -43,14 +44,32 @@ a.version[aria-current] { background: var(--card); box-shadow: inset 0 0 0 2px v
 .measured { font-weight: 600 }
 
 /* The editor */
-.editor { display: grid; gap: 2rem; max-width: 50rem; grid-template-columns: minmax(0, 1fr) }
+.editing { display: grid; gap: 2.5rem; align-items: start; grid-template-columns: minmax(0, 1fr) }
+@media (width >= 72rem) {
+  .editing { grid-template-columns: minmax(0, 1fr) 23rem }
+  .preview { position: sticky; top: 5rem }
+}
+
+.editor { display: grid; gap: 2rem; grid-template-columns: minmax(0, 1fr) }
 .editor :is(input, select, textarea) { width: 100%; min-width: 0; max-width: none }
 .editor label.input { white-space: nowrap; font-weight: 400 }
 .yield-fields { display: grid; gap: 1rem; grid-template-columns: 6rem 1fr 1fr }
 .add-row { align-self: start; justify-self: start }
 
+.ingredient-rows > li { padding: 0; border: 0; background: var(--background) }
 .ingredient-row, .ratio-row { display: grid; flex: 1; gap: 0.5rem; align-items: start }
 .ingredient-row { grid-template-columns: minmax(0, 1fr) 6.5rem 8.5rem 8.5rem 2rem }
 .ingredient-row.headings { flex: none; margin: 0 0 -0.5rem 2.25rem; font-size: 0.85rem; color: var(--muted-foreground) }
 .ratio-row { grid-template-columns: minmax(0, 1fr) auto minmax(0, 1fr) 6.5rem 2rem }
 .ratio-row > span { line-height: 2rem }
+
+@media (width < 44rem) {
+  .ingredient-row.headings { display: none }
+  .ingredient-row, .ratio-row { padding-bottom: 0.75rem; border-bottom: 1px solid var(--border) }
+  .ingredient-row { grid-template-columns: 1fr 1fr 2rem }
+  .ingredient-row > :first-child { grid-column: 1 / 3 }
+  .ingredient-row > :nth-child(4) { grid-column: 2 }
+  .ingredient-row > :last-child { grid-area: 1 / 3 }
+  .ratio-row { grid-template-columns: minmax(0, 1fr) 2rem }
+  .ratio-row > :nth-child(4) { grid-column: 1; max-width: 8rem }
+}

@@ -49,7 +49,7 @@ fn check_sound(recipe: Recipe) {
   if recipe.problem() is some(problem) { fail calls.invalid(problem) }
 }
 
-fn half_and_double(makes: Yield) -> List<Yield> {
+pub fn half_and_double(makes: Yield) -> List<Yield> {
   [makes / 2, makes * 2].filter_map(other => Yield.of(other))
 }
 

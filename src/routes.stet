@@ -6,6 +6,7 @@ import ./account_mail
 import ./desk
 import ./inspection
 import ./people
+import ./preview
 import ./recipes
 import ./reset
 import ./state { database }
@@ -24,6 +25,7 @@ pub fn add(edit router: backend.Router) {
   desk.add_routes(edit router)
   inspection.add_routes(edit router)
   people.add_routes(edit router)
+  preview.add_routes(edit router)
   recipes.add_routes(edit router)
   reset.add_routes(edit router)
   trials.add_routes(edit router)

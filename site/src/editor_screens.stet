@@ -6,6 +6,7 @@ import ../../share/recipe { Recipe }
 import ../../src/recipes
 import ./ingredient_fields { IngredientList, add_ingredient }
 import ./layout { Field, Shell }
+import ./preview_pane { PreviewPane }
 import ./ratio_fields { RatioList }
 
 view NewRecipeScreen() at "/desk/new" in Shell {
@@ -17,31 +18,34 @@ view NewRecipeScreen() at "/desk/new" in Shell {
 
   <title>"A new recipe"</title>
   <h1>"A new recipe"</h1>
-  <form
-    class="editor"
-    edits={edit @draft}
-    key={1}
-    on.submit={
-      id = await Server.recipes.add(form)
-      form.reset()
-      router.push("/desk/{id}")
-    }
-  >
-    <RecipeFields draft={edit @draft}/>
-    <drafts.Autosave name="new recipe"/>
-    <footer>
-      <button class="primary">"Save the recipe"</button>
-      <button
-        type="button"
-        on.click={
-          form.reset()
-          router.push("/desk")
-        }
-      >
-        "Cancel"
-      </button>
-    </footer>
-  </form>
+  <div class="editing">
+    <form
+      class="editor"
+      edits={edit @draft}
+      key={1}
+      on.submit={
+        id = await Server.recipes.add(form)
+        form.reset()
+        router.push("/desk/{id}")
+      }
+    >
+      <RecipeFields draft={edit @draft}/>
+      <drafts.Autosave name="new recipe"/>
+      <footer>
+        <button class="primary">"Save the recipe"</button>
+        <button
+          type="button"
+          on.click={
+            form.reset()
+            router.push("/desk")
+          }
+        >
+          "Cancel"
+        </button>
+      </footer>
+    </form>
+    <PreviewPane id={none} draft={@draft.value()}/>
+  </div>
 }
 
 view EditRecipeScreen(id: Text) at "/desk/{id}/edit" in Shell {
@@ -50,30 +54,33 @@ view EditRecipeScreen(id: Text) at "/desk/{id}/edit" in Shell {
 
   <title>"Edit {@saved.title}"</title>
   <h1>"Edit {@saved.title}"</h1>
-  <form
-    class="editor"
-    edits={edit @draft}
-    key={id}
-    on.submit={
-      await Server.recipes.update(id, form)
-      router.push("/desk/{id}")
-    }
-  >
-    <RecipeFields draft={edit @draft}/>
-    <drafts.Autosave name="recipe"/>
-    <footer>
-      <button class="primary">"Save the recipe"</button>
-      <button
-        type="button"
-        on.click={
-          form.reset()
-          router.push("/desk/{id}")
-        }
-      >
-        "Cancel"
-      </button>
-    </footer>
-  </form>
+  <div class="editing">
+    <form
+      class="editor"
+      edits={edit @draft}
+      key={id}
+      on.submit={
+        await Server.recipes.update(id, form)
+        router.push("/desk/{id}")
+      }
+    >
+      <RecipeFields draft={edit @draft}/>
+      <drafts.Autosave name="recipe"/>
+      <footer>
+        <button class="primary">"Save the recipe"</button>
+        <button
+          type="button"
+          on.click={
+            form.reset()
+            router.push("/desk/{id}")
+          }
+        >
+          "Cancel"
+        </button>
+      </footer>
+    </form>
+    <PreviewPane id={Text(id)} draft={@draft.value()}/>
+  </div>
 }
 
 view RecipeFields(edit draft: Draft<Recipe>) {

@@ -105,7 +105,7 @@ view IngredientFields(edit ingredient: Draft<Ingredient>, number: Int, on.remove
           inputmode="decimal"
           value={edit @ingredient.grams}
         />
-        "g"
+        <span>"g"</span>
       </label>
     </div>
     <select aria-label="Measure of ingredient {number}" value={edit @ingredient.unit}>
@@ -119,7 +119,7 @@ view IngredientFields(edit ingredient: Draft<Ingredient>, number: Int, on.remove
           inputmode="decimal"
           value={edit @ingredient.grams_per_unit}
         />
-        if @unit is :cup { "g a cup" } else { "g each" }
+        <span>if @unit is :cup { "g a cup" } else { "g each" }</span>
       </label>
     </div>
     <button

@@ -51,13 +51,13 @@ view RatioFields(edit ratio: Draft<Ratio>, number: Int, ingredients: List<Named>
     />
     <div>
       <label class="input">
-        "±"
+        <span>"±"</span>
         <input
           aria-label="Tolerance of ratio {number}"
           inputmode="decimal"
           value={edit @ratio.tolerance}
         />
-        "%"
+        <span>"%"</span>
       </label>
     </div>
     <button

@@ -1,0 +1,34 @@
+// What a recipe's versions would be if the author saved what's in the editor.
+import server/backend { User }
+import ../share/recipe { Recipe }
+import ./access
+import ./desk { YieldRow }
+import ./folder { Folder, find }
+import ./recipes
+import ./state { State }
+
+// `withdrawn` counts the versions that readers have now, and would lose.
+pub data Preview { rows: List<YieldRow>, withdrawn: Int }
+
+// `id` is none for a new recipe. The answer is none if the draft doesn't fit together yet.
+export query get(user: User, db: State, id: Text?, draft: Recipe) -> Preview? {
+  access.check_is_author(user)
+  saved = id.map(it => access.own_folder(db, user, it))
+  if draft.problem() is not none { return none }
+  if saved is some(before) {
+    after = Folder { ..before, recipe: draft }
+    return Preview { rows: desk.yield_rows(after), withdrawn: count_withdrawn(before, after) }
+  }
+
+  other_yields = recipes.half_and_double(draft.makes)
+  unsaved = Folder { id: "", author_id: user.id, recipe: draft, other_yields, trials: [] }
+  Preview { rows: desk.yield_rows(unsaved), withdrawn: 0 }
+}
+
+fn count_withdrawn(before: Folder, after: Folder) -> Int {
+  judged = after.judged()
+  before.judged().count(was => {
+    was.verdict.is_released()
+      and not (find(judged, was.card.version)?.verdict.is_released() else false)
+  })
+}
