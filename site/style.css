@@ -29,6 +29,7 @@ fieldset[name=code] { display: contents }
 a.version { color: inherit; text-decoration: none }
 a.version:hover { background: var(--muted) }
 a.version[aria-current] { background: var(--card); box-shadow: inset 0 0 0 2px var(--primary) }
+.yield-controls { --gap: 0.6rem }
 .hint { font-size: 0.85rem }
 
 .board { display: grid; gap: 2rem; align-items: start; grid-template-columns: minmax(0, 1fr) }
@@ -39,7 +40,7 @@ a.version[aria-current] { background: var(--card); box-shadow: inset 0 0 0 2px v
 .panel > header > hgroup { flex: 1 1 18rem }
 .panel h2 { display: flex; flex-wrap: wrap; align-items: center; gap: 0.25rem 0.75rem; font-size: 1.4rem }
 .panel h2 span { font-family: var(--font-sans) }
-.panel h3 { margin-top: 0.5rem; font: 600 0.75rem var(--font-sans); letter-spacing: 0.06em; text-transform: uppercase; color: var(--muted-foreground) }
+.eyebrow { margin-top: 0.5rem; font: 600 0.75rem var(--font-sans); letter-spacing: 0.06em; text-transform: uppercase; color: var(--muted-foreground) }
 .gauges { display: grid; gap: 1.25rem; margin: 0; padding: 0; list-style: none }
 .measured { font-weight: 600 }
 

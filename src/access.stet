@@ -43,6 +43,17 @@ pub fn own_folder(db: State, user: User, id: Str) -> Folder {
   found
 }
 
+// An admin may too, so that a recipe can be withdrawn after its author has left.
+pub fn may_shelve(user: User, found: Folder) -> Bool {
+  may_edit(user, found) or user.role >= Role.admin.rank()
+}
+
+pub fn check_may_shelve(db: State, user: User, id: Str) {
+  if not may_shelve(user, folder(db, user, id)) {
+    fail calls.forbidden("Only its author or an admin can shelve a recipe.")
+  }
+}
+
 fn load(db: State, id: Str) -> Folder? {
   row = try db.recipes.get(id)
   entry = inside(row)
@@ -56,6 +67,7 @@ fn load(db: State, id: Str) -> Folder? {
     author_id: row.owner,
     recipe: entry.recipe,
     other_yields: entry.other_yields,
+    is_shelved: db.shelved.has(id),
     trials,
   }
 }

@@ -15,6 +15,7 @@ pub data Listed {
   title: Text,
   author: Text,
   statuses: List<Status>,  // one for each version
+  is_shelved: Bool,
   released: Int,
   tests: Int,  // that have been reported
 }
@@ -30,7 +31,8 @@ export query list(user: User, db: State) -> RecipeList {
       id: folder.id,
       title: folder.recipe.title,
       author: account.name_of(db, folder.author_id),
-      released: statuses.count(status => status.is_released()),
+      is_shelved: folder.is_shelved,
+      released: if folder.is_shelved { 0 } else { statuses.count(status => status.is_released()) },
       statuses,
       tests: folder.reported().size,
     }
@@ -46,14 +48,23 @@ pub data YieldRow { key makes: Yield, label: Text, is_own: Bool, grams: Cell, cu
 
 pub YieldRow is fields.Fields
 
-pub data Board { title: Text, author: Text, may_edit: Bool, rows: List<YieldRow> }
+pub data Board {
+  title: Text,
+  author: Text,
+  is_shelved: Bool,
+  may_edit: Bool,
+  may_shelve: Bool,
+  rows: List<YieldRow>,
+}
 
 export query board(user: User, db: State, id: Text) -> Board {
   folder = access.folder(db, user, id)
   Board {
     title: folder.recipe.title,
     author: account.name_of(db, folder.author_id),
+    is_shelved: folder.is_shelved,
     may_edit: access.may_edit(user, folder),
+    may_shelve: access.may_shelve(user, folder),
     rows: yield_rows(folder),
   }
 }

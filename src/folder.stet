@@ -12,6 +12,7 @@ pub data Folder {
   author_id: Text,
   recipe: Recipe,
   other_yields: List<Yield>,
+  is_shelved: Bool = false,
   trials: List<Filed>,  // in the order that they were started
 }
 

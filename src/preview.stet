@@ -26,6 +26,7 @@ export query get(user: User, db: State, id: Text?, draft: Recipe) -> Preview? {
 }
 
 fn count_withdrawn(before: Folder, after: Folder) -> Int {
+  if before.is_shelved { return 0 }
   judged = after.judged()
   before.judged().count(was => {
     was.verdict.is_released()

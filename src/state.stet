@@ -52,6 +52,9 @@ pub type State {
   // By id. A row's owner is its author.
   pub recipes: store.Table<Text, Private<Entry>> = store.Table(),
 
+  // When each recipe that's out of use was shelved, by its id.
+  pub shelved: store.Table<Text, Moment> = store.Table(),
+
   // By id. A row's owner is its tester.
   pub trials: store.Table<Text, Private<Trial>, store.InMemory, TrialIndexes> = store.Table(),
 }
@@ -78,7 +81,7 @@ pub State is saved_state.Stored {
 
   // This runs after every change, and nothing is saved if a rule is broken.
   fn rules(before: State, after: State, edit tx: saved_state.Tx) {
-    State { names, recipes, trials } = after
+    State { names, recipes, shelved, trials } = after
     is_author = tx.role >= Role.author.rank()
 
     only_own_name = names.all_changes(before.names, (member_id, _, _) => member_id == tx.user_id)
@@ -95,6 +98,12 @@ pub State is saved_state.Stored {
     })
 
     tx.guard_rule("a recipe's ratios and ingredients fit together", are_sound)
+
+    may_shelve = shelved.all_changes(before.shelved, (id, _, _) => {
+      tx.role >= Role.admin.rank() or (is_author and recipes.get(id)?.owner == tx.user_id)
+    })
+
+    tx.guard_rule("only its author or an admin can shelve a recipe", may_shelve)
 
     only_own_trials = trials.all_changes(before.trials, (_, old_row, new_row) => {
       tx.role >= Role.tester.rank() and are_owned_by(tx.user_id, old_row, new_row)

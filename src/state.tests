@@ -57,6 +57,12 @@ test "a recipe's ratios and ingredients fit together" {
   expect not is_allowed("ann", :author, db => db.recipes.put(each("pancakes", "new"), unmarked))
 }
 
+test "only its author or an admin can shelve a recipe" {
+  expect is_allowed("ann", :author, db => db.shelved.put("pancakes", Moment.epoch()))
+  expect is_allowed("di", :admin, db => db.shelved.put("pancakes", Moment.epoch()))
+  expect not is_allowed("cy", :author, db => db.shelved.put("pancakes", Moment.epoch()))
+}
+
 test "only its tester can change a test" {
   reported = trial_of("bo", report: success())
   expect is_allowed("bo", :tester, db => db.trials.put("cooking", reported))

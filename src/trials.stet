@@ -18,6 +18,7 @@ export mutation start(
   seen: Seen<Card>,
 ) -> Text {
   folder = access.folder(db, user, recipe_id)
+  if folder.is_shelved { fail calls.invalid("This recipe has been shelved.") }
   version = seen.value.version
   if not folder.yields().has(version.makes) {
     fail calls.invalid("The author no longer offers that yield.")

@@ -5,6 +5,7 @@ import ../../share/version { Measure }
 import ../../src/desk
 import ../../src/inspection
 import ./layout { Shell }
+import ./offer_controls { ShelveButton, YieldControls }
 import ./version_panel { VersionPanel }
 import ./versions_table { CellSummary, VersionsTable }
 
@@ -22,8 +23,16 @@ view BoardScreen(
   <header>
     <hgroup>
       <h1>{@board.title}</h1>
-      <p>"By {@board.author} · {@released} of {@cells.size} versions released"</p>
+      <p>
+        "By {@board.author} · "
+        if @board.is_shelved {
+          "Shelved, so readers can't see it"
+        } else {
+          "{@released} of {@cells.size} versions released"
+        }
+      </p>
     </hgroup>
+    if @board.may_shelve { <ShelveButton id={id} is_shelved={@board.is_shelved}/> }
     if @board.may_edit {
       <a class="button" href="/desk/{id}/edit"><Icon name={icons.pencil}/>"Edit"</a>
     }
@@ -45,6 +54,7 @@ view BoardScreen(
       <p class="muted hint">
         "Readers get a version once it's tested, or covered by a successful test whose ratios are close enough."
       </p>
+      if @board.may_edit { <YieldControls id={id} rows={@board.rows}/> }
     </div>
     <VersionPanel inspection={@chosen}/>
   </div>

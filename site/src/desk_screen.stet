@@ -47,6 +47,7 @@ view DeskScreen() at "/desk" in Shell {
           match field {
             "title" => <a class="row-link recipe-title" href="/desk/{recipe.id}">{recipe.title}</a>
             "versions" => <Strip statuses={recipe.statuses}/>
+            "released" if recipe.is_shelved => <span class="badge">"Shelved"</span>
             "released" => "{recipe.released} of {recipe.statuses.size}"
             else => "{@table.cell_text(recipe, field)}"
           }

@@ -119,7 +119,9 @@ view IngredientFields(edit ingredient: Draft<Ingredient>, number: Int, on.remove
           inputmode="decimal"
           value={edit @ingredient.grams_per_unit}
         />
-        <span>if @unit is :cup { "g a cup" } else { "g each" }</span>
+        <span>
+          if @unit is :cup { "g a cup" } else { "g each" }
+        </span>
       </label>
     </div>
     <button

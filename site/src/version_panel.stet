@@ -14,11 +14,11 @@ pub view VersionPanel(inspection: Inspection) {
         <p class="reason">{inspection.reason}</p>
       </hgroup>
     </header>
-    <h3>"Ratios, on the rounded amounts"</h3>
+    <h3 class="eyebrow">"Ratios, on the rounded amounts"</h3>
     <ul class="gauges">
       for gauge in inspection.gauges { <RatioGauge gauge={gauge}/> }
     </ul>
-    <h3>"Amounts"</h3>
+    <h3 class="eyebrow">"Amounts"</h3>
     <AmountsTable amounts={inspection.amounts}/>
   </article>
 }
