@@ -74,3 +74,14 @@ a.version[aria-current] { background: var(--card); box-shadow: inset 0 0 0 2px v
   .ratio-row { grid-template-columns: minmax(0, 1fr) 2rem }
   .ratio-row > :nth-child(4) { grid-column: 1; max-width: 8rem }
 }
+
+/* Tests */
+.page { padding: clamp(1rem, 4vw, 2.5rem) }
+.report { max-width: 42rem }
+.choices { display: flex; flex-flow: row wrap; gap: 0.75rem; padding: 0; border: 0 }
+.choices label { padding: 0.7rem 1rem; border: 1px solid var(--input); border-radius: var(--radius); background: var(--card); cursor: pointer }
+.choices label:has(:checked) { border-color: var(--primary); box-shadow: inset 0 0 0 1px var(--primary) }
+.notes { white-space: pre-wrap; overflow-wrap: anywhere }
+.excerpt { display: -webkit-box; -webkit-box-orient: vertical; -webkit-line-clamp: 2; overflow: hidden }
+.log small { display: block }
+@media print { .screen-only { display: none } }

@@ -55,3 +55,10 @@ pub fn Line.weight(self) -> Int {
 pub fn Card.weight_of(self, ids: [Int]) -> Int {
   @lines.sum(line => if ids.has(line.ingredient.id) { line.weight() } else { 0 })
 }
+
+// All that a cook is shown of a line.
+pub data Printed { name: Text, amount: Text }
+
+pub fn Card.printed(self) -> List<Printed> {
+  @lines.map(line => Printed { name: line.ingredient.name, amount: line.amount.text() })
+}

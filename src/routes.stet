@@ -5,6 +5,7 @@ import ./account
 import ./account_mail
 import ./desk
 import ./inspection
+import ./logbook
 import ./offers
 import ./people
 import ./preview
@@ -25,6 +26,7 @@ pub fn add(edit router: backend.Router) {
   account.add_routes(edit router)
   desk.add_routes(edit router)
   inspection.add_routes(edit router)
+  logbook.add_routes(edit router)
   offers.add_routes(edit router)
   people.add_routes(edit router)
   preview.add_routes(edit router)

@@ -10,6 +10,7 @@ import ./desk_screen
 import ./editor_screens
 import ./people_screen
 import ./reset_screens
+import ./sheet_screen
 import ./sign_in { SignInForm }
 
 // The page's settings, which an ordinary app leaves as they are.

@@ -1,10 +1,13 @@
 // One recipe at the desk. The address says which version is chosen.
 import icons { Icon }
+import extra/data_table
 import ../../share/recipe { Yield }
 import ../../share/version { Measure }
 import ../../src/desk
 import ../../src/inspection
+import ../../src/logbook
 import ./layout { Shell }
+import ./log_table { LogTable }
 import ./offer_controls { ShelveButton, YieldControls }
 import ./version_panel { VersionPanel }
 import ./versions_table { CellSummary, VersionsTable }
@@ -16,6 +19,7 @@ view BoardScreen(
 ) at "/desk/{id}" in Shell {
   live board = await Server.desk.board(id)
   live chosen = await Server.inspection.get(id, makes, measure)
+  live tests = await Server.logbook.of_recipe(id)
   live cells = @board.rows.flat_map(row => [row.grams, row.cups])
   live released = @cells.count(cell => cell.status.is_released())
 
@@ -56,6 +60,14 @@ view BoardScreen(
       </p>
       if @board.may_edit { <YieldControls id={id} rows={@board.rows}/> }
     </div>
-    <VersionPanel inspection={@chosen}/>
+    <VersionPanel id={id} inspection={@chosen} may_test={not @board.is_shelved}/>
   </div>
+  <section>
+    <h2>"Tests"</h2>
+    <LogTable
+      tests={@tests}
+      second={data_table.column("tester", "Tester")}
+      empty="Nobody has cooked this yet."
+    />
+  </section>
 }

@@ -1,6 +1,6 @@
 // The marks that show where a version stands. Each has its own shape as well as its own color.
 import icons { Icon }
-import ../../share/version { Status }
+import ../../share/version { Outcome, Status }
 
 fn icon_of(status: Status) -> icons.Drawing {
   match status {
@@ -31,4 +31,12 @@ pub view Legend() {
   <p class="legend end" aria-hidden="true">
     for status in Status.all key status { <span><Mark status={status}/>{status.label}</span> }
   </p>
+}
+
+pub view OutcomeBadge(outcome: Outcome?) {
+  match outcome {
+    some(:worked) => <span class="verdict tested"><Icon name={icons.badge_check}/>"Worked"</span>
+    some(:failed) => <span class="verdict failed"><Icon name={icons.x}/>"Didn't work"</span>
+    none => <span class="verdict needs_test"><Icon name={icons.cooking_pot}/>"Cooking"</span>
+  }
 }

@@ -1,18 +1,25 @@
 // The version that's chosen on a recipe's board.
+import calls
+import icons { Icon }
+import router
 import extra/data_table
 import ../../share/percent
 import ../../share/recipe { max_ingredients }
 import ../../src/inspection { AmountRow, Inspection }
+import ../../src/trials
 import ./gauge { RatioGauge }
 import ./statuses { StatusBadge }
 
-pub view VersionPanel(inspection: Inspection) {
+pub view VersionPanel(id: Text, inspection: Inspection, may_test: Bool) {
   <article class="card panel" id="version">
     <header>
       <hgroup>
         <h2>{inspection.label} <StatusBadge status={inspection.status}/></h2>
         <p class="reason">{inspection.reason}</p>
       </hgroup>
+      if may_test {
+        <StartButton key={inspection.label} id={id} inspection={inspection}/>
+      }
     </header>
     <h3 class="eyebrow">"Ratios, on the rounded amounts"</h3>
     <ul class="gauges">
@@ -21,6 +28,21 @@ pub view VersionPanel(inspection: Inspection) {
     <h3 class="eyebrow">"Amounts"</h3>
     <AmountsTable amounts={inspection.amounts}/>
   </article>
+}
+
+view StartButton(id: Text, inspection: Inspection) {
+  live decision = calls.deciding_on(inspection.card)
+
+  <button
+    class.primary={not inspection.status.is_released()}
+    on.click={
+      trial = await Server.trials.start(id, @decision.seen)
+      router.push("/kitchen/{trial}")
+    }
+  >
+    <Icon name={icons.cooking_pot}/>
+    "Start a test"
+  </button>
 }
 
 view AmountsTable(amounts: List<AmountRow>) {

@@ -1,0 +1,87 @@
+// The record of tests, as testers and authors read it.
+import fields
+import server/backend { User }
+import ../share/version { Outcome }
+import ./access
+import ./account
+import ./card { Card, Printed }
+import ./carryover
+import ./folder { Filed, Folder }
+import ./state { State }
+import ./verdict
+
+// `outcome` is none while it's being cooked, and `at` is then when that began. `caveat` says what
+// has happened since that limits what the test counts for.
+pub data Logged {
+  key id: Text,
+  title: Text,
+  label: Text,
+  tester: Text,
+  is_by_author: Bool,
+  outcome: Outcome?,
+  notes: Text,
+  at: Moment,
+  caveat: Text?,
+}
+
+pub Logged is fields.Fields
+
+pub data TestSheet {
+  logged: Logged,
+  recipe_id: Text,
+  lines: List<Printed>,
+  method: Text,
+  report_id: Text?,
+  is_own: Bool,
+}
+
+export query of_recipe(user: User, db: State, id: Text) -> List<Logged> {
+  folder = access.folder(db, user, id)
+  folder.trials.map(filed => describe(db, folder, filed))
+}
+
+export query sheet(user: User, db: State, id: Text) -> TestSheet {
+  filed = access.trial(db, user, id)
+  trial = filed.trial
+  TestSheet {
+    logged: describe(db, access.folder(db, user, trial.recipe_id), filed),
+    recipe_id: trial.recipe_id,
+    lines: trial.sheet.card.printed(),
+    method: trial.sheet.method,
+    report_id: trial.report?.id,
+    is_own: access.is_own_trial(user, filed),
+  }
+}
+
+pub fn describe(db: State, folder: Folder, filed: Filed) -> Logged {
+  trial = filed.trial
+  Logged {
+    id: filed.id,
+    title: trial.sheet.title,
+    label: trial.sheet.label,
+    tester: account.name_of(db, filed.tester_id),
+    is_by_author: filed.tester_id == folder.author_id,
+    outcome: trial.report?.outcome,
+    notes: trial.report?.notes else "",
+    at: trial.report?.at else trial.started,
+    caveat: caveat(folder, filed),
+  }
+}
+
+fn caveat(folder: Folder, filed: Filed) -> Text? {
+  position = folder.reported().find_where(it => it.id == filed.id)
+  if filed.trial.has_worked()
+      and position is some(at)
+      and verdict.is_overturned(folder.findings(), at) {
+    return "The same amounts failed in a later test."
+  }
+
+  tested = filed.trial.sheet.card
+  current = Card(folder.recipe, tested.version)
+  if carryover.change_since(tested, current, folder.recipe.ratios) is some(change) {
+    return "{change.text()} So this test can't cover any other amounts."
+  }
+
+  if verdict.has_same_amounts(tested, current) { return none }
+  "The author has changed the amounts since. This test counts for the ones on its sheet."
+}

@@ -1,0 +1,113 @@
+import calls { Seen }
+import test_tabs { BrowserTab, css }
+import server/scenarios { kill, start, wait }
+import ./card { card_of }
+import ./cast { Cast }
+import ./main { play }
+import ./trials
+
+with scenarios, test_tabs
+
+fn amounts(tab: BrowserTab) -> List<Text> { tab.texts(css(".ingredients b")) }
+
+test "a tester cooks a version from its sheet, reports, and can take that back" {
+  play(() => {
+    cast = Cast()
+    tab = cast.bo.open_tab("/desk/{cast.id}?makes=20&measure=cups")
+    tab.click("Start a test")
+    expect amounts(tab) == ["3⅓ cups", "2½ cups", "6", "1 tsp"]
+    expect tab.texts(css(".steps li")) == ["Whisk it all together.", "Fry until golden."]
+    tab.click("It worked")
+    tab.type("Notes for the author", "Very fluffy.")
+    tab.click("Send the report")
+    expect tab.is_visible("Worked") and tab.is_visible("Very fluffy.")
+
+    board = cast.ann.open_tab("/desk/{cast.id}", browser: "Ann's")
+    expect board.texts(css(".log tbody td"))[..4]
+      == ["20 pancakes in cups", "Bo", "Worked", "Very fluffy."]
+    expect board.is_visible("By Ann · 4 of 6 versions released")
+    board.click("20 pancakes in cups")
+    expect board.is_visible("Very fluffy.") and not board.is_visible("Take back the report")
+
+    tab.click("Take back the report")
+    tab.click("Take it back")
+    board.reload()
+    expect board.is_visible("Bo hasn't reported yet.") and not board.is_visible("Send the report")
+    tab.click("Give up this test")
+    tab.click("Give up")
+    board.visit("/desk/{cast.id}")
+    expect board.is_visible("By Ann · 0 of 6 versions released")
+    expect board.is_visible("Nobody has cooked this yet.")
+  })
+}
+
+test "a report is for the amounts on the sheet, though the recipe changed while they were cooked" {
+  play(() => {
+    cast = Cast()
+    tab = cast.bo.open_tab("/kitchen/{cast.start(10, :grams)}")
+    cast.revise(it => it.ingredients[1].grams = 400)
+    kill()
+    start([])
+    wait(2h)
+    tab.reload()
+    expect amounts(tab) == ["200 g", "300 g", "3", "3 g"]
+    expect tab.has_text(css(".alert"), "The author has changed the amounts since.")
+    tab.click("It worked")
+    tab.click("Send the report")
+    tab.click("All its versions")
+    expect tab.is_visible("By Ann · 0 of 6 versions released")
+    expect tab.texts(css(".decides"))[0] == "−25%"
+
+    // The test counts again once the recipe has its amounts again.
+    cast.revise(it => it.ingredients[1].grams = 300)
+    tab.reload()
+    expect tab.is_visible("By Ann · 4 of 6 versions released")
+  })
+}
+
+test "a test doesn't start if the amounts changed just as the tester pressed" {
+  play(() => {
+    cast = Cast()
+    tab = cast.bo.open_tab("/desk/{cast.id}")
+    tab.set_network(:late_request(2s))
+    tab.click("Start a test")
+    cast.revise(it => it.ingredients[1].grams = 400)
+    tab.set_network(:ok)
+    wait(5s)
+    expect tab.has_text(css("body"), "The author has just changed these amounts.")
+    expect cast.bo.send(Server.logbook.of_recipe(cast.id)).is_empty()
+    tab.click("Start a test")
+    expect amounts(tab) == ["200 g", "400 g", "3", "3 g"]
+  })
+}
+
+test "a report is saved once, whatever the network does" {
+  play(() => {
+    cast = Cast()
+    tab = cast.bo.open_tab("/kitchen/{cast.start(10, :grams)}")
+    tab.click("It didn't work")
+    tab.set_network(each(:lost_request(1), :lost_reply(1), :repeat(5s)))
+    tab.click("Send the report")
+    wait(45s)
+    expect tab.is_visible("Didn't work") and not tab.has_text(css("body"), "already reported")
+  })
+}
+
+test "the log has the latest first, and says why a success no longer covers other amounts" {
+  play(() => {
+    cast = Cast()
+    overturning = cast.start(10, :grams)
+    cast.cook(20, :grams, :worked)
+    own = cast.ann.send(Server.trials.start(cast.id, Seen.of(card_of(10, :grams))))
+    wait(1m)
+    cast.ann.send(Server.trials.report(own, :worked, ""))
+    wait(1m)
+    cast.bo.send(Server.trials.report(overturning, :failed, ""))
+    cast.revise(it => it.ingredients[3].grams = 6)
+
+    tab = cast.bo.open_tab("/desk/{cast.id}")
+    salt = "The amount of Salt has changed since, and no ratio covers that. So this test can't cover any other amounts."
+    expect tab.texts(css(".log td:nth-child(2)")) == ["Bo", "Ann (its author)", "Bo"]
+    expect tab.texts(css(".log small")) == [salt, "The same amounts failed in a later test.", salt]
+  })
+}
