@@ -1,5 +1,5 @@
-.gauge { --needle: light-dark(#2c7342, #7ccb94); display: grid; gap: 0.3rem }
-.gauge.over { --needle: light-dark(#a85400, #f0b35e) }
+.gauge { --needle: var(--success); display: grid; gap: 0.3rem }
+.gauge.over { --needle: var(--warning) }
 
 .title { display: flex; justify-content: space-between; align-items: baseline; gap: 1rem }
 .title h4 { margin: 0; font: inherit; font-weight: 500 }
@@ -7,7 +7,7 @@
 
 svg { width: 100%; height: 24px }
 .track { fill: var(--border) }
-.band { fill: light-dark(#c5e3cb, #2a4d35) }
+.band { fill: var(--success-mark); fill-opacity: 0.3 }
 line { stroke: var(--muted-foreground); stroke-width: 1.5 }
 circle { fill: var(--needle); stroke: var(--card); stroke-width: 2 }
 
