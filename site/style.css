@@ -85,3 +85,22 @@ a.version[aria-current] { background: var(--card); box-shadow: inset 0 0 0 2px v
 .excerpt { display: -webkit-box; -webkit-box-orient: vertical; -webkit-line-clamp: 2; overflow: hidden }
 .log small { display: block }
 @media print { .screen-only { display: none } }
+
+/* The cookbook */
+.teasers { display: grid; gap: 1.25rem; grid-template-columns: repeat(auto-fill, minmax(min(19rem, 100%), 1fr)); margin: 0; padding: 0; list-style: none }
+.teaser { position: relative; display: flex; flex-direction: column; gap: 0.4rem; margin: 0; border-top: 4px solid var(--primary); overflow-wrap: anywhere }
+.teaser:hover { border-color: var(--primary) }
+.teaser h2 { font-size: 1.5rem }
+.teaser h2 a { color: inherit; text-decoration: none }
+.teaser h2 a::after { content: ""; position: absolute; inset: 0 }
+.teaser .headnote { margin-block: 0.3rem 0.8rem; font-size: 1.1rem; -webkit-line-clamp: 3 }
+.facts { display: flex; flex-wrap: wrap; gap: 0.3rem 1.25rem; margin: auto 0 0; padding: 0.8rem 0 0; border-top: 1px solid var(--border); list-style: none; color: var(--muted-foreground) }
+.facts li { display: flex; align-items: center; gap: 0.4rem; margin: 0 }
+
+.headnote { font: italic 1.25rem/1.45 var(--font-heading); white-space: pre-line }
+.recipe { display: grid; gap: 1.5rem; grid-template-columns: minmax(0, 1fr); width: 100%; max-width: 60rem; margin-inline: auto; border-top: 4px solid var(--primary) }
+.recipe h1 { font-size: clamp(1.9rem, 5vw, 2.8rem) }
+.picker { --gap: 0.75rem }
+.picker .segmented { flex-wrap: wrap; height: auto }
+.assurance { display: flex; gap: 0.6rem; max-width: none; padding: 0.7rem 1rem; border-radius: var(--radius); background: var(--success-soft) }
+.assurance svg { flex: none; margin-top: 0.15rem; color: var(--success) }

@@ -2,7 +2,9 @@
 // test the user themselves.
 import calls
 import server/backend { User }
+import ./account
 import ./folder { Filed, Folder }
+import ./published { Published }
 import ./roles { Role }
 import ./state { State, Trial, inside }
 
@@ -52,6 +54,12 @@ pub fn check_may_shelve(db: State, user: User, id: Str) {
   if not may_shelve(user, folder(db, user, id)) {
     fail calls.forbidden("Only its author or an admin can shelve a recipe.")
   }
+}
+
+// This is a reader's only way into a recipe.
+pub fn for_readers(db: State, id: Str) -> Published? {
+  found = try load(db, id)
+  published.of(found, account.name_of(db, found.author_id))
 }
 
 fn load(db: State, id: Str) -> Folder? {

@@ -13,6 +13,7 @@ test "each route keeps users apart" with scenarios {
   set_time_limit(5m)
   access_test.run(play, set_up_users, [
     :shared("/_calls/account/join"),
+    :shared("/_calls/cookbook/*"),
     :shared("/_calls/reset/*"),
   ])
 }

@@ -47,6 +47,11 @@ pub fn Folder.judged(self) -> List<Judged> {
   })
 }
 
+// The versions that readers get.
+pub fn Folder.released(self) -> List<Judged> {
+  if @is_shelved { [] } else { @judged().filter(it => it.verdict.is_released()) }
+}
+
 pub fn find(judged: [Judged], version: Version) -> read Judged? {
   judged.first_where(it => it.card.version == version)
 }

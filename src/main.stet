@@ -18,7 +18,12 @@ import ./routes
 import ./state { database }
 
 // Only these can look inside a saved recipe or test.
-claim never uses private_rows.read_as except [access.folder, access.trial, state.State.rules]
+claim never uses private_rows.read_as except [
+  access.folder,
+  access.for_readers,
+  access.trial,
+  state.State.rules,
+]
 
 fn main() {
   system.private_file_modes()  // so that this machine's other users can't read what it saves

@@ -26,10 +26,6 @@ export query get(user: User, db: State, id: Text?, draft: Recipe) -> Preview? {
 }
 
 fn count_withdrawn(before: Folder, after: Folder) -> Int {
-  if before.is_shelved { return 0 }
-  judged = after.judged()
-  before.judged().count(was => {
-    was.verdict.is_released()
-      and not (find(judged, was.card.version)?.verdict.is_released() else false)
-  })
+  kept = after.released()
+  before.released().count(was => find(kept, was.card.version) is none)
 }

@@ -9,6 +9,7 @@ import ./cookbook_screen
 import ./desk_screen
 import ./editor_screens
 import ./people_screen
+import ./recipe_screen
 import ./reset_screens
 import ./sheet_screen
 import ./sign_in { SignInForm }

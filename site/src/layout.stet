@@ -35,7 +35,9 @@ pub view Shell(children: view()) in Layout {
     <header>
       <a class="brand" href="/"><Icon name={icons.scale}/>"Every Measure"</a>
       <nav>
-        <a href="/" aria-current={current_in("")}><Icon name={icons.book_open}/>"Cookbook"</a>
+        <a href="/" aria-current={current_in("", or_in: "recipes")}>
+          <Icon name={icons.book_open}/>"Cookbook"
+        </a>
         if @role is not :reader {
           <a href="/desk" aria-current={current_in("desk")}>
             <Icon name={icons.notebook_pen}/>"Desk"
@@ -59,8 +61,9 @@ pub view Shell(children: view()) in Layout {
   </div>
 }
 
-fn current_in(section: Str) -> Literal? {
-  if (router.segments().first() else "") == section { "page" } else { none }
+fn current_in(section: Str, or_in: Str? = none) -> Literal? {
+  here = router.segments().first() else ""
+  if here == section or or_in == here { "page" } else { none }
 }
 
 // An input and its label. If what's typed is refused, Stet puts the reason after the label, inside

@@ -1,0 +1,103 @@
+// A recipe as a reader gets it. The address says which version is chosen.
+import icons { Icon }
+import router
+import ../../share/recipe { Yield }
+import ../../share/version { Measure, Version }
+import ../../src/cookbook
+import ../../src/published { Edition, Published }
+import ./layout { Shell }
+import ./recipe_body { RecipeBody }
+
+view RecipeScreen(
+  id: Text,
+  makes: Yield? = none,
+  measure: Measure? = none,
+) at "/recipes/{id}" in Shell {
+  live recipe = await Server.cookbook.recipe(id)
+
+  // Once a version is chosen, no other takes its place, since someone may be halfway through it.
+  live chosen = first_edition(@recipe, makes else @recipe.usual_yield, measure)
+
+  task pin_version {
+    run while makes is none or measure is none
+    if @chosen is some(edition) { router.replace(address(id, edition.version)) }
+  }
+
+  <title>{@recipe.title}</title>
+  <article class="card page recipe">
+    <hgroup>
+      <h1>{@recipe.title}</h1>
+      <p>"By {@recipe.author}"</p>
+    </hgroup>
+    if not @recipe.headnote.is_blank() { <p class="headnote">{@recipe.headnote}</p> }
+    <VersionPicker
+      recipe={@recipe}
+      makes={makes else @recipe.usual_yield}
+      measure={@chosen?.version.measure else measure}
+    />
+    if @chosen is some(edition) {
+      <p class="assurance">
+        <Icon name={icons.badge_check}/>
+        <span>
+          <b>"{edition.yield_text} in {edition.version.measure.name}. "</b>
+          if edition.was_cooked {
+            "These exact amounts were tested, and they worked."
+          } else {
+            "The ratios that matter are within the author's tolerance of a test that worked."
+          }
+        </span>
+      </p>
+      <RecipeBody lines={edition.lines} method={@recipe.method}/>
+    } else {
+      <p class="alert warning" role="status">
+        "That version isn't available right now. Choose another above."
+      </p>
+    }
+  </article>
+}
+
+fn first_edition(recipe: Published, makes: Yield, measure: Measure?) -> Edition? {
+  recipe.editions.first_where(it => {
+    it.version.makes == makes and (measure is none or measure == it.version.measure)
+  })
+}
+
+fn address(id: Str, version: Version) -> Href {
+  "/recipes/{id}?makes={version.makes}&measure={version.measure.name}"
+}
+
+view VersionPicker(recipe: Published, makes: Yield, measure: Measure?) {
+  // There's one for each yield, and it keeps the measure if it can.
+  live choices = recipe.editions.filter(it => {
+    kept = first_edition(recipe, it.version.makes, measure)
+      else first_edition(recipe, it.version.makes, none)
+    kept?.version == it.version
+  })
+
+  <div class="row picker screen-only">
+    <div class="segmented" role="group" aria-label="Yield">
+      for choice in @choices key choice.version.makes {
+        <button
+          aria-pressed={choice.version.makes == makes}
+          on.click={router.replace(address(recipe.id, choice.version))}
+        >
+          {choice.yield_text}
+        </button>
+      }
+    </div>
+    <div class="segmented" role="group" aria-label="Measure">
+      for other in Measure.all key other {
+        <button
+          aria-pressed={measure == other}
+          disabled={first_edition(recipe, makes, other) is none}
+          on.click={router.replace(address(recipe.id, Version { makes, measure: other }))}
+        >
+          if other is :grams { "Grams" } else { "Cups" }
+        </button>
+      }
+    </div>
+    <button class="ghost end wide-only" on.click={Window.print()}>
+      <Icon name={icons.printer}/>"Print"
+    </button>
+  </div>
+}

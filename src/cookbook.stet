@@ -1,0 +1,48 @@
+// What readers get. It's the same for everyone who is signed in.
+import calls
+import server/backend { User }
+import ../share/version { Measure }
+import ./access
+import ./published { Published }
+import ./state { State }
+
+// `makes` lists the yields, as in "6, 12 or 24 muffins".
+pub data Teaser {
+  key id: Text,
+  title: Text,
+  author: Text,
+  headnote: Text,
+  makes: Text,
+  measures: List<Measure>,
+}
+
+export query contents(_user: User, db: State) -> List<Teaser> {
+  db.recipes.all().keys().filter_map(id => access.for_readers(db, id)).map(teaser)
+}
+
+// A recipe with nothing released is refused in the same way as one that doesn't exist.
+export query recipe(_user: User, db: State, id: Text) -> Published {
+  access.for_readers(db, id)
+    else fail calls.not_found("That recipe isn't in the cookbook right now.")
+}
+
+fn teaser(found: Published) -> Teaser {
+  largest = found.editions.last() else panic("a published recipe has an edition")
+  smaller = found.editions.map(it => it.version.makes).filter(it => it < largest.version.makes)
+  var counts = List<Text>()
+  for makes in Set.of(smaller) { counts.push("{makes}") }
+  Teaser {
+    id: found.id,
+    title: found.title,
+    author: found.author,
+    headnote: found.headnote,
+    makes: if counts.is_empty() {
+      largest.yield_text
+    } else {
+      "{counts.join(", ")} or {largest.yield_text}"
+    },
+    measures: Measure.all.filter(
+      measure => found.editions.any(it => it.version.measure == measure)
+    ),
+  }
+}

@@ -1,0 +1,109 @@
+import calls { Seen }
+import test_tabs { BrowserTab, css }
+import server/scenarios { anonymous, becomes_true }
+import ../share/recipe { Recipe, pancakes }
+import ./account { joined }
+import ./cast { Cast }
+import ./main { play }
+import ./recipes
+import ./trials
+import ./logbook
+import ./offers
+
+with scenarios
+
+fn ingredients(tab: BrowserTab) -> List<Text> {
+  names = tab.texts(css(".ingredients .name"))
+  var lines = tab.texts(css(".ingredients b"))
+  for at, name in names { lines[at] = "{name} {lines[at]}" }
+  lines
+}
+
+test "a recipe appears once a test has worked, with just the versions that it covers"
+    with test_tabs {
+  play(() => {
+    cast = Cast()
+    _ = cast.ann.send(Server.recipes.add(Recipe { ..pancakes(), title: "Blini" }))
+    (tab, trial) = (joined("rae").open_tab("/"), cast.start(10, :grams))
+    expect tab.has_text(css(".empty"), "Nothing has passed its test yet.")
+    cast.bo.send(Server.trials.report(trial, :worked, ""))
+    expect becomes_true(15s, () => tab.texts(css(".teaser h2")) == ["Pancakes"])
+    expect tab.texts(css(".facts li")) == ["10 or 20 pancakes", "In grams or cups"]
+    tab.type("Search", "waffle")
+    expect tab.is_visible("No recipe matches that.")
+    tab.type("Search", "sunday")
+
+    tab.click("Pancakes")
+    expect ingredients(tab) == ["Flour 200 g", "Milk 300 g", "Eggs 3", "Salt 3 g"]
+    expect tab.has_text(css(".assurance"), "10 pancakes in grams. These exact amounts were tested")
+    expect tab.texts(css("[aria-label=Yield] button")) == ["10 pancakes", "20 pancakes"]
+    tab.click("Cups")
+    tab.click("20 pancakes")
+    expect ingredients(tab) == ["Flour 3⅓ cups", "Milk 2½ cups", "Eggs 6", "Salt 1 tsp"]
+    expect tab.has_text(css(".assurance"), "20 pancakes in cups. The ratios that matter are within")
+
+    tab.visit("/recipes/{cast.id}?makes=5&measure=cups")
+    expect tab.has_text(css(".alert"), "That version isn't available") and ingredients(tab) == []
+  })
+}
+
+test "a version that fails is taken away, and no other slips into its place" with test_tabs {
+  play(() => {
+    cast = Cast()
+    cast.cook(20, :cups, :worked)
+    tab = joined("rae").open_tab("/recipes/{cast.id}")
+    expect ingredients(tab)[0] == "Flour 200 g"
+    cast.cook(10, :grams, :failed)
+    expect becomes_true(15s, () => ingredients(tab) == []) and tab.is_disabled("Grams")
+    tab.click("Cups")
+    expect ingredients(tab)[0] == "Flour 1⅔ cups"
+  })
+}
+
+test "a recipe whose own yield isn't released opens at the nearest that is" with test_tabs {
+  play(() => {
+    cast = Cast()
+    cast.cook(5, :cups, :worked)
+    cast.cook(5, :grams, :failed)
+    tab = joined("rae").open_tab("/")
+    expect tab.texts(css(".facts li")) == ["5 pancakes", "In cups"]
+    tab.click("Pancakes")
+    expect ingredients(tab)
+      == ["Flour ¾ cup + 1 tbsp", "Milk ½ cup + 2 tbsp", "Eggs 2", "Salt ¼ tsp"]
+  })
+}
+
+test "readers lose a recipe when it's edited past its test, shelved, or its report is taken back" {
+  play(() => {
+    (cast, rae) = (Cast(), joined("rae"))
+    (trial, reading) = (cast.cook(10, :grams, :worked), Server.cookbook.recipe(cast.id))
+    expect rae.send(reading).editions.size == 4
+    expect anonymous().send(reading) fails e and e.kind is :signed_out
+
+    report_id = cast.bo.send(Server.logbook.sheet(trial)).report_id else panic("it was reported")
+    match each(1, 2, 3, 4) {
+      1 => cast.revise(it => it.ingredients[1].grams = 400)
+      2 => cast.revise(it => it.ingredients[3].grams = 30)
+      3 => cast.ann.send(Server.offers.set_shelved(cast.id, true))
+      else => cast.bo.send(Server.trials.take_back(trial, Seen.of(report_id)))
+    }
+
+    expect rae.send(reading) fails e and e.message == "That recipe isn't in the cookbook right now."
+    expect rae.send(Server.cookbook.contents()).is_empty()
+  })
+}
+
+test "small edits can't walk a recipe away from what was tested" {
+  play(() => {
+    (cast, rae) = (Cast(), joined("rae"))
+    cast.cook(10, :grams, :worked)
+    cast.revise(it => it.ingredients[1].grams = 312)
+    expect rae.send(Server.cookbook.recipe(cast.id)).editions[0].lines[1].amount == "312 g"
+    cast.revise(it => it.ingredients[1].grams = 324)
+    expect rae.send(Server.cookbook.contents()).is_empty()
+
+    // The tolerance is the author's to set.
+    cast.revise(it => it.ratios[0].tolerance = 8)
+    expect rae.send(Server.cookbook.recipe(cast.id)).editions[0].lines[1].amount == "324 g"
+  })
+}
