@@ -51,8 +51,9 @@ fn set_up_users(name: Str) -> Customer {
     people: [user],
     staff: [copy admin, copy author],  // They may see every user's data.
     staff_only: [
-      "/_calls/desk/*", "/_calls/inspection/*", "/_calls/logbook/*", "/_calls/offers/*",
-      "/_calls/people/*", "/_calls/preview/*", "/_calls/recipes/*", "/_calls/trials/*",
+      "/_calls/desk/*", "/_calls/inspection/*", "/_calls/kitchen/*", "/_calls/logbook/*",
+      "/_calls/offers/*", "/_calls/people/*", "/_calls/preview/*", "/_calls/recipes/*",
+      "/_calls/trials/*",
     ],
     refused: [(signed_out, "/_calls/account/my_name"), (author, only_for_admins)],
     leavers: [(leaver, admin.new_call(Server.people.set_disabled(leaver_id, true)))],

@@ -6,6 +6,7 @@ import ./account_mail
 import ./cookbook
 import ./desk
 import ./inspection
+import ./kitchen
 import ./logbook
 import ./offers
 import ./people
@@ -28,6 +29,7 @@ pub fn add(edit router: backend.Router) {
   cookbook.add_routes(edit router)
   desk.add_routes(edit router)
   inspection.add_routes(edit router)
+  kitchen.add_routes(edit router)
   logbook.add_routes(edit router)
   offers.add_routes(edit router)
   people.add_routes(edit router)

@@ -8,6 +8,7 @@ import ./board_screen
 import ./cookbook_screen
 import ./desk_screen
 import ./editor_screens
+import ./kitchen_screen
 import ./people_screen
 import ./recipe_screen
 import ./reset_screens

@@ -6,6 +6,7 @@ import ../../share/version { Measure }
 import ../../src/desk
 import ../../src/inspection
 import ../../src/logbook
+import ./addresses
 import ./layout { Shell }
 import ./log_table { LogTable }
 import ./offer_controls { ShelveButton, YieldControls }
@@ -47,7 +48,7 @@ view BoardScreen(
         view version(cell, label) {
           <a
             class="version"
-            href="/desk/{id}?makes={cell.version.makes}&measure={cell.version.measure.name}"
+            href={addresses.at_desk(id, cell.version)}
             aria-label="{label} in {cell.version.measure.name}: {cell.status.label}"
             aria-current={if cell.version == @chosen.card.version { "true" }}
           >

@@ -42,6 +42,9 @@ pub view Shell(children: view()) in Layout {
           <a href="/desk" aria-current={current_in("desk")}>
             <Icon name={icons.notebook_pen}/>"Desk"
           </a>
+          <a href="/kitchen" aria-current={current_in("kitchen")}>
+            <Icon name={icons.cooking_pot}/>"Kitchen"
+          </a>
         }
         if @role is :author | :admin {
           <a href="/people" aria-current={current_in("people")}>

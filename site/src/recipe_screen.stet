@@ -5,6 +5,7 @@ import ../../share/recipe { Yield }
 import ../../share/version { Measure, Version }
 import ../../src/cookbook
 import ../../src/published { Edition, Published }
+import ./addresses
 import ./layout { Shell }
 import ./recipe_body { RecipeBody }
 
@@ -20,7 +21,7 @@ view RecipeScreen(
 
   task pin_version {
     run while makes is none or measure is none
-    if @chosen is some(edition) { router.replace(address(id, edition.version)) }
+    if @chosen is some(edition) { router.replace(addresses.in_cookbook(id, edition.version)) }
   }
 
   <title>{@recipe.title}</title>
@@ -62,10 +63,6 @@ fn first_edition(recipe: Published, makes: Yield, measure: Measure?) -> Edition?
   })
 }
 
-fn address(id: Str, version: Version) -> Href {
-  "/recipes/{id}?makes={version.makes}&measure={version.measure.name}"
-}
-
 view VersionPicker(recipe: Published, makes: Yield, measure: Measure?) {
   // There's one for each yield, and it keeps the measure if it can.
   live choices = recipe.editions.filter(it => {
@@ -79,7 +76,7 @@ view VersionPicker(recipe: Published, makes: Yield, measure: Measure?) {
       for choice in @choices key choice.version.makes {
         <button
           aria-pressed={choice.version.makes == makes}
-          on.click={router.replace(address(recipe.id, choice.version))}
+          on.click={router.replace(addresses.in_cookbook(recipe.id, choice.version))}
         >
           {choice.yield_text}
         </button>
@@ -90,7 +87,10 @@ view VersionPicker(recipe: Published, makes: Yield, measure: Measure?) {
         <button
           aria-pressed={measure == other}
           disabled={first_edition(recipe, makes, other) is none}
-          on.click={router.replace(address(recipe.id, Version { makes, measure: other }))}
+          on.click={router.replace(addresses.in_cookbook(recipe.id, Version {
+            makes,
+            measure: other,
+          }))}
         >
           if other is :grams { "Grams" } else { "Cups" }
         </button>

@@ -65,7 +65,7 @@ view ReportForm(id: Text) {
             is_destructive: true,
           ) {
             await Server.trials.give_up(id)
-            router.replace("/desk")
+            router.replace("/kitchen")
           }
         }
       >

@@ -1,0 +1,54 @@
+// A tester's own tests, and what's most worth cooking next.
+import fields
+import server/backend { User }
+import ../share/version { Version }
+import ./access
+import ./account
+import ./folder { Folder }
+import ./logbook { Logged }
+import ./plan { Step }
+import ./state { State }
+import ./verdict
+
+// `cooks` has the names of those who have started these amounts, and haven't reported.
+pub data Wanted {
+  recipe_id: Text,
+  title: Text,
+  version: Version,
+  label: Text,
+  releases: Int,
+  cooks: List<Text>,
+}
+
+pub Wanted is fields.Fields
+
+pub data Kitchen { own: List<Logged> = [], wanted: List<Wanted> = [] }
+
+export query get(user: User, db: State) -> Kitchen {
+  var kitchen = Kitchen {}
+  for folder in access.folders(db, user) {
+    for filed in folder.trials {
+      if access.is_own_trial(user, filed) { kitchen.own.push(logbook.describe(db, folder, filed)) }
+    }
+
+    if folder.is_shelved { continue }
+    for step in plan.for_recipe(folder) { kitchen.wanted.push(wanted(db, folder, step)) }
+  }
+
+  kitchen
+}
+
+fn wanted(db: State, folder: Folder, step: Step) -> Wanted {
+  cooking = folder.trials.filter(it => {
+    it.trial.report is none and verdict.has_same_amounts(it.trial.sheet.card, step.card)
+  })
+
+  Wanted {
+    recipe_id: folder.id,
+    title: folder.recipe.title,
+    version: step.card.version,
+    label: step.card.version.text(folder.recipe),
+    releases: step.releases,
+    cooks: cooking.map(it => account.name_of(db, it.tester_id)),
+  }
+}
