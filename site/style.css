@@ -10,8 +10,15 @@
 h2 { font-family: var(--font-heading); font-size: 1.3rem }
 .brand { font-family: var(--font-heading); font-size: 1.2rem }
 .account { display: flex; align-items: center; gap: 0.5rem; color: inherit; text-decoration: none }
+
+/* These cards space their parts with a gap. */
+:where(.teaser, .recipe, .panel, .welcome) > * { margin-block: 0 }
 .short-form { max-width: 28rem }
 
+.welcome { display: grid; justify-items: center; gap: 0.75rem; margin-block: 5vh 2rem; text-align: center }
+.welcome > svg { width: 3rem; height: 3rem; color: var(--primary-text) }
+.welcome h1 { font-size: 2.6rem }
+.welcome .headnote { max-width: 28rem; color: var(--muted-foreground) }
 .sign-in { width: 100%; max-width: 24rem; margin-inline: auto }
 .signed-out { visibility: hidden }
 .sign-in-again { width: 26rem; border: 0; background: none; box-shadow: none }
@@ -65,6 +72,7 @@ a.version[aria-current] { background: var(--card); box-shadow: inset 0 0 0 2px v
 .ratio-row > span { line-height: 2rem }
 
 @media (width < 44rem) {
+  .yield-fields { gap: 0.5rem; grid-template-columns: 4rem 1fr 1fr }
   .ingredient-row.headings { display: none }
   .ingredient-row, .ratio-row { padding-bottom: 0.75rem; border-bottom: 1px solid var(--border) }
   .ingredient-row { grid-template-columns: 1fr 1fr 2rem }
@@ -77,7 +85,7 @@ a.version[aria-current] { background: var(--card); box-shadow: inset 0 0 0 2px v
 
 /* Tests */
 .page { padding: clamp(1rem, 4vw, 2.5rem) }
-.report { max-width: 42rem }
+.report { max-width: 42rem; margin-top: 2rem }
 .choices { display: flex; flex-flow: row wrap; gap: 0.75rem; padding: 0; border: 0 }
 .choices label { padding: 0.7rem 1rem; border: 1px solid var(--input); border-radius: var(--radius); background: var(--card); cursor: pointer }
 .choices label:has(:checked) { border-color: var(--primary); box-shadow: inset 0 0 0 1px var(--primary) }
@@ -87,6 +95,7 @@ a.version[aria-current] { background: var(--card); box-shadow: inset 0 0 0 2px v
 @media print { .screen-only { display: none } }
 
 /* The cookbook */
+.search { width: min(16rem, 100%) }
 .teasers { display: grid; gap: 1.25rem; grid-template-columns: repeat(auto-fill, minmax(min(19rem, 100%), 1fr)); margin: 0; padding: 0; list-style: none }
 .teaser { position: relative; display: flex; flex-direction: column; gap: 0.4rem; margin: 0; border-top: 4px solid var(--primary); overflow-wrap: anywhere }
 .teaser:hover { border-color: var(--primary) }

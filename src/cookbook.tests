@@ -60,6 +60,19 @@ test "a version that fails is taken away, and no other slips into its place" wit
   })
 }
 
+test "a reader who is cooking is told if the amounts change" with test_tabs {
+  play(() => {
+    cast = Cast()
+    cast.cook(10, :grams, :worked)
+    tab = joined("rae").open_tab("/recipes/{cast.id}")
+    tab.click("20 pancakes")
+    expect tab.count(css(".alert")) == 0
+    cast.revise(it => it.ingredients[1].grams = 310)
+    expect becomes_true(15s, () => ingredients(tab)[1] == "Milk 620 g")
+    expect tab.has_text(css(".alert"), "The author has changed these ingredients")
+  })
+}
+
 test "a recipe whose own yield isn't released opens at the nearest that is" with test_tabs {
   play(() => {
     cast = Cast()

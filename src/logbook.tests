@@ -13,7 +13,8 @@ fn amounts(tab: BrowserTab) -> List<Text> { tab.texts(css(".ingredients b")) }
 test "a tester cooks a version from its sheet, reports, and can take that back" {
   play(() => {
     cast = Cast()
-    tab = cast.bo.open_tab("/desk/{cast.id}?makes=20&measure=cups")
+    tab = cast.bo.open_tab("/desk/{cast.id}")
+    tab.click("20 pancakes in cups: Needs a test")
     tab.click("Start a test")
     expect amounts(tab) == ["3⅓ cups", "2½ cups", "6", "1 tsp"]
     expect tab.texts(css(".steps li")) == ["Whisk it all together.", "Fry until golden."]

@@ -1,6 +1,7 @@
 // The page. Each screen is a view with an address. To add one, write it in a file of its own and
 // import that file here.
 import calls { CallError }
+import icons { Icon }
 import site
 import ./layout { Plain }
 import ./account_screen
@@ -23,6 +24,13 @@ const config = site.Config {}
 view ErrorPage(error: CallError) at else in Plain {
   // If a session has just ended, the layout is already offering a sign-in.
   if error.kind is :signed_out and not Server.session_ended {
+    <div class="welcome">
+      <Icon name={icons.scale}/>
+      <h1>"Every Measure"</h1>
+      <p class="headnote">
+        "Recipes that work at your size and in your cups, because someone has checked."
+      </p>
+    </div>
     <SignInForm/>
   } else {
     <h1>{error.message}</h1>

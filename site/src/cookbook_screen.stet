@@ -17,7 +17,13 @@ view CookbookScreen(edit search: Text = "") at "/" in Shell {
       <p>"Every amount here has been cooked, or checked against a batch that was."</p>
     </hgroup>
     if not @contents.is_empty() {
-      <input type="search" aria-label="Search" placeholder="Search" value={edit @search}/>
+      <input
+        class="search"
+        type="search"
+        aria-label="Search"
+        placeholder="Search"
+        value={edit @search}
+      />
     }
   </header>
   if @contents.is_empty() {

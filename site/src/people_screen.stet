@@ -11,7 +11,10 @@ view PeopleScreen() at "/people" in Shell {
   live is_admin = @my_role is :admin
 
   <title>"People"</title>
-  <h1>"People"</h1>
+  <hgroup>
+    <h1>"People"</h1>
+    <p>"Readers get the cookbook, testers also cook and report, and authors also write recipes."</p>
+  </hgroup>
   <ul class="list">
     for person in @everyone { <PersonRow person={person} is_admin={@is_admin}/> }
   </ul>

@@ -37,24 +37,38 @@ view RecipeScreen(
       measure={@chosen?.version.measure else measure}
     />
     if @chosen is some(edition) {
-      <p class="assurance">
-        <Icon name={icons.badge_check}/>
-        <span>
-          <b>"{edition.yield_text} in {edition.version.measure.name}. "</b>
-          if edition.was_cooked {
-            "These exact amounts were tested, and they worked."
-          } else {
-            "The ratios that matter are within the author's tolerance of a test that worked."
-          }
-        </span>
-      </p>
-      <RecipeBody lines={edition.lines} method={@recipe.method}/>
+      <EditionBody key={edition.version} edition={edition} method={@recipe.method}/>
     } else {
       <p class="alert warning" role="status">
         "That version isn't available right now. Choose another above."
       </p>
     }
   </article>
+}
+
+view EditionBody(edition: Edition, method: Str) {
+  var first_shown = edition.lines
+
+  <p class="assurance">
+    <Icon name={icons.badge_check}/>
+    <span>
+      <b>"{edition.yield_text} in {edition.version.measure.name}. "</b>
+      if edition.was_cooked {
+        "These exact amounts were tested, and they worked."
+      } else {
+        "The ratios that matter are within the author's tolerance of a test that worked."
+      }
+    </span>
+  </p>
+  if @first_shown != edition.lines {
+    <p class="alert warning" role="alert">
+      "The author has changed these ingredients since you opened this page."
+    </p>
+  }
+  <RecipeBody lines={edition.lines} method={method}/>
+  if edition.version.measure is :cups {
+    <p class="muted hint">"These are level US cups and spoons."</p>
+  }
 }
 
 fn first_edition(recipe: Published, makes: Yield, measure: Measure?) -> Edition? {

@@ -11,7 +11,7 @@ import ./gauge { RatioGauge }
 import ./statuses { StatusBadge }
 
 pub view VersionPanel(id: Text, inspection: Inspection, may_test: Bool) {
-  <article class="card panel" id="version">
+  <article class="card panel">
     <header>
       <hgroup>
         <h2>{inspection.label} <StatusBadge status={inspection.status}/></h2>
@@ -48,9 +48,15 @@ view StartButton(id: Text, inspection: Inspection) {
 view AmountsTable(amounts: List<AmountRow>) {
   live columns = [
     data_table.column("name", "Ingredient", sortable: false, cell_class: "wrap"),
-    data_table.column("amount", "Cook measures", sortable: false, cell_class: "measured"),
+    data_table.column("amount", "Cook measures", sortable: false, cell_class: "measured card-top"),
     data_table.column("weighs", "Which weighs", sortable: false, numeric: true),
-    data_table.column("exact", "Unrounded", sortable: false, numeric: true),
+    data_table.column(
+      "exact",
+      "Unrounded",
+      sortable: false,
+      numeric: true,
+      cell_class: "wide-only",
+    ),
     data_table.column("off", "Off by", sortable: false),
   ]
 
