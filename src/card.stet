@@ -22,12 +22,20 @@ pub fn Card.new(recipe: Recipe, version: Version) -> Card {
 }
 
 fn measure_out(ingredient: Ingredient, written_for: Yield, version: Version) -> Amount {
+  // The amount is of the right kind, and is one that a kitchen can measure.
   claim match result {
     :counted(_) => ingredient.unit is :piece
     :weighed(tenths) =>
       ingredient.unit is :cup and version.measure is :grams and rounding.is_on_scale(tenths)
     :spooned(eighths) =>
       ingredient.unit is :cup and version.measure is :cups and rounding.is_in_spoons(eighths)
+  }
+
+  // Scaling never adds or loses more than half an egg, except that there's always one.
+  claim if result is :counted(pieces) and pieces > 1 {
+    wanted = ingredient.grams.units * version.makes
+    piece = ingredient.grams_per_unit.units * written_for
+    2 * (pieces * piece - wanted).abs() <= piece
   }
 
   scaled = ingredient.grams.units * version.makes

@@ -49,7 +49,17 @@ pub fn Folder.judged(self) -> List<Judged> {
 
 // The versions that readers get.
 pub fn Folder.released(self) -> List<Judged> {
+  claim every it in result { @has_earned_release(it.card) }
+
   if @is_shelved { [] } else { @judged().filter(it => it.verdict.is_released()) }
+}
+
+// The card is the recipe's as it is now, and the sheet of a test that worked supports it.
+pub spec fn Folder.has_earned_release(self, card: Card) -> Bool {
+  not @is_shelved and card == Card(@recipe, card.version) and any filed in @trials {
+    filed.trial.report?.outcome == :worked
+      and verdict.supports(filed.trial.sheet.card, card, @recipe.ratios)
+  }
 }
 
 pub fn find(judged: [Judged], version: Version) -> read Judged? {

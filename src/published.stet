@@ -1,7 +1,7 @@
 // All of a recipe that a reader may see. It has no tests, and no amounts but the released ones.
 import ../share/recipe { Yield }
 import ../share/version { Version }
-import ./card { Printed }
+import ./card { Card, Printed }
 import ./folder { Folder }
 
 // `was_cooked` is false for a version that's covered by a test of other amounts.
@@ -19,6 +19,13 @@ pub data Published {
 
 // Returns none unless there's a version for readers.
 pub fn of(folder: Folder, author: Text) -> Published? {
+  claim if result is some(found) {
+    every edition in found.editions {
+      card = Card(folder.recipe, edition.version)
+      folder.has_earned_release(card) and edition.lines == card.printed()
+    }
+  }
+
   recipe = folder.recipe
   editions = folder.released().map(it => Edition {
     version: it.card.version,

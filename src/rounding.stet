@@ -13,6 +13,7 @@ pub spec fn is_as_near(chosen: Int, other: Int, top: Int, bottom: Int) -> Bool {
 
 pub fn to_pieces(top: Term, bottom: Term) -> Count {
   claim every other: Count { is_as_near(result, other, top, bottom) }
+  claim if result > 1 { 2 * (result * bottom - top).abs() <= bottom }
 
   max(1, (2 * top + bottom) / (2 * bottom))
 }

@@ -79,7 +79,8 @@ pub State is saved_state.Stored {
   keeps_jobs = true
   staff_role = Role.author.rank()  // The lowest rank for an export that takes `Staff`.
 
-  // This runs after every change, and nothing is saved if a rule is broken.
+  // This runs after every change, and nothing is saved if a rule is broken. Each `proved require`
+  // also shows that no mutation breaks that rule.
   fn rules(before: State, after: State, edit tx: saved_state.Tx) {
     State { names, recipes, shelved, trials } = after
     is_author = tx.role >= Role.author.rank()
@@ -87,47 +88,56 @@ pub State is saved_state.Stored {
     only_own_name = names.all_changes(before.names, (member_id, _, _) => member_id == tx.user_id)
     tx.guard_rule("only an author can set someone else's name", only_own_name or is_author)
 
-    only_own_recipes = recipes.all_changes(before.recipes, (_, old_row, new_row) => {
+    are_sound = recipes.all_new_values(
+      before.recipes,
+      row => inside(row).recipe,
+      recipe => recipe.problem() is none,
+    )
+    tx.guard_rule("a recipe's ratios and ingredients fit together", are_sound)
+
+    own_recipes = recipes.all_changes(before.recipes, (_, old_row, new_row) => {
       is_author and new_row is not none and are_owned_by(tx.user_id, old_row, new_row)
     })
 
-    tx.guard_rule("only its author can change a recipe, and nobody removes one", only_own_recipes)
-
-    are_sound = recipes.all_changes(before.recipes, (_, _, new_row) => {
-      inside(new_row else return true).recipe.problem() is none
-    })
-
-    tx.guard_rule("a recipe's ratios and ingredients fit together", are_sound)
+    kept_recipes = tx.keeps_rule("only its author can change a recipe, and it stays", own_recipes)
+    proved require kept_recipes
 
     may_shelve = shelved.all_changes(before.shelved, (id, _, _) => {
       tx.role >= Role.admin.rank() or (is_author and recipes.get(id)?.owner == tx.user_id)
     })
 
-    tx.guard_rule("only its author or an admin can shelve a recipe", may_shelve)
+    kept_shelves = tx.keeps_rule("only its author or an admin can shelve a recipe", may_shelve)
+    proved require kept_shelves
 
-    only_own_trials = trials.all_changes(before.trials, (_, old_row, new_row) => {
+    own_trials = trials.all_changes(before.trials, (_, old_row, new_row) => {
       tx.role >= Role.tester.rank() and are_owned_by(tx.user_id, old_row, new_row)
     })
 
-    tx.guard_rule("only its tester can change a test", only_own_trials)
+    kept_testers = tx.keeps_rule("only its tester can change a test", own_trials)
+    proved require kept_testers
 
-    start_as_written = trials.all_changes(before.trials, (_, old_row, new_row) => {
-      if old_row is not none { return true }
-      trial = inside(new_row else return true)
-      entry = recipes.get(trial.recipe_id) else return false
-      trial.sheet == Sheet(inside(entry).recipe, trial.sheet.card.version)
+    are_current = trials.all_changes(before.trials, (_, old_row, new_row) => {
+      old_row is not none or after.is_current(inside(new_row else return true))
     })
 
-    tx.guard_rule("a test starts with the recipe's amounts as they are then", start_as_written)
+    kept_starts = tx.keeps_rule("a test starts with the recipe's amounts as they are", are_current)
+    proved require kept_starts
 
-    keep_their_sheets = trials.all_changes(before.trials, (_, old_row, new_row) => {
+    are_fixed = trials.all_changes(before.trials, (_, old_row, new_row) => {
       was = inside(old_row else return true)
       now = inside(new_row else return was.report is none)
       now.recipe_id == was.recipe_id and now.sheet == was.sheet
     })
 
-    tx.guard_rule("a test's amounts never change, and a reported one stays", keep_their_sheets)
+    kept_sheets =
+      tx.keeps_rule("a test's amounts never change, and a reported one stays", are_fixed)
+    proved require kept_sheets
   }
+}
+
+fn State.is_current(self, trial: Trial) -> Bool {
+  row = @recipes.get(trial.recipe_id) else return false
+  trial.sheet == Sheet(inside(row).recipe, trial.sheet.card.version)
 }
 
 // Whether a row is this person's both before and after a change, wherever it exists.

@@ -40,7 +40,7 @@ test "only an author can set someone else's name" {
   expect is_allowed("bo", :author, db => db.names.put("ann", "Ann"))
 }
 
-test "only its author can change a recipe, and nobody removes one" {
+test "only its author can change a recipe, and it stays" {
   crepes = Recipe { ..pancakes(), title: "Crêpes" }
   expect is_allowed("ann", :author, db => db.recipes.put("pancakes", entry_of("ann", crepes)))
   expect is_allowed("cy", :author, db => db.recipes.put("new", entry_of("cy")))
@@ -72,7 +72,7 @@ test "only its tester can change a test" {
   expect not is_allowed("ann", :admin, db => db.trials.remove("cooking"))
 }
 
-test "a test starts with the recipe's amounts as they are then" {
+test "a test starts with the recipe's amounts as they are" {
   expect is_allowed("bo", :tester, db => db.trials.put("new", trial_of("bo")))
   expect not is_allowed("bo", :tester, db => db.trials.put("new", trial_of("bo", with_more_milk())))
 }

@@ -28,10 +28,7 @@ pub table Verdict.status(self) -> Status {
 pub fn judge(card: Card, ratios: [Ratio], findings: [Finding]) -> Verdict {
   // What's released was cooked with success, or has every ratio near that of one success.
   claim if result.is_released() {
-    any finding in findings {
-      finding.has_worked
-        and (has_same_amounts(finding.card, card) or is_near(card, finding.card, ratios))
-    }
+    any finding in findings { finding.has_worked and supports(finding.card, card, ratios) }
   }
 
   // Nobody is handed amounts that failed, unless they have worked since.
@@ -79,6 +76,11 @@ fn nearest_success(card: Card, ratios: [Ratio], findings: [Finding]) -> (Size, I
   }
 
   nearest
+}
+
+// Whether a success with the amounts on `tested` is enough for readers to have `card`.
+pub spec fn supports(tested: Card, card: Card, ratios: [Ratio]) -> Bool {
+  has_same_amounts(tested, card) or is_near(card, tested, ratios)
 }
 
 spec fn is_near(card: Card, tested: Card, ratios: [Ratio]) -> Bool {

@@ -9,12 +9,13 @@ import ./ingredient_fields { Named, named_in, new_row_id }
 pub view RatioList(edit draft: Draft<Recipe>) {
   live ingredients = named_in(@draft)
 
-  for at, _ratio in @draft.ratios {
+  for at, ratio in @draft.ratios {
+    // allow(old-index): the number is only used in labels.
     <RatioFields
       ratio={edit @draft.ratios[at]}
       number={at + 1}
       ingredients={@ingredients}
-      on.remove={_ = @draft.ratios.remove(at)}
+      on.remove={@draft.ratios.retain(other => other.id.value() != ratio.id.value())}
     />
   }
   <button
