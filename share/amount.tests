@@ -19,7 +19,7 @@ test "cups and spoons are printed as a cookbook would" {
 }
 
 // Adds up a printed amount as a cook would, in eighths of a teaspoon.
-fn measure_out(printed: Str) -> Int {
+pub fn measure_out(printed: Str) -> Int {
   fractions = [
     ("⅛", 1, 8), ("¼", 1, 4), ("⅓", 1, 3), ("⅜", 3, 8), ("½", 1, 2), ("⅝", 5, 8), ("⅔", 2, 3),
     ("¾", 3, 4), ("⅞", 7, 8),

@@ -119,3 +119,18 @@ test "an edit on one device doesn't undo one from another" with test_tabs {
     expect cast.saved().ingredients.map(it => it.grams.units) == [2_100, 3_200, 1_500, 30]
   })
 }
+
+test "an author adds an ingredient and moves it up the list" with test_tabs {
+  play(() => {
+    cast = Cast()
+    tab = cast.ann.open_tab("/desk/{cast.id}/edit")
+    tab.click("Add an ingredient")
+    pick(tab, "Ingredient 5", "Butter")
+    tab.type("Grams of ingredient 5", "30")
+    tab.press_in(css(".ingredient-rows > li:last-child > button"), "space")
+    for key in ["arrowup", "arrowup", "space"] { tab.press(key) }
+    tab.click("Save the recipe")
+    expect cast.saved().ingredients.map(it => "{it.name} {it.grams}")
+      == ["Flour 200.0", "Milk 300.0", "Butter 30.0", "Eggs 150.0", "Salt 3.0"]
+  })
+}

@@ -1,9 +1,15 @@
+import calls { Edit }
+import tasks
 import server/scenarios
 import ../share/recipe { pancakes }
-import ./account { joined }
+import ./account { joined, signed_in }
 import ./card { card_of }
 import ./cast { Cast }
 import ./main { play }
+import ./people { id_of }
+import ./recipes
+import ./logbook
+import ./cookbook
 
 with scenarios
 
@@ -53,5 +59,62 @@ test "a screen that's behind can't overwrite a report, remove it or take back an
     expect cast.bo.send(Server.trials.give_up(trial)) fails e and e.message.ends_with("on record.")
     expect cast.bo.send(Server.trials.take_back(trial, Seen.of("an earlier report"))) fails e
       and e.code == "changed_elsewhere"
+  })
+}
+
+test "when an edit races the start of a test, any sheet has the amounts that were seen" {
+  play(() => {
+    simulate(only: [], () => {
+      cast = Cast()
+      var wetter = pancakes()
+      wetter.ingredients[1].grams = 400
+      replies = tasks.map_index(3, turn => match turn {
+        0 => cast.ann.post_call(Server.recipes.update(cast.id, Edit.of(pancakes(), wetter)))
+        else => cast.bo.post_call(Server.trials.start(cast.id, Seen.of(card_of(10, :grams))))
+      })
+
+      has_started = replies[1..].any(reply => reply.status() == 200)
+      log = cast.bo.send(Server.logbook.of_recipe(cast.id))
+      expect replies[0].status() == 200 and log.size == (if has_started { 1 } else { 0 })
+      for logged in log {
+        expect cast.bo.send(Server.logbook.sheet(logged.id)).lines[1].amount == "300 g"
+      }
+    })
+  })
+}
+
+test "of two reports that are sent at once, one is saved and the other is refused" {
+  play(() => {
+    simulate(only: [], () => {
+      cast = Cast()
+      (trial, outcomes) = (cast.start(10, :grams), [Outcome.worked, Outcome.failed])
+      replies =
+        tasks.map_index(2, at => cast.bo.post_call(Server.trials.report(trial, outcomes[at], "")))
+      saved = cast.bo.send(Server.logbook.sheet(trial)).logged.outcome
+      for at, reply in replies { expect (reply.status() == 200) == (saved == outcomes[at]) }
+      expect saved is not none
+    })
+  })
+}
+
+test "a report is saved once, even if the server crashes or its disk fails" {
+  play(() => {
+    cast = Cast()
+    reporting = Server.trials.report(cast.start(10, :grams), :worked, "")
+    same_call = cast.bo.with_header("idempotency-key", "first-report")
+    _ = simulate(() => same_call.post_call(reporting))
+    same_call.send(reporting)
+    expect cast.bo.send(Server.cookbook.recipe(cast.id)).editions.size == 4
+  })
+}
+
+test "a tester who is made a reader can't report, though their earlier tests still count" {
+  play(() => {
+    (cast, admin) = (Cast(), signed_in("admin"))
+    cast.cook(10, :grams, :worked)
+    begun = cast.start(5, :grams)
+    admin.send(Server.people.set_role(id_of(admin, "bo"), :reader))
+    expect cast.bo.send(Server.trials.report(begun, :worked, "")) fails e and e.kind is :forbidden
+    expect cast.bo.send(Server.cookbook.recipe(cast.id)).editions.size == 4
   })
 }
