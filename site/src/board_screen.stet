@@ -6,12 +6,11 @@ import ../../share/version { Measure }
 import ../../src/desk
 import ../../src/inspection
 import ../../src/logbook
-import ./addresses
 import ./layout { Shell }
 import ./log_table { LogTable }
 import ./offer_controls { ShelveButton, YieldControls }
 import ./version_panel { VersionPanel }
-import ./versions_table { CellSummary, VersionsTable }
+import ./versions_table { VersionsTable }
 
 view BoardScreen(
   id: Text,
@@ -44,18 +43,7 @@ view BoardScreen(
   </header>
   <div class="board">
     <div class="stack">
-      <VersionsTable rows={@board.rows}>
-        view version(cell, label) {
-          <a
-            class="version"
-            href={addresses.at_desk(id, cell.version)}
-            aria-label="{label} in {cell.version.measure.name}: {cell.status.label}"
-            aria-current={if cell.version == @chosen.card.version { "true" }}
-          >
-            <CellSummary cell={cell}/>
-          </a>
-        }
-      </VersionsTable>
+      <VersionsTable rows={@board.rows} recipe_id={id} chosen={@chosen.card.version}/>
       <p class="muted hint">
         "Readers get a version once it's tested, or covered by a successful test whose ratios are close enough."
       </p>

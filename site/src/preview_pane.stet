@@ -1,7 +1,7 @@
 // Beside the editor, this shows what saving would do to each version.
 import ../../share/recipe { Recipe }
 import ../../src/preview
-import ./versions_table { CellSummary, VersionsTable }
+import ./versions_table { VersionsTable }
 
 pub view PreviewPane(id: Text?, draft: Recipe?) {
   <aside class="stack preview" aria-label="Preview">
@@ -30,8 +30,6 @@ view Forecast(id: Text?, draft: Recipe) {
         "Readers will lose {forecast.withdrawn.with_noun("version", "versions")} that they have now."
       </p>
     }
-    <VersionsTable rows={forecast.rows}>
-      view version(cell, _label) { <div class="version"><CellSummary cell={cell}/></div> }
-    </VersionsTable>
+    <VersionsTable rows={forecast.rows}/>
   }
 }

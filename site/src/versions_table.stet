@@ -1,11 +1,13 @@
 // A recipe's versions, with a row for each yield and a column for each measure.
 import extra/data_table
 import ../../share/percent
+import ../../share/version { Version }
 import ../../src/desk { Cell, YieldRow }
+import ./addresses
 import ./statuses { StatusBadge }
 
-// `version` draws a cell, given its yield's label.
-pub view VersionsTable(rows: List<YieldRow>, version: view(Cell, Text)) {
+// With a `recipe_id`, each version is a link to its place on that recipe's board.
+pub view VersionsTable(rows: List<YieldRow>, recipe_id: Text? = none, chosen: Version? = none) {
   live columns = [
     data_table.column("label", "Makes", sortable: false, cell_class: "yield"),
     data_table.column("in_grams", "In grams", has_data: false),
@@ -16,19 +18,29 @@ pub view VersionsTable(rows: List<YieldRow>, version: view(Cell, Text)) {
 
   <data_table.Table table={@table} label="Versions" cards={false} class="versions">
     view cell(row, field) {
-      match field {
-        "in_grams" => version(row.grams, row.label)
-        "in_cups" => version(row.cups, row.label)
-        else => {
-          <b>{row.label}</b>
-          if row.is_own { <small class="muted">"as written"</small> }
+      if field == "label" {
+        <b>{row.label}</b>
+        if row.is_own { <small class="muted">"as written"</small> }
+      } else {
+        found = if field == "in_grams" { row.grams } else { row.cups }
+        if recipe_id is some(id) {
+          <a
+            class="version"
+            href={addresses.at_desk(id, found.version)}
+            aria-label="{row.label} in {found.version.measure.name}: {found.status.label}"
+            aria-current={if chosen == found.version { "true" }}
+          >
+            <Summary cell={found}/>
+          </a>
+        } else {
+          <div class="version"><Summary cell={found}/></div>
         }
       }
     }
   </data_table.Table>
 }
 
-pub view CellSummary(cell: Cell) {
+view Summary(cell: Cell) {
   <StatusBadge status={cell.status}/>
   <small class="muted">
     if cell.drift == 0 { "no drift" } else { "drifts {percent.signed(cell.drift)}" }
