@@ -38,6 +38,17 @@ pub fn Folder.findings(self) -> List<Finding> {
   @reported().map(it => Finding { card: it.trial.sheet.card, has_worked: it.trial.has_worked() })
 }
 
+// The ids of the successes whose amounts have failed since.
+pub fn Folder.overturned(self) -> Set<Text> {
+  var ids = Set<Text>()
+  findings = @findings()
+  for at, filed in @reported() {
+    if findings[at].has_worked and verdict.is_overturned(findings, at) { ids.add(filed.id) }
+  }
+
+  ids
+}
+
 // Every version as the recipe is now.
 pub fn Folder.judged(self) -> List<Judged> {
   findings = @findings()

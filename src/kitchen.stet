@@ -27,10 +27,8 @@ pub data Kitchen { own: List<Logged> = [], wanted: List<Wanted> = [] }
 export query get(user: User, db: State) -> Kitchen {
   var kitchen = Kitchen {}
   for folder in access.folders(db, user) {
-    for filed in folder.trials {
-      if access.is_own_trial(user, filed) { kitchen.own.push(logbook.describe(db, folder, filed)) }
-    }
-
+    own = folder.trials.filter(filed => access.is_own_trial(user, filed))
+    kitchen.own.append(logbook.describe(db, folder, own))
     if folder.is_shelved { continue }
     for step in plan.for_recipe(folder) { kitchen.wanted.push(wanted(db, folder, step)) }
   }

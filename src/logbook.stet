@@ -37,14 +37,14 @@ pub data TestSheet {
 
 export query of_recipe(user: User, db: State, id: Text) -> List<Logged> {
   folder = access.folder(db, user, id)
-  folder.trials.map(filed => describe(db, folder, filed))
+  describe(db, folder, folder.trials)
 }
 
 export query sheet(user: User, db: State, id: Text) -> TestSheet {
   filed = access.trial(db, user, id)
   trial = filed.trial
   TestSheet {
-    logged: describe(db, access.folder(db, user, trial.recipe_id), filed),
+    logged: describe(db, access.folder(db, user, trial.recipe_id), [filed])[0],
     recipe_id: trial.recipe_id,
     lines: trial.sheet.card.printed(),
     method: trial.sheet.method,
@@ -53,29 +53,24 @@ export query sheet(user: User, db: State, id: Text) -> TestSheet {
   }
 }
 
-pub fn describe(db: State, folder: Folder, filed: Filed) -> Logged {
-  trial = filed.trial
-  Logged {
+// Describes some of a recipe's tests.
+pub fn describe(db: State, folder: Folder, tests: [Filed]) -> List<Logged> {
+  overturned = folder.overturned()
+  tests.map(filed => Logged {
     id: filed.id,
-    title: trial.sheet.title,
-    label: trial.sheet.label,
+    title: filed.trial.sheet.title,
+    label: filed.trial.sheet.label,
     tester: account.name_of(db, filed.tester_id),
     is_by_author: filed.tester_id == folder.author_id,
-    outcome: trial.report?.outcome,
-    notes: trial.report?.notes else "",
-    at: trial.report?.at else trial.started,
-    caveat: caveat(folder, filed),
-  }
+    outcome: filed.trial.report?.outcome,
+    notes: filed.trial.report?.notes else "",
+    at: filed.trial.report?.at else filed.trial.started,
+    caveat: caveat(folder, filed, is_overturned: overturned.has(filed.id)),
+  })
 }
 
-fn caveat(folder: Folder, filed: Filed) -> Text? {
-  position = folder.reported().find_where(it => it.id == filed.id)
-  if filed.trial.has_worked()
-      and position is some(at)
-      and verdict.is_overturned(folder.findings(), at) {
-    return "The same amounts failed in a later test."
-  }
-
+fn caveat(folder: Folder, filed: Filed, is_overturned: Bool) -> Text? {
+  if is_overturned { return "The same amounts failed in a later test." }
   tested = filed.trial.sheet.card
   current = Card(folder.recipe, tested.version)
   if carryover.change_since(tested, current, folder.recipe.ratios) is some(change) {

@@ -1,0 +1,90 @@
+#!/usr/bin/env python3
+"""Fills the built server with a whole cookbook, and reads every screen's data.
+
+One recipe is the largest that's allowed, and has been tested 200 times. It prints how long each
+query takes.
+"""
+import json
+import os
+import subprocess
+import time
+import urllib.request
+
+URL = os.environ["URL"]
+ADMIN = {"email": "admin@example.com", "password": "a-password"}
+browser = urllib.request.build_opener(urllib.request.HTTPCookieProcessor())
+
+
+def call(path, **arguments):
+    body = json.dumps(arguments).encode()
+    request = urllib.request.Request(f"{URL}/_calls/{path}", body, {"content-type": "application/json"})
+    with browser.open(request, timeout=60) as reply:
+        return json.load(reply)
+
+
+def timed(path, **arguments):
+    began = time.monotonic()
+    answer = call(path, **arguments)
+    print(f"{path}: {time.monotonic() - began:.3f} s")
+    return answer
+
+
+def sign_in():
+    for _ in range(300):
+        try:
+            return call("account/sign_in", **ADMIN)
+        except urllib.error.URLError:
+            time.sleep(0.1)
+    raise SystemExit("the server didn't start")
+
+
+def add_recipe(ingredients, ratios, yields, prose):
+    recipe = {
+        "title": "Bread", "makes": 12, "singular": "roll", "plural": "rolls", "headnote": prose, "method": prose,
+        "ingredients": [
+            {"id": n, "name": f"Épice {n}", "grams": 7 + 13 * n, "unit": "cup", "grams_per_unit": 100 + n}
+            for n in range(ingredients)
+        ],
+        "ratios": [{"id": n, "first": [n], "second": [n + 1], "tolerance": 2} for n in range(ratios)],
+    }
+    recipe_id = call("recipes/add", recipe=recipe)
+    for makes in yields:
+        call("offers/add_yield", id=recipe_id, makes=makes)
+    return recipe_id
+
+
+def cook(recipe_id, makes, measure, outcome, notes):
+    card = call("inspection/get", id=recipe_id, makes=makes, measure=measure)["card"]
+    trial = call("trials/start", recipe_id=recipe_id, seen=card)
+    call("trials/report", id=trial, outcome=outcome, notes=notes)
+
+
+def check():
+    sign_in()
+    for _ in range(150):
+        ordinary = add_recipe(12, 3, [18], "Stir it. " * 100)
+        for makes in [6, 12, 24]:
+            cook(ordinary, makes, "cups", "worked", "Good.")
+
+    prose = "é" * 8000
+    largest = add_recipe(40, 12, [1, 2, 3, 4, 5, 7, 8, 9, 500], prose)
+    for n in range(200):
+        cook(largest, 1 + n % 9, "cups", "failed" if n < 20 else "worked", prose)
+
+    assert len(timed("cookbook/contents")) == 151
+    assert len(timed("cookbook/recipe", id=largest)["editions"]) >= 9
+    assert len(timed("desk/list")["recipes"]) == 151
+    assert len(timed("desk/board", id=largest)["rows"]) == 12
+    assert len(timed("inspection/get", id=largest, measure="cups")["amounts"]) == 40
+    assert len(timed("logbook/of_recipe", id=largest)) == 200
+    assert len(timed("kitchen/get")["own"]) == 650
+
+
+settings = {"ADMIN_EMAIL": ADMIN["email"], "ADMIN_PASSWORD": ADMIN["password"]}
+with open("server.log", "w") as log:
+    server = subprocess.Popen([os.environ["PROGRAM"]], env=os.environ | settings, stderr=log)
+    try:
+        check()
+    finally:
+        server.terminate()
+        server.wait()
