@@ -36,4 +36,6 @@ A *version* is a recipe at one yield, in grams or in cups.
 - Cups are US cups of 16 tablespoons. Amounts go from ⅛ teaspoon, by ¼ teaspoon up to a tablespoon, by ½ teaspoon up to ¼ cup, by a tablespoon or ⅓ cup up to 4 cups, and then by ¼ or ⅓ cup. Halfway rounds up.
 - The author chooses which yields are offered: the one that the recipe is written for, and up to 11 others. A new recipe starts with half and double.
 - A test that's still being cooked counts for nothing. Reported tests keep counting if their tester leaves.
+- A tester starts a test before cooking it. They can take a report back, which erases its notes, and can give up a test that has no report.
+- If the version that a reader has open is withdrawn, the page says so, and never puts another in its place. If its amounts change, the page says that too.
 - A recipe is never deleted. Shelving it hides it from readers and stops new tests, though one that has begun can still be reported.
