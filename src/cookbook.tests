@@ -73,7 +73,7 @@ test "a reader who is cooking is told if the amounts change" with test_tabs {
   })
 }
 
-test "a recipe whose own yield isn't released opens at the nearest that is" with test_tabs {
+test "a recipe opens at the released yield that's nearest to its own" with test_tabs {
   play(() => {
     cast = Cast()
     cast.cook(5, :cups, :worked)
@@ -83,6 +83,10 @@ test "a recipe whose own yield isn't released opens at the nearest that is" with
     tab.click("Pancakes")
     expect ingredients(tab)
       == ["Flour ¾ cup + 1 tbsp", "Milk ½ cup + 2 tbsp", "Eggs 2", "Salt ¼ tsp"]
+
+    cast.cook(10, :cups, :worked)
+    tab.visit("/recipes/{cast.id}")
+    expect tab.has_text(css(".assurance"), "10 pancakes in grams.")
   })
 }
 

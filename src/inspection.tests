@@ -62,3 +62,14 @@ test "a version that was cooked says how it went, and an old link shows the reci
     expect tab.is_visible("Bo cooked exactly these amounts, and they didn't work.")
   })
 }
+
+test "a gauge that's exactly at its tolerance says that it's within it" {
+  play(() => {
+    cast = Cast()
+    cast.cook(10, :grams, :worked)
+    cast.revise(it => it.ingredients[0].grams = 210)
+    tab = cast.bo.open_tab("/desk/{cast.id}")
+    expect tab.texts(css(".figures > span"))[1..3] == ["+5% from 1 : 1.50 as tested", "Within ±5%"]
+    expect tab.attribute(css(".gauge:first-child circle"), "cx") == "75%"
+  })
+}

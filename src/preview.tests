@@ -25,6 +25,12 @@ test "the editor warns of the versions that an edit would take from readers" wit
     expect tab.is_visible("Readers will lose 4 versions that they have now.")
     expect cast.saved() == pancakes()
 
+    // Gaining the two half batches doesn't make up for losing the others.
+    tab.type("Grams of ingredient 2", "285")
+    tab.type("Tolerance of ratio 2", "30")
+    expect tab.texts(css(".preview .verdict"))[..2] == ["Covered", "Covered"]
+    expect tab.is_visible("Readers will lose 4 versions that they have now.")
+
     tab.type("Ingredient 2", "Flour")
     expect tab.is_visible("It isn't ready yet. Flour is listed twice. Give each its own name.")
   })
