@@ -59,7 +59,7 @@ a.version[aria-current] { background: var(--card); box-shadow: inset 0 0 0 2px v
 }
 
 .editor { display: grid; gap: 2rem; grid-template-columns: minmax(0, 1fr) }
-.editor :is(input, select, textarea) { width: 100%; min-width: 0; max-width: none }
+.editor :is(input, select, textarea) { width: 100%; min-width: 0; max-width: none; scroll-margin-top: 7rem }
 .editor label.input { white-space: nowrap; font-weight: 400 }
 .yield-fields { display: grid; gap: 1rem; grid-template-columns: 6rem 1fr 1fr }
 .add-row { align-self: start; justify-self: start }
@@ -89,13 +89,13 @@ a.version[aria-current] { background: var(--card); box-shadow: inset 0 0 0 2px v
 .choices { display: flex; flex-flow: row wrap; gap: 0.75rem; padding: 0; border: 0 }
 .choices label { padding: 0.7rem 1rem; border: 1px solid var(--input); border-radius: var(--radius); background: var(--card); cursor: pointer }
 .choices label:has(:checked) { border-color: var(--primary); box-shadow: inset 0 0 0 1px var(--primary) }
-.notes { white-space: pre-wrap; overflow-wrap: anywhere }
+.notes { padding-inline-start: 1rem; border-inline-start: 3px solid var(--border); color: inherit; font-size: 1.1rem; white-space: pre-wrap; overflow-wrap: anywhere }
 .excerpt { display: -webkit-box; -webkit-box-orient: vertical; -webkit-line-clamp: 2; overflow: hidden }
 .log small { display: block }
 @media print { .screen-only { display: none } }
 
 /* The cookbook */
-.search { width: min(16rem, 100%) }
+.search { flex: 0 1 16rem; width: 16rem }
 .teasers { display: grid; gap: 1.25rem; grid-template-columns: repeat(auto-fill, minmax(min(19rem, 100%), 1fr)); margin: 0; padding: 0; list-style: none }
 .teaser { position: relative; display: flex; flex-direction: column; gap: 0.4rem; margin: 0; border-top: 4px solid var(--primary); overflow-wrap: anywhere }
 .teaser:hover { border-color: var(--primary) }

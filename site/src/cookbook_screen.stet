@@ -14,7 +14,7 @@ view CookbookScreen(edit search: Text = "") at "/" in Shell {
   <header>
     <hgroup>
       <h1>"The cookbook"</h1>
-      <p>"Every amount here has been cooked, or checked against a batch that was."</p>
+      <p>"Every version here has been cooked, or checked against a batch that was."</p>
     </hgroup>
     if not @contents.is_empty() {
       <input
