@@ -16,7 +16,7 @@ Open http://127.0.0.1:8081 and sign in. The desk offers three sample recipes, an
 ## What's proved
 - **What readers get.** Each version that's prepared for readers is the current recipe's, and a test that worked either had the same amounts or has every marked ratio within tolerance. That starts from the recipe's stored tests. Fetching those, weighing a card's amounts, matching two cards' amounts and printing them are only tested.
 - **Failures.** Given a recipe's reports in order, amounts that failed aren't released unless they've worked since. Putting the reports in order is only tested.
-- **No needless tests.** A version isn't marked as needing a test if a success that still counts is within tolerance. Which successes still count is only tested.
+- **No needless tests.** The verdict on a version never asks for a test if a success that still counts is within tolerance. Which successes still count, and that every released version reaches the cookbook, are only tested.
 - **Rounding.** An ingredient that's marked as whole pieces is always a whole number, nothing rounds to zero, and a quantity rounds to the nearest amount that the scale or the spoons have. Working out the quantity to round is only tested, apart from that for pieces.
 - **Drift.** The figure for a ratio is within a tolerance just when the exact drift is.
 - **Saved data, for every mutation.** A test starts with the recipe's amounts as they are then, and those never change. Only its tester changes a test, only its author changes a recipe, and only its author or an admin shelves one.

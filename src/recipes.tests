@@ -121,6 +121,7 @@ test "an edit on one device doesn't undo one from another" with test_tabs {
 }
 
 test "an author adds an ingredient and moves it up the list" with test_tabs {
+  set_time_limit(2m)  // Dragging needs a real browser.
   play(() => {
     cast = Cast()
     tab = cast.ann.open_tab("/desk/{cast.id}/edit")

@@ -20,6 +20,8 @@ pub data Entry { recipe: Recipe, other_yields: List<Yield> }
 pub data Sheet { title: Text, label: Text, card: Card, method: Text }
 
 pub fn Sheet.new(recipe: Recipe, version: Version) -> Sheet {
+  claim result.card == Card(recipe, version)
+
   Sheet {
     title: recipe.title,
     label: version.text(recipe),

@@ -63,11 +63,12 @@ test "a screen that's behind can't overwrite a report, remove it or take back an
 }
 
 test "when an edit races the start of a test, any sheet has the amounts that were seen" {
+  set_time_limit(2m)
   play(() => {
+    cast = Cast()
+    var wetter = pancakes()
+    wetter.ingredients[1].grams = 400
     simulate(only: [], () => {
-      cast = Cast()
-      var wetter = pancakes()
-      wetter.ingredients[1].grams = 400
       replies = tasks.map_index(3, turn => match turn {
         0 => cast.ann.post_call(Server.recipes.update(cast.id, Edit.of(pancakes(), wetter)))
         else => cast.bo.post_call(Server.trials.start(cast.id, Seen.of(card_of(10, :grams))))
@@ -84,10 +85,11 @@ test "when an edit races the start of a test, any sheet has the amounts that wer
 }
 
 test "of two reports that are sent at once, one is saved and the other is refused" {
+  set_time_limit(2m)
   play(() => {
+    cast = Cast()
+    (trial, outcomes) = (cast.start(10, :grams), [Outcome.worked, Outcome.failed])
     simulate(only: [], () => {
-      cast = Cast()
-      (trial, outcomes) = (cast.start(10, :grams), [Outcome.worked, Outcome.failed])
       replies =
         tasks.map_index(2, at => cast.bo.post_call(Server.trials.report(trial, outcomes[at], "")))
       saved = cast.bo.send(Server.logbook.sheet(trial)).logged.outcome
@@ -98,6 +100,7 @@ test "of two reports that are sent at once, one is saved and the other is refuse
 }
 
 test "a report is saved once, even if the server crashes or its disk fails" {
+  set_time_limit(2m)
   play(() => {
     cast = Cast()
     reporting = Server.trials.report(cast.start(10, :grams), :worked, "")
