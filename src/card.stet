@@ -11,7 +11,11 @@ pub data Line { ingredient: Ingredient, amount: Amount }
 pub data Card { version: Version, written_for: Yield, lines: List<Line> }
 
 pub fn Card.new(recipe: Recipe, version: Version) -> Card {
+  claim result.version == version and result.written_for == recipe.makes
   claim result.lines.map(line => line.ingredient) == recipe.ingredients
+  claim every line in result.lines {
+    is_rounded_from(line.amount, line.ingredient, recipe.makes, version)
+  }
 
   lines = recipe.ingredients.map(ingredient => Line {
     ingredient,
@@ -21,15 +25,50 @@ pub fn Card.new(recipe: Recipe, version: Version) -> Card {
   Card { version, written_for: recipe.makes, lines }
 }
 
-fn measure_out(ingredient: Ingredient, written_for: Yield, version: Version) -> Amount {
-  // The amount is of the right kind, and is one that a kitchen can measure.
-  claim match result {
+// Of all the amounts that a kitchen can measure, this is the nearest to the scaled quantity.
+pub spec fn is_rounded_from(
+  amount: Amount,
+  ingredient: Ingredient,
+  written_for: Yield,
+  version: Version,
+) -> Bool {
+  wanted = ingredient.grams.units * version.makes * weight_of_tenth
+  can_measure(amount, ingredient, version.measure) and every other: Amount {
+    if can_measure(other, ingredient, version.measure) {
+      rounding.is_as_near(
+        weighs(amount, ingredient),
+        weighs(other, ingredient),
+        wanted,
+        written_for,
+      )
+    }
+  }
+}
+
+// The amount is of the right kind, and is one that the scale or the spoons have.
+pub spec fn can_measure(amount: Amount, ingredient: Ingredient, measure: Measure) -> Bool {
+  match amount {
     :counted(_) => ingredient.unit is :piece
     :weighed(tenths) =>
-      ingredient.unit is :cup and version.measure is :grams and rounding.is_on_scale(tenths)
+      ingredient.unit is :cup and measure is :grams and rounding.is_on_scale(tenths)
     :spooned(eighths) =>
-      ingredient.unit is :cup and version.measure is :cups and rounding.is_in_spoons(eighths)
+      ingredient.unit is :cup and measure is :cups and rounding.is_in_spoons(eighths)
   }
+}
+
+// What ends up in the bowl when a cook measures this amount. It never looks at the grams that the
+// author wrote. A cup is 16 tablespoons of 3 teaspoons.
+pub spec fn weighs(amount: Amount, ingredient: Ingredient) -> Int {
+  per_unit = ingredient.grams_per_unit.units
+  match amount {
+    :weighed(tenths) => tenths * weight_of_tenth
+    :spooned(eighths) => eighths * per_unit * (weight_of_tenth / (16 * 3 * 8))
+    :counted(pieces) => pieces * per_unit * weight_of_tenth
+  }
+}
+
+fn measure_out(ingredient: Ingredient, written_for: Yield, version: Version) -> Amount {
+  claim is_rounded_from(result, ingredient, written_for, version)
 
   // Scaling never adds or loses more than half an egg, except that there's always one.
   claim if result is :counted(pieces) and pieces > 1 {
@@ -52,6 +91,8 @@ pub const weight_of_tenth = 384
 
 // What the rounded amount weighs.
 pub fn Line.weight(self) -> Int {
+  claim result == weighs(@amount, @ingredient) and result > 0
+
   per_unit = @ingredient.grams_per_unit.units
   match @amount {
     :weighed(tenths) => tenths * weight_of_tenth
@@ -60,7 +101,16 @@ pub fn Line.weight(self) -> Int {
   }
 }
 
+// What a cook who follows the card puts in of these ingredients, all together.
+pub spec fn Card.in_bowl(self, ids: [Int]) -> Int {
+  @lines
+    .filter(line => ids.has(line.ingredient.id))
+    .sum(line => weighs(line.amount, line.ingredient))
+}
+
 pub fn Card.weight_of(self, ids: [Int]) -> Int {
+  claim result == @in_bowl(ids)
+
   @lines.sum(line => if ids.has(line.ingredient.id) { line.weight() } else { 0 })
 }
 
@@ -68,5 +118,10 @@ pub fn Card.weight_of(self, ids: [Int]) -> Int {
 pub data Printed { name: Text, amount: Text }
 
 pub fn Card.printed(self) -> List<Printed> {
+  claim result.size == @lines.size
+  claim every at, line in @lines {
+    result[at].name == line.ingredient.name and result[at].amount == line.amount.text()
+  }
+
   @lines.map(line => Printed { name: line.ingredient.name, amount: line.amount.text() })
 }

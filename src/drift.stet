@@ -6,13 +6,24 @@ import ./card { Card }
 // The weights of a ratio's two sides.
 pub data Proportion { first: Int, second: Int }
 
+// The brief's main rule: a ratio is that of the rounded amounts, which are the ones that are
+// printed.
 pub fn on_card(ratio: Ratio, card: Card) -> Proportion {
+  claim result.first == card.in_bowl(ratio.first) and result.second == card.in_bowl(ratio.second)
+
   Proportion { first: card.weight_of(ratio.first), second: card.weight_of(ratio.second) }
 }
 
 // The ratio before any rounding.
 pub fn as_written(ratio: Ratio, recipe: Recipe) -> Proportion {
+  claim result.first == written(recipe, ratio.first)
+  claim result.second == written(recipe, ratio.second)
+
   Proportion { first: grams_of(recipe, ratio.first), second: grams_of(recipe, ratio.second) }
+}
+
+spec fn written(recipe: Recipe, ids: [Int]) -> Int {
+  recipe.ingredients.sum(it => if ids.has(it.id) { it.grams.units } else { 0 })
 }
 
 fn grams_of(recipe: Recipe, ids: [Int]) -> Int {
@@ -22,8 +33,18 @@ fn grams_of(recipe: Recipe, ids: [Int]) -> Int {
 // In tenths of a percent. Anything larger is given as the largest.
 pub type Drift = Int where -1_000 <= it <= 10_000
 
+// A proportion, in a proof's numbers, which have no limit.
+pub spec data Exact { first: Int, second: Int }
+
+pub spec fn Proportion.exact(self) -> Exact { Exact { first: @first, second: @second } }
+
+// The ratio that a cook who follows the card ends up with.
+pub spec fn in_bowl(ratio: Ratio, card: Card) -> Exact {
+  Exact { first: card.in_bowl(ratio.first), second: card.in_bowl(ratio.second) }
+}
+
 // The brief's rule: `actual` differs from `reference` by at most `tolerance` percent of it.
-pub spec fn is_near(actual: Proportion, reference: Proportion, tolerance: Tolerance) -> Bool {
+pub spec fn is_near(actual: Exact, reference: Exact, tolerance: Tolerance) -> Bool {
   ours = actual.first * reference.second
   theirs = actual.second * reference.first
   ours > 0 and theirs > 0 and (ours - theirs).abs() * 1_000 <= tolerance.units * theirs
@@ -33,7 +54,12 @@ pub spec fn is_near(actual: Proportion, reference: Proportion, tolerance: Tolera
 // one is. A proportion with an empty side is near nothing.
 pub fn between(actual: Proportion, reference: Proportion) -> Drift {
   claim every tolerance: Tolerance {
-    (result.abs() <= tolerance.units) == is_near(actual, reference, tolerance)
+    (result.abs() <= tolerance.units) == is_near(actual.exact(), reference.exact(), tolerance)
+  }
+
+  // It's negative just when there's less of the first side than there should be.
+  claim if actual.first > 0 and actual.second > 0 and reference.first > 0 and reference.second > 0 {
+    (result < 0) == (actual.first * reference.second < reference.first * actual.second)
   }
 
   ours = i128(actual.first) * reference.second
@@ -44,6 +70,11 @@ pub fn between(actual: Proportion, reference: Proportion) -> Drift {
 }
 
 pub fn from_written(ratio: Ratio, card: Card, recipe: Recipe) -> Drift {
+  claim every tolerance: Tolerance {
+    unrounded = Exact { first: written(recipe, ratio.first), second: written(recipe, ratio.second) }
+    (result.abs() <= tolerance.units) == is_near(in_bowl(ratio, card), unrounded, tolerance)
+  }
+
   between(on_card(ratio, card), as_written(ratio, recipe))
 }
 

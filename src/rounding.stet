@@ -6,9 +6,11 @@ import ../share/amount { Count, cup, quarter_cup, tablespoon, third_cup }
 // This has room for the heaviest ingredient at the largest yield.
 pub type Term = Int where 1 <= it <= 100_000_000_000
 
-// Whether `chosen` is at least as near to `top / bottom` as `other` is.
+// Whether `chosen` is at least as near to `top / bottom` as `other` is. Of two that are as near, it
+// has to be the larger.
 pub spec fn is_as_near(chosen: Int, other: Int, top: Int, bottom: Int) -> Bool {
-  (chosen * bottom - top).abs() <= (other * bottom - top).abs()
+  (ours, theirs) = ((chosen * bottom - top).abs(), (other * bottom - top).abs())
+  ours < theirs or (ours == theirs and chosen >= other)
 }
 
 pub fn to_pieces(top: Term, bottom: Term) -> Count {

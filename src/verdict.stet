@@ -85,7 +85,7 @@ pub spec fn supports(tested: Card, card: Card, ratios: [Ratio]) -> Bool {
 
 spec fn is_near(card: Card, tested: Card, ratios: [Ratio]) -> Bool {
   every ratio in ratios {
-    drift.is_near(drift.on_card(ratio, card), drift.on_card(ratio, tested), ratio.tolerance)
+    drift.is_near(drift.in_bowl(ratio, card), drift.in_bowl(ratio, tested), ratio.tolerance)
   }
 }
 
