@@ -36,7 +36,14 @@ pub const max_ratios = 12
 
 pub fn Recipe.yield_text(self, makes: Yield) -> Text { makes.with_noun(@singular, @plural) }
 
-pub fn is_same_name(a: Str, b: Str) -> Bool { a == b or unicode.name_key(a) == unicode.name_key(b) }
+// Capitals, and spaces at either end, don't make another name.
+pub spec fn names_match(a: Str, b: Str) -> Bool { unicode.name_key(a) == unicode.name_key(b) }
+
+pub fn is_same_name(a: Str, b: Str) -> Bool {
+  claim result == names_match(a, b)
+
+  a == b or unicode.name_key(a) == unicode.name_key(b)
+}
 
 // Says what's wrong with the way that the recipe's parts fit together, if anything is.
 pub fn Recipe.problem(self) -> Text? {

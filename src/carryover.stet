@@ -1,13 +1,40 @@
 // Whether a test can be compared with a recipe that has been edited since. Ratios only say that two
 // cards are alike if the cards have the same ingredients, and nothing has moved outside the ratios.
-import ../share/recipe { Ratio, is_same_name }
+import ../share/recipe { Ratio, is_same_name, names_match }
 import ./card { Card, Line }
 
 // Each case has an ingredient's name.
 pub type Change = added(Text) | removed(Text) | reweighed(Text) | altered(Text)
 
+// The two cards have the same ingredients, and any difference in them is one that the ratios see.
+pub spec fn carries_over(tested: Card, current: Card, ratios: [Ratio]) -> Bool {
+  opaque
+  none_is_gone = every was in tested.lines {
+    any now in current.lines { is_one_ingredient(was, now) }
+  }
+
+  none_is_gone and every now in current.lines { is_accounted_for(now, tested, current, ratios) }
+}
+
+spec fn is_one_ingredient(was: Line, now: Line) -> Bool {
+  was.ingredient.id == now.ingredient.id and names_match(was.ingredient.name, now.ingredient.name)
+}
+
+spec fn is_accounted_for(now: Line, tested: Card, current: Card, ratios: [Ratio]) -> Bool {
+  was = tested.lines.first_where(line => is_one_ingredient(line, now)) else return false
+  (before, after) = (was.ingredient, now.ingredient)
+  weight_is_known = was.amount is :weighed(_)
+    or (before.unit == after.unit and before.grams_per_unit == after.grams_per_unit)
+  is_in_a_ratio = any ratio in ratios { ratio.first.has(after.id) or ratio.second.has(after.id) }
+  serving_is_same =
+    before.grams.units * current.written_for == after.grams.units * tested.written_for
+  weight_is_known and (is_in_a_ratio or serving_is_same)
+}
+
 // Returns the first change that rules out comparing `current` with `tested`.
 pub fn change_since(tested: Card, current: Card, ratios: [Ratio]) -> Change? {
+  claim (result is none) == carries_over(tested, current, ratios)
+
   for line in current.lines {
     (id, name) = (line.ingredient.id, line.ingredient.name)
     earlier = line_for(line, tested) else return :added(name)

@@ -1,7 +1,7 @@
 // Decides whether readers may have a card, from the tests that have been reported.
-import ../share/recipe { Ratio, is_same_name }
+import ../share/recipe { Ratio, is_same_name, names_match }
 import ../share/version { Status }
-import ./card { Card }
+import ./card { Card, Line }
 import ./carryover
 import ./drift
 
@@ -26,28 +26,36 @@ pub table Verdict.status(self) -> Status {
 }
 
 pub fn judge(card: Card, ratios: [Ratio], findings: [Finding]) -> Verdict {
-  // What's released was cooked with success, or has every ratio near that of one success.
-  claim if result.is_released() {
-    any finding in findings { finding.has_worked and supports(finding.card, card, ratios) }
+  // What's released rests on a success that still stands.
+  claim if result is :worked(at) | :covered(at) {
+    at < findings.size and still_stands(findings, at) and supports(findings[at].card, card, ratios)
+  }
+
+  // If these very amounts have been cooked, their latest test decides, and nothing else does.
+  claim match result {
+    :worked(at) => is_last_word(findings, at, card) and findings[at].has_worked
+    :failed(at) => is_last_word(findings, at, card) and not findings[at].has_worked
+    else => every finding in findings { not reads_the_same(finding.card, card) }
   }
 
   // Nobody is handed amounts that failed, unless they have worked since.
   claim every at in 0..findings.size {
-    if result.is_released() and has_same_amounts(findings[at].card, card) {
+    if result.is_released() and reads_the_same(findings[at].card, card) {
       any later in at..findings.size {
-        findings[later].has_worked and has_same_amounts(findings[later].card, card)
+        findings[later].has_worked and reads_the_same(findings[later].card, card)
       }
     }
   }
 
-  // A new test is only asked for if no success that still counts is near.
+  // A new test is only asked for if no success that still stands is enough.
   claim if result is :drifted(_) | :untested {
     every at in 0..findings.size {
-      not (can_vouch(findings, at, card, ratios) and is_near(card, findings[at].card, ratios))
+      not (still_stands(findings, at) and supports(findings[at].card, card, ratios))
     }
   }
 
   if findings.find_last_where(finding => has_same_amounts(finding.card, card)) is some(at) {
+    prove is_last_word(findings, at, card)
     return if findings[at].has_worked { :worked(at) } else { :failed(at) }
   }
 
@@ -57,15 +65,28 @@ pub fn judge(card: Card, ratios: [Ratio], findings: [Finding]) -> Verdict {
 
 // Returns its position and its excess. Of two that are as near, it's the earlier.
 fn nearest_success(card: Card, ratios: [Ratio], findings: [Finding]) -> (Size, Int)? {
+  claim if result is some((at, over)) {
+    can_compare(findings, at, card, ratios)
+      and (over <= 0) == is_near(card, findings[at].card, ratios)
+  }
+
+  claim every at in 0..findings.size {
+    if can_compare(findings, at, card, ratios) and is_near(card, findings[at].card, ratios) {
+      result is some((_, over)) and over <= 0
+    }
+  }
+
   var nearest: (Size, Int)? = none
   for at, finding in findings {
     invariant if nearest is some((best, least)) {
-      best < at and findings[best].has_worked and least == excess(card, findings[best].card, ratios)
+      can_compare(findings, best, card, ratios)
+        and (least <= 0) == is_near(card, findings[best].card, ratios)
     }
 
     invariant every earlier in 0..at {
-      if can_vouch(findings, earlier, card, ratios) {
-        nearest is some((_, least)) and least <= excess(card, findings[earlier].card, ratios)
+      if can_compare(findings, earlier, card, ratios)
+          and is_near(card, findings[earlier].card, ratios) {
+        nearest is some((_, least)) and least <= 0
       }
     }
 
@@ -80,7 +101,34 @@ fn nearest_success(card: Card, ratios: [Ratio], findings: [Finding]) -> (Size, I
 
 // Whether a success with the amounts on `tested` is enough for readers to have `card`.
 pub spec fn supports(tested: Card, card: Card, ratios: [Ratio]) -> Bool {
-  has_same_amounts(tested, card) or is_near(card, tested, ratios)
+  reads_the_same(tested, card)
+    or (carryover.carries_over(tested, card, ratios) and is_near(card, tested, ratios))
+}
+
+// It worked, and its amounts haven't failed since.
+pub spec fn still_stands(findings: [Finding], at: Int) -> Bool {
+  0 <= at < findings.size and findings[at].has_worked and every later in at + 1..findings.size {
+    findings[later].has_worked or not reads_the_same(findings[later].card, findings[at].card)
+  }
+}
+
+// It's the latest test of the amounts on `card`.
+pub spec fn is_last_word(findings: [Finding], at: Int, card: Card) -> Bool {
+  0 <= at < findings.size
+    and reads_the_same(findings[at].card, card)
+    and every later in at + 1..findings.size { not reads_the_same(findings[later].card, card) }
+}
+
+// Whatever one card calls for, the other calls for the same amount of it.
+pub spec fn reads_the_same(a: Card, b: Card) -> Bool {
+  opaque
+  (every line in a.lines { calls_for(b, line) }) and (every line in b.lines { calls_for(a, line) })
+}
+
+spec fn calls_for(card: Card, wanted: Line) -> Bool {
+  any line in card.lines {
+    line.amount == wanted.amount and names_match(line.ingredient.name, wanted.ingredient.name)
+  }
 }
 
 spec fn is_near(card: Card, tested: Card, ratios: [Ratio]) -> Bool {
@@ -102,7 +150,13 @@ pub fn excess(card: Card, tested: Card, ratios: [Ratio]) -> Int {
   worst
 }
 
+spec fn can_compare(findings: [Finding], at: Int, card: Card, ratios: [Ratio]) -> Bool {
+  still_stands(findings, at) and carryover.carries_over(findings[at].card, card, ratios)
+}
+
 fn can_vouch(findings: [Finding], at: Size, card: Card, ratios: [Ratio]) -> Bool {
+  claim result == can_compare(findings, at, card, ratios)
+
   findings[at].has_worked
     and carryover.change_since(findings[at].card, card, ratios) is none
     and not is_overturned(findings, at)
@@ -110,13 +164,26 @@ fn can_vouch(findings: [Finding], at: Size, card: Card, ratios: [Ratio]) -> Bool
 
 // Whether the same amounts have failed in a later test.
 pub fn is_overturned(findings: [Finding], at: Size) -> Bool {
+  claim if findings[at].has_worked { result != still_stands(findings, at) }
+
   findings[at + 1..].any(later => {
     not later.has_worked and has_same_amounts(later.card, findings[at].card)
   })
 }
 
+// So "the same amounts" sorts cards into groups, and one test can have the last word on a group.
+pub proof fn reading_the_same_is_an_equivalence(a: Card, b: Card, c: Card) {
+  about reads_the_same(a, b), reads_the_same(b, c)
+  claim reads_the_same(a, a) and reads_the_same(a, b) == reads_the_same(b, a)
+  claim if reads_the_same(a, b) and reads_the_same(b, c) { reads_the_same(a, c) }
+}
+
 // Whether a cook would read the same thing on both cards, in whatever order.
-pub fn has_same_amounts(a: Card, b: Card) -> Bool { is_all_on(a, b) and is_all_on(b, a) }
+pub fn has_same_amounts(a: Card, b: Card) -> Bool {
+  claim result == reads_the_same(a, b)
+
+  is_all_on(a, b) and is_all_on(b, a)
+}
 
 fn is_all_on(card: Card, other: Card) -> Bool {
   card.lines.all(line => {
