@@ -2,6 +2,7 @@
 import ../share/recipe { Recipe, Yield }
 import ../share/version { Measure, Version }
 import ./card { Card }
+import ./promise
 import ./state { Trial }
 import ./verdict { Finding, Verdict }
 
@@ -18,23 +19,38 @@ pub data Folder {
 
 pub data Judged { card: Card, verdict: Verdict }
 
+pub spec fn Folder.offers(self, makes: Yield) -> Bool {
+  makes == @recipe.makes or @other_yields.has(makes)
+}
+
 // From the smallest to the largest.
 pub fn Folder.yields(self) -> List<Yield> {
+  claim every makes: Yield { result.has(makes) == @offers(makes) }
+
   var yields = @other_yields.filter(makes => makes != @recipe.makes)
   yields.push(@recipe.makes)
   yields.sorted()
 }
 
 pub fn Folder.versions(self) -> List<Version> {
+  claim every version: Version { result.has(version) == @offers(version.makes) }
+
   @yields().flat_map(makes => Measure.all.map(measure => Version { makes, measure }))
 }
 
-// In the order that they were reported, which is the one that a verdict's position refers to.
+// In the order that they were reported, which is the one that a verdict's position refers to. No
+// two reports should share an id, but if they did, a failure would have the last word.
 pub fn Folder.reported(self) -> List<Filed> {
-  @trials.filter(it => it.trial.report is not none).sorted_by(it => it.trial.report?.id else "")
+  claim promise.are_in_order(result, @trials)
+
+  @trials
+    .filter(it => it.trial.report is not none)
+    .sorted_by(it => (it.trial.report?.id else "", not it.trial.has_worked()))
 }
 
 pub fn Folder.findings(self) -> List<Finding> {
+  claim promise.are_findings_of(result, @reported())
+
   @reported().map(it => Finding { card: it.trial.sheet.card, has_worked: it.trial.has_worked() })
 }
 
@@ -51,26 +67,53 @@ pub fn Folder.overturned(self) -> Set<Text> {
 
 // Every version as the recipe is now.
 pub fn Folder.judged(self) -> List<Judged> {
+  claim every it in result { @is_fair(it) and @offers(it.card.version.makes) }
+  claim every version: Version {
+    if @offers(version.makes) {
+      any it in result { it.card.version == version }
+    }
+  }
+
   findings = @findings()
-  @versions().map(version => {
-    card = Card(@recipe, version)
-    Judged { card, verdict: verdict.judge(card, @recipe.ratios, findings) }
-  })
+  @versions().map(version => @judge(version, findings))
+}
+
+fn Folder.judge(self, version: Version, findings: [Finding]) -> Judged {
+  proved require promise.are_findings_of(findings, @reported())
+  claim result.card.version == version and @is_fair(result)
+
+  card = Card(@recipe, version)
+  proof promise.support_agrees(card, @recipe.ratios, findings, @reported(), @trials)
+  proof promise.last_word_agrees(card, findings, @reported(), @trials)
+  Judged { card, verdict: verdict.judge(card, @recipe.ratios, findings) }
+}
+
+// The card is the recipe's as it is now, and the verdict is the one that the saved tests call for.
+pub spec fn Folder.is_fair(self, judged: Judged) -> Bool {
+  (card, status) = (judged.card, judged.verdict.status())
+  is_deserved = promise.is_deserved(card, @recipe.ratios, @trials)
+  card == Card(@recipe, card.version)
+    and (status is :tested | :covered) == is_deserved
+    and (status is :tested) == (is_deserved and promise.was_cooked(card, @trials))
+    and (status is :failed) == promise.has_failed_last(card, @trials)
 }
 
 // The versions that readers get.
 pub fn Folder.released(self) -> List<Judged> {
-  claim every it in result { @has_earned_release(it.card) }
+  claim every it in result { @is_fair(it) and @has_earned_release(it.card.version) }
+  claim every version: Version {
+    if @has_earned_release(version) {
+      any it in result { it.card.version == version }
+    }
+  }
 
   if @is_shelved { [] } else { @judged().filter(it => it.verdict.is_released()) }
 }
 
-// The card is the recipe's as it is now, and the sheet of a test that worked supports it.
-pub spec fn Folder.has_earned_release(self, card: Card) -> Bool {
-  not @is_shelved and card == Card(@recipe, card.version) and any filed in @trials {
-    filed.trial.report?.outcome == :worked
-      and verdict.supports(filed.trial.sheet.card, card, @recipe.ratios)
-  }
+pub spec fn Folder.has_earned_release(self, version: Version) -> Bool {
+  not @is_shelved
+    and @offers(version.makes)
+    and promise.is_deserved(Card(@recipe, version), @recipe.ratios, @trials)
 }
 
 pub fn find(judged: [Judged], version: Version) -> read Judged? {

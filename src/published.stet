@@ -3,6 +3,7 @@ import ../share/recipe { Yield }
 import ../share/version { Version }
 import ./card { Card, Printed }
 import ./folder { Folder }
+import ./promise
 
 // `was_cooked` is false for a version that's covered by a test of other amounts.
 pub data Edition { version: Version, yield_text: Text, lines: List<Printed>, was_cooked: Bool }
@@ -17,12 +18,62 @@ pub data Published {
   editions: List<Edition>,  // from the smallest yield, and never empty
 }
 
+// This is all that a reader gets of the folder: the recipe's words, and just the versions that have
+// earned their release. A new field won't compile until it's listed here.
+pub spec fn Published.is_true_to(self, folder: Folder, author: Text) -> Bool {
+  recipe = folder.recipe
+  has_its_words = self == Published {
+    id: folder.id,
+    title: recipe.title,
+    author,
+    headnote: recipe.headnote,
+    method: recipe.method,
+    usual_yield: @usual_yield,
+    editions: @editions,
+  }
+
+  are_earned = every edition in @editions {
+    folder.has_earned_release(edition.version) and edition.is_true_to(folder)
+  }
+
+  none_is_missed = every version: Version {
+    if folder.has_earned_release(version) {
+      any edition in @editions { edition.version == version }
+    }
+  }
+
+  opens_at_one = any edition in @editions { edition.version.makes == @usual_yield }
+  has_its_words and are_earned and none_is_missed and opens_at_one
+}
+
+spec fn Edition.is_true_to(self, folder: Folder) -> Bool {
+  card = Card(folder.recipe, @version)
+  self == Edition {
+    version: @version,
+    yield_text: folder.recipe.yield_text(@version.makes),
+    lines: card.printed(),
+    was_cooked: promise.was_cooked(card, folder.trials),
+  }
+}
+
 // Returns none unless there's a version for readers.
 pub fn of(folder: Folder, author: Text) -> Published? {
+  claim if result is some(found) { found.is_true_to(folder, author) }
+  claim if result is none {
+    every version: Version { not folder.has_earned_release(version) }
+  }
+
+  // Nobody is handed amounts that failed, unless a later report says that they worked.
   claim if result is some(found) {
     every edition in found.editions {
       card = Card(folder.recipe, edition.version)
-      folder.has_earned_release(card) and edition.lines == card.printed()
+      every failure in folder.trials {
+        if promise.is_failure_of(card, failure) {
+          any success in folder.trials {
+            promise.is_success_of(card, success) and promise.is_before(failure, success)
+          }
+        }
+      }
     }
   }
 

@@ -1,0 +1,114 @@
+// What readers are promised, in terms of a recipe's tests as they're saved. None of this runs. The
+// tests may be listed in any order, since it's a report's id that says when it was made.
+import ../share/recipe { Ratio }
+import ./card { Card }
+import ./folder { Filed }
+import ./verdict { Finding, reads_the_same, supports }
+
+// Readers get a card just when this is true of it.
+pub spec fn is_deserved(card: Card, ratios: [Ratio], tests: [Filed]) -> Bool {
+  not has_failed_last(card, tests) and is_supported(card, ratios, tests)
+}
+
+// These amounts have failed, and haven't worked since.
+pub spec fn has_failed_last(card: Card, tests: [Filed]) -> Bool {
+  any failure in tests {
+    is_failure_of(card, failure) and every other in tests {
+      not (is_success_of(card, other) and is_before(failure, other))
+    }
+  }
+}
+
+pub spec fn is_supported(card: Card, ratios: [Ratio], tests: [Filed]) -> Bool {
+  any success in tests {
+    still_stands(success, tests) and supports(success.trial.sheet.card, card, ratios)
+  }
+}
+
+// It worked, and any failure of the same amounts came before it.
+pub spec fn still_stands(success: Filed, tests: [Filed]) -> Bool {
+  success.trial.report?.outcome == :worked and every other in tests {
+    if is_failure_of(success.trial.sheet.card, other) { is_before(other, success) }
+  }
+}
+
+pub spec fn was_cooked(card: Card, tests: [Filed]) -> Bool {
+  any filed in tests { is_success_of(card, filed) }
+}
+
+pub spec fn is_success_of(card: Card, filed: Filed) -> Bool {
+  filed.trial.report?.outcome == :worked and reads_the_same(filed.trial.sheet.card, card)
+}
+
+pub spec fn is_failure_of(card: Card, filed: Filed) -> Bool {
+  filed.trial.report?.outcome == :failed and reads_the_same(filed.trial.sheet.card, card)
+}
+
+pub spec fn is_before(a: Filed, b: Filed) -> Bool {
+  a.trial.report is some(earlier) and b.trial.report is some(later) and earlier.id < later.id
+}
+
+// ## From a list that's in order, which is what `verdict.judge` is given
+
+pub spec fn are_in_order(reported: [Filed], tests: [Filed]) -> Bool {
+  are_all_reported = every filed in reported { filed.trial.report is not none and tests.has(filed) }
+  none_is_missed = every filed in tests { filed.trial.report is none or reported.has(filed) }
+  are_all_reported and none_is_missed and every a, failure in reported {
+    every b, success in reported {
+      if failure.trial.report?.outcome == :failed and success.trial.report?.outcome == :worked {
+        (a < b) == is_before(failure, success)
+      }
+    }
+  }
+}
+
+pub spec fn are_findings_of(findings: [Finding], reported: [Filed]) -> Bool {
+  findings.size == reported.size and every at, filed in reported {
+    findings[at].card == filed.trial.sheet.card
+      and findings[at].has_worked == (filed.trial.report?.outcome == :worked)
+  }
+}
+
+proof fn standing_agrees(findings: [Finding], reported: [Filed], tests: [Filed], at: Int) {
+  require are_in_order(reported, tests) and are_findings_of(findings, reported)
+  require 0 <= at < reported.size
+  claim verdict.still_stands(findings, at) == still_stands(reported[at], tests)
+}
+
+pub proof fn support_agrees(
+  card: Card,
+  ratios: [Ratio],
+  findings: [Finding],
+  reported: [Filed],
+  tests: [Filed],
+) {
+  require are_in_order(reported, tests) and are_findings_of(findings, reported)
+  claim is_supported(card, ratios, tests) == any at in 0..findings.size {
+    verdict.still_stands(findings, at) and supports(findings[at].card, card, ratios)
+  }
+
+  prove every at in 0..findings.size {
+    verdict.still_stands(findings, at) == still_stands(reported[at], tests)
+  } by {
+    standing_agrees(findings, reported, tests, at)
+  }
+}
+
+pub proof fn last_word_agrees(card: Card, findings: [Finding], reported: [Filed], tests: [Filed]) {
+  require are_in_order(reported, tests) and are_findings_of(findings, reported)
+  claim every at in 0..findings.size {
+    if verdict.is_last_word(findings, at, card) {
+      has_failed_last(card, tests) != findings[at].has_worked
+    }
+  }
+
+  claim every at in 0..findings.size {
+    if verdict.is_last_word(findings, at, card) and findings[at].has_worked {
+      was_cooked(card, tests)
+    }
+  }
+
+  claim if every finding in findings { not reads_the_same(finding.card, card) } {
+    not has_failed_last(card, tests) and not was_cooked(card, tests)
+  }
+}
