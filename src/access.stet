@@ -2,6 +2,7 @@
 // test the user themselves.
 import calls
 import server/backend { User }
+import ../share/version { Version }
 import ./account
 import ./folder { Filed, Folder }
 import ./published { Published }
@@ -58,16 +59,56 @@ pub fn check_may_shelve(db: State, user: User, id: Str) {
 
 // This is a reader's only way into a recipe.
 pub fn for_readers(db: State, id: Str) -> Published? {
+  claim if result is some(found) { found.id == id and is_for_readers(db, found) }
+  claim if result is none { has_nothing_released(db, id) }
+
   found = try load(db, id)
   published.of(found, account.name_of(db, found.author_id))
 }
 
+pub spec fn is_for_readers(db: State, found: Published) -> Bool {
+  any saved: Folder {
+    is_on_file(saved, db) and found.is_true_to(saved, db.names.row(saved.author_id) else "")
+  }
+}
+
+pub spec fn has_nothing_released(db: State, id: Str) -> Bool {
+  db.recipes.row(id) is none or any saved: Folder {
+    saved.id == id and is_on_file(saved, db) and every version: Version { not saved.has_earned_release(version) }
+  }
+}
+
+// The folder has the saved recipe, all of its tests and no other recipe's.
+pub spec fn is_on_file(found: Folder, db: State) -> Bool {
+  row = db.recipes.row(found.id) else return false
+  has_its_entry = found.author_id == row.owner
+    and found.recipe == inside(row).recipe
+    and found.other_yields == inside(row).other_yields
+    and found.is_shelved == (db.shelved.row(found.id) is not none)
+
+  are_its_own = every filed in found.trials {
+    db.trials.row(filed.id) is some(stored) and filed.tester_id == stored.owner
+      and filed.trial == inside(stored) and filed.trial.recipe_id == found.id
+  }
+
+  none_is_missed = every key: Text {
+    if db.trials.row(key) is some(stored) and inside(stored).recipe_id == found.id {
+      any filed in found.trials { filed.id == key }
+    }
+  }
+
+  has_its_entry and are_its_own and none_is_missed
+}
+
 fn load(db: State, id: Str) -> Folder? {
+  claim (result is none) == (db.recipes.row(id) is none)
+  claim if result is some(found) { found.id == id and is_on_file(found, db) }
+
   row = try db.recipes.get(id)
   entry = inside(row)
-  trials = db.trials.all_with_key(it => it.recipe, id).map(found => {
-    stored = found.value()
-    Filed { id: found.key(), tester_id: stored.owner, trial: inside(stored) }
+  trials = db.trials.all_with_key(it => it.recipe, id).keys().map(key => {
+    stored = db.trials.get(key) else panic("an index has only saved rows")
+    Filed { id: key, tester_id: stored.owner, trial: inside(stored) }
   })
 
   Folder {

@@ -11,6 +11,7 @@ pub data Line { ingredient: Ingredient, amount: Amount }
 pub data Card { version: Version, written_for: Yield, lines: List<Line> }
 
 pub fn Card.new(recipe: Recipe, version: Version) -> Card {
+  claim never panics
   claim result.version == version and result.written_for == recipe.makes
   claim result.lines.map(line => line.ingredient) == recipe.ingredients
   claim every line in result.lines {
@@ -118,6 +119,7 @@ pub fn Card.weight_of(self, ids: [Int]) -> Int {
 pub data Printed { name: Text, amount: Text }
 
 pub fn Card.printed(self) -> List<Printed> {
+  claim never panics
   claim result.size == @lines.size
   claim every at, line in @lines {
     result[at].name == line.ingredient.name and result[at].amount == line.amount.text()

@@ -17,16 +17,40 @@ pub data Teaser {
 }
 
 export query contents(_user: User, db: State) -> List<Teaser> {
+  claim succeeds and every it in result {
+    any found: Published { access.is_for_readers(db, found) and it.is_about(found) }
+  }
+
+  claim succeeds and every id: Text {
+    access.has_nothing_released(db, id) or any it in result { it.id == id }
+  }
+
   db.recipes.all().keys().filter_map(id => access.for_readers(db, id)).map(teaser)
 }
 
 // A recipe with nothing released is refused in the same way as one that doesn't exist.
 export query recipe(_user: User, db: State, id: Text) -> Published {
+  claim if succeeds { result.id == id and access.is_for_readers(db, result) }
+  claim if fails { access.has_nothing_released(db, id) }
+
   access.for_readers(db, id)
     else fail calls.not_found("That recipe isn't in the cookbook right now.")
 }
 
+spec fn Teaser.is_about(self, found: Published) -> Bool {
+  has_its_words = @id == found.id
+    and @title == found.title
+    and @author == found.author
+    and @headnote == found.headnote
+
+  has_its_words and every measure: Measure {
+    @measures.has(measure) == any it in found.editions { it.version.measure == measure }
+  }
+}
+
 fn teaser(found: Published) -> Teaser {
+  claim result.is_about(found)
+
   largest = found.editions.last() else panic("a published recipe has an edition")
   smaller = found.editions.map(it => it.version.makes).filter(it => it < largest.version.makes)
   var counts = List<Text>()
