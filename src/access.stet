@@ -86,11 +86,7 @@ pub spec fn is_on_file(found: Folder, db: State) -> Bool {
     and found.other_yields == inside(row).other_yields
     and found.is_shelved == (db.shelved.row(found.id) is not none)
 
-  are_its_own = every filed in found.trials {
-    db.trials.row(filed.id) is some(stored) and filed.tester_id == stored.owner
-      and filed.trial == inside(stored) and filed.trial.recipe_id == found.id
-  }
-
+  are_its_own = every filed in found.trials { is_test_of(filed, found.id, db) }
   none_is_missed = every key: Text {
     if db.trials.row(key) is some(stored) and inside(stored).recipe_id == found.id {
       any filed in found.trials { filed.id == key }
@@ -100,16 +96,31 @@ pub spec fn is_on_file(found: Folder, db: State) -> Bool {
   has_its_entry and are_its_own and none_is_missed
 }
 
+spec fn is_test_of(filed: Filed, recipe_id: Str, db: State) -> Bool {
+  stored = db.trials.row(filed.id) else return false
+  filed.tester_id == stored.owner and filed.trial == inside(stored) and filed.trial.recipe_id == recipe_id
+}
+
 fn load(db: State, id: Str) -> Folder? {
   claim (result is none) == (db.recipes.row(id) is none)
   claim if result is some(found) { found.id == id and is_on_file(found, db) }
 
   row = try db.recipes.get(id)
   entry = inside(row)
-  trials = db.trials.all_with_key(it => it.recipe, id).keys().map(key => {
-    stored = db.trials.get(key) else panic("an index has only saved rows")
-    Filed { id: key, tester_id: stored.owner, trial: inside(stored) }
-  })
+  var trials = List<Filed>()
+  for found in db.trials.all_with_key(it => it.recipe, id) {
+    invariant every filed in trials { is_test_of(filed, id, db) }
+    invariant every key: Text {
+      if _rest.rows_left().get(key) is some(stored) {
+        db.trials.row(key) == stored and inside(stored).recipe_id == id
+      } else if db.trials.row(key) is some(stored) and inside(stored).recipe_id == id {
+        any filed in trials { filed.id == key }
+      }
+    }
+
+    stored = found.value()
+    trials.push(Filed { id: found.key(), tester_id: stored.owner, trial: inside(stored) })
+  }
 
   Folder {
     id,
