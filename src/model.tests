@@ -1,0 +1,289 @@
+// A plain model of one recipe's history, written from NOTES.md. It judges what readers should get by
+// the printed text alone, as a cook with a calculator would. It shares no code with the weights, the
+// drift, the carryover or the verdict.
+import ../share/amount { measure_out }
+import ../share/recipe { Ingredient, Ratio, Recipe, Tenths, Tolerance, Yield, pancakes }
+import ../share/version { Measure, Outcome, Version }
+import ./card { Card, Printed }
+import ./published { Edition }
+
+// This picks from a list, and wraps around. With so few, events often pick the same thing.
+pub type Pick = Int where 0 <= it <= 4
+pub type Nudge = Int where -20 <= it <= 20
+pub type Side = first | second | neither
+
+pub type Revision =
+  | adjust(Pick, Nudge)  // an ingredient's grams
+  | reweigh(Pick, Nudge)  // its weight per cup or per piece
+  | switch_unit(Pick)
+  | rename(Pick, Pick)
+  | add(Pick)
+  | remove(Pick)
+  | reverse
+  | mark(Pick, Pick, Side)  // moves an ingredient to a side of a ratio
+  | add_ratio(Pick, Pick)
+  | remove_ratio(Pick)
+  | tolerate(Pick, Pick)
+  | relabel(Pick)  // a new yield, with the same grams
+  | double
+  | undo
+
+pub type Event =
+  | start(Pick, Measure)
+  | report(Pick, Outcome)
+  | cook(Pick, Measure, Outcome)  // starts a test, and reports on it at once
+  | cook_again(Pick, Outcome)  // the same version as an earlier test
+  | take_back(Pick)
+  | revise(Revision)
+
+pub type History = List<Event> where it.size <= 24
+
+// What someone did at the desk. A test is named by its position in `Model.tests`.
+pub type Call = started(Int, Version) | reported(Int, Outcome) | took_back(Int) | saved(Recipe)
+
+// `recipe` is the one that its tester saw.
+pub data Cooked { recipe: Recipe, version: Version, lines: List<Printed>, shopping_list: List<Text> }
+
+fn Cooked.new(recipe: Recipe, version: Version) -> Cooked {
+  lines = Card(recipe, version).printed()
+  shopping_list = lines.map(line => "{line.amount} of {plain(line.name)}").sorted()
+  Cooked { recipe, version, lines, shopping_list }
+}
+
+pub data Model {
+  recipe: Recipe = buttery_pancakes(),
+  earlier: List<Recipe> = [],
+  tests: List<Cooked> = [],
+  reports: List<(Int, Outcome)> = [],  // the oldest first
+}
+
+// The first ratio is flour to milk and butter together.
+fn buttery_pancakes() -> Recipe {
+  var recipe = pancakes()
+  butter = Ingredient { id: 5, name: "Butter", grams: 40, unit: :cup, grams_per_unit: 227 }
+  recipe.ingredients.push(butter)
+  recipe.ratios[0].second.push(butter.id)
+  recipe
+}
+
+pub const other_yields: List<Yield> = [5, 20]
+
+const names: List<Text> = ["Flour", "FLOUR ", "Milk", "Salt", "Sugar"]
+const tolerances: List<Tolerance> = [0, 2.5, 5, 20, 50]
+const own_yields: List<Yield> = [10, 11, 20, 3, 17]
+
+// ## Making a history
+
+// An event that makes no sense, such as a second report on a test, leads to no calls.
+pub fn Model.apply(edit self, event: Event) -> ignorable List<Call> {
+  match event {
+    :start(which, measure) => {
+      version = Version { makes: picked(@yields(), which), measure }
+      [:started(@start(version), version)]
+    }
+    :report(which, outcome) => {
+      cooking = @cooking()
+      if cooking.is_empty() { [] } else { @report(picked(cooking, which), outcome) }
+    }
+    :cook(which, measure, outcome) =>
+      @cook(Version { makes: picked(@yields(), which), measure }, outcome)
+    :cook_again(which, outcome) => {
+      offered = @tests.map(it => it.version).filter(it => @yields().has(it.makes))
+      if offered.is_empty() { [] } else { @cook(picked(offered, which), outcome) }
+    }
+    :take_back(which) => {
+      if @reports.is_empty() { return [] }
+      (at, _) = @reports.remove(which % @reports.size)
+      [:took_back(at)]
+    }
+    :revise(revision) => {
+      recipe = @revised(revision)
+      if recipe.problem() is not none { return [] }
+      @earlier.push(replace(edit @recipe, recipe))
+      [:saved(@recipe)]
+    }
+  }
+}
+
+fn picked<T: Copy>(choices: [T], which: Pick) -> T { choices[which % choices.size] }
+
+fn Model.yields(self) -> List<Yield> {
+  (other_yields.filter(makes => makes != @recipe.makes) + [@recipe.makes]).sorted()
+}
+
+fn Model.cooking(self) -> List<Int> {
+  var cooking = List<Int>()
+  for at in 0..@tests.size {
+    if not @reports.any(it => it.0 == at) { cooking.push(at) }
+  }
+
+  cooking
+}
+
+// Starting a sheet that's already being cooked leads back to that test.
+fn Model.start(edit self, version: Version) -> Int {
+  already = @cooking().first_where(at => {
+    it = @tests[at]
+    (it.version, it.recipe.makes, it.recipe.ingredients) == (version, @recipe.makes, @recipe.ingredients)
+  })
+
+  if already is some(at) { return at }
+  @tests.push(Cooked(@recipe, version))
+  @tests.size - 1
+}
+
+fn Model.report(edit self, at: Int, outcome: Outcome) -> List<Call> {
+  @reports.push((at, outcome))
+  [:reported(at, outcome)]
+}
+
+fn Model.cook(edit self, version: Version, outcome: Outcome) -> List<Call> {
+  at = @start(version)
+  [Call.started(at, version)] + @report(at, outcome)
+}
+
+fn Model.revised(self, revision: Revision) -> Recipe {
+  var recipe = copy @recipe
+  (count, ratio_count) = (recipe.ingredients.size, recipe.ratios.size)
+  ids = recipe.ingredients.map(it => it.id)
+  match revision {
+    :adjust(which, nudge) => {
+      edit it = recipe.ingredients[which % count]
+      it.grams = nudged(it.grams, nudge)
+    }
+    :reweigh(which, nudge) => {
+      edit it = recipe.ingredients[which % count]
+      it.grams_per_unit = nudged(it.grams_per_unit, nudge)
+    }
+    :switch_unit(which) => {
+      edit it = recipe.ingredients[which % count]
+      it.unit = if it.unit is :cup { :piece } else { :cup }
+    }
+    :rename(which, name) => recipe.ingredients[which % count].name = names[name]
+    :add(name) => {
+      id = 10 + @earlier.size
+      added = Ingredient { id, name: names[name], grams: 3, unit: :cup, grams_per_unit: 288 }
+      recipe.ingredients.push(added)
+    }
+    :remove(which) => {
+      gone = recipe.ingredients.remove(which % count)
+      for edit ratio in recipe.ratios { move_to(edit ratio, gone.id, :neither) }
+      recipe.ratios.retain(it => not it.first.is_empty() and not it.second.is_empty())
+    }
+    :reverse => recipe.ingredients.reverse()
+    :mark(ratio, which, side) =>
+      move_to(edit recipe.ratios[ratio % ratio_count], picked(ids, which), side)
+    :add_ratio(first, second) => recipe.ratios.push(Ratio {
+      id: 10 + @earlier.size,
+      first: [picked(ids, first)],
+      second: [picked(ids, second)],
+    })
+    :remove_ratio(ratio) => _ = recipe.ratios.remove(ratio % ratio_count)
+    :tolerate(ratio, which) => recipe.ratios[ratio % ratio_count].tolerance = tolerances[which]
+    :relabel(which) => recipe.makes = own_yields[which]
+    :double => if recipe.makes <= 20 and recipe.ingredients.all(it => it.grams <= 1_000) {
+      recipe.makes *= 2
+      for edit it in recipe.ingredients { it.grams = it.grams * 2 }
+    }
+    :undo => if @earlier.last() is some(before) { recipe = before }
+  }
+
+  recipe
+}
+
+// By that many percent, or by a tenth of a gram if that's more.
+fn nudged(grams: Tenths, nudge: Nudge) -> Tenths {
+  Tenths.units((grams.units + nudge * max(1, grams.units / 100)).clamp(1, 200_000))
+}
+
+fn move_to(edit ratio: Ratio, id: Int, side: Side) {
+  ratio.first.retain(other => other != id)
+  ratio.second.retain(other => other != id)
+  if side is :first { ratio.first.push(id) }
+  if side is :second { ratio.second.push(id) }
+}
+
+// ## Judging it
+
+// The versions that readers should have.
+pub fn Model.editions(self) -> List<Edition> {
+  var editions = List<Edition>()
+  for makes in @yields() {
+    for measure in [Measure.grams, Measure.cups] {
+      wanted = Cooked(@recipe, Version { makes, measure })
+      outcome = @last_word_on(wanted)
+      if outcome == :worked or (outcome is none and @is_covered(wanted)) {
+        editions.push(Edition {
+          version: wanted.version,
+          yield_text: "{makes} pancakes",
+          lines: wanted.lines,
+          was_cooked: outcome == :worked,
+        })
+      }
+    }
+  }
+
+  editions
+}
+
+fn Model.last_word_on(self, wanted: Cooked) -> Outcome? {
+  @reports.last_where(it => @tests[it.0].shopping_list == wanted.shopping_list)?.1
+}
+
+fn Model.is_covered(self, wanted: Cooked) -> Bool {
+  for turn, (at, outcome) in @reports {
+    tested = @tests[at]
+    has_failed_since = @reports[turn..].any(later => {
+      later.1 is :failed and @tests[later.0].shopping_list == tested.shopping_list
+    })
+
+    if outcome is :failed or has_failed_since or not is_same_dish(tested, @recipe) { continue }
+    if @recipe.ratios.all(ratio => is_close(wanted, tested, ratio)) { return true }
+  }
+
+  false
+}
+
+fn plain(name: Str) -> Text { name.trim().lower_ascii() }
+
+fn is_same_dish(tested: Cooked, recipe: Recipe) -> Bool {
+  if tested.recipe.ingredients.size != recipe.ingredients.size { return false }
+  marked = recipe.ratios.flat_map(ratio => ratio.first + ratio.second)
+  for at, line in tested.lines {
+    was = tested.recipe.ingredients[at]
+    now = recipe.ingredients.first_where(it => it.id == was.id) else return false
+    is_weighed = line.amount.ends_with(" g")
+    if plain(now.name) != plain(was.name) { return false }
+    if not is_weighed and (now.unit, now.grams_per_unit) != (was.unit, was.grams_per_unit) {
+      return false
+    }
+
+    per_serving = F64(was.grams) / F64(tested.recipe.makes) - F64(now.grams) / F64(recipe.makes)
+    if not marked.has(was.id) and per_serving.abs() > 1e-9 { return false }
+  }
+
+  true
+}
+
+fn is_close(wanted: Cooked, tested: Cooked, ratio: Ratio) -> Bool {
+  ours = wanted.grams_of(ratio.first) / wanted.grams_of(ratio.second)
+  theirs = tested.grams_of(ratio.first) / tested.grams_of(ratio.second)
+  (ours / theirs - 1.0).abs() * 100.0 <= F64(ratio.tolerance) + 1e-9
+}
+
+fn Cooked.grams_of(self, ids: [Int]) -> F64 {
+  var total = 0.0
+  for at, line in @lines {
+    ingredient = @recipe.ingredients[at]
+    if ids.has(ingredient.id) { total += grams_in(line.amount, F64(ingredient.grams_per_unit)) }
+  }
+
+  total
+}
+
+fn grams_in(printed: Str, per_unit: F64) -> F64 {
+  text = printed.replace(",", "")
+  if text.strip_suffix(" g") is some(number) { return number.to_float() else panic("not a weight") }
+  if text.to_int() is some(pieces) { return F64(pieces) * per_unit }
+  F64(measure_out(text)) / 384.0 * per_unit
+}
