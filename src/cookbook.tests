@@ -1,10 +1,12 @@
 import calls { Seen }
 import test_tabs { BrowserTab, css }
-import server/scenarios { anonymous, becomes_true }
+import server/scenarios { anonymous, becomes_true, kill, move_clock, start }
 import ../share/recipe { Recipe, pancakes }
 import ./account { joined }
+import ./card { card_of }
 import ./cast { Cast }
 import ./main { play }
+import ./model { Call, History, Model }
 import ./recipes
 import ./trials
 import ./logbook
@@ -122,5 +124,64 @@ test "small edits can't walk a recipe away from what was tested" {
     // The tolerance is the author's to set.
     cast.revise(it => it.ratios[0].tolerance = 8)
     expect rae.send(Server.cookbook.recipe(cast.id)).editions[0].lines[1].amount == "324 g"
+  })
+}
+
+test "the latest report has the last word, even if its test began first and the clock is put back" {
+  play(() => {
+    (cast, rae) = (Cast(), joined("rae"))
+    slow = cast.ann.send(Server.trials.start(cast.id, Seen.of(card_of(10, :grams))))
+    cast.cook(10, :grams, :worked)
+    expect rae.send(Server.cookbook.contents()).size == 1
+    kill()
+    move_clock(-1h)
+    start([])
+    cast.ann.send(Server.trials.report(slow, :failed, ""))
+    expect rae.send(Server.cookbook.contents()).is_empty()
+  })
+}
+
+// `ids` has the id of each of the model's tests.
+fn make_call(cast: Cast, call: Call, model: Model, edit ids: List<Text>) {
+  match call {
+    :saved(recipe) => cast.revise(it => it = recipe)
+    :started(at, version) => {
+      id = cast.start(version.makes, version.measure, model.recipe)
+      if at == ids.size { ids.push(id) }
+      expect ids.find(id) == at
+    }
+    :reported(at, outcome) => cast.bo.send(Server.trials.report(ids[at], outcome, ""))
+    :took_back(at) => {
+      report_id = cast.bo.send(Server.logbook.sheet(ids[at])).report_id else panic("it's reported")
+      cast.bo.send(Server.trials.take_back(ids[at], Seen.of(report_id)))
+    }
+  }
+}
+
+test "the server gives a reader what the plain model does, even after a crash" (
+  events: History,
+  crash_at: u8,
+) {
+  set_time_limit(2m)
+  play(() => {
+    (cast, rae) = (Cast(), joined("rae"))
+    var model = Model {}, ids = List<Text>()
+    cast.revise(it => it = copy model.recipe)
+    for call in model.apply(:cook(1, :grams, :worked)) { make_call(cast, call, model, edit ids) }
+    for at, event in events {
+      if at == Int(crash_at) % events.size {
+        kill()
+        start([])
+      }
+
+      for call in model.apply(event) { make_call(cast, call, model, edit ids) }
+      (reading, deserved) = (Server.cookbook.recipe(cast.id), model.editions())
+      expect rae.send(Server.cookbook.contents()).is_empty() == deserved.is_empty()
+      if deserved.is_empty() {
+        expect rae.send(reading) fails e and e.kind is :not_found
+      } else {
+        expect rae.send(reading).editions == deserved
+      }
+    }
   })
 }
