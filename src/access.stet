@@ -74,7 +74,9 @@ pub spec fn is_for_readers(db: State, found: Published) -> Bool {
 
 pub spec fn has_nothing_released(db: State, id: Str) -> Bool {
   db.recipes.row(id) is none or any saved: Folder {
-    saved.id == id and is_on_file(saved, db) and every version: Version { not saved.has_earned_release(version) }
+    saved.id == id
+      and is_on_file(saved, db)
+      and every version: Version { not saved.has_earned_release(version) }
   }
 }
 
@@ -98,7 +100,9 @@ pub spec fn is_on_file(found: Folder, db: State) -> Bool {
 
 spec fn is_test_of(filed: Filed, recipe_id: Str, db: State) -> Bool {
   stored = db.trials.row(filed.id) else return false
-  filed.tester_id == stored.owner and filed.trial == inside(stored) and filed.trial.recipe_id == recipe_id
+  filed.tester_id == stored.owner
+    and filed.trial == inside(stored)
+    and filed.trial.recipe_id == recipe_id
 }
 
 fn load(db: State, id: Str) -> Folder? {
