@@ -67,6 +67,7 @@ pub fn for_readers(db: State, id: Str) -> Published? {
 }
 
 pub spec fn is_for_readers(db: State, found: Published) -> Bool {
+  opaque
   any saved: Folder {
     is_on_file(saved, db) and found.is_true_to(saved, db.names.row(saved.author_id) else "")
   }

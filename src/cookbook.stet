@@ -32,16 +32,29 @@ export query contents(_user: User, db: State) -> List<Teaser> {
 export query recipe(_user: User, db: State, id: Text) -> Published {
   claim if succeeds { result.id == id and access.is_for_readers(db, result) }
   claim if fails { access.has_nothing_released(db, id) }
+  claim if fails failure {
+    failure is calls.CallError(refusal) and refusal == not_in_cookbook()
+  }
 
-  access.for_readers(db, id)
-    else fail calls.not_found("That recipe isn't in the cookbook right now.")
+  access.for_readers(db, id) else fail not_in_cookbook()
 }
 
+// It takes no arguments, so it can't give anything away.
+fn not_in_cookbook() -> calls.CallError {
+  calls.not_found("That recipe isn't in the cookbook right now.")
+}
+
+// A new field won't compile until it's listed here. The wording of `makes` is left to the tests.
 spec fn Teaser.is_about(self, found: Published) -> Bool {
-  has_its_words = @id == found.id
-    and @title == found.title
-    and @author == found.author
-    and @headnote == found.headnote
+  opaque
+  has_its_words = self == Teaser {
+    id: found.id,
+    title: found.title,
+    author: found.author,
+    headnote: found.headnote,
+    makes: @makes,
+    measures: @measures,
+  }
 
   has_its_words and every measure: Measure {
     @measures.has(measure) == any it in found.editions { it.version.measure == measure }
@@ -49,7 +62,7 @@ spec fn Teaser.is_about(self, found: Published) -> Bool {
 }
 
 fn teaser(found: Published) -> Teaser {
-  claim result.is_about(found)
+  claim result.id == found.id and result.is_about(found)
 
   largest = found.editions.last() else panic("a published recipe has an edition")
   smaller = found.editions.map(it => it.version.makes).filter(it => it < largest.version.makes)

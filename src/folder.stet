@@ -67,6 +67,7 @@ pub fn Folder.overturned(self) -> Set<Text> {
 
 // Every version as the recipe is now.
 pub fn Folder.judged(self) -> List<Judged> {
+  claim result.map(it => it.card.version) == @versions()
   claim every it in result { @is_fair(it) and @offers(it.card.version.makes) }
   claim every version: Version {
     if @offers(version.makes) {
@@ -100,6 +101,7 @@ pub spec fn Folder.is_fair(self, judged: Judged) -> Bool {
 
 // The versions that readers get.
 pub fn Folder.released(self) -> List<Judged> {
+  claim result.map(it => it.card.version) == @earned_versions()
   claim every it in result { @is_fair(it) and @has_earned_release(it.card.version) }
   claim every version: Version {
     if @has_earned_release(version) {
@@ -108,6 +110,10 @@ pub fn Folder.released(self) -> List<Judged> {
   }
 
   if @is_shelved { [] } else { @judged().filter(it => it.verdict.is_released()) }
+}
+
+pub spec fn Folder.earned_versions(self) -> [Version] {
+  @versions().filter(version => @has_earned_release(version))
 }
 
 pub spec fn Folder.has_earned_release(self, version: Version) -> Bool {

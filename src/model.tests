@@ -1,6 +1,6 @@
-// A plain model of one recipe's history, written from NOTES.md. It judges what readers should get by
-// the printed text alone, as a cook with a calculator would. It shares no code with the weights, the
-// drift, the carryover or the verdict.
+// A plain model of one recipe's history, written from NOTES.md. It judges what readers should get
+// by the printed text alone, as a cook with a calculator would. It shares no code with the weights,
+// the drift, the carryover or the verdict.
 import ../share/amount { measure_out }
 import ../share/recipe { Ingredient, Ratio, Recipe, Tenths, Tolerance, Yield, pancakes }
 import ../share/version { Measure, Outcome, Version }
@@ -13,7 +13,7 @@ pub type Nudge = Int where -20 <= it <= 20
 pub type Side = first | second | neither
 
 pub type Revision =
-  | adjust(Pick, Nudge)  // an ingredient's grams
+  | adjust(Pick, Nudge)   // an ingredient's grams
   | reweigh(Pick, Nudge)  // its weight per cup or per piece
   | switch_unit(Pick)
   | rename(Pick, Pick)
@@ -32,7 +32,7 @@ pub type Event =
   | start(Pick, Measure)
   | report(Pick, Outcome)
   | cook(Pick, Measure, Outcome)  // starts a test, and reports on it at once
-  | cook_again(Pick, Outcome)  // the same version as an earlier test
+  | cook_again(Pick, Outcome)     // the same version as an earlier test
   | take_back(Pick)
   | revise(Revision)
 
@@ -42,7 +42,12 @@ pub type History = List<Event> where it.size <= 24
 pub type Call = started(Int, Version) | reported(Int, Outcome) | took_back(Int) | saved(Recipe)
 
 // `recipe` is the one that its tester saw.
-pub data Cooked { recipe: Recipe, version: Version, lines: List<Printed>, shopping_list: List<Text> }
+pub data Cooked {
+  recipe: Recipe,
+  version: Version,
+  lines: List<Printed>,
+  shopping_list: List<Text>,
+}
 
 fn Cooked.new(recipe: Recipe, version: Version) -> Cooked {
   lines = Card(recipe, version).printed()
@@ -124,7 +129,8 @@ fn Model.cooking(self) -> List<Int> {
 fn Model.start(edit self, version: Version) -> Int {
   already = @cooking().first_where(at => {
     it = @tests[at]
-    (it.version, it.recipe.makes, it.recipe.ingredients) == (version, @recipe.makes, @recipe.ingredients)
+    (it.version, it.recipe.makes, it.recipe.ingredients)
+      == (version, @recipe.makes, @recipe.ingredients)
   })
 
   if already is some(at) { return at }
@@ -275,7 +281,9 @@ fn Cooked.grams_of(self, ids: [Int]) -> F64 {
   var total = 0.0
   for at, line in @lines {
     ingredient = @recipe.ingredients[at]
-    if ids.has(ingredient.id) { total += grams_in(line.amount, F64(ingredient.grams_per_unit)) }
+    if ids.has(ingredient.id) {
+      total += grams_in(line.amount, F64(ingredient.grams_per_unit))
+    }
   }
 
   total

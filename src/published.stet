@@ -42,8 +42,13 @@ pub spec fn Published.is_true_to(self, folder: Folder, author: Text) -> Bool {
     }
   }
 
-  opens_at_one = any edition in @editions { edition.version.makes == @usual_yield }
-  has_its_words and are_earned and none_is_missed and opens_at_one
+  are_in_order = @editions.map(it => it.version) == folder.earned_versions()
+  nearest = @editions.min_by(it => (it.version.makes - recipe.makes).abs())
+  has_its_words
+    and are_earned
+    and none_is_missed
+    and are_in_order
+    and nearest?.version.makes == @usual_yield
 }
 
 spec fn Edition.is_true_to(self, folder: Folder) -> Bool {
@@ -95,4 +100,24 @@ pub fn of(folder: Folder, author: Text) -> Published? {
     usual_yield: usual.version.makes,
     editions,
   }
+}
+
+// A recipe's tests only show in which versions are released, and in which of those were cooked. So
+// a reader can't tell who tested what or when, what they wrote, or what became of other versions.
+pub proof fn tests_are_hidden(
+  one: Folder,
+  other: Folder,
+  author: Text,
+  a: Published,
+  b: Published,
+) {
+  require a.is_true_to(one, author) and b.is_true_to(other, author)
+  require one.id == other.id and one.recipe == other.recipe
+  require one.earned_versions() == other.earned_versions()
+  require every version in one.earned_versions() {
+    card = Card(one.recipe, version)
+    promise.was_cooked(card, one.trials) == promise.was_cooked(card, other.trials)
+  }
+
+  claim a == b
 }
