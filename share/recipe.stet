@@ -45,8 +45,33 @@ pub fn is_same_name(a: Str, b: Str) -> Bool {
   a == b or unicode.name_key(a) == unicode.name_key(b)
 }
 
+// Its ingredients can be told apart, and it has a ratio, or else one test would release everything.
+pub spec fn Recipe.is_sound(self) -> Bool {
+  opaque
+  are_distinct = every at, later in @ingredients {
+    every earlier in @ingredients[..at] {
+      earlier.id != later.id and not names_match(earlier.name, later.name)
+    }
+  }
+
+  ratios_fit = every at, ratio in @ratios {
+    ratio.fits(@ingredients) and every earlier in @ratios[..at] { earlier.id != ratio.id }
+  }
+
+  2 <= @ingredients.size <= 40 and 1 <= @ratios.size <= 12 and are_distinct and ratios_fit
+}
+
+spec fn Ratio.fits(self, ingredients: [Ingredient]) -> Bool {
+  ids = @first + @second
+  @first.size > 0 and @second.size > 0 and every at, id in ids {
+    not ids[..at].has(id) and any ingredient in ingredients { ingredient.id == id }
+  }
+}
+
 // Says what's wrong with the way that the recipe's parts fit together, if anything is.
 pub fn Recipe.problem(self) -> Text? {
+  claim (result is none) == @is_sound()
+
   if not (2 <= @ingredients.size <= max_ingredients) {
     return "A recipe needs 2 to {max_ingredients} ingredients."
   }
@@ -77,6 +102,8 @@ pub fn Recipe.problem(self) -> Text? {
 }
 
 fn Ratio.problem(self, ingredients: [Ingredient]) -> Str? {
+  claim (result is none) == @fits(ingredients)
+
   if @first.is_empty() or @second.is_empty() { return "needs an ingredient on each side" }
   ids = @first + @second
   if not ids.all(id => ingredients.any(ingredient => ingredient.id == id)) {

@@ -25,7 +25,8 @@ fn check_at_desk(user: User) {
 
 // Testers and authors see each other's work, and readers see none of it.
 pub fn folder(db: State, user: User, id: Str) -> Folder {
-  claim if succeeds { user.role >= Role.tester.rank() }
+  claim succeeds == (user.role >= Role.tester.rank() and db.recipes.row(id) is not none)
+  claim if succeeds { result.id == id and is_on_file(result, db) }
 
   check_at_desk(user)
   load(db, id) else fail calls.not_found("There's no such recipe.")

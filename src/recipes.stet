@@ -6,7 +6,7 @@ import ../share/recipe { Recipe, Yield }
 import ./access
 import ./account
 import ./samples
-import ./state { Entry, State }
+import ./state { Entry, State, inside }
 
 // Lets the editor turn someone away before they've typed a whole recipe.
 export query check_may_write(user: User) { access.check_is_author(user) }
@@ -25,10 +25,23 @@ export mutation add(user: User, edit db: State, edit tx: Tx, recipe: Recipe) -> 
 export mutation add_samples(user: User, edit db: State, edit tx: Tx) {
   access.check_is_author(user)
   if db.recipes.size() > 0 { fail calls.invalid("The desk already has recipes.") }
-  for recipe in samples.all() { _ = insert(user, edit db, edit tx, recipe) }
+  for recipe in samples.all() {
+    invariant every id: Text {
+      if db.recipes.row(id) is some(row) { inside(row).recipe.is_sound() }
+    }
+
+    _ = insert(user, edit db, edit tx, recipe)
+  }
 }
 
 fn insert(user: User, edit db: State, edit tx: Tx, recipe: Recipe) -> Text {
+  claim if succeeds {
+    recipe.is_sound()
+      and db.recipes.differs_only_at(old db.recipes, result)
+      and db.recipes.row(result) is some(row)
+      and inside(row).recipe == recipe
+  }
+
   check_sound(recipe)
   id = tx.new_id()
   entry = Entry { recipe, other_yields: half_and_double(recipe.makes) }
@@ -46,6 +59,8 @@ export mutation update(user: User, edit db: State, id: Text, change: Edit<Recipe
 }
 
 fn check_sound(recipe: Recipe) {
+  claim succeeds == recipe.is_sound()
+
   if recipe.problem() is some(problem) { fail calls.invalid(problem) }
 }
 

@@ -95,7 +95,9 @@ pub State is saved_state.Stored {
       row => inside(row).recipe,
       recipe => recipe.problem() is none,
     )
-    tx.guard_rule("a recipe's ratios and ingredients fit together", are_sound)
+
+    kept_sound = tx.keeps_rule("a recipe's ratios and ingredients fit together", are_sound)
+    proved require kept_sound
 
     own_recipes = recipes.all_changes(before.recipes, (_, old_row, new_row) => {
       is_author and new_row is not none and are_owned_by(tx.user_id, old_row, new_row)
@@ -125,6 +127,14 @@ pub State is saved_state.Stored {
     kept_starts = tx.keeps_rule("a test starts with the recipe's amounts as they are", are_current)
     proved require kept_starts
 
+    are_open = trials.all_changes(before.trials, (_, old_row, new_row) => {
+      old_row is not none or after.may_start(inside(new_row else return true))
+    })
+
+    kept_open =
+      tx.keeps_rule("a test starts with no report, on a version that's on offer", are_open)
+    proved require kept_open
+
     are_fixed = trials.all_changes(before.trials, (_, old_row, new_row) => {
       was = inside(old_row else return true)
       now = inside(new_row else return was.report is none)
@@ -134,12 +144,29 @@ pub State is saved_state.Stored {
     kept_sheets =
       tx.keeps_rule("a test's amounts never change, and a reported one stays", are_fixed)
     proved require kept_sheets
+
+    // A new outcome under an old id would be out of its place in the order of reports.
+    are_final = trials.all_changes(before.trials, (_, old_row, new_row) => {
+      was = inside(old_row else return true).report
+      now = inside(new_row else return true).report
+      was is none or now is none or now == was
+    })
+
+    kept_reports = tx.keeps_rule("a report can be taken back, but not rewritten", are_final)
+    proved require kept_reports
   }
 }
 
 fn State.is_current(self, trial: Trial) -> Bool {
   row = @recipes.get(trial.recipe_id) else return false
   trial.sheet == Sheet(inside(row).recipe, trial.sheet.card.version)
+}
+
+fn State.may_start(self, trial: Trial) -> Bool {
+  row = @recipes.get(trial.recipe_id) else return false
+  (entry, makes) = (inside(row), trial.sheet.card.version.makes)
+  is_offered = makes == entry.recipe.makes or entry.other_yields.has(makes)
+  trial.report is none and is_offered and not @shelved.has(trial.recipe_id)
 }
 
 // Whether a row is this person's both before and after a change, wherever it exists.

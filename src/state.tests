@@ -68,6 +68,7 @@ test "only its tester can change a test" {
   expect is_allowed("bo", :tester, db => db.trials.put("cooking", reported))
   expect not is_allowed("bo", :reader, db => db.trials.put("cooking", reported))
   expect not is_allowed("ann", :admin, db => db.trials.put(each("cooking", "new"), reported))
+  expect not is_allowed("ann", :admin, db => db.trials.put("new", trial_of("bo")))
   expect not is_allowed("ann", :admin, db => db.trials.put("reported", trial_of("ann")))
   expect not is_allowed("ann", :admin, db => db.trials.remove("cooking"))
 }
@@ -75,6 +76,30 @@ test "only its tester can change a test" {
 test "a test starts with the recipe's amounts as they are" {
   expect is_allowed("bo", :tester, db => db.trials.put("new", trial_of("bo")))
   expect not is_allowed("bo", :tester, db => db.trials.put("new", trial_of("bo", with_more_milk())))
+}
+
+test "a test starts with no report, on a version that's on offer" {
+  expect not is_allowed(
+    "bo",
+    :tester,
+    db => db.trials.put("new", trial_of("bo", report: success())),
+  )
+  expect not is_allowed("ann", :author, db => {
+    db.recipes.put("pancakes", Private("ann", Entry { recipe: pancakes(), other_yields: [] }))
+    db.trials.put("new", trial_of("ann"))
+  })
+
+  is_shelved = each(false, true)
+  expect is_shelved != is_allowed("ann", :author, db => {
+    if is_shelved { db.shelved.put("pancakes", Moment.epoch()) }
+    db.trials.put("new", trial_of("ann"))
+  })
+}
+
+test "a report can be taken back, but not rewritten" {
+  failure = trial_of("bo", report: Report { ..success(), outcome: :failed })
+  expect not is_allowed("bo", :tester, db => db.trials.put("reported", failure))
+  expect is_allowed("bo", :tester, db => db.trials.put("reported", trial_of("bo")))
 }
 
 test "a test's amounts never change, and a reported one stays" {
