@@ -16,10 +16,13 @@ pub fn on_card(ratio: Ratio, card: Card) -> Proportion {
 
 // The ratio before any rounding.
 pub fn as_written(ratio: Ratio, recipe: Recipe) -> Proportion {
-  claim result.first == written(recipe, ratio.first)
-  claim result.second == written(recipe, ratio.second)
+  claim result.exact() == unrounded(ratio, recipe)
 
   Proportion { first: grams_of(recipe, ratio.first), second: grams_of(recipe, ratio.second) }
+}
+
+pub spec fn unrounded(ratio: Ratio, recipe: Recipe) -> Exact {
+  Exact { first: written(recipe, ratio.first), second: written(recipe, ratio.second) }
 }
 
 spec fn written(recipe: Recipe, ids: [Int]) -> Int {
@@ -71,8 +74,8 @@ pub fn between(actual: Proportion, reference: Proportion) -> Drift {
 
 pub fn from_written(ratio: Ratio, card: Card, recipe: Recipe) -> Drift {
   claim every tolerance: Tolerance {
-    unrounded = Exact { first: written(recipe, ratio.first), second: written(recipe, ratio.second) }
-    (result.abs() <= tolerance.units) == is_near(in_bowl(ratio, card), unrounded, tolerance)
+    (result.abs() <= tolerance.units)
+      == is_near(in_bowl(ratio, card), unrounded(ratio, recipe), tolerance)
   }
 
   between(on_card(ratio, card), as_written(ratio, recipe))

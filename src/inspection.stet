@@ -7,7 +7,7 @@ import ../share/recipe { Ratio, Recipe, Yield }
 import ../share/version { Measure, Status, Version }
 import ./access
 import ./account
-import ./card { Card, Line, weight_of_tenth }
+import ./card { Card, Line, Printed, weight_of_tenth }
 import ./drift { Drift, Proportion }
 import ./folder { Filed, Folder, find }
 import ./state { State }
@@ -41,6 +41,11 @@ pub data Inspection {
 
 // A yield that isn't offered, as in an old link, gives the recipe's own.
 export query get(user: User, db: State, id: Text, makes: Yield?, measure: Measure) -> Inspection {
+  // The page shows `amounts`, and starts a test with `card`.
+  claim if succeeds {
+    result.amounts.map(it => Printed { name: it.name, amount: it.amount }) == result.card.printed()
+  }
+
   folder = access.folder(db, user, id)
   (recipe, judged) = (folder.recipe, folder.judged())
   offered = if makes is some(it) and folder.yields().has(it) { it } else { recipe.makes }
@@ -100,6 +105,16 @@ fn weight_text(top: Int, bottom: Int) -> Text {
 }
 
 fn gauge(ratio: Ratio, recipe: Recipe, card: Card, tested: Card?) -> Gauge {
+  // A gauge shows a drift as within its tolerance just when the rounded amounts are.
+  claim if tested is some(other) {
+    result.tested is some(shown)
+      and (shown.drift.abs() <= result.tolerance)
+        == drift.is_near(drift.in_bowl(ratio, card), drift.in_bowl(ratio, other), ratio.tolerance)
+  }
+
+  claim (result.written.drift.abs() <= result.tolerance)
+    == drift.is_near(drift.in_bowl(ratio, card), drift.unrounded(ratio, recipe), ratio.tolerance)
+
   actual = drift.on_card(ratio, card)
   Gauge {
     id: ratio.id,

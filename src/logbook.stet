@@ -7,7 +7,7 @@ import ./account
 import ./card { Card, Printed }
 import ./carryover
 import ./folder { Filed, Folder }
-import ./state { State }
+import ./state { State, inside }
 import ./verdict
 
 // `outcome` is none while it's being cooked, and `at` is then when that began. `caveat` says what
@@ -41,6 +41,11 @@ export query of_recipe(user: User, db: State, id: Text) -> List<Logged> {
 }
 
 export query sheet(user: User, db: State, id: Text) -> TestSheet {
+  // A tester cooks from the amounts that were saved with the test, and never from the recipe's.
+  claim if succeeds {
+    db.trials.row(id) is some(row) and result.lines == inside(row).sheet.card.printed()
+  }
+
   filed = access.trial(db, user, id)
   trial = filed.trial
   TestSheet {

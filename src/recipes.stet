@@ -51,6 +51,11 @@ fn insert(user: User, edit db: State, edit tx: Tx, recipe: Recipe) -> Text {
 
 // Tests are left alone, and every version is judged against them afresh.
 export mutation update(user: User, edit db: State, id: Text, change: Edit<Recipe>) -> Recipe {
+  claim identical(db.trials, old db.trials) and db.recipes.differs_only_at(old db.recipes, id)
+  claim if succeeds {
+    db.recipes.row(id) is some(row) and inside(row).recipe == result
+  }
+
   folder = access.own_folder(db, user, id)
   recipe = change.over(folder.recipe)
   check_sound(recipe)
