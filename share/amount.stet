@@ -30,23 +30,38 @@ pub fn tenths_text(tenths: Int) -> Text {
   if tenths % 10 == 0 { whole } else { "{whole}.{tenths % 10}" }
 }
 
-fn spoons_text(eighths: Count) -> Text {
+// What each kind of measure holds, in eighths of a teaspoon.
+data Scoops { in_cups: Int, in_tablespoons: Int, in_teaspoons: Int }
+
+fn scoops_for(eighths: Count) -> Scoops {
+  claim result.in_cups + result.in_tablespoons + result.in_teaspoons == eighths
+
+  // That's quarters or thirds of a cup, up to three whole tablespoons, and under three teaspoons.
+  claim result.in_cups >= 0 and (result.in_cups * 4 % cup == 0 or result.in_cups * 3 % cup == 0)
+  claim 0 <= result.in_tablespoons <= 3 * tablespoon and result.in_tablespoons % tablespoon == 0
+  claim 0 <= result.in_teaspoons < 3 * teaspoon
+
   in_cups = if eighths % third_cup == 0 { eighths } else { eighths - eighths % quarter_cup }
   rest = eighths - in_cups
+  Scoops { in_cups, in_tablespoons: rest - rest % tablespoon, in_teaspoons: rest % tablespoon }
+}
+
+fn spoons_text(eighths: Count) -> Text {
+  Scoops { in_cups, in_tablespoons, in_teaspoons } = scoops_for(eighths)
   var parts = List<Text>()
   if in_cups > 0 {
     parts.push("{mixed_number(in_cups, cup)} {if in_cups > cup { "cups" } else { "cup" }}")
   }
 
-  if rest >= tablespoon { parts.push("{rest / tablespoon} tbsp") }
-  if rest % tablespoon > 0 {
-    parts.push("{mixed_number(rest % tablespoon, teaspoon)} tsp")
-  }
-
+  if in_tablespoons > 0 { parts.push("{in_tablespoons / tablespoon} tbsp") }
+  if in_teaspoons > 0 { parts.push("{mixed_number(in_teaspoons, teaspoon)} tsp") }
   parts.join(" + ")
 }
 
 fn mixed_number(eighths: Int, measure: Int) -> Text {
+  // The fraction is exact, so printing doesn't round the amount a second time.
+  proved require measure > 0 and eighths % measure * 24 % measure == 0
+
   part = fraction(eighths % measure * 24 / measure)
   if eighths < measure { part } else { "{(eighths / measure).with_commas()}{part}" }
 }

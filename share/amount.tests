@@ -42,8 +42,23 @@ pub fn measure_out(printed: Str) -> Int {
   total
 }
 
+fn read_back(printed: Str) -> Amount {
+  text = printed.replace(",", "")
+  if text.to_int() is some(pieces) { return :counted(pieces) }
+  number = text.strip_suffix(" g") else return :spooned(measure_out(text))
+  (whole, tenth) = number.cut('.')
+  :weighed("{whole}{tenth else "0"}".to_int() else panic("not a weight"))
+}
+
 test "what's printed adds up to the amount that was checked" {
-  for eighths in 1..=5_000 {
-    expect measure_out(Amount.spooned(eighths).text()) == eighths
+  for count in 1..=5_000 {
+    for amount in [Amount.spooned(count), :weighed(count), :counted(count)] {
+      expect read_back(amount.text()) == amount
+    }
   }
+}
+
+// So two different amounts are never printed alike.
+test "an amount of any size reads back as itself" (amount: Amount) {
+  expect read_back(amount.text()) == amount
 }
