@@ -1,6 +1,6 @@
 // What readers are promised, in terms of a recipe's tests as they're saved. None of this runs. The
 // tests may be listed in any order, since it's a report's id that says when it was made.
-import ../share/recipe { Ratio }
+import ../share/recipe { Ratio, names_match }
 import ./card { Card }
 import ./folder { Filed }
 import ./verdict { Finding, reads_the_same, supports }
@@ -46,6 +46,19 @@ pub spec fn is_failure_of(card: Card, filed: Filed) -> Bool {
 
 pub spec fn is_before(a: Filed, b: Filed) -> Bool {
   a.trial.report is some(earlier) and b.trial.report is some(later) and earlier.id < later.id
+}
+
+pub spec fn has_same_foods(a: Card, b: Card) -> Bool { has_foods_of(a, b) and has_foods_of(b, a) }
+
+spec fn has_foods_of(card: Card, other: Card) -> Bool {
+  every wanted in other.lines {
+    any line in card.lines { names_match(line.ingredient.name, wanted.ingredient.name) }
+  }
+}
+
+pub proof fn support_needs_same_foods(tested: Card, card: Card, ratios: [Ratio]) {
+  about has_same_foods(tested, card), supports(tested, card, ratios)
+  claim if supports(tested, card, ratios) { has_same_foods(tested, card) }
 }
 
 // ## From a list that's in order, which is what `verdict.judge` is given

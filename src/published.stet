@@ -82,6 +82,17 @@ pub fn of(folder: Folder, author: Text) -> Published? {
     }
   }
 
+  // Nobody is handed a list of ingredients that no tester has made work.
+  claim if result is some(found) {
+    every edition in found.editions {
+      card = Card(folder.recipe, edition.version)
+      any filed in folder.trials {
+        filed.trial.report?.outcome == :worked
+          and promise.has_same_foods(filed.trial.sheet.card, card)
+      }
+    }
+  }
+
   recipe = folder.recipe
   editions = folder.released().map(it => Edition {
     version: it.card.version,
