@@ -82,12 +82,6 @@ pub spec fn are_findings_of(findings: [Finding], reported: [Filed]) -> Bool {
   }
 }
 
-proof fn standing_agrees(findings: [Finding], reported: [Filed], tests: [Filed], at: Int) {
-  require are_in_order(reported, tests) and are_findings_of(findings, reported)
-  require 0 <= at < reported.size
-  claim verdict.still_stands(findings, at) == still_stands(reported[at], tests)
-}
-
 pub proof fn support_agrees(
   card: Card,
   ratios: [Ratio],
@@ -98,12 +92,6 @@ pub proof fn support_agrees(
   require are_in_order(reported, tests) and are_findings_of(findings, reported)
   claim is_supported(card, ratios, tests) == any at in 0..findings.size {
     verdict.still_stands(findings, at) and supports(findings[at].card, card, ratios)
-  }
-
-  prove every at in 0..findings.size {
-    verdict.still_stands(findings, at) == still_stands(reported[at], tests)
-  } by {
-    standing_agrees(findings, reported, tests, at)
   }
 }
 

@@ -12,6 +12,9 @@ pub table Role.rank(self) -> Int {
   :admin  => 5
 }
 
+// The claims about who may do what compare these ranks, and someone who joins gets rank 0.
+claim 0 == Role.reader.rank() < Role.tester.rank() < Role.author.rank() < Role.admin.rank()
+
 pub fn with_rank(rank: Int) -> Role {
   Role.all.filter(role => role.rank() <= rank).max_by(role => role.rank()) else :reader
 }

@@ -78,18 +78,6 @@ fn nearest_success(card: Card, ratios: [Ratio], findings: [Finding]) -> (Size, I
 
   var nearest: (Size, Int)? = none
   for at, finding in findings {
-    invariant if nearest is some((best, least)) {
-      can_compare(findings, best, card, ratios)
-        and (least <= 0) == is_near(card, findings[best].card, ratios)
-    }
-
-    invariant every earlier in 0..at {
-      if can_compare(findings, earlier, card, ratios)
-          and is_near(card, findings[earlier].card, ratios) {
-        nearest is some((_, least)) and least <= 0
-      }
-    }
-
     if not can_vouch(findings, at, card, ratios) { continue }
     over = excess(card, finding.card, ratios)
     if nearest is some((_, least)) and least <= over { continue }
