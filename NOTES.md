@@ -9,7 +9,7 @@
 ## Rules that must always hold
 A *version* is a recipe at one yield, in grams or in cups.
 
-- A reader only gets a version if a tester cooked exactly those amounts and it worked, or if every marked ratio is within the author's tolerance of one and the same successful test.
+- A reader only gets a version if a tester cooked exactly those amounts and it worked, or if every marked ratio is within the author's tolerance of one and the same successful test. That test has to still count, as questions 1 to 3 say.
 - A reader never gets amounts whose latest test failed.
 - Ratios are worked out from the rounded amounts that are printed, for the version and for the test.
 - Eggs and other indivisible ingredients come in whole numbers, in grams and in cups.
@@ -35,6 +35,8 @@ A *version* is a recipe at one yield, in grams or in cups.
 - Grams are rounded to a whole gram from 10 g, to a half from 1 g, and to a tenth below that.
 - Cups are US cups of 16 tablespoons. Amounts go from ⅛ teaspoon, by ¼ teaspoon up to a tablespoon, by ½ teaspoon up to ¼ cup, by a tablespoon or ⅓ cup up to 4 cups, and then by ¼ or ⅓ cup. Halfway rounds up.
 - The author chooses which yields are offered: the one that the recipe is written for, and up to 11 others. A new recipe starts with half and double.
+- The latest test is the one that was reported last, whenever it was started.
+- Two names of an ingredient are the same if they differ only in capitals, or in spaces at either end.
 - A test that's still being cooked counts for nothing. Reported tests keep counting if their tester leaves.
 - A tester starts a test before cooking it. They can take a report back, which erases its notes, and can give up a test that has no report.
 - If the version that a reader has open is withdrawn, the page says so, and never puts another in its place. If its amounts change, the page says that too.
