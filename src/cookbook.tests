@@ -75,6 +75,19 @@ test "a reader who is cooking is told if the amounts change" with test_tabs {
   })
 }
 
+test "a reader is still told if the new amounts had to wait for a test" with test_tabs {
+  play(() => {
+    cast = Cast()
+    cast.cook(10, :grams, :worked)
+    tab = joined("rae").open_tab("/recipes/{cast.id}")
+    cast.revise(it => it.ingredients[1].grams = 400)
+    expect becomes_true(15s, () => ingredients(tab) == [])
+    cast.bo.send(Server.trials.report(cast.start(10, :grams, cast.saved()), :worked, ""))
+    expect becomes_true(15s, () => ingredients(tab).has("Milk 400 g"))
+    expect tab.has_text(css("main"), "The author has changed these ingredients")
+  })
+}
+
 test "a recipe opens at the released yield that's nearest to its own" with test_tabs {
   play(() => {
     cast = Cast()
