@@ -1,7 +1,8 @@
 import calls { Seen }
 import test_tabs { BrowserTab, css }
-import server/scenarios { anonymous, becomes_true, kill, move_clock, start }
-import ../share/recipe { Recipe, pancakes }
+import server/scenarios { anonymous, becomes_true, kill, move_clock, start, wait }
+import ../share/recipe { Recipe, Tenths, pancakes }
+import ../share/version { Outcome }
 import ./account { joined }
 import ./card { card_of }
 import ./cast { Cast }
@@ -85,6 +86,68 @@ test "a reader is still told if the new amounts had to wait for a test" with tes
     cast.bo.send(Server.trials.report(cast.start(10, :grams, cast.saved()), :worked, ""))
     expect becomes_true(15s, () => ingredients(tab).has("Milk 400 g"))
     expect tab.has_text(css("main"), "The author has changed these ingredients")
+  })
+}
+
+// Of the three amounts of milk, a test of the first covers the second, and not the third.
+type Milk = Int where 0 <= it <= 2
+
+type Interruption =
+  | edit_milk(Milk)
+  | edit_and_test(Milk)
+  | test_fails
+  | toggle_shelved
+  | switch_measure
+  | browse_and_return
+
+type Interruptions = List<Interruption> where it.size <= 12
+
+test "a reader is warned just when they've seen other amounts for the version that's open" (
+  interruptions: Interruptions,
+) with test_tabs {
+  set_time_limit(2m)
+  play(() => {
+    cast = Cast()
+    cast.cook(10, :grams, :worked)
+    tab = joined("rae").open_tab("/recipes/{cast.id}")
+    var seen = List<(Text, List<Text>)>(), is_shelved = false
+    seen.push((tab.address(), ingredients(tab)))
+    for interruption in interruptions {
+      if interruption is :edit_milk(milk) | :edit_and_test(milk) {
+        cast.revise(it => it.ingredients[1].grams = Tenths([300, 310, 400][milk]))
+        wait(5s)
+        seen.push((tab.address(), ingredients(tab)))
+      }
+
+      match interruption {
+        :edit_and_test(_) | :test_fails if not is_shelved => {
+          outcome: Outcome = if interruption is :test_fails { :failed } else { :worked }
+          cast.bo.send(Server.trials.report(cast.start(10, :grams, cast.saved()), outcome, ""))
+        }
+        :toggle_shelved => {
+          is_shelved = not is_shelved
+          cast.ann.send(Server.offers.set_shelved(cast.id, is_shelved))
+        }
+        :switch_measure => {
+          other = css("[aria-label=Measure] button:not([aria-pressed=true], :disabled)")
+          if tab.count(other) == 1 { tab.click(other) }
+        }
+        :browse_and_return => {
+          tab.click("Cookbook")
+          tab.back()
+        }
+        else => {}
+      }
+
+      wait(5s)
+      (here, shown) = (tab.address(), ingredients(tab))
+      has_changed = not shown.is_empty()
+        and seen.any(
+          ((address, lines)) => address == here and not lines.is_empty() and lines != shown
+        )
+      expect tab.has_text(css("main"), "The author has changed these ingredients") == has_changed
+      seen.push((here, shown))
+    }
   })
 }
 
