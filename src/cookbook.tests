@@ -73,6 +73,13 @@ test "a reader who is cooking is told if the amounts change" with test_tabs {
     cast.revise(it => it.ingredients[1].grams = 310)
     expect becomes_true(15s, () => ingredients(tab)[1] == "Milk 620 g")
     expect tab.has_text(css(".alert"), "The author has changed these ingredients")
+
+    // Once that's acknowledged, even a change back is news.
+    tab.click("Got it")
+    expect tab.count(css(".alert")) == 0
+    cast.revise(it => it.ingredients[1].grams = 300)
+    expect becomes_true(15s, () => ingredients(tab)[1] == "Milk 600 g")
+    expect tab.has_text(css(".alert"), "The author has changed these ingredients")
   })
 }
 

@@ -3,6 +3,7 @@ import icons { Icon }
 import router
 import ../../share/recipe { Yield }
 import ../../share/version { Measure, Version }
+import ../../src/card { Printed }
 import ../../src/cookbook
 import ../../src/published { Edition, Published }
 import ./addresses
@@ -37,7 +38,7 @@ view RecipeScreen(
       measure={@chosen?.version.measure else measure}
     />
     if @chosen is some(edition) {
-      <EditionBody key={edition.version} edition={edition} method={@recipe.method}/>
+      <EditionBody key={edition.version} id={id} edition={edition} method={@recipe.method}/>
     } else {
       <p class="alert warning" role="status">
         "That version isn't available right now. Choose another above."
@@ -46,9 +47,7 @@ view RecipeScreen(
   </article>
 }
 
-view EditionBody(edition: Edition, method: Str) {
-  var first_shown = edition.lines
-
+view EditionBody(id: Text, edition: Edition, method: Str) {
   <p class="assurance">
     <Icon name={icons.badge_check}/>
     <span>
@@ -60,14 +59,36 @@ view EditionBody(edition: Edition, method: Str) {
       }
     </span>
   </p>
-  if @first_shown != edition.lines {
-    <p class="alert warning" role="alert">
-      "The author has changed these ingredients since you opened this page."
-    </p>
-  }
+  <ChangeWarning listing={Listing { id, version: edition.version, lines: edition.lines }}/>
   <RecipeBody lines={edition.lines} method={method}/>
   if edition.version.measure is :cups {
     <p class="muted hint">"These are level US cups and spoons."</p>
+  }
+}
+
+data Listing { id: Text, version: Version, lines: List<Printed> }
+
+// No view can hold this, since an edit may take a version or its whole screen away until it has
+// been tested again.
+var seen = List<Listing>()
+
+fn Listing.contradicts(self, other: Listing) -> Bool {
+  @id == other.id and @version == other.version and @lines != other.lines
+}
+
+view ChangeWarning(listing: Listing) {
+  task remember {
+    restart on listing
+    if not @seen.has(listing) { @seen.push(listing) }
+  }
+
+  if @seen.any(it => it.contradicts(listing)) {
+    <div class="alert warning row" role="alert">
+      <p>"The author has changed these ingredients since you first saw them."</p>
+      <button class="small end screen-only" on.click={@seen.retain(it => not it.contradicts(listing))}>
+        "Got it"
+      </button>
+    </div>
   }
 }
 
