@@ -5,6 +5,7 @@ import ./card { card_of }
 import ./cast { Cast }
 import ./main { play }
 import ./trials
+import ./offers
 
 with scenarios, test_tabs
 
@@ -79,6 +80,18 @@ test "a test doesn't start if the amounts changed just as the tester pressed" {
     expect cast.bo.send(Server.logbook.of_recipe(cast.id)).is_empty()
     tab.click("Start a test")
     expect amounts(tab) == ["200 g", "400 g", "3", "3 g"]
+  })
+}
+
+test "a test doesn't start on another version that has slipped into the chosen one's place" {
+  play(() => {
+    cast = Cast()
+    tab = cast.bo.open_tab("/desk/{cast.id}?makes=20&measure=cups")
+    cast.ann.send(Server.offers.remove_yield(cast.id, 20))
+    wait(5s)
+    tab.click("Start a test")
+    expect cast.bo.send(Server.logbook.of_recipe(cast.id)).is_empty()
+    expect tab.has_text(css("body"), "this has changed since you opened it")
   })
 }
 
