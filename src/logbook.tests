@@ -4,6 +4,7 @@ import server/scenarios { kill, start, wait }
 import ./card { card_of }
 import ./cast { Cast }
 import ./main { play }
+import ./offers
 import ./trials
 import ./offers
 
@@ -92,6 +93,54 @@ test "a test doesn't start on another version that has slipped into the chosen o
     tab.click("Start a test")
     expect cast.bo.send(Server.logbook.of_recipe(cast.id)).is_empty()
     expect tab.has_text(css("body"), "this has changed since you opened it")
+  })
+}
+
+// What an author may do while a tester has a version open.
+type Meddling = add_milk | change_own_yield | rename_yield | remove_yield | toggle_shelved
+
+type Meddlings = List<Meddling> where it.size <= 6
+
+fn panel_amounts(tab: BrowserTab) -> List<Text> { tab.texts(css(".amounts td.measured")) }
+
+test "whatever its author does, one press only starts the amounts that the tester chose" (
+  meddlings: Meddlings,
+  is_own_yield: Bool,
+) {
+  set_time_limit(2m)
+  play(() => {
+    cast = Cast()
+    tab = cast.bo.open_tab("/desk/{cast.id}")
+    if not is_own_yield { tab.click("20 pancakes in cups: Needs a test") }
+    chosen = panel_amounts(tab)
+    var is_shelved = false
+    for meddling in meddlings {
+      match meddling {
+        :add_milk => cast.revise(it => it.ingredients[1].grams += 100)
+        :change_own_yield => cast.revise(it => it.makes += 1)
+        :rename_yield => cast.revise(it => it.plural = "thin {it.plural}")
+        :remove_yield => cast.ann.send(Server.offers.remove_yield(cast.id, 20))
+        :toggle_shelved => {
+          is_shelved = not is_shelved
+          cast.ann.send(Server.offers.set_shelved(cast.id, is_shelved))
+        }
+      }
+
+      wait(5s)
+    }
+
+    cast.ann.send(Server.offers.set_shelved(cast.id, false))
+    wait(5s)
+    shown = panel_amounts(tab)
+    tab.click("Start a test")
+    if tab.address().starts_with("/kitchen/") {
+      expect amounts(tab) == chosen
+    } else {
+      // They've been told of the change, so a second press goes ahead.
+      expect meddlings.any(it => it is :add_milk | :change_own_yield | :remove_yield)
+      tab.click("Start a test")
+      expect amounts(tab) == shown
+    }
   })
 }
 
