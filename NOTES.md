@@ -39,5 +39,6 @@ A *version* is a recipe at one yield, in grams or in cups.
 - Two names of an ingredient are the same if they differ only in capitals, or in spaces at either end.
 - A test that's still being cooked counts for nothing. Reported tests keep counting if their tester leaves.
 - A tester starts a test before cooking it. They can take a report back, which erases its notes, and can give up a test that has no report.
+- If the amounts that a tester has open at the desk change, or the recipe's own yield takes the place of one that's no longer offered, their next press of "Start a test" only says so.
 - If the version that a reader has open is withdrawn, the page says so, and never puts another in its place. If a version has other amounts than the page has shown for it before, even if it was withdrawn in between, the page says that too, until the reader dismisses that or reloads.
 - A recipe is never deleted. Shelving it hides it from readers and stops new tests, though one that has begun can still be reported.

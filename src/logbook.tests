@@ -96,6 +96,19 @@ test "a test doesn't start on another version that has slipped into the chosen o
   })
 }
 
+test "a tester's own choice of another version isn't taken for a change, even on a slow line" {
+  play(() => {
+    cast = Cast()
+    tab = cast.bo.open_tab("/desk/{cast.id}")
+    tab.set_network(:late_request(3s), only: "inspection/get")
+    tab.click("20 pancakes in cups: Needs a test")
+    wait(10s)
+    tab.set_network(:ok)
+    tab.click("Start a test")
+    expect amounts(tab) == ["3⅓ cups", "2½ cups", "6", "1 tsp"]
+  })
+}
+
 // What an author may do while a tester has a version open.
 type Meddling = add_milk | change_own_yield | rename_yield | remove_yield | toggle_shelved
 

@@ -49,7 +49,12 @@ view BoardScreen(
       </p>
       if @board.may_edit { <YieldControls id={id} rows={@board.rows}/> }
     </div>
-    <VersionPanel id={id} inspection={@chosen} may_test={not @board.is_shelved}/>
+    <VersionPanel
+      key={(makes, measure)}
+      id={id}
+      inspection={@chosen}
+      may_test={not @board.is_shelved}
+    />
   </div>
   <section>
     <h2>"Tests"</h2>

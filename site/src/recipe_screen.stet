@@ -85,7 +85,10 @@ view ChangeWarning(listing: Listing) {
   if @seen.any(it => it.contradicts(listing)) {
     <div class="alert warning row" role="alert">
       <p>"The author has changed these ingredients since you first saw them."</p>
-      <button class="small end screen-only" on.click={@seen.retain(it => not it.contradicts(listing))}>
+      <button
+        class="small end screen-only"
+        on.click={@seen.retain(it => not it.contradicts(listing))}
+      >
         "Got it"
       </button>
     </div>

@@ -10,7 +10,10 @@ import ../../src/trials
 import ./gauge { RatioGauge }
 import ./statuses { StatusBadge }
 
+// A new panel trusts that the tester chose its amounts, so nobody else may change its key.
 pub view VersionPanel(id: Text, inspection: Inspection, may_test: Bool) {
+  live decision = calls.deciding_on(inspection.card)
+
   <article class="card panel">
     <header>
       <hgroup>
@@ -18,7 +21,16 @@ pub view VersionPanel(id: Text, inspection: Inspection, may_test: Bool) {
         <p class="reason">{inspection.reason}</p>
       </hgroup>
       if may_test {
-        <StartButton key={inspection.label} id={id} inspection={inspection}/>
+        <button
+          class.primary={not inspection.status.is_released()}
+          on.click={
+            trial = await Server.trials.start(id, @decision.seen)
+            router.push("/kitchen/{trial}")
+          }
+        >
+          <Icon name={icons.cooking_pot}/>
+          "Start a test"
+        </button>
       }
     </header>
     <h3 class="eyebrow">"Ratios, on the rounded amounts"</h3>
@@ -28,21 +40,6 @@ pub view VersionPanel(id: Text, inspection: Inspection, may_test: Bool) {
     <h3 class="eyebrow">"Amounts"</h3>
     <AmountsTable amounts={inspection.amounts}/>
   </article>
-}
-
-view StartButton(id: Text, inspection: Inspection) {
-  live decision = calls.deciding_on(inspection.card)
-
-  <button
-    class.primary={not inspection.status.is_released()}
-    on.click={
-      trial = await Server.trials.start(id, @decision.seen)
-      router.push("/kitchen/{trial}")
-    }
-  >
-    <Icon name={icons.cooking_pot}/>
-    "Start a test"
-  </button>
 }
 
 view AmountsTable(amounts: List<AmountRow>) {
