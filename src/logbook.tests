@@ -187,3 +187,23 @@ test "the log has the latest first, and says why a success no longer covers othe
     expect tab.texts(css(".log small")) == [salt, "The same amounts failed in a later test.", salt]
   })
 }
+
+test "a sheet never says that it was cooked without an ingredient that it lists" {
+  play(() => {
+    cast = Cast()
+    trial = cast.cook(10, :grams, :worked)
+    editor = cast.ann.open_tab("/desk/{cast.id}/edit")
+    editor.click("Remove ingredient 4")
+    editor.click("Add an ingredient")
+    editor.type("Ingredient 4", "Salt")
+    editor.type("Grams of ingredient 4", "3")
+    editor.type("Grams per cup of ingredient 4", "288")
+    editor.click("Save the recipe")
+
+    tab = cast.bo.open_tab("/kitchen/{trial}", browser: "Bo's")
+    expect tab.texts(css(".ingredients .name")).has("Salt")
+    expect tab.texts(css(".alert")) == [
+      "Salt has since been entered as a new ingredient. So this test can't cover any other amounts.",
+    ]
+  })
+}
