@@ -31,9 +31,17 @@ spec fn is_accounted_for(now: Line, tested: Card, current: Card, ratios: [Ratio]
   weight_is_known and (is_in_a_ratio or serving_is_same)
 }
 
+spec fn lists(card: Card, name: Str) -> Bool {
+  any line in card.lines { names_match(line.ingredient.name, name) }
+}
+
 // Returns the first change that rules out comparing `current` with `tested`.
 pub fn change_since(tested: Card, current: Card, ratios: [Ratio]) -> Change? {
   claim (result is none) == carries_over(tested, current, ratios)
+
+  // The desk prints these, so they have to be true of the two lists as a cook reads them.
+  claim if result is some(:added(name)) { lists(current, name) and not lists(tested, name) }
+  claim if result is some(:removed(name)) { lists(tested, name) and not lists(current, name) }
 
   for line in current.lines {
     (id, name) = (line.ingredient.id, line.ingredient.name)
