@@ -36,7 +36,7 @@ A *version* is a recipe at one yield, in grams or in cups.
 - Cups are US cups of 16 tablespoons. Amounts go from ⅛ teaspoon, by ¼ teaspoon up to a tablespoon, by ½ teaspoon up to ¼ cup, by a tablespoon or ⅓ cup up to 4 cups, and then by ¼ or ⅓ cup. Halfway rounds up.
 - The author chooses which yields are offered: the one that the recipe is written for, and up to 11 others. A new recipe starts with half and double.
 - The latest test is the one that was reported last, whenever it was started.
-- Two names of an ingredient are the same if they differ only in capitals, or in spaces at either end.
+- Two names of an ingredient are the same if they differ only in capitals, or in spaces at either end. An ingredient that's removed and typed in again is a new one, so earlier tests then count only for their own amounts.
 - A test that's still being cooked counts for nothing. Reported tests keep counting if their tester leaves.
 - A tester starts a test before cooking it. They can take a report back, which erases its notes, and can give up a test that has no report.
 - If the amounts that a tester has open at the desk change, or the recipe's own yield takes the place of one that's no longer offered, their next press of "Start a test" only says so.

@@ -4,7 +4,12 @@ import ../share/recipe { Ratio, is_same_name, names_match }
 import ./card { Card, Line }
 
 // Each case has an ingredient's name.
-pub type Change = added(Text) | removed(Text) | reweighed(Text) | altered(Text)
+pub type Change =
+  | added(Text)
+  | removed(Text)
+  | reentered(Text)  // Both cards have that name, in rows that aren't the same one.
+  | reweighed(Text)
+  | altered(Text)
 
 // The two cards have the same ingredients, and any difference in them is one that the ratios see.
 pub spec fn carries_over(tested: Card, current: Card, ratios: [Ratio]) -> Bool {
@@ -45,7 +50,10 @@ pub fn change_since(tested: Card, current: Card, ratios: [Ratio]) -> Change? {
 
   for line in current.lines {
     (id, name) = (line.ingredient.id, line.ingredient.name)
-    earlier = line_for(line, tested) else return :added(name)
+    earlier = line_for(line, tested) else {
+      return if has_name(tested, name) { :reentered(name) } else { :added(name) }
+    }
+
     is_marked = ratios.any(ratio => ratio.first.has(id) or ratio.second.has(id))
     if is_reweighed(earlier, line) { return :reweighed(name) }
 
@@ -54,8 +62,12 @@ pub fn change_since(tested: Card, current: Card, ratios: [Ratio]) -> Change? {
     if not is_marked and was != line.ingredient.grams * tested.written_for { return :altered(name) }
   }
 
-  gone = try tested.lines.first_where(line => line_for(line, current) is none)
-  :removed(gone.ingredient.name)
+  gone = (try tested.lines.first_where(line => line_for(line, current) is none)).ingredient.name
+  if has_name(current, gone) { :reentered(gone) } else { :removed(gone) }
+}
+
+fn has_name(card: Card, name: Str) -> Bool {
+  card.lines.any(line => is_same_name(line.ingredient.name, name))
 }
 
 // A row that has been given another name is another ingredient.
@@ -77,6 +89,7 @@ pub fn Change.text(self) -> Text {
   match self {
     :added(name) => "It was cooked without {name}."
     :removed(name) => "It had {name}, which the recipe no longer does."
+    :reentered(name) => "{name} has since been entered as a new ingredient."
     :reweighed(name) => "The weight of a cup or a piece of {name} has changed since."
     :altered(name) => "The amount of {name} has changed since, and no ratio covers that."
   }

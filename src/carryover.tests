@@ -24,6 +24,7 @@ test "a test doesn't carry over to other ingredients" {
   expect after(:grams, it => it.ingredients.push(sugar)) == some(:added("Sugar"))
   expect after(:grams, it => it.ingredients.truncate(3)) == some(:removed("Salt"))
   expect after(:grams, it => it.ingredients[1].name = "Beer") == some(:added("Beer"))
+  expect after(:grams, it => it.ingredients[3].id = 9) == some(:reentered("Salt"))
 }
 
 test "an ingredient that's in no ratio has to stay as it was" {
