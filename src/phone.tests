@@ -1,10 +1,13 @@
 // People cook from their phones, so no screen may need scrolling sideways.
+import calls { Edit }
 import test_tabs { css }
 import server/scenarios
+import ../share/recipe { Recipe }
 import ./account { joined }
 import ./cast { Cast }
 import ./main { play }
 import ./offers
+import ./trials
 
 with scenarios, test_tabs
 
@@ -18,5 +21,41 @@ test "a reader's phone has room for every yield" {
     tab.resize(390, 800)
     expect tab.count(css("[aria-label=Yield] button")) == 4
     expect not tab.overflows_horizontally(css("html"))
+  })
+}
+
+test "every screen fits a phone, with the most yields and the longest words" {
+  set_time_limit(3m)
+  play(() => {
+    (cast, word) = (Cast(), "W".repeat(78))
+    _ = cast.ann.send(Server.account.rename(Edit.of("Ann", word)))
+    for makes in 491..=499 { cast.ann.send(Server.offers.add_yield(cast.id, makes)) }
+    cast.revise(recipe => {
+      recipe = Recipe { ..recipe, title: word, headnote: word, plural: word, method: word }
+      for edit it in recipe.ingredients { it.name = "{word} {it.id}" }
+    })
+
+    (done, begun) = (cast.start(10, :cups, cast.saved()), cast.start(499, :cups, cast.saved()))
+    cast.bo.send(Server.trials.report(done, :worked, word))
+    (ann, bo) = (cast.ann.open_tab("/"), cast.bo.open_tab("/", browser: "Bo's"))
+    var too_wide = List<Text>()
+    for (tab, address) in [
+      (bo, "/"),
+      (bo, "/recipes/{cast.id}"),
+      (bo, "/kitchen"),
+      (bo, "/kitchen/{done}"),
+      (bo, "/kitchen/{begun}"),
+      (ann, "/desk"),
+      (ann, "/desk/{cast.id}"),
+      (ann, "/desk/{cast.id}/edit"),
+      (ann, "/people"),
+      (ann, "/account"),
+    ] {
+      tab.resize(390, 800)
+      tab.visit(address)
+      if tab.overflows_horizontally(css("html")) { too_wide.push(address) }
+    }
+
+    expect too_wide == []
   })
 }
