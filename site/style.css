@@ -11,6 +11,9 @@ h2 { font-family: var(--font-heading); font-size: 1.3rem }
 .brand { font-family: var(--font-heading); font-size: 1.2rem }
 .account { display: flex; align-items: center; gap: 0.5rem; color: inherit; text-decoration: none }
 
+/* These hold people's own words, which may be wider than a phone. */
+h1, hgroup, .recipe, .gauges { overflow-wrap: anywhere }
+
 /* These cards space their parts with a gap. */
 :where(.teaser, .recipe, .panel, .welcome) > * { margin-block: 0 }
 .short-form { max-width: 28rem }
@@ -110,6 +113,7 @@ a.version[aria-current] { background: var(--card); box-shadow: inset 0 0 0 2px v
 .recipe { display: grid; gap: 1.5rem; grid-template-columns: minmax(0, 1fr); width: 100%; max-width: 60rem; margin-inline: auto; border-top: 4px solid var(--primary) }
 .recipe h1 { font-size: clamp(1.9rem, 5vw, 2.8rem) }
 .picker { --gap: 0.75rem }
-.picker .segmented { flex-wrap: wrap; height: auto }
+.picker .segmented { flex-wrap: wrap; max-width: 100%; height: auto }
+.picker .segmented button { flex: 0 1 auto; max-width: 100%; height: auto; min-height: 1.75rem; white-space: normal }
 .assurance { display: flex; gap: 0.6rem; max-width: none; padding: 0.7rem 1rem; border-radius: var(--radius); background: var(--success-soft) }
 .assurance svg { flex: none; margin-top: 0.15rem; color: var(--success) }

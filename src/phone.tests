@@ -21,6 +21,9 @@ test "a reader's phone has room for every yield" {
     tab.resize(390, 800)
     expect tab.count(css("[aria-label=Yield] button")) == 4
     expect not tab.overflows_horizontally(css("html"))
+
+    // They go on to another row, and aren't squeezed until their words break.
+    expect tab.bounding_boxes(css(".segmented button")).all(button => button.height < 40.0)
   })
 }
 
