@@ -120,6 +120,22 @@ test "an edit on one device doesn't undo one from another" with test_tabs {
   })
 }
 
+test "a ratio shows an ingredient that has gone, so that its author can take it out"
+    with test_tabs {
+  play(() => {
+    cast = Cast()
+    tab = cast.ann.open_tab("/desk/{cast.id}/edit")
+    tab.click("Remove ingredient 4")
+    cast.revise(it => it.ratios[0].second.push(4))
+    wait(5s)
+    for _ in 0..2 { tab.click("Save the recipe") }
+    expect tab.is_visible("Ratio 1 has an ingredient that isn't in the recipe.")
+    tab.click("Remove: Missing ingredient")
+    tab.click("Save the recipe")
+    expect cast.saved().ingredients.size == 3 and cast.saved().ratios == pancakes().ratios
+  })
+}
+
 test "an author adds an ingredient and moves it up the list" with test_tabs {
   set_time_limit(2m)  // Dragging needs a real browser.
   play(() => {
