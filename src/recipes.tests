@@ -136,6 +136,31 @@ test "a ratio shows an ingredient that has gone, so that its author can take it 
   })
 }
 
+test "however a removal meets a change to a ratio, the editor shows all that's in it"
+    with test_tabs {
+  play(() => {
+    (cast, is_removed_here) = (Cast(), each(true, false))
+    (ratio, side) = (each(0, 1), each("First", "Second"))
+    (tab, members) = (cast.ann.open_tab("/desk/{cast.id}/edit"), css("[aria-label^='Remove: ']"))
+    before = tab.count(members)
+    if is_removed_here {
+      tab.click("Remove ingredient 4")
+      cast.revise(it => {
+        edit changed = it.ratios[ratio]
+        if side == "First" { changed.first.push(4) } else { changed.second.push(4) }
+      })
+    } else {
+      pick(tab, "{side} side of ratio {ratio + 1}", "Salt")
+      cast.revise(it => it.ingredients.truncate(3))
+    }
+
+    wait(5s)
+    for _ in 0..2 { tab.click("Save the recipe") }
+    expect tab.is_visible("Ratio {ratio + 1} has an ingredient that isn't in the recipe.")
+    expect before == 4 and tab.count(members) == 5
+  })
+}
+
 test "an author adds an ingredient and moves it up the list" with test_tabs {
   set_time_limit(2m)  // Dragging needs a real browser.
   play(() => {
