@@ -39,14 +39,14 @@ view RatioFields(edit ratio: Draft<Ratio>, number: Int, ingredients: List<Named>
   <div class="ratio-row">
     <Side
       label="First side of ratio {number}"
-      chosen={ingredients.filter(it => @first.has(it.id))}
+      chosen={members(@first, ingredients)}
       unused={@unused}
       on.change={@ratio.first.set(value)}
     />
     <span class="muted">"to"</span>
     <Side
       label="Second side of ratio {number}"
-      chosen={ingredients.filter(it => @second.has(it.id))}
+      chosen={members(@second, ingredients)}
       unused={@unused}
       on.change={@ratio.second.set(value)}
     />
@@ -70,6 +70,13 @@ view RatioFields(edit ratio: Draft<Ratio>, number: Int, ingredients: List<Named>
       <Icon name={icons.trash_2}/>
     </button>
   </div>
+}
+
+// Edits from two devices can leave a ratio with an ingredient that one of them has removed.
+fn members(ids: [Int], ingredients: [Named]) -> List<Named> {
+  gone = ids.filter(id => not ingredients.any(it => it.id == id))
+  ingredients.filter(it => ids.has(it.id))
+    + gone.map(id => Named { id, name: "Missing ingredient" })
 }
 
 view Side(label: Str, chosen: List<Named>, unused: List<Named>, on.change: List<Int>) {
