@@ -1,10 +1,19 @@
 # Notes
 
 ## Open questions
-1. **Does a test survive a change that no marked ratio sees?** The brief lets ratios decide, but also says that a test counts only for the amounts its tester saw. We took the safer reading. A test stops vouching for other amounts once the author adds, removes or renames an ingredient, or changes how much there is per serving of one that's in no ratio. Ingredients that are in ratios are judged by those ratios alone, so doubling both sides of one needs no new test.
-2. **What does a failed test do?** The brief doesn't say. Here the latest test of exactly the same amounts has the last word on them. So a failure holds its version back even if that's within tolerance of a success, and an earlier success with those amounts stops vouching for others.
+Questions 1 and 2 let readers get amounts that may well not work, so they need an answer before the cookbook has real readers.
+
+1. **Does a test survive a change that no marked ratio sees?** The brief lets ratios decide, but also says that a test counts only for the amounts its tester saw. Today a test stops vouching for other amounts once the author adds, removes or renames an ingredient, or changes how much there is per serving of one that's in no ratio. Ingredients that are in ratios are judged by those ratios alone.
+   - So the sample muffins stay released with five times the sugar and butter, or with 6 eggs and 30 g of buttermilk for 2 and 230 g. The rolls stay released with four times everything but the yeast.
+   - The stricter choice is that any change per serving needs a new test, even 300 g of milk to 301 g.
+2. **What does a failed test do?** The brief doesn't say. Here the latest report on exactly the same amounts has the last word on them. So a failure holds its version back even if that's within tolerance of a success, and an earlier success with those amounts stops vouching for others.
+   - So an old success can undo a newer failure with nobody cooking again. It only has to be reported late, or be taken back and sent again, which is the only way to correct its notes. The stricter choice is that only a test that was started after a failure can undo it.
+   - A failure doesn't reach other amounts, however near. If 24 muffins fail with 620 g of flour, an edit to 621 g releases them again on the success of 12. The stricter choice is that a version that failed waits for a success of its own.
 3. **What if a weight per cup or per piece is corrected?** Nobody then knows what a tester's cup held, so a test that measured that ingredient by the cup or the piece stops vouching for other amounts. One that weighed it still does.
+   - So the author's figure is trusted. After a test in grams, typing 12 g a cup for 120 releases muffins with 25¾ cups of flour. The stricter choice is that a recipe needs a success in cups before readers get cups.
 4. **May authors test their own recipes?** They may, and the desk marks those tests.
+5. **Should rounding hold a version back if no marked ratio sees it?** It doesn't. If eggs are in no ratio, one muffin is released with a whole egg, which is six times too much. The desk shows that figure. The stricter choice is a limit for every ingredient.
+6. **May an author put back a recipe that an admin shelved?** They may, so an admin who wants it to stay out has to demote or disable them.
 
 ## Rules that must always hold
 A *version* is a recipe at one yield, in grams or in cups.

@@ -1,5 +1,5 @@
-// Whether a test can be compared with a recipe that has been edited since. Ratios only say that two
-// cards are alike if the cards have the same ingredients, and nothing has moved outside the ratios.
+// Whether a test can be compared with a recipe that has been edited since. The cards need the same
+// ingredients, and those that are in no ratio have to be as they were.
 import ../share/recipe { Ratio, is_same_name, names_match }
 import ./card { Card, Line }
 
@@ -11,7 +11,8 @@ pub type Change =
   | reweighed(Text)
   | altered(Text)
 
-// The two cards have the same ingredients, and any difference in them is one that the ratios see.
+// This allows any change to an ingredient that's in a ratio, even one that leaves the ratio as it
+// was, such as doubling both sides. See question 1 in NOTES.md.
 pub spec fn carries_over(tested: Card, current: Card, ratios: [Ratio]) -> Bool {
   opaque
   none_is_gone = every was in tested.lines {
