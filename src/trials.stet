@@ -29,6 +29,8 @@ export mutation start(
       and inside(row).report is none
   }
 
+  claim if succeeds { db.trials.differs_only_at(old db.trials, result) }
+
   folder = access.folder(db, user, recipe_id)
   if folder.is_shelved { fail calls.invalid("This recipe has been shelved.") }
   version = seen.value.version
