@@ -12,7 +12,7 @@ Questions 1 and 2 let readers get amounts that may well not work, so they need a
 3. **What if a weight per cup or per piece is corrected?** Nobody then knows what a tester's cup held, so a test that measured that ingredient by the cup or the piece stops vouching for other amounts. One that weighed it still does.
    - So the author's figure is trusted. After a test in grams, typing 12 g a cup for 120 releases muffins with 25¾ cups of flour. The stricter choice is that a recipe needs a success in cups before readers get cups.
 4. **May authors test their own recipes?** They may, and the desk marks those tests.
-5. **Should rounding hold a version back if no marked ratio sees it?** It doesn't. If eggs are in no ratio, one muffin is released with a whole egg, which is six times too much. The desk shows that figure. The stricter choice is a limit for every ingredient.
+5. **Should rounding hold a version back if no marked ratio sees it?** It doesn't. If eggs are in no ratio, one muffin is released with a whole egg, which is six times its share. The desk shows that figure. The stricter choice is a limit for every ingredient.
 6. **May an author put back a recipe that an admin shelved?** They may, so an admin who wants it to stay out has to demote or disable them.
 
 ## Rules that must always hold
