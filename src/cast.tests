@@ -11,9 +11,9 @@ import ./trials
 // Ann is an author, who has written the pancakes for 10 and offers 5 and 20 too. Bo is a tester.
 pub data Cast { ann: TestClient, bo: TestClient, id: Text }
 
-pub fn Cast.new() -> Cast {
+pub fn Cast.new(recipe: Recipe = pancakes()) -> Cast {
   ((ann, _), (bo, _)) = (invited("Ann", :author), invited("Bo", :tester))
-  id = ann.send(Server.recipes.add(pancakes()))
+  id = ann.send(Server.recipes.add(recipe))
   Cast { ann, bo, id }
 }
 

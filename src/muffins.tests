@@ -1,0 +1,117 @@
+// What edits and failures do to the sample muffins, as the desk and a reader see it.
+import test_tabs { css }
+import server/scenarios
+import ../share/recipe { Grams, Yield }
+import ../share/version { Measure, Outcome, Status }
+import ./cast { Cast }
+import ./cookbook
+import ./desk
+import ./inspection
+import ./main { play }
+import ./samples
+import ./trials
+
+with scenarios
+
+// Statuses are listed for 6, 12 and 24 muffins, each in grams and then in cups.
+const at_the_start: List<Status> = [:covered, :needs_test, :tested, :covered, :covered, :covered]
+const five_covered: List<Status> = [:covered, :needs_test, :covered, :covered, :covered, :covered]
+const none_released = List.filled(6, Status.needs_test)
+
+// Also returns the id of their one test, which is a success with 12 in grams.
+fn tested_muffins() -> (Cast, Text) {
+  cast = Cast(samples.all()[0])
+  first = cook(cast, 12, :grams, :worked)
+  expect statuses(cast) == at_the_start
+  (cast, first)
+}
+
+fn cook(cast: Cast, makes: Yield, measure: Measure, outcome: Outcome) -> ignorable Text {
+  trial = cast.start(makes, measure, cast.saved())
+  cast.bo.send(Server.trials.report(trial, outcome, ""))
+  trial
+}
+
+// Each ingredient is named by the end of its name.
+fn set_grams(cast: Cast, amounts: [(Str, Grams)]) {
+  cast.revise(recipe => {
+    for (name, grams) in amounts {
+      at = recipe.ingredients.find_where(it => it.name.ends_with(name)) else panic("no {name}")
+      recipe.ingredients[at].grams = grams
+    }
+  })
+}
+
+// This also checks that the cookbook has just the versions that the desk says are released.
+fn statuses(cast: Cast) -> List<Status> {
+  cells = cast.bo.send(Server.desk.board(cast.id)).rows.flat_map(row => [row.grams, row.cups])
+  released = cells.filter(it => it.status.is_released()).map(it => it.version)
+  if released.is_empty() {
+    expect cast.bo.send(Server.cookbook.contents()).is_empty()
+  } else {
+    expect cast.bo.send(Server.cookbook.recipe(cast.id)).editions.map(it => it.version) == released
+  }
+
+  cells.map(it => it.status)
+}
+
+fn reason(cast: Cast, makes: Yield, measure: Measure) -> Text {
+  cast.bo.send(Server.inspection.get(cast.id, makes, measure)).reason
+}
+
+// ## Margins
+
+test "a test doesn't cover five times the sugar and butter, though their ratio is the same"
+    with test_tabs {
+  play(() => {
+    (cast, _) = tested_muffins()
+    tab = cast.ann.open_tab("/desk/{cast.id}/edit")
+    tab.type("Grams of ingredient 2", "800")
+    tab.type("Grams of ingredient 7", "550")
+    expect tab.texts(css(".preview .verdict")) == List.filled(6, Text("Needs a test"))
+    expect tab.is_visible("Readers will lose 5 versions that they have now.")
+    tab.click("Save the recipe")
+    expect statuses(cast) == none_released
+    expect tab.has_text(css(".reason"), "Granulated sugar")
+
+    set_grams(cast, [("sugar", 160), ("Butter", 110)])
+    expect statuses(cast) == at_the_start
+    set_grams(cast, [("eggs", 300), ("Buttermilk", 30)])
+    expect statuses(cast) == none_released
+  })
+}
+
+test "an ingredient that's exactly at its margin is within it" {
+  play(() => {
+    (cast, _) = tested_muffins()
+    set_grams(cast, [("sugar", 168), ("Butter", 115.5)])
+    expect statuses(cast) == five_covered
+    set_grams(cast, [("sugar", 169), ("Butter", 116)])
+    expect statuses(cast) == none_released
+  })
+}
+
+test "an ingredient's margin is the smallest tolerance of its ratios" {
+  play(() => {
+    (cast, _) = tested_muffins()
+    set_grams(cast, [("flour", 322), ("Buttermilk", 239)])
+    expect statuses(cast) == five_covered
+    set_grams(cast, [("flour", 323)])
+    expect statuses(cast) == none_released
+    why = reason(cast, each(6, 12, 24), each(:grams, :cups))
+    expect why.contains("All-purpose flour") and why.contains("margin of 4%")
+  })
+}
+
+test "a margin is per serving, so a recipe can be rewritten for another yield" {
+  play(() => {
+    (cast, _) = tested_muffins()
+    cast.revise(recipe => {
+      recipe.makes = 24
+      for edit it in recipe.ingredients { it.grams = it.grams * 2 }
+    })
+
+    // Only 6 and 24 are now offered.
+    expect statuses(cast) == [:covered, :needs_test, :covered, :covered]
+  })
+}
