@@ -14,6 +14,7 @@ pub type Side = first | second | neither
 
 pub type Revision =
   | adjust(Pick, Nudge)   // an ingredient's grams
+  | adjust_marked(Nudge)  // the grams of all that are in ratios, which hardly moves those
   | reweigh(Pick, Nudge)  // its weight per cup or per piece
   | switch_unit(Pick)
   | rename(Pick, Pick)
@@ -157,6 +158,12 @@ fn Model.revised(self, revision: Revision) -> Recipe {
       edit it = recipe.ingredients[which % count]
       it.grams = nudged(it.grams, nudge)
     }
+    :adjust_marked(nudge) => {
+      marked = recipe.ratios.flat_map(ratio => ratio.first + ratio.second)
+      for edit it in recipe.ingredients {
+        if marked.has(it.id) { it.grams = nudged(it.grams, nudge) }
+      }
+    }
     :reweigh(which, nudge) => {
       edit it = recipe.ingredients[which % count]
       it.grams_per_unit = nudged(it.grams_per_unit, nudge)
@@ -254,7 +261,6 @@ fn plain(name: Str) -> Text { name.trim().lower_ascii() }
 
 fn is_same_dish(tested: Cooked, recipe: Recipe) -> Bool {
   if tested.recipe.ingredients.size != recipe.ingredients.size { return false }
-  marked = recipe.ratios.flat_map(ratio => ratio.first + ratio.second)
   for at, line in tested.lines {
     was = tested.recipe.ingredients[at]
     now = recipe.ingredients.first_where(it => it.id == was.id) else return false
@@ -264,8 +270,10 @@ fn is_same_dish(tested: Cooked, recipe: Recipe) -> Bool {
       return false
     }
 
-    per_serving = F64(was.grams) / F64(tested.recipe.makes) - F64(now.grams) / F64(recipe.makes)
-    if not marked.has(was.id) and per_serving.abs() > 1e-9 { return false }
+    its_ratios = recipe.ratios.filter(ratio => (ratio.first + ratio.second).has(was.id))
+    margin = its_ratios.map(ratio => ratio.tolerance).min() else 0
+    growth = (F64(now.grams) / F64(recipe.makes)) / (F64(was.grams) / F64(tested.recipe.makes))
+    if (growth - 1.0).abs() * 100.0 > F64(margin) + 1e-9 { return false }
   }
 
   true

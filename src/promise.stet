@@ -1,6 +1,6 @@
 // What readers are promised, in terms of a recipe's tests as they're saved. None of this runs. The
 // tests may be listed in any order, since it's a report's id that says when it was made.
-import ../share/recipe { Ratio, names_match }
+import ../share/recipe { Ratio, Recipe, names_match }
 import ./card { Card }
 import ./folder { Filed }
 import ./verdict { Finding, reads_the_same, supports }
@@ -59,6 +59,22 @@ spec fn has_foods_of(card: Card, other: Card) -> Bool {
 pub proof fn support_needs_same_foods(tested: Card, card: Card, ratios: [Ratio]) {
   about has_same_foods(tested, card), supports(tested, card, ratios)
   claim if supports(tested, card, ratios) { has_same_foods(tested, card) }
+}
+
+// Per serving, no ingredient has moved from what was written when `tested` was made by more than
+// any of its ratios allows, and one that's in no ratio hasn't moved at all.
+pub spec fn has_stayed_near(recipe: Recipe, tested: Card) -> Bool {
+  every ingredient in recipe.ingredients {
+    any line in tested.lines {
+      was = line.ingredient.grams.units * recipe.makes
+      moved = (ingredient.grams.units * tested.written_for - was).abs()
+      its_ratios =
+        recipe.ratios.filter(it => it.first.has(ingredient.id) or it.second.has(ingredient.id))
+      line.ingredient.id == ingredient.id
+        and (moved == 0 or not its_ratios.is_empty())
+        and every ratio in its_ratios { moved * 1_000 <= ratio.tolerance.units * was }
+    }
+  }
 }
 
 // ## From a list that's in order, which is what `verdict.judge` is given

@@ -93,6 +93,16 @@ pub fn of(folder: Folder, author: Text) -> Published? {
     }
   }
 
+  // Nobody is handed uncooked amounts of a recipe that has moved away from all of its successes.
+  claim if result is some(found) {
+    every edition in found.editions {
+      edition.was_cooked or any filed in folder.trials {
+        filed.trial.report?.outcome == :worked
+          and promise.has_stayed_near(folder.recipe, filed.trial.sheet.card)
+      }
+    }
+  }
+
   recipe = folder.recipe
   editions = folder.released().map(it => Edition {
     version: it.card.version,
