@@ -1,11 +1,8 @@
 # Notes
 
 ## Open questions
-Questions 1 and 2 let readers get amounts that may well not work, so they need an answer before the cookbook has real readers.
+Question 2 lets readers get amounts that may well not work, so it needs an answer before the cookbook has real readers.
 
-1. **Does a test survive a change that no marked ratio sees?** The brief lets ratios decide, but also says that a test counts only for the amounts its tester saw. Today a test stops vouching for other amounts once the author adds, removes or renames an ingredient, or changes how much there is per serving of one that's in no ratio. Ingredients that are in ratios are judged by those ratios alone.
-   - So the sample muffins stay released with five times the sugar and butter, or with 6 eggs and 30 g of buttermilk for 2 and 230 g. The rolls stay released with four times everything but the yeast.
-   - The stricter choice is that any change per serving needs a new test, even 300 g of milk to 301 g.
 2. **What does a failed test do?** The brief doesn't say. Here the latest report on exactly the same amounts has the last word on them. So a failure holds its version back even if that's within tolerance of a success, and an earlier success with those amounts stops vouching for others.
    - So an old success can undo a newer failure with nobody cooking again. It only has to be reported late, or be taken back and sent again, which is the only way to correct its notes. The stricter choice is that only a test that was started after a failure can undo it.
    - A failure doesn't reach other amounts, however near. If 24 muffins fail with 620 g of flour, an edit to 621 g releases them again on the success of 12. The stricter choice is that a version that failed waits for a success of its own.
@@ -18,7 +15,8 @@ Questions 1 and 2 let readers get amounts that may well not work, so they need a
 ## Rules that must always hold
 A *version* is a recipe at one yield, in grams or in cups.
 
-- A reader only gets a version if a tester cooked exactly those amounts and it worked, or if every marked ratio is within the author's tolerance of one and the same successful test. That test has to still count, as questions 1 to 3 say.
+- A reader only gets a version if a tester cooked exactly those amounts and it worked, or if every marked ratio is within the author's tolerance of one and the same successful test. That test has to still count, as the rules below say.
+- A test never covers a recipe in which any ingredient has moved past its margin.
 - A reader never gets amounts whose latest test failed.
 - Ratios are worked out from the rounded amounts that are printed, for the version and for the test.
 - Eggs and other indivisible ingredients come in whole numbers, in grams and in cups.
@@ -40,6 +38,9 @@ A *version* is a recipe at one yield, in grams or in cups.
 - A recipe has 2 to 40 ingredients with different names, and 1 to 12 ratios. With no ratio, one test would release everything.
 - Each side of a ratio adds up one or more ingredients, and each ratio has its own tolerance, from 0 to 50%.
 - Drift is a percentage of the ratio that it's measured from. It's shown rounded up to a tenth, so one that's over its tolerance never looks as if it's within it. Exactly at the tolerance is within it.
+- An ingredient's *margin* is the smallest tolerance of the ratios that it's now in, or 0 if it's in none. It limits how far the author's written grams per serving, unrounded, may be from those when a test was started, as a percentage of that earlier figure. Exactly at the margin is within it.
+- A test also stops covering other amounts once an ingredient is added, removed or renamed. It always counts for its own amounts.
+- If no success covers a version, the desk compares it with the one whose ratios are nearest, of those with the same ingredients. If the recipe has moved away from that one, the reason names the first ingredient that's past its margin.
 - Versions are judged by the ratios and tolerances that the recipe has now. Changing the title, the headnote or the method needs no new test.
 - Grams are rounded to a whole gram from 10 g, to a half from 1 g, and to a tenth below that.
 - Cups are US cups of 16 tablespoons. Amounts go from ⅛ teaspoon, by ¼ teaspoon up to a tablespoon, by ½ teaspoon up to ¼ cup, by a tablespoon or ⅓ cup up to 4 cups, and then by ¼ or ⅓ cup. Halfway rounds up.

@@ -1,7 +1,16 @@
-// Whether a test can be compared with a recipe that has been edited since. The cards need the same
-// ingredients, and those that are in no ratio have to be as they were.
-import ../share/recipe { Ratio, is_same_name, names_match }
+// Whether a test still speaks for a recipe that has been edited since. The cards need the same
+// ingredients, and each of those has to be within its margin of what the author had written then.
+import ../share/amount { tenths_text }
+import ../share/percent
+import ../share/recipe { Ratio, Tolerance, is_same_name, names_match }
 import ./card { Card, Line }
+import ./drift { Drift, Exact, Proportion }
+
+pub spec fn carries_over(tested: Card, current: Card, ratios: [Ratio]) -> Bool {
+  has_same_ingredients(tested, current) and is_within_margins(tested, current, ratios)
+}
+
+// ## The same ingredients
 
 // Each case has an ingredient's name.
 pub type Change =
@@ -9,32 +18,25 @@ pub type Change =
   | removed(Text)
   | reentered(Text)  // Both cards have that name, in rows that aren't the same one.
   | reweighed(Text)
-  | altered(Text)
 
-// This allows any change to an ingredient that's in a ratio, even one that leaves the ratio as it
-// was, such as doubling both sides. See question 1 in NOTES.md.
-pub spec fn carries_over(tested: Card, current: Card, ratios: [Ratio]) -> Bool {
+pub spec fn has_same_ingredients(tested: Card, current: Card) -> Bool {
   opaque
   none_is_gone = every was in tested.lines {
     any now in current.lines { is_one_ingredient(was, now) }
   }
 
-  none_is_gone and every now in current.lines { is_accounted_for(now, tested, current, ratios) }
+  none_is_gone and every now in current.lines { is_accounted_for(now, tested) }
 }
 
-spec fn is_one_ingredient(was: Line, now: Line) -> Bool {
+pub spec fn is_one_ingredient(was: Line, now: Line) -> Bool {
   was.ingredient.id == now.ingredient.id and names_match(was.ingredient.name, now.ingredient.name)
 }
 
-spec fn is_accounted_for(now: Line, tested: Card, current: Card, ratios: [Ratio]) -> Bool {
+spec fn is_accounted_for(now: Line, tested: Card) -> Bool {
   was = tested.lines.first_where(line => is_one_ingredient(line, now)) else return false
   (before, after) = (was.ingredient, now.ingredient)
-  weight_is_known = was.amount is :weighed(_)
+  was.amount is :weighed(_)
     or (before.unit == after.unit and before.grams_per_unit == after.grams_per_unit)
-  is_in_a_ratio = any ratio in ratios { ratio.first.has(after.id) or ratio.second.has(after.id) }
-  serving_is_same =
-    before.grams.units * current.written_for == after.grams.units * tested.written_for
-  weight_is_known and (is_in_a_ratio or serving_is_same)
 }
 
 spec fn lists(card: Card, name: Str) -> Bool {
@@ -42,25 +44,20 @@ spec fn lists(card: Card, name: Str) -> Bool {
 }
 
 // Returns the first change that rules out comparing `current` with `tested`.
-pub fn change_since(tested: Card, current: Card, ratios: [Ratio]) -> Change? {
-  claim (result is none) == carries_over(tested, current, ratios)
+pub fn change_since(tested: Card, current: Card) -> Change? {
+  claim (result is none) == has_same_ingredients(tested, current)
 
   // The desk prints these, so they have to be true of the two lists as a cook reads them.
   claim if result is some(:added(name)) { lists(current, name) and not lists(tested, name) }
   claim if result is some(:removed(name)) { lists(tested, name) and not lists(current, name) }
 
   for line in current.lines {
-    (id, name) = (line.ingredient.id, line.ingredient.name)
+    name = line.ingredient.name
     earlier = line_for(line, tested) else {
       return if has_name(tested, name) { :reentered(name) } else { :added(name) }
     }
 
-    is_marked = ratios.any(ratio => ratio.first.has(id) or ratio.second.has(id))
     if is_reweighed(earlier, line) { return :reweighed(name) }
-
-    // The two amounts per serving are compared without dividing.
-    was = earlier.ingredient.grams * current.written_for
-    if not is_marked and was != line.ingredient.grams * tested.written_for { return :altered(name) }
   }
 
   gone = (try tested.lines.first_where(line => line_for(line, current) is none)).ingredient.name
@@ -92,6 +89,66 @@ pub fn Change.text(self) -> Text {
     :removed(name) => "It had {name}, which the recipe no longer does."
     :reentered(name) => "{name} has since been entered as a new ingredient."
     :reweighed(name) => "The weight of a cup or a piece of {name} has changed since."
-    :altered(name) => "The amount of {name} has changed since, and no ratio covers that."
   }
+}
+
+// ## Margins
+
+// An ingredient that has moved past its margin, which is none if it's in no ratio.
+pub data Move { name: Text, distance: Drift, margin: Tolerance? }
+
+pub spec fn is_within_margins(tested: Card, current: Card, ratios: [Ratio]) -> Bool {
+  opaque
+  every now in current.lines { is_within_margin(now, tested, current, ratios) }
+}
+
+// This compares the grams per serving that the author wrote, and not the rounded amounts.
+spec fn is_within_margin(now: Line, tested: Card, current: Card, ratios: [Ratio]) -> Bool {
+  was = tested.lines.first_where(line => is_one_ingredient(line, now)) else return true
+  before = Exact { first: was.ingredient.grams.units, second: tested.written_for }
+  after = Exact { first: now.ingredient.grams.units, second: current.written_for }
+  id = now.ingredient.id
+  if not any ratio in ratios { is_in(ratio, id) } { return drift.is_near(after, before, 0) }
+  every ratio in ratios {
+    if is_in(ratio, id) { drift.is_near(after, before, ratio.tolerance) }
+  }
+}
+
+spec fn is_in(ratio: Ratio, id: Int) -> Bool { ratio.first.has(id) or ratio.second.has(id) }
+
+// Returns the first ingredient that has moved too far, of those that are on both cards.
+pub fn move_since(tested: Card, current: Card, ratios: [Ratio]) -> Move? {
+  claim (result is none) == is_within_margins(tested, current, ratios)
+
+  // The desk prints the name.
+  claim if result is some(found) {
+    any now in current.lines {
+      now.ingredient.name == found.name and not is_within_margin(now, tested, current, ratios)
+    }
+  }
+
+  for line in current.lines {
+    earlier = line_for(line, tested) else continue
+    distance = drift.between(per_serving(line, current), per_serving(earlier, tested))
+    margin = margin_of(line.ingredient.id, ratios)
+    if distance.abs() > (margin?.units else 0) {
+      return Move { name: line.ingredient.name, distance, margin }
+    }
+  }
+
+  none
+}
+
+fn per_serving(line: Line, card: Card) -> Proportion {
+  Proportion { first: line.ingredient.grams.units, second: card.written_for }
+}
+
+fn margin_of(id: Int, ratios: [Ratio]) -> Tolerance? {
+  ratios.filter(it => it.first.has(id) or it.second.has(id)).map(it => it.tolerance).min()
+}
+
+pub fn Move.text(self) -> Text {
+  margin = @margin else return "The amount of {@name} has changed since, and no ratio covers that."
+  moved = "{@name} has changed by {percent.signed(@distance)} a serving since"
+  "{moved}, which is past its margin of {tenths_text(margin.units)}%."
 }

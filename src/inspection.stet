@@ -52,7 +52,7 @@ export query get(user: User, db: State, id: Text, makes: Yield?, measure: Measur
   found = find(judged, Version { makes: offered, measure }) else panic("that yield is offered")
   card = found.card
   tested = match found.verdict {
-    :covered(at) | :drifted(at) => some(folder.reported()[at].trial.sheet.card)
+    :covered(at) | :drifted(at) | :moved(at, _) => some(folder.reported()[at].trial.sheet.card)
     else => none
   }
 
@@ -73,6 +73,7 @@ fn explain(db: State, folder: Folder, verdict: Verdict) -> Text {
     :failed(at) => "{tester(db, reported[at])} cooked exactly these amounts, and they didn't work."
     :covered(at) => "Every ratio is within tolerance of {test_text(db, reported[at])}."
     :drifted(at) => "It's too far from the nearest success, {test_text(db, reported[at])}."
+    :moved(at, move) => "The nearest success is {test_text(db, reported[at])}. {move.text()}"
     :untested => "No successful test counts for these amounts yet."
   }
 }

@@ -1,6 +1,7 @@
 // The record of tests, as testers and authors read it.
 import fields
 import server/backend { User }
+import ../share/recipe { Ratio }
 import ../share/version { Outcome }
 import ./access
 import ./account
@@ -78,10 +79,15 @@ fn caveat(folder: Folder, filed: Filed, is_overturned: Bool) -> Text? {
   if is_overturned { return "The same amounts failed in a later test." }
   tested = filed.trial.sheet.card
   current = Card(folder.recipe, tested.version)
-  if carryover.change_since(tested, current, folder.recipe.ratios) is some(change) {
-    return "{change.text()} So this test can't cover any other amounts."
+  if obstacle(tested, current, folder.recipe.ratios) is some(why) {
+    return "{why} So this test can't cover any other amounts."
   }
 
   if verdict.has_same_amounts(tested, current) { return none }
   "The author has changed the amounts since. This test counts for the ones on its sheet."
+}
+
+fn obstacle(tested: Card, current: Card, ratios: [Ratio]) -> Text? {
+  if carryover.change_since(tested, current) is some(change) { return change.text() }
+  carryover.move_since(tested, current, ratios).map(move => move.text())
 }

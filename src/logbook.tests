@@ -54,7 +54,10 @@ test "a report is for the amounts on the sheet, though the recipe changed while 
     wait(2h)
     tab.reload()
     expect amounts(tab) == ["200 g", "300 g", "3", "3 g"]
-    expect tab.has_text(css(".alert"), "The author has changed the amounts since.")
+    expect tab.texts(css(".alert")) == [
+      "Milk has changed by +33.4% a serving since, which is past its margin of 5%. So this test can't cover any other amounts.",
+    ]
+
     tab.click("It worked")
     tab.click("Send the report")
     tab.click("All its versions")
@@ -65,6 +68,10 @@ test "a report is for the amounts on the sheet, though the recipe changed while 
     cast.revise(it => it.ingredients[1].grams = 300)
     tab.reload()
     expect tab.is_visible("By Ann · 4 of 6 versions released")
+
+    cast.revise(it => it.ingredients[1].grams = 310)
+    tab.back()
+    expect tab.has_text(css(".alert"), "The author has changed the amounts since.")
   })
 }
 

@@ -17,10 +17,12 @@ test "the editor warns of the versions that an edit would take from readers" wit
       == ["Needs a test", "Needs a test", "Covered", "Covered", "Covered", "Covered"]
     expect tab.count(css(".preview .alert")) == 0
 
-    // That's 5.1% from the test in grams. In cups, 10 pancakes round down to 315 g of milk.
-    tab.type("Grams of ingredient 2", "316")
+    // That's 5.1% from the test in grams. In cups, 10 pancakes round to 200 g and 315 g.
+    tab.type("Grams of ingredient 1", "198")
+    tab.type("Grams of ingredient 2", "313")
     expect tab.texts(css(".preview .verdict"))[2..4] == ["Needs a test", "Covered"]
 
+    tab.type("Grams of ingredient 1", "200")
     tab.type("Grams of ingredient 2", "400")
     expect tab.is_visible("Readers will lose 4 versions that they have now.")
     expect cast.saved() == pancakes()

@@ -1,7 +1,9 @@
 // What readers are promised, in terms of a recipe's tests as they're saved. None of this runs. The
 // tests may be listed in any order, since it's a report's id that says when it was made.
-import ../share/recipe { Ratio, Recipe, names_match }
-import ./card { Card }
+import ../share/recipe { Ingredient, Ratio, Recipe, names_match }
+import ../share/version { Version }
+import ./card { Card, Line }
+import ./carryover { carries_over }
 import ./folder { Filed }
 import ./verdict { Finding, reads_the_same, supports }
 
@@ -65,14 +67,33 @@ pub proof fn support_needs_same_foods(tested: Card, card: Card, ratios: [Ratio])
 // any of its ratios allows, and one that's in no ratio hasn't moved at all.
 pub spec fn has_stayed_near(recipe: Recipe, tested: Card) -> Bool {
   every ingredient in recipe.ingredients {
-    any line in tested.lines {
-      was = line.ingredient.grams.units * recipe.makes
-      moved = (ingredient.grams.units * tested.written_for - was).abs()
-      its_ratios =
-        recipe.ratios.filter(it => it.first.has(ingredient.id) or it.second.has(ingredient.id))
-      line.ingredient.id == ingredient.id
-        and (moved == 0 or not its_ratios.is_empty())
-        and every ratio in its_ratios { moved * 1_000 <= ratio.tolerance.units * was }
+    any line in tested.lines { is_near_line(ingredient, recipe, line, tested) }
+  }
+}
+
+spec fn is_near_line(ingredient: Ingredient, recipe: Recipe, line: Line, tested: Card) -> Bool {
+  was = line.ingredient.grams.units * recipe.makes
+  moved = (ingredient.grams.units * tested.written_for - was).abs()
+  its_ratios =
+    recipe.ratios.filter(it => it.first.has(ingredient.id) or it.second.has(ingredient.id))
+  line.ingredient.id == ingredient.id
+    and (moved == 0 or not its_ratios.is_empty())
+    and every ratio in its_ratios { moved * 1_000 <= ratio.tolerance.units * was }
+}
+
+pub proof fn cover_stays_near(tested: Card, recipe: Recipe, version: Version) {
+  about has_stayed_near(recipe, tested), carries_over(tested, Card(recipe, version), recipe.ratios)
+  claim if carries_over(tested, Card(recipe, version), recipe.ratios) {
+    has_stayed_near(recipe, tested)
+  }
+
+  card = Card(recipe, version)
+  if carries_over(tested, card, recipe.ratios) {
+    unfold carryover.has_same_ingredients(tested, card)
+    unfold carryover.is_within_margins(tested, card, recipe.ratios)
+    prove every now in card.lines {
+      tested.lines.first_where(line => carryover.is_one_ingredient(line, now)) is some(line)
+        and is_near_line(now.ingredient, recipe, line, tested)
     }
   }
 }

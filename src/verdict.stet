@@ -2,7 +2,7 @@
 import ../share/recipe { Ratio, is_same_name, names_match }
 import ../share/version { Status }
 import ./card { Card, Line }
-import ./carryover
+import ./carryover { Move }
 import ./drift
 
 // A reported test. A list of these is always in the order that they were reported.
@@ -12,17 +12,18 @@ pub data Finding { card: Card, has_worked: Bool }
 pub type Verdict =
   | worked(Size)  // These very amounts were cooked.
   | failed(Size)
-  | covered(Size)  // Every ratio is within tolerance of this success.
-  | drifted(Size)  // This is the nearest success, and it isn't near enough.
+  | covered(Size)      // Every ratio is within tolerance of this success.
+  | drifted(Size)      // This is the nearest success, and it isn't near enough.
+  | moved(Size, Move)  // This is the nearest success, and the recipe has moved away from it.
   | untested
 
 pub fn Verdict.is_released(self) -> Bool { self is :worked(_) | :covered(_) }
 
 pub table Verdict.status(self) -> Status {
-  :worked(_)               => :tested
-  :failed(_)               => :failed
-  :covered(_)              => :covered
-  :drifted(_) or :untested => :needs_test
+  :worked(_)                               => :tested
+  :failed(_)                               => :failed
+  :covered(_)                              => :covered
+  :drifted(_) or :moved(_, _) or :untested => :needs_test
 }
 
 pub fn judge(card: Card, ratios: [Ratio], findings: [Finding]) -> Verdict {
@@ -48,7 +49,7 @@ pub fn judge(card: Card, ratios: [Ratio], findings: [Finding]) -> Verdict {
   }
 
   // A new test is only asked for if no success that still stands is enough.
-  claim if result is :drifted(_) | :untested {
+  claim if result is :drifted(_) | :moved(_, _) | :untested {
     every at in 0..findings.size {
       not (still_stands(findings, at) and supports(findings[at].card, card, ratios))
     }
@@ -59,32 +60,41 @@ pub fn judge(card: Card, ratios: [Ratio], findings: [Finding]) -> Verdict {
     return if findings[at].has_worked { :worked(at) } else { :failed(at) }
   }
 
-  (at, over) = nearest_success(card, ratios, findings) else return :untested
-  if over <= 0 { :covered(at) } else { :drifted(at) }
+  at = nearest_success(card, ratios, findings) else return :untested
+  tested = findings[at].card
+  if carryover.move_since(tested, card, ratios) is some(move) { return :moved(at, move) }
+  if excess(card, tested, ratios) <= 0 { :covered(at) } else { :drifted(at) }
 }
 
-// Returns its position and its excess. Of two that are as near, it's the earlier.
-fn nearest_success(card: Card, ratios: [Ratio], findings: [Finding]) -> (Size, Int)? {
-  claim if result is some((at, over)) {
-    can_compare(findings, at, card, ratios)
-      and (over <= 0) == is_near(card, findings[at].card, ratios)
-  }
-
+// Returns its position. One that covers the card comes before any that doesn't, and then it goes by
+// their ratios. Of two that are as near, it's the earlier.
+fn nearest_success(card: Card, ratios: [Ratio], findings: [Finding]) -> Size? {
+  claim if result is some(at) { can_compare(findings, at, card) }
   claim every at in 0..findings.size {
-    if can_compare(findings, at, card, ratios) and is_near(card, findings[at].card, ratios) {
-      result is some((_, over)) and over <= 0
+    if can_compare(findings, at, card) and is_near_enough(card, findings[at].card, ratios) {
+      result is some(nearest) and is_near_enough(card, findings[nearest].card, ratios)
     }
   }
 
-  var nearest: (Size, Int)? = none
+  var nearest: (Size, (Bool, Int))? = none
   for at, finding in findings {
-    if not can_vouch(findings, at, card, ratios) { continue }
+    invariant if nearest is some((best, rank)) {
+      can_compare(findings, best, card)
+        and rank.0 != is_near_enough(card, findings[best].card, ratios)
+    }
+
+    if not can_vouch(findings, at, card) { continue }
     over = excess(card, finding.card, ratios)
-    if nearest is some((_, least)) and least <= over { continue }
-    nearest = (at, over)
+    falls_short = over > 0 or carryover.move_since(finding.card, card, ratios) is not none
+    if nearest is some((_, least)) and least <= (falls_short, over) { continue }
+    nearest = (at, (falls_short, over))
   }
 
-  nearest
+  nearest?.0
+}
+
+spec fn is_near_enough(card: Card, tested: Card, ratios: [Ratio]) -> Bool {
+  is_near(card, tested, ratios) and carryover.is_within_margins(tested, card, ratios)
 }
 
 // Whether a success with the amounts on `tested` is enough for readers to have `card`.
@@ -138,15 +148,15 @@ pub fn excess(card: Card, tested: Card, ratios: [Ratio]) -> Int {
   worst
 }
 
-spec fn can_compare(findings: [Finding], at: Int, card: Card, ratios: [Ratio]) -> Bool {
-  still_stands(findings, at) and carryover.carries_over(findings[at].card, card, ratios)
+spec fn can_compare(findings: [Finding], at: Int, card: Card) -> Bool {
+  still_stands(findings, at) and carryover.has_same_ingredients(findings[at].card, card)
 }
 
-fn can_vouch(findings: [Finding], at: Size, card: Card, ratios: [Ratio]) -> Bool {
-  claim result == can_compare(findings, at, card, ratios)
+fn can_vouch(findings: [Finding], at: Size, card: Card) -> Bool {
+  claim result == can_compare(findings, at, card)
 
   findings[at].has_worked
-    and carryover.change_since(findings[at].card, card, ratios) is none
+    and carryover.change_since(findings[at].card, card) is none
     and not is_overturned(findings, at)
 }
 

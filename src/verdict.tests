@@ -4,8 +4,9 @@ import ./card { card_of }
 fn worked(card: Card) -> Finding { Finding { card, has_worked: true } }
 fn failed(card: Card) -> Finding { Finding { card, has_worked: false } }
 
-fn with_milk(grams: Int) -> Card {
+fn with_milk(grams: Int, flour: Int = 200) -> Card {
   var recipe = pancakes()
+  recipe.ingredients[0].grams = Tenths(flour)
   recipe.ingredients[1].grams = Tenths(grams)
   card_of(10, :grams, recipe)
 }
@@ -29,10 +30,18 @@ test "one test covers the versions that rounding has left alike, and no others" 
 }
 
 test "a ratio that's exactly at its tolerance is within it" {
-  expect verdict_of(with_milk(300), [worked(with_milk(315))]) == :covered(0)
-  expect verdict_of(with_milk(300), [worked(with_milk(316))]) == :drifted(0)
-  expect verdict_of(with_milk(300), [worked(with_milk(285))]) == :covered(0)
-  expect verdict_of(with_milk(300), [worked(with_milk(284))]) == :drifted(0)
+  findings = [worked(with_milk(300))]
+  expect verdict_of(with_milk(290, flour: 203), findings) == :covered(0)
+  expect verdict_of(with_milk(289, flour: 203), findings) == :drifted(0)
+  expect verdict_of(with_milk(300, flour: 190), findings) == :covered(0)
+  expect verdict_of(with_milk(301, flour: 190), findings) == :drifted(0)
+}
+
+test "a success that the recipe has moved away from doesn't hide one that covers it" {
+  (card, same_ratios) = (with_milk(300), worked(with_milk(330, flour: 220)))
+  expect verdict_of(card, [same_ratios]) is :moved(0, _)
+  expect verdict_of(card, [same_ratios, worked(with_milk(310))]) == :covered(1)
+  expect verdict_of(card, [worked(with_milk(310)), same_ratios]) == :covered(0)
 }
 
 test "two tests can't each cover one of the ratios" {
@@ -61,5 +70,5 @@ test "after an edit that no ratio sees, a test only counts for its own amounts" 
   recipe.ingredients[3].grams = 3.2  // That's still half a teaspoon.
   findings = [worked(card_of(10, :cups))]
   expect verdict_of(card_of(10, :cups, recipe), findings) == :worked(0)
-  expect verdict_of(card_of(20, :cups, recipe), findings) == :untested
+  expect verdict_of(card_of(20, :cups, recipe), findings) is :moved(0, Move { name: "Salt", .. })
 }
