@@ -1,12 +1,15 @@
 // What edits and failures do to the sample muffins, as the desk and a reader see it.
+import calls { Seen }
 import test_tabs { css }
-import server/scenarios
+import server/scenarios { becomes_true }
 import ../share/recipe { Grams, Yield }
 import ../share/version { Measure, Outcome, Status }
+import ./card { card_of }
 import ./cast { Cast }
 import ./cookbook
 import ./desk
 import ./inspection
+import ./logbook
 import ./main { play }
 import ./samples
 import ./trials
@@ -16,6 +19,11 @@ with scenarios
 // Statuses are listed for 6, 12 and 24 muffins, each in grams and then in cups.
 const at_the_start: List<Status> = [:covered, :needs_test, :tested, :covered, :covered, :covered]
 const five_covered: List<Status> = [:covered, :needs_test, :covered, :covered, :covered, :covered]
+
+const twelve_failed: List<Status> = [
+  :needs_test, :needs_test, :failed, :needs_test, :needs_test, :needs_test,
+]
+
 const none_released = List.filled(6, Status.needs_test)
 
 // Also returns the id of their one test, which is a success with 12 in grams.
@@ -30,6 +38,11 @@ fn cook(cast: Cast, makes: Yield, measure: Measure, outcome: Outcome) -> ignorab
   trial = cast.start(makes, measure, cast.saved())
   cast.bo.send(Server.trials.report(trial, outcome, ""))
   trial
+}
+
+fn take_back(cast: Cast, trial: Text) {
+  report_id = cast.bo.send(Server.logbook.sheet(trial)).report_id else panic("it's reported")
+  cast.bo.send(Server.trials.take_back(trial, Seen.of(report_id)))
 }
 
 // Each ingredient is named by the end of its name.
@@ -113,5 +126,63 @@ test "a margin is per serving, so a recipe can be rewritten for another yield" {
 
     // Only 6 and 24 are now offered.
     expect statuses(cast) == [:covered, :needs_test, :covered, :covered]
+  })
+}
+
+// ## Amounts that have failed
+
+test "an old success that's sent again doesn't undo a failure, and a new test does" {
+  play(() => {
+    (cast, first) = tested_muffins()
+    cook(cast, 12, :grams, :failed)
+    take_back(cast, first)
+    cast.bo.send(Server.trials.report(first, :worked, ""))
+    expect statuses(cast) == twelve_failed
+    cook(cast, 12, :grams, :worked)
+    expect statuses(cast) == at_the_start
+  })
+}
+
+test "a test that's open when its amounts fail says that it can't undo that" with test_tabs {
+  play(() => {
+    (cast, _) = tested_muffins()
+    seen = Seen.of(card_of(12, :grams, cast.saved()))
+    tab = cast.ann.open_tab("/kitchen/{cast.ann.send(Server.trials.start(cast.id, seen))}")
+    expect tab.count(css(".alert")) == 0
+    failure = cook(cast, 12, :grams, :failed)
+    expect becomes_true(15s, () => tab.has_text(css("main"), "can't undo that failure"))
+    tab.click("It worked")
+    tab.click("Send the report")
+    expect statuses(cast) == twelve_failed and tab.has_text(css(".alert"), "releases nothing")
+
+    take_back(cast, failure)
+    expect statuses(cast) == at_the_start
+    expect becomes_true(15s, () => tab.count(css(".alert")) == 0)
+  })
+}
+
+test "a tester whose open test can't undo a failure can start afresh" with test_tabs {
+  play(() => {
+    (cast, first) = tested_muffins()
+    cook(cast, 12, :grams, :failed)
+    take_back(cast, first)
+    tab = cast.bo.open_tab("/kitchen/{first}")
+    tab.click("All its versions")
+    tab.click("Start a test")
+    expect tab.address() != "/kitchen/{first}" and tab.count(css(".alert")) == 0
+    tab.click("It worked")
+    tab.click("Send the report")
+    expect statuses(cast) == at_the_start
+  })
+}
+
+test "a failure that's sent again counts from then" {
+  play(() => {
+    (cast, _) = tested_muffins()
+    failure = cook(cast, 12, :grams, :failed)
+    cook(cast, 12, :grams, :worked)
+    take_back(cast, failure)
+    cast.bo.send(Server.trials.report(failure, :failed, ""))
+    expect statuses(cast) == twelve_failed
   })
 }
