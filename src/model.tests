@@ -35,6 +35,7 @@ pub type Event =
   | cook(Pick, Measure, Outcome)  // starts a test, and reports on it at once
   | cook_again(Pick, Outcome)     // the same version as an earlier test
   | take_back(Pick)
+  | send_again(Pick)  // takes a report back, and sends the same one
   | revise(Revision)
 
 pub type History = List<Event> where it.size <= 24
@@ -48,19 +49,23 @@ pub data Cooked {
   version: Version,
   lines: List<Printed>,
   shopping_list: List<Text>,
+  started: Int,
 }
 
-fn Cooked.new(recipe: Recipe, version: Version) -> Cooked {
+pub data Told { test: Int, outcome: Outcome, sent: Int }
+
+fn Cooked.new(recipe: Recipe, version: Version, started: Int) -> Cooked {
   lines = Card(recipe, version).printed()
   shopping_list = lines.map(line => "{line.amount} of {plain(line.name)}").sorted()
-  Cooked { recipe, version, lines, shopping_list }
+  Cooked { recipe, version, lines, shopping_list, started }
 }
 
 pub data Model {
   recipe: Recipe = buttery_pancakes(),
   earlier: List<Recipe> = [],
   tests: List<Cooked> = [],
-  reports: List<(Int, Outcome)> = [],  // the oldest first
+  reports: List<Told> = [],
+  clock: Int = 0,  // It ticks for each start and each report.
 }
 
 // The first ratio is flour to milk and butter together.
@@ -99,8 +104,12 @@ pub fn Model.apply(edit self, event: Event) -> ignorable List<Call> {
     }
     :take_back(which) => {
       if @reports.is_empty() { return [] }
-      (at, _) = @reports.remove(which % @reports.size)
-      [:took_back(at)]
+      [:took_back(@reports.remove(which % @reports.size).test)]
+    }
+    :send_again(which) => {
+      if @reports.is_empty() { return [] }
+      told = @reports.remove(which % @reports.size)
+      [Call.took_back(told.test)] + @report(told.test, told.outcome)
     }
     :revise(revision) => {
       recipe = @revised(revision)
@@ -120,27 +129,29 @@ fn Model.yields(self) -> List<Yield> {
 fn Model.cooking(self) -> List<Int> {
   var cooking = List<Int>()
   for at in 0..@tests.size {
-    if not @reports.any(it => it.0 == at) { cooking.push(at) }
+    if not @reports.any(it => it.test == at) { cooking.push(at) }
   }
 
   cooking
 }
 
-// Starting a sheet that's already being cooked leads back to that test.
+// Starting a sheet that's already being cooked leads back to that test, if it can still count.
 fn Model.start(edit self, version: Version) -> Int {
   already = @cooking().first_where(at => {
     it = @tests[at]
     (it.version, it.recipe.makes, it.recipe.ingredients)
-      == (version, @recipe.makes, @recipe.ingredients)
+      == (version, @recipe.makes, @recipe.ingredients) and not @has_failed_since(it)
   })
 
   if already is some(at) { return at }
-  @tests.push(Cooked(@recipe, version))
+  @clock += 1
+  @tests.push(Cooked(@recipe, version, @clock))
   @tests.size - 1
 }
 
 fn Model.report(edit self, at: Int, outcome: Outcome) -> List<Call> {
-  @reports.push((at, outcome))
+  @clock += 1
+  @reports.push(Told { test: at, outcome, sent: @clock })
   [:reported(at, outcome)]
 }
 
@@ -223,7 +234,7 @@ pub fn Model.editions(self) -> List<Edition> {
   var editions = List<Edition>()
   for makes in @yields() {
     for measure in [Measure.grams, Measure.cups] {
-      wanted = Cooked(@recipe, Version { makes, measure })
+      wanted = Cooked(@recipe, Version { makes, measure }, @clock)
       outcome = @last_word_on(wanted)
       if outcome == :worked or (outcome is none and @is_covered(wanted)) {
         editions.push(Edition {
@@ -240,17 +251,28 @@ pub fn Model.editions(self) -> List<Edition> {
 }
 
 fn Model.last_word_on(self, wanted: Cooked) -> Outcome? {
-  @reports.last_where(it => @tests[it.0].shopping_list == wanted.shopping_list)?.1
+  own = @reports.filter(it => @tests[it.test].shopping_list == wanted.shopping_list)
+  if own.is_empty() { return none }
+  is_undone = own.filter(it => it.outcome is :failed).all(failure => {
+    own.any(it => it.outcome is :worked and @tests[it.test].started > failure.sent)
+  })
+
+  if is_undone { :worked } else { :failed }
+}
+
+fn Model.has_failed_since(self, tested: Cooked) -> Bool {
+  @reports.any(it => {
+    it.outcome is :failed
+      and it.sent > tested.started
+      and @tests[it.test].shopping_list == tested.shopping_list
+  })
 }
 
 fn Model.is_covered(self, wanted: Cooked) -> Bool {
-  for turn, (at, outcome) in @reports {
-    tested = @tests[at]
-    has_failed_since = @reports[turn..].any(later => {
-      later.1 is :failed and @tests[later.0].shopping_list == tested.shopping_list
-    })
-
-    if outcome is :failed or has_failed_since or not is_same_dish(tested, @recipe) { continue }
+  for told in @reports {
+    tested = @tests[told.test]
+    if told.outcome is :failed or @has_failed_since(tested) { continue }
+    if not is_same_dish(tested, @recipe) { continue }
     if @recipe.ratios.all(ratio => is_close(wanted, tested, ratio)) { return true }
   }
 

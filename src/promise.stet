@@ -50,6 +50,11 @@ pub spec fn is_before(a: Filed, b: Filed) -> Bool {
   a.trial.report is some(earlier) and b.trial.report is some(later) and earlier.id < later.id
 }
 
+// A test's id is made as it's started, and a report's as it's sent. Later ids sort after earlier.
+pub spec fn began_after(filed: Filed, reported: Filed) -> Bool {
+  reported.trial.report is some(report) and report.id < filed.id
+}
+
 pub spec fn has_same_foods(a: Card, b: Card) -> Bool { has_foods_of(a, b) and has_foods_of(b, a) }
 
 spec fn has_foods_of(card: Card, other: Card) -> Bool {

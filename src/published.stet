@@ -68,14 +68,15 @@ pub fn of(folder: Folder, author: Text) -> Published? {
     every version: Version { not folder.has_earned_release(version) }
   }
 
-  // Nobody is handed amounts that failed, unless a later report says that they worked.
+  // Nobody is handed amounts that failed, unless a test that was started after that report has
+  // made them work.
   claim if result is some(found) {
     every edition in found.editions {
       card = Card(folder.recipe, edition.version)
       every failure in folder.trials {
         if promise.is_failure_of(card, failure) {
           any success in folder.trials {
-            promise.is_success_of(card, success) and promise.is_before(failure, success)
+            promise.is_success_of(card, success) and promise.began_after(success, failure)
           }
         }
       }

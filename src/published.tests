@@ -6,16 +6,16 @@ import ./state { Report, Sheet, Trial }
 // The tests are in the order that they were started, as they are when they're loaded.
 fn folder_of(model: Model) -> Folder {
   var trials = List<Filed>()
-  for at, cooked in model.tests {
+  for cooked in model.tests {
     sheet = Sheet(cooked.recipe, cooked.version)
     trial = Trial { recipe_id: "1", sheet, started: Moment.epoch() }
-    trials.push(Filed { id: "{at}", tester_id: "bo", trial })
+    trials.push(Filed { id: cooked.started.zero_pad(6), tester_id: "bo", trial })
   }
 
-  for turn, (at, outcome) in model.reports {
-    trials[at].trial.report = Report {
-      id: turn.zero_pad(6),
-      outcome,
+  for told in model.reports {
+    trials[told.test].trial.report = Report {
+      id: told.sent.zero_pad(6),
+      outcome: told.outcome,
       notes: "",
       at: Moment.epoch(),
     }
