@@ -3,8 +3,7 @@
 ## Open questions
 Question 2 lets readers get amounts that may well not work, so it needs an answer before the cookbook has real readers.
 
-2. **What does a failed test do?** The brief doesn't say. Here the latest report on exactly the same amounts has the last word on them. So a failure holds its version back even if that's within tolerance of a success, and an earlier success with those amounts stops vouching for others.
-   - So an old success can undo a newer failure with nobody cooking again. It only has to be reported late, or be taken back and sent again, which is the only way to correct its notes. The stricter choice is that only a test that was started after a failure can undo it.
+2. **Does a failure reach other amounts?**
    - A failure doesn't reach other amounts, however near. If 24 muffins fail with 620 g of flour, an edit to 621 g releases them again on the success of 12. The stricter choice is that a version that failed waits for a success of its own.
 3. **What if a weight per cup or per piece is corrected?** Nobody then knows what a tester's cup held, so a test that measured that ingredient by the cup or the piece stops vouching for other amounts. One that weighed it still does.
    - So the author's figure is trusted. After a test in grams, typing 12 g a cup for 120 releases muffins with 25¾ cups of flour. The stricter choice is that a recipe needs a success in cups before readers get cups.
@@ -17,7 +16,7 @@ A *version* is a recipe at one yield, in grams or in cups.
 
 - A reader only gets a version if a tester cooked exactly those amounts and it worked, or if every marked ratio is within the author's tolerance of one and the same successful test. That test has to still count, as the rules below say.
 - A test never covers a recipe in which any ingredient has moved past its margin.
-- A reader never gets amounts whose latest test failed.
+- Amounts that failed only reach readers once a test that was started after that report has made them work.
 - Ratios are worked out from the rounded amounts that are printed, for the version and for the test.
 - Eggs and other indivisible ingredients come in whole numbers, in grams and in cups.
 - Every amount in cups can be measured with ordinary cups and spoons, and no ingredient is rounded away to nothing.
@@ -45,7 +44,9 @@ A *version* is a recipe at one yield, in grams or in cups.
 - Grams are rounded to a whole gram from 10 g, to a half from 1 g, and to a tenth below that.
 - Cups are US cups of 16 tablespoons. Amounts go from ⅛ teaspoon, by ¼ teaspoon up to a tablespoon, by ½ teaspoon up to ¼ cup, by a tablespoon or ⅓ cup up to 4 cups, and then by ¼ or ⅓ cup. Halfway rounds up.
 - The author chooses which yields are offered: the one that the recipe is written for, and up to 11 others. A new recipe starts with half and double.
-- The latest test is the one that was reported last, whenever it was started.
+- A success *stands* only if it was started after every failure of the same amounts had been reported. Otherwise it releases nothing, whenever it's reported, and its sheet says so even before it has a report.
+- A failure that's taken back has no effect, and one that's sent again counts from then.
+- "Start a test" leads back to the tester's open test of the same sheet, unless its amounts have failed since it began. Then it starts a new one, and the old one stays open until it's reported or given up.
 - Two names of an ingredient are the same if they differ only in capitals, or in spaces at either end. An ingredient that's removed and typed in again is a new one, so earlier tests then count only for their own amounts.
 - A test that's still being cooked counts for nothing. Reported tests keep counting if their tester leaves.
 - A tester starts a test before cooking it. They can take a report back, which erases its notes, and can give up a test that has no report.

@@ -210,7 +210,7 @@ test "small edits can't walk a recipe away from what was tested" {
   })
 }
 
-test "the latest report has the last word, even if its test began first and the clock is put back" {
+test "a later failure has the last word, even if its test began first and the clock is put back" {
   play(() => {
     (cast, rae) = (Cast(), joined("rae"))
     slow = cast.ann.send(Server.trials.start(cast.id, Seen.of(card_of(10, :grams))))
@@ -221,6 +221,26 @@ test "the latest report has the last word, even if its test began first and the 
     start([])
     cast.ann.send(Server.trials.report(slow, :failed, ""))
     expect rae.send(Server.cookbook.contents()).is_empty()
+  })
+}
+
+test "only a test that's started after a failure undoes it, even if the clock is put back" {
+  play(() => {
+    (cast, rae) = (Cast(), joined("rae"))
+    slow = cast.ann.send(Server.trials.start(cast.id, Seen.of(card_of(10, :grams))))
+    for is_retested in [false, true] {
+      kill()
+      move_clock(-1h)
+      start([])
+      if is_retested {
+        cast.cook(10, :grams, :worked)
+      } else {
+        cast.cook(10, :grams, :failed)
+        cast.ann.send(Server.trials.report(slow, :worked, ""))
+      }
+
+      expect rae.send(Server.cookbook.contents()).is_empty() != is_retested
+    }
   })
 }
 

@@ -38,28 +38,35 @@ pub fn Folder.versions(self) -> List<Version> {
   @yields().flat_map(makes => Measure.all.map(measure => Version { makes, measure }))
 }
 
-// In the order that they were reported, which is the one that a verdict's position refers to. No
-// two reports should share an id, but if they did, a failure would have the last word.
+// In the order that they were reported, which is the one that a verdict's position refers to.
 pub fn Folder.reported(self) -> List<Filed> {
-  claim promise.are_in_order(result, @trials)
+  claim promise.are_the_reported(result, @trials)
+  claim every at in 1..result.size { report_id(result[at - 1]) <= report_id(result[at]) }
 
-  @trials
-    .filter(it => it.trial.report is not none)
-    .sorted_by(it => (it.trial.report?.id else "", not it.trial.has_worked()))
+  @trials.filter(it => it.trial.report is not none).sorted_by(report_id)
 }
+
+fn report_id(filed: Filed) -> Text { filed.trial.report?.id else "" }
 
 pub fn Folder.findings(self) -> List<Finding> {
   claim promise.are_findings_of(result, @reported())
 
-  @reported().map(it => Finding { card: it.trial.sheet.card, has_worked: it.trial.has_worked() })
+  @reported().map(it => Finding {
+    card: it.trial.sheet.card,
+    has_worked: it.trial.has_worked(),
+    started: it.id,
+    reported: report_id(it),
+  })
 }
 
-// The ids of the successes whose amounts have failed since.
+// The ids of the tests that have worked or may yet, but that began before a failure of their
+// amounts was reported.
 pub fn Folder.overturned(self) -> Set<Text> {
   var ids = Set<Text>()
   findings = @findings()
-  for at, filed in @reported() {
-    if findings[at].has_worked and verdict.is_overturned(findings, at) { ids.add(filed.id) }
+  for filed in @trials {
+    if filed.trial.report?.outcome == :failed { continue }
+    if verdict.is_overturned(filed.trial.sheet.card, filed.id, findings) { ids.add(filed.id) }
   }
 
   ids
@@ -85,7 +92,7 @@ fn Folder.judge(self, version: Version, findings: [Finding]) -> Judged {
 
   card = Card(@recipe, version)
   proof promise.support_agrees(card, @recipe.ratios, findings, @reported(), @trials)
-  proof promise.last_word_agrees(card, findings, @reported(), @trials)
+  proof promise.own_tests_agree(card, findings, @reported(), @trials)
   Judged { card, verdict: verdict.judge(card, @recipe.ratios, findings) }
 }
 
@@ -96,7 +103,7 @@ pub spec fn Folder.is_fair(self, judged: Judged) -> Bool {
   card == Card(@recipe, card.version)
     and (status is :tested | :covered) == is_deserved
     and (status is :tested) == (is_deserved and promise.was_cooked(card, @trials))
-    and (status is :failed) == promise.has_failed_last(card, @trials)
+    and (status is :failed) == promise.stands_failed(card, @trials)
 }
 
 // The versions that readers get.

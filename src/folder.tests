@@ -2,11 +2,11 @@ import ../share/recipe { pancakes }
 import ../share/version { Outcome }
 import ./state { Report, Sheet }
 
-// Each of these tests is of the same amounts, and has a report's id and its outcome.
-fn is_released_after(reports: [(Str, Outcome)]) -> Bool {
+// Each of these tests is of the same amounts, and has its own id, its report's and its outcome.
+fn is_released_after(reports: [(Str, Str, Outcome)]) -> Bool {
   sheet = Sheet(pancakes(), Version { makes: 10, measure: :grams })
-  trials = reports.map(((id, outcome)) => {
-    report = Report { id, outcome, notes: "", at: Moment.epoch() }
+  trials = reports.map(((id, report_id, outcome)) => {
+    report = Report { id: report_id, outcome, notes: "", at: Moment.epoch() }
     trial = Trial { recipe_id: "1", sheet, started: Moment.epoch(), report }
     Filed { id, tester_id: "bo", trial }
   })
@@ -15,12 +15,14 @@ fn is_released_after(reports: [(Str, Outcome)]) -> Bool {
   not folder.released().is_empty()
 }
 
-test "the last word goes to the latest report, and not to the latest start" {
-  expect is_released_after([("2", :worked), ("1", :failed)])
-  expect not is_released_after([("2", :failed), ("1", :worked)])
+test "a success only outweighs a failure that was reported before it was started" {
+  expect is_released_after([("1", "2", :failed), ("3", "4", :worked)])
+  expect not is_released_after([("1", "3", :failed), ("2", "4", :worked)])
+  expect not is_released_after([("1", "4", :worked), ("2", "3", :failed)])
+  expect not is_released_after([("1", "4", :failed), ("2", "3", :worked)])
 }
 
 test "a failure has the last word in a tie" {
-  expect not is_released_after([("1", :worked), ("1", :failed)])
-  expect not is_released_after([("1", :failed), ("1", :worked)])
+  expect not is_released_after([("2", "3", :worked), ("1", "2", :failed)])
+  expect not is_released_after([("1", "2", :failed), ("2", "3", :worked)])
 }

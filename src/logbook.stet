@@ -76,7 +76,10 @@ pub fn describe(db: State, folder: Folder, tests: [Filed]) -> List<Logged> {
 }
 
 fn caveat(folder: Folder, filed: Filed, is_overturned: Bool) -> Text? {
-  if is_overturned { return "The same amounts failed in a later test." }
+  if is_overturned {
+    return "These amounts were reported to have failed after this test was started. So it releases nothing, and can't undo that failure. A new test can."
+  }
+
   tested = filed.trial.sheet.card
   current = Card(folder.recipe, tested.version)
   if obstacle(tested, current, folder.recipe.ratios) is some(why) {

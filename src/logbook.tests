@@ -191,7 +191,8 @@ test "the log has the latest first, and says why a success no longer covers othe
     tab = cast.bo.open_tab("/desk/{cast.id}")
     salt = "The amount of Salt has changed since, and no ratio covers that. So this test can't cover any other amounts."
     expect tab.texts(css(".log td:nth-child(2)")) == ["Bo", "Ann (its author)", "Bo"]
-    expect tab.texts(css(".log small")) == [salt, "The same amounts failed in a later test.", salt]
+    overturned = "These amounts were reported to have failed after this test was started. So it releases nothing, and can't undo that failure. A new test can."
+    expect tab.texts(css(".log small")) == [salt, overturned, salt]
   })
 }
 

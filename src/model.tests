@@ -140,7 +140,8 @@ fn Model.start(edit self, version: Version) -> Int {
   already = @cooking().first_where(at => {
     it = @tests[at]
     (it.version, it.recipe.makes, it.recipe.ingredients)
-      == (version, @recipe.makes, @recipe.ingredients) and not @has_failed_since(it)
+        == (version, @recipe.makes, @recipe.ingredients)
+      and not @has_failed_since(it)
   })
 
   if already is some(at) { return at }

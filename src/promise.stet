@@ -1,5 +1,5 @@
 // What readers are promised, in terms of a recipe's tests as they're saved. None of this runs. The
-// tests may be listed in any order, since it's a report's id that says when it was made.
+// tests may be listed in any order, since their ids say what happened when.
 import ../share/recipe { Ingredient, Ratio, Recipe, names_match }
 import ../share/version { Version }
 import ./card { Card, Line }
@@ -9,15 +9,14 @@ import ./verdict { Finding, reads_the_same, supports }
 
 // Readers get a card just when this is true of it.
 pub spec fn is_deserved(card: Card, ratios: [Ratio], tests: [Filed]) -> Bool {
-  not has_failed_last(card, tests) and is_supported(card, ratios, tests)
+  not stands_failed(card, tests) and is_supported(card, ratios, tests)
 }
 
-// These amounts have failed, and haven't worked since.
-pub spec fn has_failed_last(card: Card, tests: [Filed]) -> Bool {
-  any failure in tests {
-    is_failure_of(card, failure) and every other in tests {
-      not (is_success_of(card, other) and is_before(failure, other))
-    }
+// These amounts have failed, and have no success that outweighs that.
+pub spec fn stands_failed(card: Card, tests: [Filed]) -> Bool {
+  has_failed = any failure in tests { is_failure_of(card, failure) }
+  has_failed and not any success in tests {
+    is_success_of(card, success) and still_stands(success, tests)
   }
 }
 
@@ -27,10 +26,10 @@ pub spec fn is_supported(card: Card, ratios: [Ratio], tests: [Filed]) -> Bool {
   }
 }
 
-// It worked, and any failure of the same amounts came before it.
+// It worked, and it was started after every failure of the same amounts had been reported.
 pub spec fn still_stands(success: Filed, tests: [Filed]) -> Bool {
   success.trial.report?.outcome == :worked and every other in tests {
-    if is_failure_of(success.trial.sheet.card, other) { is_before(other, success) }
+    if is_failure_of(success.trial.sheet.card, other) { began_after(success, other) }
   }
 }
 
@@ -46,13 +45,25 @@ pub spec fn is_failure_of(card: Card, filed: Filed) -> Bool {
   filed.trial.report?.outcome == :failed and reads_the_same(filed.trial.sheet.card, card)
 }
 
-pub spec fn is_before(a: Filed, b: Filed) -> Bool {
-  a.trial.report is some(earlier) and b.trial.report is some(later) and earlier.id < later.id
-}
-
 // A test's id is made as it's started, and a report's as it's sent. Later ids sort after earlier.
 pub spec fn began_after(filed: Filed, reported: Filed) -> Bool {
   reported.trial.report is some(report) and report.id < filed.id
+}
+
+// Each failure of these amounts has been followed by a whole new test of them, which worked.
+pub spec fn is_retested(card: Card, tests: [Filed]) -> Bool {
+  every failure in tests {
+    if is_failure_of(card, failure) {
+      any success in tests {
+        is_success_of(card, success) and began_after(success, failure)
+      }
+    }
+  }
+}
+
+pub proof fn release_needs_a_retest(card: Card, tests: [Filed]) {
+  about is_retested(card, tests)
+  claim stands_failed(card, tests) or is_retested(card, tests)
 }
 
 pub spec fn has_same_foods(a: Card, b: Card) -> Bool { has_foods_of(a, b) and has_foods_of(b, a) }
@@ -103,24 +114,20 @@ pub proof fn cover_stays_near(tested: Card, recipe: Recipe, version: Version) {
   }
 }
 
-// ## From a list that's in order, which is what `verdict.judge` is given
+// ## From the list of findings, which is what `verdict.judge` is given
 
-pub spec fn are_in_order(reported: [Filed], tests: [Filed]) -> Bool {
+pub spec fn are_the_reported(reported: [Filed], tests: [Filed]) -> Bool {
   are_all_reported = every filed in reported { filed.trial.report is not none and tests.has(filed) }
   none_is_missed = every filed in tests { filed.trial.report is none or reported.has(filed) }
-  are_all_reported and none_is_missed and every a, failure in reported {
-    every b, success in reported {
-      if failure.trial.report?.outcome == :failed and success.trial.report?.outcome == :worked {
-        (a < b) == is_before(failure, success)
-      }
-    }
-  }
+  are_all_reported and none_is_missed
 }
 
 pub spec fn are_findings_of(findings: [Finding], reported: [Filed]) -> Bool {
   findings.size == reported.size and every at, filed in reported {
     findings[at].card == filed.trial.sheet.card
       and findings[at].has_worked == (filed.trial.report?.outcome == :worked)
+      and findings[at].started == filed.id
+      and findings[at].reported == filed.trial.report?.id
   }
 }
 
@@ -131,27 +138,18 @@ pub proof fn support_agrees(
   reported: [Filed],
   tests: [Filed],
 ) {
-  require are_in_order(reported, tests) and are_findings_of(findings, reported)
+  require are_the_reported(reported, tests) and are_findings_of(findings, reported)
   claim is_supported(card, ratios, tests) == any at in 0..findings.size {
     verdict.still_stands(findings, at) and supports(findings[at].card, card, ratios)
   }
 }
 
-pub proof fn last_word_agrees(card: Card, findings: [Finding], reported: [Filed], tests: [Filed]) {
-  require are_in_order(reported, tests) and are_findings_of(findings, reported)
-  claim every at in 0..findings.size {
-    if verdict.is_last_word(findings, at, card) {
-      has_failed_last(card, tests) != findings[at].has_worked
-    }
-  }
+pub proof fn own_tests_agree(card: Card, findings: [Finding], reported: [Filed], tests: [Filed]) {
+  require are_the_reported(reported, tests) and are_findings_of(findings, reported)
 
-  claim every at in 0..findings.size {
-    if verdict.is_last_word(findings, at, card) and findings[at].has_worked {
-      was_cooked(card, tests)
-    }
-  }
-
-  claim if every finding in findings { not reads_the_same(finding.card, card) } {
-    not has_failed_last(card, tests) and not was_cooked(card, tests)
-  }
+  spec is_confirmed = any at in 0..findings.size { verdict.confirms(findings, at, card) }
+  spec is_refuted = any at in 0..findings.size { verdict.refutes(findings, at, card) }
+  claim stands_failed(card, tests) == (is_refuted and not is_confirmed)
+  claim was_cooked(card, tests)
+    == any finding in findings { finding.has_worked and reads_the_same(finding.card, card) }
 }

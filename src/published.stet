@@ -72,14 +72,7 @@ pub fn of(folder: Folder, author: Text) -> Published? {
   // made them work.
   claim if result is some(found) {
     every edition in found.editions {
-      card = Card(folder.recipe, edition.version)
-      every failure in folder.trials {
-        if promise.is_failure_of(card, failure) {
-          any success in folder.trials {
-            promise.is_success_of(card, success) and promise.began_after(success, failure)
-          }
-        }
-      }
+      promise.is_retested(Card(folder.recipe, edition.version), folder.trials)
     }
   }
 

@@ -9,8 +9,10 @@ import ./access
 import ./roles { Role }
 import ./card { Card }
 import ./state { Report, Sheet, State, Trial, inside }
+import ./verdict
 
-// Returns the test's id. If the tester is already cooking from the same sheet, it's that test's.
+// Returns the test's id. If the tester is already cooking from the same sheet, it's that test's,
+// unless its amounts have failed since it began.
 export mutation start(
   user: User,
   edit db: State,
@@ -44,8 +46,12 @@ export mutation start(
     message: "The author has just changed these amounts. Check them, and then start again.",
   )
 
+  findings = folder.findings()
   already = folder.trials.first_where(it => {
-    it.tester_id == user.id and it.trial.report is none and it.trial.sheet == sheet
+    it.tester_id == user.id
+      and it.trial.report is none
+      and it.trial.sheet == sheet
+      and not verdict.is_overturned(sheet.card, it.id, findings)
   })
 
   if already is some(cooking) { return cooking.id }

@@ -99,6 +99,27 @@ test "of two reports that are sent at once, one is saved and the other is refuse
   })
 }
 
+test "when a start races a failure, the sheet says truly whether that test can undo it" {
+  set_time_limit(2m)
+  play(() => {
+    cast = Cast()
+    failing = Server.trials.report(cast.start(10, :grams), :failed, "")
+    starting = Server.trials.start(cast.id, Seen.of(card_of(10, :grams)))
+    simulate(only: [], () => {
+      replies = tasks.map_index(2, turn => match turn {
+        0 => cast.ann.post_call(starting)
+        else => cast.bo.post_call(failing)
+      })
+
+      expect replies.all(reply => reply.status() == 200)
+      trial = replies[0].text_at("")
+      is_warned = cast.ann.send(Server.logbook.sheet(trial)).logged.caveat is not none
+      cast.ann.send(Server.trials.report(trial, :worked, ""))
+      expect cast.ann.send(Server.cookbook.contents()).is_empty() == is_warned
+    })
+  })
+}
+
 test "a report is saved once, even if the server crashes or its disk fails" {
   set_time_limit(2m)
   play(() => {

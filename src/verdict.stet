@@ -5,8 +5,9 @@ import ./card { Card, Line }
 import ./carryover { Move }
 import ./drift
 
-// A reported test. A list of these is always in the order that they were reported.
-pub data Finding { card: Card, has_worked: Bool }
+// A reported test. `started` is its id and `reported` is its report's, and ids sort in the order
+// that they were made. A list of these is always in the order that they were reported.
+pub data Finding { card: Card, has_worked: Bool, started: Text, reported: Text }
 
 // Each case but the last has the position of the finding that it rests on.
 pub type Verdict =
@@ -32,18 +33,24 @@ pub fn judge(card: Card, ratios: [Ratio], findings: [Finding]) -> Verdict {
     at < findings.size and still_stands(findings, at) and supports(findings[at].card, card, ratios)
   }
 
-  // If these very amounts have been cooked, their latest test decides, and nothing else does.
+  // If these very amounts have been cooked, their own tests decide, and nothing else does. The one
+  // that's named is the latest success that still stands, or else the latest failure.
   claim match result {
-    :worked(at) => is_last_word(findings, at, card) and findings[at].has_worked
-    :failed(at) => is_last_word(findings, at, card) and not findings[at].has_worked
+    :worked(at) => confirms(findings, at, card)
+      and every later in at + 1..findings.size { not confirms(findings, later, card) }
+    :failed(at) => refutes(findings, at, card) and every other in 0..findings.size {
+      not confirms(findings, other, card) and not (other > at and refutes(findings, other, card))
+    }
     else => every finding in findings { not reads_the_same(finding.card, card) }
   }
 
-  // Nobody is handed amounts that failed, unless they have worked since.
+  // Nobody is handed amounts that failed, unless a test that was started after that has worked.
   claim every at in 0..findings.size {
-    if result.is_released() and reads_the_same(findings[at].card, card) {
-      any later in at..findings.size {
-        findings[later].has_worked and reads_the_same(findings[later].card, card)
+    if result.is_released() and refutes(findings, at, card) {
+      any retest in findings {
+        retest.has_worked
+          and reads_the_same(retest.card, card)
+          and findings[at].reported < retest.started
       }
     }
   }
@@ -55,15 +62,40 @@ pub fn judge(card: Card, ratios: [Ratio], findings: [Finding]) -> Verdict {
     }
   }
 
-  if findings.find_last_where(finding => has_same_amounts(finding.card, card)) is some(at) {
-    prove is_last_word(findings, at, card)
-    return if findings[at].has_worked { :worked(at) } else { :failed(at) }
+  if last_confirmation(card, findings) is some(at) {
+    proof groups_share_failures(findings, at, card)
+    return :worked(at)
   }
+
+  if last_refutation(card, findings) is some(at) { return :failed(at) }
+  proof unsettled_is_uncooked(findings, card)
 
   at = nearest_success(card, ratios, findings) else return :untested
   tested = findings[at].card
   if carryover.move_since(tested, card, ratios) is some(move) { return :moved(at, move) }
   if excess(card, tested, ratios) <= 0 { :covered(at) } else { :drifted(at) }
+}
+
+fn last_confirmation(card: Card, findings: [Finding]) -> Size? {
+  claim if result is some(at) { confirms(findings, at, card) }
+  claim every other in 0..findings.size {
+    if confirms(findings, other, card) { result is some(at) and other <= at }
+  }
+
+  findings.find_last_where(it => {
+    it.has_worked
+      and has_same_amounts(it.card, card)
+      and not is_overturned(it.card, it.started, findings)
+  })
+}
+
+fn last_refutation(card: Card, findings: [Finding]) -> Size? {
+  claim if result is some(at) { refutes(findings, at, card) }
+  claim every other in 0..findings.size {
+    if refutes(findings, other, card) { result is some(at) and other <= at }
+  }
+
+  findings.find_last_where(it => not it.has_worked and has_same_amounts(it.card, card))
 }
 
 // Returns its position. One that covers the card comes before any that doesn't, and then it goes by
@@ -103,18 +135,25 @@ pub spec fn supports(tested: Card, card: Card, ratios: [Ratio]) -> Bool {
     or (carryover.carries_over(tested, card, ratios) and is_near(card, tested, ratios))
 }
 
-// It worked, and its amounts haven't failed since.
+// It worked, and it was started after every failure of its amounts had been reported.
 pub spec fn still_stands(findings: [Finding], at: Int) -> Bool {
-  0 <= at < findings.size and findings[at].has_worked and every later in at + 1..findings.size {
-    findings[later].has_worked or not reads_the_same(findings[later].card, findings[at].card)
+  0 <= at < findings.size and findings[at].has_worked and every other in findings {
+    if not other.has_worked and reads_the_same(other.card, findings[at].card) {
+      other.reported < findings[at].started
+    }
   }
 }
 
-// It's the latest test of the amounts on `card`.
-pub spec fn is_last_word(findings: [Finding], at: Int, card: Card) -> Bool {
+// It's a success with the amounts on `card`, and it still stands.
+pub spec fn confirms(findings: [Finding], at: Int, card: Card) -> Bool {
+  still_stands(findings, at) and reads_the_same(findings[at].card, card)
+}
+
+// It's a failure with the amounts on `card`.
+pub spec fn refutes(findings: [Finding], at: Int, card: Card) -> Bool {
   0 <= at < findings.size
+    and not findings[at].has_worked
     and reads_the_same(findings[at].card, card)
-    and every later in at + 1..findings.size { not reads_the_same(findings[later].card, card) }
 }
 
 // Whatever one card calls for, the other calls for the same amount of it.
@@ -157,23 +196,40 @@ fn can_vouch(findings: [Finding], at: Size, card: Card) -> Bool {
 
   findings[at].has_worked
     and carryover.change_since(findings[at].card, card) is none
-    and not is_overturned(findings, at)
+    and not is_overturned(findings[at].card, findings[at].started, findings)
 }
 
-// Whether the same amounts have failed in a later test.
-pub fn is_overturned(findings: [Finding], at: Size) -> Bool {
-  claim if findings[at].has_worked { result != still_stands(findings, at) }
-
-  findings[at + 1..].any(later => {
-    not later.has_worked and has_same_amounts(later.card, findings[at].card)
-  })
+// Whether a failure of these amounts has been reported since the test with the id `started` began.
+// That test then releases nothing, whenever it's reported.
+pub fn is_overturned(card: Card, started: Str, findings: [Finding]) -> Bool {
+  findings.any(
+    it => not it.has_worked and it.reported >= started and has_same_amounts(it.card, card)
+  )
 }
 
-// So "the same amounts" sorts cards into groups, and one test can have the last word on a group.
+// So "the same amounts" sorts cards into groups, and a failure applies to its whole group.
 pub proof fn reading_the_same_is_an_equivalence(a: Card, b: Card, c: Card) {
   about reads_the_same(a, b), reads_the_same(b, c)
   claim reads_the_same(a, a) and reads_the_same(a, b) == reads_the_same(b, a)
   claim if reads_the_same(a, b) and reads_the_same(b, c) { reads_the_same(a, c) }
+}
+
+proof fn groups_share_failures(findings: [Finding], at: Int, card: Card) {
+  require 0 <= at < findings.size
+  claim if reads_the_same(findings[at].card, card) {
+    every other in findings {
+      reads_the_same(other.card, findings[at].card) == reads_the_same(other.card, card)
+    }
+  }
+}
+
+// A success can only have fallen to a failure of the same amounts.
+proof fn unsettled_is_uncooked(findings: [Finding], card: Card) {
+  require every at in 0..findings.size {
+    not confirms(findings, at, card) and not refutes(findings, at, card)
+  }
+
+  claim every finding in findings { not reads_the_same(finding.card, card) }
 }
 
 // Whether a cook would read the same thing on both cards, in whatever order.

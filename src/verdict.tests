@@ -1,8 +1,14 @@
 import ../share/recipe { Tenths, pancakes }
 import ./card { card_of }
 
-fn worked(card: Card) -> Finding { Finding { card, has_worked: true } }
-fn failed(card: Card) -> Finding { Finding { card, has_worked: false } }
+// The test was started at one time, and reported at another.
+fn worked(card: Card, started: Int = 1, reported: Int = 2) -> Finding {
+  Finding { card, has_worked: true, started: "{started}", reported: "{reported}" }
+}
+
+fn failed(card: Card, started: Int = 1, reported: Int = 2) -> Finding {
+  Finding { ..worked(card, started, reported), has_worked: false }
+}
 
 fn with_milk(grams: Int, flour: Int = 200) -> Card {
   var recipe = pancakes()
@@ -49,13 +55,21 @@ test "two tests can't each cover one of the ratios" {
   expect verdict_of(card_of(10, :grams), findings) == :drifted(1)
 }
 
-test "the latest test of the same amounts has the last word" {
+test "of tests of the same amounts that don't overlap, the latest has the last word" {
   (single, double) = (card_of(10, :grams), card_of(20, :grams))
-  expect verdict_of(double, [failed(double), worked(single)]) == :failed(0)
-  expect verdict_of(single, [failed(single), worked(single)]) == :worked(1)
-  expect verdict_of(double, [failed(single), worked(single)]) == :covered(1)
-  expect verdict_of(single, [worked(single), failed(single)]) == :failed(1)
-  expect verdict_of(double, [worked(single), failed(single)]) == :untested
+  expect verdict_of(double, [failed(double), worked(single, 3, 4)]) == :failed(0)
+  expect verdict_of(single, [failed(single), worked(single, 3, 4)]) == :worked(1)
+  expect verdict_of(double, [failed(single), worked(single, 3, 4)]) == :covered(1)
+  expect verdict_of(single, [worked(single), failed(single, 3, 4)]) == :failed(1)
+  expect verdict_of(double, [worked(single), failed(single, 3, 4)]) == :untested
+}
+
+test "a success that began before a failure was reported neither releases nor withdraws anything" {
+  (single, double) = (card_of(10, :grams), card_of(20, :grams))
+  (failure, late) = (failed(single, 2, 4), worked(single, each(1, 3), 9))
+  expect verdict_of(single, [failure, late]) == :failed(0)
+  expect verdict_of(double, [failure, late]) == :untested
+  expect verdict_of(single, [failure, worked(single, 5, 6), late]) == :worked(1)
 }
 
 test "a failure sticks to its amounts, however the recipe lists them" {
