@@ -9,8 +9,10 @@ import ./cast { Cast }
 import ./cookbook
 import ./desk
 import ./inspection
+import ./kitchen
 import ./logbook
 import ./main { play }
+import ./offers
 import ./samples
 import ./trials
 
@@ -184,5 +186,58 @@ test "a failure that's sent again counts from then" {
     take_back(cast, failure)
     cast.bo.send(Server.trials.report(failure, :failed, ""))
     expect statuses(cast) == twelve_failed
+  })
+}
+
+// ## Versions that have failed
+
+fn suggested(cast: Cast) -> List<(Text, Int)> {
+  cast.bo.send(Server.kitchen.get()).wanted.map(it => (it.label, it.releases))
+}
+
+test "a version that failed waits for a new test of its own, whatever is edited" with test_tabs {
+  play(() => {
+    (cast, _) = tested_muffins()
+    cook(cast, 24, :grams, :failed)
+    tab = cast.ann.open_tab("/desk/{cast.id}/edit")
+    tab.type("Grams of ingredient 1", "310.5")
+    expect tab.texts(css(".preview .verdict"))[4..] == ["Needs a test", "Covered"]
+    tab.click("Save the recipe")
+    expect statuses(cast) == [:covered, :needs_test, :covered, :covered, :needs_test, :covered]
+    tab.click("24 muffins in grams: Needs a test")
+    why = "Bo's test of 24 muffins in grams failed, with other amounts. No other test can cover this version until it has been cooked again and has worked."
+    expect tab.texts(css(".reason")) == [why]
+    expect suggested(cast) == [("6 muffins in cups", 1), ("24 muffins in grams", 1)]
+
+    cast.ann.send(Server.offers.remove_yield(cast.id, 24))
+    cast.ann.send(Server.offers.add_yield(cast.id, 24))
+    cast.revise(it => it.ingredients[3].name = "Fine sea salt")
+    expect statuses(cast) == none_released and reason(cast, 24, :grams) == why
+
+    // A test of 12 would only release four.
+    expect suggested(cast) == [("24 muffins in grams", 5), ("6 muffins in cups", 1)]
+    cook(cast, 12, :grams, :worked)
+    expect statuses(cast) == [:covered, :needs_test, :tested, :covered, :needs_test, :covered]
+
+    cook(cast, 24, :grams, :worked)
+    expect statuses(cast)[4] == :tested
+    set_grams(cast, [("flour", 311)])
+    expect statuses(cast)[4] == :covered
+  })
+}
+
+test "a version that failed with other amounts is still tested with those that worked" {
+  play(() => {
+    (cast, _) = tested_muffins()
+    set_grams(cast, [("flour", 400)])
+    failure = cook(cast, 12, :grams, :failed)
+    set_grams(cast, [("flour", 310)])
+    expect statuses(cast) == at_the_start
+
+    // That success came before the failure, so it doesn't cover this version.
+    set_grams(cast, [("flour", 311)])
+    expect statuses(cast) == [:covered, :needs_test, :needs_test, :covered, :covered, :covered]
+    take_back(cast, failure)
+    expect statuses(cast) == five_covered
   })
 }
