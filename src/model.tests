@@ -156,7 +156,7 @@ fn Model.report(edit self, at: Int, outcome: Outcome) -> List<Call> {
   [:reported(at, outcome)]
 }
 
-fn Model.cook(edit self, version: Version, outcome: Outcome) -> List<Call> {
+pub fn Model.cook(edit self, version: Version, outcome: Outcome) -> List<Call> {
   at = @start(version)
   [Call.started(at, version)] + @report(at, outcome)
 }
@@ -269,7 +269,17 @@ fn Model.has_failed_since(self, tested: Cooked) -> Bool {
   })
 }
 
+fn Model.owes_a_test(self, version: Version) -> Bool {
+  own = @reports.filter(it => @tests[it.test].version == version)
+  last_failure = own.filter(it => it.outcome is :failed).map(it => it.sent).max() else return false
+  not own.any(it => {
+    tested = @tests[it.test]
+    it.outcome is :worked and tested.started > last_failure and not @has_failed_since(tested)
+  })
+}
+
 fn Model.is_covered(self, wanted: Cooked) -> Bool {
+  if @owes_a_test(wanted.version) { return false }
   for told in @reports {
     tested = @tests[told.test]
     if told.outcome is :failed or @has_failed_since(tested) { continue }

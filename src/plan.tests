@@ -1,5 +1,7 @@
 import ../share/recipe { Yield, pancakes }
 import ./folder { Filed }
+import ./model { History, Model, Nudge, Pick }
+import ./published { folder_of }
 import ./samples
 import ./state { Report, Sheet, Trial }
 
@@ -30,4 +32,21 @@ test "following the plan releases just what it promises, and in the end everythi
   }
 
   expect promised == folder.versions().size
+}
+
+test "that's still so after any edits and failures" (events: History, failed: Pick, nudge: Nudge) {
+  var model = Model {}
+  model.apply(:cook(1, :grams, :worked))
+  model.apply(:cook(failed, :grams, :failed))
+  model.apply(:revise(:adjust(0, nudge)))
+  for event in events { model.apply(event) }
+
+  var promised = model.editions().size
+  for step in for_recipe(folder_of(model)) {
+    _ = model.cook(step.card.version, :worked)
+    promised += step.releases
+    expect model.editions().size == promised
+  }
+
+  expect folder_of(model).judged().all(it => it.verdict.status() is not :needs_test)
 }

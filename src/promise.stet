@@ -1,7 +1,7 @@
 // What readers are promised, in terms of a recipe's tests as they're saved. None of this runs. The
 // tests may be listed in any order, since their ids say what happened when.
 import ../share/recipe { Ingredient, Ratio, Recipe, names_match }
-import ../share/version { Version }
+import ../share/version { Outcome, Version }
 import ./card { Card, Line }
 import ./carryover { carries_over }
 import ./folder { Filed }
@@ -64,6 +64,20 @@ pub spec fn is_retested(card: Card, tests: [Filed]) -> Bool {
 pub proof fn release_needs_a_retest(card: Card, tests: [Filed]) {
   about is_retested(card, tests)
   claim stands_failed(card, tests) or is_retested(card, tests)
+}
+
+// Each failure of this version, with whatever amounts, has been followed by a whole new test of it,
+// which worked.
+pub spec fn is_version_retested(version: Version, tests: [Filed]) -> Bool {
+  every failure in tests {
+    if is_test_of(version, :failed, failure) {
+      any success in tests { is_test_of(version, :worked, success) and began_after(success, failure) }
+    }
+  }
+}
+
+spec fn is_test_of(version: Version, outcome: Outcome, filed: Filed) -> Bool {
+  filed.trial.sheet.card.version == version and filed.trial.report?.outcome == outcome
 }
 
 pub spec fn has_same_foods(a: Card, b: Card) -> Bool { has_foods_of(a, b) and has_foods_of(b, a) }

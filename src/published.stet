@@ -76,6 +76,13 @@ pub fn of(folder: Folder, author: Text) -> Published? {
     }
   }
 
+  // Nobody is handed uncooked amounts of a version that failed, until a new test of it has worked.
+  claim if result is some(found) {
+    every edition in found.editions {
+      edition.was_cooked or promise.is_version_retested(edition.version, folder.trials)
+    }
+  }
+
   // Nobody is handed a list of ingredients that no tester has made work.
   claim if result is some(found) {
     every edition in found.editions {

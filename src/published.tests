@@ -4,7 +4,7 @@ import ./model { Event, History, Model, other_yields }
 import ./state { Report, Sheet, Trial }
 
 // The tests are in the order that they were started, as they are when they're loaded.
-fn folder_of(model: Model) -> Folder {
+pub fn folder_of(model: Model) -> Folder {
   var trials = List<Filed>()
   for cooked in model.tests {
     sheet = Sheet(cooked.recipe, cooked.version)
