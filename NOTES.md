@@ -1,15 +1,7 @@
 # Notes
 
 ## Open questions
-Question 2 lets readers get amounts that may well not work, so it needs an answer before the cookbook has real readers.
-
-2. **Does a failure reach other amounts?**
-   - A failure doesn't reach other amounts, however near. If 24 muffins fail with 620 g of flour, an edit to 621 g releases them again on the success of 12. The stricter choice is that a version that failed waits for a success of its own.
-3. **What if a weight per cup or per piece is corrected?** Nobody then knows what a tester's cup held, so a test that measured that ingredient by the cup or the piece stops vouching for other amounts. One that weighed it still does.
-   - So the author's figure is trusted. After a test in grams, typing 12 g a cup for 120 releases muffins with 25¾ cups of flour. The stricter choice is that a recipe needs a success in cups before readers get cups.
-4. **May authors test their own recipes?** They may, and the desk marks those tests.
-5. **Should rounding hold a version back if no marked ratio sees it?** It doesn't. If eggs are in no ratio, one muffin is released with a whole egg, which is six times its share. The desk shows that figure. The stricter choice is a limit for every ingredient.
-6. **May an author put back a recipe that an admin shelved?** They may, so an admin who wants it to stay out has to demote or disable them.
+None.
 
 ## Rules that must always hold
 A *version* is a recipe at one yield, in grams or in cups.
@@ -17,6 +9,7 @@ A *version* is a recipe at one yield, in grams or in cups.
 - A reader only gets a version if a tester cooked exactly those amounts and it worked, or if every marked ratio is within the author's tolerance of one and the same successful test. That test has to still count, as the rules below say.
 - A test never covers a recipe in which any ingredient has moved past its margin.
 - Amounts that failed only reach readers once a test that was started after that report has made them work.
+- A version that failed is never "Covered" until that version has been cooked again and has worked.
 - Ratios are worked out from the rounded amounts that are printed, for the version and for the test.
 - Eggs and other indivisible ingredients come in whole numbers, in grams and in cups.
 - Every amount in cups can be measured with ordinary cups and spoons, and no ingredient is rounded away to nothing.
@@ -41,15 +34,20 @@ A *version* is a recipe at one yield, in grams or in cups.
 - A test also stops covering other amounts once an ingredient is added, removed or renamed. It always counts for its own amounts.
 - If no success covers a version, the desk compares it with the one whose ratios are nearest, of those with the same ingredients. If the recipe has moved away from that one, the reason names the first ingredient that's past its margin.
 - Versions are judged by the ratios and tolerances that the recipe has now. Changing the title, the headnote or the method needs no new test.
+- The author's weight per cup or per piece is trusted. If it's corrected, a test that measured that ingredient by the cup or the piece stops covering other amounts. One that weighed it still does.
+- Rounding only holds a version back through a marked ratio. If eggs are in no ratio, one muffin is released with a whole egg, and the desk shows how far off that is.
 - Grams are rounded to a whole gram from 10 g, to a half from 1 g, and to a tenth below that.
 - Cups are US cups of 16 tablespoons. Amounts go from ⅛ teaspoon, by ¼ teaspoon up to a tablespoon, by ½ teaspoon up to ¼ cup, by a tablespoon or ⅓ cup up to 4 cups, and then by ¼ or ⅓ cup. Halfway rounds up.
 - The author chooses which yields are offered: the one that the recipe is written for, and up to 11 others. A new recipe starts with half and double.
 - A success *stands* only if it was started after every failure of the same amounts had been reported. Otherwise it releases nothing, whenever it's reported, and its sheet says so even before it has a report.
+- Once a test of a version has failed, that version is held back until a success of it that was started after the report, and that still stands. No edit lifts that, nor does removing the yield and offering it again. Meanwhile it's "Failed" if its amounts have failed, and "Tested" if they have a success that stands. Otherwise it needs a test, the desk gives the failure as the reason, and the kitchen suggests that test.
+- Another version with the same amounts is "Failed" too, but only while it has them.
 - A failure that's taken back has no effect, and one that's sent again counts from then.
-- "Start a test" leads back to the tester's open test of the same sheet, unless its amounts have failed since it began. Then it starts a new one, and the old one stays open until it's reported or given up.
+- "Start a test" leads back to the tester's open test of the same sheet, unless its amounts or its version have failed since it began. Then it starts a new one, and the old one stays open until it's reported or given up.
 - Two names of an ingredient are the same if they differ only in capitals, or in spaces at either end. An ingredient that's removed and typed in again is a new one, so earlier tests then count only for their own amounts.
+- Authors may test their own recipes, and the desk marks those tests.
 - A test that's still being cooked counts for nothing. Reported tests keep counting if their tester leaves.
 - A tester starts a test before cooking it. They can take a report back, which erases its notes, and can give up a test that has no report.
 - If the amounts that a tester has open at the desk change, or the recipe's own yield takes the place of one that's no longer offered, their next press of "Start a test" only says so.
 - If the version that a reader has open is withdrawn, the page says so, and never puts another in its place. If a version has other amounts than the page has shown for it before, even if it was withdrawn in between, the page says that too, until the reader dismisses that or reloads.
-- A recipe is never deleted. Shelving it hides it from readers and stops new tests, though one that has begun can still be reported.
+- A recipe is never deleted. Shelving it hides it from readers and stops new tests, though one that has begun can still be reported. An author may put back a recipe that an admin shelved, so an admin who wants it to stay out has to demote or disable them.

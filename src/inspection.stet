@@ -71,6 +71,7 @@ fn explain(db: State, folder: Folder, verdict: Verdict) -> Text {
   match verdict {
     :worked(at) => "{tester(db, reported[at])} cooked exactly these amounts, and they worked."
     :failed(at) => "{tester(db, reported[at])} cooked exactly these amounts, and they didn't work."
+    :held_back(at) => "{test_text(db, reported[at])} failed, with other amounts. No other test can cover this version until it has been cooked again and has worked."
     :covered(at) => "Every ratio is within tolerance of {test_text(db, reported[at])}."
     :drifted(at) => "It's too far from the nearest success, {test_text(db, reported[at])}."
     :moved(at, move) => "The nearest success is {test_text(db, reported[at])}. {move.text()}"

@@ -214,8 +214,8 @@ test "a version that failed waits for a new test of its own, whatever is edited"
     cast.revise(it => it.ingredients[3].name = "Fine sea salt")
     expect statuses(cast) == none_released and reason(cast, 24, :grams) == why
 
-    // A test of 12 would only release four.
-    expect suggested(cast) == [("24 muffins in grams", 5), ("6 muffins in cups", 1)]
+    // The ratios of 12 in cups are near enough to all six, but it would only release five.
+    expect suggested(cast) == [("12 muffins in cups", 5), ("24 muffins in grams", 1)]
     cook(cast, 12, :grams, :worked)
     expect statuses(cast) == [:covered, :needs_test, :tested, :covered, :needs_test, :covered]
 
@@ -239,5 +239,19 @@ test "a version that failed with other amounts is still tested with those that w
     expect statuses(cast) == [:covered, :needs_test, :needs_test, :covered, :covered, :covered]
     take_back(cast, failure)
     expect statuses(cast) == five_covered
+  })
+}
+
+test "a test that's started after its version failed is a new one, though the same sheet is open" {
+  play(() => {
+    (cast, _) = tested_muffins()
+    early = cast.start(24, :grams, cast.saved())
+    set_grams(cast, [("flour", 400)])
+    cook(cast, 24, :grams, :failed)
+    set_grams(cast, [("flour", 310)])
+    expect statuses(cast)[4] == :needs_test
+    expect cook(cast, 24, :grams, :worked) != early
+    set_grams(cast, [("flour", 311)])
+    expect statuses(cast)[4] == :covered
   })
 }

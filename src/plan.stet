@@ -1,20 +1,20 @@
 // Suggests a few tests that would release every version that's waiting for one, if they all worked.
 import ../share/recipe { Recipe }
 import ./card { Card }
-import ./folder { Folder }
+import ./folder { Folder, Judged }
 import ./verdict
 
 // `releases` counts the version itself, and none that an earlier step covers.
 pub data Step { card: Card, releases: Int }
 
-// Each step is the test that covers the most of what's left. A version that has failed is left out,
-// since it probably needs its author first.
+// Each step is the test that covers the most of what's left. A version whose amounts have failed
+// is left out, since it probably needs its author first.
 pub fn for_recipe(folder: Folder) -> List<Step> {
   recipe = folder.recipe
-  var waiting = folder.judged().filter(it => it.verdict.status() is :needs_test).map(it => it.card)
+  var waiting = folder.judged().filter(it => it.verdict.status() is :needs_test)
   var steps = List<Step>()
   while best_step(waiting, recipe) is some(step) {
-    waiting.retain(card => not covers(step.card, card, recipe))
+    waiting.retain(it => not would_release(step.card, it, recipe))
     steps.push(step)
   }
 
@@ -22,15 +22,16 @@ pub fn for_recipe(folder: Folder) -> List<Step> {
 }
 
 // Of tests that are as useful, the one nearest to the recipe's own yield is best.
-fn best_step(waiting: [Card], recipe: Recipe) -> Step? {
-  steps = waiting.map(card => Step {
-    card,
-    releases: waiting.count(other => covers(card, other, recipe)),
+fn best_step(waiting: [Judged], recipe: Recipe) -> Step? {
+  steps = waiting.map(it => Step {
+    card: it.card,
+    releases: waiting.count(other => would_release(it.card, other, recipe)),
   })
 
   steps.min_by(step => (-step.releases, (step.card.version.makes - recipe.makes).abs()))
 }
 
-fn covers(tested: Card, card: Card, recipe: Recipe) -> Bool {
-  verdict.excess(card, tested, recipe.ratios) <= 0
+fn would_release(tested: Card, waiting: Judged, recipe: Recipe) -> Bool {
+  if waiting.verdict is :held_back(_) { return verdict.has_same_amounts(tested, waiting.card) }
+  verdict.excess(waiting.card, tested, recipe.ratios) <= 0
 }

@@ -50,3 +50,16 @@ test "that's still so after any edits and failures" (events: History, failed: Pi
 
   expect folder_of(model).judged().all(it => it.verdict.status() is not :needs_test)
 }
+
+test "a version that's held back counts for a test of the other measure that has its amounts" {
+  var model = Model {}
+  for which in [0, 1, 3, 4] { model.apply(:revise(:switch_unit(which))) }
+  model.apply(:cook(1, :cups, :failed))
+  model.apply(:revise(:adjust(1, 20)))
+  model.apply(:revise(:adjust(1, 20)))
+  folder = folder_of(model)
+  expect folder.judged()[3].verdict is :held_back(_)
+
+  // It's all in pieces, so 10 in grams and 10 in cups read the same.
+  expect for_recipe(folder).count(step => step.card.version.makes == 10) == 1
+}

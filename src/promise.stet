@@ -9,7 +9,20 @@ import ./verdict { Finding, reads_the_same, supports }
 
 // Readers get a card just when this is true of it.
 pub spec fn is_deserved(card: Card, ratios: [Ratio], tests: [Filed]) -> Bool {
-  not stands_failed(card, tests) and is_supported(card, ratios, tests)
+  not stands_failed(card, tests)
+    and is_supported(card, ratios, tests)
+    and (was_cooked(card, tests) or not is_held_back(card.version, tests))
+}
+
+// It has failed, with whatever amounts, and no success of it that was started since still stands.
+pub spec fn is_held_back(version: Version, tests: [Filed]) -> Bool {
+  any failure in tests {
+    is_test_of(version, :failed, failure) and not any success in tests {
+      is_test_of(version, :worked, success)
+        and began_after(success, failure)
+        and still_stands(success, tests)
+    }
+  }
 }
 
 // These amounts have failed, and have no success that outweighs that.
@@ -71,7 +84,9 @@ pub proof fn release_needs_a_retest(card: Card, tests: [Filed]) {
 pub spec fn is_version_retested(version: Version, tests: [Filed]) -> Bool {
   every failure in tests {
     if is_test_of(version, :failed, failure) {
-      any success in tests { is_test_of(version, :worked, success) and began_after(success, failure) }
+      any success in tests {
+        is_test_of(version, :worked, success) and began_after(success, failure)
+      }
     }
   }
 }
@@ -166,4 +181,10 @@ pub proof fn own_tests_agree(card: Card, findings: [Finding], reported: [Filed],
   claim stands_failed(card, tests) == (is_refuted and not is_confirmed)
   claim was_cooked(card, tests)
     == any finding in findings { finding.has_worked and reads_the_same(finding.card, card) }
+}
+
+pub proof fn hold_agrees(version: Version, findings: [Finding], reported: [Filed], tests: [Filed]) {
+  require are_the_reported(reported, tests) and are_findings_of(findings, reported)
+  claim is_held_back(version, tests)
+    == any at in 0..findings.size { verdict.holds_back(findings, at, version) }
 }

@@ -12,7 +12,7 @@ import ./state { Report, Sheet, State, Trial, inside }
 import ./verdict
 
 // Returns the test's id. If the tester is already cooking from the same sheet, it's that test's,
-// unless its amounts have failed since it began.
+// unless its amounts or its version have failed since it began.
 export mutation start(
   user: User,
   edit db: State,
@@ -51,7 +51,7 @@ export mutation start(
     it.tester_id == user.id
       and it.trial.report is none
       and it.trial.sheet == sheet
-      and not verdict.is_overturned(sheet.card, it.id, findings)
+      and not verdict.is_too_early(sheet.card, it.id, findings)
   })
 
   if already is some(cooking) { return cooking.id }

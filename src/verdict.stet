@@ -1,6 +1,6 @@
 // Decides whether readers may have a card, from the tests that have been reported.
 import ../share/recipe { Ratio, is_same_name, names_match }
-import ../share/version { Status }
+import ../share/version { Status, Version }
 import ./card { Card, Line }
 import ./carryover { Move }
 import ./drift
@@ -13,6 +13,7 @@ pub data Finding { card: Card, has_worked: Bool, started: Text, reported: Text }
 pub type Verdict =
   | worked(Size)  // These very amounts were cooked.
   | failed(Size)
+  | held_back(Size)    // This version failed with other amounts, and waits for a test of its own.
   | covered(Size)      // Every ratio is within tolerance of this success.
   | drifted(Size)      // This is the nearest success, and it isn't near enough.
   | moved(Size, Move)  // This is the nearest success, and the recipe has moved away from it.
@@ -21,10 +22,10 @@ pub type Verdict =
 pub fn Verdict.is_released(self) -> Bool { self is :worked(_) | :covered(_) }
 
 pub table Verdict.status(self) -> Status {
-  :worked(_)                               => :tested
-  :failed(_)                               => :failed
-  :covered(_)                              => :covered
-  :drifted(_) or :moved(_, _) or :untested => :needs_test
+  :worked(_)  => :tested
+  :failed(_)  => :failed
+  :covered(_) => :covered
+  :held_back(_) or :drifted(_) or :moved(_, _) or :untested => :needs_test
 }
 
 pub fn judge(card: Card, ratios: [Ratio], findings: [Finding]) -> Verdict {
@@ -55,7 +56,13 @@ pub fn judge(card: Card, ratios: [Ratio], findings: [Finding]) -> Verdict {
     }
   }
 
-  // A new test is only asked for if no success that still stands is enough.
+  // Other amounts are held back just when their version has a failure that's still in force.
+  claim if result is :held_back(at) { holds_back(findings, at, card.version) }
+  claim if result is not :worked(_) | :failed(_) | :held_back(_) {
+    every at in 0..findings.size { not holds_back(findings, at, card.version) }
+  }
+
+  // Otherwise a new test is only asked for if no success that still stands is enough.
   claim if result is :drifted(_) | :moved(_, _) | :untested {
     every at in 0..findings.size {
       not (still_stands(findings, at) and supports(findings[at].card, card, ratios))
@@ -69,6 +76,7 @@ pub fn judge(card: Card, ratios: [Ratio], findings: [Finding]) -> Verdict {
 
   if last_refutation(card, findings) is some(at) { return :failed(at) }
   proof unsettled_is_uncooked(findings, card)
+  if last_hold(card.version, findings) is some(at) { return :held_back(at) }
 
   at = nearest_success(card, ratios, findings) else return :untested
   tested = findings[at].card
@@ -96,6 +104,25 @@ fn last_refutation(card: Card, findings: [Finding]) -> Size? {
   }
 
   findings.find_last_where(it => not it.has_worked and has_same_amounts(it.card, card))
+}
+
+fn last_hold(version: Version, findings: [Finding]) -> Size? {
+  claim if result is some(at) { holds_back(findings, at, version) }
+  claim if result is none {
+    every at in 0..findings.size { not holds_back(findings, at, version) }
+  }
+
+  successes = findings.filter(it => {
+    it.has_worked
+      and it.card.version == version
+      and not is_overturned(it.card, it.started, findings)
+  })
+
+  findings.find_last_where(it => {
+    not it.has_worked
+      and it.card.version == version
+      and not successes.any(success => it.reported < success.started)
+  })
 }
 
 // Returns its position. One that covers the card comes before any that doesn't, and then it goes by
@@ -156,6 +183,17 @@ pub spec fn refutes(findings: [Finding], at: Int, card: Card) -> Bool {
     and reads_the_same(findings[at].card, card)
 }
 
+// It's a failure of this version, and no success of it that was started since then still stands.
+pub spec fn holds_back(findings: [Finding], at: Int, version: Version) -> Bool {
+  is_its_failure =
+    0 <= at < findings.size and not findings[at].has_worked and findings[at].card.version == version
+  is_its_failure and not any other, retest in findings {
+    retest.card.version == version
+      and findings[at].reported < retest.started
+      and still_stands(findings, other)
+  }
+}
+
 // Whatever one card calls for, the other calls for the same amount of it.
 pub spec fn reads_the_same(a: Card, b: Card) -> Bool {
   opaque
@@ -205,6 +243,13 @@ pub fn is_overturned(card: Card, started: Str, findings: [Finding]) -> Bool {
   findings.any(
     it => not it.has_worked and it.reported >= started and has_same_amounts(it.card, card)
   )
+}
+
+// Whether that test began too early to lift a failure, either of these amounts or of their version.
+pub fn is_too_early(card: Card, started: Str, findings: [Finding]) -> Bool {
+  is_overturned(card, started, findings) or findings.any(it => {
+    not it.has_worked and it.reported >= started and it.card.version == card.version
+  })
 }
 
 // So "the same amounts" sorts cards into groups, and a failure applies to its whole group.

@@ -86,3 +86,31 @@ test "after an edit that no ratio sees, a test only counts for its own amounts" 
   expect verdict_of(card_of(10, :cups, recipe), findings) == :worked(0)
   expect verdict_of(card_of(20, :cups, recipe), findings) is :moved(0, Move { name: "Salt", .. })
 }
+
+test "only a success of its own, started after its latest failure, lets a version be covered" {
+  (card, first, second) = (with_milk(300), with_milk(301), with_milk(302))
+  double = worked(card_of(20, :grams), 8, 9)
+  expect verdict_of(card, [failed(first, 2, 4), double]) == :held_back(0)
+  expect verdict_of(card, [failed(first, 2, 4), worked(second, 3, 5), double]) == :held_back(0)
+  expect verdict_of(card, [failed(first, 2, 4), worked(second, 5, 6), double]) == :covered(2)
+  expect verdict_of(card, [failed(first), worked(second, 3, 4), failed(first, 5, 6), double])
+    == :held_back(2)
+
+  // Amounts that have worked are tested, even if that test began before the version failed.
+  expect verdict_of(card, [failed(first, 2, 4), worked(card, 3, 5)]) == :worked(1)
+}
+
+test "a success that no longer stands doesn't let its version be covered" {
+  (card, retested) = (with_milk(300), with_milk(302))
+
+  // The author had relabeled those amounts as 11 pancakes when they failed.
+  relabeled = Card { ..retested, version: Version { makes: 11, measure: :grams }, written_for: 11 }
+  findings = [
+    failed(with_milk(301)),
+    worked(retested, 3, 4),
+    failed(relabeled, 5, 6),
+    worked(card_of(20, :grams), 7, 8),
+  ]
+
+  expect verdict_of(card, findings) == :held_back(0)
+}
