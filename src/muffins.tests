@@ -255,3 +255,30 @@ test "a test that's started after its version failed is a new one, though the sa
     expect statuses(cast)[4] == :covered
   })
 }
+
+// ## Weights per cup
+
+test "the editor remarks on flour that's far from its usual weight, and still saves it"
+    with test_tabs {
+  play(() => {
+    (cast, _) = tested_muffins()
+    (tab, remark) = (cast.ann.open_tab("/desk/{cast.id}/edit"), css(".ingredient-row .warning"))
+    expect tab.count(remark) == 0
+    for grams in ["90", "150"] {
+      tab.type("Grams per cup of ingredient 1", grams)
+      expect tab.count(remark) == 0
+    }
+
+    for grams in ["89.9", "151", "12"] {
+      tab.type("Grams per cup of ingredient 1", grams)
+      expect tab.texts(remark) == ["That's far from the usual 120 g a cup."]
+    }
+
+    tab.click("Save the recipe")
+    expect cast.saved().ingredients[0].grams_per_unit == 12
+    tab.click("Edit")
+    expect tab.count(remark) == 1
+    tab.type("Ingredient 1", "Teff flour")
+    expect tab.count(remark) == 0
+  })
+}
