@@ -1,6 +1,7 @@
 import test_tabs { BrowserTab, css, role }
 import server/scenarios { anonymous, wait }
-import ../share/recipe { Ingredient, Ratio, pancakes }
+import ../share/pantry { Staple }
+import ../share/recipe { Ingredient, Ratio, Unit, pancakes }
 import ./account { joined }
 import ./cast { Cast }
 import ./main { play }
@@ -85,6 +86,29 @@ test "an author writes a recipe, with weights from the pantry or their own" with
       Ingredient { id: 1, name: "Semolina", grams: 400, unit: :cup, grams_per_unit: 163.5 },
       Ingredient { id: 2, name: "Large eggs", grams: 200, unit: :piece, grams_per_unit: 50 },
     ]
+  })
+}
+
+type Position = Int where 0 <= it < Staple.all.size
+
+test "any staple gets a remark just when its weight is over a quarter from the usual one" (
+  which: Position,
+  unit: Unit,
+  is_shouted: Bool,
+) with test_tabs {
+  set_time_limit(2m)
+  play(() => {
+    (tab, staple) = (invited("Ann", :author).0.open_tab("/desk/new"), Staple.all[which])
+    name = if is_shouted { " {staple.label.upper_ascii()} " } else { Text(staple.label) }
+    tab.type("Ingredient 2", name)
+    tab.type("Measure of ingredient 2", unit.name)
+    usual = F64(staple.grams_per_unit)
+    remark = "That's far from the usual {usual.to_fixed(0)} g {if unit is :cup { "a cup" } else { "each" }}."
+    for percent in [10.0, 74.0, 76.0, 100.0, 124.0, 126.0, 1_000.0] {
+      tab.type("Grams per {unit.name} of ingredient 2", (usual * percent / 100.0).to_fixed(1))
+      is_far = unit == staple.unit and (percent - 100.0).abs() > 25.0
+      expect tab.texts(css(".ingredient-row .warning")) == (if is_far { [remark] } else { [] })
+    }
   })
 }
 
