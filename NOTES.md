@@ -35,6 +35,7 @@ A *version* is a recipe at one yield, in grams or in cups.
 - If no success covers a version, the desk compares it with the one whose ratios are nearest, of those with the same ingredients. If the recipe has moved away from that one, the reason names the first ingredient that's past its margin.
 - Versions are judged by the ratios and tolerances that the recipe has now. Changing the title, the headnote or the method needs no new test.
 - The author's weight per cup or per piece is trusted. If it's corrected, a test that measured that ingredient by the cup or the piece stops covering other amounts. One that weighed it still does.
+- If an ingredient has the name and unit of one that the editor suggests, and its weight differs from the suggested one by more than a quarter of that, the editor says so beside the field and gives the usual figure. It still saves.
 - Rounding only holds a version back through a marked ratio. If eggs are in no ratio, one muffin is released with a whole egg, and the desk shows how far off that is.
 - Grams are rounded to a whole gram from 10 g, to a half from 1 g, and to a tenth below that.
 - Cups are US cups of 16 tablespoons. Amounts go from ⅛ teaspoon, by ¼ teaspoon up to a tablespoon, by ½ teaspoon up to ¼ cup, by a tablespoon or ⅓ cup up to 4 cups, and then by ¼ or ⅓ cup. Halfway rounds up.

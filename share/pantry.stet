@@ -1,5 +1,5 @@
 // The usual weights of common ingredients, which the editor suggests. An author can overrule them.
-import ./recipe { Grams, Unit }
+import ./recipe { Grams, Unit, is_same_name }
 
 pub table Staple    | label: Str            | unit: Unit | grams_per_unit: Grams {
   flour             | "All-purpose flour"   | :cup       | 120
@@ -37,4 +37,11 @@ pub table Staple    | label: Str            | unit: Unit | grams_per_unit: Grams
   yeast             | "Instant yeast"       | :cup       | 144
   vanilla           | "Vanilla extract"     | :cup       | 208
   cinnamon          | "Ground cinnamon"     | :cup       | 125
+}
+
+// Returns the usual weight if this is a staple, and the author's is more than a quarter from it.
+pub fn usual_weight_if_far(name: Str, unit: Unit, grams_per_unit: Grams) -> Grams? {
+  staple = try Staple.all.first_where(it => it.unit == unit and is_same_name(it.label, name))
+  usual = staple.grams_per_unit
+  if (grams_per_unit.units - usual.units).abs() * 4 > usual.units { usual } else { none }
 }

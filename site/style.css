@@ -71,6 +71,7 @@ a.version[aria-current] { background: var(--card); box-shadow: inset 0 0 0 2px v
 .ingredient-row, .ratio-row { display: grid; flex: 1; gap: 0.5rem; align-items: start }
 .ingredient-row { grid-template-columns: minmax(0, 1fr) 6.5rem 8.5rem 8.5rem 2rem }
 .ingredient-row.headings { flex: none; margin: 0 0 -0.5rem 2.25rem; font-size: 0.85rem; color: var(--muted-foreground) }
+.ingredient-row small.warning { display: block; margin-top: 0.25rem }
 .ratio-row { grid-template-columns: minmax(0, 1fr) auto minmax(0, 1fr) 6.5rem 2rem }
 .ratio-row > span { line-height: 2rem }
 

@@ -4,7 +4,8 @@ import icons { Icon }
 import text_search
 import extra/sortable { Sortable }
 import widgets/combobox
-import ../../share/pantry { Staple }
+import ../../share/amount { tenths_text }
+import ../../share/pantry { Staple, usual_weight_if_far }
 import ../../share/recipe { Ingredient, Recipe, max_ingredients }
 
 // What the rest of the editor needs to know about a row, even one that isn't filled in yet.
@@ -76,6 +77,7 @@ view IngredientFields(edit ingredient: Draft<Ingredient>, number: Int, on.remove
   live typed = Text(@ingredient.name.text())
   live staples = Staple.all.filter(staple => text_search.contains(staple.label, @typed))
   live unit = @ingredient.unit.value() else :cup
+  live suffix = if @unit is :cup { "g a cup" } else { "g each" }
 
   fn pick(staple: Staple) {
     @ingredient.name.set(staple.label)
@@ -119,10 +121,11 @@ view IngredientFields(edit ingredient: Draft<Ingredient>, number: Int, on.remove
           inputmode="decimal"
           value={edit @ingredient.grams_per_unit}
         />
-        <span>
-          if @unit is :cup { "g a cup" } else { "g each" }
-        </span>
+        <span>{@suffix}</span>
       </label>
+      if @ingredient.grams_per_unit.value() is some(grams) and usual_weight_if_far(@typed, @unit, grams) is some(usual) {
+        <small class="warning" role="status">"That's far from the usual {tenths_text(usual.units)} {@suffix}."</small>
+      }
     </div>
     <button
       type="button"
