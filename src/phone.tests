@@ -40,6 +40,13 @@ test "every screen fits a phone, with the most yields and the longest words" {
 
     (done, begun) = (cast.start(10, :cups, cast.saved()), cast.start(499, :cups, cast.saved()))
     cast.bo.send(Server.trials.report(done, :worked, word))
+
+    // The eggs are past their margin, so the sheets and the desk name them. They still round to 3.
+    cast.revise(it => {
+      it.ingredients[2].grams = 160
+      it.ratios[1].tolerance = 5
+    })
+
     (ann, bo) = (cast.ann.open_tab("/"), cast.bo.open_tab("/", browser: "Bo's"))
     var too_wide = List<Text>()
     for (tab, address) in [
