@@ -12,7 +12,7 @@ h2 { font-family: var(--font-heading); font-size: 1.3rem }
 .account { display: flex; align-items: center; gap: 0.5rem; color: inherit; text-decoration: none }
 
 /* These hold people's own words, which may be wider than a phone. */
-h1, hgroup, .recipe, .gauges { overflow-wrap: anywhere }
+h1, hgroup, .recipe, .gauges, .alert { overflow-wrap: anywhere }
 
 /* These cards space their parts with a gap. */
 :where(.teaser, .recipe, .panel, .welcome) > * { margin-block: 0 }
