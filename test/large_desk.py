@@ -79,6 +79,14 @@ def check():
     assert len(timed("logbook/of_recipe", id=largest)) == 200
     assert len(timed("kitchen/get")["own"]) == 650
 
+    # With this edit no version has amounts that were cooked, so each is compared with every test.
+    cook(largest, 500, "grams", "failed", prose)
+    draft = call("recipes/own", id=largest) | {"headnote": "", "method": ""}
+    for ingredient in draft["ingredients"]:
+        ingredient["grams"] = round(1.1 * float(ingredient["grams"]), 1)
+    rows = timed("preview/get", id=largest, draft=draft)["rows"]
+    assert {row[measure]["status"] for row in rows for measure in ["grams", "cups"]} == {"needs_test"}
+
 
 settings = {"ADMIN_EMAIL": ADMIN["email"], "ADMIN_PASSWORD": ADMIN["password"]}
 with open("server.log", "w") as log:
