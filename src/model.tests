@@ -135,17 +135,18 @@ fn Model.cooking(self) -> List<Int> {
   cooking
 }
 
-// Starting a sheet that's already being cooked leads back to that test, unless a failure has come since.
+// Starting a sheet that's already being cooked leads back to that test, unless its amounts or its
+// version have failed since.
 fn Model.start(edit self, version: Version) -> Int {
   already = @cooking().first_where(at => {
     it = @tests[at]
+    is_same_sheet = (it.version, it.recipe.makes, it.recipe.ingredients)
+      == (version, @recipe.makes, @recipe.ingredients)
     has_version_failed = @reports.any(told => {
       told.outcome is :failed and told.sent > it.started and @tests[told.test].version == version
     })
 
-    not has_version_failed and (it.version, it.recipe.makes, it.recipe.ingredients)
-        == (version, @recipe.makes, @recipe.ingredients)
-      and not @has_failed_since(it)
+    is_same_sheet and not has_version_failed and not @has_failed_since(it)
   })
 
   if already is some(at) { return at }

@@ -123,8 +123,11 @@ view IngredientFields(edit ingredient: Draft<Ingredient>, number: Int, on.remove
         />
         <span>{@suffix}</span>
       </label>
-      if @ingredient.grams_per_unit.value() is some(grams) and usual_weight_if_far(@typed, @unit, grams) is some(usual) {
-        <small class="warning" role="status">"That's far from the usual {tenths_text(usual.units)} {@suffix}."</small>
+      if @ingredient.grams_per_unit.value() is some(grams)
+          and usual_weight_if_far(@typed, @unit, grams) is some(usual) {
+        <small class="warning" role="status">
+          "That's far from the usual {tenths_text(usual.units)} {@suffix}."
+        </small>
       }
     </div>
     <button
