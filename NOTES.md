@@ -31,7 +31,7 @@ A *version* is a recipe at one yield, in grams or in cups.
 - Each side of a ratio adds up one or more ingredients, and each ratio has its own tolerance, from 0 to 50%.
 - Drift is a percentage of the ratio that it's measured from. It's shown rounded up to a tenth, so one that's over its tolerance never looks as if it's within it. Exactly at the tolerance is within it.
 - An ingredient's *margin* is the smallest tolerance of the ratios that it's now in, or 0 if it's in none. It limits how far the author's written grams per serving, unrounded, may be from those when a test was started, as a percentage of that earlier figure. Exactly at the margin is within it.
-- A test also stops covering other amounts once an ingredient is added, removed or renamed. It always counts for its own amounts.
+- A test also stops covering other amounts once an ingredient is added, removed or renamed. Neither that nor a margin stops it from counting for its own amounts.
 - If no success covers a version, the desk compares it with the one whose ratios are nearest, of those with the same ingredients. If the recipe has moved away from that one, the reason names the first ingredient that's past its margin.
 - Versions are judged by the ratios and tolerances that the recipe has now. Changing the title, the headnote or the method needs no new test.
 - The author's weight per cup or per piece is trusted. If it's corrected, a test that measured that ingredient by the cup or the piece stops covering other amounts. One that weighed it still does.
@@ -42,12 +42,13 @@ A *version* is a recipe at one yield, in grams or in cups.
 - The author chooses which yields are offered: the one that the recipe is written for, and up to 11 others. A new recipe starts with half and double.
 - A success *stands* only if it was started after every failure of the same amounts had been reported. Otherwise it releases nothing, whenever it's reported, and its sheet says so even before it has a report.
 - Once a test of a version has failed, that version is held back until a success of it that was started after the report, and that still stands. No edit lifts that, nor does removing the yield and offering it again. Meanwhile it's "Failed" if its amounts have failed, and "Tested" if they have a success that stands. Otherwise it needs a test, the desk gives the failure as the reason, and the kitchen suggests that test.
-- Another version with the same amounts is "Failed" too, but only while it has them.
+- A failure holds back only the version that was cooked. Another version with the same amounts is "Failed" too, but only while it has them.
 - A failure that's taken back has no effect, and one that's sent again counts from then.
 - "Start a test" leads back to the tester's open test of the same sheet, unless its amounts or its version have failed since it began. Then it starts a new one, and the old one stays open until it's reported or given up.
 - Two names of an ingredient are the same if they differ only in capitals, or in spaces at either end. An ingredient that's removed and typed in again is a new one, so earlier tests then count only for their own amounts.
 - Authors may test their own recipes, and the desk marks those tests.
 - A test that's still being cooked counts for nothing. Reported tests keep counting if their tester leaves.
+- The kitchen's count for a suggested test leaves out the versions that a more useful suggestion would release.
 - A tester starts a test before cooking it. They can take a report back, which erases its notes, and can give up a test that has no report.
 - If the amounts that a tester has open at the desk change, or the recipe's own yield takes the place of one that's no longer offered, their next press of "Start a test" only says so.
 - If the version that a reader has open is withdrawn, the page says so, and never puts another in its place. If a version has other amounts than the page has shown for it before, even if it was withdrawn in between, the page says that too, until the reader dismisses that or reloads.

@@ -6,7 +6,9 @@ A cookbook's testing desk. An author writes a recipe in grams and marks the rati
 - **The desk** shows where each version stands, and why. Its editor previews what a change would take from readers.
 - **The kitchen** tells testers which test would release the most. Starting one puts its amounts on a sheet that no later edit can change.
 
-NOTES.md has the rules, who may do what, and the questions that the brief left open.
+NOTES.md has the rules, and who may do what. They have two limits:
+- **Weights per cup are trusted,** and so are weights per piece. A wrong one gives readers wrong amounts in cups, and no ratio can show it. The editor remarks on a weight that's far from the usual one, but only for the ingredients that it suggests, and it still saves.
+- **Rounding is judged only by the marked ratios.** If eggs are in no ratio, one muffin is released with a whole egg, which is six times its share.
 
 ## Starting it
     ADMIN_EMAIL=you@example.com ADMIN_PASSWORD=a-long-password stet run --watch
@@ -14,24 +16,31 @@ NOTES.md has the rules, who may do what, and the questions that the brief left o
 Open http://127.0.0.1:8081 and sign in. The desk offers three sample recipes, and People invites authors and testers. Anyone can join as a reader. `stet run` prints the mail that it would send. It needs Node 22.15 or later, and so does `stet test`. Some tests need Chromium, and `stet test --scripts` also needs Python.
 
 ## What's proved
-- **What readers get.** Both of the cookbook's queries are proved from the saved rows, by the rule in src/promise.stet. A reader gets a version just when it's on offer, the recipe isn't shelved, its amounts didn't fail in their latest test, and one success supports it. That success's amounts haven't failed since. It either had the same amounts, or has every marked ratio within tolerance and has carried over the edits since then, as NOTES.md describes. So no version is missing either, and a recipe is only refused or left off the list if it has none.
-- **What they never get.** That's amounts that failed and haven't worked since, or a list of ingredients that no tester has made work. "Latest" and "since" go by when a report was sent, and not by when the dish was cooked. That reports are numbered in that order is only tested.
-- **What that doesn't promise.** Only the marked ratios are compared, so a released version's amounts can be far from any that were cooked. And a success that's taken back and sent again counts as the latest. NOTES.md's open questions have examples.
+- **What readers get.** Both of the cookbook's queries are proved from the saved rows, by the rule in src/promise.stet. A success *stands* if it was started after every failure of its amounts was reported. A reader gets a version just when it's on offer, the recipe isn't shelved, and it's tested or covered. So no version is missing either, and a recipe is only refused or left off the list if it has none.
+  - It's tested if a success that stands had the same amounts.
+  - It's covered if its amounts haven't failed, and one success that stands has the same ingredients, with each within its margin and every marked ratio within tolerance. Any failure of that version also has to have been followed by a success of it that stands.
+- **What they never get.**
+  - Amounts that failed, unless a test that was started after that report has made them work.
+  - Amounts that nobody has made work, if the recipe has moved past a margin from every success.
+  - Amounts that nobody has made work, of a version that failed, unless a test of that version that was started after the report has worked.
+  - A list of ingredients that no tester has made work.
+- **What that doesn't promise.** "Started" is when the tester pressed "Start a test", and not when they cooked. The order of starts and reports is read from their ids, and that those are made in order is only tested. The margins go by the tolerances that the recipe has now, so an author can widen them, up to 50%.
 - **Ratios.** They're worked out from what the rounded amounts weigh, for the version and for the test, and those are the amounts that get printed. The figure on a gauge is within its tolerance just when the exact drift is.
 - **Rounding.** Each amount on a card is the nearest to the scaled quantity that the scale or the spoons have, and halfway rounds up. Eggs and other pieces are whole, and nothing rounds to zero. The cups, tablespoons and teaspoons of an amount add up to it. Turning those numbers into text is only tested.
 - **What a reader can't tell.** For a given recipe, the tests only show in which versions are released, and in which of those were cooked exactly. So its page doesn't depend on who tested it, when, or what they wrote. It has no amounts but the released ones, and its refusal is always the same. The desk's queries can't open a recipe or a test for anyone below a tester. The list's order, its line of yields, and other routes' replies are only tested.
 - **A tester's calls.** A test starts just when a tester sends the current amounts of a version that's on offer, and it's saved with those. The desk's reply has the same amounts in its table as in the card to send, and a test's sheet has the saved ones. A report is saved with the outcome and notes that were sent. Reporting, taking back and giving up work just when they should. None of the four calls touches another test.
 - **Saved data, for every mutation.** A test starts with no report, on a version that's on offer, with the recipe's amounts as they are then. Those never change, and a report can only be changed by taking it back. A recipe's ratios fit its ingredients. Only its tester changes a test, only its author changes a recipe, and only its author or an admin shelves one.
-- **The desk's reasons.** An ingredient is only found to be added or removed since a test if one of the two lists lacks it. The wording is only tested.
+- **The desk's reasons.** An ingredient is only found to be added or removed since a test if one of the two lists lacks it, and only found to have moved too far if it's past its margin. A version is only held back by a failure of its own that's still in force. The wording is only tested.
 
 The proofs are about calls that return, and stop at the server's reply. They take Stet's word for the store, for who is signed in, and for which names are the same. The rules for saved data cover changes, and not rows that another release saved.
 
 The compiler checks that only three functions in src/access.stet, and the store's rules, can look inside a saved recipe or test. That only an author or an admin sets someone else's name is checked on every save.
 
 ## What's only tested
-Everything else. That includes every screen, the desk's lists and its other explanations, which success is named as the nearest, the editor's preview, the kitchen's suggestions and accounts.
+Everything else. That includes every screen, the desk's lists and its other explanations, which success is named as the nearest, the editor's preview and its remark on a weight, a sheet's warning that it can't undo a failure, when "Start a test" leads back to an open test, the kitchen's suggestions and accounts.
 
-- src/model.tests is a plain model that reads only the printed amounts. Random histories of edits, tests, late reports and reports that are taken back are checked against it, both on the rules alone and through the server with a crash.
+- src/model.tests is a plain model that reads only the printed amounts. Random histories of edits, tests, late reports and reports that are taken back or sent again are checked against it, both on the rules alone and through the server with a crash. So are the kitchen's counts, by cooking what it suggests.
+- src/muffins.tests takes the sample muffins through edits, failures and retests, at the desk and in the cookbook.
 - Printed amounts are read back, and have to give the amount that was checked.
 - Pairs of runs that differ by a secret show that readers can't see an unreleased recipe, who tested a recipe or what they wrote. Nor can they see that a released recipe has other versions waiting, being cooked or failed, or what their amounts are.
 - Scenes cover each role, stale screens, races, lost replies, crashes and a clock that's put back.

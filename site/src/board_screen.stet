@@ -45,7 +45,7 @@ view BoardScreen(
     <div class="stack">
       <VersionsTable rows={@board.rows} recipe_id={id} chosen={@chosen.card.version}/>
       <p class="muted hint">
-        "Readers get a version once it's tested, or covered by a successful test whose ratios are close enough."
+        "Readers get a version once it's tested, or covered by a successful test whose ingredients and ratios are close enough."
       </p>
       if @board.may_edit { <YieldControls id={id} rows={@board.rows}/> }
     </div>
