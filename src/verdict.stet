@@ -240,6 +240,12 @@ fn can_vouch(findings: [Finding], at: Size, card: Card) -> Bool {
 // Whether a failure of these amounts has been reported since the test with the id `started` began.
 // That test then releases nothing, whenever it's reported.
 pub fn is_overturned(card: Card, started: Str, findings: [Finding]) -> Bool {
+  claim every at, it in findings {
+    if it.has_worked and it.card == card and it.started == started {
+      result != still_stands(findings, at)
+    }
+  }
+
   findings.any(
     it => not it.has_worked and it.reported >= started and has_same_amounts(it.card, card)
   )
