@@ -4,13 +4,16 @@
 None.
 
 ## Rules that must always hold
-A *version* is a recipe at one yield, in grams or in cups.
+A *version* is a recipe at one yield, in grams or in cups. Its amounts are the rounded ones, apart from any that its author has *adjusted*.
 
 - A reader only gets a version if a tester cooked exactly those amounts and it worked, or if every marked ratio is within the author's tolerance of one and the same successful test. That test has to still count, as the rules below say.
 - A test never covers a recipe in which any ingredient has moved past its margin.
 - Amounts that failed only reach readers once a test that was started after that report has made them work.
 - A version that failed is never "Covered" until that version has been cooked again and has worked.
-- Ratios are worked out from the rounded amounts that are printed, for the version and for the test.
+- Readers only get a large adjustment if a tester made exactly those amounts work, and such a test releases no other amounts.
+- Every adjusted amount can be measured, and was set by the recipe's author against the rounded amounts that the version has now.
+- Adjusting one version changes no other version's amounts, and no test's.
+- Ratios are worked out from the amounts that are printed, for the version and for the test.
 - Eggs and other indivisible ingredients come in whole numbers, in grams and in cups.
 - Every amount in cups can be measured with ordinary cups and spoons, and no ingredient is rounded away to nothing.
 - A test's amounts are the ones that its tester saw when they started it, and nothing ever changes them.
@@ -23,7 +26,7 @@ A *version* is a recipe at one yield, in grams or in cups.
 | A visitor | Join, as a reader, or sign in |
 | A reader | Read the released versions |
 | A tester | Also see every recipe, version and test at the desk, and test any version |
-| An author | Also write recipes, and invite or disable readers and testers |
+| An author | Also write recipes, adjust their own recipes' versions, and invite or disable readers and testers |
 | An admin | Also give roles, and shelve anyone's recipe |
 
 ## Other rules
@@ -32,7 +35,7 @@ A *version* is a recipe at one yield, in grams or in cups.
 - Drift is a percentage of the ratio that it's measured from. It's shown rounded up to a tenth, so one that's over its tolerance never looks as if it's within it. Exactly at the tolerance is within it.
 - An ingredient's *margin* is the smallest tolerance of the ratios that it's now in, or 0 if it's in none. It limits how far the author's written grams per serving, unrounded, may be from those when a test was started, as a percentage of that earlier figure. Exactly at the margin is within it.
 - A test also stops covering other amounts once an ingredient is added, removed or renamed. Neither that nor a margin stops it from counting for its own amounts.
-- If no success covers a version, the desk compares it with the one whose ratios are nearest, of those with the same ingredients. If the recipe has moved away from that one, the reason names the first ingredient that's past its margin.
+- If no success covers a version, the desk compares it with the one whose ratios are nearest, of those with the same ingredients and no large adjustment. If the recipe has moved away from that one, the reason names the first ingredient that's past its margin.
 - Versions are judged by the ratios and tolerances that the recipe has now. Changing the title, the headnote or the method needs no new test.
 - The author's weight per cup or per piece is trusted. If it's corrected, a test that measured that ingredient by the cup or the piece stops covering other amounts. One that weighed it still does.
 - If an ingredient has the name and unit of one that the editor suggests, and its weight differs from the suggested one by more than a quarter of that, the editor says so beside the field and gives the usual figure. It still saves.
@@ -41,7 +44,7 @@ A *version* is a recipe at one yield, in grams or in cups.
 - Cups are US cups of 16 tablespoons. Amounts go from ⅛ teaspoon, by ¼ teaspoon up to a tablespoon, by ½ teaspoon up to ¼ cup, by a tablespoon or ⅓ cup up to 4 cups, and then by ¼ or ⅓ cup. Halfway rounds up.
 - The author chooses which yields are offered: the one that the recipe is written for, and up to 11 others. A new recipe starts with half and double.
 - A success *stands* only if it was started after every failure of the same amounts had been reported. Otherwise it releases nothing, whenever it's reported, and its sheet says so even before it has a report.
-- Once a test of a version has failed, that version is held back until a success of it that was started after the report, and that still stands. No edit lifts that, nor does removing the yield and offering it again. Meanwhile it's "Failed" if its amounts have failed, and "Tested" if they have a success that stands. Otherwise it needs a test, the desk gives the failure as the reason, and the kitchen suggests that test.
+- Once a test of a version has failed, that version is held back until a success of it that was started after the report, that still stands and that has no large adjustment. No edit lifts that, nor does adjusting, putting back, or removing the yield and offering it again. Meanwhile it's "Failed" if its amounts have failed, and "Tested" if they have a success that stands. Otherwise it needs a test, the desk gives the failure as the reason, and the kitchen suggests that test.
 - A failure holds back only the version that was cooked. Another version with the same amounts is "Failed" too, but only while it has them.
 - A failure that's taken back has no effect, and one that's sent again counts from then.
 - "Start a test" leads back to the tester's open test of the same sheet, unless its amounts or its version have failed since it began. Then it starts a new one, and the old one stays open until it's reported or given up.
@@ -53,3 +56,13 @@ A *version* is a recipe at one yield, in grams or in cups.
 - If the amounts that a tester has open at the desk change, or the recipe's own yield takes the place of one that's no longer offered, their next press of "Start a test" only says so.
 - If the version that a reader has open is withdrawn, the page says so, and never puts another in its place. If a version has other amounts than the page has shown for it before, even if it was withdrawn in between, the page says that too, until the reader dismisses that or reloads.
 - A recipe is never deleted. Shelving it hides it from readers and stops new tests, though one that has begun can still be reported. An author may put back a recipe that an admin shelved, so an admin who wants it to stay out has to demote or disable them.
+
+### Adjustments
+- An author can set any of an offered version's amounts, and put back one or all, even while the recipe is shelved. They see the status that it would have before they save. The desk marks each adjusted line and shows its rounded amount. Readers, and a test's sheet, just have the amounts.
+- An amount has to be one that rounding could give that line, from half to double the rounded amount. Setting the rounded amount puts the line back. If one amount is refused, none is saved.
+- A save is refused if the version's amounts, or the ingredients as they're written, aren't the ones that the screen has. If they change under an open form, it starts again from the new ones, and the next press only says so.
+- An adjustment is *small* if it changes the rounded amount's weight by no more than the ingredient's margin, as a percentage of that weight. It's also small if the change is at most a quarter of that weight, and at most the grams by which rounding moved the other ingredients in whole pieces that share a side of a ratio with it. Those grams are added up whichever way they went, once for each ingredient, and adjusting the pieces doesn't alter them. Any other is *large*.
+- A test's sheet is judged in the same way, from its own figures and today's ratios. So changing a ratio can make an adjustment large or small, on a version or on a sheet.
+- A version with a large adjustment is never "Covered". While it needs a test, the reason names its first such ingredient, after any failure that holds it back. A success with one counts only for its very amounts, and its sheet says so even before it has a report.
+- If an unadjusted version needs a test, and one small adjustment would release it, the desk offers its author one that leaves the most room in the tightest ratio, in tenths of a percent. Room is measured from the success that would release it, so amounts that have themselves worked come first.
+- A version loses all its adjustments, for good, when an edit adds, removes or renames an ingredient or changes any of that version's rounded amounts, or when its yield stops being offered. That includes rewriting the recipe for another yield, if the old one isn't among its others. The preview names those versions, and removing a yield that has adjustments asks first.
