@@ -14,6 +14,21 @@ pub const quarter_cup = 96
 pub const third_cup = 128
 pub const cup = 384
 
+pub fn Amount.count(self) -> Count {
+  match self {
+    :weighed(count) | :spooned(count) | :counted(count) => count
+  }
+}
+
+// Another amount of the same kind.
+pub fn Amount.with_count(self, count: Count) -> Amount {
+  match self {
+    :weighed(_) => :weighed(count)
+    :spooned(_) => :spooned(count)
+    :counted(_) => :counted(count)
+  }
+}
+
 pub fn Amount.text(self) -> Text {
   match self {
     :weighed(tenths) => grams_text(tenths)

@@ -1,12 +1,16 @@
-// A card has the rounded amounts of one version, which are what a cook would really use.
+// A card has the amounts of one version, which are what a cook would really use. A new card has the
+// rounded ones, and adjustment.stet puts an author's own in their place.
 import ../share/amount { Amount, cup }
 import ../share/recipe { Ingredient, Recipe, Yield }
 import ../share/version { Measure, Version }
 import ./rounding
 
-// `ingredient` is as the author had written it when the card was made.
-pub data Line { ingredient: Ingredient, amount: Amount }
+// `ingredient` is as the author had written it when the card was made. If they had adjusted the
+// line, `adjusted_from` is the amount that rounding gave.
+pub data Line { ingredient: Ingredient, amount: Amount, adjusted_from: Amount? = none }
   where (ingredient.unit is :piece) == (amount is :counted(_))
+
+pub fn Line.rounded(self) -> Amount { @adjusted_from else @amount }
 
 pub data Card { version: Version, written_for: Yield, lines: List<Line> }
 
@@ -25,6 +29,8 @@ pub fn Card.new(recipe: Recipe, version: Version) -> Card {
 
   Card { version, written_for: recipe.makes, lines }
 }
+
+pub fn Card.is_adjusted(self) -> Bool { @lines.any(line => line.adjusted_from is not none) }
 
 // Of all the amounts that a kitchen can measure, this is the nearest to the scaled quantity.
 pub spec fn is_rounded_from(

@@ -1,7 +1,7 @@
 // Rounds an exact quantity to one that a kitchen can measure. Each function takes the quantity as
 // the fraction `top / bottom`, so that nothing has been rounded before it gets here. Halfway rounds
 // up, and nothing rounds to zero.
-import ../share/amount { Count, cup, quarter_cup, tablespoon, third_cup }
+import ../share/amount { Amount, Count, cup, quarter_cup, tablespoon, third_cup }
 
 // This has room for the heaviest ingredient at the largest yield.
 pub type Term = Int where 1 <= it <= 100_000_000_000
@@ -35,9 +35,13 @@ pub fn to_scale(top: Term, bottom: Term) -> Count {
   }
 
   floor = top / bottom
-  step = if floor < 10 { 1 } else if floor < 100 { 5 } else { 10 }
+  step = scale_step(floor)
   below = floor - floor % step
   nearer(below, below + step, top, bottom)
+}
+
+fn scale_step(tenths: Int) -> Int {
+  if tenths < 10 { 1 } else if tenths < 100 { 5 } else { 10 }
 }
 
 // ## In cups and spoons, in eighths of a teaspoon
@@ -82,4 +86,34 @@ fn nearer(below: Int, above: Int, top: Term, bottom: Term) -> Int {
   }
 
   if below == 0 or 2 * top >= (below + above) * bottom { above } else { below }
+}
+
+// ## The amounts that rounding can give
+
+pub fn can_give(amount: Amount) -> Bool {
+  claim result == match amount {
+    :weighed(tenths) => is_on_scale(tenths)
+    :spooned(eighths) => is_in_spoons(eighths)
+    :counted(_) => true
+  }
+
+  match amount {
+    :weighed(tenths) => tenths % scale_step(tenths) == 0
+    :spooned(eighths) => eighths % spoon_step(eighths) == 0 or eighths % third_cup == 0
+    :counted(_) => true
+  }
+}
+
+// The least that's at least `count`, of the same kind as `like`.
+pub fn up(count: Count, like: Amount) -> Amount {
+  var mark = count
+  while not can_give(like.with_count(mark)) { mark += 1 }
+  like.with_count(mark)
+}
+
+// The most that's at most `count`, of the same kind as `like`.
+pub fn down(count: Count, like: Amount) -> Amount {
+  var mark = count
+  while not can_give(like.with_count(mark)) { mark -= 1 }
+  like.with_count(mark)
 }
