@@ -96,12 +96,18 @@ fn measure_out(ingredient: Ingredient, written_for: Yield, version: Version) -> 
 // Weights are in 384ths of a tenth of a gram, so that every spoonful's is a whole number.
 pub const weight_of_tenth = 384
 
-// What the rounded amount weighs.
+// What the printed amount weighs.
 pub fn Line.weight(self) -> Int {
   claim result == weighs(@amount, @ingredient) and result > 0
 
-  per_unit = @ingredient.grams_per_unit.units
-  match @amount {
+  weigh(@amount, @ingredient)
+}
+
+pub fn weigh(amount: Amount, ingredient: Ingredient) -> Int {
+  claim result == weighs(amount, ingredient) and result > 0
+
+  per_unit = ingredient.grams_per_unit.units
+  match amount {
     :weighed(tenths) => tenths * weight_of_tenth
     :spooned(eighths) => eighths * per_unit
     :counted(pieces) => pieces * per_unit * weight_of_tenth

@@ -32,3 +32,15 @@ test "the most extreme recipe can be scaled and weighed" {
   recipe = Recipe { ..pancakes(), makes: each(1, 500), ingredients: [ingredient] }
   expect card_of(each(1, 500), each(:grams, :cups), recipe).weight_of([1]) > 0
 }
+
+// `count` is in tenths of a gram, eighths of a teaspoon or pieces, as that line is.
+pub fn adjusted(take card: Card, at: Int, count: Int) -> Card {
+  line = card.lines[at]
+  card.lines[at] = Line {
+    ..line,
+    amount: line.amount.with_count(count),
+    adjusted_from: line.rounded(),
+  }
+
+  card
+}

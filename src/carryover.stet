@@ -114,7 +114,7 @@ spec fn is_within_margin(now: Line, tested: Card, current: Card, ratios: [Ratio]
   }
 }
 
-spec fn is_in(ratio: Ratio, id: Int) -> Bool { ratio.first.has(id) or ratio.second.has(id) }
+pub spec fn is_in(ratio: Ratio, id: Int) -> Bool { ratio.first.has(id) or ratio.second.has(id) }
 
 // Returns the first ingredient that has moved too far, of those that are on both cards.
 pub fn move_since(tested: Card, current: Card, ratios: [Ratio]) -> Move? {
@@ -143,7 +143,7 @@ fn per_serving(line: Line, card: Card) -> Proportion {
   Proportion { first: line.ingredient.grams.units, second: card.written_for }
 }
 
-fn margin_of(id: Int, ratios: [Ratio]) -> Tolerance? {
+pub fn margin_of(id: Int, ratios: [Ratio]) -> Tolerance? {
   ratios.filter(it => it.first.has(id) or it.second.has(id)).map(it => it.tolerance).min()
 }
 
