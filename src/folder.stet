@@ -93,7 +93,7 @@ fn Folder.judge(self, version: Version, findings: [Finding]) -> Judged {
   card = Card(@recipe, version)
   proof promise.support_agrees(card, @recipe.ratios, findings, @reported(), @trials)
   proof promise.own_tests_agree(card, findings, @reported(), @trials)
-  proof promise.hold_agrees(version, findings, @reported(), @trials)
+  proof promise.hold_agrees(version, @recipe.ratios, findings, @reported(), @trials)
   Judged { card, verdict: verdict.judge(card, @recipe.ratios, findings) }
 }
 

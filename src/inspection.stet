@@ -9,7 +9,8 @@ import ./access
 import ./account
 import ./card { Card, Line, Printed, weight_of_tenth }
 import ./drift { Drift, Proportion }
-import ./folder { Filed, Folder, find }
+import ./folder { Filed, Folder, Judged, find }
+import ./leeway
 import ./state { State }
 import ./verdict { Verdict }
 
@@ -52,7 +53,8 @@ export query get(user: User, db: State, id: Text, makes: Yield?, measure: Measur
   found = find(judged, Version { makes: offered, measure }) else panic("that yield is offered")
   card = found.card
   tested = match found.verdict {
-    :covered(at) | :drifted(at) | :moved(at, _) => some(folder.reported()[at].trial.sheet.card)
+    :covered(at) | :drifted(at) | :moved(at, _) | :large(some(at)) =>
+      some(folder.reported()[at].trial.sheet.card)
     else => none
   }
 
@@ -60,10 +62,17 @@ export query get(user: User, db: State, id: Text, makes: Yield?, measure: Measur
     card,
     label: card.version.text(recipe),
     status: found.verdict.status(),
-    reason: explain(db, folder, found.verdict),
+    reason: reason(db, folder, found),
     amounts: card.lines.map(line => amount_row(line, card)),
     gauges: recipe.ratios.map(ratio => gauge(ratio, recipe, card, tested)),
   }
+}
+
+fn reason(db: State, folder: Folder, judged: Judged) -> Text {
+  why = explain(db, folder, judged.verdict)
+  if judged.verdict.status() is not :needs_test { return why }
+  name = leeway.first_large(judged.card, folder.recipe.ratios) else return why
+  "{why} The adjustment to {name} is a large one."
 }
 
 fn explain(db: State, folder: Folder, verdict: Verdict) -> Text {
@@ -75,6 +84,7 @@ fn explain(db: State, folder: Folder, verdict: Verdict) -> Text {
     :covered(at) => "Every ratio is within tolerance of {test_text(db, reported[at])}."
     :drifted(at) => "It's too far from the nearest success, {test_text(db, reported[at])}."
     :moved(at, move) => "The nearest success is {test_text(db, reported[at])}. {move.text()}"
+    :large(_) => "Only a test of exactly these amounts can release them."
     :untested => "No successful test counts for these amounts yet."
   }
 }

@@ -5,22 +5,25 @@ import ../share/version { Outcome, Version }
 import ./card { Card, Line }
 import ./carryover { carries_over }
 import ./folder { Filed }
+import ./leeway { has_large }
 import ./verdict { Finding, reads_the_same, supports }
 
 // Readers get a card just when this is true of it.
 pub spec fn is_deserved(card: Card, ratios: [Ratio], tests: [Filed]) -> Bool {
   not stands_failed(card, tests)
     and is_supported(card, ratios, tests)
-    and (was_cooked(card, tests) or not is_held_back(card.version, tests))
+    and (was_cooked(card, tests) or not is_held_back(card.version, ratios, tests))
 }
 
-// It has failed, with whatever amounts, and no success of it that was started since still stands.
-pub spec fn is_held_back(version: Version, tests: [Filed]) -> Bool {
+// It has failed, with whatever amounts, and no success of it that was started since still stands,
+// apart from any with a large adjustment.
+pub spec fn is_held_back(version: Version, ratios: [Ratio], tests: [Filed]) -> Bool {
   any failure in tests {
     is_test_of(version, :failed, failure) and not any success in tests {
       is_test_of(version, :worked, success)
         and began_after(success, failure)
         and still_stands(success, tests)
+        and not has_large(success.trial.sheet.card, ratios)
     }
   }
 }
@@ -80,12 +83,12 @@ pub proof fn release_needs_a_retest(card: Card, tests: [Filed]) {
 }
 
 // Each failure of this version, with whatever amounts, has been followed by a whole new test of it,
-// which worked.
-pub spec fn is_version_retested(version: Version, tests: [Filed]) -> Bool {
+// which worked with no large adjustment.
+pub spec fn is_version_retested(version: Version, ratios: [Ratio], tests: [Filed]) -> Bool {
   every failure in tests {
     if is_test_of(version, :failed, failure) {
       any success in tests {
-        is_test_of(version, :worked, success) and began_after(success, failure)
+        is_test_of(version, :worked, success) and began_after(success, failure) and not has_large(success.trial.sheet.card, ratios)
       }
     }
   }
@@ -183,8 +186,8 @@ pub proof fn own_tests_agree(card: Card, findings: [Finding], reported: [Filed],
     == any finding in findings { finding.has_worked and reads_the_same(finding.card, card) }
 }
 
-pub proof fn hold_agrees(version: Version, findings: [Finding], reported: [Filed], tests: [Filed]) {
+pub proof fn hold_agrees(version: Version, ratios: [Ratio], findings: [Finding], reported: [Filed], tests: [Filed]) {
   require are_the_reported(reported, tests) and are_findings_of(findings, reported)
-  claim is_held_back(version, tests)
-    == any at in 0..findings.size { verdict.holds_back(findings, at, version) }
+  claim is_held_back(version, ratios, tests)
+    == any at in 0..findings.size { verdict.holds_back(findings, at, version, ratios) }
 }

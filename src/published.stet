@@ -79,7 +79,8 @@ pub fn of(folder: Folder, author: Text) -> Published? {
   // Nobody is handed uncooked amounts of a version that failed, until a new test of it has worked.
   claim if result is some(found) {
     every edition in found.editions {
-      edition.was_cooked or promise.is_version_retested(edition.version, folder.trials)
+      edition.was_cooked
+        or promise.is_version_retested(edition.version, folder.recipe.ratios, folder.trials)
     }
   }
 

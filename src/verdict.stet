@@ -4,6 +4,7 @@ import ../share/version { Status, Version }
 import ./card { Card, Line }
 import ./carryover { Move }
 import ./drift
+import ./leeway { has_large }
 
 // A reported test. `started` is its id and `reported` is its report's, and ids sort in the order
 // that they were made. A list of these is always in the order that they were reported.
@@ -13,10 +14,11 @@ pub data Finding { card: Card, has_worked: Bool, started: Text, reported: Text }
 pub type Verdict =
   | worked(Size)  // These very amounts were cooked.
   | failed(Size)
-  | held_back(Size)    // This version failed with other amounts, and waits for a test of its own.
-  | covered(Size)      // Every ratio is within tolerance of this success.
-  | drifted(Size)      // This is the nearest success, and it isn't near enough.
+  | held_back(Size)  // This version failed with other amounts, and waits for a test of its own.
+  | covered(Size)  // Every ratio is within tolerance of this success.
+  | drifted(Size)  // This is the nearest success, and it isn't near enough.
   | moved(Size, Move)  // This is the nearest success, and the recipe has moved away from it.
+  | large(Size?)  // It has a large adjustment, so not even this, the nearest success, covers it.
   | untested
 
 pub fn Verdict.is_released(self) -> Bool { self is :worked(_) | :covered(_) }
@@ -25,7 +27,7 @@ pub table Verdict.status(self) -> Status {
   :worked(_)  => :tested
   :failed(_)  => :failed
   :covered(_) => :covered
-  :held_back(_) or :drifted(_) or :moved(_, _) or :untested => :needs_test
+  :held_back(_) or :drifted(_) or :moved(_, _) or :large(_) or :untested => :needs_test
 }
 
 pub fn judge(card: Card, ratios: [Ratio], findings: [Finding]) -> Verdict {
@@ -57,13 +59,20 @@ pub fn judge(card: Card, ratios: [Ratio], findings: [Finding]) -> Verdict {
   }
 
   // Other amounts are held back just when their version has a failure that's still in force.
-  claim if result is :held_back(at) { holds_back(findings, at, card.version) }
+  claim if result is :held_back(at) { holds_back(findings, at, card.version, ratios) }
   claim if result is not :worked(_) | :failed(_) | :held_back(_) {
-    every at in 0..findings.size { not holds_back(findings, at, card.version) }
+    every at in 0..findings.size { not holds_back(findings, at, card.version, ratios) }
   }
 
+  // A large adjustment is never covered, and covers nothing.
+  claim if result is :covered(at) {
+    not has_large(card, ratios) and not has_large(findings[at].card, ratios)
+  }
+
+  claim if result is :large(_) { has_large(card, ratios) }
+
   // Otherwise a new test is only asked for if no success that still stands is enough.
-  claim if result is :drifted(_) | :moved(_, _) | :untested {
+  claim if result is :drifted(_) | :moved(_, _) | :large(_) | :untested {
     every at in 0..findings.size {
       not (still_stands(findings, at) and supports(findings[at].card, card, ratios))
     }
@@ -76,9 +85,11 @@ pub fn judge(card: Card, ratios: [Ratio], findings: [Finding]) -> Verdict {
 
   if last_refutation(card, findings) is some(at) { return :failed(at) }
   proof unsettled_is_uncooked(findings, card)
-  if last_hold(card.version, findings) is some(at) { return :held_back(at) }
+  if last_hold(card.version, ratios, findings) is some(at) { return :held_back(at) }
 
-  at = nearest_success(card, ratios, findings) else return :untested
+  nearest = nearest_success(card, ratios, findings)
+  if leeway.first_large(card, ratios) is not none { return :large(nearest) }
+  at = nearest else return :untested
   tested = findings[at].card
   if carryover.move_since(tested, card, ratios) is some(move) { return :moved(at, move) }
   if excess(card, tested, ratios) <= 0 { :covered(at) } else { :drifted(at) }
@@ -106,15 +117,16 @@ fn last_refutation(card: Card, findings: [Finding]) -> Size? {
   findings.find_last_where(it => not it.has_worked and has_same_amounts(it.card, card))
 }
 
-fn last_hold(version: Version, findings: [Finding]) -> Size? {
-  claim if result is some(at) { holds_back(findings, at, version) }
+fn last_hold(version: Version, ratios: [Ratio], findings: [Finding]) -> Size? {
+  claim if result is some(at) { holds_back(findings, at, version, ratios) }
   claim if result is none {
-    every at in 0..findings.size { not holds_back(findings, at, version) }
+    every at in 0..findings.size { not holds_back(findings, at, version, ratios) }
   }
 
   successes = findings.filter(it => {
     it.has_worked
       and it.card.version == version
+      and leeway.first_large(it.card, ratios) is none
       and not is_overturned(it.card, it.started, findings)
   })
 
@@ -128,9 +140,9 @@ fn last_hold(version: Version, findings: [Finding]) -> Size? {
 // Returns its position. One that covers the card comes before any that doesn't, and then it goes by
 // their ratios. Of two that are as near, it's the earlier.
 fn nearest_success(card: Card, ratios: [Ratio], findings: [Finding]) -> Size? {
-  claim if result is some(at) { can_compare(findings, at, card) }
+  claim if result is some(at) { can_compare(findings, at, card, ratios) }
   claim every at in 0..findings.size {
-    if can_compare(findings, at, card) and is_near_enough(card, findings[at].card, ratios) {
+    if can_compare(findings, at, card, ratios) and is_near_enough(card, findings[at].card, ratios) {
       result is some(nearest) and is_near_enough(card, findings[nearest].card, ratios)
     }
   }
@@ -138,11 +150,11 @@ fn nearest_success(card: Card, ratios: [Ratio], findings: [Finding]) -> Size? {
   var nearest: (Size, (Bool, Int))? = none
   for at, finding in findings {
     invariant if nearest is some((best, rank)) {
-      can_compare(findings, best, card)
+      can_compare(findings, best, card, ratios)
         and rank.0 != is_near_enough(card, findings[best].card, ratios)
     }
 
-    if not can_vouch(findings, at, card) { continue }
+    if not can_vouch(findings, at, card, ratios) { continue }
     over = excess(card, finding.card, ratios)
     falls_short = over > 0 or carryover.move_since(finding.card, card, ratios) is not none
     if nearest is some((_, least)) and least <= (falls_short, over) { continue }
@@ -158,8 +170,11 @@ spec fn is_near_enough(card: Card, tested: Card, ratios: [Ratio]) -> Bool {
 
 // Whether a success with the amounts on `tested` is enough for readers to have `card`.
 pub spec fn supports(tested: Card, card: Card, ratios: [Ratio]) -> Bool {
+  are_small = not has_large(tested, ratios) and not has_large(card, ratios)
   reads_the_same(tested, card)
-    or (carryover.carries_over(tested, card, ratios) and is_near(card, tested, ratios))
+    or (are_small
+      and carryover.carries_over(tested, card, ratios)
+      and is_near(card, tested, ratios))
 }
 
 // It worked, and it was started after every failure of its amounts had been reported.
@@ -183,14 +198,16 @@ pub spec fn refutes(findings: [Finding], at: Int, card: Card) -> Bool {
     and reads_the_same(findings[at].card, card)
 }
 
-// It's a failure of this version, and no success of it that was started since then still stands.
-pub spec fn holds_back(findings: [Finding], at: Int, version: Version) -> Bool {
+// It's a failure of this version, and no success of it that was started since then still stands,
+// apart from any with a large adjustment.
+pub spec fn holds_back(findings: [Finding], at: Int, version: Version, ratios: [Ratio]) -> Bool {
   is_its_failure =
     0 <= at < findings.size and not findings[at].has_worked and findings[at].card.version == version
   is_its_failure and not any other, retest in findings {
     retest.card.version == version
       and findings[at].reported < retest.started
       and still_stands(findings, other)
+      and not has_large(retest.card, ratios)
   }
 }
 
@@ -225,15 +242,18 @@ pub fn excess(card: Card, tested: Card, ratios: [Ratio]) -> Int {
   worst
 }
 
-spec fn can_compare(findings: [Finding], at: Int, card: Card) -> Bool {
-  still_stands(findings, at) and carryover.has_same_ingredients(findings[at].card, card)
+spec fn can_compare(findings: [Finding], at: Int, card: Card, ratios: [Ratio]) -> Bool {
+  still_stands(findings, at)
+    and not has_large(findings[at].card, ratios)
+    and carryover.has_same_ingredients(findings[at].card, card)
 }
 
-fn can_vouch(findings: [Finding], at: Size, card: Card) -> Bool {
-  claim result == can_compare(findings, at, card)
+fn can_vouch(findings: [Finding], at: Size, card: Card, ratios: [Ratio]) -> Bool {
+  claim result == can_compare(findings, at, card, ratios)
 
   findings[at].has_worked
     and carryover.change_since(findings[at].card, card) is none
+    and leeway.first_large(findings[at].card, ratios) is none
     and not is_overturned(findings[at].card, findings[at].started, findings)
 }
 

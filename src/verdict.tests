@@ -1,5 +1,5 @@
 import ../share/recipe { Tenths, pancakes }
-import ./card { card_of }
+import ./card { adjusted, card_of }
 
 // The test was started at one time, and reported at another.
 fn worked(card: Card, started: Int = 1, reported: Int = 2) -> Finding {
@@ -113,4 +113,36 @@ test "a success that no longer stands doesn't let its version be covered" {
   ]
 
   expect verdict_of(card, findings) == :held_back(0)
+}
+
+// The salt is in no ratio, so this is a large adjustment that no ratio sees.
+fn saltier(card: Card) -> Card { adjusted(card, 3, 35) }
+
+test "a large adjustment is never covered, and its success counts only for its very amounts" {
+  (plain, salty) = (card_of(10, :grams), saltier(card_of(10, :grams)))
+  expect verdict_of(salty, []) == :large(none)
+  expect verdict_of(salty, [worked(plain)]) == :large(0)
+  expect verdict_of(salty, [worked(salty)]) == :worked(0)
+  expect verdict_of(plain, [worked(salty)]) == :untested
+  expect verdict_of(plain, [worked(salty), worked(card_of(20, :cups))]) == :covered(1)
+}
+
+test "a small adjustment is covered and covers, until a tighter ratio makes it large" {
+  plain = card_of(10, :grams)
+  fuller = adjusted(adjusted(plain, 0, 2_100), 1, 3_150)
+  expect verdict_of(fuller, [worked(plain)]) == :covered(0)
+  expect verdict_of(plain, [worked(fuller)]) == :covered(0)
+
+  var ratios = pancakes().ratios
+  ratios[0].tolerance = 4.9
+  expect judge(fuller, ratios, [worked(plain)]) == :large(0)
+  expect judge(plain, ratios, [worked(fuller)]) == :untested
+}
+
+test "a success lifts a hold with a small adjustment, but not with a large one" {
+  (card, double) = (card_of(10, :grams), worked(card_of(20, :grams), 8, 9))
+  failure = failed(adjusted(card, 1, 3_010))
+  expect verdict_of(card, [failure, double]) == :held_back(0)
+  expect verdict_of(card, [failure, worked(saltier(card), 3, 4), double]) == :held_back(0)
+  expect verdict_of(card, [failure, worked(adjusted(card, 1, 3_020), 3, 4), double]) == :covered(2)
 }
