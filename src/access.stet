@@ -88,6 +88,7 @@ pub spec fn is_on_file(found: Folder, db: State) -> Bool {
   has_its_entry = found.author_id == row.owner
     and found.recipe == inside(row).recipe
     and found.other_yields == inside(row).other_yields
+    and found.adjustments == inside(row).adjustments
     and found.is_shelved == (db.shelved.row(found.id) is not none)
 
   are_its_own = every filed in found.trials { is_test_of(filed, found.id, db) }
@@ -133,6 +134,7 @@ fn load(db: State, id: Str) -> Folder? {
     author_id: row.owner,
     recipe: entry.recipe,
     other_yields: entry.other_yields,
+    adjustments: entry.adjustments,
     is_shelved: db.shelved.has(id),
     trials,
   }

@@ -2,9 +2,11 @@ import calls { Edit, Seen }
 import server/access_test { Customer }
 import server/scenarios { Reply, TestClient, anonymous }
 import server/two_worlds
+import ../share/amount { Amount }
 import ../share/recipe { Ratio, Yield, pancakes }
 import ../share/version { Outcome }
 import ./account { joined, signed_in }
+import ./adjusting
 import ./card { card_of }
 import ./cast { Cast }
 import ./cookbook
@@ -137,7 +139,10 @@ fn try_to_write(outsider: TestClient, id: Str) {
   _ = outsider.post_call(Server.recipes.add_samples())
   _ = outsider.post_call(Server.recipes.update(id, Edit.of(pancakes(), pancakes())))
   _ = outsider.post_call(Server.trials.start(id, Seen.of(card_of(5, :grams))))
+  _ = outsider.post_call(Server.adjusting.save(id, Seen.of(card_of(5, :grams)), less_milk))
 }
+
+const less_milk: List<Amount> = [:weighed(1_000), :weighed(1_250), :counted(2), :weighed(15)]
 
 // List what a lower role may use after `except`, so that a route that's added later is refused too.
 const only_for_admins = """
@@ -145,7 +150,9 @@ const only_for_admins = """
   /_calls/people/set_disabled
   """
 
-const only_for_authors = "/_calls/people/* /_calls/recipes/* /_calls/offers/* /_calls/preview/*"
+const only_for_authors = """
+  /_calls/people/* /_calls/recipes/* /_calls/offers/* /_calls/preview/* /_calls/adjusting/*
+  """
 
 // This is called for each of two users, on one server. If the test can't make an export work, it
 // prints a line to add here, and a release waits for that.
@@ -158,6 +165,7 @@ fn set_up_users(name: Str) -> Customer {
   cast = Cast { ann: author, bo: tester, id: author.send(Server.recipes.add(pancakes())) }
   cast.cook(10, :grams, :worked)
   _ = cast.start(5, :cups)
+  author.send(Server.adjusting.save(cast.id, Seen.of(card_of(5, :grams)), less_milk))
   var summed = pancakes()
   summed.ratios[0] = Ratio { id: 1, first: [1, 4], second: [2, 3] }
   _ = author.send(Server.recipes.add(summed))
@@ -167,7 +175,7 @@ fn set_up_users(name: Str) -> Customer {
     staff_only: [
       "/_calls/desk/*", "/_calls/inspection/*", "/_calls/kitchen/*", "/_calls/logbook/*",
       "/_calls/offers/*", "/_calls/people/*", "/_calls/preview/*", "/_calls/recipes/*",
-      "/_calls/trials/*",
+      "/_calls/trials/*", "/_calls/adjusting/*",
     ],
     refused: [
       (signed_out, "/_calls/account/my_name"),

@@ -1,9 +1,10 @@
 // A recipe with all of its tests, and what follows from them. access.stet hands these out.
 import ../share/recipe { Recipe, Yield }
 import ../share/version { Measure, Version }
+import ./adjustment { Adjustment, card_with }
 import ./card { Card }
 import ./promise
-import ./state { Trial }
+import ./state { Entry, Trial }
 import ./verdict { Finding, Verdict }
 
 pub data Filed { id: Text, tester_id: Text, trial: Trial }
@@ -13,11 +14,19 @@ pub data Folder {
   author_id: Text,
   recipe: Recipe,
   other_yields: List<Yield>,
+  adjustments: List<Adjustment> = [],
   is_shelved: Bool = false,
   trials: List<Filed>,  // in the order that they were started
 }
 
 pub data Judged { card: Card, verdict: Verdict }
+
+pub fn Folder.entry(self) -> Entry {
+  Entry { recipe: @recipe, other_yields: @other_yields, adjustments: @adjustments }
+}
+
+// A version's amounts as they are now.
+pub fn Folder.card(self, version: Version) -> Card { card_with(@recipe, version, @adjustments) }
 
 pub spec fn Folder.offers(self, makes: Yield) -> Bool {
   makes == @recipe.makes or @other_yields.has(makes)
@@ -90,7 +99,7 @@ fn Folder.judge(self, version: Version, findings: [Finding]) -> Judged {
   proved require promise.are_findings_of(findings, @reported())
   claim result.card.version == version and @is_fair(result)
 
-  card = Card(@recipe, version)
+  card = @card(version)
   proof promise.support_agrees(card, @recipe.ratios, findings, @reported(), @trials)
   proof promise.own_tests_agree(card, findings, @reported(), @trials)
   proof promise.hold_agrees(version, @recipe.ratios, findings, @reported(), @trials)
@@ -101,7 +110,7 @@ fn Folder.judge(self, version: Version, findings: [Finding]) -> Judged {
 pub spec fn Folder.is_fair(self, judged: Judged) -> Bool {
   (card, status) = (judged.card, judged.verdict.status())
   is_deserved = promise.is_deserved(card, @recipe.ratios, @trials)
-  card == Card(@recipe, card.version)
+  card == @card(card.version)
     and (status is :tested | :covered) == is_deserved
     and (status is :tested) == (is_deserved and promise.was_cooked(card, @trials))
     and (status is :failed) == promise.stands_failed(card, @trials)
@@ -127,7 +136,7 @@ pub spec fn Folder.earned_versions(self) -> [Version] {
 pub spec fn Folder.has_earned_release(self, version: Version) -> Bool {
   not @is_shelved
     and @offers(version.makes)
-    and promise.is_deserved(Card(@recipe, version), @recipe.ratios, @trials)
+    and promise.is_deserved(@card(version), @recipe.ratios, @trials)
 }
 
 pub fn find(judged: [Judged], version: Version) -> read Judged? {

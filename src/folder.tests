@@ -4,7 +4,7 @@ import ./state { Report, Sheet }
 
 // Each of these tests is of the same amounts, and has its own id, its report's and its outcome.
 fn is_released_after(reports: [(Str, Str, Outcome)]) -> Bool {
-  sheet = Sheet(pancakes(), Version { makes: 10, measure: :grams })
+  sheet = Sheet(pancakes(), Version { makes: 10, measure: :grams }, [])
   trials = reports.map(((id, report_id, outcome)) => {
     report = Report { id: report_id, outcome, notes: "", at: Moment.epoch() }
     trial = Trial { recipe_id: "1", sheet, started: Moment.epoch(), report }

@@ -81,7 +81,7 @@ fn caveat(folder: Folder, filed: Filed, is_overturned: Bool) -> Text? {
   }
 
   tested = filed.trial.sheet.card
-  current = Card(folder.recipe, tested.version)
+  current = folder.card(tested.version)
   if obstacle(tested, current, folder.recipe.ratios) is some(why) {
     return "{why} So this test can't cover any other amounts."
   }

@@ -36,8 +36,9 @@ fn tested_muffins() -> (Cast, Text) {
   (cast, first)
 }
 
-fn cook(cast: Cast, makes: Yield, measure: Measure, outcome: Outcome) -> ignorable Text {
-  trial = cast.start(makes, measure, cast.saved())
+pub fn cook(cast: Cast, makes: Yield, measure: Measure, outcome: Outcome) -> ignorable Text {
+  seen = cast.bo.send(Server.inspection.get(cast.id, makes, measure)).card
+  trial = cast.bo.send(Server.trials.start(cast.id, Seen.of(seen)))
   cast.bo.send(Server.trials.report(trial, outcome, ""))
   trial
 }
@@ -48,7 +49,7 @@ fn take_back(cast: Cast, trial: Text) {
 }
 
 // Each ingredient is named by the end of its name.
-fn set_grams(cast: Cast, amounts: [(Str, Grams)]) {
+pub fn set_grams(cast: Cast, amounts: [(Str, Grams)]) {
   cast.revise(recipe => {
     for (name, grams) in amounts {
       at = recipe.ingredients.find_where(it => it.name.ends_with(name)) else panic("no {name}")
@@ -58,7 +59,7 @@ fn set_grams(cast: Cast, amounts: [(Str, Grams)]) {
 }
 
 // This also checks that the cookbook has just the versions that the desk says are released.
-fn statuses(cast: Cast) -> List<Status> {
+pub fn statuses(cast: Cast) -> List<Status> {
   cells = cast.bo.send(Server.desk.board(cast.id)).rows.flat_map(row => [row.grams, row.cups])
   released = cells.filter(it => it.status.is_released()).map(it => it.version)
   if released.is_empty() {
@@ -70,7 +71,7 @@ fn statuses(cast: Cast) -> List<Status> {
   cells.map(it => it.status)
 }
 
-fn reason(cast: Cast, makes: Yield, measure: Measure) -> Text {
+pub fn reason(cast: Cast, makes: Yield, measure: Measure) -> Text {
   cast.bo.send(Server.inspection.get(cast.id, makes, measure)).reason
 }
 
@@ -191,7 +192,7 @@ test "a failure that's sent again counts from then" {
 
 // ## Versions that have failed
 
-fn suggested(cast: Cast) -> List<(Text, Int)> {
+pub fn suggested(cast: Cast) -> List<(Text, Int)> {
   cast.bo.send(Server.kitchen.get()).wanted.map(it => (it.label, it.releases))
 }
 

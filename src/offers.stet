@@ -4,7 +4,7 @@ import server/backend { Tx, User }
 import server/private_rows { Private }
 import ../share/recipe { Yield }
 import ./access
-import ./state { Entry, State }
+import ./state { State }
 
 const max_other_yields = 11
 
@@ -21,7 +21,7 @@ export mutation add_yield(user: User, edit db: State, id: Text, makes: Yield) {
   }
 
   other_yields.push(makes)
-  db.recipes.put(id, Private(user.id, Entry { recipe: folder.recipe, other_yields }))
+  db.recipes.put(id, Private(user.id, folder.entry().revised(folder.recipe, other_yields)))
 }
 
 // Tests of that yield go on counting.
@@ -32,7 +32,7 @@ export mutation remove_yield(user: User, edit db: State, id: Text, makes: Yield)
   }
 
   other_yields = folder.other_yields.filter(other => other != makes)
-  db.recipes.put(id, Private(user.id, Entry { recipe: folder.recipe, other_yields }))
+  db.recipes.put(id, Private(user.id, folder.entry().revised(folder.recipe, other_yields)))
 }
 
 export mutation set_shelved(user: User, edit db: State, edit tx: Tx, id: Text, is_shelved: Bool) {

@@ -24,7 +24,7 @@ test "following the plan releases just what it promises, and in the end everythi
   var promised = 0
   for at, step in for_recipe(copy folder) {
     report = Report { id: at.zero_pad(3), outcome: :worked, notes: "", at: Moment.epoch() }
-    sheet = Sheet(folder.recipe, step.card.version)
+    sheet = Sheet(folder.recipe, step.card.version, [])
     trial = Trial { recipe_id: "1", sheet, started: Moment.epoch(), report }
     folder.trials.push(Filed { id: "{at}", tester_id: "bo", trial })
     promised += step.releases

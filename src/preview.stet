@@ -16,7 +16,8 @@ export query get(user: User, db: State, id: Text?, draft: Recipe) -> Preview? {
   saved = id.map(it => access.own_folder(db, user, it))
   if draft.problem() is not none { return none }
   if saved is some(before) {
-    after = Folder { ..before, recipe: draft }
+    adjustments = before.entry().revised(draft, before.other_yields).adjustments
+    after = Folder { ..before, recipe: draft, adjustments }
     return Preview { rows: desk.yield_rows(after), withdrawn: count_withdrawn(before, after) }
   }
 

@@ -2,6 +2,7 @@
 // tests may be listed in any order, since their ids say what happened when.
 import ../share/recipe { Ingredient, Ratio, Recipe, names_match }
 import ../share/version { Outcome, Version }
+import ./adjustment { Adjustment, card_with }
 import ./card { Card, Line }
 import ./carryover { carries_over }
 import ./folder { Filed }
@@ -88,7 +89,9 @@ pub spec fn is_version_retested(version: Version, ratios: [Ratio], tests: [Filed
   every failure in tests {
     if is_test_of(version, :failed, failure) {
       any success in tests {
-        is_test_of(version, :worked, success) and began_after(success, failure) and not has_large(success.trial.sheet.card, ratios)
+        is_test_of(version, :worked, success)
+          and began_after(success, failure)
+          and not has_large(success.trial.sheet.card, ratios)
       }
     }
   }
@@ -129,13 +132,19 @@ spec fn is_near_line(ingredient: Ingredient, recipe: Recipe, line: Line, tested:
     and every ratio in its_ratios { moved * 1_000 <= ratio.tolerance.units * was }
 }
 
-pub proof fn cover_stays_near(tested: Card, recipe: Recipe, version: Version) {
-  about has_stayed_near(recipe, tested), carries_over(tested, Card(recipe, version), recipe.ratios)
-  claim if carries_over(tested, Card(recipe, version), recipe.ratios) {
+pub proof fn cover_stays_near(
+  tested: Card,
+  recipe: Recipe,
+  version: Version,
+  adjustments: [Adjustment],
+) {
+  about has_stayed_near(recipe, tested),
+    carries_over(tested, card_with(recipe, version, adjustments), recipe.ratios)
+  claim if carries_over(tested, card_with(recipe, version, adjustments), recipe.ratios) {
     has_stayed_near(recipe, tested)
   }
 
-  card = Card(recipe, version)
+  card = card_with(recipe, version, adjustments)
   if carries_over(tested, card, recipe.ratios) {
     unfold carryover.has_same_ingredients(tested, card)
     unfold carryover.is_within_margins(tested, card, recipe.ratios)
@@ -186,7 +195,13 @@ pub proof fn own_tests_agree(card: Card, findings: [Finding], reported: [Filed],
     == any finding in findings { finding.has_worked and reads_the_same(finding.card, card) }
 }
 
-pub proof fn hold_agrees(version: Version, ratios: [Ratio], findings: [Finding], reported: [Filed], tests: [Filed]) {
+pub proof fn hold_agrees(
+  version: Version,
+  ratios: [Ratio],
+  findings: [Finding],
+  reported: [Filed],
+  tests: [Filed],
+) {
   require are_the_reported(reported, tests) and are_findings_of(findings, reported)
   claim is_held_back(version, ratios, tests)
     == any at in 0..findings.size { verdict.holds_back(findings, at, version, ratios) }

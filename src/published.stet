@@ -1,9 +1,11 @@
 // All of a recipe that a reader may see. It has no tests, and no amounts but the released ones.
 import ../share/recipe { Yield }
 import ../share/version { Version }
-import ./card { Card, Printed }
+import ./card { Printed }
 import ./folder { Folder }
+import ./leeway { has_large }
 import ./promise
+import ./verdict
 
 // `was_cooked` is false for a version that's covered by a test of other amounts.
 pub data Edition { version: Version, yield_text: Text, lines: List<Printed>, was_cooked: Bool }
@@ -52,7 +54,7 @@ pub spec fn Published.is_true_to(self, folder: Folder, author: Text) -> Bool {
 }
 
 spec fn Edition.is_true_to(self, folder: Folder) -> Bool {
-  card = Card(folder.recipe, @version)
+  card = folder.card(@version)
   self == Edition {
     version: @version,
     yield_text: folder.recipe.yield_text(@version.makes),
@@ -72,7 +74,7 @@ pub fn of(folder: Folder, author: Text) -> Published? {
   // made them work.
   claim if result is some(found) {
     every edition in found.editions {
-      promise.is_retested(Card(folder.recipe, edition.version), folder.trials)
+      promise.is_retested(folder.card(edition.version), folder.trials)
     }
   }
 
@@ -87,7 +89,7 @@ pub fn of(folder: Folder, author: Text) -> Published? {
   // Nobody is handed a list of ingredients that no tester has made work.
   claim if result is some(found) {
     every edition in found.editions {
-      card = Card(folder.recipe, edition.version)
+      card = folder.card(edition.version)
       any filed in folder.trials {
         filed.trial.report?.outcome == :worked
           and promise.has_same_foods(filed.trial.sheet.card, card)
@@ -101,6 +103,26 @@ pub fn of(folder: Folder, author: Text) -> Published? {
       edition.was_cooked or any filed in folder.trials {
         filed.trial.report?.outcome == :worked
           and promise.has_stayed_near(folder.recipe, filed.trial.sheet.card)
+      }
+    }
+  }
+
+  // Nobody is handed a large adjustment, unless a tester has made exactly those amounts work.
+  claim if result is some(found) {
+    every edition in found.editions {
+      card = folder.card(edition.version)
+      promise.was_cooked(card, folder.trials) or not has_large(card, folder.recipe.ratios)
+    }
+  }
+
+  // Nobody is handed uncooked amounts on the strength of a test that had a large adjustment.
+  claim if result is some(found) {
+    every edition in found.editions {
+      edition.was_cooked or any filed in folder.trials {
+        (tested, ratios) = (filed.trial.sheet.card, folder.recipe.ratios)
+        filed.trial.report?.outcome == :worked
+          and not has_large(tested, ratios)
+          and verdict.supports(tested, folder.card(edition.version), ratios)
       }
     }
   }
@@ -127,6 +149,7 @@ pub fn of(folder: Folder, author: Text) -> Published? {
 
 // A recipe's tests only show in which versions are released, and in which of those were cooked. So
 // a reader can't tell who tested what or when, what they wrote, or what became of other versions.
+// Its adjustments only show in the amounts of the released versions.
 pub proof fn tests_are_hidden(
   one: Folder,
   other: Folder,
@@ -138,8 +161,9 @@ pub proof fn tests_are_hidden(
   require one.id == other.id and one.recipe == other.recipe
   require one.earned_versions() == other.earned_versions()
   require every version in one.earned_versions() {
-    card = Card(one.recipe, version)
-    promise.was_cooked(card, one.trials) == promise.was_cooked(card, other.trials)
+    (ours, theirs) = (one.card(version), other.card(version))
+    ours.printed() == theirs.printed()
+      and promise.was_cooked(ours, one.trials) == promise.was_cooked(theirs, other.trials)
   }
 
   claim a == b

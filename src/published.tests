@@ -7,7 +7,7 @@ import ./state { Report, Sheet, Trial }
 pub fn folder_of(model: Model) -> Folder {
   var trials = List<Filed>()
   for cooked in model.tests {
-    sheet = Sheet(cooked.recipe, cooked.version)
+    sheet = Sheet(cooked.recipe, cooked.version, [])
     trial = Trial { recipe_id: "1", sheet, started: Moment.epoch() }
     trials.push(Filed { id: cooked.started.zero_pad(6), tester_id: "bo", trial })
   }

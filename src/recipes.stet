@@ -59,7 +59,7 @@ export mutation update(user: User, edit db: State, id: Text, change: Edit<Recipe
   folder = access.own_folder(db, user, id)
   recipe = change.over(folder.recipe)
   check_sound(recipe)
-  db.recipes.put(id, Private(user.id, Entry { recipe, other_yields: folder.other_yields }))
+  db.recipes.put(id, Private(user.id, folder.entry().revised(recipe, folder.other_yields)))
   recipe
 }
 

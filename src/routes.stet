@@ -3,6 +3,7 @@ import server/backend
 import server/http
 import ./account
 import ./account_mail
+import ./adjusting
 import ./cookbook
 import ./desk
 import ./inspection
@@ -26,6 +27,7 @@ pub fn config() -> http.Config {
 // A file's add_routes serves its queries and mutations.
 pub fn add(edit router: backend.Router) {
   account.add_routes(edit router)
+  adjusting.add_routes(edit router)
   cookbook.add_routes(edit router)
   desk.add_routes(edit router)
   inspection.add_routes(edit router)

@@ -6,6 +6,7 @@ import server/saved_state
 import server/store
 import ../share/recipe { Prose, Recipe, Yield }
 import ../share/version { Outcome, Version }
+import ./adjustment { Adjustment, card_with }
 import ./card { Card }
 import ./roles { Role }
 
@@ -13,19 +14,33 @@ import ./roles { Role }
 pub type UserName = Text
   where not it.is_blank() and it.char_count() <= 100, "Enter a name of up to 100 characters."
 
-// A recipe, and the yields that it's offered in besides its own.
-pub data Entry { recipe: Recipe, other_yields: List<Yield> }
+// A recipe, the yields that it's offered in besides its own, and its versions' adjustments.
+pub data Entry { recipe: Recipe, other_yields: List<Yield>, adjustments: List<Adjustment> = [] }
+
+pub fn Entry.offers(self, makes: Yield) -> Bool {
+  makes == @recipe.makes or @other_yields.has(makes)
+}
+
+// A version only keeps its adjustments if it's still offered, with the same rounded amounts.
+pub fn Entry.revised(self, recipe: Recipe, other_yields: List<Yield>) -> Entry {
+  bare = Entry { recipe, other_yields, adjustments: [] }
+  adjustments = @adjustments.filter(it => {
+    bare.offers(it.version.makes) and adjustment.rounds_alike(@recipe, recipe, it.version)
+  })
+
+  Entry { ..bare, adjustments }
+}
 
 // What a tester cooks from. It's a copy, so no later edit of the recipe can reach it.
 pub data Sheet { title: Text, label: Text, card: Card, method: Text }
 
-pub fn Sheet.new(recipe: Recipe, version: Version) -> Sheet {
-  claim result.card == Card(recipe, version)
+pub fn Sheet.new(recipe: Recipe, version: Version, adjustments: [Adjustment]) -> Sheet {
+  claim result.card == card_with(recipe, version, adjustments)
 
   Sheet {
     title: recipe.title,
     label: version.text(recipe),
-    card: Card(recipe, version),
+    card: card_with(recipe, version, adjustments),
     method: recipe.method,
   }
 }
@@ -159,13 +174,12 @@ pub State is saved_state.Stored {
 
 fn State.is_current(self, trial: Trial) -> Bool {
   row = @recipes.get(trial.recipe_id) else return false
-  trial.sheet == Sheet(inside(row).recipe, trial.sheet.card.version)
+  trial.sheet == Sheet(inside(row).recipe, trial.sheet.card.version, inside(row).adjustments)
 }
 
 fn State.may_start(self, trial: Trial) -> Bool {
   row = @recipes.get(trial.recipe_id) else return false
-  (entry, makes) = (inside(row), trial.sheet.card.version.makes)
-  is_offered = makes == entry.recipe.makes or entry.other_yields.has(makes)
+  is_offered = inside(row).offers(trial.sheet.card.version.makes)
   trial.report is none and is_offered and not @shelved.has(trial.recipe_id)
 }
 

@@ -7,7 +7,7 @@ fn entry_of(author: Str, recipe: Recipe = pancakes()) -> Private<Entry> {
 }
 
 fn trial_of(tester: Str, recipe: Recipe = pancakes(), report: Report? = none) -> Private<Trial> {
-  sheet = Sheet(recipe, Version { makes: 5, measure: :cups })
+  sheet = Sheet(recipe, Version { makes: 5, measure: :cups }, [])
   Private(tester, Trial { recipe_id: "pancakes", sheet, started: Moment.epoch(), report })
 }
 

@@ -6,6 +6,7 @@ import server/private_rows { Private }
 import ../share/recipe { Prose }
 import ../share/version { Outcome }
 import ./access
+import ./adjustment { card_with }
 import ./roles { Role }
 import ./card { Card }
 import ./state { Report, Sheet, State, Trial, inside }
@@ -40,7 +41,7 @@ export mutation start(
     fail calls.invalid("The author no longer offers that yield.")
   }
 
-  sheet = Sheet(folder.recipe, version)
+  sheet = Sheet(folder.recipe, version, folder.adjustments)
   seen.check_unchanged(
     sheet.card,
     message: "The author has just changed these amounts. Check them, and then start again.",
@@ -115,7 +116,9 @@ spec fn is_on_offer(db: State, recipe_id: Text, card: Card) -> Bool {
   row = db.recipes.row(recipe_id) else return false
   entry = inside(row)
   has_yield = card.version.makes == entry.recipe.makes or entry.other_yields.has(card.version.makes)
-  has_yield and db.shelved.row(recipe_id) is none and card == Card(entry.recipe, card.version)
+  has_yield
+    and db.shelved.row(recipe_id) is none
+    and card == card_with(entry.recipe, card.version, entry.adjustments)
 }
 
 spec fn is_own(db: State, user: User, id: Text) -> Bool {

@@ -14,11 +14,11 @@ pub data Finding { card: Card, has_worked: Bool, started: Text, reported: Text }
 pub type Verdict =
   | worked(Size)  // These very amounts were cooked.
   | failed(Size)
-  | held_back(Size)  // This version failed with other amounts, and waits for a test of its own.
-  | covered(Size)  // Every ratio is within tolerance of this success.
-  | drifted(Size)  // This is the nearest success, and it isn't near enough.
+  | held_back(Size)    // This version failed with other amounts, and waits for a test of its own.
+  | covered(Size)      // Every ratio is within tolerance of this success.
+  | drifted(Size)      // This is the nearest success, and it isn't near enough.
   | moved(Size, Move)  // This is the nearest success, and the recipe has moved away from it.
-  | large(Size?)  // It has a large adjustment, so not even this, the nearest success, covers it.
+  | large(Size?)       // It has a large adjustment. This is the nearest success, if any.
   | untested
 
 pub fn Verdict.is_released(self) -> Bool { self is :worked(_) | :covered(_) }
