@@ -1,4 +1,6 @@
 // Adjustments to the sample muffins, as the desk and a reader see them.
+import calls { Edit }
+import tasks
 import server/scenarios { kill, start }
 import ../share/recipe { Grams, Yield }
 import ../share/version { Measure, Status }
@@ -11,6 +13,7 @@ import ./main { play }
 import ./muffins { cook, reason, set_grams, statuses }
 import ./offers
 import ./people { invited }
+import ./recipes
 import ./samples
 import ./trials
 
@@ -230,5 +233,42 @@ test "the recipe's own yield loses its adjustments if it's rewritten for another
 
     cast.ann.send(Server.offers.add_yield(cast.id, 12))
     expect amount_of(cast, 12, :grams, :sugar) == "160 g" and statuses(cast)[2] == :covered
+  })
+}
+
+test "of two adjustments from the same amounts, one is saved and the other is refused" {
+  set_time_limit(2m)
+  play(() => {
+    cast = muffins()
+    (card, choices) = (inspect(cast, 9, :grams).card, [grams(148), grams(150)])
+    simulate(only: [], () => {
+      replies = tasks.map_index(2, at => {
+        amounts = changed(card, [(:buttermilk, choices[at])])
+        cast.ann.post_call(Server.adjusting.save(cast.id, Seen.of(card), amounts))
+      })
+
+      saved = inspect(cast, 9, :grams).card.lines[4].amount
+      for at, reply in replies { expect (reply.status() == 200) == (saved == choices[at]) }
+      expect choices.has(saved)
+    })
+  })
+}
+
+test "an adjustment that races an edit to another of its amounts is refused or dropped" {
+  set_time_limit(2m)
+  play(() => {
+    cast = muffins()
+    (card, was) = (inspect(cast, 9, :grams).card, cast.saved())
+    amounts = changed(card, [(:buttermilk, grams(148))])
+    var drier = copy was
+    drier.ingredients[0].grams = 320
+    simulate(only: [], () => {
+      replies = tasks.map_index(2, turn => match turn {
+        0 => cast.ann.post_call(Server.recipes.update(cast.id, Edit.of(was, drier)))
+        else => cast.ann.post_call(Server.adjusting.save(cast.id, Seen.of(card), amounts))
+      })
+
+      expect replies[0].status() == 200 and amount_of(cast, 9, :grams, :buttermilk) == "173 g"
+    })
   })
 }

@@ -121,6 +121,18 @@ pub State is saved_state.Stored {
     kept_recipes = tx.keeps_rule("only its author can change a recipe, and it stays", own_recipes)
     proved require kept_recipes
 
+    are_current_adjustments = recipes.all_changes(before.recipes, (_, old_row, new_row) => {
+      now = inside(new_row else return true)
+      was = inside(old_row else return now.adjustments.is_empty())
+      now.adjustments.all(it => may_have(was, now, it))
+    })
+
+    kept_adjustments = tx.keeps_rule(
+      "an adjustment was set against its version's rounded amounts as they are",
+      are_current_adjustments,
+    )
+    proved require kept_adjustments
+
     may_shelve = shelved.all_changes(before.shelved, (id, _, _) => {
       tx.role >= Role.admin.rank() or (is_author and recipes.get(id)?.owner == tx.user_id)
     })
@@ -169,6 +181,20 @@ pub State is saved_state.Stored {
 
     kept_reports = tx.keeps_rule("a report can be taken back, but not rewritten", are_final)
     proved require kept_reports
+  }
+}
+
+// Whether an entry may have this adjustment after a change.
+fn may_have(was: Entry, now: Entry, it: Adjustment) -> Bool {
+  makes = it.version.makes
+  if was.adjustments.has(it) {
+    is_withdrawn = was.offers(makes) and not now.offers(makes)
+    not is_withdrawn
+      and (was.recipe == now.recipe or adjustment.rounds_alike(was.recipe, now.recipe, it.version))
+  } else {
+    now.offers(makes)
+      and was.recipe == now.recipe
+      and Card(now.recipe, it.version).lines.any(line => it.is_for(line))
   }
 }
 

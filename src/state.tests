@@ -1,6 +1,7 @@
 // These tests break each rule in `State.rules` on purpose. The mutations never do, so nothing else
 // would notice if a rule were weakened or removed.
 import ../share/recipe { pancakes }
+import ./adjustment { less_milk }
 
 fn entry_of(author: Str, recipe: Recipe = pancakes()) -> Private<Entry> {
   Private(author, Entry { recipe, other_yields: [5] })
@@ -24,8 +25,17 @@ fn with_more_milk() -> Recipe {
 // Returns whether the rules let this person make this edit. Ann has one recipe, and Bo is cooking
 // one test of it and has reported another.
 fn is_allowed(user_id: Str, role: Role, make_edit: fn(edit State)) -> Bool {
+  is_allowed_from(entry_of("ann"), user_id, role, make_edit)
+}
+
+fn is_allowed_from(
+  entry: Private<Entry>,
+  user_id: Str,
+  role: Role,
+  make_edit: fn(edit State),
+) -> Bool {
   var before = State {}
-  before.recipes.insert("pancakes", entry_of("ann"))
+  before.recipes.insert("pancakes", entry)
   before.trials.insert("cooking", trial_of("bo"))
   before.trials.insert("reported", trial_of("bo", report: success()))
   var after = copy before, tx = saved_state.fake_tx(user_id, Moment.epoch(), role.rank())
@@ -107,4 +117,35 @@ test "a test's amounts never change, and a reported one stays" {
   expect not is_allowed("bo", :tester, db => db.trials.put(each("cooking", "reported"), wetter))
   expect not is_allowed("bo", :tester, db => db.trials.remove("reported"))
   expect is_allowed("bo", :tester, db => db.trials.remove("cooking"))
+}
+
+fn with_less_milk(recipe: Recipe = pancakes(), other_yields: List<Yield> = [5]) -> Private<Entry> {
+  Private("ann", Entry { recipe, other_yields, adjustments: [less_milk()] })
+}
+
+test "an adjustment is set by the author, on an offered version's rounded amount" {
+  expect is_allowed("ann", :author, db => db.recipes.put("pancakes", with_less_milk()))
+  expect not is_allowed("di", :admin, db => db.recipes.put("pancakes", with_less_milk()))
+  expect not is_allowed("ann", :author, db => db.recipes.put("new", with_less_milk()))
+  expect not is_allowed(
+    "ann",
+    :author,
+    db => db.recipes.put("pancakes", with_less_milk(other_yields: [])),
+  )
+
+  (wetter, stale) = (entry_of("ann", with_more_milk()), with_less_milk(with_more_milk()))
+  expect not is_allowed_from(wetter, "ann", :author, db => db.recipes.put("pancakes", stale))
+}
+
+test "an adjustment can't outlast any of its version's rounded amounts, or its yield" {
+  var saltier = pancakes()
+  saltier.ingredients[3].grams = 4
+  (after, is_kept) = each(
+    (with_less_milk(Recipe { ..pancakes(), title: "Crêpes" }), true),
+    (with_less_milk(saltier), false),
+    (with_less_milk(other_yields: []), false),
+  )
+
+  expect is_kept
+    == is_allowed_from(with_less_milk(), "ann", :author, db => db.recipes.put("pancakes", after))
 }
