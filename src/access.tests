@@ -10,6 +10,7 @@ import ./adjusting
 import ./card { card_of }
 import ./cast { Cast }
 import ./cookbook
+import ./inspection
 import ./main { play }
 import ./offers
 import ./people { invited }
@@ -128,6 +129,12 @@ test "a reader can't tell what an unreleased version's amounts are" with scenari
   check_is_hidden(cast => cast.ann.post_call(Server.recipes.update(cast.id, change)))
 }
 
+test "a reader can't tell that an unreleased version has been adjusted" with scenarios {
+  set_time_limit(5m)
+  seen = Seen.of(card_of(5, :grams))
+  check_is_hidden(cast => cast.ann.post_call(Server.adjusting.save(cast.id, seen, less_milk)))
+}
+
 fn cook_as(tester: TestClient, id: Str, makes: Yield, outcome: Outcome) -> Reply {
   trial = tester.send(Server.trials.start(id, Seen.of(card_of(makes, :grams))))
   tester.post_call(Server.trials.report(trial, outcome, ""))
@@ -139,6 +146,7 @@ fn try_to_write(outsider: TestClient, id: Str) {
   _ = outsider.post_call(Server.recipes.add_samples())
   _ = outsider.post_call(Server.recipes.update(id, Edit.of(pancakes(), pancakes())))
   _ = outsider.post_call(Server.trials.start(id, Seen.of(card_of(5, :grams))))
+  _ = outsider.post_call(Server.inspection.get(id, 5, :grams))
   _ = outsider.post_call(Server.adjusting.save(id, Seen.of(card_of(5, :grams)), less_milk))
 }
 
@@ -166,6 +174,8 @@ fn set_up_users(name: Str) -> Customer {
   cast.cook(10, :grams, :worked)
   _ = cast.start(5, :cups)
   author.send(Server.adjusting.save(cast.id, Seen.of(card_of(5, :grams)), less_milk))
+  in_cups = card_of(5, :cups)
+  author.send(Server.adjusting.save(cast.id, Seen.of(in_cups), in_cups.lines.map(it => it.amount)))
   var summed = pancakes()
   summed.ratios[0] = Ratio { id: 1, first: [1, 4], second: [2, 3] }
   _ = author.send(Server.recipes.add(summed))
