@@ -1,6 +1,7 @@
 // Adjustments to the sample muffins, as the desk and a reader see them.
 import calls { Edit }
 import tasks
+import test_tabs { css }
 import server/scenarios { kill, start }
 import ../share/recipe { Grams, Yield }
 import ../share/version { Measure, Status }
@@ -10,7 +11,7 @@ import ./cookbook
 import ./inspection { Inspection }
 import ./logbook
 import ./main { play }
-import ./muffins { cook, reason, set_grams, statuses }
+import ./muffins { cook, reason, set_grams, statuses, suggested }
 import ./offers
 import ./people { invited }
 import ./recipes
@@ -146,11 +147,21 @@ test "only its author can adjust a version, and only from its current amounts" {
   })
 }
 
-test "a success with a large adjustment releases nothing else" {
+test "a success with a large adjustment releases nothing else, as the kitchen and its sheet say"
+    with test_tabs {
   play(() => {
     cast = muffins(is_tested: false)
     adjust(cast, 24, :grams, [(:sugar, grams(480)), (:butter, grams(330))])
-    cook(cast, 24, :grams, :worked)
+    expect suggested(cast)
+      == [("12 muffins in cups", 5), ("9 muffins in grams", 2), ("24 muffins in grams", 1)]
+
+    tab = cast.bo.open_tab("/desk/{cast.id}?makes=24")
+    tab.click("Start a test")
+    warning = "The adjustment to Granulated sugar is a large one, so a success counts only for these very amounts. It covers nothing else, and lifts no hold after a failure."
+    expect tab.texts(css(".alert")) == [warning]
+    tab.click("It worked")
+    tab.click("Send the report")
+    expect tab.texts(css(".alert")) == [warning]
     expect statuses(cast)[6] == :tested and statuses(cast).count(it => it is :needs_test) == 7
   })
 }
@@ -181,6 +192,17 @@ test "neither adjusting a version nor a success with a large adjustment lifts it
     expect statuses(cast)[6] == :needs_test and reason(cast, 24, :grams).starts_with(failure)
     set_grams(cast, [("flour", 310)])
     expect amount_of(cast, 24, :grams, :baking_powder) == "24 g" and statuses(cast)[6] == :failed
+  })
+}
+
+test "a failure of adjusted amounts still holds its version back once they're put back" {
+  play(() => {
+    cast = muffins()
+    adjust(cast, 24, :grams, [(:baking_powder, grams(each(23, 20)))])
+    failure = cook(cast, 24, :grams, :failed)
+    expect cast.bo.send(Server.logbook.sheet(failure)).logged.caveat is none
+    expect adjust(cast, 24, :grams, [(:baking_powder, grams(24))]) == :needs_test
+    expect suggested(cast).has(("24 muffins in grams", 1))
   })
 }
 

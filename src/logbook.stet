@@ -8,11 +8,12 @@ import ./account
 import ./card { Card, Printed }
 import ./carryover
 import ./folder { Filed, Folder }
+import ./leeway
 import ./state { State, inside }
 import ./verdict
 
 // `outcome` is none while it's being cooked, and `at` is then when that began. `caveat` says what
-// has happened since that limits what the test counts for.
+// limits what the test counts for.
 pub data Logged {
   key id: Text,
   title: Text,
@@ -81,6 +82,14 @@ fn caveat(folder: Folder, filed: Filed, is_overturned: Bool) -> Text? {
   }
 
   tested = filed.trial.sheet.card
+  since = changes_since(tested, folder)
+  if filed.trial.report?.outcome == :failed { return since }
+  name = leeway.first_large(tested, folder.recipe.ratios) else return since
+  large = "The adjustment to {name} is a large one, so a success counts only for these very amounts. It covers nothing else, and lifts no hold after a failure."
+  if since is some(more) { "{large} {more}" } else { large }
+}
+
+fn changes_since(tested: Card, folder: Folder) -> Text? {
   current = folder.card(tested.version)
   if obstacle(tested, current, folder.recipe.ratios) is some(why) {
     return "{why} So this test can't cover any other amounts."

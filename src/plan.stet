@@ -2,6 +2,7 @@
 import ../share/recipe { Recipe }
 import ./card { Card }
 import ./folder { Folder, Judged }
+import ./leeway
 import ./verdict
 
 // `releases` counts the version itself, and none that an earlier step covers.
@@ -32,6 +33,10 @@ fn best_step(waiting: [Judged], recipe: Recipe) -> Step? {
 }
 
 fn would_release(tested: Card, waiting: Judged, recipe: Recipe) -> Bool {
-  if waiting.verdict is :held_back(_) { return verdict.has_same_amounts(tested, waiting.card) }
+  needs_own_amounts = waiting.verdict is :held_back(_) | :large(_)
+  if needs_own_amounts or leeway.first_large(tested, recipe.ratios) is not none {
+    return verdict.has_same_amounts(tested, waiting.card)
+  }
+
   verdict.excess(waiting.card, tested, recipe.ratios) <= 0
 }
