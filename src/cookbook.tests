@@ -4,8 +4,11 @@ import server/scenarios { anonymous, becomes_true, kill, move_clock, start, wait
 import ../share/recipe { Recipe, Tenths, pancakes }
 import ../share/version { Outcome }
 import ./account { joined }
+import ./adjusting
+import ./adjustment { card_with }
 import ./card { card_of }
 import ./cast { Cast }
+import ./inspection
 import ./main { play }
 import ./model { Call, History, Model }
 import ./recipes
@@ -248,8 +251,13 @@ test "only a test that's started after a failure undoes it, even if the clock is
 fn make_call(cast: Cast, call: Call, model: Model, edit ids: List<Text>) {
   match call {
     :saved(recipe) => cast.revise(it => it = recipe)
+    :adjusted(version, amounts) => {
+      seen = cast.ann.send(Server.inspection.get(cast.id, version.makes, version.measure)).card
+      cast.ann.send(Server.adjusting.save(cast.id, Seen.of(seen), amounts))
+    }
     :started(at, version) => {
-      id = cast.start(version.makes, version.measure, model.recipe)
+      seen = card_with(model.recipe, version, model.adjustments)
+      id = cast.bo.send(Server.trials.start(cast.id, Seen.of(seen)))
       if at == ids.size { ids.push(id) }
       expect ids.find(id) == at
     }

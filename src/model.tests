@@ -1,11 +1,13 @@
 // A plain model of one recipe's history, written from NOTES.md. It judges what readers should get
 // by the printed text alone, as a cook with a calculator would. It shares no code with the weights,
-// the drift, the carryover or the verdict.
-import ../share/amount { measure_out }
+// the drift, the carryover, the leeway or the verdict.
+import ../share/amount { Amount, measure_out }
 import ../share/recipe { Ingredient, Ratio, Recipe, Tenths, Tolerance, Yield, pancakes }
 import ../share/version { Measure, Outcome, Version }
+import ./adjustment { Adjustment }
 import ./card { Card, Printed }
 import ./published { Edition }
+import ./rounding
 
 // This picks from a list, and wraps around. With so few, events often pick the same thing.
 pub type Pick = Int where 0 <= it <= 4
@@ -37,16 +39,21 @@ pub type Event =
   | take_back(Pick)
   | send_again(Pick)  // takes a report back, and sends the same one
   | revise(Revision)
+  | set_amount(Pick, Measure, Pick, Nudge)  // adjusts one line of one version
+  | set_and_cook(Pick, Measure, Pick, Nudge, Outcome)
+  | put_back(Pick)  // all of a version that has been adjusted
 
 pub type History = List<Event> where it.size <= 24
 
 // What someone did at the desk. A test is named by its position in `Model.tests`.
-pub type Call = started(Int, Version) | reported(Int, Outcome) | took_back(Int) | saved(Recipe)
+pub type Call = started(Int, Version) | reported(Int, Outcome) | took_back(Int) | saved(Recipe) | adjusted(Version, List<Amount>)
 
-// `recipe` is the one that its tester saw.
+// `recipe` and `adjustments` are the ones that its tester saw.
 pub data Cooked {
   recipe: Recipe,
   version: Version,
+  adjustments: List<Adjustment>,
+  rounded: List<Printed>,
   lines: List<Printed>,
   shopping_list: List<Text>,
   started: Int,
@@ -54,14 +61,21 @@ pub data Cooked {
 
 pub data Told { test: Int, outcome: Outcome, sent: Int }
 
-fn Cooked.new(recipe: Recipe, version: Version, started: Int) -> Cooked {
-  lines = Card(recipe, version).printed()
+fn Cooked.new(recipe: Recipe, version: Version, all: [Adjustment], started: Int) -> Cooked {
+  (adjustments, rounded) = (all.filter(it => it.version == version), Card(recipe, version).printed())
+  var lines = copy rounded
+  for it in adjustments { lines[position(recipe, it)].amount = it.amount.text() }
   shopping_list = lines.map(line => "{line.amount} of {plain(line.name)}").sorted()
-  Cooked { recipe, version, lines, shopping_list, started }
+  Cooked { recipe, version, adjustments, rounded, lines, shopping_list, started }
+}
+
+fn position(recipe: Recipe, adjustment: Adjustment) -> Int {
+  recipe.ingredients.find_where(it => it.id == adjustment.ingredient_id) else panic("it's gone")
 }
 
 pub data Model {
   recipe: Recipe = buttery_pancakes(),
+  adjustments: List<Adjustment> = [],
   earlier: List<Recipe> = [],
   tests: List<Cooked> = [],
   reports: List<Told> = [],
@@ -114,10 +128,52 @@ pub fn Model.apply(edit self, event: Event) -> ignorable List<Call> {
     :revise(revision) => {
       recipe = @revised(revision)
       if recipe.problem() is not none { return [] }
-      @earlier.push(replace(edit @recipe, recipe))
+      was = replace(edit @recipe, recipe)
+      @adjustments = @adjustments.filter(it => {
+        @yields().has(it.version.makes) and rounded_list(was, it.version) == rounded_list(recipe, it.version)
+      })
+
+      @earlier.push(was)
       [:saved(@recipe)]
     }
+    :set_amount(which, measure, line, nudge) =>
+      @set_amount(Version { makes: picked(@yields(), which), measure }, line, nudge)
+    :set_and_cook(which, measure, line, nudge, outcome) => {
+      calls = @apply(:set_amount(which, measure, line, nudge))
+      calls + @apply(:cook(which, measure, outcome))
+    }
+    :put_back(which) => {
+      if @adjustments.is_empty() { return [] }
+      version = picked(@adjustments, which).version
+      @adjustments.retain(it => it.version != version)
+      [@saving(version)]
+    }
   }
+}
+
+fn rounded_list(recipe: Recipe, version: Version) -> List<Text> {
+  lines = Card(recipe, version).lines
+  lines.map(it => "{it.ingredient.id}: {it.amount.text()} of {plain(it.ingredient.name)}").sorted()
+}
+
+// The largest nudge is about a third of the rounded amount.
+fn Model.set_amount(edit self, version: Version, which: Pick, nudge: Nudge) -> List<Call> {
+  line = picked(Card(@recipe, version).lines, which)
+  (ingredient_id, rounded) = (line.ingredient.id, line.amount)
+  count = rounded.count()
+  amount = rounding.up((count + nudge * max(1, count / 60)).clamp((count + 1) / 2, count * 3 / 2), rounded)
+  @adjustments.retain(it => (it.version, it.ingredient_id) != (version, ingredient_id))
+  if amount != rounded { @adjustments.push(Adjustment { version, ingredient_id, rounded, amount }) }
+  [@saving(version)]
+}
+
+fn Model.saving(self, version: Version) -> Call {
+  var amounts = Card(@recipe, version).lines.map(line => line.amount)
+  for it in @adjustments {
+    if it.version == version { amounts[position(@recipe, it)] = it.amount }
+  }
+
+  :adjusted(version, amounts)
 }
 
 fn picked<T: Copy>(choices: [T], which: Pick) -> T { choices[which % choices.size] }
@@ -138,10 +194,11 @@ fn Model.cooking(self) -> List<Int> {
 // Starting a sheet that's already being cooked leads back to that test, unless its amounts or its
 // version have failed since.
 fn Model.start(edit self, version: Version) -> Int {
+  wanted = Cooked(@recipe, version, @adjustments, @clock + 1)
   already = @cooking().first_where(at => {
     it = @tests[at]
-    is_same_sheet = (it.version, it.recipe.makes, it.recipe.ingredients)
-      == (version, @recipe.makes, @recipe.ingredients)
+    is_same_sheet = (it.version, it.recipe.makes, it.recipe.ingredients, it.lines)
+      == (version, @recipe.makes, @recipe.ingredients, wanted.lines)
     has_version_failed = @reports.any(told => {
       told.outcome is :failed and told.sent > it.started and @tests[told.test].version == version
     })
@@ -151,7 +208,7 @@ fn Model.start(edit self, version: Version) -> Int {
 
   if already is some(at) { return at }
   @clock += 1
-  @tests.push(Cooked(@recipe, version, @clock))
+  @tests.push(wanted)
   @tests.size - 1
 }
 
@@ -240,7 +297,7 @@ pub fn Model.editions(self) -> List<Edition> {
   var editions = List<Edition>()
   for makes in @yields() {
     for measure in [Measure.grams, Measure.cups] {
-      wanted = Cooked(@recipe, Version { makes, measure }, @clock)
+      wanted = Cooked(@recipe, Version { makes, measure }, @adjustments, @clock)
       outcome = @last_word_on(wanted)
       if outcome == :worked or (outcome is none and @is_covered(wanted)) {
         editions.push(Edition {
@@ -279,16 +336,16 @@ fn Model.owes_a_test(self, version: Version) -> Bool {
   last_failure = own.filter(it => it.outcome is :failed).map(it => it.sent).max() else return false
   not own.any(it => {
     tested = @tests[it.test]
-    it.outcome is :worked and tested.started > last_failure and not @has_failed_since(tested)
+    it.outcome is :worked and tested.started > last_failure and not @has_failed_since(tested) and not tested.has_large(@recipe.ratios)
   })
 }
 
 fn Model.is_covered(self, wanted: Cooked) -> Bool {
-  if @owes_a_test(wanted.version) { return false }
+  if @owes_a_test(wanted.version) or wanted.has_large(@recipe.ratios) { return false }
   for told in @reports {
     tested = @tests[told.test]
     if told.outcome is :failed or @has_failed_since(tested) { continue }
-    if not is_same_dish(tested, @recipe) { continue }
+    if not is_same_dish(tested, @recipe) or tested.has_large(@recipe.ratios) { continue }
     if @recipe.ratios.all(ratio => is_close(wanted, tested, ratio)) { return true }
   }
 
@@ -315,6 +372,30 @@ fn is_same_dish(tested: Cooked, recipe: Recipe) -> Bool {
   }
 
   true
+}
+
+fn Cooked.has_large(self, ratios: [Ratio]) -> Bool {
+  sides = ratios.map(it => it.first) + ratios.map(it => it.second)
+  for at, ingredient in @recipe.ingredients {
+    if @lines[at] == @rounded[at] { continue }
+    before = grams_in(@rounded[at].amount, F64(ingredient.grams_per_unit))
+    change = (grams_in(@lines[at].amount, F64(ingredient.grams_per_unit)) - before).abs() - 1e-9
+    its_ratios = ratios.filter(ratio => (ratio.first + ratio.second).has(ingredient.id))
+    margin = its_ratios.map(ratio => ratio.tolerance).min() else 0
+    if change <= before * F64(margin) / 100.0 { continue }
+
+    neighbors = sides.filter(side => side.has(ingredient.id)).flatten()
+    var moved = 0.0
+    for place, other in @recipe.ingredients {
+      if place == at or other.unit is :cup or not neighbors.has(other.id) { continue }
+      share = F64(other.grams) * F64(@version.makes) / F64(@recipe.makes)
+      moved += (grams_in(@rounded[place].amount, F64(other.grams_per_unit)) - share).abs()
+    }
+
+    if change > moved or change > before / 4.0 { return true }
+  }
+
+  false
 }
 
 fn is_close(wanted: Cooked, tested: Cooked, ratio: Ratio) -> Bool {

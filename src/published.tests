@@ -7,7 +7,7 @@ import ./state { Report, Sheet, Trial }
 pub fn folder_of(model: Model) -> Folder {
   var trials = List<Filed>()
   for cooked in model.tests {
-    sheet = Sheet(cooked.recipe, cooked.version, [])
+    sheet = Sheet(cooked.recipe, cooked.version, cooked.adjustments)
     trial = Trial { recipe_id: "1", sheet, started: Moment.epoch() }
     trials.push(Filed { id: cooked.started.zero_pad(6), tester_id: "bo", trial })
   }
@@ -21,7 +21,14 @@ pub fn folder_of(model: Model) -> Folder {
     }
   }
 
-  Folder { id: "1", author_id: "ann", recipe: model.recipe, other_yields, trials }
+  Folder {
+    id: "1",
+    author_id: "ann",
+    recipe: model.recipe,
+    other_yields,
+    adjustments: model.adjustments,
+    trials,
+  }
 }
 
 // Most histories begin with a success, so that there's something to lose.
