@@ -53,6 +53,7 @@ a.version[aria-current] { background: var(--card); box-shadow: inset 0 0 0 2px v
 .eyebrow { margin-top: 0.5rem; font: 600 0.75rem var(--font-sans); letter-spacing: 0.06em; text-transform: uppercase; color: var(--muted-foreground) }
 .gauges { display: grid; gap: 1.25rem; margin: 0; padding: 0; list-style: none }
 .measured { font-weight: 600 }
+.adjusted { display: block; font-weight: 400; white-space: normal; color: var(--primary-text) }
 
 /* The editor */
 .editing { display: grid; gap: 2.5rem; align-items: start; grid-template-columns: minmax(0, 1fr) }

@@ -41,8 +41,8 @@ export query list(user: User, db: State) -> RecipeList {
   RecipeList { recipes, may_write: access.is_author(user) }
 }
 
-// `drift` is that of the ratio which rounding has moved furthest from the recipe as it's written.
-pub data Cell { version: Version, status: Status, drift: Drift }
+// `drift` is that of the ratio which is furthest from the recipe as it's written.
+pub data Cell { version: Version, status: Status, drift: Drift, is_adjusted: Bool }
 
 pub data YieldRow { key makes: Yield, label: Text, is_own: Bool, grams: Cell, cups: Cell }
 
@@ -82,7 +82,12 @@ pub fn yield_rows(folder: Folder) -> List<YieldRow> {
 
 fn cell(recipe: Recipe, judged: [Judged], version: Version) -> Cell {
   found = find(judged, version) else panic("every yield is judged in both measures")
-  Cell { version, status: found.verdict.status(), drift: worst_drift(found.card, recipe) }
+  Cell {
+    version,
+    status: found.verdict.status(),
+    drift: worst_drift(found.card, recipe),
+    is_adjusted: found.card.is_adjusted(),
+  }
 }
 
 fn worst_drift(card: Card, recipe: Recipe) -> Drift {

@@ -14,8 +14,17 @@ import ./leeway
 import ./state { State }
 import ./verdict { Verdict }
 
-// `exact` is the scaled weight before rounding, and `weighs` is that of the rounded amount.
-pub data AmountRow { key id: Int, name: Text, amount: Text, exact: Text, weighs: Text, off: Drift }
+// `exact` is the scaled weight before rounding, and `weighs` is that of the printed amount.
+pub data AmountRow {
+  key id: Int,
+  name: Text,
+  amount: Text,
+  adjusted_from: Text?,
+  is_large: Bool,
+  exact: Text,
+  weighs: Text,
+  off: Drift,
+}
 
 pub AmountRow is fields.Fields
 
@@ -63,7 +72,7 @@ export query get(user: User, db: State, id: Text, makes: Yield?, measure: Measur
     label: card.version.text(recipe),
     status: found.verdict.status(),
     reason: reason(db, folder, found),
-    amounts: card.lines.map(line => amount_row(line, card)),
+    amounts: card.lines.map(line => amount_row(line, card, recipe.ratios)),
     gauges: recipe.ratios.map(ratio => gauge(ratio, recipe, card, tested)),
   }
 }
@@ -95,12 +104,14 @@ fn test_text(db: State, filed: Filed) -> Text {
   "{tester(db, filed)}'s test of {filed.trial.sheet.label}"
 }
 
-fn amount_row(line: Line, card: Card) -> AmountRow {
+fn amount_row(line: Line, card: Card, ratios: [Ratio]) -> AmountRow {
   scaled = line.ingredient.grams.units * card.version.makes
   AmountRow {
     id: line.ingredient.id,
     name: line.ingredient.name,
     amount: line.amount.text(),
+    adjusted_from: line.adjusted_from.map(it => it.text()),
+    is_large: leeway.is_large(line, card, ratios),
     exact: weight_text(scaled, card.written_for),
     weighs: weight_text(line.weight(), weight_of_tenth),
     off: drift.between(

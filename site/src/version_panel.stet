@@ -13,6 +13,7 @@ import ./statuses { StatusBadge }
 // A new panel trusts that the tester chose its amounts, so nobody else may change its key.
 pub view VersionPanel(id: Text, inspection: Inspection, may_test: Bool) {
   live decision = calls.deciding_on(inspection.card)
+  live is_adjusted = inspection.amounts.any(row => row.adjusted_from is not none)
 
   <article class="card panel">
     <header>
@@ -33,7 +34,7 @@ pub view VersionPanel(id: Text, inspection: Inspection, may_test: Bool) {
         </button>
       }
     </header>
-    <h3 class="eyebrow">"Ratios, on the rounded amounts"</h3>
+    <h3 class="eyebrow">"Ratios, on the {if @is_adjusted { "adjusted" } else { "rounded" }} amounts"</h3>
     <ul class="gauges">
       for gauge in inspection.gauges { <RatioGauge gauge={gauge}/> }
     </ul>
@@ -64,6 +65,12 @@ view AmountsTable(amounts: List<AmountRow>) {
   <data_table.Table table={@table} label="Amounts" class="amounts">
     view cell(row, field) {
       match field {
+        "amount" if row.adjusted_from is some(rounded) => {
+          {row.amount}
+          <small class="adjusted">
+            if row.is_large { "large adjustment from {rounded}" } else { "adjusted from {rounded}" }
+          </small>
+        }
         "off" => <span class.muted={row.off == 0}>{percent.signed(row.off)}</span>
         else => "{@table.cell_text(row, field)}"
       }

@@ -45,4 +45,5 @@ view Summary(cell: Cell) {
   <small class="muted">
     if cell.drift == 0 { "no drift" } else { "drifts {percent.signed(cell.drift)}" }
   </small>
+  if cell.is_adjusted { <small class="adjusted">"adjusted"</small> }
 }
