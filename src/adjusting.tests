@@ -142,7 +142,7 @@ test "only its author can adjust a version, and only from its current amounts" {
     set_grams(cast, [("flour", 310)])
     adjust(cast, 9, :grams, [(:sugar, grams(121))])
     expect cast.ann.send(saving) fails e and e.code == "changed_elsewhere"
-    cast.ann.send(Server.offers.remove_yield(cast.id, 9))
+    cast.ann.send(Server.offers.remove_yield(cast.id, 9, may_lose_adjustments: true))
     expect cast.ann.send(saving) fails e and e.message == "You no longer offer that yield."
   })
 }
@@ -237,7 +237,7 @@ test "an edit drops the adjustments of just the versions whose rounded amounts i
     expect amount_of(cast, 6, :cups, :flour) == "1¼ cups"
     expect amount_of(cast, 6, :cups, :butter) == "3 tbsp + 2½ tsp"
 
-    cast.ann.send(Server.offers.remove_yield(cast.id, 9))
+    cast.ann.send(Server.offers.remove_yield(cast.id, 9, may_lose_adjustments: true))
     cast.ann.send(Server.offers.add_yield(cast.id, 9))
     expect amount_of(cast, 9, :grams, :buttermilk) == "173 g"
   })

@@ -24,11 +24,22 @@ export mutation add_yield(user: User, edit db: State, id: Text, makes: Yield) {
   db.recipes.put(id, Private(user.id, folder.entry().revised(folder.recipe, other_yields)))
 }
 
-// Tests of that yield go on counting.
-export mutation remove_yield(user: User, edit db: State, id: Text, makes: Yield) {
+// Tests of that yield go on counting. Its adjustments are lost, so the author has to have agreed to
+// that.
+export mutation remove_yield(
+  user: User,
+  edit db: State,
+  id: Text,
+  makes: Yield,
+  may_lose_adjustments: Bool = false,
+) {
   folder = access.own_folder(db, user, id)
   if makes == folder.recipe.makes {
     fail calls.invalid("The recipe is written for that yield, so it's always offered.")
+  }
+
+  if not may_lose_adjustments and folder.adjustments.any(it => it.version.makes == makes) {
+    fail calls.invalid("That yield has just been adjusted. Check it, and then try again.")
   }
 
   other_yields = folder.other_yields.filter(other => other != makes)

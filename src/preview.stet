@@ -7,8 +7,9 @@ import ./folder { Folder, find }
 import ./recipes
 import ./state { State }
 
-// `withdrawn` counts the versions that readers have now, and would lose.
-pub data Preview { rows: List<YieldRow>, withdrawn: Int }
+// `withdrawn` counts the versions that readers have now, and would lose. `unadjusted` names those
+// that would lose their adjustments.
+pub data Preview { rows: List<YieldRow>, withdrawn: Int, unadjusted: List<Text> }
 
 // `id` is none for a new recipe. The answer is none if the draft doesn't fit together yet.
 export query get(user: User, db: State, id: Text?, draft: Recipe) -> Preview? {
@@ -18,15 +19,28 @@ export query get(user: User, db: State, id: Text?, draft: Recipe) -> Preview? {
   if saved is some(before) {
     adjustments = before.entry().revised(draft, before.other_yields).adjustments
     after = Folder { ..before, recipe: draft, adjustments }
-    return Preview { rows: desk.yield_rows(after), withdrawn: count_withdrawn(before, after) }
+    return Preview {
+      rows: desk.yield_rows(after),
+      withdrawn: count_withdrawn(before, after),
+      unadjusted: name_unadjusted(before, after),
+    }
   }
 
   other_yields = recipes.half_and_double(draft.makes)
   unsaved = Folder { id: "", author_id: user.id, recipe: draft, other_yields, trials: [] }
-  Preview { rows: desk.yield_rows(unsaved), withdrawn: 0 }
+  Preview { rows: desk.yield_rows(unsaved), withdrawn: 0, unadjusted: [] }
 }
 
 fn count_withdrawn(before: Folder, after: Folder) -> Int {
   kept = after.released()
   before.released().count(was => find(kept, was.card.version) is none)
+}
+
+fn name_unadjusted(before: Folder, after: Folder) -> List<Text> {
+  lost = before.versions().filter(version => {
+    before.adjustments.any(it => it.version == version)
+      and not after.adjustments.any(it => it.version == version)
+  })
+
+  lost.map(version => version.text(after.recipe))
 }

@@ -12,7 +12,7 @@ pub view YieldControls(id: Text, rows: List<YieldRow>) {
         <button
           class="small"
           aria-label="Stop offering {row.label}"
-          on.click={await Server.offers.remove_yield(id, row.makes)}
+          on.click={await stop_offering(id, row)}
         >
           "{row.makes}"
           <Icon name={icons.x}/>
@@ -32,6 +32,22 @@ pub view YieldControls(id: Text, rows: List<YieldRow>) {
       <button>"Offer it"</button>
     </form>
   </div>
+}
+
+fn stop_offering(id: Text, row: YieldRow) {
+  is_adjusted = row.grams.is_adjusted or row.cups.is_adjusted
+  if is_adjusted {
+    is_sure = await dialog.confirm(
+      "Stop offering {row.label}?",
+      detail: "Its adjustments will be lost, even if you offer it again.",
+      accept: "Stop offering it",
+      is_destructive: true,
+    )
+
+    if not is_sure { return }
+  }
+
+  await Server.offers.remove_yield(id, row.makes, may_lose_adjustments: is_adjusted)
 }
 
 pub view ShelveButton(id: Text, is_shelved: Bool) {

@@ -30,6 +30,12 @@ view Forecast(id: Text?, draft: Recipe) {
         "Readers will lose {forecast.withdrawn.with_noun("version", "versions")} that they have now."
       </p>
     }
+    if not forecast.unadjusted.is_empty() {
+      whose = if forecast.unadjusted.size == 1 { "its" } else { "their" }
+      <p class="alert warning" role="status">
+        "{forecast.unadjusted.join(", ")} will lose {whose} adjustments for good."
+      </p>
+    }
     <VersionsTable rows={forecast.rows}/>
   }
 }
