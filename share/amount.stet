@@ -46,9 +46,9 @@ pub fn tenths_text(tenths: Int) -> Text {
 }
 
 // What each kind of measure holds, in eighths of a teaspoon.
-data Scoops { in_cups: Int, in_tablespoons: Int, in_teaspoons: Int }
+pub data Scoops { in_cups: Int, in_tablespoons: Int, in_teaspoons: Int }
 
-fn scoops_for(eighths: Count) -> Scoops {
+pub fn scoops_for(eighths: Count) -> Scoops {
   claim result.in_cups + result.in_tablespoons + result.in_teaspoons == eighths
 
   // That's quarters or thirds of a cup, up to three whole tablespoons, and under three teaspoons.
