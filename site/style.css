@@ -55,6 +55,21 @@ a.version[aria-current] { background: var(--card); box-shadow: inset 0 0 0 2px v
 .measured { font-weight: 600 }
 .adjusted { display: block; font-weight: 400; white-space: normal; color: var(--primary-text) }
 
+/* Only the list scrolls, so the status and the buttons stay in sight. */
+.adjusting { width: 36rem }
+.adjusting[open], .adjust-form { display: flex; flex-direction: column; min-height: 0 }
+.adjust-form { gap: 0.75rem; overflow-wrap: anywhere }
+.adjust-form > * { margin-block: 0 }
+.adjust-form ul { min-height: 6rem; padding: 0 0.25rem; margin-inline: -0.25rem; overflow-y: auto; border-block: 1px solid var(--border); list-style: none }
+.adjust-form li { display: flex; flex-wrap: wrap; align-items: center; gap: 0.4rem 0.5rem; margin: 0; padding-block: 0.6rem }
+.adjust-form li > :first-child { flex: 1 }
+.adjust-form small { display: block }
+.amount-fields { display: grid; gap: 0.4rem; width: 6.5rem }
+.in-cups .amount-fields { width: 100%; grid-template-columns: repeat(4, minmax(0, 1fr)) }
+.amount-fields :is(input, select, label) { width: 100%; min-width: 0; white-space: nowrap }
+.forecast { flex: none; min-height: 4.25rem }
+@media (width < 34rem) { .in-cups .amount-fields { grid-template-columns: 1fr 1fr } }
+
 /* The editor */
 .editing { display: grid; gap: 2.5rem; align-items: start; grid-template-columns: minmax(0, 1fr) }
 @media (width >= 72rem) {

@@ -146,6 +146,7 @@ fn try_to_write(outsider: TestClient, id: Str) {
   _ = outsider.post_call(Server.recipes.add_samples())
   _ = outsider.post_call(Server.recipes.update(id, Edit.of(pancakes(), pancakes())))
   _ = outsider.post_call(Server.trials.start(id, Seen.of(card_of(5, :grams))))
+  _ = outsider.post_call(Server.adjusting.forecast(id, card_of(5, :grams).version, less_milk))
   _ = outsider.post_call(Server.inspection.get(id, 5, :grams))
   _ = outsider.post_call(Server.adjusting.save(id, Seen.of(card_of(5, :grams)), less_milk))
 }

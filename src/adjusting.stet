@@ -3,11 +3,12 @@ import calls { Seen }
 import server/backend { User }
 import server/private_rows { Private }
 import ../share/amount { Amount }
-import ../share/version { Version }
+import ../share/version { Status, Version }
 import ./access
 import ./adjustment { Adjustment }
 import ./card { Card }
 import ./folder { Folder }
+import ./inspection
 import ./state { Entry, State }
 
 // `amounts` has one for each line of the card that was seen. A line is put back by giving it its
@@ -29,6 +30,17 @@ export mutation save(
 
   entry = Entry { ..folder.entry(), adjustments: adjustments_with(folder, version, amounts) }
   db.recipes.put(id, Private(user.id, entry))
+}
+
+pub data Forecast { status: Status, reason: Text }
+
+// Where the version would stand if these amounts were saved. It refuses the ones that `save` would.
+export query forecast(user: User, db: State, id: Text, version: Version, amounts: List<Amount>) -> Forecast {
+  var folder = access.own_folder(db, user, id)
+  check_offered(folder, version)
+  folder.adjustments = adjustments_with(folder, version, amounts)
+  judged = folder.judged_version(version)
+  Forecast { status: judged.verdict.status(), reason: inspection.reason_for(db, folder, judged) }
 }
 
 fn check_offered(folder: Folder, version: Version) {

@@ -4,7 +4,7 @@ import tasks
 import test_tabs { css }
 import server/scenarios { kill, start }
 import ../share/recipe { Grams, Yield }
-import ../share/version { Measure, Status }
+import ../share/version { Measure }
 import ./account { joined }
 import ./cast { Cast }
 import ./cookbook

@@ -1,10 +1,11 @@
 // What the desk and the editor show of adjustments, and how an author makes one.
 import test_tabs { css }
-import server/scenarios
-import ./adjusting { adjust, amount_of, grams, muffins }
+import server/scenarios { becomes_true }
+import ./adjusting { adjust, amount_of, grams, inspect, muffins }
 import ./main { play }
-import ./muffins as desk_steps { cook }
+import ./muffins as desk_steps { cook, set_grams }
 import ./offers
+import ./people { invited }
 
 with scenarios, test_tabs
 
@@ -70,5 +71,95 @@ test "removing a yield that has adjustments asks first" {
     tab.click("Stop offering 6 muffins")
     tab.click("Stop offering it")
     expect tab.texts(css(".versions b")) == ["9 muffins", "12 muffins", "24 muffins"]
+  })
+}
+
+test "an author sees the status before saving, and can put back one amount or all" {
+  play(() => {
+    cast = muffins()
+    (tab, forecast) = (cast.ann.open_tab("/desk/{cast.id}?makes=24"), css(".forecast .verdict"))
+    tab.click("Adjust amounts")
+    tab.type("Grams of Granulated sugar", "336")
+    tab.type("Grams of Butter", "231")
+    expect tab.texts(forecast) == ["Covered"]
+    tab.type("Grams of Fine salt", "6.5")
+    expect tab.texts(forecast) == ["Needs a test"] and tab.has_text(css(".forecast"), "Fine salt")
+    expect not inspect(cast, 24, :grams).card.is_adjusted()
+    tab.click("Save")
+    expect tab.count(css(".amounts .adjusted")) == 3 and tab.count(css("dialog")) == 0
+
+    tab.click("Adjust amounts")
+    tab.click("Put back Fine salt")
+    expect tab.texts(forecast) == ["Covered"]
+    tab.click("Save")
+    expect tab.texts(css(".amounts .adjusted")) == ["adjusted from 320 g", "adjusted from 220 g"]
+
+    for (button, left) in [("Cancel", 2), ("Save", 0)] {
+      tab.click("Adjust amounts")
+      tab.click("Put back all")
+      tab.click(button)
+      expect tab.count(css(".amounts .adjusted")) == left
+    }
+  })
+}
+
+test "cups are entered in cups and spoons, and what can't be measured is refused with the reason" {
+  play(() => {
+    cast = muffins()
+    tab = cast.ann.open_tab("/desk/{cast.id}?makes=6&measure=cups")
+    tab.click("Adjust amounts")
+    for eggs in ["2½", "1.5"] {
+      tab.type("Number of Large eggs", eggs)
+      expect tab.is_visible("Enter Large eggs as a whole number, from 1 up.")
+        and tab.is_disabled("Save")
+    }
+
+    tab.click("Put back Large eggs")
+    tab.type("Part of a cup of Butter", "¼ cup")
+    tab.type("Tablespoons of Butter", "0 tbsp")
+    tab.type("Teaspoons of Butter", "1 tsp")
+    expect tab.has_text(css(".forecast"), "Rounding never gives ¼ cup + 1 tsp of Butter.")
+    tab.click("Save")
+    expect not inspect(cast, 6, :cups).card.is_adjusted()
+
+    tab.click("Put back Butter")
+    tab.type("Teaspoons of Butter", "2 tsp")
+    tab.click("Save")
+    expect tab.has_text(css(".panel h2"), "Covered")
+    tab.click("Start a test")
+    expect tab.texts(css(".ingredients b"))[6] == "3 tbsp + 2 tsp"
+  })
+}
+
+test "if the amounts change under the form, it shows the new ones and the next press only says so" {
+  play(() => {
+    cast = muffins()
+    tab = cast.ann.open_tab("/desk/{cast.id}?makes=9")
+    tab.click("Adjust amounts")
+    tab.type("Grams of Buttermilk", "148")
+    set_grams(cast, [("flour", 320)])
+    expect becomes_true(15s, () => tab.value("Grams of All-purpose flour") == "240")
+    expect tab.value("Grams of Buttermilk") == "173"
+
+    // Stet drops the keys of someone whose field has just been replaced, until they click or pause.
+    tab.click("Grams of Buttermilk")
+    tab.type("Grams of Buttermilk", "150")
+    tab.click("Save")
+    expect tab.count(css("dialog .form-error")) == 1
+      and not inspect(cast, 9, :grams).card.is_adjusted()
+    tab.click("Save")
+    expect tab.texts(css(".amounts .adjusted")) == ["adjusted from 173 g"]
+  })
+}
+
+test "nobody but its author gets the form, or its forecast" {
+  play(() => {
+    cast = muffins()
+    card = inspect(cast, 9, :grams).card
+    asking = Server.adjusting.forecast(cast.id, card.version, card.lines.map(it => it.amount))
+    for other in [invited("Cy", :author).0, copy cast.bo, invited("Di", :admin).0] {
+      expect not other.open_tab("/desk/{cast.id}?makes=9").is_visible("Adjust amounts")
+      expect other.send(asking) fails e and e.kind is :forbidden
+    }
   })
 }

@@ -95,6 +95,8 @@ pub fn Folder.judged(self) -> List<Judged> {
   @versions().map(version => @judge(version, findings))
 }
 
+pub fn Folder.judged_version(self, version: Version) -> Judged { @judge(version, @findings()) }
+
 fn Folder.judge(self, version: Version, findings: [Finding]) -> Judged {
   proved require promise.are_findings_of(findings, @reported())
   claim result.card.version == version and @is_fair(result)

@@ -71,13 +71,13 @@ export query get(user: User, db: State, id: Text, makes: Yield?, measure: Measur
     card,
     label: card.version.text(recipe),
     status: found.verdict.status(),
-    reason: reason(db, folder, found),
+    reason: reason_for(db, folder, found),
     amounts: card.lines.map(line => amount_row(line, card, recipe.ratios)),
     gauges: recipe.ratios.map(ratio => gauge(ratio, recipe, card, tested)),
   }
 }
 
-fn reason(db: State, folder: Folder, judged: Judged) -> Text {
+pub fn reason_for(db: State, folder: Folder, judged: Judged) -> Text {
   why = explain(db, folder, judged.verdict)
   if judged.verdict.status() is not :needs_test { return why }
   name = leeway.first_large(judged.card, folder.recipe.ratios) else return why

@@ -53,6 +53,7 @@ view BoardScreen(
       key={(makes, measure)}
       id={id}
       inspection={@chosen}
+      may_adjust={@board.may_edit}
       may_test={not @board.is_shelved}
     />
   </div>

@@ -3,15 +3,19 @@ import calls
 import icons { Icon }
 import router
 import extra/data_table
+import widgets/dialog
 import ../../share/percent
 import ../../share/recipe { max_ingredients }
+import ../../src/adjusting
 import ../../src/inspection { AmountRow, Inspection }
 import ../../src/trials
+import ./adjust_form { AdjustForm }
 import ./gauge { RatioGauge }
 import ./statuses { StatusBadge }
 
 // A new panel trusts that the tester chose its amounts, so nobody else may change its key.
-pub view VersionPanel(id: Text, inspection: Inspection, may_test: Bool) {
+pub view VersionPanel(id: Text, inspection: Inspection, may_adjust: Bool, may_test: Bool) {
+  var is_adjusting = false
   live decision = calls.deciding_on(inspection.card)
   live is_adjusted = inspection.amounts.any(row => row.adjusted_from is not none)
 
@@ -21,6 +25,12 @@ pub view VersionPanel(id: Text, inspection: Inspection, may_test: Bool) {
         <h2>{inspection.label} <StatusBadge status={inspection.status}/></h2>
         <p class="reason">{inspection.reason}</p>
       </hgroup>
+      if may_adjust {
+        <button on.click={@is_adjusting = true}>
+          <Icon name={icons.sliders_horizontal}/>
+          "Adjust amounts"
+        </button>
+      }
       if may_test {
         <button
           class.primary={not inspection.status.is_released()}
@@ -41,6 +51,21 @@ pub view VersionPanel(id: Text, inspection: Inspection, may_test: Bool) {
     <h3 class="eyebrow">"Amounts"</h3>
     <AmountsTable amounts={inspection.amounts}/>
   </article>
+  if @is_adjusting {
+    <dialog.AlertDialog class="adjusting" aria-label="Adjust {inspection.label}" on.close={@is_adjusting = false}>
+      <AdjustForm
+        key={inspection.card}
+        id={id}
+        label={inspection.label}
+        card={inspection.card}
+        on.save={
+          await Server.adjusting.save(id, @decision.seen, value)
+          @is_adjusting = false
+        }
+        on.close={@is_adjusting = false}
+      />
+    </dialog.AlertDialog>
+  }
 }
 
 view AmountsTable(amounts: List<AmountRow>) {
