@@ -248,7 +248,7 @@ spec fn can_compare(findings: [Finding], at: Int, card: Card, ratios: [Ratio]) -
     and carryover.has_same_ingredients(findings[at].card, card)
 }
 
-fn can_vouch(findings: [Finding], at: Size, card: Card, ratios: [Ratio]) -> Bool {
+pub fn can_vouch(findings: [Finding], at: Size, card: Card, ratios: [Ratio]) -> Bool {
   claim result == can_compare(findings, at, card, ratios)
 
   findings[at].has_worked
