@@ -54,6 +54,8 @@ a.version[aria-current] { background: var(--card); box-shadow: inset 0 0 0 2px v
 .gauges { display: grid; gap: 1.25rem; margin: 0; padding: 0; list-style: none }
 .measured { font-weight: 600 }
 .adjusted { display: block; font-weight: 400; white-space: normal; color: var(--primary-text) }
+.suggestion p { flex: 1 1 16rem; margin: 0 }
+.suggestion button { border: 1px solid var(--input); background: var(--card) }
 
 /* Only the list scrolls, so the status and the buttons stay in sight. */
 .adjusting { width: 36rem }

@@ -2,6 +2,7 @@
 import test_tabs { css }
 import server/scenarios { becomes_true }
 import ./adjusting { adjust, amount_of, grams, inspect, muffins }
+import ./inspection
 import ./main { play }
 import ./muffins as desk_steps { cook, set_grams }
 import ./offers
@@ -152,14 +153,40 @@ test "if the amounts change under the form, it shows the new ones and the next p
   })
 }
 
-test "nobody but its author gets the form, or its forecast" {
+test "nobody but its author gets the form, its forecast or a suggestion" {
   play(() => {
     cast = muffins()
     card = inspect(cast, 9, :grams).card
     asking = Server.adjusting.forecast(cast.id, card.version, card.lines.map(it => it.amount))
     for other in [invited("Cy", :author).0, copy cast.bo, invited("Di", :admin).0] {
       expect not other.open_tab("/desk/{cast.id}?makes=9").is_visible("Adjust amounts")
+      expect other.send(Server.inspection.get(cast.id, 9, :grams)).suggested is none
       expect other.send(asking) fails e and e.kind is :forbidden
+    }
+  })
+}
+
+test "an author accepts a suggestion with a press, and nothing is adjusted until then" {
+  play(() => {
+    cast = muffins()
+    (tab, offer) = (cast.ann.open_tab("/desk/{cast.id}"), css(".suggestion p"))
+    for (label, change) in [
+      ("9 muffins in grams", "148 g of Buttermilk in place of 173 g"),
+      ("6 muffins in cups", "3 tbsp + 2 tsp of Butter in place of 3 tbsp + 2½ tsp"),
+    ] {
+      tab.click("{label}: Needs a test")
+      expect tab.texts(offer) == ["With {change}, this would be “Covered”."]
+      expect tab.count(css(".amounts .adjusted")) == 0
+      tab.click("Use that amount")
+      expect tab.is_visible("{label}: Covered") and tab.count(offer) == 0
+    }
+
+    expect amount_of(cast, 9, :grams, :buttermilk) == "148 g"
+    expect amount_of(cast, 6, :cups, :butter) == "3 tbsp + 2 tsp"
+
+    cast.ann.send(Server.offers.add_yield(cast.id, 3))
+    for three in [inspect(cast, 3, :grams), inspect(cast, 3, :cups)] {
+      expect three.status is :needs_test and three.suggested is none
     }
   })
 }

@@ -2,7 +2,7 @@
 // does.
 import fields
 import server/backend { User }
-import ../share/amount { grams_text }
+import ../share/amount { Amount, grams_text }
 import ../share/recipe { Ratio, Recipe, Yield }
 import ../share/version { Measure, Status, Version }
 import ./access
@@ -12,6 +12,7 @@ import ./drift { Drift, Proportion }
 import ./folder { Filed, Folder, Judged, find }
 import ./leeway
 import ./state { State }
+import ./suggestion
 import ./verdict { Verdict }
 
 // `exact` is the scaled weight before rounding, and `weighs` is that of the printed amount.
@@ -40,6 +41,9 @@ pub data Gauge {
   tested: Reference?,  // the success that the verdict rests on, if it's of other amounts
 }
 
+// One small adjustment that would release a version. `amounts` are those to save, for every line.
+pub data Suggested { name: Text, amount: Text, rounded: Text, status: Status, amounts: List<Amount> }
+
 pub data Inspection {
   card: Card,
   label: Text,
@@ -47,6 +51,7 @@ pub data Inspection {
   reason: Text,
   amounts: List<AmountRow>,
   gauges: List<Gauge>,
+  suggested: Suggested?,  // only for its author
 }
 
 // A yield that isn't offered, as in an old link, gives the recipe's own.
@@ -74,6 +79,19 @@ export query get(user: User, db: State, id: Text, makes: Yield?, measure: Measur
     reason: reason_for(db, folder, found),
     amounts: card.lines.map(line => amount_row(line, card, recipe.ratios)),
     gauges: recipe.ratios.map(ratio => gauge(ratio, recipe, card, tested)),
+    suggested: if access.may_edit(user, folder) { suggest(folder, found) } else { none },
+  }
+}
+
+fn suggest(folder: Folder, waiting: Judged) -> Suggested? {
+  found = try suggestion.best(waiting, folder.recipe.ratios, folder.findings())
+  line = found.card.lines.first_where(it => it.adjusted_from is not none) else panic("one is adjusted")
+  Suggested {
+    name: line.ingredient.name,
+    amount: line.amount.text(),
+    rounded: line.rounded().text(),
+    status: found.verdict.status(),
+    amounts: found.card.lines.map(it => it.amount),
   }
 }
 

@@ -2,7 +2,7 @@
 import calls { Edit }
 import test_tabs { css }
 import server/scenarios
-import ../share/recipe { Recipe }
+import ../share/recipe { Ingredient, Recipe }
 import ./account { joined }
 import ./cast { Cast }
 import ./main { play }
@@ -67,5 +67,45 @@ test "every screen fits a phone, with the most yields and the longest words" {
     }
 
     expect too_wide == []
+  })
+}
+
+test "a version of the longest recipe can be adjusted on a phone, with its status in sight" {
+  set_time_limit(3m)
+  play(() => {
+    (cast, word) = (Cast(), "W".repeat(77))
+    cast.revise(recipe => {
+      for id in 5..=40 {
+        recipe.ingredients.push(Ingredient {
+          id,
+          name: word,
+          grams: 9,
+          unit: :cup,
+          grams_per_unit: 99,
+        })
+      }
+
+      for edit it in recipe.ingredients { it.name = "{word} {it.id}" }
+      recipe.plural = word
+      recipe.ratios.truncate(1)
+      recipe.ratios[0].second.push(3)
+      recipe.ratios[0].tolerance = 8
+    })
+
+    cast.bo.send(Server.trials.report(cast.start(10, :cups, cast.saved()), :worked, ""))
+    tab = cast.ann.open_tab("/desk/{cast.id}?makes=5&measure=cups")
+    tab.resize(390, 800)
+    expect not tab.overflows_horizontally(css("html"))
+    tab.click("Use that amount")
+    expect tab.count(css(".amounts .adjusted")) == 1 and not tab.overflows_horizontally(css("html"))
+
+    tab.click("Adjust amounts")
+    tab.type("Tablespoons of {word} 20", "1 tbsp")
+    tab.type("Teaspoons of {word} 20", "0 tsp")
+    expect tab.texts(css(".forecast .verdict")) == ["Needs a test"]
+    expect not tab.overflows_horizontally(css(".adjusting"))
+      and not tab.overflows_horizontally(css(".adjusting ul"))
+    parts = tab.bounding_boxes(css(".forecast, .adjusting footer"))
+    expect parts.size == 2 and parts.all(it => it.y >= 0.0 and it.y + it.height <= 800.0)
   })
 }

@@ -44,6 +44,17 @@ pub view VersionPanel(id: Text, inspection: Inspection, may_adjust: Bool, may_te
         </button>
       }
     </header>
+    if inspection.suggested is some(it) {
+      <div class="alert row suggestion">
+        <p>
+          "With " <b>"{it.amount} of {it.name}"</b>
+          " in place of {it.rounded}, this would be “{it.status.label}”."
+        </p>
+        <button on.click={await Server.adjusting.save(id, @decision.seen, it.amounts)}>
+          "Use that amount"
+        </button>
+      </div>
+    }
     <h3 class="eyebrow">"Ratios, on the {if @is_adjusted { "adjusted" } else { "rounded" }} amounts"</h3>
     <ul class="gauges">
       for gauge in inspection.gauges { <RatioGauge gauge={gauge}/> }
