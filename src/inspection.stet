@@ -9,7 +9,7 @@ import ./access
 import ./account
 import ./card { Card, Line, Printed, weight_of_tenth }
 import ./drift { Drift, Proportion }
-import ./folder { Filed, Folder, Judged, find }
+import ./folder { Filed, Folder, Judged }
 import ./leeway
 import ./state { State }
 import ./suggestion
@@ -42,7 +42,13 @@ pub data Gauge {
 }
 
 // One small adjustment that would release a version. `amounts` are those to save, for every line.
-pub data Suggested { name: Text, amount: Text, rounded: Text, status: Status, amounts: List<Amount> }
+pub data Suggested {
+  name: Text,
+  amount: Text,
+  rounded: Text,
+  status: Status,
+  amounts: List<Amount>,
+}
 
 pub data Inspection {
   card: Card,
@@ -62,9 +68,9 @@ export query get(user: User, db: State, id: Text, makes: Yield?, measure: Measur
   }
 
   folder = access.folder(db, user, id)
-  (recipe, judged) = (folder.recipe, folder.judged())
+  recipe = folder.recipe
   offered = if makes is some(it) and folder.yields().has(it) { it } else { recipe.makes }
-  found = find(judged, Version { makes: offered, measure }) else panic("that yield is offered")
+  found = folder.judged_version(Version { makes: offered, measure })
   card = found.card
   tested = match found.verdict {
     :covered(at) | :drifted(at) | :moved(at, _) | :large(some(at)) =>
@@ -85,7 +91,8 @@ export query get(user: User, db: State, id: Text, makes: Yield?, measure: Measur
 
 fn suggest(folder: Folder, waiting: Judged) -> Suggested? {
   found = try suggestion.best(waiting, folder.recipe.ratios, folder.findings())
-  line = found.card.lines.first_where(it => it.adjusted_from is not none) else panic("one is adjusted")
+  line =
+    found.card.lines.first_where(it => it.adjusted_from is not none) else panic("one is adjusted")
   Suggested {
     name: line.ingredient.name,
     amount: line.amount.text(),

@@ -1,8 +1,8 @@
 #!/usr/bin/env python3
 """Fills the built server with a whole cookbook, and reads every screen's data.
 
-One recipe is the largest that's allowed, and has been tested 200 times. It prints how long each
-query takes.
+One recipe is the largest that's allowed, and has been tested 200 times. Another is the hardest to
+adjust. It prints how long each query takes.
 """
 import json
 import os
@@ -88,11 +88,57 @@ def check():
     assert {row[measure]["status"] for row in rows for measure in ["grams", "cups"]} == {"needs_test"}
 
 
+def adjust(recipe_id, makes, measure, added, send=call):
+    """Gives each line its rounded amount, and `added(n)` pieces more."""
+    card = call("inspection/get", id=recipe_id, makes=makes, measure=measure)["card"]
+    rounded = [line.get("adjusted_from") or line["amount"] for line in card["lines"]]
+    amounts = [{"counted": amount["counted"] + added(n)} for n, amount in enumerate(rounded)]
+    status = send("adjusting/forecast", id=recipe_id, version=card["version"], amounts=amounts)["status"]
+    send("adjusting/save", id=recipe_id, seen=card, amounts=amounts)
+    return status
+
+
+def check_adjustments():
+    """All 40 ingredients are pieces in every ratio, and at 500 each has millions of small adjustments."""
+    recipe = {
+        "title": "Sprinkles", "makes": 1, "singular": "tub", "plural": "tubs",
+        "ingredients": [
+            {"id": n, "name": f"Épice {n}", "grams": 20000, "unit": "piece", "grams_per_unit": 0.1}
+            for n in range(40)
+        ],
+        "ratios": [
+            {"id": n, "first": list(range(n + 1)), "second": list(range(n + 1, 40)), "tolerance": 20}
+            for n in range(12)
+        ],
+    }
+    recipe_id = call("recipes/add", recipe=recipe)
+    for makes in [*range(3, 12), 500]:
+        call("offers/add_yield", id=recipe_id, makes=makes)
+    for test in range(50):
+        adjust(recipe_id, 1, "grams", lambda n: 39000 + test if n == 0 else -10000)
+        cook(recipe_id, 1, "grams", "worked", "")
+
+    suggested = timed("inspection/get", id=recipe_id, makes=500, measure="grams")["suggested"]
+    assert (suggested["name"], suggested["status"]) == ("Épice 0", "covered")
+    assert adjust(recipe_id, 500, "grams", lambda n: 20_000_000 if n == 0 else -1, timed) == "covered"
+    for makes in range(2, 12):
+        for measure in ["grams", "cups"]:
+            adjust(recipe_id, makes, measure, lambda n: 1)
+
+    assert len(timed("desk/board", id=recipe_id)["rows"]) == 12
+    assert len(timed("logbook/of_recipe", id=recipe_id)) == 50
+    assert sum(it["releases"] for it in timed("kitchen/get")["wanted"] if it["recipe_id"] == recipe_id) == 22
+    assert len(timed("preview/get", id=recipe_id, draft=recipe | {"makes": 2})["unadjusted"]) == 22
+    timed("offers/remove_yield", id=recipe_id, makes=11, may_lose_adjustments=True)
+    assert len(timed("cookbook/recipe", id=recipe_id)["editions"]) == 2
+
+
 settings = {"ADMIN_EMAIL": ADMIN["email"], "ADMIN_PASSWORD": ADMIN["password"]}
 with open("server.log", "w") as log:
     server = subprocess.Popen([os.environ["PROGRAM"]], env=os.environ | settings, stderr=log)
     try:
         check()
+        check_adjustments()
     finally:
         server.terminate()
         server.wait()
