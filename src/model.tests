@@ -46,7 +46,12 @@ pub type Event =
 pub type History = List<Event> where it.size <= 24
 
 // What someone did at the desk. A test is named by its position in `Model.tests`.
-pub type Call = started(Int, Version) | reported(Int, Outcome) | took_back(Int) | saved(Recipe) | adjusted(Version, List<Amount>)
+pub type Call =
+  | started(Int, Version)
+  | reported(Int, Outcome)
+  | took_back(Int)
+  | saved(Recipe)
+  | adjusted(Version, List<Amount>)
 
 // `recipe` and `adjustments` are the ones that its tester saw.
 pub data Cooked {
@@ -62,7 +67,8 @@ pub data Cooked {
 pub data Told { test: Int, outcome: Outcome, sent: Int }
 
 fn Cooked.new(recipe: Recipe, version: Version, all: [Adjustment], started: Int) -> Cooked {
-  (adjustments, rounded) = (all.filter(it => it.version == version), Card(recipe, version).printed())
+  (adjustments, rounded) =
+    (all.filter(it => it.version == version), Card(recipe, version).printed())
   var lines = copy rounded
   for it in adjustments { lines[position(recipe, it)].amount = it.amount.text() }
   shopping_list = lines.map(line => "{line.amount} of {plain(line.name)}").sorted()
@@ -130,7 +136,8 @@ pub fn Model.apply(edit self, event: Event) -> ignorable List<Call> {
       if recipe.problem() is not none { return [] }
       was = replace(edit @recipe, recipe)
       @adjustments = @adjustments.filter(it => {
-        @yields().has(it.version.makes) and rounded_list(was, it.version) == rounded_list(recipe, it.version)
+        @yields().has(it.version.makes)
+          and rounded_list(was, it.version) == rounded_list(recipe, it.version)
       })
 
       @earlier.push(was)
@@ -161,9 +168,13 @@ fn Model.set_amount(edit self, version: Version, which: Pick, nudge: Nudge) -> L
   line = picked(Card(@recipe, version).lines, which)
   (ingredient_id, rounded) = (line.ingredient.id, line.amount)
   count = rounded.count()
-  amount = rounding.up((count + nudge * max(1, count / 60)).clamp((count + 1) / 2, count * 3 / 2), rounded)
+  amount =
+    rounding.up((count + nudge * max(1, count / 60)).clamp((count + 1) / 2, count * 3 / 2), rounded)
   @adjustments.retain(it => (it.version, it.ingredient_id) != (version, ingredient_id))
-  if amount != rounded { @adjustments.push(Adjustment { version, ingredient_id, rounded, amount }) }
+  if amount != rounded {
+    @adjustments.push(Adjustment { version, ingredient_id, rounded, amount })
+  }
+
   [@saving(version)]
 }
 
@@ -336,7 +347,10 @@ fn Model.owes_a_test(self, version: Version) -> Bool {
   last_failure = own.filter(it => it.outcome is :failed).map(it => it.sent).max() else return false
   not own.any(it => {
     tested = @tests[it.test]
-    it.outcome is :worked and tested.started > last_failure and not @has_failed_since(tested) and not tested.has_large(@recipe.ratios)
+    it.outcome is :worked
+      and tested.started > last_failure
+      and not @has_failed_since(tested)
+      and not tested.has_large(@recipe.ratios)
   })
 }
 

@@ -61,7 +61,10 @@ view Forecast(id: Text, version: Version, amounts: List<Amount>) {
 }
 
 // These are in eighths of a teaspoon.
-const parts_of_a_cup: List<(Int, Text)> = [(96, "¼"), (128, "⅓"), (192, "½"), (256, "⅔"), (288, "¾")]
+const parts_of_a_cup: List<(Int, Text)> = [
+  (96, "¼"), (128, "⅓"), (192, "½"), (256, "⅔"), (288, "¾"),
+]
+
 const teaspoons: List<Int> = [1, 2, 4, 6, 8, 10, 12, 14, 16, 18, 20, 22]
 
 view AmountFields(line: Line, edit typed: TypedAmount) {
@@ -106,13 +109,17 @@ view SpoonFields(name: Text, edit typed: TypedAmount) {
   </label>
   <select aria-label="Part of a cup of {name}" value={edit @typed.in_part_cup}>
     <option value="0">"0 cup"</option>
-    for (eighths, part) in parts_of_a_cup key eighths { <option value="{eighths}">"{part} cup"</option> }
+    for (eighths, part) in parts_of_a_cup key eighths {
+      <option value="{eighths}">"{part} cup"</option>
+    }
   </select>
   <select aria-label="Tablespoons of {name}" value={edit @typed.in_tablespoons}>
     for count in 0..=3 { <option value="{count * tablespoon}">"{count} tbsp"</option> }
   </select>
   <select aria-label="Teaspoons of {name}" value={edit @typed.in_teaspoons}>
     <option value="0">"0 tsp"</option>
-    for eighths in teaspoons { <option value="{eighths}">{Amount.spooned(eighths).text()}</option> }
+    for eighths in teaspoons {
+      <option value="{eighths}">{Amount.spooned(eighths).text()}</option>
+    }
   </select>
 }

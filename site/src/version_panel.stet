@@ -55,7 +55,9 @@ pub view VersionPanel(id: Text, inspection: Inspection, may_adjust: Bool, may_te
         </button>
       </div>
     }
-    <h3 class="eyebrow">"Ratios, on the {if @is_adjusted { "adjusted" } else { "rounded" }} amounts"</h3>
+    <h3 class="eyebrow">
+      "Ratios, on the {if @is_adjusted { "adjusted" } else { "rounded" }} amounts"
+    </h3>
     <ul class="gauges">
       for gauge in inspection.gauges { <RatioGauge gauge={gauge}/> }
     </ul>
@@ -63,7 +65,11 @@ pub view VersionPanel(id: Text, inspection: Inspection, may_adjust: Bool, may_te
     <AmountsTable amounts={inspection.amounts}/>
   </article>
   if @is_adjusting {
-    <dialog.AlertDialog class="adjusting" aria-label="Adjust {inspection.label}" on.close={@is_adjusting = false}>
+    <dialog.AlertDialog
+      class="adjusting"
+      aria-label="Adjust {inspection.label}"
+      on.close={@is_adjusting = false}
+    >
       <AdjustForm
         key={inspection.card}
         id={id}
