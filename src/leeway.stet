@@ -12,16 +12,25 @@ pub spec fn has_large(card: Card, ratios: [Ratio]) -> Bool {
 // This is also true of a line that hasn't been adjusted.
 pub spec fn is_small(line: Line, card: Card, ratios: [Ratio]) -> Bool {
   opaque
-  id = line.ingredient.id
-  rounded = weighs(line.rounded(), line.ingredient)
-  change = (weighs(line.amount, line.ingredient) - rounded).abs()
-  is_within_margin = (any ratio in ratios { is_in(ratio, id) }) and every ratio in ratios {
+  change = (weighs(line.amount, line.ingredient) - weighs(line.rounded(), line.ingredient)).abs()
+  is_small_change(change, line, card, ratios)
+}
+
+spec fn is_small_change(change: Int, line: Line, card: Card, ratios: [Ratio]) -> Bool {
+  (id, rounded) = (line.ingredient.id, weighs(line.rounded(), line.ingredient))
+  is_within_margin(change, rounded, id, ratios)
+    or (change * card.written_for <= moved_beside(id, card, ratios) and change * 4 <= rounded)
+}
+
+spec fn is_within_margin(change: Int, rounded: Int, id: Int, ratios: [Ratio]) -> Bool {
+  if not any ratio in ratios { is_in(ratio, id) } { return change == 0 }
+  every ratio in ratios {
     if is_in(ratio, id) { change * 1_000 <= ratio.tolerance.units * rounded }
   }
+}
 
-  moved =
-    card.lines.sum(it => if is_piece_beside(it, id, ratios) { was_moved_by(it, card) } else { 0 })
-  change == 0 or is_within_margin or (change * card.written_for <= moved and change * 4 <= rounded)
+spec fn moved_beside(id: Int, card: Card, ratios: [Ratio]) -> Int {
+  card.lines.sum(it => if is_piece_beside(it, id, ratios) { was_moved_by(it, card) } else { 0 })
 }
 
 spec fn is_piece_beside(line: Line, id: Int, ratios: [Ratio]) -> Bool {
@@ -65,13 +74,32 @@ pub fn is_large(line: Line, card: Card, ratios: [Ratio]) -> Bool {
 
 // The most that a small adjustment changes this line's weight by.
 pub fn of(line: Line, card: Card, ratios: [Ratio]) -> Int {
+  claim every change: Int {
+    if change >= 0 {
+      (change <= result) == is_small_change(change, line, card, ratios)
+    }
+  }
+
   (id, rounded) = (line.ingredient.id, weigh(line.rounded(), line.ingredient))
-  by_margin = (margin_of(id, ratios)?.units else 0) * rounded / 1_000
-  max(by_margin, min(pieces_moved(id, card, ratios) / card.written_for, rounded / 4))
+  by_pieces = min(pieces_moved(id, card, ratios) / card.written_for, rounded / 4)
+  max(by_margin(rounded, id, ratios), by_pieces)
+}
+
+fn by_margin(rounded: Int, id: Int, ratios: [Ratio]) -> Int {
+  proved require rounded > 0
+  claim result >= 0 and every change: Int {
+    if change >= 0 {
+      (change <= result) == is_within_margin(change, rounded, id, ratios)
+    }
+  }
+
+  (margin_of(id, ratios)?.units else 0) * rounded / 1_000
 }
 
 // It's multiplied by the yield that the recipe was written for, to keep it whole.
 fn pieces_moved(id: Int, card: Card, ratios: [Ratio]) -> Int {
+  claim result == moved_beside(id, card, ratios) and result >= 0
+
   card.lines.sum(line => {
     other = line.ingredient
     if other.unit is :piece and other.id != id and share_a_side(id, other.id, ratios) {

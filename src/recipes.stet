@@ -5,6 +5,7 @@ import server/private_rows { Private }
 import ../share/recipe { Recipe, Yield }
 import ./access
 import ./account
+import ./adjustment
 import ./samples
 import ./state { Entry, State, inside }
 
@@ -27,7 +28,9 @@ export mutation add_samples(user: User, edit db: State, edit tx: Tx) {
   if db.recipes.size() > 0 { fail calls.invalid("The desk already has recipes.") }
   for recipe in samples.all() {
     invariant every id: Text {
-      if db.recipes.row(id) is some(row) { inside(row).recipe.is_sound() }
+      if db.recipes.row(id) is some(row) {
+        inside(row).recipe.is_sound() and inside(row).adjustments.is_empty()
+      }
     }
 
     _ = insert(user, edit db, edit tx, recipe)
@@ -40,6 +43,7 @@ fn insert(user: User, edit db: State, edit tx: Tx, recipe: Recipe) -> Text {
       and db.recipes.differs_only_at(old db.recipes, result)
       and db.recipes.row(result) is some(row)
       and inside(row).recipe == recipe
+      and inside(row).adjustments.is_empty()
   }
 
   check_sound(recipe)
@@ -54,6 +58,16 @@ export mutation update(user: User, edit db: State, id: Text, change: Edit<Recipe
   claim identical(db.trials, old db.trials) and db.recipes.differs_only_at(old db.recipes, id)
   claim if succeeds {
     db.recipes.row(id) is some(row) and inside(row).recipe == result
+  }
+
+  // An adjustment stays just when its version is still offered, with the same rounded amounts.
+  claim if succeeds
+      and (old db).recipes.row(id) is some(before)
+      and db.recipes.row(id) is some(after) {
+    every it in inside(before).adjustments {
+      is_same = adjustment.has_same_rounding(inside(before).recipe, result, it.version)
+      inside(after).adjustments.has(it) == (is_same and inside(after).offers(it.version.makes))
+    }
   }
 
   folder = access.own_folder(db, user, id)
