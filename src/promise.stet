@@ -146,7 +146,6 @@ pub proof fn cover_stays_near(
 
   card = card_with(recipe, version, adjustments)
   if carries_over(tested, card, recipe.ratios) {
-    unfold carryover.has_same_ingredients(tested, card)
     unfold carryover.is_within_margins(tested, card, recipe.ratios)
     prove every now in card.lines {
       tested.lines.first_where(line => carryover.is_one_ingredient(line, now)) is some(line)
