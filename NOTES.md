@@ -65,4 +65,4 @@ A *version* is a recipe at one yield, in grams or in cups. Its amounts are the r
 - A test's sheet is judged in the same way, from its own figures and today's ratios. So changing a ratio can make an adjustment large or small, on a version or on a sheet.
 - A version with a large adjustment is never "Covered". While it needs a test, the reason names its first such ingredient, after any failure that holds it back. A success with one counts only for its very amounts, and its sheet says so even before it has a report.
 - If an unadjusted version needs a test, and one small adjustment would release it, the desk offers its author one that leaves the most room in the tightest ratio, in tenths of a percent. Room is measured from the success that would release it, so amounts that have themselves worked come first.
-- A version loses all its adjustments, for good, when an edit adds, removes or renames an ingredient or changes any of that version's rounded amounts, or when its yield stops being offered. That includes rewriting the recipe for another yield, if the old one isn't among its others. The preview names those versions, and removing a yield that has adjustments asks first.
+- A version loses all its adjustments, for good, when an edit adds, removes or renames an ingredient or changes any of that version's rounded amounts, or when its yield stops being offered. That includes rewriting the recipe for another yield, if the old one isn't among its others. The preview names those versions, and removing a yield that has adjustments asks first, or is refused if the screen hasn't heard of them.

@@ -3,7 +3,7 @@
 A cookbook's testing desk. An author writes a recipe in grams and marks the ratios that matter. The desk scales it to other yields, rounds it to a kitchen scale or to real cups and spoons, and shows how far each ratio drifts. Testers cook a version and say whether it worked, and readers get only the versions that a successful test supports.
 
 - **The cookbook** is for readers, who choose a yield and grams or cups.
-- **The desk** shows where each version stands, and why. Its editor previews what a change would take from readers.
+- **The desk** shows where each version stands, and why. Its editor previews what a change would take from readers. An author can adjust one version's amounts there, and is offered a small adjustment if one would release it.
 - **The kitchen** tells testers which test would release the most. Starting one puts its amounts on a sheet that no later edit can change.
 
 NOTES.md has the rules, and who may do what. They have two limits:
@@ -18,40 +18,46 @@ Open http://127.0.0.1:8081 and sign in. The desk offers three sample recipes, an
 ## What's proved
 - **What readers get.** Both of the cookbook's queries are proved from the saved rows, by the rule in src/promise.stet. A success *stands* if it was started after every failure of its amounts was reported. A reader gets a version just when it's on offer, the recipe isn't shelved, and it's tested or covered. So no version is missing either, and a recipe is only refused or left off the list if it has none.
   - It's tested if a success that stands had the same amounts.
-  - It's covered if its amounts haven't failed, and one success that stands has the same ingredients, with each within its margin and every marked ratio within tolerance. Any failure of that version also has to have been followed by a success of it that stands.
+  - It's covered if its amounts haven't failed, and one success that stands has the same ingredients, with each within its margin and every marked ratio within tolerance. Any failure of that version also has to have been followed by a success of it that stands. Neither the version nor those successes may have a large adjustment.
 - **What they never get.**
   - Amounts that failed, unless a test that was started after that report has made them work.
   - Amounts that nobody has made work, if the recipe has moved past a margin from every success.
   - Amounts that nobody has made work, of a version that failed, unless a test of that version that was started after the report has worked.
   - A list of ingredients that no tester has made work.
-- **What that doesn't promise.** "Started" is when the tester pressed "Start a test", and not when they cooked. The order of starts and reports is read from their ids, and that those are made in order is only tested. The margins go by the tolerances that the recipe has now, so an author can widen them, up to 50%.
-- **Ratios.** They're worked out from what the rounded amounts weigh, for the version and for the test, and those are the amounts that get printed. The figure on a gauge is within its tolerance just when the exact drift is.
-- **Rounding.** Each amount on a card is the nearest to the scaled quantity that the scale or the spoons have, and halfway rounds up. Eggs and other pieces are whole, and nothing rounds to zero. The cups, tablespoons and teaspoons of an amount add up to it. Turning those numbers into text is only tested.
-- **What a reader can't tell.** For a given recipe, the tests only show in which versions are released, and in which of those were cooked exactly. So its page doesn't depend on who tested it, when, or what they wrote. It has no amounts but the released ones, and its refusal is always the same. The desk's queries can't open a recipe or a test for anyone below a tester. The list's order, its line of yields, and other routes' replies are only tested.
+  - A large adjustment, unless a tester has made exactly those amounts work. Nor any other amounts on the strength of such a test.
+- **What that doesn't promise.** "Started" is when the tester pressed "Start a test", and not when they cooked. The order of starts and reports is read from their ids, and that those are made in order is only tested. The margins go by the tolerances that the recipe has now, so an author can widen them, up to 50%. That can also make a large adjustment small.
+- **Ratios.** They're worked out from what the rounded or adjusted amounts weigh, for the version and for the test, and those are the amounts that get printed. The figure on a gauge is within its tolerance just when the exact drift is.
+- **Rounding.** Each amount that isn't adjusted is the nearest to the scaled quantity that the scale or the spoons have, and halfway rounds up. Eggs and other pieces are whole, and nothing rounds to zero. The cups, tablespoons and teaspoons of an amount add up to it. Turning those numbers into text is only tested.
+- **Adjustments.** Every adjusted amount is one that the scale or the spoons have, or a whole number of pieces, and is from half to double the rounded one. It's found to be large just when NOTES.md says so.
+  - A save works just when the recipe's author sends such amounts for an offered version, with its current card. The version then has those amounts, and no other version or test changes.
+  - An edit keeps an adjustment just when its version is still offered, with the same ingredients and rounded amounts.
+  - No mutation keeps one past such a change or the removal of its yield, or adds one against an amount that rounding doesn't give.
+- **What a reader can't tell.** For a given recipe, the tests only show in which versions are released, and in which of those were cooked exactly. Its adjustments only show in the released amounts. So its page doesn't depend on who tested it, when, or what they wrote. It has no amounts but the released ones, and its refusal is always the same. The desk's queries can't open a recipe or a test for anyone below a tester. The list's order, its line of yields, and other routes' replies are only tested.
 - **A tester's calls.** A test starts just when a tester sends the current amounts of a version that's on offer, and it's saved with those. The desk's reply has the same amounts in its table as in the card to send, and a test's sheet has the saved ones. A report is saved with the outcome and notes that were sent. Reporting, taking back and giving up work just when they should. None of the four calls touches another test.
-- **Saved data, for every mutation.** A test starts with no report, on a version that's on offer, with the recipe's amounts as they are then. Those never change, and a report can only be changed by taking it back. A recipe's ratios fit its ingredients. Only its tester changes a test, only its author changes a recipe, and only its author or an admin shelves one.
-- **The desk's reasons.** An ingredient is only found to be added or removed since a test if one of the two lists lacks it, and only found to have moved too far if it's past its margin. A version is only held back by a failure of its own that's still in force. The wording is only tested.
+- **Saved data, for every mutation.** A test starts with no report, on a version that's on offer, with that version's amounts as they are then. Those never change, and a report can only be changed by taking it back. A recipe's ratios fit its ingredients. Only its tester changes a test, only its author changes a recipe, and only its author or an admin shelves one.
+- **The desk's reasons.** An ingredient is only found to be added or removed since a test if one of the two lists lacks it, and only found to have moved too far if it's past its margin. A version is only held back by a failure of its own that's still in force. An ingredient is only found to have a large adjustment if it has one. The wording is only tested.
 
 The proofs are about calls that return, and stop at the server's reply. They take Stet's word for the store, for who is signed in, and for which names are the same. The rules for saved data cover changes, and not rows that another release saved.
 
-The compiler checks that only three functions in src/access.stet, and the store's rules, can look inside a saved recipe or test. That only an author or an admin sets someone else's name is checked on every save.
+The compiler checks that only three functions in src/access.stet, and the store's rules, can look inside a saved recipe or test. That only an author or an admin sets someone else's name is checked on every save. That a suggested adjustment is small, and would release its version, is checked on every call.
 
 ## What's only tested
-Everything else. That includes every screen, the desk's lists and its other explanations, which success is named as the nearest, the editor's preview and its remark on a weight, a sheet's warning that it can't undo a failure, when "Start a test" leads back to an open test, the kitchen's suggestions and accounts.
+Everything else. That includes every screen, the desk's lists and its other explanations, which success is named as the nearest, the editor's preview and its remark on a weight, a sheet's warnings, the status that's shown before an adjustment is saved, reading what an author types, that the best adjustment is suggested whenever there is one, when "Start a test" leads back to an open test, the kitchen's suggestions and accounts.
 
-- src/model.tests is a plain model that reads only the printed amounts. Random histories of edits, tests, late reports and reports that are taken back or sent again are checked against it, both on the rules alone and through the server with a crash. So are the kitchen's counts, by cooking what it suggests.
-- src/muffins.tests takes the sample muffins through edits, failures and retests, at the desk and in the cookbook.
+- src/model.tests is a plain model that reads only the printed amounts. Random histories of edits, adjustments, tests, late reports and reports that are taken back or sent again are checked against it, both on the rules alone and through the server with a crash. So are the kitchen's counts, by cooking what it suggests.
+- src/muffins.tests takes the sample muffins through edits, failures and retests, at the desk and in the cookbook. src/adjusting.tests and src/adjusting_page.tests take them through adjustments.
+- Suggested adjustments are compared with trying every small adjustment of every line.
 - Printed amounts are read back, and have to give the amount that was checked.
-- Pairs of runs that differ by a secret show that readers can't see an unreleased recipe, who tested a recipe or what they wrote. Nor can they see that a released recipe has other versions waiting, being cooked or failed, or what their amounts are.
+- Pairs of runs that differ by a secret show that readers can't see an unreleased recipe, who tested a recipe or what they wrote. Nor can they see that a released recipe has other versions waiting, adjusted, being cooked or failed, or what their amounts are.
 - Scenes cover each role, stale screens, races, lost replies, crashes and a clock that's put back.
 - Random edits under an open page check that a reader is warned of changed amounts, and that a tester's press only starts the amounts that they chose.
 - The main screens are opened at a phone's width, with the most yields and the longest words.
-- test/large_desk.py runs the built server with 151 recipes.
+- test/large_desk.py runs the built server with 152 recipes, and adjusts one that has 40 ingredients at a yield of 500.
 
 ## Finding your way
-The rules are pure functions in src/, and each builds on the one before: rounding, card, drift, carryover, verdict, folder and published. promise.stet says what they have to add up to, and never runs. state.stet has what's saved, and access.stet says who may see it. The files that routes.stet lists are what the screens in site/src/ call, and share/ has what both sides need. After a saved type changes, run `stet accept`.
+The rules are pure functions in src/, and each builds on the one before: rounding, card, adjustment, drift, carryover, leeway, verdict, folder, and then published and suggestion. promise.stet says what they have to add up to, and never runs. state.stet has what's saved, and access.stet says who may see it. The files that routes.stet lists are what the screens in site/src/ call, and share/ has what both sides need. After a saved type changes, run `stet accept`.
 
-The page uses Stet's data table, sortable list, comboboxes, dialog, icons, avatars and relative times. It leaves out tabs, since a version is chosen by two things at once and has its own address, and diff_view, since a test is compared with the recipe by its ratios and not by its text. There are no toasts or tooltips, as each result and explanation is shown in place. People keeps the starter's list.
+The page uses Stet's data table, sortable list, comboboxes, dialog, icons, avatars and relative times. It leaves out tabs, since a version is chosen by two things at once and has its own address, and diff_view, since a test is compared with the recipe by its ratios and not by its text. There are no toasts or tooltips, as each result and explanation is shown in place. People keeps the starter's list, and the form for adjusting is a plain list of fields.
 
 ## Putting it online
 Stet's pages are experimental.
