@@ -1,7 +1,7 @@
 # Notes
 
 ## Open questions
-None.
+- **Should a reader get brackets from a version that isn't released?** The ticket for both measures follows *each* amount with the other measure's, but a yield can be released in one measure alone, as 6 sample muffins are in grams. Brackets there would show untested or failed amounts, which the rules below forbid. So that page has no brackets until the other measure is released too.
 
 ## Rules that must always hold
 A *version* is a recipe at one yield, in grams or in cups. Its amounts are the rounded ones, apart from any that its author has *adjusted*.
@@ -19,7 +19,9 @@ A *version* is a recipe at one yield, in grams or in cups. Its amounts are the r
 - A test's amounts are the ones that its tester saw when they started it, and nothing ever changes them.
 - Only its tester can report on a test, take the report back or give the test up.
 - Only its author can change a recipe.
-- Readers can't see untested amounts, or who tested what and what they wrote.
+- Readers can't see untested amounts, even in brackets, or who tested what and what they wrote.
+- An amount in brackets is exactly the one that the same yield has in the other measure, with any adjustment. It's never converted from the amount before it.
+- A test's sheet has only the measure that's being tested.
 
 | Who | May |
 |-|-|
@@ -56,6 +58,15 @@ A *version* is a recipe at one yield, in grams or in cups. Its amounts are the r
 - If the amounts that a tester has open at the desk change, or the recipe's own yield takes the place of one that's no longer offered, their next press of "Start a test" only says so.
 - If the version that a reader has open is withdrawn, the page says so, and never puts another in its place. If a version has other amounts than the page has shown for it before, even if it was withdrawn in between, the page says that too, until the reader dismisses that or reloads.
 - A recipe is never deleted. Shelving it hides it from readers and stops new tests, though one that has begun can still be reported. An author may put back a recipe that an admin shelved, so an admin who wants it to stay out has to demote or disable them.
+
+### Both measures
+- In the cookbook, each amount is followed by the same yield's in the other measure, in lighter brackets, if that version is released too. Where the two read the same, the amount is given once.
+- A list that has brackets says to follow one measure all the way through. It also has the note about level US cups and spoons, as every list in cups does. The printed page has the brackets and both notes.
+- The line above the list, which says whether the amounts were tested or are covered, is about the chosen measure.
+- A version's amounts count as shown whether they came first or in brackets, and even where they were given once. So a change to either measure gives the warning on both pages, and "Got it" dismisses it for both.
+- A line's tick is cleared if its amount changes, or if the other measure's isn't the one that the page last showed. Brackets that only appear, go, or come back as they were give no warning of a change, and clear no tick.
+- If the other measure is withdrawn after the page has shown it, the brackets go and the page says so.
+- On a phone, the brackets may go on a line of their own.
 
 ### Adjustments
 - An author can set any of an offered version's amounts, and put back one or all, even while the recipe is shelved. They see the status that it would have before they save. The desk marks each adjusted line and shows its rounded amount. Readers, and a test's sheet, just have the amounts.
