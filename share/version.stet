@@ -10,6 +10,10 @@ pub fn Version.text(self, recipe: Recipe) -> Text {
   "{recipe.yield_text(@makes)} in {@measure.name}"
 }
 
+pub fn Version.in_other_measure(self) -> Version {
+  Version { makes: @makes, measure: if @measure is :grams { :cups } else { :grams } }
+}
+
 // What a tester says about a version that they've cooked.
 pub type Outcome = worked | failed
 

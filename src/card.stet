@@ -1,6 +1,7 @@
 // A card has the amounts of one version, which are what a cook would really use. A new card has the
 // rounded ones, and adjustment.stet puts an author's own in their place.
 import ../share/amount { Amount, cup }
+import ../share/printed { Printed }
 import ../share/recipe { Ingredient, Recipe, Yield }
 import ../share/version { Measure, Version }
 import ./rounding
@@ -126,9 +127,6 @@ pub fn Card.weight_of(self, ids: [Int]) -> Int {
 
   @lines.sum(line => if ids.has(line.ingredient.id) { line.weight() } else { 0 })
 }
-
-// All that a cook is shown of a line.
-pub data Printed { name: Text, amount: Text }
 
 pub fn Card.printed(self) -> List<Printed> {
   claim never panics

@@ -1,11 +1,12 @@
 // The record of tests, as testers and authors read it.
 import fields
 import server/backend { User }
+import ../share/printed { Printed }
 import ../share/recipe { Ratio }
 import ../share/version { Outcome }
 import ./access
 import ./account
-import ./card { Card, Printed }
+import ./card { Card }
 import ./carryover
 import ./folder { Filed, Folder }
 import ./leeway

@@ -2,10 +2,11 @@
 // by the printed text alone, as a cook with a calculator would. It shares no code with the weights,
 // the drift, the carryover, the leeway or the verdict.
 import ../share/amount { Amount, measure_out }
+import ../share/printed { Printed }
 import ../share/recipe { Ingredient, Ratio, Recipe, Tenths, Tolerance, Yield, pancakes }
 import ../share/version { Measure, Outcome, Version }
 import ./adjustment { Adjustment }
-import ./card { Card, Printed }
+import ./card { Card }
 import ./published { Edition }
 import ./rounding
 

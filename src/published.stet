@@ -1,7 +1,7 @@
 // All of a recipe that a reader may see. It has no tests, and no amounts but the released ones.
+import ../share/printed { Printed }
 import ../share/recipe { Yield }
 import ../share/version { Version }
-import ./card { Printed }
 import ./folder { Folder }
 import ./leeway { has_large }
 import ./promise

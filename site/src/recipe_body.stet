@@ -1,7 +1,14 @@
-// The ingredients and the method, laid out to cook from. Readers and testers get the same thing.
-import ../../src/card { Printed }
+// The ingredients and the method, laid out to cook from. Readers and testers get the same thing,
+// except that only readers get brackets and notes.
+import ../../share/printed { Printed }
 
-pub view RecipeBody(lines: List<Printed>, method: Str) {
+// `others` are the same yield's lines in the other measure, and `notes` go under the list.
+pub view RecipeBody(
+  lines: List<Printed>,
+  method: Str,
+  others: List<Printed> = [],
+  notes: List<Text> = [],
+) {
   live steps = method.lines().filter(step => not step.is_blank()).map(step => Text(step))
 
   <div class="recipe-body">
@@ -9,8 +16,11 @@ pub view RecipeBody(lines: List<Printed>, method: Str) {
       <h2>"Ingredients"</h2>
       <ul class="ingredients">
         // A tick is for one amount, so it's cleared if the amount changes.
-        for line in lines key (line.name, line.amount) { <IngredientLine line={line}/> }
+        for line in lines key (line.name, line.amount) {
+          <IngredientLine line={line} bracketed={line.in_brackets(others)}/>
+        }
       </ul>
+      for note in notes { <p class="muted hint">{note}</p> }
     </div>
     if not @steps.is_empty() {
       <div>
@@ -23,7 +33,7 @@ pub view RecipeBody(lines: List<Printed>, method: Str) {
   </div>
 }
 
-view IngredientLine(line: Printed) {
+view IngredientLine(line: Printed, bracketed: Text?) {
   var is_added = false
 
   <li>
@@ -31,7 +41,10 @@ view IngredientLine(line: Printed) {
       <input type="checkbox" checked={edit @is_added} data-never-store=""/>
       <span class="name">{line.name}</span>
       <span class="leader"></span>
-      <b>{line.amount}</b>
+      <span class="amount">
+        <b>{line.amount}</b>
+        if bracketed is some(other) { " " <span class="bracketed">"({other})"</span> }
+      </span>
     </label>
   </li>
 }

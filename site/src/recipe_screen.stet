@@ -1,9 +1,9 @@
 // A recipe as a reader gets it. The address says which version is chosen.
 import icons { Icon }
 import router
+import ../../share/printed { Printed }
 import ../../share/recipe { Yield }
 import ../../share/version { Measure, Version }
-import ../../src/card { Printed }
 import ../../src/cookbook
 import ../../src/published { Edition, Published }
 import ./addresses
@@ -38,7 +38,13 @@ view RecipeScreen(
       measure={@chosen?.version.measure else measure}
     />
     if @chosen is some(edition) {
-      <EditionBody key={edition.version} id={id} edition={edition} method={@recipe.method}/>
+      <EditionBody
+        key={edition.version}
+        id={id}
+        edition={edition}
+        other={other_edition(@recipe, edition.version)}
+        method={@recipe.method}
+      />
     } else {
       <p class="alert warning" role="status">
         "That version isn't available right now. Choose another above."
@@ -47,7 +53,9 @@ view RecipeScreen(
   </article>
 }
 
-view EditionBody(id: Text, edition: Edition, method: Str) {
+view EditionBody(id: Text, edition: Edition, other: Edition?, method: Str) {
+  live others = other?.lines else []
+
   <p class="assurance">
     <Icon name={icons.badge_check}/>
     <span>
@@ -60,10 +68,26 @@ view EditionBody(id: Text, edition: Edition, method: Str) {
     </span>
   </p>
   <ChangeWarning listing={Listing { id, version: edition.version, lines: edition.lines }}/>
-  <RecipeBody lines={edition.lines} method={method}/>
-  if edition.version.measure is :cups {
-    <p class="muted hint">"These are level US cups and spoons."</p>
+  <RecipeBody
+    lines={edition.lines}
+    method={method}
+    others={@others}
+    notes={notes_for(edition, @others)}
+  />
+}
+
+fn notes_for(edition: Edition, others: [Printed]) -> List<Text> {
+  has_brackets = edition.lines.any(line => line.in_brackets(others) is not none)
+  var notes = List<Text>()
+  if has_brackets {
+    notes.push("Follow one measure all the way through. The two aren't exact conversions of each other.")
   }
+
+  if has_brackets or edition.version.measure is :cups {
+    notes.push("These are level US cups and spoons.")
+  }
+
+  notes
 }
 
 data Listing { id: Text, version: Version, lines: List<Printed> }
@@ -99,6 +123,11 @@ fn first_edition(recipe: Published, makes: Yield, measure: Measure?) -> Edition?
   recipe.editions.first_where(it => {
     it.version.makes == makes and (measure is none or measure == it.version.measure)
   })
+}
+
+// Returns none if the other measure isn't released, since readers mustn't see its amounts then.
+fn other_edition(recipe: Published, version: Version) -> Edition? {
+  recipe.editions.first_where(it => it.version == version.in_other_measure())
 }
 
 view VersionPicker(recipe: Published, makes: Yield, measure: Measure?) {

@@ -1,0 +1,170 @@
+// The other measure, in brackets after each amount in the cookbook.
+import test_tabs { BrowserTab, css }
+import server/scenarios { becomes_true }
+import ../share/recipe { Ingredient, Recipe, Yield, pancakes }
+import ../share/version { Measure }
+import ./account { joined }
+import ./adjusting { adjust, inspect, muffins }
+import ./cast { Cast }
+import ./main { play }
+import ./muffins as desk_steps { cook }
+import ./offers
+
+with scenarios, test_tabs
+
+const one_measure =
+  "Follow one measure all the way through. The two aren't exact conversions of each other."
+
+const level_cups = "These are level US cups and spoons."
+
+fn open_as_reader(cast: Cast, makes: Yield, measure: Measure) -> BrowserTab {
+  joined("rae").open_tab("/recipes/{cast.id}?makes={makes}&measure={measure.name}")
+}
+
+fn amounts(tab: BrowserTab) -> List<Text> { tab.texts(css(".ingredients .amount")) }
+
+fn notes(tab: BrowserTab) -> List<Text> { tab.texts(css(".hint")) }
+
+test "each amount is followed by the other measure's, unless the two read the same" {
+  play(() => {
+    tab = open_as_reader(muffins(), 12, :grams)
+    expect amounts(tab) == [
+      "310 g (2½ cups + 1 tbsp)", "160 g (¾ cup + 1 tbsp)", "12 g (1 tbsp)", "3 g (½ tsp)",
+      "230 g (¾ cup + 3 tbsp)", "2", "110 g (½ cup)", "225 g (1½ cups)",
+    ]
+
+    expect tab.texts(css(".ingredients b"))[0] == "310 g"
+      and notes(tab) == [one_measure, level_cups]
+
+    tab.click("Cups")
+    expect amounts(tab) == [
+      "2½ cups + 1 tbsp (310 g)", "¾ cup + 1 tbsp (160 g)", "1 tbsp (12 g)", "½ tsp (3 g)",
+      "¾ cup + 3 tbsp (230 g)", "2", "½ cup (110 g)", "1½ cups (225 g)",
+    ]
+
+    expect tab.texts(css(".ingredients b"))[0] == "2½ cups + 1 tbsp"
+      and notes(tab) == [one_measure, level_cups]
+  })
+}
+
+test "the printed page has the brackets and both notes" {
+  set_time_limit(2m)  // Print styles need a real browser.
+  play(() => {
+    tab = open_as_reader(muffins(), 12, :grams)
+    on_screen = amounts(tab)
+    tab.set_printing(true)
+    expect not tab.is_visible("Cups")
+    expect amounts(tab) == on_screen and on_screen[6] == "110 g (½ cup)"
+    expect notes(tab) == [one_measure, level_cups]
+  })
+}
+
+test "brackets have the other measure's adjustment, and never a conversion" {
+  play(() => {
+    cast = muffins()
+    desk = cast.ann.open_tab("/desk/{cast.id}?makes=6&measure=cups", browser: "Ann's")
+    desk.click("Use that amount")
+    expect desk.texts(css(".amounts tbody tr:nth-child(7) td"))[2] == "52 g"
+    tab = open_as_reader(cast, 6, :grams)
+    expect amounts(tab)[6] == "55 g (3 tbsp + 2 tsp)"
+    tab.click("Cups")
+    expect amounts(tab)[6] == "3 tbsp + 2 tsp (55 g)"
+  })
+}
+
+test "eggs get brackets if the two measures have different numbers" {
+  play(() => {
+    cast = muffins()
+    adjust(cast, 24, :grams, [(:eggs, :counted(5))])
+    cook(cast, 24, :grams, :worked)
+    tab = open_as_reader(cast, 24, :grams)
+    expect amounts(tab)[5] == "5 (4)"
+    tab.click("Cups")
+    expect amounts(tab)[5] == "4 (5)"
+  })
+}
+
+test "a measure that needs a test isn't shown in brackets, until it's released" {
+  play(() => {
+    cast = muffins()
+    expect inspect(cast, 6, :cups).status == :needs_test
+    tab = open_as_reader(cast, 6, :grams)
+    expect amounts(tab) == ["155 g", "80 g", "6 g", "1.5 g", "115 g", "1", "55 g", "113 g"]
+    expect notes(tab) == [] and tab.count(css(".alert")) == 0
+
+    cook(cast, 6, :cups, :worked)
+    expect becomes_true(15s, () => amounts(tab)[6] == "55 g (3 tbsp + 2½ tsp)")
+    expect notes(tab) == [one_measure, level_cups]
+  })
+}
+
+test "a measure that has failed isn't shown in brackets" {
+  play(() => {
+    cast = muffins()
+    cook(cast, 24, :grams, :failed)
+    tab = open_as_reader(cast, 24, :cups)
+    expect amounts(tab)[1] == "1½ cups + 2 tbsp" and tab.count(css(".bracketed")) == 0
+    expect notes(tab) == [level_cups]
+  })
+}
+
+test "a test's sheet has only the measure that's being tested" {
+  play(() => {
+    cast = muffins()
+    tab = cast.bo.open_tab("/desk/{cast.id}?makes=12&measure=cups")
+    tab.click("Start a test")
+    expect amounts(tab) == [
+      "2½ cups + 1 tbsp", "¾ cup + 1 tbsp", "1 tbsp", "½ tsp", "¾ cup + 3 tbsp", "2", "½ cup",
+      "1½ cups",
+    ]
+
+    expect not tab.is_visible(one_measure)
+  })
+}
+
+test "a phone shows all of both measures, at the largest yield" {
+  set_time_limit(2m)  // Layout needs a real browser.
+  play(() => {
+    cast = muffins()
+    cast.ann.send(Server.offers.add_yield(cast.id, 500))
+    tab = open_as_reader(cast, 500, :grams)
+    expect amounts(tab)[0] == "12,917 g (107⅔ cups)"
+      and amounts(tab)[2] == "500 g (2½ cups + 2 tbsp)"
+    check_fits_a_phone(tab, 15)
+  })
+}
+
+test "a phone shows all of both measures, with the most and the longest names and amounts" {
+  set_time_limit(2m)
+  play(() => {
+    ingredients = List.filled_by(40, at => Ingredient {
+      id: at + 1,
+      name: "{"W".repeat(77)} {at}",
+      grams: 20_000,
+      unit: :cup,
+      grams_per_unit: 0.3,
+    })
+
+    cast = Cast(Recipe { ..pancakes(), makes: 1, ingredients })
+    cast.ann.send(Server.offers.add_yield(cast.id, 500))
+    cook(cast, 1, :grams, :worked)
+    tab = open_as_reader(cast, 500, :grams)
+    expect amounts(tab) == List.filled(40, Text("10,000,000 g (33,333,333⅓ cups)"))
+    check_fits_a_phone(tab, 80)
+  })
+}
+
+// `count` is how many amounts there are, in brackets or not.
+fn check_fits_a_phone(tab: BrowserTab, count: Int) {
+  for width in [390, 320] {
+    tab.resize(width, 800)
+    for measure in ["Grams", "Cups"] {
+      tab.click(measure)
+      expect not tab.overflows_horizontally(css("html"))
+      list = tab.bounding_box(css(".ingredients"))
+      parts = tab.bounding_boxes(css(".ingredients :is(b, .bracketed)"))
+      expect parts.size == count
+        and parts.all(it => it.x >= list.x and it.x + it.width <= list.x + list.width + 0.5)
+    }
+  }
+}
