@@ -1,10 +1,11 @@
 // The other measure, in brackets after each amount in the cookbook.
 import test_tabs { BrowserTab, css }
-import server/scenarios { becomes_true }
+import server/scenarios { becomes_true, wait }
+import ../share/amount { Amount }
 import ../share/recipe { Ingredient, Recipe, Yield, pancakes }
-import ../share/version { Measure }
+import ../share/version { Measure, Outcome }
 import ./account { joined }
-import ./adjusting { adjust, inspect, muffins }
+import ./adjusting { adjust, grams, inspect, muffins }
 import ./cast { Cast }
 import ./main { play }
 import ./muffins as desk_steps { cook }
@@ -107,6 +108,98 @@ test "a measure that has failed isn't shown in brackets" {
     expect notes(tab) == [level_cups]
   })
 }
+
+// ## Changes under an open page
+
+const has_changed = "The author has changed these ingredients since you first saw them."
+
+fn tick_box(line: Int) -> Text { css(".ingredients li:nth-child({line + 1}) input") }
+
+fn tick(tab: BrowserTab, lines: [Int]) {
+  for line in lines { tab.click(tick_box(line)) }
+}
+
+fn ticked(tab: BrowserTab) -> List<Int> {
+  var lines = List<Int>()
+  for line in 0..8 {
+    if tab.is_checked(tick_box(line)) { lines.push(line) }
+  }
+
+  lines
+}
+
+test "a change in brackets gives the warning, and clears just that line's tick" {
+  play(() => {
+    cast = muffins()
+    tab = open_as_reader(cast, 24, :cups)
+    tick(tab, [0, 1])
+    expect amounts(tab)[1] == "1½ cups + 2 tbsp (320 g)" and not tab.is_visible(has_changed)
+    adjust(cast, 24, :grams, [(:sugar, grams(336)), (:butter, grams(231))])
+    expect becomes_true(15s, () => amounts(tab)[1] == "1½ cups + 2 tbsp (336 g)")
+    expect tab.is_visible(has_changed) and ticked(tab) == [0]
+
+    // The reader has seen the grams, if only in brackets.
+    tab.click("Grams")
+    tab.click("Got it")
+    tab.click("Cups")
+    expect not tab.is_visible(has_changed)
+
+    // Even a change back is news.
+    tick(tab, [0, 1])
+    adjust(cast, 24, :grams, [(:sugar, grams(320)), (:butter, grams(220))])
+    expect becomes_true(15s, () => amounts(tab)[1] == "1½ cups + 2 tbsp (320 g)")
+    expect tab.is_visible(has_changed) and ticked(tab) == [0]
+  })
+}
+
+test "brackets that only appear, go or come back as they were aren't a change" {
+  play(() => {
+    cast = muffins()
+    tab = open_as_reader(cast, 6, :grams)
+    tick(tab, [0, 5, 6])
+    for (outcome, brackets) in [(Outcome.worked, 7), (:failed, 0), (:worked, 7)] {
+      cook(cast, 6, :cups, outcome)
+      expect becomes_true(15s, () => tab.count(css(".bracketed")) == brackets)
+      expect not tab.is_visible(has_changed) and ticked(tab) == [0, 5, 6]
+    }
+  })
+}
+
+test "brackets that come back with another amount are a change, even from one that was given once" {
+  play(() => {
+    cast = muffins()
+    tab = open_as_reader(cast, 24, :cups)
+    for (eggs, was, now) in [(Amount.counted(5), "4", "4 (5)"), (:counted(4), "4 (5)", "4")] {
+      expect amounts(tab)[5] == was
+      if eggs == :counted(5) { tick(tab, [0]) }
+      tick(tab, [5])
+      adjust(cast, 24, :grams, [(:eggs, eggs)])
+      wait(5s)
+      cook(cast, 24, :grams, :worked)
+      expect becomes_true(15s, () => amounts(tab)[5] == now and tab.count(css(".bracketed")) >= 7)
+      expect tab.is_visible(has_changed) and ticked(tab) == [0]
+      tab.click("Got it")
+    }
+  })
+}
+
+test "a tick that's made while the brackets are away is cleared if they come back changed" {
+  play(() => {
+    cast = muffins()
+    tab = open_as_reader(cast, 24, :cups)
+    adjust(cast, 24, :grams, [(:sugar, grams(400))])
+    expect becomes_true(15s, () => tab.count(css(".bracketed")) == 0)
+    tab.click("12 muffins")
+    tab.click("24 muffins")
+    tick(tab, [0, 1])
+    expect not tab.is_visible(has_changed)
+    cook(cast, 24, :grams, :worked)
+    expect becomes_true(15s, () => amounts(tab)[1] == "1½ cups + 2 tbsp (400 g)")
+    expect tab.is_visible(has_changed) and ticked(tab) == [0]
+  })
+}
+
+// ## A test's sheet, and a phone
 
 test "a test's sheet has only the measure that's being tested" {
   play(() => {

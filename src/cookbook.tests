@@ -11,6 +11,7 @@ import ./cast { Cast }
 import ./inspection
 import ./main { play }
 import ./model { Call, History, Model }
+import ./muffins { cook }
 import ./recipes
 import ./trials
 import ./logbook
@@ -102,17 +103,29 @@ test "a reader is still told if the new amounts had to wait for a test" with tes
 // Of the three amounts of milk, a test of the first covers the second, and not the third.
 type Milk = Int where 0 <= it <= 2
 
+// The lines on the page, under the name of their measure. A list has none in the other measure
+// unless it has brackets, and then an amount without them is the same in both.
+fn shown_by_measure(tab: BrowserTab) -> List<(Text, List<Text>)> {
+  (own, amounts) = (tab.texts(css(".ingredients b")), tab.texts(css(".ingredients .amount")))
+  if own.is_empty() { return [] }
+  (chosen, other) = if tab.address().contains("grams") { ("g", "cups") } else { ("cups", "g") }
+  if amounts == own { return [(chosen, own)] }
+  [(chosen, own), (other, amounts.map(it => Text(it.cut('(').1?.strip_suffix(")") else it)))]
+}
+
 type Interruption =
   | edit_milk(Milk)
   | edit_and_test(Milk)
   | test_fails
+  | test_cups(Outcome)
+  | adjust_grams(Milk)
   | toggle_shelved
   | switch_measure
   | browse_and_return
 
 type Interruptions = List<Interruption> where it.size <= 12
 
-test "a reader is warned just when they've seen other amounts for the version that's open" (
+test "a reader is warned just when they've seen other amounts for the yield that's open" (
   interruptions: Interruptions,
 ) with test_tabs {
   set_time_limit(2m)
@@ -120,19 +133,25 @@ test "a reader is warned just when they've seen other amounts for the version th
     cast = Cast()
     cast.cook(10, :grams, :worked)
     tab = joined("rae").open_tab("/recipes/{cast.id}")
-    var seen = List<(Text, List<Text>)>(), is_shelved = false
-    seen.push((tab.address(), ingredients(tab)))
+    var seen = shown_by_measure(tab), is_shelved = false
     for interruption in interruptions {
       if interruption is :edit_milk(milk) | :edit_and_test(milk) {
         cast.revise(it => it.ingredients[1].grams = Tenths([300, 310, 400][milk]))
         wait(5s)
-        seen.push((tab.address(), ingredients(tab)))
+        seen.append(shown_by_measure(tab))
       }
 
       match interruption {
         :edit_and_test(_) | :test_fails if not is_shelved => {
           outcome: Outcome = if interruption is :test_fails { :failed } else { :worked }
-          cast.bo.send(Server.trials.report(cast.start(10, :grams, cast.saved()), outcome, ""))
+          cook(cast, 10, :grams, outcome)
+        }
+        :test_cups(outcome) if not is_shelved => cook(cast, 10, :cups, outcome)
+        :adjust_grams(milk) => {
+          card = cast.ann.send(Server.inspection.get(cast.id, 10, :grams)).card
+          var amounts = card.lines.map(it => it.amount)
+          amounts[1] = :weighed([3_000, 3_100, 4_000][milk])
+          cast.ann.send(Server.adjusting.save(cast.id, Seen.of(card), amounts))
         }
         :toggle_shelved => {
           is_shelved = not is_shelved
@@ -150,13 +169,10 @@ test "a reader is warned just when they've seen other amounts for the version th
       }
 
       wait(5s)
-      (here, shown) = (tab.address(), ingredients(tab))
-      has_changed = not shown.is_empty()
-        and seen.any(
-          ((address, lines)) => address == here and not lines.is_empty() and lines != shown
-        )
+      shown = shown_by_measure(tab)
+      seen.extend(shown)
+      has_changed = not shown.is_empty() and seen.any(a => seen.any(b => a.0 == b.0 and a.1 != b.1))
       expect tab.has_text(css("main"), "The author has changed these ingredients") == has_changed
-      seen.push((here, shown))
     }
   })
 }

@@ -55,6 +55,11 @@ view RecipeScreen(
 
 view EditionBody(id: Text, edition: Edition, other: Edition?, method: Str) {
   live others = other?.lines else []
+  live listing = Listing { id, version: edition.version, lines: edition.lines }
+
+  // Someone may be cooking from the brackets, so what they said still matters once they're gone.
+  live last_other = other.map(it => Listing { id, version: it.version, lines: it.lines })
+    else @seen.last_where(it => it.id == id and it.version == edition.version.in_other_measure())
 
   <p class="assurance">
     <Icon name={icons.badge_check}/>
@@ -67,11 +72,12 @@ view EditionBody(id: Text, edition: Edition, other: Edition?, method: Str) {
       }
     </span>
   </p>
-  <ChangeWarning listing={Listing { id, version: edition.version, lines: edition.lines }}/>
+  <ChangeWarning listings={if @last_other is some(last) { [@listing, last] } else { [@listing] }}/>
   <RecipeBody
     lines={edition.lines}
     method={method}
     others={@others}
+    last_others={@last_other?.lines else []}
     notes={notes_for(edition, @others)}
   />
 }
@@ -93,25 +99,25 @@ fn notes_for(edition: Edition, others: [Printed]) -> List<Text> {
 data Listing { id: Text, version: Version, lines: List<Printed> }
 
 // No view can hold this, since an edit may take a version or its whole screen away until it has
-// been tested again.
+// been tested again. The latest to be shown is last.
 var seen = List<Listing>()
 
-fn Listing.contradicts(self, other: Listing) -> Bool {
-  @id == other.id and @version == other.version and @lines != other.lines
+fn Listing.contradicts(self, others: [Listing]) -> Bool {
+  others.any(other => @id == other.id and @version == other.version and @lines != other.lines)
 }
 
-view ChangeWarning(listing: Listing) {
+view ChangeWarning(listings: List<Listing>) {
   task remember {
-    restart on listing
-    if not @seen.has(listing) { @seen.push(listing) }
+    restart on listings
+    @seen = @seen.filter(it => not listings.has(it)) + listings
   }
 
-  if @seen.any(it => it.contradicts(listing)) {
+  if @seen.any(it => it.contradicts(listings)) {
     <div class="alert warning row" role="alert">
       <p>"The author has changed these ingredients since you first saw them."</p>
       <button
         class="small end screen-only"
-        on.click={@seen.retain(it => not it.contradicts(listing))}
+        on.click={@seen.retain(it => not it.contradicts(listings))}
       >
         "Got it"
       </button>
