@@ -165,6 +165,23 @@ test "brackets that only appear, go or come back as they were aren't a change" {
   })
 }
 
+test "a reader is told if the measure that was in brackets is withdrawn" {
+  play(() => {
+    cast = muffins()
+    tab = open_as_reader(cast, 24, :grams)
+    cook(cast, 24, :cups, :failed)
+    expect becomes_true(15s, () => amounts(tab)[1] == "320 g") and notes(tab) == []
+    expect tab.texts(css(".alert")) == ["The amounts in cups aren't available right now."]
+    tab.click("12 muffins")
+    expect tab.count(css(".alert")) == 0
+
+    tab.click("24 muffins")
+    cook(cast, 24, :cups, :worked)
+    expect becomes_true(15s, () => amounts(tab)[1] == "320 g (1½ cups + 2 tbsp)")
+    expect tab.count(css(".alert")) == 0
+  })
+}
+
 test "brackets that come back with another amount are a change, even from one that was given once" {
   play(() => {
     cast = muffins()

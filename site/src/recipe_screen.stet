@@ -73,6 +73,11 @@ view EditionBody(id: Text, edition: Edition, other: Edition?, method: Str) {
     </span>
   </p>
   <ChangeWarning listings={if @last_other is some(last) { [@listing, last] } else { [@listing] }}/>
+  if other is none and @last_other is some(last) {
+    <p class="alert warning screen-only" role="status">
+      "The amounts in {last.version.measure.name} aren't available right now."
+    </p>
+  }
   <RecipeBody
     lines={edition.lines}
     method={method}
