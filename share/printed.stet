@@ -9,6 +9,9 @@ pub fn amount_named(lines: [Printed], name: Str) -> Text? {
 
 // `others` are the same yield's lines in the other measure. Returns none if the two read the same.
 pub fn Printed.in_brackets(self, others: [Printed]) -> Text? {
+  // Whatever the lists are, nobody is given a conversion, or another ingredient's amount.
+  claim if result is some(amount) { others.has(Printed { name: @name, amount }) }
+
   other = try amount_named(others, @name)
   if other == @amount { none } else { other }
 }

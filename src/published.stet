@@ -1,5 +1,5 @@
 // All of a recipe that a reader may see. It has no tests, and no amounts but the released ones.
-import ../share/printed { Printed }
+import ../share/printed { Printed, amount_named }
 import ../share/recipe { Yield }
 import ../share/version { Version }
 import ./folder { Folder }
@@ -167,4 +167,47 @@ pub proof fn tests_are_hidden(
   }
 
   claim a == b
+}
+
+// Given any two editions, a line's brackets have just the amount that the second's version has for
+// that ingredient, with any adjustment, unless it reads the same. And that version is released.
+pub proof fn brackets_are_exact(
+  folder: Folder,
+  author: Text,
+  found: Published,
+  chosen: Edition,
+  other: Edition,
+  at: Int,
+) {
+  require found.is_true_to(folder, author) and folder.recipe.is_sound()
+  require found.editions.has(chosen) and found.editions.has(other) and 0 <= at < chosen.lines.size
+  require folder.card(chosen.version).printed() returns _
+  require folder.card(other.version).printed() returns _
+
+  spec line = chosen.lines[at]
+  spec theirs = folder.card(other.version).lines[at]
+  claim folder.has_earned_release(other.version) and theirs.ingredient.name == line.name
+  claim line.in_brackets(other.lines)
+    == if theirs.amount.text() == line.amount { none } else { some(theirs.amount.text()) }
+
+  lines_follow_the_recipe(folder, chosen)
+  lines_follow_the_recipe(folder, other)
+
+  // Looking the name up finds this line, since no earlier one has it.
+  unfold folder.recipe.is_sound()
+  prove every earlier in 0..at { other.lines[earlier].name != line.name }
+  prove amount_named(other.lines, line.name) == some(theirs.amount.text())
+}
+
+proof fn lines_follow_the_recipe(folder: Folder, edition: Edition) {
+  require edition.is_true_to(folder) and folder.card(edition.version).printed() returns _
+
+  spec card = folder.card(edition.version)
+  claim edition.lines.size == folder.recipe.ingredients.size
+    and card.lines.size == edition.lines.size
+  claim every at, line in edition.lines {
+    line.name == folder.recipe.ingredients[at].name
+      and line.name == card.lines[at].ingredient.name
+      and line.amount == card.lines[at].amount.text()
+  }
 }

@@ -91,7 +91,9 @@ fn notes_for(edition: Edition, others: [Printed]) -> List<Text> {
   has_brackets = edition.lines.any(line => line.in_brackets(others) is not none)
   var notes = List<Text>()
   if has_brackets {
-    notes.push("Follow one measure all the way through. The two aren't exact conversions of each other.")
+    notes.push(
+      "Follow one measure all the way through. The two aren't exact conversions of each other."
+    )
   }
 
   if has_brackets or edition.version.measure is :cups {
@@ -138,6 +140,16 @@ fn first_edition(recipe: Published, makes: Yield, measure: Measure?) -> Edition?
 
 // Returns none if the other measure isn't released, since readers mustn't see its amounts then.
 fn other_edition(recipe: Published, version: Version) -> Edition? {
+  claim if result is some(found) {
+    recipe.editions.has(found)
+      and found.version.makes == version.makes
+      and found.version.measure != version.measure
+  }
+
+  claim if result is none {
+    every it in recipe.editions { it.version.makes != version.makes or it.version == version }
+  }
+
   recipe.editions.first_where(it => it.version == version.in_other_measure())
 }
 
