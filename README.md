@@ -2,7 +2,7 @@
 
 A cookbook's testing desk. An author writes a recipe in grams and marks the ratios that matter. The desk scales it to other yields, rounds it to a kitchen scale or to real cups and spoons, and shows how far each ratio drifts. Testers cook a version and say whether it worked, and readers get only the versions that a successful test supports.
 
-- **The cookbook** is for readers, who choose a yield and grams or cups.
+- **The cookbook** is for readers, who choose a yield and grams or cups. The other measure follows in brackets, if it's released too.
 - **The desk** shows where each version stands, and why. Its editor previews what a change would take from readers. An author can adjust one version's amounts there, and is offered a small adjustment if one would release it.
 - **The kitchen** tells testers which test would release the most. Starting one puts its amounts on a sheet that no later edit can change.
 
@@ -32,12 +32,13 @@ Open http://127.0.0.1:8081 and sign in. The desk offers three sample recipes, an
   - A save works just when the recipe's author sends such amounts for an offered version, with its current card. The version then has those amounts, and no other version or test changes.
   - An edit keeps an adjustment just when its version is still offered, with the same ingredients and rounded amounts.
   - No mutation keeps one past such a change or the removal of its yield, or adds one against an amount that rounding doesn't give.
+- **Brackets.** The page looks them up in the same yield's other measure, and finds that just when it's released. A line's brackets have exactly that version's amount for that ingredient, with any adjustment, and are only left off if the two read the same. That takes the recipe's ingredients to have different names, as every save checks. Passing those to the screen, and none to a test's sheet, is only tested.
 - **What a reader can't tell.** For a given recipe, the tests only show in which versions are released, and in which of those were cooked exactly. Its adjustments only show in the released amounts. So its page doesn't depend on who tested it, when, or what they wrote. It has no amounts but the released ones, and its refusal is always the same. The desk's queries can't open a recipe or a test for anyone below a tester. The list's order, its line of yields, and other routes' replies are only tested.
 - **A tester's calls.** A test starts just when a tester sends the current amounts of a version that's on offer, and it's saved with those. The desk's reply has the same amounts in its table as in the card to send, and a test's sheet has the saved ones. A report is saved with the outcome and notes that were sent. Reporting, taking back and giving up work just when they should. None of the four calls touches another test.
 - **Saved data, for every mutation.** A test starts with no report, on a version that's on offer, with that version's amounts as they are then. Those never change, and a report can only be changed by taking it back. A recipe's ratios fit its ingredients. Only its tester changes a test, only its author changes a recipe, and only its author or an admin shelves one.
 - **The desk's reasons.** An ingredient is only found to be added or removed since a test if one of the two lists lacks it, and only found to have moved too far if it's past its margin. A version is only held back by a failure of its own that's still in force. An ingredient is only found to have a large adjustment if it has one. The wording is only tested.
 
-The proofs are about calls that return, and stop at the server's reply. They take Stet's word for the store, for who is signed in, and for which names are the same. The rules for saved data cover changes, and not rows that another release saved.
+The proofs are about calls that return, and stop at the server's reply, apart from looking up the brackets. They take Stet's word for the store, for who is signed in, and for which names are the same. The rules for saved data cover changes, and not rows that another release saved.
 
 The compiler checks that only three functions in src/access.stet, and the store's rules, can look inside a saved recipe or test. That only an author or an admin sets someone else's name is checked on every save. That a suggested adjustment is small, and would release its version, is checked on every call.
 
@@ -46,11 +47,12 @@ Everything else. That includes every screen, the desk's lists and its other expl
 
 - src/model.tests is a plain model that reads only the printed amounts. Random histories of edits, adjustments, tests, late reports and reports that are taken back or sent again are checked against it, both on the rules alone and through the server with a crash. So are the kitchen's counts, by cooking what it suggests.
 - src/muffins.tests takes the sample muffins through edits, failures and retests, at the desk and in the cookbook. src/adjusting.tests and src/adjusting_page.tests take them through adjustments.
+- src/brackets.tests reads both measures back on screen, in print and on a phone, and checks the warning and the ticks as brackets change, go and come back.
 - Suggested adjustments are compared with trying every small adjustment of every line.
 - Printed amounts are read back, and have to give the amount that was checked.
 - Pairs of runs that differ by a secret show that readers can't see an unreleased recipe, who tested a recipe or what they wrote. Nor can they see that a released recipe has other versions waiting, adjusted, being cooked or failed, or what their amounts are.
 - Scenes cover each role, stale screens, races, lost replies, crashes and a clock that's put back.
-- Random edits under an open page check that a reader is warned of changed amounts, and that a tester's press only starts the amounts that they chose.
+- Random edits under an open page check that a reader is warned of changed amounts, in brackets or not, and that a tester's press only starts the amounts that they chose.
 - The main screens are opened at a phone's width, with the most yields and the longest words.
 - test/large_desk.py runs the built server with 152 recipes, and adjusts one that has 40 ingredients at a yield of 500.
 
