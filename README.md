@@ -16,31 +16,41 @@ NOTES.md has the rules, and who may do what. They have two limits:
 Open http://127.0.0.1:8081 and sign in. The desk offers three sample recipes, and People invites authors and testers. Anyone can join as a reader. `stet run` prints the mail that it would send. It needs Node 22.15 or later, and so does `stet test`. Some tests need Chromium, and `stet test --scripts` also needs Python.
 
 ## What's proved
-- **What readers get.** Both of the cookbook's queries are proved from the saved rows, by the rule in src/promise.stet. A success *stands* if it was started after every failure of its amounts was reported. A reader gets a version just when it's on offer, the recipe isn't shelved, and it's tested or covered. So no version is missing either, and a recipe is only refused or left off the list if it has none.
-  - It's tested if a success that stands had the same amounts.
-  - It's covered if its amounts haven't failed, and one success that stands has the same ingredients, with each within its margin and every marked ratio within tolerance. Any failure of that version also has to have been followed by a success of it that stands. Neither the version nor those successes may have a large adjustment.
+A *version* is a recipe at one yield, in grams or in cups. A success *stands* if it was started after every failure of its amounts was reported. An ingredient's *margin* is how far its grams per serving may move from a test's: the smallest tolerance of its ratios, or 0 if it's in none. A *large* adjustment is one that goes past the limits in NOTES.md.
+
+- **What readers get.** A reader gets a version just when it's on offer, the recipe isn't shelved, and it's tested or covered. A recipe is only refused, or left off the list, if it has no such version. This is proved from the saved rows, by the rule in src/promise.stet.
+  - It's *tested* if a success that stands had the same amounts of the same ingredients.
+  - It's *covered* if one success that stands is near enough: it has the same ingredients, each is within its margin, and every marked ratio is within tolerance. Whatever that tester measured by the cup or the piece must still have the same weight per cup or piece. Neither the test nor the version may have a large adjustment.
+  - Amounts that have failed are never covered. Nor is a version that has failed with other amounts, until it has a later success that stands and has no large adjustment.
 - **What they never get.**
   - Amounts that failed, unless a test that was started after that report has made them work.
   - Amounts that nobody has made work, if the recipe has moved past a margin from every success.
   - Amounts that nobody has made work, of a version that failed, unless a test of that version that was started after the report has worked.
   - A list of ingredients that no tester has made work.
-  - A large adjustment, unless a tester has made exactly those amounts work. Nor any other amounts on the strength of such a test.
-- **What that doesn't promise.** "Started" is when the tester pressed "Start a test", and not when they cooked. The order of starts and reports is read from their ids, and that those are made in order is only tested. The margins go by the tolerances that the recipe has now, so an author can widen them, up to 50%. That can also make a large adjustment small.
-- **Ratios.** They're worked out from what the rounded or adjusted amounts weigh, for the version and for the test, and those are the amounts that get printed. The figure on a gauge is within its tolerance just when the exact drift is.
+  - A large adjustment, unless a tester has made exactly those amounts work. Such a test releases nothing else.
+- **What that doesn't promise.**
+  - A test doesn't vouch for the method, or for how many the recipe makes. An author can change either, and the same amounts stay tested.
+  - A failure only holds back its own amounts and its own version. Double those amounts can still be covered by another test. A failure that's taken back counts for nothing.
+  - Today's ratios and tolerances decide. An author can remove a ratio or widen one, up to 50%, which can release a version or make a large adjustment small.
+  - "Started" is when the tester pressed "Start a test", and not when they cooked. That starts and reports are recorded in the order that they happened is only tested.
+- **Ratios.** They're worked out from the amounts that get printed, for the version and for the test, at the author's weights per cup and per piece. The figure on a gauge is within its tolerance just when the exact drift is. That the gauge is given the right test is only tested.
 - **Rounding.** Each amount that isn't adjusted is the nearest to the scaled quantity that the scale or the spoons have, and halfway rounds up. Eggs and other pieces are whole, and nothing rounds to zero. The cups, tablespoons and teaspoons of an amount add up to it. Turning those numbers into text is only tested.
 - **Adjustments.** Every adjusted amount is one that the scale or the spoons have, or a whole number of pieces, and is from half to double the rounded one. It's found to be large just when NOTES.md says so.
-  - A save works just when the recipe's author sends such amounts for an offered version, with its current card. The version then has those amounts, and no other version or test changes.
-  - An edit keeps an adjustment just when its version is still offered, with the same ingredients and rounded amounts.
-  - No mutation keeps one past such a change or the removal of its yield, or adds one against an amount that rounding doesn't give.
-- **Brackets.** The page looks them up in the same yield's other measure, and finds that just when it's released. A line's brackets have exactly that version's amount for that ingredient, with any adjustment, and are only left off if the two read the same. That takes the recipe's ingredients to have different names, as every save checks. Passing those to the screen, and none to a test's sheet, is only tested.
-- **What a reader can't tell.** For a given recipe, the tests only show in which versions are released, and in which of those were cooked exactly. Its adjustments only show in the released amounts. So its page doesn't depend on who tested it, when, or what they wrote. It has no amounts but the released ones, and its refusal is always the same. The desk's queries can't open a recipe or a test for anyone below a tester. The list's order, its line of yields, and other routes' replies are only tested.
-- **A tester's calls.** A test starts just when a tester sends the current amounts of a version that's on offer, and it's saved with those. The desk's reply has the same amounts in its table as in the card to send, and a test's sheet has the saved ones. A report is saved with the outcome and notes that were sent. Reporting, taking back and giving up work just when they should. None of the four calls touches another test.
-- **Saved data, for every mutation.** A test starts with no report, on a version that's on offer, with that version's amounts as they are then. Those never change, and a report can only be changed by taking it back. A recipe's ratios fit its ingredients. Only its tester changes a test, only its author changes a recipe, and only its author or an admin shelves one.
-- **The desk's reasons.** An ingredient is only found to be added or removed since a test if one of the two lists lacks it, and only found to have moved too far if it's past its margin. A version is only held back by a failure of its own that's still in force. An ingredient is only found to have a large adjustment if it has one. The wording is only tested.
+  - Saving them works just when the recipe's author sends such amounts for an offered version, and has seen that version as it is now. It then has those amounts, and no other version or test changes.
+  - Editing the recipe keeps an adjustment just when its version is still offered, with the same ingredients and rounded amounts.
+  - No other call keeps an adjustment once those have changed or its yield is removed. A new one is always set against the rounded amount that its line has then.
+- **Brackets.** The page finds the same yield's other measure just when that's released. A line's brackets have exactly that version's amount, with any adjustment, and are only left off if the two read the same. Drawing them, and leaving them off a test's sheet, is only tested.
+- **What a reader can't tell.** A recipe's page only shows which versions are released, their amounts, and which of them were cooked exactly. It shows nothing else about the tests or the adjustments, such as who tested it or what they wrote. A recipe with nothing released is refused in the same way as one that doesn't exist. The desk can't open a recipe or a test for anyone below a tester. That nothing leaks through the cookbook's order, its line of yields or other replies is only tested.
+- **A tester's calls.** None of these touches another test.
+  - A test starts just when a tester sends the current amounts of a version that's on offer, and the recipe isn't shelved. Those are the amounts in the desk's table, and the test's sheet has them.
+  - A tester can report on their own test, or give it up, just when it has no report. A report is saved with the outcome and notes that were sent.
+  - They can take back their own report, but only the one that they were looking at.
+- **Saved data, after every call.** A test starts with no report, on a version that's on offer, with that version's amounts as they are then. Those never change, and a report can only be changed by taking it back. A recipe's ingredients have different names, and its ratios use only those. Only its tester changes a test, only its author changes a recipe, and only its author or an admin shelves one.
+- **The desk's reasons.** An ingredient is only found to be added or removed since a test if one of the two lists lacks it. It's only found to have moved too far, or to have a large adjustment, if it has. A version is only held back by a failure of its own that's still in force. The wording and the figures in it are only tested.
 
 The proofs are about calls that return, and stop at the server's reply, apart from looking up the brackets. They take Stet's word for the store, for who is signed in, and for which names are the same. The rules for saved data cover changes, and not rows that another release saved.
 
-The compiler checks that only three functions in src/access.stet, and the store's rules, can look inside a saved recipe or test. That only an author or an admin sets someone else's name is checked on every save. That a suggested adjustment is small, and would release its version, is checked on every call.
+The compiler checks that only three functions in src/access.stet, and the store's rules, can look inside a saved recipe or test. Two rules aren't proved, but are checked on every call: only an author or an admin sets someone else's name, and a suggested adjustment is small and would release its version.
 
 ## What's only tested
 Everything else. That includes every screen, the desk's lists and its other explanations, which success is named as the nearest, the editor's preview and its remark on a weight, a sheet's warnings, the status that's shown before an adjustment is saved, reading what an author types, that the best adjustment is suggested whenever there is one, when "Start a test" leads back to an open test, the kitchen's suggestions and accounts.
