@@ -1,8 +1,5 @@
 # Notes
 
-## Open questions
-- **Should a reader get brackets from a version that isn't released?** The ticket for both measures follows *each* amount with the other measure's, but a yield can be released in one measure alone, as 6 sample muffins are in grams. Brackets there would show untested or failed amounts, which the rules below forbid. So that page has no brackets until the other measure is released too.
-
 ## Rules that must always hold
 A *version* is a recipe at one yield, in grams or in cups. Its amounts are the rounded ones, apart from any that its author has *adjusted*.
 
