@@ -2,7 +2,7 @@
 import calls { Seen }
 import test_tabs { css }
 import server/scenarios { becomes_true }
-import ../share/recipe { Grams, Yield }
+import ../share/recipe { Grams, Ingredient, Unit, Yield }
 import ../share/version { Measure, Outcome, Status }
 import ./card { card_of }
 import ./cast { Cast }
@@ -281,5 +281,47 @@ test "the editor remarks on flour that's far from its usual weight, and still sa
     expect tab.count(remark) == 1
     tab.type("Ingredient 1", "Teff flour")
     expect tab.count(remark) == 0
+  })
+}
+
+// ## Cups and whole pieces
+
+test "blueberries that are switched to whole pieces need a new weight, and a new test"
+    with test_tabs {
+  play(() => {
+    (cast, _) = tested_muffins()
+    tab = cast.ann.open_tab("/desk/{cast.id}/edit")
+    tab.type("Measure of ingredient 8", "piece")
+    expect tab.value("Grams per piece of ingredient 8") == ""
+    tab.click("Save the recipe")
+    expect tab.count(css(".field-error")) == 1 and cast.saved() == samples.all()[0]
+
+    tab.type("Grams per piece of ingredient 8", "1.5")
+    expect tab.is_visible("Readers will lose 5 versions that they have now.")
+    tab.click("Save the recipe")
+    expect cast.bo.send(Server.inspection.get(cast.id, 12, :grams)).amounts[7].amount == "150"
+    expect statuses(cast) == none_released
+    expect tab.texts(css(".reason")) == [
+      "No successful test counts for these amounts yet. The author has switched Blueberries between cups and whole pieces since Bo's test of 12 muffins in grams.",
+    ]
+
+    cook(cast, 12, :grams, :worked)
+    expect statuses(cast) == at_the_start
+    expect reason(cast, 6, :cups)
+      == "It's too far from the nearest success, Bo's test of 12 muffins in grams."
+  })
+}
+
+fn measure_blueberries(cast: Cast, unit: Unit, grams_per_unit: Grams) {
+  cast.revise(it => it.ingredients[7] = Ingredient { ..it.ingredients[7], unit, grams_per_unit })
+}
+
+test "a test that weighed the blueberries covers nothing until they're back in cups" {
+  play(() => {
+    (cast, _) = tested_muffins()
+    measure_blueberries(cast, :piece, each(1.5, 150))
+    expect statuses(cast) == none_released
+    measure_blueberries(cast, :cup, 148)
+    expect statuses(cast) == at_the_start
   })
 }
