@@ -375,10 +375,8 @@ fn is_same_dish(tested: Cooked, recipe: Recipe) -> Bool {
     was = tested.recipe.ingredients[at]
     now = recipe.ingredients.first_where(it => it.id == was.id) else return false
     is_weighed = line.amount.ends_with(" g")
-    if plain(now.name) != plain(was.name) { return false }
-    if not is_weighed and (now.unit, now.grams_per_unit) != (was.unit, was.grams_per_unit) {
-      return false
-    }
+    if plain(now.name) != plain(was.name) or now.unit != was.unit { return false }
+    if not is_weighed and now.grams_per_unit != was.grams_per_unit { return false }
 
     its_ratios = recipe.ratios.filter(ratio => (ratio.first + ratio.second).has(was.id))
     margin = its_ratios.map(ratio => ratio.tolerance).min() else 0

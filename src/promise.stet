@@ -114,6 +114,16 @@ pub proof fn support_needs_same_foods(tested: Card, card: Card, ratios: [Ratio])
   claim if supports(tested, card, ratios) { has_same_foods(tested, card) }
 }
 
+// Whatever `card` has a cook count, that tester counted too, and whatever it doesn't, they didn't.
+pub spec fn counts_the_same_foods(tested: Card, card: Card) -> Bool {
+  every wanted in card.lines {
+    any line in tested.lines {
+      names_match(line.ingredient.name, wanted.ingredient.name)
+        and (line.amount is :counted(_)) == (wanted.amount is :counted(_))
+    }
+  }
+}
+
 // Per serving, no ingredient has moved from what was written when `tested` was made by more than
 // any of its ratios allows, and one that's in no ratio hasn't moved at all.
 pub spec fn has_stayed_near(recipe: Recipe, tested: Card) -> Bool {

@@ -97,6 +97,18 @@ pub fn of(folder: Folder, author: Text) -> Published? {
     }
   }
 
+  // Nobody is told to count what was weighed or spooned in the test behind it, or the reverse.
+  claim if result is some(found) {
+    every edition in found.editions {
+      card = folder.card(edition.version)
+      any filed in folder.trials {
+        filed.trial.report?.outcome == :worked
+          and verdict.supports(filed.trial.sheet.card, card, folder.recipe.ratios)
+          and promise.counts_the_same_foods(filed.trial.sheet.card, card)
+      }
+    }
+  }
+
   // Nobody is handed uncooked amounts of a recipe that has moved away from all of its successes.
   claim if result is some(found) {
     every edition in found.editions {

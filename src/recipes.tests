@@ -1,7 +1,7 @@
 import test_tabs { BrowserTab, css, role }
 import server/scenarios { anonymous, wait }
 import ../share/pantry { Staple }
-import ../share/recipe { Ingredient, Ratio, Unit, pancakes }
+import ../share/recipe { Grams, Ingredient, Ratio, Unit, pancakes }
 import ./account { joined }
 import ./cast { Cast }
 import ./main { play }
@@ -108,6 +108,59 @@ test "any staple gets a remark just when its weight is over a quarter from the u
       tab.type("Grams per {unit.name} of ingredient 2", (usual * percent / 100.0).to_fixed(1))
       is_far = unit == staple.unit and (percent - 100.0).abs() > 25.0
       expect tab.texts(css(".ingredient-row .warning")) == (if is_far { [remark] } else { [] })
+    }
+  })
+}
+
+type Weighing = switch_unit | type_weight | pick_butter | pick_yolks | reload
+
+// Takes these steps in one row of the pancakes' editor, and then tries to save.
+fn check_weighing(cast: Cast, tab: BrowserTab, row: Int, steps: [Weighing]) {
+  before = pancakes().ingredients[row - 1]
+  var unit = before.unit, weight: Grams? = before.grams_per_unit
+  for step in steps {
+    match step {
+      :switch_unit => {
+        unit = if unit is :cup { :piece } else { :cup }
+        weight = none
+        tab.type("Measure of ingredient {row}", unit.name)
+      }
+      :type_weight => {
+        weight = 7.5
+        tab.type("Grams per {unit.name} of ingredient {row}", "7.5")
+      }
+      :pick_butter | :pick_yolks => {
+        staple: Staple = if step is :pick_butter { :butter } else { :yolks }
+        unit = staple.unit
+        weight = staple.grams_per_unit
+        pick(tab, "Ingredient {row}", staple.label)
+      }
+      :reload => tab.reload()
+    }
+  }
+
+  tab.click("Save the recipe")
+  saved = cast.saved().ingredients[row - 1]
+  if weight is some(grams) {
+    expect (saved.unit, saved.grams_per_unit) == (unit, grams)
+  } else {
+    expect saved == before and tab.count(css(".field-error")) == 1
+    tab.click("Cancel")
+  }
+}
+
+test "after any two steps, a weight is only saved for the measure that it was given for"
+    with test_tabs {
+  set_time_limit(2m)
+  play(() => {
+    (cast, row) = (Cast(), each(2, 3))  // The milk is in cups, and the eggs are in pieces.
+    tab = cast.ann.open_tab("/desk")
+    for first in Weighing.all {
+      for second in Weighing.all {
+        cast.revise(it => it = pancakes())
+        tab.visit("/desk/{cast.id}/edit")
+        check_weighing(cast, tab, row, [first, second])
+      }
     }
   })
 }
