@@ -20,13 +20,14 @@ A *version* is a recipe at one yield, in grams or in cups. A success *stands* if
 
 - **What readers get.** A reader gets a version just when it's on offer, the recipe isn't shelved, and it's tested or covered. A recipe is only refused, or left off the list, if it has no such version. This is proved from the saved rows, by the rule in src/promise.stet.
   - It's *tested* if a success that stands had the same amounts of the same ingredients.
-  - It's *covered* if one success that stands is near enough: it has the same ingredients, each is within its margin, and every marked ratio is within tolerance. Whatever that tester measured by the cup or the piece must still have the same weight per cup or piece. Neither the test nor the version may have a large adjustment.
+  - It's *covered* if one success that stands is near enough: it has the same ingredients, none has been switched between cups and whole pieces, each is within its margin, and every marked ratio is within tolerance. Whatever that tester measured by the cup or the piece must still have the same weight per cup or piece. Neither the test nor the version may have a large adjustment.
   - Amounts that have failed are never covered. Nor is a version that has failed with other amounts, until it has a later success that stands and has no large adjustment.
 - **What they never get.**
   - Amounts that failed, unless a test that was started after that report has made them work.
   - Amounts that nobody has made work, if the recipe has moved past a margin from every success.
   - Amounts that nobody has made work, of a version that failed, unless a test of that version that was started after the report has worked.
   - A list of ingredients that no tester has made work.
+  - A number of pieces of something that was weighed or spooned in the test that releases it, or the reverse.
   - A large adjustment, unless a tester has made exactly those amounts work. Such a test releases nothing else.
 - **What that doesn't promise.**
   - A test doesn't vouch for the method, or for how many the recipe makes. An author can change either, and the same amounts stay tested.
@@ -46,14 +47,14 @@ A *version* is a recipe at one yield, in grams or in cups. A success *stands* if
   - A tester can report on their own test, or give it up, just when it has no report. A report is saved with the outcome and notes that were sent.
   - They can take back their own report, but only the one that they were looking at.
 - **Saved data, after every call.** A test starts with no report, on a version that's on offer, with that version's amounts as they are then. Those never change, and a report can only be changed by taking it back. A recipe's ingredients have different names, and its ratios use only those. Only its tester changes a test, only its author changes a recipe, and only its author or an admin shelves one.
-- **The desk's reasons.** An ingredient is only found to be added or removed since a test if one of the two lists lacks it. It's only found to have moved too far, or to have a large adjustment, if it has. A version is only held back by a failure of its own that's still in force. The wording and the figures in it are only tested.
+- **The desk's reasons.** An ingredient is only found to be added or removed since a test if one of the two lists lacks it. It's only found to have moved too far, or to have a large adjustment, if it has, and a version's reason only names it as switched if it was. A version is only held back by a failure of its own that's still in force. The wording and the figures in it are only tested.
 
 The proofs are about calls that return, and stop at the server's reply, apart from looking up the brackets. They take Stet's word for the store, for who is signed in, and for which names are the same. The rules for saved data cover changes, and not rows that another release saved.
 
 The compiler checks that only three functions in src/access.stet, and the store's rules, can look inside a saved recipe or test. Two rules aren't proved, but are checked on every call: only an author or an admin sets someone else's name, and a suggested adjustment is small and would release its version.
 
 ## What's only tested
-Everything else. That includes every screen, the desk's lists and its other explanations, which success is named as the nearest, the editor's preview and its remark on a weight, a sheet's warnings, the status that's shown before an adjustment is saved, reading what an author types, that the best adjustment is suggested whenever there is one, when "Start a test" leads back to an open test, the kitchen's suggestions and accounts.
+Everything else. That includes every screen, the desk's lists and its other explanations, which success is named as the nearest, the editor's preview, its remark on a weight and its emptying one, a sheet's warnings, the status that's shown before an adjustment is saved, reading what an author types, that the best adjustment is suggested whenever there is one, when "Start a test" leads back to an open test, the kitchen's suggestions and accounts.
 
 - src/model.tests is a plain model that reads only the printed amounts. Random histories of edits, adjustments, tests, late reports and reports that are taken back or sent again are checked against it, both on the rules alone and through the server with a crash. So are the kitchen's counts, by cooking what it suggests.
 - src/muffins.tests takes the sample muffins through edits, failures and retests, at the desk and in the cookbook. src/adjusting.tests and src/adjusting_page.tests take them through adjustments.

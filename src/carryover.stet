@@ -17,6 +17,7 @@ pub type Change =
   | added(Text)
   | removed(Text)
   | reentered(Text)  // Both cards have that name, in rows that aren't the same one.
+  | switched(Text)   // between cups and whole pieces
   | reweighed(Text)
 
 pub spec fn has_same_ingredients(tested: Card, current: Card) -> Bool {
@@ -32,11 +33,11 @@ pub spec fn is_one_ingredient(was: Line, now: Line) -> Bool {
   was.ingredient.id == now.ingredient.id and names_match(was.ingredient.name, now.ingredient.name)
 }
 
-spec fn is_accounted_for(now: Line, tested: Card) -> Bool {
+pub spec fn is_accounted_for(now: Line, tested: Card) -> Bool {
   was = tested.lines.first_where(line => is_one_ingredient(line, now)) else return false
   (before, after) = (was.ingredient, now.ingredient)
-  was.amount is :weighed(_)
-    or (before.unit == after.unit and before.grams_per_unit == after.grams_per_unit)
+  before.unit == after.unit
+    and (was.amount is :weighed(_) or before.grams_per_unit == after.grams_per_unit)
 }
 
 spec fn lists(card: Card, name: Str) -> Bool {
@@ -57,6 +58,7 @@ pub fn change_since(tested: Card, current: Card) -> Change? {
       return if has_name(tested, name) { :reentered(name) } else { :added(name) }
     }
 
+    if earlier.ingredient.unit != line.ingredient.unit { return :switched(name) }
     if is_reweighed(earlier, line) { return :reweighed(name) }
   }
 
@@ -78,9 +80,27 @@ fn line_for(wanted: Line, card: Card) -> Line? {
 
 // What a tester weighed is known for good, but a cup or a piece rests on the author's figure.
 fn is_reweighed(earlier: Line, line: Line) -> Bool {
-  (was, now) = (earlier.ingredient, line.ingredient)
   earlier.amount is not :weighed(_)
-    and (was.unit != now.unit or was.grams_per_unit != now.grams_per_unit)
+    and earlier.ingredient.grams_per_unit != line.ingredient.grams_per_unit
+}
+
+// Returns the name of the first ingredient that's in whole pieces on just one of the cards,
+// whatever else has changed.
+pub fn first_switched(tested: Card, current: Card) -> Text? {
+  // The desk prints the name, as a reason why that test covers nothing.
+  claim if result is some(name) {
+    not has_same_ingredients(tested, current) and any now in current.lines {
+      now.ingredient.name == name and any was in tested.lines {
+        is_one_ingredient(was, now) and was.ingredient.unit != now.ingredient.unit
+      }
+    }
+  }
+
+  switched = try current.lines.first_where(line => {
+    line_for(line, tested) is some(earlier) and earlier.ingredient.unit != line.ingredient.unit
+  })
+
+  switched.ingredient.name
 }
 
 pub fn Change.text(self) -> Text {
@@ -88,6 +108,7 @@ pub fn Change.text(self) -> Text {
     :added(name) => "It was cooked without {name}."
     :removed(name) => "It had {name}, which the recipe no longer does."
     :reentered(name) => "{name} has since been entered as a new ingredient."
+    :switched(name) => "The author has since switched {name} between cups and whole pieces."
     :reweighed(name) => "The weight of a cup or a piece of {name} has changed since."
   }
 }

@@ -71,5 +71,10 @@ test "a new weight per cup only unsettles a test that used cups" {
   expect after(:grams, it => it.ingredients[0].grams_per_unit = 140) is none
   expect after(:cups, it => it.ingredients[0].grams_per_unit = 140) == some(:reweighed("Flour"))
   expect after(:grams, it => it.ingredients[2].grams_per_unit = 60) == some(:reweighed("Eggs"))
-  expect after(:grams, it => it.ingredients[2].unit = :cup) == some(:reweighed("Eggs"))
+}
+
+test "a switch between cups and whole pieces unsettles any test" {
+  measure = each(Measure.grams, Measure.cups)
+  expect after(measure, it => it.ingredients[2].unit = :cup) == some(:switched("Eggs"))
+  expect after(measure, it => it.ingredients[3].unit = :piece) == some(:switched("Salt"))
 }

@@ -9,6 +9,7 @@ import ../share/version { Measure, Status, Version }
 import ./access
 import ./account
 import ./card { Card, Line, weight_of_tenth }
+import ./carryover
 import ./drift { Drift, Proportion }
 import ./folder { Filed, Folder, Judged }
 import ./leeway
@@ -106,8 +107,30 @@ fn suggest(folder: Folder, waiting: Judged) -> Suggested? {
 pub fn reason_for(db: State, folder: Folder, judged: Judged) -> Text {
   why = explain(db, folder, judged.verdict)
   if judged.verdict.status() is not :needs_test { return why }
-  name = leeway.first_large(judged.card, folder.recipe.ratios) else return why
-  "{why} The adjustment to {name} is a large one."
+  if leeway.first_large(judged.card, folder.recipe.ratios) is some(name) {
+    return "{why} The adjustment to {name} is a large one."
+  }
+
+  (at, name) = switch_in_the_way(folder, judged) else return why
+  since = test_text(db, folder.reported()[at])
+  "{why} The author has switched {name} between cups and whole pieces since {since}."
+}
+
+// Returns the position of the latest success that has had an ingredient switched since, and that
+// ingredient. If the desk has another reason to give, it has to be one that's otherwise near
+// enough.
+fn switch_in_the_way(folder: Folder, waiting: Judged) -> (Size, Text)? {
+  (card, ratios, findings) = (waiting.card, folder.recipe.ratios, folder.findings())
+  for at, it in reverse findings {
+    if not it.has_worked { continue }
+    name = carryover.first_switched(it.card, card) else continue
+    if verdict.is_overturned(it.card, it.started, findings) { continue }
+    is_near_enough = verdict.excess(card, it.card, ratios) <= 0
+      and carryover.move_since(it.card, card, ratios) is none
+    if is_near_enough or waiting.verdict is :untested { return (at, name) }
+  }
+
+  none
 }
 
 fn explain(db: State, folder: Folder, verdict: Verdict) -> Text {

@@ -325,3 +325,21 @@ test "a test that weighed the blueberries covers nothing until they're back in c
     expect statuses(cast) == at_the_start
   })
 }
+
+test "the desk names a switched ingredient beside other changes, and other successes" {
+  play(() => {
+    (cast, first) = tested_muffins()
+    measure_blueberries(cast, :piece, 1.5)
+    expect cast.bo.send(Server.logbook.sheet(first)).logged.caveat
+      == "The author has since switched Blueberries between cups and whole pieces. So this test can't cover any other amounts."
+
+    if each(true, false) {
+      cook(cast, 6, :cups, :worked)
+      expect reason(cast, 12, :grams).starts_with("It's too far from the nearest success")
+    } else {
+      cast.revise(it => it.ingredients[3].name = "Fine sea salt")
+    }
+
+    expect reason(cast, 12, :grams).contains("switched Blueberries")
+  })
+}

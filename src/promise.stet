@@ -116,12 +116,33 @@ pub proof fn support_needs_same_foods(tested: Card, card: Card, ratios: [Ratio])
 
 // Whatever `card` has a cook count, that tester counted too, and whatever it doesn't, they didn't.
 pub spec fn counts_the_same_foods(tested: Card, card: Card) -> Bool {
-  every wanted in card.lines {
-    any line in tested.lines {
-      names_match(line.ingredient.name, wanted.ingredient.name)
-        and (line.amount is :counted(_)) == (wanted.amount is :counted(_))
+  every wanted in card.lines { is_counted_alike(wanted, tested) }
+}
+
+spec fn is_counted_alike(wanted: Line, tested: Card) -> Bool {
+  opaque
+  any line in tested.lines {
+    names_match(line.ingredient.name, wanted.ingredient.name)
+      and (line.amount is :counted(_)) == (wanted.amount is :counted(_))
+  }
+}
+
+pub proof fn support_counts_the_same_foods(tested: Card, card: Card, ratios: [Ratio]) {
+  about counts_the_same_foods(tested, card), supports(tested, card, ratios)
+  claim if supports(tested, card, ratios) { counts_the_same_foods(tested, card) }
+
+  if supports(tested, card, ratios) {
+    unfold reads_the_same(tested, card)
+    unfold carryover.has_same_ingredients(tested, card)
+    prove every wanted in card.lines { is_counted_alike(wanted, tested) } by {
+      line_is_counted_alike(wanted, tested)
     }
   }
+}
+
+proof fn line_is_counted_alike(wanted: Line, tested: Card) {
+  claim if verdict.calls_for(tested, wanted) { is_counted_alike(wanted, tested) }
+  claim if carryover.is_accounted_for(wanted, tested) { is_counted_alike(wanted, tested) }
 }
 
 // Per serving, no ingredient has moved from what was written when `tested` was made by more than

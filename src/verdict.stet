@@ -217,7 +217,7 @@ pub spec fn reads_the_same(a: Card, b: Card) -> Bool {
   (every line in a.lines { calls_for(b, line) }) and (every line in b.lines { calls_for(a, line) })
 }
 
-spec fn calls_for(card: Card, wanted: Line) -> Bool {
+pub spec fn calls_for(card: Card, wanted: Line) -> Bool {
   any line in card.lines {
     line.amount == wanted.amount and names_match(line.ingredient.name, wanted.ingredient.name)
   }

@@ -110,7 +110,12 @@ view IngredientFields(edit ingredient: Draft<Ingredient>, number: Int, on.remove
         <span>"g"</span>
       </label>
     </div>
-    <select aria-label="Measure of ingredient {number}" value={edit @ingredient.unit}>
+    // What a cup weighs says nothing about a piece.
+    <select
+      aria-label="Measure of ingredient {number}"
+      value={edit @ingredient.unit}
+      on.change={editing.enter(edit @ingredient.grams_per_unit, "")}
+    >
       <option value="cup">"Cups"</option>
       <option value="piece">"Whole pieces"</option>
     </select>
