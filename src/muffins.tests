@@ -343,3 +343,54 @@ test "the desk names a switched ingredient beside other changes, and other succe
     expect reason(cast, 12, :grams).contains("switched Blueberries")
   })
 }
+
+// ## Edits that have failed
+
+const grams_covered: List<Status> = [
+  :covered, :needs_test, :covered, :needs_test, :covered, :needs_test,
+]
+
+test "once more flour has failed, the earlier success only covers the flour that it had" {
+  play(() => {
+    (cast, _) = tested_muffins()
+    set_grams(cast, [("flour", 320)])
+    expect statuses(cast) == grams_covered
+    failure = cook(cast, 12, :grams, :failed)
+    expect statuses(cast) == twelve_failed
+    expect reason(cast, 24, :grams)
+      == "Bo's test of 12 muffins in grams failed, with other grams per serving than the nearest success. So that success only covers the recipe as it was written for it."
+
+    // That failure isn't all that stands in the way of the cups.
+    expect reason(cast, 24, :cups).starts_with("It's too far from the nearest success")
+
+    set_grams(cast, [("flour", 319)])
+    expect statuses(cast) == none_released
+    set_grams(cast, [("flour", 310)])
+    expect statuses(cast) == at_the_start
+    set_grams(cast, [("flour", 320)])
+    take_back(cast, failure)
+    expect statuses(cast) == grams_covered
+  })
+}
+
+test "a success that's started after the edit has failed covers as any other does" {
+  play(() => {
+    (cast, _) = tested_muffins()
+    set_grams(cast, [("flour", 320)])
+    cook(cast, 12, :grams, :failed)
+    cook(cast, 24, :grams, :worked)
+    expect statuses(cast) == [:covered, :needs_test, :failed, :covered, :tested, :covered]
+    set_grams(cast, [("flour", 319)])
+    expect statuses(cast) == [:covered, :needs_test, :needs_test, :covered, :covered, :covered]
+  })
+}
+
+test "a failure with the success's grams per serving leaves the other versions covered" {
+  play(() => {
+    (cast, _) = tested_muffins()
+    cook(cast, 24, :grams, :failed)
+    expect statuses(cast) == [:covered, :needs_test, :tested, :covered, :failed, :covered]
+    set_grams(cast, [("flour", 311)])
+    expect statuses(cast) == [:covered, :needs_test, :covered, :covered, :needs_test, :covered]
+  })
+}
