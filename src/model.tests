@@ -40,6 +40,7 @@ pub type Event =
   | take_back(Pick)
   | send_again(Pick)  // takes a report back, and sends the same one
   | revise(Revision)
+  | try_edit(Pick, Nudge, Pick, Outcome)  // changes an ingredient's grams, and cooks a yield
   | set_amount(Pick, Measure, Pick, Nudge)  // adjusts one line of one version
   | set_and_cook(Pick, Measure, Pick, Nudge, Outcome)
   | put_back(Pick)  // all of a version that has been adjusted
@@ -143,6 +144,10 @@ pub fn Model.apply(edit self, event: Event) -> ignorable List<Call> {
 
       @earlier.push(was)
       [:saved(@recipe)]
+    }
+    :try_edit(ingredient, nudge, which, outcome) => {
+      calls = @apply(:revise(:adjust(ingredient, nudge / 4)))
+      calls + @apply(:cook(which, :grams, outcome))
     }
     :set_amount(which, measure, line, nudge) =>
       @set_amount(Version { makes: picked(@yields(), which), measure }, line, nudge)
@@ -361,10 +366,27 @@ fn Model.is_covered(self, wanted: Cooked) -> Bool {
     tested = @tests[told.test]
     if told.outcome is :failed or @has_failed_since(tested) { continue }
     if not is_same_dish(tested, @recipe) or tested.has_large(@recipe.ratios) { continue }
+    if @has_an_edit_failed_since(tested) and is_rewritten(tested.recipe, @recipe) { continue }
     if @recipe.ratios.all(ratio => is_close(wanted, tested, ratio)) { return true }
   }
 
   false
+}
+
+fn Model.has_an_edit_failed_since(self, tested: Cooked) -> Bool {
+  @reports.any(it => {
+    it.outcome is :failed
+      and it.sent > tested.started
+      and is_rewritten(tested.recipe, @tests[it.test].recipe)
+  })
+}
+
+// Whether anything that both recipes have has other grams per serving.
+fn is_rewritten(one: Recipe, other: Recipe) -> Bool {
+  one.ingredients.any(ours => {
+    theirs = other.ingredients.first_where(it => plain(it.name) == plain(ours.name)) else return false
+    (F64(ours.grams) / F64(one.makes) - F64(theirs.grams) / F64(other.makes)).abs() > 1e-9
+  })
 }
 
 fn plain(name: Str) -> Text { name.trim().lower_ascii() }

@@ -185,6 +185,29 @@ pub proof fn cover_stays_near(
   }
 }
 
+// If other grams per serving have failed since this success began, the recipe has just the
+// success's own.
+pub spec fn heeds_failed_edits(recipe: Recipe, success: Filed, tests: [Filed]) -> Bool {
+  tested = success.trial.sheet.card
+  has_an_edit_failed = any failure in tests {
+    failure.trial.report?.outcome == :failed
+      and not began_after(success, failure)
+      and any line in failure.trial.sheet.card.lines {
+        had_other_grams(tested, line.ingredient, failure.trial.sheet.card.written_for)
+      }
+  }
+
+  not has_an_edit_failed
+    or every ingredient in recipe.ingredients { not had_other_grams(tested, ingredient, recipe.makes) }
+}
+
+spec fn had_other_grams(tested: Card, ingredient: Ingredient, makes: Int) -> Bool {
+  any line in tested.lines {
+    names_match(line.ingredient.name, ingredient.name)
+      and line.ingredient.grams.units * makes != ingredient.grams.units * tested.written_for
+  }
+}
+
 // ## From the list of findings, which is what `verdict.judge` is given
 
 pub spec fn are_the_reported(reported: [Filed], tests: [Filed]) -> Bool {

@@ -119,6 +119,19 @@ pub fn of(folder: Folder, author: Text) -> Published? {
     }
   }
 
+  // Nobody is handed uncooked amounts of an edit, on the strength of a success that began before
+  // edited amounts failed.
+  claim if result is some(found) {
+    every edition in found.editions {
+      card = folder.card(edition.version)
+      edition.was_cooked or any filed in folder.trials {
+        filed.trial.report?.outcome == :worked
+          and verdict.supports(filed.trial.sheet.card, card, folder.recipe.ratios)
+          and promise.heeds_failed_edits(folder.recipe, filed, folder.trials)
+      }
+    }
+  }
+
   // Nobody is handed a large adjustment, unless a tester has made exactly those amounts work.
   claim if result is some(found) {
     every edition in found.editions {
