@@ -7,6 +7,7 @@ A *version* is a recipe at one yield, in grams or in cups. Its amounts are the r
 - A test never covers a recipe in which any ingredient has moved past its margin.
 - A test never covers a recipe in which an ingredient has since been switched between cups and whole pieces.
 - Amounts that failed only reach readers once a test that was started after that report has made them work.
+- Once edited amounts have failed, a success from before the edit covers only its own grams per serving.
 - A version that failed is never "Covered" until that version has been cooked again and has worked.
 - Readers only get a large adjustment if a tester made exactly those amounts work, and such a test releases no other amounts.
 - Every adjusted amount can be measured, and was set by the recipe's author against the rounded amounts that the version has now.
@@ -47,7 +48,9 @@ A *version* is a recipe at one yield, in grams or in cups. Its amounts are the r
 - The author chooses which yields are offered: the one that the recipe is written for, and up to 11 others. A new recipe starts with half and double.
 - A success *stands* only if it was started after every failure of the same amounts had been reported. Otherwise it releases nothing, whenever it's reported, and its sheet says so even before it has a report.
 - Once a test of a version has failed, that version is held back until a success of it that was started after the report, that still stands and that has no large adjustment. No edit lifts that, nor does adjusting, putting back, or removing the yield and offering it again. Meanwhile it's "Failed" if its amounts have failed, and "Tested" if they have a success that stands. Otherwise it needs a test, the desk gives the failure as the reason, and the kitchen suggests that test.
-- A failure holds back only the version that was cooked. Another version with the same amounts is "Failed" too, but only while it has them.
+- A failure holds back only the version that was cooked, though it may also pin a success. Another version with the same amounts is "Failed" too, but only while it has them.
+- A failure *pins* a success if it's reported after that success was started, and any ingredient that both have was written with other grams per serving. That goes by names, so it includes an ingredient that was removed and typed in again, and not one that was renamed.
+- A pinned success only covers versions while the recipe has exactly its grams per serving. It still counts for its own amounts, and small adjustments are judged as usual. If only a pin stops a version being covered, the desk gives the latest such failure as the reason. The success's sheet says so too, while the recipe has other grams.
 - A failure that's taken back has no effect, and one that's sent again counts from then.
 - "Start a test" leads back to the tester's open test of the same sheet, unless its amounts or its version have failed since it began. Then it starts a new one, and the old one stays open until it's reported or given up.
 - Two names of an ingredient are the same if they differ only in capitals, or in spaces at either end. An ingredient that's removed and typed in again is a new one, so earlier tests then count only for their own amounts.

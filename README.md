@@ -6,9 +6,10 @@ A cookbook's testing desk. An author writes a recipe in grams and marks the rati
 - **The desk** shows where each version stands, and why. Its editor previews what a change would take from readers. An author can adjust one version's amounts there, and is offered a small adjustment if one would release it.
 - **The kitchen** tells testers which test would release the most. Starting one puts its amounts on a sheet that no later edit can change.
 
-NOTES.md has the rules, and who may do what. They have two limits:
+NOTES.md has the rules, and who may do what. They have three limits:
 - **Weights per cup are trusted,** and so are weights per piece. A wrong one gives readers wrong amounts in cups, and no ratio can show it. The editor remarks on a weight that's far from the usual one, but only for the ingredients that it suggests, and it still saves.
 - **Rounding is judged only by the marked ratios.** If eggs are in no ratio, one muffin is released with a whole egg, which is six times its share.
+- **A failure with the same grams per serving as a success leaves other yields covered,** since the size of the batch may be to blame. If 12 muffins work and 24 of the same recipe fail, readers still get 6.
 
 ## Starting it
     ADMIN_EMAIL=you@example.com ADMIN_PASSWORD=a-long-password stet run --watch
@@ -20,18 +21,19 @@ A *version* is a recipe at one yield, in grams or in cups. A success *stands* if
 
 - **What readers get.** A reader gets a version just when it's on offer, the recipe isn't shelved, and it's tested or covered. A recipe is only refused, or left off the list, if it has no such version. This is proved from the saved rows, by the rule in src/promise.stet.
   - It's *tested* if a success that stands had the same amounts of the same ingredients.
-  - It's *covered* if one success that stands is near enough: it has the same ingredients, none has been switched between cups and whole pieces, each is within its margin, and every marked ratio is within tolerance. Whatever that tester measured by the cup or the piece must still have the same weight per cup or piece. Neither the test nor the version may have a large adjustment.
+  - It's *covered* if one success that stands is near enough: it has the same ingredients, none has been switched between cups and whole pieces, each is within its margin, and every marked ratio is within tolerance. Whatever that tester measured by the cup or the piece must still have the same weight per cup or piece. Neither the test nor the version may have a large adjustment. If a test with other grams per serving has failed since that success was started, the recipe must have exactly the success's own.
   - Amounts that have failed are never covered. Nor is a version that has failed with other amounts, until it has a later success that stands and has no large adjustment.
 - **What they never get.**
   - Amounts that failed, unless a test that was started after that report has made them work.
   - Amounts that nobody has made work, if the recipe has moved past a margin from every success.
+  - Amounts that nobody has made work, of an edited recipe, on the strength of a success that was started before other grams per serving were reported to have failed.
   - Amounts that nobody has made work, of a version that failed, unless a test of that version that was started after the report has worked.
   - A list of ingredients that no tester has made work.
   - A number of pieces of something that was weighed or spooned in the test that releases it, or the reverse.
   - A large adjustment, unless a tester has made exactly those amounts work. Such a test releases nothing else.
 - **What that doesn't promise.**
   - A test doesn't vouch for the method, or for how many the recipe makes. An author can change either, and the same amounts stay tested.
-  - A failure only holds back its own amounts and its own version. Double those amounts can still be covered by another test. A failure that's taken back counts for nothing.
+  - Double the amounts that failed can still be covered, by a success that had the same grams per serving or was started after the report. Only the ingredients that both tests have are compared, so a failure after adding or renaming one says nothing about the others. A failure that's taken back counts for nothing.
   - Today's ratios and tolerances decide. An author can remove a ratio or widen one, up to 50%, which can release a version or make a large adjustment small.
   - "Started" is when the tester pressed "Start a test", and not when they cooked. That starts and reports are recorded in the order that they happened is only tested.
 - **Ratios.** They're worked out from the amounts that get printed, for the version and for the test, at the author's weights per cup and per piece. The figure on a gauge is within its tolerance just when the exact drift is. That the gauge is given the right test is only tested.
@@ -47,7 +49,7 @@ A *version* is a recipe at one yield, in grams or in cups. A success *stands* if
   - A tester can report on their own test, or give it up, just when it has no report. A report is saved with the outcome and notes that were sent.
   - They can take back their own report, but only the one that they were looking at.
 - **Saved data, after every call.** A test starts with no report, on a version that's on offer, with that version's amounts as they are then. Those never change, and a report can only be changed by taking it back. A recipe's ingredients have different names, and its ratios use only those. Only its tester changes a test, only its author changes a recipe, and only its author or an admin shelves one.
-- **The desk's reasons.** An ingredient is only found to be added or removed since a test if one of the two lists lacks it. It's only found to have moved too far, or to have a large adjustment, if it has, and a version's reason only names it as switched if it was. A version is only held back by a failure of its own that's still in force. The wording and the figures in it are only tested.
+- **The desk's reasons.** An ingredient is only found to be added or removed since a test if one of the two lists lacks it. It's only found to have moved too far, or to have a large adjustment, if it has, and a version's reason only names it as switched if it was. A version is only held back by a failure of its own that's still in force. A failure with other grams per serving is blamed just when it's all that keeps a success from covering the version. The wording and the figures in it are only tested.
 
 The proofs are about calls that return, and stop at the server's reply, apart from looking up the brackets. They take Stet's word for the store, for who is signed in, and for which names are the same. The rules for saved data cover changes, and not rows that another release saved.
 

@@ -1,5 +1,6 @@
 // Whether a test still speaks for a recipe that has been edited since. The cards need the same
 // ingredients, and each of those has to be within its margin of what the author had written then.
+import unicode
 import ../share/amount { tenths_text }
 import ../share/percent
 import ../share/recipe { Ratio, Tolerance, is_same_name, names_match }
@@ -172,4 +173,32 @@ pub fn Move.text(self) -> Text {
   margin = @margin else return "The amount of {@name} has changed since, and no ratio covers that."
   moved = "{@name} has changed by {percent.signed(@distance)} a serving since"
   "{moved}, which is past its margin of {tenths_text(margin.units)}%."
+}
+
+// ## Exactly the same grams per serving
+
+// Something that's on both cards was written with other grams per serving. This goes by names, as a
+// failure does, so typing an ingredient in again doesn't hide that.
+pub spec fn is_rewritten(a: Card, b: Card) -> Bool {
+  opaque
+  any ours in a.lines {
+    any theirs in b.lines {
+      names_match(ours.ingredient.name, theirs.ingredient.name)
+        and ours.ingredient.grams.units * b.written_for
+          != theirs.ingredient.grams.units * a.written_for
+    }
+  }
+}
+
+pub fn has_other_servings(a: Card, b: Card) -> Bool {
+  claim result == is_rewritten(a, b)
+
+  // A name's key is slow to find, and each success may be compared with each failure.
+  keyed = b.lines.map(it => (unicode.name_key(it.ingredient.name), it.ingredient.grams))
+  a.lines.any(ours => {
+    key = unicode.name_key(ours.ingredient.name)
+    keyed.any(it => {
+      it.0 == key and ours.ingredient.grams.units * b.written_for != it.1.units * a.written_for
+    })
+  })
 }

@@ -75,7 +75,7 @@ export query get(user: User, db: State, id: Text, makes: Yield?, measure: Measur
   found = folder.judged_version(Version { makes: offered, measure })
   card = found.card
   tested = match found.verdict {
-    :covered(at) | :drifted(at) | :moved(at, _) | :large(some(at)) =>
+    :covered(at) | :drifted(at) | :moved(at, _) | :pinned(at, _) | :large(some(at)) =>
       some(folder.reported()[at].trial.sheet.card)
     else => none
   }
@@ -142,6 +142,7 @@ fn explain(db: State, folder: Folder, verdict: Verdict) -> Text {
     :covered(at) => "Every ratio is within tolerance of {test_text(db, reported[at])}."
     :drifted(at) => "It's too far from the nearest success, {test_text(db, reported[at])}."
     :moved(at, move) => "The nearest success is {test_text(db, reported[at])}. {move.text()}"
+    :pinned(_, at) => "{test_text(db, reported[at])} failed, with other grams per serving than the success that would cover this version. That success now only covers its own grams per serving."
     :large(_) => "Only a test of exactly these amounts can release them."
     :untested => "No successful test counts for these amounts yet."
   }

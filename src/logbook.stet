@@ -11,7 +11,7 @@ import ./carryover
 import ./folder { Filed, Folder }
 import ./leeway
 import ./state { State, inside }
-import ./verdict
+import ./verdict { Finding }
 
 // `outcome` is none while it's being cooked, and `at` is then when that began. `caveat` says what
 // limits what the test counts for.
@@ -63,7 +63,7 @@ export query sheet(user: User, db: State, id: Text) -> TestSheet {
 
 // Describes some of a recipe's tests.
 pub fn describe(db: State, folder: Folder, tests: [Filed]) -> List<Logged> {
-  overturned = folder.overturned()
+  (overturned, findings) = (folder.overturned(), folder.findings())
   tests.map(filed => Logged {
     id: filed.id,
     title: filed.trial.sheet.title,
@@ -73,27 +73,33 @@ pub fn describe(db: State, folder: Folder, tests: [Filed]) -> List<Logged> {
     outcome: filed.trial.report?.outcome,
     notes: filed.trial.report?.notes else "",
     at: filed.trial.report?.at else filed.trial.started,
-    caveat: caveat(folder, filed, is_overturned: overturned.has(filed.id)),
+    caveat: caveat(folder, filed, findings, is_overturned: overturned.has(filed.id)),
   })
 }
 
-fn caveat(folder: Folder, filed: Filed, is_overturned: Bool) -> Text? {
+fn caveat(folder: Folder, filed: Filed, findings: [Finding], is_overturned: Bool) -> Text? {
   if is_overturned {
     return "These amounts were reported to have failed after this test was started. So it releases nothing, and can't undo that failure. A new test can."
   }
 
   tested = filed.trial.sheet.card
-  since = changes_since(tested, folder)
+  since = changes_since(filed, folder, findings)
   if filed.trial.report?.outcome == :failed { return since }
   name = leeway.first_large(tested, folder.recipe.ratios) else return since
   large = "The adjustment to {name} is a large one, so a success counts only for these very amounts. It covers nothing else, and lifts no hold after a failure."
   if since is some(more) { "{large} {more}" } else { large }
 }
 
-fn changes_since(tested: Card, folder: Folder) -> Text? {
+fn changes_since(filed: Filed, folder: Folder, findings: [Finding]) -> Text? {
+  tested = filed.trial.sheet.card
   current = folder.card(tested.version)
   if obstacle(tested, current, folder.recipe.ratios) is some(why) {
     return "{why} So this test can't cover any other amounts."
+  }
+
+  if filed.trial.report?.outcome != :failed
+      and verdict.last_pin(tested, filed.id, current, findings) is not none {
+    return "Other grams per serving have failed since this test was started. So it covers no other amounts until the recipe has its grams per serving again."
   }
 
   if verdict.has_same_amounts(tested, current) { return none }

@@ -40,7 +40,7 @@ pub type Event =
   | take_back(Pick)
   | send_again(Pick)  // takes a report back, and sends the same one
   | revise(Revision)
-  | try_edit(Pick, Nudge, Pick, Outcome)  // changes an ingredient's grams, and cooks a yield
+  | try_edit(Pick, Nudge, Pick, Outcome)    // changes an ingredient's grams, and cooks a yield
   | set_amount(Pick, Measure, Pick, Nudge)  // adjusts one line of one version
   | set_and_cook(Pick, Measure, Pick, Nudge, Outcome)
   | put_back(Pick)  // all of a version that has been adjusted
@@ -384,7 +384,8 @@ fn Model.has_an_edit_failed_since(self, tested: Cooked) -> Bool {
 // Whether anything that both recipes have has other grams per serving.
 fn is_rewritten(one: Recipe, other: Recipe) -> Bool {
   one.ingredients.any(ours => {
-    theirs = other.ingredients.first_where(it => plain(it.name) == plain(ours.name)) else return false
+    theirs =
+      other.ingredients.first_where(it => plain(it.name) == plain(ours.name)) else return false
     (F64(ours.grams) / F64(one.makes) - F64(theirs.grams) / F64(other.makes)).abs() > 1e-9
   })
 }

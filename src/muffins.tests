@@ -235,9 +235,10 @@ test "a version that failed with other amounts is still tested with those that w
     set_grams(cast, [("flour", 310)])
     expect statuses(cast) == at_the_start
 
-    // That success came before the failure, so it doesn't cover this version.
+    // That success came before the failure, so it doesn't cover this version, or another edit.
     set_grams(cast, [("flour", 311)])
-    expect statuses(cast) == [:covered, :needs_test, :needs_test, :covered, :covered, :covered]
+    expect statuses(cast) == none_released
+    expect reason(cast, 12, :grams).contains("No other test can cover this version")
     take_back(cast, failure)
     expect statuses(cast) == five_covered
   })
@@ -358,7 +359,7 @@ test "once more flour has failed, the earlier success only covers the flour that
     failure = cook(cast, 12, :grams, :failed)
     expect statuses(cast) == twelve_failed
     expect reason(cast, 24, :grams)
-      == "Bo's test of 12 muffins in grams failed, with other grams per serving than the nearest success. So that success only covers the recipe as it was written for it."
+      == "Bo's test of 12 muffins in grams failed, with other grams per serving than the success that would cover this version. That success now only covers its own grams per serving."
 
     // That failure isn't all that stands in the way of the cups.
     expect reason(cast, 24, :cups).starts_with("It's too far from the nearest success")
@@ -392,5 +393,25 @@ test "a failure with the success's grams per serving leaves the other versions c
     expect statuses(cast) == [:covered, :needs_test, :tested, :covered, :failed, :covered]
     set_grams(cast, [("flour", 311)])
     expect statuses(cast) == [:covered, :needs_test, :covered, :covered, :needs_test, :covered]
+  })
+}
+
+test "the preview, the kitchen and the earlier success's sheet all heed a failed edit"
+    with test_tabs {
+  play(() => {
+    (cast, first) = tested_muffins()
+    set_grams(cast, [("flour", 320)])
+    cook(cast, 12, :grams, :failed)
+    expect suggested(cast) == [("12 muffins in cups", 4), ("6 muffins in cups", 1)]
+    sheet = Server.logbook.sheet(first)
+    expect cast.bo.send(sheet).logged.caveat
+      == "Other grams per serving have failed since this test was started. So it covers no other amounts until the recipe has its grams per serving again."
+
+    set_grams(cast, [("flour", 310)])
+    expect cast.bo.send(sheet).logged.caveat is none
+    tab = cast.ann.open_tab("/desk/{cast.id}/edit")
+    tab.type("Grams of ingredient 1", "310.1")
+    expect tab.texts(css(".preview .verdict")).filter(it => it != "Needs a test") == ["Tested"]
+    expect tab.is_visible("Readers will lose 4 versions that they have now.")
   })
 }

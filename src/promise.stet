@@ -4,7 +4,7 @@ import ../share/recipe { Ingredient, Ratio, Recipe, names_match }
 import ../share/version { Outcome, Version }
 import ./adjustment { Adjustment, card_with }
 import ./card { Card, Line }
-import ./carryover { carries_over }
+import ./carryover { carries_over, is_rewritten }
 import ./folder { Filed }
 import ./leeway { has_large }
 import ./verdict { Finding, reads_the_same, supports }
@@ -39,7 +39,20 @@ pub spec fn stands_failed(card: Card, tests: [Filed]) -> Bool {
 
 pub spec fn is_supported(card: Card, ratios: [Ratio], tests: [Filed]) -> Bool {
   any success in tests {
-    still_stands(success, tests) and supports(success.trial.sheet.card, card, ratios)
+    tested = success.trial.sheet.card
+    still_stands(success, tests)
+      and supports(tested, card, ratios)
+      and (reads_the_same(tested, card)
+        or not (is_pinned(success, tests) and is_rewritten(tested, card)))
+  }
+}
+
+// Other grams per serving have failed since it began, so it only covers its own.
+pub spec fn is_pinned(success: Filed, tests: [Filed]) -> Bool {
+  any failure in tests {
+    failure.trial.report?.outcome == :failed
+      and not began_after(success, failure)
+      and is_rewritten(success.trial.sheet.card, failure.trial.sheet.card)
   }
 }
 
@@ -185,9 +198,20 @@ pub proof fn cover_stays_near(
   }
 }
 
+// The card is near enough to a success that no failed edit speaks against.
+pub spec fn outlasts_failed_edits(card: Card, recipe: Recipe, tests: [Filed]) -> Bool {
+  opaque
+  any success in tests {
+    success.trial.report?.outcome == :worked
+      and supports(success.trial.sheet.card, card, recipe.ratios)
+      and heeds_failed_edits(recipe, success, tests)
+  }
+}
+
 // If other grams per serving have failed since this success began, the recipe has just the
 // success's own.
-pub spec fn heeds_failed_edits(recipe: Recipe, success: Filed, tests: [Filed]) -> Bool {
+spec fn heeds_failed_edits(recipe: Recipe, success: Filed, tests: [Filed]) -> Bool {
+  opaque
   tested = success.trial.sheet.card
   has_an_edit_failed = any failure in tests {
     failure.trial.report?.outcome == :failed
@@ -197,8 +221,9 @@ pub spec fn heeds_failed_edits(recipe: Recipe, success: Filed, tests: [Filed]) -
       }
   }
 
-  not has_an_edit_failed
-    or every ingredient in recipe.ingredients { not had_other_grams(tested, ingredient, recipe.makes) }
+  not has_an_edit_failed or every ingredient in recipe.ingredients {
+    not had_other_grams(tested, ingredient, recipe.makes)
+  }
 }
 
 spec fn had_other_grams(tested: Card, ingredient: Ingredient, makes: Int) -> Bool {
@@ -206,6 +231,24 @@ spec fn had_other_grams(tested: Card, ingredient: Ingredient, makes: Int) -> Boo
     names_match(line.ingredient.name, ingredient.name)
       and line.ingredient.grams.units * makes != ingredient.grams.units * tested.written_for
   }
+}
+
+pub proof fn cover_outlasts_failed_edits(card: Card, recipe: Recipe, tests: [Filed]) {
+  about outlasts_failed_edits(card, recipe, tests)
+  claim if is_card_of(card, recipe) and is_supported(card, recipe.ratios, tests) {
+    was_cooked(card, tests) or outlasts_failed_edits(card, recipe, tests)
+  }
+}
+
+proof fn pins_heed_failed_edits(card: Card, recipe: Recipe, success: Filed, tests: [Filed]) {
+  about heeds_failed_edits(recipe, success, tests), is_rewritten(success.trial.sheet.card, card)
+  claim if is_card_of(card, recipe) and not heeds_failed_edits(recipe, success, tests) {
+    is_pinned(success, tests) and is_rewritten(success.trial.sheet.card, card)
+  }
+}
+
+spec fn is_card_of(card: Card, recipe: Recipe) -> Bool {
+  card.written_for == recipe.makes and card.lines.map(line => line.ingredient) == recipe.ingredients
 }
 
 // ## From the list of findings, which is what `verdict.judge` is given
@@ -233,9 +276,8 @@ pub proof fn support_agrees(
   tests: [Filed],
 ) {
   require are_the_reported(reported, tests) and are_findings_of(findings, reported)
-  claim is_supported(card, ratios, tests) == any at in 0..findings.size {
-    verdict.still_stands(findings, at) and supports(findings[at].card, card, ratios)
-  }
+  claim is_supported(card, ratios, tests)
+    == any at in 0..findings.size { verdict.releases(findings, at, card, ratios) }
 }
 
 pub proof fn own_tests_agree(card: Card, findings: [Finding], reported: [Filed], tests: [Filed]) {

@@ -123,12 +123,8 @@ pub fn of(folder: Folder, author: Text) -> Published? {
   // edited amounts failed.
   claim if result is some(found) {
     every edition in found.editions {
-      card = folder.card(edition.version)
-      edition.was_cooked or any filed in folder.trials {
-        filed.trial.report?.outcome == :worked
-          and verdict.supports(filed.trial.sheet.card, card, folder.recipe.ratios)
-          and promise.heeds_failed_edits(folder.recipe, filed, folder.trials)
-      }
+      edition.was_cooked
+        or promise.outlasts_failed_edits(folder.card(edition.version), folder.recipe, folder.trials)
     }
   }
 

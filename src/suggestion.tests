@@ -137,3 +137,18 @@ test "it finds the best of millions of amounts" {
   found = suggest(card_of(500, :grams, recipe), recipe.ratios, [finding(tested)])
   expect found?.card.lines[0].amount.text() == "6,250,000 g"
 }
+
+test "a pinned success is passed over for one that would cover the version" {
+  var recipe = copy samples.all()[0]
+  pinned = finding(card_of(12, :grams, recipe))
+  recipe.ingredients[0].grams = 320
+  findings = [pinned, finding(card_of(12, :grams, recipe), has_worked: false, started: 3)]
+  card = card_of(9, :grams, recipe)
+  expect suggest(card, recipe.ratios, findings[..1]) is not none
+  expect suggest(card, recipe.ratios, findings) is none
+
+  // Its sugar leaves less room than the pinned one's does.
+  retest = finding(adjusted(card_of(24, :grams, recipe), 1, 3_300), started: 5)
+  expect suggest(card, recipe.ratios, findings + [retest])?.verdict == some(:covered(2))
+  check_is_best(card, recipe.ratios, findings + [retest])
+}

@@ -14,27 +14,27 @@ pub data Finding { card: Card, has_worked: Bool, started: Text, reported: Text }
 pub type Verdict =
   | worked(Size)  // These very amounts were cooked.
   | failed(Size)
-  | held_back(Size)    // This version failed with other amounts, and waits for a test of its own.
-  | covered(Size)      // Every ratio is within tolerance of this success.
-  | drifted(Size)      // This is the nearest success, and it isn't near enough.
-  | moved(Size, Move)  // This is the nearest success, and the recipe has moved away from it.
-  | large(Size?)       // It has a large adjustment. This is the nearest success, if any.
+  | held_back(Size)     // This version failed with other amounts, and waits for a test of its own.
+  | covered(Size)       // Every ratio is within tolerance of this success.
+  | drifted(Size)       // This is the nearest success, and it isn't near enough.
+  | moved(Size, Move)   // This is the nearest success, and the recipe has moved away from it.
+  | pinned(Size, Size)  // This success is near enough, but that failure has pinned it.
+  | large(Size?)        // It has a large adjustment. This is the nearest success, if any.
   | untested
 
 pub fn Verdict.is_released(self) -> Bool { self is :worked(_) | :covered(_) }
 
 pub table Verdict.status(self) -> Status {
-  :worked(_)  => :tested
-  :failed(_)  => :failed
-  :covered(_) => :covered
-  :held_back(_) or :drifted(_) or :moved(_, _) or :large(_) or :untested => :needs_test
+  :worked(_)             => :tested
+  :failed(_)             => :failed
+  :covered(_)            => :covered
+  :held_back(_) or :drifted(_) or :moved(_, _) or :pinned(_, _) => :needs_test
+  :large(_) or :untested => :needs_test
 }
 
 pub fn judge(card: Card, ratios: [Ratio], findings: [Finding]) -> Verdict {
   // What's released rests on a success that still stands.
-  claim if result is :worked(at) | :covered(at) {
-    at < findings.size and still_stands(findings, at) and supports(findings[at].card, card, ratios)
-  }
+  claim if result is :worked(at) | :covered(at) { releases(findings, at, card, ratios) }
 
   // If these very amounts have been cooked, their own tests decide, and nothing else does. The one
   // that's named is the latest success that still stands, or else the latest failure.
@@ -71,6 +71,15 @@ pub fn judge(card: Card, ratios: [Ratio], findings: [Finding]) -> Verdict {
 
   claim if result is :large(_) { has_large(card, ratios) }
 
+  // A failure is blamed just when a success would be enough, if it weren't pinned.
+  claim if result is :pinned(at, failure) {
+    still_stands(findings, at)
+      and supports(findings[at].card, card, ratios)
+      and 0 <= failure < findings.size
+      and pins(findings[failure], findings[at].card, findings[at].started)
+      and every other in 0..findings.size { not releases(findings, other, card, ratios) }
+  }
+
   // Otherwise a new test is only asked for if no success that still stands is enough.
   claim if result is :drifted(_) | :moved(_, _) | :large(_) | :untested {
     every at in 0..findings.size {
@@ -92,7 +101,9 @@ pub fn judge(card: Card, ratios: [Ratio], findings: [Finding]) -> Verdict {
   at = nearest else return :untested
   tested = findings[at].card
   if carryover.move_since(tested, card, ratios) is some(move) { return :moved(at, move) }
-  if excess(card, tested, ratios) <= 0 { :covered(at) } else { :drifted(at) }
+  if excess(card, tested, ratios) > 0 { return :drifted(at) }
+  failure = last_pin(tested, findings[at].started, card, findings) else return :covered(at)
+  :pinned(at, failure)
 }
 
 fn last_confirmation(card: Card, findings: [Finding]) -> Size? {
@@ -137,28 +148,36 @@ fn last_hold(version: Version, ratios: [Ratio], findings: [Finding]) -> Size? {
   })
 }
 
-// Returns its position. One that covers the card comes before any that doesn't, and then it goes by
-// their ratios. Of two that are as near, it's the earlier.
+// Returns its position. One that covers the card comes first, then one that would if it weren't
+// pinned, and then it goes by their ratios. Of two that are as near, it's the earlier.
 fn nearest_success(card: Card, ratios: [Ratio], findings: [Finding]) -> Size? {
   claim if result is some(at) { can_compare(findings, at, card, ratios) }
   claim every at in 0..findings.size {
     if can_compare(findings, at, card, ratios) and is_near_enough(card, findings[at].card, ratios) {
-      result is some(nearest) and is_near_enough(card, findings[nearest].card, ratios)
+      result is some(nearest)
+        and is_near_enough(card, findings[nearest].card, ratios)
+        and (is_pinned(findings, at, card) or not is_pinned(findings, nearest, card))
     }
   }
 
-  var nearest: (Size, (Bool, Int))? = none
+  var nearest: (Size, (Bool, Bool, Int))? = none
   for at, finding in findings {
     invariant if nearest is some((best, rank)) {
       can_compare(findings, best, card, ratios)
         and rank.0 != is_near_enough(card, findings[best].card, ratios)
+        and rank.1 == (not rank.0 and is_pinned(findings, best, card))
     }
 
     if not can_vouch(findings, at, card, ratios) { continue }
     over = excess(card, finding.card, ratios)
     falls_short = over > 0 or carryover.move_since(finding.card, card, ratios) is not none
-    if nearest is some((_, least)) and least <= (falls_short, over) { continue }
-    nearest = (at, (falls_short, over))
+
+    // Looking for a pin is slow, so that's left until it could matter.
+    if nearest is some((_, least)) and least <= (falls_short, false, over) { continue }
+    has_pin =
+      not falls_short and last_pin(finding.card, finding.started, card, findings) is not none
+    if nearest is some((_, least)) and least <= (falls_short, has_pin, over) { continue }
+    nearest = (at, (falls_short, has_pin, over))
   }
 
   nearest?.0
@@ -168,7 +187,14 @@ spec fn is_near_enough(card: Card, tested: Card, ratios: [Ratio]) -> Bool {
   is_near(card, tested, ratios) and carryover.is_within_margins(tested, card, ratios)
 }
 
-// Whether a success with the amounts on `tested` is enough for readers to have `card`.
+// It's a success that's enough for readers to have `card`, unless that has a failure of its own.
+pub spec fn releases(findings: [Finding], at: Int, card: Card, ratios: [Ratio]) -> Bool {
+  still_stands(findings, at)
+    and supports(findings[at].card, card, ratios)
+    and (reads_the_same(findings[at].card, card) or not is_pinned(findings, at, card))
+}
+
+// Whether a success with the amounts on `tested` would be enough for `card`, if nothing had failed.
 pub spec fn supports(tested: Card, card: Card, ratios: [Ratio]) -> Bool {
   are_small = not has_large(tested, ratios) and not has_large(card, ratios)
   reads_the_same(tested, card)
@@ -184,6 +210,18 @@ pub spec fn still_stands(findings: [Finding], at: Int) -> Bool {
       other.reported < findings[at].started
     }
   }
+}
+
+// A failure has pinned this test to its own grams per serving, and `card` has others.
+pub spec fn is_pinned(findings: [Finding], at: Int, card: Card) -> Bool {
+  0 <= at < findings.size
+    and carryover.is_rewritten(findings[at].card, card)
+    and any other in findings { pins(other, findings[at].card, findings[at].started) }
+}
+
+// It failed with other grams per serving than `tested`, and was reported after that test began.
+pub spec fn pins(other: Finding, tested: Card, started: Str) -> Bool {
+  not other.has_worked and other.reported >= started and carryover.is_rewritten(tested, other.card)
 }
 
 // It's a success with the amounts on `card`, and it still stands.
@@ -269,6 +307,22 @@ pub fn is_overturned(card: Card, started: Str, findings: [Finding]) -> Bool {
   findings.any(
     it => not it.has_worked and it.reported >= started and has_same_amounts(it.card, card)
   )
+}
+
+// Returns the position of the latest failure that has pinned the test with the id `started` to its
+// own grams per serving, if `card` has others. That test then can't cover it.
+pub fn last_pin(tested: Card, started: Str, card: Card, findings: [Finding]) -> Size? {
+  claim if result is some(at) { at < findings.size and pins(findings[at], tested, started) }
+  claim (result is not none)
+    == (carryover.is_rewritten(tested, card) and any it in findings { pins(it, tested, started) })
+
+  if not carryover.has_other_servings(tested, card) { return none }
+  for at, it in reverse findings {
+    if it.has_worked or it.reported < started { continue }
+    if carryover.has_other_servings(tested, it.card) { return at }
+  }
+
+  none
 }
 
 // Whether that test began too early to lift a failure, either of these amounts or of their version.

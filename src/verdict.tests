@@ -1,4 +1,4 @@
-import ../share/recipe { Tenths, pancakes }
+import ../share/recipe { Ingredient, Tenths, pancakes }
 import ./card { adjusted, card_of }
 
 // The test was started at one time, and reported at another.
@@ -145,4 +145,47 @@ test "a success lifts a hold with a small adjustment, but not with a large one" 
   expect verdict_of(card, [failure, double]) == :held_back(0)
   expect verdict_of(card, [failure, worked(saltier(card), 3, 4), double]) == :held_back(0)
   expect verdict_of(card, [failure, worked(adjusted(card, 1, 3_020), 3, 4), double]) == :covered(2)
+}
+
+test "a failure of other grams pins each success that began before it was reported" {
+  (card, failure) = (with_milk(302), failed(doubled(with_milk(310)), 3, 5))
+  expect verdict_of(card, [worked(with_milk(300)), failure]) == :pinned(0, 1)
+  expect verdict_of(card, [failure, worked(with_milk(300), each(4, 5), 7)]) == :pinned(1, 0)
+  expect verdict_of(card, [failure, worked(with_milk(300), 6, 7)]) == :covered(1)
+
+  // A pinned success doesn't hide one that covers the card, or its own reason.
+  expect verdict_of(card, [worked(with_milk(301)), failure, worked(with_milk(312), 6, 7)])
+    == :covered(2)
+  expect verdict_of(card, [worked(with_milk(301)), failure, worked(with_milk(330), 6, 7)])
+    == :pinned(0, 1)
+}
+
+// The same recipe, rewritten for 20 pancakes.
+fn doubled(card: Card) -> Card {
+  var recipe = pancakes()
+  recipe.makes = 20
+  for at, line in card.lines { recipe.ingredients[at].grams = line.ingredient.grams * 2 }
+  card_of(20, :grams, recipe)
+}
+
+test "a pinned success still covers its own grams per serving, with a small adjustment too" {
+  (plain, failure) = (with_milk(300), failed(card_with_salt(4), 3, 4))
+  findings = [worked(plain), failure]
+  expect verdict_of(plain, findings) == :worked(0)
+  expect verdict_of(doubled(plain), findings) == :covered(0)
+  expect verdict_of(adjusted(plain, 1, 3_050), findings) == :covered(0)
+  expect verdict_of(with_milk(305), findings) == :pinned(0, 1)
+}
+
+// It's 30 pancakes, and the salt has been removed and typed in again.
+fn card_with_salt(grams: Int, name: Str = "SALT") -> Card {
+  var recipe = pancakes()
+  recipe.ingredients[3] = Ingredient { ..recipe.ingredients[3], id: 9, name, grams: Tenths(grams) }
+  card_of(30, :grams, recipe)
+}
+
+test "a failure pins nothing if it was only adjusted, or only had other ingredients" {
+  other =
+    each(adjusted(card_of(30, :grams), 1, 9_100), card_with_salt(3), card_with_salt(4, "Sugar"))
+  expect verdict_of(with_milk(305), [worked(with_milk(300)), failed(other, 3, 4)]) == :covered(0)
 }
