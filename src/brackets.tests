@@ -216,6 +216,21 @@ test "a tick that's made while the brackets are away is cleared if they come bac
   })
 }
 
+test "after Back, a tick is cleared if that line's brackets have changed meanwhile" {
+  play(() => {
+    cast = muffins()
+    tab = open_as_reader(cast, 24, :cups)
+    tick(tab, [0, 1])
+    expect amounts(tab)[1] == "1½ cups + 2 tbsp (320 g)"
+    tab.click("Cookbook")
+    adjust(cast, 24, :grams, [(:sugar, grams(336)), (:butter, grams(231))])
+    wait(each(0s, 5s, 10m))
+    tab.back()
+    expect becomes_true(15s, () => amounts(tab)[1] == "1½ cups + 2 tbsp (336 g)")
+    expect tab.is_visible(has_changed) and ticked(tab) == [0]
+  })
+}
+
 // ## A test's sheet, and a phone
 
 test "a test's sheet has only the measure that's being tested" {
