@@ -1,0 +1,161 @@
+// A reader's ticks and warning, whatever changes and however they come back to the recipe. What's
+// expected comes only from the text that the page has shown.
+import calls { Seen }
+import test_tabs { BrowserTab, css }
+import server/scenarios { wait }
+import ../share/amount { Amount }
+import ../share/version { Measure, Outcome }
+import ./account { joined }
+import ./adjusting { inspect, muffins }
+import ./cast { Cast }
+import ./main { play }
+import ./muffins as desk_steps { cook }
+
+with scenarios, test_tabs
+
+// The reader has 24 muffins in cups open.
+type Change =
+  | nothing
+  | sugar_in_brackets  // by a little, so that the grams stay covered
+  | sugar_in_bold
+  | untested_sugar  // by a lot, which takes the brackets away
+  | grams_fail
+  | grams_work
+
+type Return = stay | back | forward | link | past_the_grams | hidden_tab | reload
+
+// Gives the sugar the first of these amounts, or the second if it has that already.
+fn toggle_sugar(cast: Cast, measure: Measure, first: Amount, second: Amount) {
+  card = inspect(cast, 24, measure).card
+  amounts = card.lines.map(line => {
+    if plain(line.ingredient.name) != "granulated sugar" { return line.amount }
+    if line.amount == first { second } else { first }
+  })
+
+  cast.ann.send(Server.adjusting.save(cast.id, Seen.of(card), amounts))
+}
+
+fn make(cast: Cast, change: Change) {
+  match change {
+    :nothing => {}
+    :sugar_in_brackets => toggle_sugar(cast, :grams, :weighed(3_250), :weighed(3_200))
+    :sugar_in_bold => toggle_sugar(cast, :cups, :spooned(648), :spooned(624))
+    :untested_sugar => toggle_sugar(cast, :grams, :weighed(4_000), :weighed(4_100))
+    :grams_fail => cook(cast, 24, :grams, :failed)
+    :grams_work => cook(cast, 24, :grams, :worked)
+  }
+
+  wait(5s)
+}
+
+// Makes the change while the reader is wherever they go.
+fn leave_and_return(cast: Cast, tab: BrowserTab, way: Return, change: Change) {
+  match way {
+    :stay => make(cast, change)
+    :back => {
+      tab.click("Cookbook")
+      make(cast, change)
+      tab.back()
+    }
+    :forward => {
+      tab.back()
+      make(cast, change)
+      tab.forward()
+    }
+    :link | :past_the_grams => {
+      tab.click("Cookbook")
+      make(cast, change)
+      open_24(tab, if way is :link { "Cups" } else { "Grams" })
+      if way is :past_the_grams {
+        for _ in 0..2 { tab.back() }
+      }
+    }
+    :hidden_tab => {
+      tab.hide()
+      make(cast, change)
+      tab.show()
+    }
+    :reload => {
+      make(cast, change)
+      tab.reload()
+    }
+  }
+
+  wait(5s)
+}
+
+fn open_24(tab: BrowserTab, measure: Str) {
+  tab.click("Blueberry buttermilk muffins")
+  tab.click("24 muffins")
+  if tab.is_enabled(measure) { tab.click(measure) }
+}
+
+// `other` is none while the brackets are away.
+data Row { name: Text, amount: Text, other: Text?, is_ticked: Bool }
+
+fn plain(name: Str) -> Text { name.trim().lower_ascii() }
+
+fn tick_box(line: Int) -> Text { css(".ingredients li:nth-child({line + 1}) input") }
+
+fn rows(tab: BrowserTab) -> List<Row> {
+  (names, bold) = (tab.texts(css(".ingredients .name")), tab.texts(css(".ingredients b")))
+  whole = tab.texts(css(".ingredients .amount"))
+  List.filled_by(names.size, at => Row {
+    name: plain(names[at]),
+    amount: bold[at],
+    other: if whole == bold {
+      none
+    } else {
+      Text(whole[at].cut('(').1?.strip_suffix(")") else bold[at])
+    },
+    is_ticked: tab.is_checked(tick_box(at)),
+  })
+}
+
+// The reader ticks every line before each change.
+fn check(rounds: [(Return, Change)]) {
+  cast = muffins()
+  tab = joined("rae").open_tab("/")
+  open_24(tab, "Cups")
+  var last_other = Map<Text, Text>()
+  for (way, change) in rounds {
+    before = rows(tab)
+    for at, row in before {
+      if not row.is_ticked { tab.click(tick_box(at)) }
+      if row.other is some(other) { last_other[row.name] = other }
+    }
+
+    leave_and_return(cast, tab, way, change)
+    after = rows(tab)
+    expect after.size == 8
+    changed = after.filter(row => {
+      not before.any(it => (it.name, it.amount) == (row.name, row.amount))
+        or (row.other is some(other) and (last_other.get(row.name) else other) != other)
+    })
+
+    expect not changed.any(row => row.is_ticked)
+    if way is :reload {
+      last_other = Map()  // The page has started afresh.
+      continue
+    }
+
+    if way is not :link { expect after.all(row => row.is_ticked or changed.has(row)) }
+    expect tab.is_visible("Got it") == not changed.is_empty()
+    if not changed.is_empty() { tab.click("Got it") }
+  }
+}
+
+test "each way of coming back clears just the ticks of the lines that have changed" {
+  set_time_limit(2m)
+  play(() => {
+    way = each(Return.all)
+    check((Change.all[..] + Change.all).map(change => (way, change)))
+  })
+}
+
+type Rounds = List<(Return, Change)> where 6 <= it.size <= 12
+
+test "that's still so for any mix of changes and ways of coming back" (rounds: Rounds) {
+  set_time_limit(2m)
+  play(() => check(rounds))
+}
