@@ -21,6 +21,7 @@ A *version* is a recipe at one yield, in grams or in cups. Its amounts are the r
 - Readers can't see untested amounts, even in brackets, or who tested what and what they wrote.
 - An amount in brackets is exactly the one that the same yield has in the other measure, with any adjustment. It's never converted from the amount before it.
 - A test's sheet has only the measure that's being tested.
+- No tick stays on a line whose amount has changed, in brackets or not, however the reader came back to it.
 
 | Who | May |
 |-|-|

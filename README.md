@@ -61,6 +61,7 @@ Everything else. That includes every screen, the desk's lists and its other expl
 - src/model.tests is a plain model that reads only the printed amounts. Random histories of edits, adjustments, tests, late reports and reports that are taken back or sent again are checked against it, both on the rules alone and through the server with a crash. So are the kitchen's counts, by cooking what it suggests.
 - src/muffins.tests takes the sample muffins through edits, failures and retests, at the desk and in the cookbook. src/adjusting.tests and src/adjusting_page.tests take them through adjustments.
 - src/brackets.tests reads both measures back on screen, in print and on a phone, and checks the warning and the ticks as brackets change, go and come back.
+- src/ticks.tests checks the ticks and the warning after each kind of change, whether the reader stays, uses Back, Forward or a link, hides the tab or reloads.
 - Suggested adjustments are compared with trying every small adjustment of every line.
 - Printed amounts are read back, and have to give the amount that was checked.
 - Pairs of runs that differ by a secret show that readers can't see an unreleased recipe, who tested a recipe or what they wrote. Nor can they see that a released recipe has other versions waiting, adjusted, being cooked or failed, or what their amounts are.

@@ -62,13 +62,20 @@ fn leave_and_return(cast: Cast, tab: BrowserTab, way: Return, change: Change) {
       make(cast, change)
       tab.forward()
     }
-    :link | :past_the_grams => {
+    :link => {
       tab.click("Cookbook")
       make(cast, change)
-      open_24(tab, if way is :link { "Cups" } else { "Grams" })
-      if way is :past_the_grams {
-        for _ in 0..2 { tab.back() }
+      open_24(tab, "Cups")
+    }
+    :past_the_grams => {
+      tab.click("Cookbook")
+      make(cast, change)
+      if inspect(cast, 24, :grams).status.is_released() {
+        open_24(tab, "Grams")
+        tab.back()
       }
+
+      tab.back()
     }
     :hidden_tab => {
       tab.hide()
@@ -87,7 +94,7 @@ fn leave_and_return(cast: Cast, tab: BrowserTab, way: Return, change: Change) {
 fn open_24(tab: BrowserTab, measure: Str) {
   tab.click("Blueberry buttermilk muffins")
   tab.click("24 muffins")
-  if tab.is_enabled(measure) { tab.click(measure) }
+  tab.click(measure)
 }
 
 // `other` is none while the brackets are away.
@@ -139,6 +146,7 @@ fn check(rounds: [(Return, Change)]) {
       continue
     }
 
+    // A link starts the version with no ticks.
     if way is not :link { expect after.all(row => row.is_ticked or changed.has(row)) }
     expect tab.is_visible("Got it") == not changed.is_empty()
     if not changed.is_empty() { tab.click("Got it") }

@@ -1,14 +1,14 @@
 // The ingredients and the method, laid out to cook from. Readers and testers get the same thing,
 // except that only readers get brackets and notes.
-import ../../share/printed { Printed, amount_named }
+import ../../share/printed { Printed }
 
-// `others` are the same yield's lines in the other measure. `last_others` are those too, but they
-// stay as they were last shown while that measure is withdrawn. `notes` go under the list.
+// `others` are the same yield's lines in the other measure. For each line, `other_changes` has how
+// often its amount in that measure has been seen to change. `notes` go under the list.
 pub view RecipeBody(
   lines: List<Printed>,
   method: Str,
   others: List<Printed> = [],
-  last_others: List<Printed> = [],
+  other_changes: List<Int> = [],
   notes: List<Text> = [],
 ) {
   live steps = method.lines().filter(step => not step.is_blank()).map(step => Text(step))
@@ -17,13 +17,10 @@ pub view RecipeBody(
     <div>
       <h2>"Ingredients"</h2>
       <ul class="ingredients">
-        // A tick is for one amount, so it's cleared if the amount changes.
-        for line in lines key (line.name, line.amount) {
-          <IngredientLine
-            line={line}
-            bracketed={line.in_brackets(others)}
-            last_other={amount_named(last_others, line.name)}
-          />
+        // A tick lasts as long as its row's key, even through Back. So the key has all that clears
+        // one. It counts the changes in brackets, since brackets that only appear aren't a change.
+        for at, line in lines key (line.name, line.amount, other_changes.get(at)) {
+          <IngredientLine line={line} bracketed={line.in_brackets(others)}/>
         }
       </ul>
       for note in notes { <p class="muted hint">{note}</p> }
@@ -39,16 +36,8 @@ pub view RecipeBody(
   </div>
 }
 
-view IngredientLine(line: Printed, bracketed: Text?, last_other: Text?) {
+view IngredientLine(line: Printed, bracketed: Text?) {
   var is_added = false
-  var earlier_other = last_other
-
-  // This isn't part of the line's key, since brackets that only appear mustn't clear the tick.
-  task clear_tick {
-    restart on last_other
-    if @earlier_other is not none and @earlier_other != last_other { @is_added = false }
-    @earlier_other = last_other
-  }
 
   <li>
     <label class.added={@is_added}>

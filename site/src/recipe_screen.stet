@@ -9,6 +9,7 @@ import ../../src/published { Edition, Published }
 import ./addresses
 import ./layout { Shell }
 import ./recipe_body { RecipeBody }
+import ./shown { Listing }
 
 view RecipeScreen(
   id: Text,
@@ -59,7 +60,11 @@ view EditionBody(id: Text, edition: Edition, other: Edition?, method: Str) {
 
   // Someone may be cooking from the brackets, so what they said still matters once they're gone.
   live last_other = other.map(it => Listing { id, version: it.version, lines: it.lines })
-    else @seen.last_where(it => it.id == id and it.version == edition.version.in_other_measure())
+    else shown.last(id, edition.version.in_other_measure())
+
+  live other_changes = edition.lines.map(line => {
+    if @last_other is some(last) { shown.count_changes(last, line.name) } else { 0 }
+  })
 
   <p class="assurance">
     <Icon name={icons.badge_check}/>
@@ -82,7 +87,7 @@ view EditionBody(id: Text, edition: Edition, other: Edition?, method: Str) {
     lines={edition.lines}
     method={method}
     others={@others}
-    last_others={@last_other?.lines else []}
+    other_changes={@other_changes}
     notes={notes_for(edition, @others)}
   />
 }
@@ -103,28 +108,18 @@ fn notes_for(edition: Edition, others: [Printed]) -> List<Text> {
   notes
 }
 
-data Listing { id: Text, version: Version, lines: List<Printed> }
-
-// No view can hold this, since an edit may take a version or its whole screen away until it has
-// been tested again. The latest to be shown is last.
-var seen = List<Listing>()
-
-fn Listing.contradicts(self, others: [Listing]) -> Bool {
-  others.any(other => @id == other.id and @version == other.version and @lines != other.lines)
-}
-
 view ChangeWarning(listings: List<Listing>) {
   task remember {
     restart on listings
-    @seen = @seen.filter(it => not listings.has(it)) + listings
+    shown.remember(listings)
   }
 
-  if @seen.any(it => it.contradicts(listings)) {
+  if shown.has_changed(listings) {
     <div class="alert warning row" role="alert">
       <p>"The author has changed these ingredients since you first saw them."</p>
       <button
         class="small end screen-only"
-        on.click={@seen.retain(it => not it.contradicts(listings))}
+        on.click={shown.dismiss(listings)}
       >
         "Got it"
       </button>
