@@ -231,6 +231,24 @@ test "after Back, a tick is cleared if that line's brackets have changed meanwhi
   })
 }
 
+test "a tick is cleared by changed brackets, and not by new capitals in the line's name" {
+  play(() => {
+    cast = muffins()
+    tab = open_as_reader(cast, 24, :cups)
+    tick(tab, [0])
+    adjust(cast, 24, :grams, [(:sugar, grams(400))])
+    expect becomes_true(15s, () => tab.count(css(".bracketed")) == 0)
+    cast.revise(it => it.ingredients[1].name = "Granulated Sugar")
+    expect becomes_true(15s, () => tab.texts(css(".ingredients .name"))[1] == "Granulated Sugar")
+    is_warned_of_capitals = tab.is_visible(has_changed)
+
+    tick(tab, [1])
+    cook(cast, 24, :grams, :worked)
+    expect becomes_true(15s, () => amounts(tab)[1] == "1½ cups + 2 tbsp (400 g)")
+    expect ticked(tab) == [0] and tab.is_visible(has_changed) and not is_warned_of_capitals
+  })
+}
+
 // ## A test's sheet, and a phone
 
 test "a test's sheet has only the measure that's being tested" {
