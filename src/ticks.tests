@@ -19,6 +19,7 @@ type Change =
   | sugar_in_brackets  // by a little, so that the grams stay covered
   | sugar_in_bold
   | untested_sugar  // by a lot, which takes the brackets away
+  | recapitalize    // every name, which also gains or loses a space
   | grams_fail
   | grams_work
 
@@ -41,6 +42,11 @@ fn make(cast: Cast, change: Change) {
     :sugar_in_brackets => toggle_sugar(cast, :grams, :weighed(3_250), :weighed(3_200))
     :sugar_in_bold => toggle_sugar(cast, :cups, :spooned(648), :spooned(624))
     :untested_sugar => toggle_sugar(cast, :grams, :weighed(4_000), :weighed(4_100))
+    :recapitalize => cast.revise(recipe => {
+      for edit it in recipe.ingredients {
+        it.name = if it.name.ends_with(" ") { plain(it.name) } else { "{it.name.upper_ascii()} " }
+      }
+    })
     :grams_fail => cook(cast, 24, :grams, :failed)
     :grams_work => cook(cast, 24, :grams, :worked)
   }
