@@ -1,5 +1,6 @@
 // The ingredients and the method, laid out to cook from. Readers and testers get the same thing,
 // except that only readers get brackets and notes.
+import unicode
 import ../../share/printed { Printed }
 
 // `others` are the same yield's lines in the other measure. For each line, `other_changes` has how
@@ -19,7 +20,7 @@ pub view RecipeBody(
       <ul class="ingredients">
         // A tick lasts as long as its row's key, even through Back. So the key has all that clears
         // one. It counts the changes in brackets, since brackets that only appear aren't a change.
-        for at, line in lines key (line.name, line.amount, other_changes.get(at)) {
+        for at, line in lines key (unicode.name_key(line.name), line.amount, other_changes.get(at)) {
           <IngredientLine line={line} bracketed={line.in_brackets(others)}/>
         }
       </ul>

@@ -56,10 +56,10 @@ view RecipeScreen(
 
 view EditionBody(id: Text, edition: Edition, other: Edition?, method: Str) {
   live others = other?.lines else []
-  live listing = Listing { id, version: edition.version, lines: edition.lines }
+  live listing = Listing(id, edition.version, edition.lines)
 
   // Someone may be cooking from the brackets, so what they said still matters once they're gone.
-  live last_other = other.map(it => Listing { id, version: it.version, lines: it.lines })
+  live last_other = other.map(it => Listing(id, it.version, it.lines))
     else shown.last(id, edition.version.in_other_measure())
 
   live other_changes = edition.lines.map(line => {

@@ -1,11 +1,18 @@
 // The amounts that the cookbook has shown since the page was loaded, first or in brackets. No view
 // can hold these, since an edit may take a version or its whole screen away until it has been
 // tested again.
+import unicode
 import ../../share/printed { Printed, amount_named }
 import ../../share/version { Version }
 
-// One version's amounts, for the recipe with this id.
-pub data Listing { id: Text, version: Version, lines: List<Printed> }
+// One version's amounts, for the recipe with this id. Its lines have their names' keys, since new
+// capitals aren't a change.
+pub type Listing { id: Text, pub readonly version: Version, lines: List<Printed> }
+
+pub fn Listing.new(id: Str, version: Version, lines: [Printed]) -> Listing {
+  keyed = lines.map(line => Printed { ..line, name: unicode.name_key(line.name) })
+  Listing { id, version, lines: keyed }
+}
 
 fn Listing.is_of(self, id: Str, version: Version) -> Bool { @id == id and @version == version }
 
@@ -42,7 +49,8 @@ pub fn dismiss(listings: [Listing]) {
 // How often an ingredient's amount has been seen to change in this version, up to `latest`.
 pub fn count_changes(latest: Listing, name: Str) -> Int {
   earlier = @sightings.filter(it => it.listing.is_of(latest.id, latest.version)).map(it => it.listing)
-  amounts = (earlier + [latest]).filter_map(it => amount_named(it.lines, name))
+  key = unicode.name_key(name)
+  amounts = (earlier + [latest]).filter_map(it => amount_named(it.lines, key))
   var changes = 0
   for at in 1..amounts.size {
     if amounts[at] != amounts[at - 1] { changes += 1 }
