@@ -249,6 +249,24 @@ test "a tick is cleared by changed brackets, and not by new capitals in the line
   })
 }
 
+test "a new order isn't a change, even if the brackets are away when it's made" {
+  play(() => {
+    cast = muffins()
+    tab = open_as_reader(cast, 24, :grams)
+    tick(tab, [0, 1])
+    no_cups = "The amounts in cups aren't available right now."
+    cook(cast, 24, :cups, :failed)
+    expect becomes_true(15s, () => tab.texts(css(".alert")) == [no_cups])
+    cast.revise(it => it.ingredients.swap(0, 1))
+    expect becomes_true(15s, () => amounts(tab)[0] == "320 g")
+    expect tab.texts(css(".alert")) == [no_cups]
+
+    cook(cast, 24, :cups, :worked)
+    expect becomes_true(15s, () => amounts(tab)[0] == "320 g (1½ cups + 2 tbsp)")
+    expect tab.count(css(".alert")) == 0 and ticked(tab) == [0, 1]
+  })
+}
+
 // ## A test's sheet, and a phone
 
 test "a test's sheet has only the measure that's being tested" {
