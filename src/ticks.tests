@@ -20,6 +20,7 @@ type Change =
   | sugar_in_bold
   | untested_sugar  // by a lot, which takes the brackets away
   | recapitalize    // every name, which also gains or loses a space
+  | reorder
   | grams_fail
   | grams_work
 
@@ -47,6 +48,7 @@ fn make(cast: Cast, change: Change) {
         it.name = if it.name.ends_with(" ") { plain(it.name) } else { "{it.name.upper_ascii()} " }
       }
     })
+    :reorder => cast.revise(it => it.ingredients.push(it.ingredients.remove(0)))
     :grams_fail => cook(cast, 24, :grams, :failed)
     :grams_work => cook(cast, 24, :grams, :worked)
   }
@@ -125,7 +127,7 @@ fn rows(tab: BrowserTab) -> List<Row> {
   })
 }
 
-// The reader ticks every line before each change.
+// Before each change, the reader ticks every line but the salt's.
 fn check(rounds: [(Return, Change)]) {
   cast = muffins()
   tab = joined("rae").open_tab("/")
@@ -134,7 +136,7 @@ fn check(rounds: [(Return, Change)]) {
   for (way, change) in rounds {
     before = rows(tab)
     for at, row in before {
-      if not row.is_ticked { tab.click(tick_box(at)) }
+      if not row.is_ticked and row.name != "fine salt" { tab.click(tick_box(at)) }
       if row.other is some(other) { last_other[row.name] = other }
     }
 
@@ -153,7 +155,10 @@ fn check(rounds: [(Return, Change)]) {
     }
 
     // A link starts the version with no ticks.
-    if way is not :link { expect after.all(row => row.is_ticked or changed.has(row)) }
+    if way is not :link {
+      expect after.all(row => row.is_ticked == (row.name != "fine salt" and not changed.has(row)))
+    }
+
     expect tab.is_visible("Got it") == not changed.is_empty()
     if not changed.is_empty() { tab.click("Got it") }
   }
