@@ -61,6 +61,7 @@ A *version* is a recipe at one yield, in grams or in cups. Its amounts are the r
 - A tester starts a test before cooking it. They can take a report back, which erases its notes, and can give up a test that has no report.
 - If the amounts that a tester has open at the desk change, or the recipe's own yield takes the place of one that's no longer offered, their next press of "Start a test" only says so.
 - If the version that a reader has open is withdrawn, the page says so, and never puts another in its place. If a version has other amounts than the page has shown for it before, even if it was withdrawn in between, the page says that too, until the reader dismisses that or reloads.
+- Neither the ingredients' order nor a name's capitals is a change for a reader, so these alone give no warning and clear no tick.
 - A recipe is never deleted. Shelving it hides it from readers and stops new tests, though one that has begun can still be reported. An author may put back a recipe that an admin shelved, so an admin who wants it to stay out has to demote or disable them.
 
 ### Both measures

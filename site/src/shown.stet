@@ -5,13 +5,13 @@ import unicode
 import ../../share/printed { Printed, amount_named }
 import ../../share/version { Version }
 
-// One version's amounts, for the recipe with this id. Its lines have their names' keys, since new
-// capitals aren't a change.
+// One version's amounts, for the recipe with this id. Its lines have their names' keys, and are
+// sorted by those, since neither new capitals nor a new order is a change.
 pub type Listing { id: Text, pub readonly version: Version, lines: List<Printed> }
 
 pub fn Listing.new(id: Str, version: Version, lines: [Printed]) -> Listing {
   keyed = lines.map(line => Printed { ..line, name: unicode.name_key(line.name) })
-  Listing { id, version, lines: keyed }
+  Listing { id, version, lines: keyed.sorted_by(line => line.name[..]) }
 }
 
 fn Listing.is_of(self, id: Str, version: Version) -> Bool { @id == id and @version == version }
