@@ -68,7 +68,7 @@ Everything else. That includes every screen, the desk's lists and its other expl
 - Scenes cover each role, stale screens, races, lost replies, crashes and a clock that's put back.
 - Random edits under an open page check that a reader is warned of changed amounts, in brackets or not, and that a tester's press only starts the amounts that they chose.
 - The main screens are opened at a phone's width, with the most yields and the longest words.
-- test/large_desk.py runs the built server with 152 recipes, and adjusts one that has 40 ingredients at a yield of 500.
+- test/large_desk.py runs the built server with 153 recipes. It adjusts one that has 40 ingredients at a yield of 500, and has one failed edit pin 100 successes of another.
 
 ## Finding your way
 The rules are pure functions in src/, and each builds on the one before: rounding, card, adjustment, drift, carryover, leeway, verdict, folder, and then published and suggestion. promise.stet says what they have to add up to, and never runs. state.stet has what's saved, and access.stet says who may see it. The files that routes.stet lists are what the screens in site/src/ call, and share/ has what both sides need. After a saved type changes, run `stet accept`.

@@ -1,7 +1,7 @@
 #!/usr/bin/env python3
 """Fills the built server with a whole cookbook, and reads every screen's data.
 
-One recipe is the largest that's allowed, and has been tested 200 times. Another is the hardest to
+Two recipes are the largest that's allowed, and have been tested 200 times. Another is the hardest to
 adjust. It prints how long each query takes.
 """
 import json
@@ -133,12 +133,37 @@ def check_adjustments():
     assert len(timed("cookbook/recipe", id=recipe_id)["editions"]) == 2
 
 
+def check_pins():
+    """One failed edit pins 100 successes, and each has to look past 99 later failures to find it."""
+    recipe_id = add_recipe(40, 12, [1, 2, 3, 4, 5, 7, 8, 9, 500], "")
+    written = call("recipes/own", id=recipe_id)
+    edited = json.loads(json.dumps(written))
+    edited["ingredients"][12]["grams"] = 164
+    for _ in range(100):
+        cook(recipe_id, 12, "grams", "worked", "")
+    call("recipes/update", id=recipe_id, change={"was": written, "now": edited})
+    cook(recipe_id, 12, "grams", "failed", "")
+    call("recipes/update", id=recipe_id, change={"was": edited, "now": written})
+    for _ in range(99):
+        cook(recipe_id, 1, "cups", "failed", "")
+
+    assert len(timed("cookbook/recipe", id=recipe_id)["editions"]) > 1
+    call("recipes/update", id=recipe_id, change={"was": written, "now": edited})
+    rows = timed("desk/board", id=recipe_id)["rows"]
+    assert {row[measure]["status"] for row in rows for measure in ["grams", "cups"]} == {"needs_test", "failed"}
+    reason = timed("inspection/get", id=recipe_id, makes=24, measure="grams")["reason"]
+    assert "failed, with other grams per serving" in reason
+    assert len(timed("logbook/of_recipe", id=recipe_id)) == 200
+    timed("kitchen/get")
+
+
 settings = {"ADMIN_EMAIL": ADMIN["email"], "ADMIN_PASSWORD": ADMIN["password"]}
 with open("server.log", "w") as log:
     server = subprocess.Popen([os.environ["PROGRAM"]], env=os.environ | settings, stderr=log)
     try:
         check()
         check_adjustments()
+        check_pins()
     finally:
         server.terminate()
         server.wait()
