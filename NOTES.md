@@ -40,7 +40,7 @@ A *version* is a recipe at one yield, in grams or in cups. Its amounts are the r
 - If no success covers a version, the desk compares it with the one whose ratios are nearest, of those with the same ingredients and no large adjustment. If the recipe has moved away from that one, the reason names the first ingredient that's past its margin.
 - Versions are judged by the ratios and tolerances that the recipe has now. Changing the title, the headnote or the method needs no new test.
 - The author's weight per cup or per piece is trusted. If it's corrected, a test that measured that ingredient by the cup or the piece stops covering other amounts. One that weighed it still does.
-- A test covers no other amounts while an ingredient is in whole pieces that wasn't when it was started, or the reverse. Switching back undoes that. The desk's reason names the first such ingredient, if that test is otherwise near enough or there's no other to compare with.
+- A test covers no other amounts while an ingredient is in whole pieces that wasn't when it was started, or the reverse. Switching back undoes that. Unless the version has a large adjustment, the desk's reason names the first such ingredient, if that test is otherwise near enough or there's no other to compare with.
 - In the editor, switching between cups and whole pieces empties the weight, and the recipe can't be saved without one. Choosing a suggested ingredient fills in both.
 - If an ingredient has the name and unit of one that the editor suggests, and its weight differs from the suggested one by more than a quarter of that, the editor says so beside the field and gives the usual figure. It still saves.
 - Rounding only holds a version back through a marked ratio. If eggs are in no ratio, one muffin is released with a whole egg, and the desk shows how far off that is.

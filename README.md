@@ -21,19 +21,19 @@ A *version* is a recipe at one yield, in grams or in cups. A success *stands* if
 
 - **What readers get.** A reader gets a version just when it's on offer, the recipe isn't shelved, and it's tested or covered. A recipe is only refused, or left off the list, if it has no such version. This is proved from the saved rows, by the rule in src/promise.stet.
   - It's *tested* if a success that stands had the same amounts of the same ingredients.
-  - It's *covered* if one success that stands is near enough: it has the same ingredients, none has been switched between cups and whole pieces, each is within its margin, and every marked ratio is within tolerance. Whatever that tester measured by the cup or the piece must still have the same weight per cup or piece. Neither the test nor the version may have a large adjustment. If a test with other grams per serving has failed since that success was started, the recipe must have exactly the success's own.
+  - It's *covered* if one success that stands is near enough: it has the same ingredients, none has been switched between cups and whole pieces, each is within its margin, and every marked ratio is within tolerance. Whatever that tester measured by the cup or the piece must still have the same weight per cup or piece. Neither the test nor the version may have a large adjustment. If a test with other grams per serving has failed since that success was started, which *pins* it, the recipe must have exactly the success's own.
   - Amounts that have failed are never covered. Nor is a version that has failed with other amounts, until it has a later success that stands and has no large adjustment.
 - **What they never get.**
   - Amounts that failed, unless a test that was started after that report has made them work.
   - Amounts that nobody has made work, if the recipe has moved past a margin from every success.
-  - Amounts that nobody has made work, of an edited recipe, on the strength of a success that was started before other grams per serving were reported to have failed.
+  - Amounts that nobody has made work, on the strength of a success whose grams per serving the recipe no longer has, if any others have failed since it was started.
   - Amounts that nobody has made work, of a version that failed, unless a test of that version that was started after the report has worked.
   - A list of ingredients that no tester has made work.
   - A number of pieces of something that was weighed or spooned in the test that releases it, or the reverse.
   - A large adjustment, unless a tester has made exactly those amounts work. Such a test releases nothing else.
 - **What that doesn't promise.**
   - A test doesn't vouch for the method, or for how many the recipe makes. An author can change either, and the same amounts stay tested.
-  - Double the amounts that failed can still be covered, by a success that had the same grams per serving or was started after the report. Only the ingredients that both tests have are compared, so a failure after adding or renaming one says nothing about the others. A failure that's taken back counts for nothing.
+  - Double the amounts that failed can still be covered, by a success that had the same grams per serving or was started after the report. Only the ingredients that both tests have are compared, so adding, removing or renaming one doesn't count as other grams per serving. A failure that's taken back counts for nothing.
   - Today's ratios and tolerances decide. An author can remove a ratio or widen one, up to 50%, which can release a version or make a large adjustment small.
   - "Started" is when the tester pressed "Start a test", and not when they cooked. That starts and reports are recorded in the order that they happened is only tested.
 - **Ratios.** They're worked out from the amounts that get printed, for the version and for the test, at the author's weights per cup and per piece. The figure on a gauge is within its tolerance just when the exact drift is. That the gauge is given the right test is only tested.
@@ -49,7 +49,7 @@ A *version* is a recipe at one yield, in grams or in cups. A success *stands* if
   - A tester can report on their own test, or give it up, just when it has no report. A report is saved with the outcome and notes that were sent.
   - They can take back their own report, but only the one that they were looking at.
 - **Saved data, after every call.** A test starts with no report, on a version that's on offer, with that version's amounts as they are then. Those never change, and a report can only be changed by taking it back. A recipe's ingredients have different names, and its ratios use only those. Only its tester changes a test, only its author changes a recipe, and only its author or an admin shelves one.
-- **The desk's reasons.** An ingredient is only found to be added or removed since a test if one of the two lists lacks it. It's only found to have moved too far, or to have a large adjustment, if it has, and a version's reason only names it as switched if it was. A version is only held back by a failure of its own that's still in force. A failure with other grams per serving is blamed just when it's all that keeps a success from covering the version. The wording and the figures in it are only tested.
+- **The desk's reasons.** An ingredient is only found to be added or removed since a test if one of the two lists lacks it. It's only found to have moved too far, or to have a large adjustment, if it has, and a version's reason only names it as switched if it was. A version is only held back by a failure of its own that's still in force. A failure with other grams per serving is blamed just when it's all that keeps a success from covering the version. The wording and the figures in it are only tested, and so is naming a switch whenever one is in the way.
 
 The proofs are about calls that return, and stop at the server's reply, apart from looking up the brackets. They take Stet's word for the store, for who is signed in, and for which names are the same. The rules for saved data cover changes, and not rows that another release saved.
 
@@ -71,7 +71,7 @@ Everything else. That includes every screen, the desk's lists and its other expl
 - test/large_desk.py runs the built server with 153 recipes. It adjusts one that has 40 ingredients at a yield of 500, and has one failed edit pin 100 successes of another.
 
 ## Finding your way
-The rules are pure functions in src/, and each builds on the one before: rounding, card, adjustment, drift, carryover, leeway, verdict, folder, and then published and suggestion. promise.stet says what they have to add up to, and never runs. state.stet has what's saved, and access.stet says who may see it. The files that routes.stet lists are what the screens in site/src/ call, and share/ has what both sides need. After a saved type changes, run `stet accept`.
+The rules are pure functions in src/, and each builds on the one before: rounding, card, adjustment, drift, carryover, leeway, verdict, folder, and then published and suggestion. promise.stet says what they have to add up to, and never runs. state.stet has what's saved, and access.stet says who may see it. The files that routes.stet lists are what the screens in site/src/ call, and share/ has what both sides need. site/src/shown.stet remembers what a reader has been shown, for the warning and the ticks. After a saved type changes, run `stet accept`.
 
 The page uses Stet's data table, sortable list, comboboxes, dialog, icons, avatars and relative times. It leaves out tabs, since a version is chosen by two things at once and has its own address, and diff_view, since a test is compared with the recipe by its ratios and not by its text. There are no toasts or tooltips, as each result and explanation is shown in place. People keeps the starter's list, and the form for adjusting is a plain list of fields.
 

@@ -20,7 +20,8 @@ pub view RecipeBody(
       <ul class="ingredients">
         // A tick lasts as long as its row's key, even through Back. So the key has all that clears
         // one. It counts the changes in brackets, since brackets that only appear aren't a change.
-        for at, line in lines key (unicode.name_key(line.name), line.amount, other_changes.get(at)) {
+        for at, line in lines
+            key (unicode.name_key(line.name), line.amount, other_changes.get(at)) {
           <IngredientLine line={line} bracketed={line.in_brackets(others)}/>
         }
       </ul>

@@ -117,12 +117,7 @@ view ChangeWarning(listings: List<Listing>) {
   if shown.has_changed(listings) {
     <div class="alert warning row" role="alert">
       <p>"The author has changed these ingredients since you first saw them."</p>
-      <button
-        class="small end screen-only"
-        on.click={shown.dismiss(listings)}
-      >
-        "Got it"
-      </button>
+      <button class="small end screen-only" on.click={shown.dismiss(listings)}>"Got it"</button>
     </div>
   }
 }

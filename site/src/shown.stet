@@ -48,7 +48,8 @@ pub fn dismiss(listings: [Listing]) {
 
 // How often an ingredient's amount has been seen to change in this version, up to `latest`.
 pub fn count_changes(latest: Listing, name: Str) -> Int {
-  earlier = @sightings.filter(it => it.listing.is_of(latest.id, latest.version)).map(it => it.listing)
+  earlier =
+    @sightings.filter(it => it.listing.is_of(latest.id, latest.version)).map(it => it.listing)
   key = unicode.name_key(name)
   amounts = (earlier + [latest]).filter_map(it => amount_named(it.lines, key))
   var changes = 0
