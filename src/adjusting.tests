@@ -6,17 +6,16 @@ import server/scenarios { kill, start }
 import ../share/recipe { Grams, Yield }
 import ../share/version { Measure }
 import ./account { joined }
+import ./card { card_of }
 import ./cast { Cast }
 import ./cookbook
-import ./inspection { Inspection }
 import ./logbook
 import ./main { play }
-import ./muffins { cook, reason, set_grams, statuses, suggested }
+import ./muffins { reason, set_grams, statuses, suggested }
 import ./offers
 import ./people { invited }
 import ./recipes
 import ./samples
-import ./trials
 
 with scenarios
 
@@ -29,16 +28,12 @@ pub fn grams(weight: Grams) -> Amount { :weighed(weight.units) }
 pub fn muffins(is_tested: Bool = true) -> Cast {
   cast = Cast(samples.all()[0])
   cast.ann.send(Server.offers.add_yield(cast.id, 9))
-  if is_tested { cook(cast, 12, :grams, :worked) }
+  if is_tested { cast.cook(12, :grams, :worked) }
   cast
 }
 
-pub fn inspect(cast: Cast, makes: Yield, measure: Measure) -> Inspection {
-  cast.ann.send(Server.inspection.get(cast.id, makes, measure))
-}
-
 pub fn amount_of(cast: Cast, makes: Yield, measure: Measure, food: Food) -> Text {
-  inspect(cast, makes, measure).amounts[Int(food)].amount
+  cast.inspect(makes, measure).amounts[Int(food)].amount
 }
 
 fn changed(card: Card, changes: [(Food, Amount)]) -> List<Amount> {
@@ -54,16 +49,16 @@ pub fn adjust(
   measure: Measure,
   changes: [(Food, Amount)],
 ) -> ignorable Status {
-  card = inspect(cast, makes, measure).card
+  card = cast.inspect(makes, measure).card
   cast.ann.send(Server.adjusting.save(cast.id, Seen.of(card), changed(card, changes)))
   _ = statuses(cast)  // The cookbook has to agree with the desk.
-  inspect(cast, makes, measure).status
+  cast.inspect(makes, measure).status
 }
 
 test "an adjusted version reaches readers, also after a restart, until it's put back" {
   play(() => {
     (cast, rae) = (muffins(), joined("rae"))
-    (before, in_cups) = (statuses(cast), inspect(cast, 9, :cups).card)
+    (before, in_cups) = (statuses(cast), cast.inspect(9, :cups).card)
     expect before[2..4] == [:needs_test, :needs_test]
     expect adjust(cast, 9, :grams, [(:buttermilk, grams(148))]) == :covered
     kill()
@@ -72,10 +67,10 @@ test "an adjusted version reaches readers, also after a restart, until it's put 
     expect nine.size == 1
       and nine[0].lines.map(it => it.amount)
         == ["233 g", "120 g", "9 g", "2.5 g", "148 g", "2", "83 g", "169 g"]
-    expect inspect(cast, 9, :cups).card == in_cups
+    expect cast.inspect(9, :cups).card == in_cups
 
     adjust(cast, 9, :grams, [(:buttermilk, grams(173))])
-    expect statuses(cast) == before and not inspect(cast, 9, :grams).card.is_adjusted()
+    expect statuses(cast) == before and not cast.inspect(9, :grams).card.is_adjusted()
   })
 }
 
@@ -87,7 +82,7 @@ test "a large adjustment needs a test though every ratio passes, and a small one
       (grams(170), [false, true, true], "It's too far from the nearest success"),
     ] {
       expect adjust(cast, 9, :grams, [(:buttermilk, weight)]) == :needs_test
-      found = inspect(cast, 9, :grams)
+      found = cast.inspect(9, :grams)
       expect found.reason.contains(why)
       expect found.gauges.map(it => it.tested is some(by) and by.drift.abs() <= it.tolerance)
         == passes
@@ -120,7 +115,7 @@ test "an amount has to be one that rounding could give, from half to double the 
     expect adjust(cast, 6, :cups, [(:butter, :spooned(104))]) fails e
       and e.message.starts_with("Rounding never gives ¼ cup + 1 tsp of Butter.")
 
-    card = inspect(cast, 9, :grams).card
+    card = cast.inspect(9, :grams).card
     expect cast.ann.send(Server.adjusting.save(cast.id, Seen.of(card), [])) fails e
       and e.kind is :invalid
     expect amount_of(cast, 9, :grams, :flour) == "233 g"
@@ -130,7 +125,7 @@ test "an amount has to be one that rounding could give, from half to double the 
 test "only its author can adjust a version, and only from its current amounts" {
   play(() => {
     cast = muffins()
-    card = inspect(cast, 9, :grams).card
+    card = cast.inspect(9, :grams).card
     saving =
       Server.adjusting.save(cast.id, Seen.of(card), changed(card, [(:buttermilk, grams(148))]))
     for other in [invited("Cy", :author).0, copy cast.bo, invited("Di", :admin).0] {
@@ -170,7 +165,7 @@ test "a success with a small adjustment covers others" {
   play(() => {
     cast = muffins(is_tested: false)
     adjust(cast, 9, :grams, [(:buttermilk, grams(148))])
-    cook(cast, 9, :grams, :worked)
+    cast.cook(9, :grams, :worked)
     expect statuses(cast)
       == [:covered, :covered, :tested, :needs_test, :covered, :covered, :covered, :covered]
   })
@@ -179,12 +174,12 @@ test "a success with a small adjustment covers others" {
 test "neither adjusting a version nor a success with a large adjustment lifts its hold" {
   play(() => {
     cast = muffins()
-    cook(cast, 24, :grams, :failed)
+    cast.cook(24, :grams, :failed)
     expect adjust(cast, 24, :grams, [(:baking_powder, grams(23))]) == :needs_test
     expect adjust(cast, 24, :grams, [(:baking_powder, grams(20))]) == :needs_test
     (why, failure) = (reason(cast, 24, :grams), "Bo's test of 24 muffins in grams failed")
     expect why.starts_with(failure) and why.ends_with("Baking powder is a large one.")
-    cook(cast, 24, :grams, :worked)
+    cast.cook(24, :grams, :worked)
     expect statuses(cast)[6] == :tested
 
     set_grams(cast, [("flour", 310.5)])
@@ -199,8 +194,8 @@ test "a failure of adjusted amounts still holds its version back once they're pu
   play(() => {
     cast = muffins()
     adjust(cast, 24, :grams, [(:baking_powder, grams(each(23, 20)))])
-    failure = cook(cast, 24, :grams, :failed)
-    expect cast.bo.send(Server.logbook.sheet(failure)).logged.caveat is none
+    failure = cast.cook(24, :grams, :failed)
+    expect cast.caveat(failure) is none
     expect adjust(cast, 24, :grams, [(:baking_powder, grams(24))]) == :needs_test
     expect suggested(cast).has(("24 muffins in grams", 1))
   })
@@ -210,14 +205,15 @@ test "a test keeps the adjusted amounts that it was started with" {
   play(() => {
     cast = muffins()
     adjust(cast, 9, :grams, [(:buttermilk, grams(148))])
-    trial = cast.bo.send(Server.trials.start(cast.id, Seen.of(inspect(cast, 9, :grams).card)))
-    expect cast.bo.send(Server.logbook.sheet(trial)).logged.caveat is none
+    trial = cast.start(9, :grams)
+    expect cast.caveat(trial) is none
     adjust(cast, 9, :grams, [(:buttermilk, grams(140))])
     sheet = cast.bo.send(Server.logbook.sheet(trial))
     expect sheet.lines[4].amount == "148 g" and sheet.logged.caveat is not none
-    expect cast.start(9, :grams, cast.saved()) fails e and e.code == "changed_elsewhere"
+    expect cast.start_from(card_of(9, :grams, cast.saved())) fails e
+      and e.code == "changed_elsewhere"
 
-    cast.bo.send(Server.trials.report(trial, :worked, ""))
+    cast.report(trial, :worked)
     expect statuses(cast)[2] == :needs_test
     expect adjust(cast, 9, :grams, [(:buttermilk, grams(148))]) == :tested
   })
@@ -262,14 +258,14 @@ test "of two adjustments from the same amounts, one is saved and the other is re
   set_time_limit(2m)
   play(() => {
     cast = muffins()
-    (card, choices) = (inspect(cast, 9, :grams).card, [grams(148), grams(150)])
+    (card, choices) = (cast.inspect(9, :grams).card, [grams(148), grams(150)])
     simulate(only: [], () => {
       replies = tasks.map_index(2, at => {
         amounts = changed(card, [(:buttermilk, choices[at])])
         cast.ann.post_call(Server.adjusting.save(cast.id, Seen.of(card), amounts))
       })
 
-      saved = inspect(cast, 9, :grams).card.lines[4].amount
+      saved = cast.inspect(9, :grams).card.lines[4].amount
       for at, reply in replies { expect (reply.status() == 200) == (saved == choices[at]) }
       expect choices.has(saved)
     })
@@ -280,7 +276,7 @@ test "an adjustment that races an edit to another of its amounts is refused or d
   set_time_limit(2m)
   play(() => {
     cast = muffins()
-    (card, was) = (inspect(cast, 9, :grams).card, cast.saved())
+    (card, was) = (cast.inspect(9, :grams).card, cast.saved())
     amounts = changed(card, [(:buttermilk, grams(148))])
     var drier = copy was
     drier.ingredients[0].grams = 320

@@ -1,10 +1,10 @@
 // What the desk and the editor show of adjustments, and how an author makes one.
 import test_tabs { css }
 import server/scenarios { becomes_true }
-import ./adjusting { adjust, amount_of, grams, inspect, muffins }
+import ./adjusting { adjust, amount_of, grams, muffins }
 import ./inspection
 import ./main { play }
-import ./muffins as desk_steps { cook, set_grams }
+import ./muffins as desk_steps { set_grams }
 import ./offers
 import ./people { invited }
 
@@ -32,9 +32,9 @@ test "the desk marks each adjusted line beside its rounded amount, and a reader 
 test "the editor's preview names the versions that would lose their adjustments" {
   play(() => {
     cast = muffins()
-    cook(cast, 24, :grams, :failed)
+    cast.cook(24, :grams, :failed)
     adjust(cast, 24, :grams, [(:baking_powder, grams(20))])
-    cook(cast, 24, :grams, :worked)
+    cast.cook(24, :grams, :worked)
     adjust(cast, 9, :grams, [(:buttermilk, grams(148))])
     tab = cast.ann.open_tab("/desk/{cast.id}/edit")
     expect tab.count(css(".preview .alert")) == 0
@@ -85,7 +85,7 @@ test "an author sees the status before saving, and can put back one amount or al
     expect tab.texts(forecast) == ["Covered"]
     tab.type("Grams of Fine salt", "6.5")
     expect tab.texts(forecast) == ["Needs a test"] and tab.has_text(css(".forecast"), "Fine salt")
-    expect not inspect(cast, 24, :grams).card.is_adjusted()
+    expect not cast.inspect(24, :grams).card.is_adjusted()
     tab.click("Save")
     expect tab.count(css(".amounts .adjusted")) == 3 and tab.count(css("dialog")) == 0
 
@@ -121,7 +121,7 @@ test "cups are entered in cups and spoons, and what can't be measured is refused
     tab.type("Teaspoons of Butter", "1 tsp")
     expect tab.has_text(css(".forecast"), "Rounding never gives ¼ cup + 1 tsp of Butter.")
     tab.click("Save")
-    expect not inspect(cast, 6, :cups).card.is_adjusted()
+    expect not cast.inspect(6, :cups).card.is_adjusted()
 
     tab.click("Put back Butter")
     tab.type("Teaspoons of Butter", "2 tsp")
@@ -147,7 +147,7 @@ test "if the amounts change under the form, it shows the new ones and the next p
     tab.type("Grams of Buttermilk", "150")
     tab.click("Save")
     expect tab.count(css("dialog .form-error")) == 1
-      and not inspect(cast, 9, :grams).card.is_adjusted()
+      and not cast.inspect(9, :grams).card.is_adjusted()
     tab.click("Save")
     expect tab.texts(css(".amounts .adjusted")) == ["adjusted from 173 g"]
   })
@@ -156,7 +156,7 @@ test "if the amounts change under the form, it shows the new ones and the next p
 test "nobody but its author gets the form, its forecast or a suggestion" {
   play(() => {
     cast = muffins()
-    card = inspect(cast, 9, :grams).card
+    card = cast.inspect(9, :grams).card
     asking = Server.adjusting.forecast(cast.id, card.version, card.lines.map(it => it.amount))
     for other in [invited("Cy", :author).0, copy cast.bo, invited("Di", :admin).0] {
       expect not other.open_tab("/desk/{cast.id}?makes=9").is_visible("Adjust amounts")
@@ -185,7 +185,7 @@ test "an author accepts a suggestion with a press, and nothing is adjusted until
     expect amount_of(cast, 6, :cups, :butter) == "3 tbsp + 2 tsp"
 
     cast.ann.send(Server.offers.add_yield(cast.id, 3))
-    for three in [inspect(cast, 3, :grams), inspect(cast, 3, :cups)] {
+    for three in [cast.inspect(3, :grams), cast.inspect(3, :cups)] {
       expect three.status is :needs_test and three.suggested is none
     }
   })

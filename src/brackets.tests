@@ -5,10 +5,9 @@ import ../share/amount { Amount }
 import ../share/recipe { Ingredient, Recipe, Yield, pancakes }
 import ../share/version { Measure, Outcome }
 import ./account { joined }
-import ./adjusting { adjust, grams, inspect, muffins }
+import ./adjusting { adjust, grams, muffins }
 import ./cast { Cast }
 import ./main { play }
-import ./muffins as desk_steps { cook }
 import ./offers
 
 with scenarios, test_tabs
@@ -77,7 +76,7 @@ test "eggs get brackets if the two measures have different numbers" {
   play(() => {
     cast = muffins()
     adjust(cast, 24, :grams, [(:eggs, :counted(5))])
-    cook(cast, 24, :grams, :worked)
+    cast.cook(24, :grams, :worked)
     tab = open_as_reader(cast, 24, :grams)
     expect amounts(tab)[5] == "5 (4)"
     tab.click("Cups")
@@ -88,12 +87,12 @@ test "eggs get brackets if the two measures have different numbers" {
 test "a measure that needs a test isn't shown in brackets, until it's released" {
   play(() => {
     cast = muffins()
-    expect inspect(cast, 6, :cups).status == :needs_test
+    expect cast.inspect(6, :cups).status == :needs_test
     tab = open_as_reader(cast, 6, :grams)
     expect amounts(tab) == ["155 g", "80 g", "6 g", "1.5 g", "115 g", "1", "55 g", "113 g"]
     expect notes(tab) == [] and tab.count(css(".alert")) == 0
 
-    cook(cast, 6, :cups, :worked)
+    cast.cook(6, :cups, :worked)
     expect becomes_true(15s, () => amounts(tab)[6] == "55 g (3 tbsp + 2½ tsp)")
     expect notes(tab) == [one_measure, level_cups]
   })
@@ -102,7 +101,7 @@ test "a measure that needs a test isn't shown in brackets, until it's released" 
 test "a measure that has failed isn't shown in brackets" {
   play(() => {
     cast = muffins()
-    cook(cast, 24, :grams, :failed)
+    cast.cook(24, :grams, :failed)
     tab = open_as_reader(cast, 24, :cups)
     expect amounts(tab)[1] == "1½ cups + 2 tbsp" and tab.count(css(".bracketed")) == 0
     expect notes(tab) == [level_cups]
@@ -158,7 +157,7 @@ test "brackets that only appear, go or come back as they were aren't a change" {
     tab = open_as_reader(cast, 6, :grams)
     tick(tab, [0, 5, 6])
     for (outcome, brackets) in [(Outcome.worked, 7), (:failed, 0), (:worked, 7)] {
-      cook(cast, 6, :cups, outcome)
+      cast.cook(6, :cups, outcome)
       expect becomes_true(15s, () => tab.count(css(".bracketed")) == brackets)
       expect not tab.is_visible(has_changed) and ticked(tab) == [0, 5, 6]
     }
@@ -169,14 +168,14 @@ test "a reader is told if the measure that was in brackets is withdrawn" {
   play(() => {
     cast = muffins()
     tab = open_as_reader(cast, 24, :grams)
-    cook(cast, 24, :cups, :failed)
+    cast.cook(24, :cups, :failed)
     expect becomes_true(15s, () => amounts(tab)[1] == "320 g") and notes(tab) == []
     expect tab.texts(css(".alert")) == ["The amounts in cups aren't available right now."]
     tab.click("12 muffins")
     expect tab.count(css(".alert")) == 0
 
     tab.click("24 muffins")
-    cook(cast, 24, :cups, :worked)
+    cast.cook(24, :cups, :worked)
     expect becomes_true(15s, () => amounts(tab)[1] == "320 g (1½ cups + 2 tbsp)")
     expect tab.count(css(".alert")) == 0
   })
@@ -192,7 +191,7 @@ test "brackets that come back with another amount are a change, even from one th
       tick(tab, [5])
       adjust(cast, 24, :grams, [(:eggs, eggs)])
       wait(5s)
-      cook(cast, 24, :grams, :worked)
+      cast.cook(24, :grams, :worked)
       expect becomes_true(15s, () => amounts(tab)[5] == now and tab.count(css(".bracketed")) >= 7)
       expect tab.is_visible(has_changed) and ticked(tab) == [0]
       tab.click("Got it")
@@ -210,7 +209,7 @@ test "a tick that's made while the brackets are away is cleared if they come bac
     tab.click("24 muffins")
     tick(tab, [0, 1])
     expect not tab.is_visible(has_changed)
-    cook(cast, 24, :grams, :worked)
+    cast.cook(24, :grams, :worked)
     expect becomes_true(15s, () => amounts(tab)[1] == "1½ cups + 2 tbsp (400 g)")
     expect tab.is_visible(has_changed) and ticked(tab) == [0]
   })
@@ -243,7 +242,7 @@ test "a tick is cleared by changed brackets, and not by new capitals in the line
     is_warned_of_capitals = tab.is_visible(has_changed)
 
     tick(tab, [1])
-    cook(cast, 24, :grams, :worked)
+    cast.cook(24, :grams, :worked)
     expect becomes_true(15s, () => amounts(tab)[1] == "1½ cups + 2 tbsp (400 g)")
     expect ticked(tab) == [0] and tab.is_visible(has_changed) and not is_warned_of_capitals
   })
@@ -255,13 +254,13 @@ test "a new order isn't a change, even if the brackets are away when it's made" 
     tab = open_as_reader(cast, 24, :grams)
     tick(tab, [0, 1])
     no_cups = "The amounts in cups aren't available right now."
-    cook(cast, 24, :cups, :failed)
+    cast.cook(24, :cups, :failed)
     expect becomes_true(15s, () => tab.texts(css(".alert")) == [no_cups])
     cast.revise(it => it.ingredients.swap(0, 1))
     expect becomes_true(15s, () => amounts(tab)[0] == "320 g")
     expect tab.texts(css(".alert")) == [no_cups]
 
-    cook(cast, 24, :cups, :worked)
+    cast.cook(24, :cups, :worked)
     expect becomes_true(15s, () => amounts(tab)[0] == "320 g (1½ cups + 2 tbsp)")
     expect tab.count(css(".alert")) == 0 and ticked(tab) == [0, 1]
   })
@@ -308,7 +307,7 @@ test "a phone shows all of both measures, with the most and the longest names an
 
     cast = Cast(Recipe { ..pancakes(), makes: 1, ingredients })
     cast.ann.send(Server.offers.add_yield(cast.id, 500))
-    cook(cast, 1, :grams, :worked)
+    cast.cook(1, :grams, :worked)
     tab = open_as_reader(cast, 500, :grams)
     expect amounts(tab) == List.filled(40, Text("10,000,000 g (33,333,333⅓ cups)"))
     check_fits_a_phone(tab, 80)

@@ -1,9 +1,11 @@
-// The people and the recipe that most scenes start with.
+// The people and the recipes that scenes start with, and the steps that they take on the server.
 import calls { Edit, Seen }
 import server/scenarios { TestClient }
 import ../share/recipe { Recipe, Yield, pancakes }
-import ../share/version { Measure, Outcome }
-import ./card { card_of }
+import ../share/version { Measure, Outcome, Version }
+import ./card { Card }
+import ./inspection { Inspection }
+import ./logbook
 import ./people { invited }
 import ./recipes
 import ./trials
@@ -17,23 +19,54 @@ pub fn Cast.new(recipe: Recipe = pancakes()) -> Cast {
   Cast { ann, bo, id }
 }
 
-// Bo starts a test, having seen this recipe.
-pub fn Cast.start(self, makes: Yield, measure: Measure, seen: Recipe = pancakes()) -> Text {
-  @bo.send(Server.trials.start(@id, Seen.of(card_of(makes, measure, seen))))
-}
-
-pub fn Cast.cook(self, makes: Yield, measure: Measure, outcome: Outcome) -> ignorable Text {
-  trial = @start(makes, measure)
-  @bo.send(Server.trials.report(trial, outcome, "Cooked on a griddle."))
-  trial
-}
+// ## What Ann does
 
 pub fn Cast.saved(self) -> Recipe { @ann.send(Server.recipes.own(@id)) }
 
-// Ann edits the recipe.
 pub fn Cast.revise(self, change: fn(edit Recipe)) {
   was = @saved()
   var revised = copy was
   change(edit revised)
   _ = @ann.send(Server.recipes.update(@id, Edit.of(was, revised)))
+}
+
+// ## What Bo does
+
+// He starts from the amounts that the desk has now. This returns the test's id.
+pub fn Cast.start(self, makes: Yield, measure: Measure) -> Text {
+  @start_from(@inspect(makes, measure).card)
+}
+
+// This is for amounts that the desk may no longer have.
+pub fn Cast.start_from(self, seen: Card) -> Text {
+  @bo.send(Server.trials.start(@id, Seen.of(seen)))
+}
+
+pub fn Cast.report(self, trial: Str, outcome: Outcome) {
+  @bo.send(Server.trials.report(trial, outcome, ""))
+}
+
+pub fn Cast.cook(self, makes: Yield, measure: Measure, outcome: Outcome) -> ignorable Text {
+  trial = @start(makes, measure)
+  @report(trial, outcome)
+  trial
+}
+
+pub fn Cast.take_back(self, trial: Str) {
+  report_id = @bo.send(Server.logbook.sheet(trial)).report_id else panic("it's reported")
+  @bo.send(Server.trials.take_back(trial, Seen.of(report_id)))
+}
+
+// ## What the desk says
+
+// Ann asks, since only the author is offered an adjustment.
+pub fn Cast.inspect(self, makes: Yield, measure: Measure) -> Inspection {
+  found = @ann.send(Server.inspection.get(@id, makes, measure))
+  expect found.card.version == Version { makes, measure }
+  found
+}
+
+// The warning on a test's sheet.
+pub fn Cast.caveat(self, trial: Str) -> Text? {
+  @bo.send(Server.logbook.sheet(trial)).logged.caveat
 }

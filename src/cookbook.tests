@@ -8,13 +8,10 @@ import ./adjusting
 import ./adjustment { card_with }
 import ./card { card_of }
 import ./cast { Cast }
-import ./inspection
 import ./main { play }
 import ./model { Call, History, Model }
-import ./muffins { cook }
 import ./recipes
 import ./trials
-import ./logbook
 import ./offers
 
 with scenarios
@@ -33,7 +30,7 @@ test "a recipe appears once a test has worked, with just the versions that it co
     _ = cast.ann.send(Server.recipes.add(Recipe { ..pancakes(), title: "Blini" }))
     (tab, trial) = (joined("rae").open_tab("/"), cast.start(10, :grams))
     expect tab.has_text(css(".empty"), "Nothing has passed its test yet.")
-    cast.bo.send(Server.trials.report(trial, :worked, ""))
+    cast.report(trial, :worked)
     expect becomes_true(15s, () => tab.texts(css(".teaser h2")) == ["Pancakes"])
     expect tab.texts(css(".facts li")) == ["10 or 20 pancakes", "In grams or cups"]
     tab.type("Search", "waffle")
@@ -94,7 +91,7 @@ test "a reader is still told if the new amounts had to wait for a test" with tes
     tab = joined("rae").open_tab("/recipes/{cast.id}")
     cast.revise(it => it.ingredients[1].grams = 400)
     expect becomes_true(15s, () => ingredients(tab) == [])
-    cast.bo.send(Server.trials.report(cast.start(10, :grams, cast.saved()), :worked, ""))
+    cast.cook(10, :grams, :worked)
     expect becomes_true(15s, () => ingredients(tab).has("Milk 400 g"))
     expect tab.has_text(css("main"), "The author has changed these ingredients")
   })
@@ -144,11 +141,11 @@ test "a reader is warned just when they've seen other amounts for the yield that
       match interruption {
         :edit_and_test(_) | :test_fails if not is_shelved => {
           outcome: Outcome = if interruption is :test_fails { :failed } else { :worked }
-          cook(cast, 10, :grams, outcome)
+          cast.cook(10, :grams, outcome)
         }
-        :test_cups(outcome) if not is_shelved => cook(cast, 10, :cups, outcome)
+        :test_cups(outcome) if not is_shelved => cast.cook(10, :cups, outcome)
         :adjust_grams(milk) => {
-          card = cast.ann.send(Server.inspection.get(cast.id, 10, :grams)).card
+          card = cast.inspect(10, :grams).card
           var amounts = card.lines.map(it => it.amount)
           amounts[1] = :weighed([3_000, 3_100, 4_000][milk])
           cast.ann.send(Server.adjusting.save(cast.id, Seen.of(card), amounts))
@@ -201,12 +198,11 @@ test "readers lose a recipe when it's edited past its test, shelved, or its repo
     expect rae.send(reading).editions.size == 4
     expect anonymous().send(reading) fails e and e.kind is :signed_out
 
-    report_id = cast.bo.send(Server.logbook.sheet(trial)).report_id else panic("it was reported")
     match each(1, 2, 3, 4) {
       1 => cast.revise(it => it.ingredients[1].grams = 400)
       2 => cast.revise(it => it.ingredients[3].grams = 30)
       3 => cast.ann.send(Server.offers.set_shelved(cast.id, true))
-      else => cast.bo.send(Server.trials.take_back(trial, Seen.of(report_id)))
+      else => cast.take_back(trial)
     }
 
     expect rae.send(reading) fails e and e.message == "That recipe isn't in the cookbook right now."
@@ -268,20 +264,16 @@ fn make_call(cast: Cast, call: Call, model: Model, edit ids: List<Text>) {
   match call {
     :saved(recipe) => cast.revise(it => it = recipe)
     :adjusted(version, amounts) => {
-      seen = cast.ann.send(Server.inspection.get(cast.id, version.makes, version.measure)).card
+      seen = cast.inspect(version.makes, version.measure).card
       cast.ann.send(Server.adjusting.save(cast.id, Seen.of(seen), amounts))
     }
     :started(at, version) => {
-      seen = card_with(model.recipe, version, model.adjustments)
-      id = cast.bo.send(Server.trials.start(cast.id, Seen.of(seen)))
+      id = cast.start_from(card_with(model.recipe, version, model.adjustments))
       if at == ids.size { ids.push(id) }
       expect ids.find(id) == at
     }
-    :reported(at, outcome) => cast.bo.send(Server.trials.report(ids[at], outcome, ""))
-    :took_back(at) => {
-      report_id = cast.bo.send(Server.logbook.sheet(ids[at])).report_id else panic("it's reported")
-      cast.bo.send(Server.trials.take_back(ids[at], Seen.of(report_id)))
-    }
+    :reported(at, outcome) => cast.report(ids[at], outcome)
+    :took_back(at) => cast.take_back(ids[at])
   }
 }
 

@@ -27,7 +27,7 @@ test "a tester sees what's wanted, who is cooking it, and just their own tests" 
     expect tab.count(css(".teaser")) == 1 and tab.has_text(css(".teaser"), "10 pancakes in grams")
     expect tab.is_visible("You haven't reported on a test yet.")
 
-    cast.bo.send(Server.trials.report(trial, :worked, ""))
+    cast.report(trial, :worked)
     cast.cook(5, :grams, :failed)
     tab.reload()
     expect wanted_rows(tab) == ["Pancakes | 5 pancakes in cups | Nobody yet | 1 version"]

@@ -185,7 +185,7 @@ test "the log has the latest first, and says why a success no longer covers othe
     wait(1m)
     cast.ann.send(Server.trials.report(own, :worked, ""))
     wait(1m)
-    cast.bo.send(Server.trials.report(overturning, :failed, ""))
+    cast.report(overturning, :failed)
     cast.revise(it => it.ingredients[3].grams = 6)
 
     tab = cast.bo.open_tab("/desk/{cast.id}")

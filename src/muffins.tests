@@ -10,7 +10,6 @@ import ./cookbook
 import ./desk
 import ./inspection
 import ./kitchen
-import ./logbook
 import ./main { play }
 import ./offers
 import ./samples
@@ -31,21 +30,9 @@ const none_released = List.filled(6, Status.needs_test)
 // Also returns the id of their one test, which is a success with 12 in grams.
 fn tested_muffins() -> (Cast, Text) {
   cast = Cast(samples.all()[0])
-  first = cook(cast, 12, :grams, :worked)
+  first = cast.cook(12, :grams, :worked)
   expect statuses(cast) == at_the_start
   (cast, first)
-}
-
-pub fn cook(cast: Cast, makes: Yield, measure: Measure, outcome: Outcome) -> ignorable Text {
-  seen = cast.bo.send(Server.inspection.get(cast.id, makes, measure)).card
-  trial = cast.bo.send(Server.trials.start(cast.id, Seen.of(seen)))
-  cast.bo.send(Server.trials.report(trial, outcome, ""))
-  trial
-}
-
-fn take_back(cast: Cast, trial: Text) {
-  report_id = cast.bo.send(Server.logbook.sheet(trial)).report_id else panic("it's reported")
-  cast.bo.send(Server.trials.take_back(trial, Seen.of(report_id)))
 }
 
 // Each ingredient is named by the end of its name.
@@ -137,11 +124,11 @@ test "a margin is per serving, so a recipe can be rewritten for another yield" {
 test "an old success that's sent again doesn't undo a failure, and a new test does" {
   play(() => {
     (cast, first) = tested_muffins()
-    cook(cast, 12, :grams, :failed)
-    take_back(cast, first)
-    cast.bo.send(Server.trials.report(first, :worked, ""))
+    cast.cook(12, :grams, :failed)
+    cast.take_back(first)
+    cast.report(first, :worked)
     expect statuses(cast) == twelve_failed
-    cook(cast, 12, :grams, :worked)
+    cast.cook(12, :grams, :worked)
     expect statuses(cast) == at_the_start
   })
 }
@@ -152,13 +139,13 @@ test "a test that's open when its amounts fail says that it can't undo that" wit
     seen = Seen.of(card_of(12, :grams, cast.saved()))
     tab = cast.ann.open_tab("/kitchen/{cast.ann.send(Server.trials.start(cast.id, seen))}")
     expect tab.count(css(".alert")) == 0
-    failure = cook(cast, 12, :grams, :failed)
+    failure = cast.cook(12, :grams, :failed)
     expect becomes_true(15s, () => tab.has_text(css("main"), "can't undo that failure"))
     tab.click("It worked")
     tab.click("Send the report")
     expect statuses(cast) == twelve_failed and tab.has_text(css(".alert"), "releases nothing")
 
-    take_back(cast, failure)
+    cast.take_back(failure)
     expect statuses(cast) == at_the_start
     expect becomes_true(15s, () => tab.count(css(".alert")) == 0)
   })
@@ -167,8 +154,8 @@ test "a test that's open when its amounts fail says that it can't undo that" wit
 test "a tester whose open test can't undo a failure can start afresh" with test_tabs {
   play(() => {
     (cast, first) = tested_muffins()
-    cook(cast, 12, :grams, :failed)
-    take_back(cast, first)
+    cast.cook(12, :grams, :failed)
+    cast.take_back(first)
     tab = cast.bo.open_tab("/kitchen/{first}")
     tab.click("All its versions")
     tab.click("Start a test")
@@ -182,10 +169,10 @@ test "a tester whose open test can't undo a failure can start afresh" with test_
 test "a failure that's sent again counts from then" {
   play(() => {
     (cast, _) = tested_muffins()
-    failure = cook(cast, 12, :grams, :failed)
-    cook(cast, 12, :grams, :worked)
-    take_back(cast, failure)
-    cast.bo.send(Server.trials.report(failure, :failed, ""))
+    failure = cast.cook(12, :grams, :failed)
+    cast.cook(12, :grams, :worked)
+    cast.take_back(failure)
+    cast.report(failure, :failed)
     expect statuses(cast) == twelve_failed
   })
 }
@@ -199,7 +186,7 @@ pub fn suggested(cast: Cast) -> List<(Text, Int)> {
 test "a version that failed waits for a new test of its own, whatever is edited" with test_tabs {
   play(() => {
     (cast, _) = tested_muffins()
-    cook(cast, 24, :grams, :failed)
+    cast.cook(24, :grams, :failed)
     tab = cast.ann.open_tab("/desk/{cast.id}/edit")
     tab.type("Grams of ingredient 1", "310.5")
     expect tab.texts(css(".preview .verdict"))[4..] == ["Needs a test", "Covered"]
@@ -217,10 +204,10 @@ test "a version that failed waits for a new test of its own, whatever is edited"
 
     // The ratios of 12 in cups are near enough to all six, but it would only release five.
     expect suggested(cast) == [("12 muffins in cups", 5), ("24 muffins in grams", 1)]
-    cook(cast, 12, :grams, :worked)
+    cast.cook(12, :grams, :worked)
     expect statuses(cast) == [:covered, :needs_test, :tested, :covered, :needs_test, :covered]
 
-    cook(cast, 24, :grams, :worked)
+    cast.cook(24, :grams, :worked)
     expect statuses(cast)[4] == :tested
     set_grams(cast, [("flour", 311)])
     expect statuses(cast)[4] == :covered
@@ -231,7 +218,7 @@ test "a version that failed with other amounts is still tested with those that w
   play(() => {
     (cast, _) = tested_muffins()
     set_grams(cast, [("flour", 400)])
-    failure = cook(cast, 12, :grams, :failed)
+    failure = cast.cook(12, :grams, :failed)
     set_grams(cast, [("flour", 310)])
     expect statuses(cast) == at_the_start
 
@@ -239,7 +226,7 @@ test "a version that failed with other amounts is still tested with those that w
     set_grams(cast, [("flour", 311)])
     expect statuses(cast) == none_released
     expect reason(cast, 12, :grams).contains("No other test can cover this version")
-    take_back(cast, failure)
+    cast.take_back(failure)
     expect statuses(cast) == five_covered
   })
 }
@@ -247,12 +234,12 @@ test "a version that failed with other amounts is still tested with those that w
 test "a test that's started after its version failed is a new one, though the same sheet is open" {
   play(() => {
     (cast, _) = tested_muffins()
-    early = cast.start(24, :grams, cast.saved())
+    early = cast.start(24, :grams)
     set_grams(cast, [("flour", 400)])
-    cook(cast, 24, :grams, :failed)
+    cast.cook(24, :grams, :failed)
     set_grams(cast, [("flour", 310)])
     expect statuses(cast)[4] == :needs_test
-    expect cook(cast, 24, :grams, :worked) != early
+    expect cast.cook(24, :grams, :worked) != early
     set_grams(cast, [("flour", 311)])
     expect statuses(cast)[4] == :covered
   })
@@ -300,13 +287,13 @@ test "blueberries that are switched to whole pieces need a new weight, and a new
     tab.type("Grams per piece of ingredient 8", "1.5")
     expect tab.is_visible("Readers will lose 5 versions that they have now.")
     tab.click("Save the recipe")
-    expect cast.bo.send(Server.inspection.get(cast.id, 12, :grams)).amounts[7].amount == "150"
+    expect cast.inspect(12, :grams).amounts[7].amount == "150"
     expect statuses(cast) == none_released
     expect tab.texts(css(".reason")) == [
       "No successful test counts for these amounts yet. The author has switched Blueberries between cups and whole pieces since Bo's test of 12 muffins in grams.",
     ]
 
-    cook(cast, 12, :grams, :worked)
+    cast.cook(12, :grams, :worked)
     expect statuses(cast) == at_the_start
     expect reason(cast, 6, :cups)
       == "It's too far from the nearest success, Bo's test of 12 muffins in grams."
@@ -331,11 +318,11 @@ test "the desk names a switched ingredient beside other changes, and other succe
   play(() => {
     (cast, first) = tested_muffins()
     measure_blueberries(cast, :piece, 1.5)
-    expect cast.bo.send(Server.logbook.sheet(first)).logged.caveat
+    expect cast.caveat(first)
       == "The author has since switched Blueberries between cups and whole pieces. So this test can't cover any other amounts."
 
     if each(true, false) {
-      cook(cast, 6, :cups, :worked)
+      cast.cook(6, :cups, :worked)
       expect reason(cast, 12, :grams).starts_with("It's too far from the nearest success")
     } else {
       cast.revise(it => it.ingredients[3].name = "Fine sea salt")
@@ -356,7 +343,7 @@ test "once more flour has failed, the earlier success only covers the flour that
     (cast, _) = tested_muffins()
     set_grams(cast, [("flour", 320)])
     expect statuses(cast) == grams_covered
-    failure = cook(cast, 12, :grams, :failed)
+    failure = cast.cook(12, :grams, :failed)
     expect statuses(cast) == twelve_failed
     expect reason(cast, 24, :grams)
       == "Bo's test of 12 muffins in grams failed, with other grams per serving than the success that would cover this version. That success now only covers its own grams per serving."
@@ -369,7 +356,7 @@ test "once more flour has failed, the earlier success only covers the flour that
     set_grams(cast, [("flour", 310)])
     expect statuses(cast) == at_the_start
     set_grams(cast, [("flour", 320)])
-    take_back(cast, failure)
+    cast.take_back(failure)
     expect statuses(cast) == grams_covered
   })
 }
@@ -378,8 +365,8 @@ test "a success that's started after the edit has failed covers as any other doe
   play(() => {
     (cast, _) = tested_muffins()
     set_grams(cast, [("flour", 320)])
-    cook(cast, 12, :grams, :failed)
-    cook(cast, 24, :grams, :worked)
+    cast.cook(12, :grams, :failed)
+    cast.cook(24, :grams, :worked)
     expect statuses(cast) == [:covered, :needs_test, :failed, :covered, :tested, :covered]
     set_grams(cast, [("flour", 319)])
     expect statuses(cast) == [:covered, :needs_test, :needs_test, :covered, :covered, :covered]
@@ -389,7 +376,7 @@ test "a success that's started after the edit has failed covers as any other doe
 test "a failure with the success's grams per serving leaves the other versions covered" {
   play(() => {
     (cast, _) = tested_muffins()
-    cook(cast, 24, :grams, :failed)
+    cast.cook(24, :grams, :failed)
     expect statuses(cast) == [:covered, :needs_test, :tested, :covered, :failed, :covered]
     set_grams(cast, [("flour", 311)])
     expect statuses(cast) == [:covered, :needs_test, :covered, :covered, :needs_test, :covered]
@@ -401,14 +388,13 @@ test "the preview, the kitchen and the earlier success's sheet all heed a failed
   play(() => {
     (cast, first) = tested_muffins()
     set_grams(cast, [("flour", 320)])
-    cook(cast, 12, :grams, :failed)
+    cast.cook(12, :grams, :failed)
     expect suggested(cast) == [("12 muffins in cups", 4), ("6 muffins in cups", 1)]
-    sheet = Server.logbook.sheet(first)
-    expect cast.bo.send(sheet).logged.caveat
+    expect cast.caveat(first)
       == "Other grams per serving have failed since this test was started. So it covers no other amounts until the recipe has its grams per serving again."
 
     set_grams(cast, [("flour", 310)])
-    expect cast.bo.send(sheet).logged.caveat is none
+    expect cast.caveat(first) is none
     tab = cast.ann.open_tab("/desk/{cast.id}/edit")
     tab.type("Grams of ingredient 1", "310.1")
     expect tab.texts(css(".preview .verdict")).filter(it => it != "Needs a test") == ["Tested"]

@@ -3,7 +3,6 @@ import server/scenarios
 import ./cast { Cast }
 import ./main { play }
 import ./people { invited }
-import ./trials
 
 with scenarios
 
@@ -61,7 +60,7 @@ test "a shelved recipe takes no new tests, but one that has begun can be reporte
     tab.click("Shelve it")
     expect tab.is_visible("By Ann · Shelved, so readers can't see it")
     expect cast.start(5, :cups) fails e and e.message == "This recipe has been shelved."
-    cast.bo.send(Server.trials.report(begun, :worked, ""))
+    cast.report(begun, :worked)
     tab.click("Put it back")
     expect tab.is_visible("By Ann · 4 of 6 versions released")
   })

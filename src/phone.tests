@@ -38,7 +38,7 @@ test "every screen fits a phone, with the most yields and the longest words" {
       for edit it in recipe.ingredients { it.name = "{word} {it.id}" }
     })
 
-    (done, begun) = (cast.start(10, :cups, cast.saved()), cast.start(499, :cups, cast.saved()))
+    (done, begun) = (cast.start(10, :cups), cast.start(499, :cups))
     cast.bo.send(Server.trials.report(done, :worked, word))
 
     // The eggs are past their margin, so the sheets and the desk name them. They still round to 3.
@@ -92,7 +92,7 @@ test "a version of the longest recipe can be adjusted on a phone, with its statu
       recipe.ratios[0].tolerance = 8
     })
 
-    cast.bo.send(Server.trials.report(cast.start(10, :cups, cast.saved()), :worked, ""))
+    cast.cook(10, :cups, :worked)
     tab = cast.ann.open_tab("/desk/{cast.id}?makes=5&measure=cups")
     tab.resize(390, 800)
     expect not tab.overflows_horizontally(css("html"))

@@ -6,10 +6,9 @@ import server/scenarios { wait }
 import ../share/amount { Amount }
 import ../share/version { Measure, Outcome }
 import ./account { joined }
-import ./adjusting { inspect, muffins }
+import ./adjusting { muffins }
 import ./cast { Cast }
 import ./main { play }
-import ./muffins as desk_steps { cook }
 
 with scenarios, test_tabs
 
@@ -28,7 +27,7 @@ type Return = stay | back | forward | link | past_the_grams | hidden_tab | reloa
 
 // Gives the sugar the first of these amounts, or the second if it has that already.
 fn toggle_sugar(cast: Cast, measure: Measure, first: Amount, second: Amount) {
-  card = inspect(cast, 24, measure).card
+  card = cast.inspect(24, measure).card
   amounts = card.lines.map(line => {
     if plain(line.ingredient.name) != "granulated sugar" { return line.amount }
     if line.amount == first { second } else { first }
@@ -49,8 +48,8 @@ fn make(cast: Cast, change: Change) {
       }
     })
     :reorder => cast.revise(it => it.ingredients.push(it.ingredients.remove(0)))
-    :grams_fail => cook(cast, 24, :grams, :failed)
-    :grams_work => cook(cast, 24, :grams, :worked)
+    :grams_fail => cast.cook(24, :grams, :failed)
+    :grams_work => cast.cook(24, :grams, :worked)
   }
 
   wait(5s)
@@ -78,7 +77,7 @@ fn leave_and_return(cast: Cast, tab: BrowserTab, way: Return, change: Change) {
     :past_the_grams => {
       tab.click("Cookbook")
       make(cast, change)
-      if inspect(cast, 24, :grams).status.is_released() {
+      if cast.inspect(24, :grams).status.is_released() {
         open_24(tab, "Grams")
         tab.back()
       }

@@ -18,8 +18,9 @@ test "a test can only start with the amounts that the recipe has" {
     cast = Cast()
     var made_up = pancakes()
     made_up.ingredients[1].grams = 900
-    expect cast.start(10, :grams, made_up) fails e and e.code == "changed_elsewhere"
-    expect cast.start(7, :grams) fails e and e.message == "The author no longer offers that yield."
+    expect cast.start_from(card_of(10, :grams, made_up)) fails e and e.code == "changed_elsewhere"
+    expect cast.start_from(card_of(7, :grams)) fails e
+      and e.message == "The author no longer offers that yield."
   })
 }
 
@@ -29,7 +30,7 @@ test "starting the same version again leads back to the test that's being cooked
     first = cast.start(10, :grams)
     expect cast.start(10, :grams) == first and cast.start(10, :cups) != first
     expect cast.ann.send(Server.trials.start(cast.id, Seen.of(card_of(10, :grams)))) != first
-    cast.bo.send(Server.trials.report(first, :worked, ""))
+    cast.report(first, :worked)
     expect cast.start(10, :grams) != first
   })
 }
@@ -54,8 +55,7 @@ test "a screen that's behind can't overwrite a report, remove it or take back an
   play(() => {
     cast = Cast()
     trial = cast.cook(10, :grams, :failed)
-    expect cast.bo.send(Server.trials.report(trial, :worked, "")) fails e
-      and e.message.starts_with("You've already reported")
+    expect cast.report(trial, :worked) fails e and e.message.starts_with("You've already reported")
     expect cast.bo.send(Server.trials.give_up(trial)) fails e and e.message.ends_with("on record.")
     expect cast.bo.send(Server.trials.take_back(trial, Seen.of("an earlier report"))) fails e
       and e.code == "changed_elsewhere"
@@ -138,7 +138,7 @@ test "a tester who is made a reader can't report, though their earlier tests sti
     cast.cook(10, :grams, :worked)
     begun = cast.start(5, :grams)
     admin.send(Server.people.set_role(id_of(admin, "bo"), :reader))
-    expect cast.bo.send(Server.trials.report(begun, :worked, "")) fails e and e.kind is :forbidden
+    expect cast.report(begun, :worked) fails e and e.kind is :forbidden
     expect cast.bo.send(Server.cookbook.recipe(cast.id)).editions.size == 4
   })
 }
