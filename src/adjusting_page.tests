@@ -1,24 +1,26 @@
 // What the desk and the editor show of adjustments, and how an author makes one.
 import test_tabs { css }
 import server/scenarios { becomes_true }
-import ./adjusting { adjust, amount_of, grams, muffins }
+import ./cast { grams, tested_muffins }
 import ./inspection
 import ./main { play }
-import ./muffins as desk_steps { set_grams }
 import ./offers
 import ./people { invited }
+import ./preview { previewed }
+import ./adjusting
 
 with scenarios, test_tabs
 
 test "the desk marks each adjusted line beside its rounded amount, and a reader just sees amounts" {
   play(() => {
-    cast = muffins()
-    adjust(cast, 9, :grams, [(:buttermilk, grams(148))])
+    cast = tested_muffins()
+    cast.offer(9)
+    cast.adjust(9, :grams, [("buttermilk", grams(148))])
     tab = cast.bo.open_tab("/recipes/{cast.id}?makes=9&measure=grams")
     expect tab.texts(css(".ingredients b"))[4] == "148 g"
     expect not tab.screen().contains("173") and not tab.screen().contains("djust")
 
-    adjust(cast, 9, :grams, [(:salt, grams(3))])
+    cast.adjust(9, :grams, [("salt", grams(3))])
     tab.visit("/desk/{cast.id}?makes=9")
     expect tab.texts(css(".amounts .adjusted"))
       == ["large adjustment from 2.5 g", "adjusted from 173 g"]
@@ -31,14 +33,14 @@ test "the desk marks each adjusted line beside its rounded amount, and a reader 
 
 test "the editor's preview names the versions that would lose their adjustments" {
   play(() => {
-    cast = muffins()
+    cast = tested_muffins()
+    cast.offer(9)
     cast.cook(24, :grams, :failed)
-    adjust(cast, 24, :grams, [(:baking_powder, grams(20))])
+    cast.adjust(24, :grams, [("baking powder", grams(20))])
     cast.cook(24, :grams, :worked)
-    adjust(cast, 9, :grams, [(:buttermilk, grams(148))])
+    cast.adjust(9, :grams, [("buttermilk", grams(148))])
     tab = cast.ann.open_tab("/desk/{cast.id}/edit")
-    expect tab.count(css(".preview .alert")) == 0
-      and tab.texts(css(".preview .verdict"))[6] == "Tested"
+    expect tab.count(css(".preview .alert")) == 0 and previewed(tab, 24, :grams) == "Tested"
 
     // 9 muffins still have 233 g.
     tab.type("Grams of ingredient 1", "310.5")
@@ -47,8 +49,7 @@ test "the editor's preview names the versions that would lose their adjustments"
       "24 muffins in grams will lose its adjustments for good.",
     ]
 
-    shown = tab.texts(css(".preview .verdict"))
-    expect shown[2] == "Covered" and shown[6] == "Needs a test"
+    expect previewed(tab, 9, :grams) == "Covered" and previewed(tab, 24, :grams) == "Needs a test"
 
     tab.type("Ingredient 4", "Sea salt")
     expect tab.is_visible(
@@ -59,8 +60,9 @@ test "the editor's preview names the versions that would lose their adjustments"
 
 test "removing a yield that has adjustments asks first" {
   play(() => {
-    cast = muffins()
-    adjust(cast, 6, :cups, [(:butter, :spooned(88))])
+    cast = tested_muffins()
+    cast.offer(9)
+    cast.adjust(6, :cups, [("butter", :spooned(88))])
 
     // This is what a screen sends if it hasn't heard of them.
     expect cast.ann.send(Server.offers.remove_yield(cast.id, 6)) fails e and e.kind is :invalid
@@ -68,7 +70,7 @@ test "removing a yield that has adjustments asks first" {
     tab = cast.ann.open_tab("/desk/{cast.id}")
     tab.click("Stop offering 6 muffins")
     tab.click("Cancel")
-    expect amount_of(cast, 6, :cups, :butter) == "3 tbsp + 2 tsp"
+    expect cast.amount_of(6, :cups, "butter") == "3 tbsp + 2 tsp"
     tab.click("Stop offering 6 muffins")
     tab.click("Stop offering it")
     expect tab.texts(css(".versions b")) == ["9 muffins", "12 muffins", "24 muffins"]
@@ -77,7 +79,7 @@ test "removing a yield that has adjustments asks first" {
 
 test "an author sees the status before saving, and can put back one amount or all" {
   play(() => {
-    cast = muffins()
+    cast = tested_muffins()
     (tab, forecast) = (cast.ann.open_tab("/desk/{cast.id}?makes=24"), css(".forecast .verdict"))
     tab.click("Adjust amounts")
     tab.type("Grams of Granulated sugar", "336")
@@ -106,7 +108,7 @@ test "an author sees the status before saving, and can put back one amount or al
 
 test "cups are entered in cups and spoons, and what can't be measured is refused with the reason" {
   play(() => {
-    cast = muffins()
+    cast = tested_muffins()
     tab = cast.ann.open_tab("/desk/{cast.id}?makes=6&measure=cups")
     tab.click("Adjust amounts")
     for eggs in ["2½", "1.5"] {
@@ -134,11 +136,12 @@ test "cups are entered in cups and spoons, and what can't be measured is refused
 
 test "if the amounts change under the form, it shows the new ones and the next press only says so" {
   play(() => {
-    cast = muffins()
+    cast = tested_muffins()
+    cast.offer(9)
     tab = cast.ann.open_tab("/desk/{cast.id}?makes=9")
     tab.click("Adjust amounts")
     tab.type("Grams of Buttermilk", "148")
-    set_grams(cast, [("flour", 320)])
+    cast.set_grams([("flour", 320)])
     expect becomes_true(15s, () => tab.value("Grams of All-purpose flour") == "240")
     expect tab.value("Grams of Buttermilk") == "173"
 
@@ -155,7 +158,8 @@ test "if the amounts change under the form, it shows the new ones and the next p
 
 test "nobody but its author gets the form, its forecast or a suggestion" {
   play(() => {
-    cast = muffins()
+    cast = tested_muffins()
+    cast.offer(9)
     card = cast.inspect(9, :grams).card
     asking = Server.adjusting.forecast(cast.id, card.version, card.lines.map(it => it.amount))
     for other in [invited("Cy", :author).0, copy cast.bo, invited("Di", :admin).0] {
@@ -168,7 +172,8 @@ test "nobody but its author gets the form, its forecast or a suggestion" {
 
 test "an author accepts a suggestion with a press, and nothing is adjusted until then" {
   play(() => {
-    cast = muffins()
+    cast = tested_muffins()
+    cast.offer(9)
     (tab, offer) = (cast.ann.open_tab("/desk/{cast.id}"), css(".suggestion p"))
     for (label, change) in [
       ("9 muffins in grams", "148 g of Buttermilk in place of 173 g"),
@@ -181,10 +186,10 @@ test "an author accepts a suggestion with a press, and nothing is adjusted until
       expect tab.is_visible("{label}: Covered") and tab.count(offer) == 0
     }
 
-    expect amount_of(cast, 9, :grams, :buttermilk) == "148 g"
-    expect amount_of(cast, 6, :cups, :butter) == "3 tbsp + 2 tsp"
+    expect cast.amount_of(9, :grams, "buttermilk") == "148 g"
+    expect cast.amount_of(6, :cups, "butter") == "3 tbsp + 2 tsp"
 
-    cast.ann.send(Server.offers.add_yield(cast.id, 3))
+    cast.offer(3)
     for three in [cast.inspect(3, :grams), cast.inspect(3, :cups)] {
       expect three.status is :needs_test and three.suggested is none
     }

@@ -5,10 +5,8 @@ import ../share/amount { Amount }
 import ../share/recipe { Ingredient, Recipe, Yield, pancakes }
 import ../share/version { Measure, Outcome }
 import ./account { joined }
-import ./adjusting { adjust, grams, muffins }
-import ./cast { Cast }
+import ./cast { Cast, grams, tested_muffins }
 import ./main { play }
-import ./offers
 
 with scenarios, test_tabs
 
@@ -27,7 +25,7 @@ fn notes(tab: BrowserTab) -> List<Text> { tab.texts(css(".hint")) }
 
 test "each amount is followed by the other measure's, unless the two read the same" {
   play(() => {
-    tab = open_as_reader(muffins(), 12, :grams)
+    tab = open_as_reader(tested_muffins(), 12, :grams)
     expect amounts(tab) == [
       "310 g (2½ cups + 1 tbsp)", "160 g (¾ cup + 1 tbsp)", "12 g (1 tbsp)", "3 g (½ tsp)",
       "230 g (¾ cup + 3 tbsp)", "2", "110 g (½ cup)", "225 g (1½ cups)",
@@ -50,7 +48,7 @@ test "each amount is followed by the other measure's, unless the two read the sa
 test "the printed page has the brackets and both notes" {
   set_time_limit(2m)  // Print styles need a real browser.
   play(() => {
-    tab = open_as_reader(muffins(), 12, :grams)
+    tab = open_as_reader(tested_muffins(), 12, :grams)
     on_screen = amounts(tab)
     tab.set_printing(true)
     expect not tab.is_visible("Cups")
@@ -61,7 +59,7 @@ test "the printed page has the brackets and both notes" {
 
 test "brackets have the other measure's adjustment, and never a conversion" {
   play(() => {
-    cast = muffins()
+    cast = tested_muffins()
     desk = cast.ann.open_tab("/desk/{cast.id}?makes=6&measure=cups", browser: "Ann's")
     desk.click("Use that amount")
     expect desk.texts(css(".amounts tbody tr:nth-child(7) td"))[2] == "52 g"
@@ -74,8 +72,8 @@ test "brackets have the other measure's adjustment, and never a conversion" {
 
 test "eggs get brackets if the two measures have different numbers" {
   play(() => {
-    cast = muffins()
-    adjust(cast, 24, :grams, [(:eggs, :counted(5))])
+    cast = tested_muffins()
+    cast.adjust(24, :grams, [("eggs", :counted(5))])
     cast.cook(24, :grams, :worked)
     tab = open_as_reader(cast, 24, :grams)
     expect amounts(tab)[5] == "5 (4)"
@@ -86,7 +84,7 @@ test "eggs get brackets if the two measures have different numbers" {
 
 test "a measure that needs a test isn't shown in brackets, until it's released" {
   play(() => {
-    cast = muffins()
+    cast = tested_muffins()
     expect cast.inspect(6, :cups).status == :needs_test
     tab = open_as_reader(cast, 6, :grams)
     expect amounts(tab) == ["155 g", "80 g", "6 g", "1.5 g", "115 g", "1", "55 g", "113 g"]
@@ -100,7 +98,7 @@ test "a measure that needs a test isn't shown in brackets, until it's released" 
 
 test "a measure that has failed isn't shown in brackets" {
   play(() => {
-    cast = muffins()
+    cast = tested_muffins()
     cast.cook(24, :grams, :failed)
     tab = open_as_reader(cast, 24, :cups)
     expect amounts(tab)[1] == "1½ cups + 2 tbsp" and tab.count(css(".bracketed")) == 0
@@ -129,11 +127,11 @@ fn ticked(tab: BrowserTab) -> List<Int> {
 
 test "a change in brackets gives the warning, and clears just that line's tick" {
   play(() => {
-    cast = muffins()
+    cast = tested_muffins()
     tab = open_as_reader(cast, 24, :cups)
     tick(tab, [0, 1])
     expect amounts(tab)[1] == "1½ cups + 2 tbsp (320 g)" and not tab.is_visible(has_changed)
-    adjust(cast, 24, :grams, [(:sugar, grams(336)), (:butter, grams(231))])
+    cast.adjust(24, :grams, [("sugar", grams(336)), ("butter", grams(231))])
     expect becomes_true(15s, () => amounts(tab)[1] == "1½ cups + 2 tbsp (336 g)")
     expect tab.is_visible(has_changed) and ticked(tab) == [0]
 
@@ -145,7 +143,7 @@ test "a change in brackets gives the warning, and clears just that line's tick" 
 
     // Even a change back is news.
     tick(tab, [0, 1])
-    adjust(cast, 24, :grams, [(:sugar, grams(320)), (:butter, grams(220))])
+    cast.adjust(24, :grams, [("sugar", grams(320)), ("butter", grams(220))])
     expect becomes_true(15s, () => amounts(tab)[1] == "1½ cups + 2 tbsp (320 g)")
     expect tab.is_visible(has_changed) and ticked(tab) == [0]
   })
@@ -153,7 +151,7 @@ test "a change in brackets gives the warning, and clears just that line's tick" 
 
 test "brackets that only appear, go or come back as they were aren't a change" {
   play(() => {
-    cast = muffins()
+    cast = tested_muffins()
     tab = open_as_reader(cast, 6, :grams)
     tick(tab, [0, 5, 6])
     for (outcome, brackets) in [(Outcome.worked, 7), (:failed, 0), (:worked, 7)] {
@@ -166,7 +164,7 @@ test "brackets that only appear, go or come back as they were aren't a change" {
 
 test "a reader is told if the measure that was in brackets is withdrawn" {
   play(() => {
-    cast = muffins()
+    cast = tested_muffins()
     tab = open_as_reader(cast, 24, :grams)
     cast.cook(24, :cups, :failed)
     expect becomes_true(15s, () => amounts(tab)[1] == "320 g") and notes(tab) == []
@@ -183,13 +181,13 @@ test "a reader is told if the measure that was in brackets is withdrawn" {
 
 test "brackets that come back with another amount are a change, even from one that was given once" {
   play(() => {
-    cast = muffins()
+    cast = tested_muffins()
     tab = open_as_reader(cast, 24, :cups)
     for (eggs, was, now) in [(Amount.counted(5), "4", "4 (5)"), (:counted(4), "4 (5)", "4")] {
       expect amounts(tab)[5] == was
       if eggs == :counted(5) { tick(tab, [0]) }
       tick(tab, [5])
-      adjust(cast, 24, :grams, [(:eggs, eggs)])
+      cast.adjust(24, :grams, [("eggs", eggs)])
       wait(5s)
       cast.cook(24, :grams, :worked)
       expect becomes_true(15s, () => amounts(tab)[5] == now and tab.count(css(".bracketed")) >= 7)
@@ -201,9 +199,9 @@ test "brackets that come back with another amount are a change, even from one th
 
 test "a tick that's made while the brackets are away is cleared if they come back changed" {
   play(() => {
-    cast = muffins()
+    cast = tested_muffins()
     tab = open_as_reader(cast, 24, :cups)
-    adjust(cast, 24, :grams, [(:sugar, grams(400))])
+    cast.adjust(24, :grams, [("sugar", grams(400))])
     expect becomes_true(15s, () => tab.count(css(".bracketed")) == 0)
     tab.click("12 muffins")
     tab.click("24 muffins")
@@ -217,12 +215,12 @@ test "a tick that's made while the brackets are away is cleared if they come bac
 
 test "after Back, a tick is cleared if that line's brackets have changed meanwhile" {
   play(() => {
-    cast = muffins()
+    cast = tested_muffins()
     tab = open_as_reader(cast, 24, :cups)
     tick(tab, [0, 1])
     expect amounts(tab)[1] == "1½ cups + 2 tbsp (320 g)"
     tab.click("Cookbook")
-    adjust(cast, 24, :grams, [(:sugar, grams(336)), (:butter, grams(231))])
+    cast.adjust(24, :grams, [("sugar", grams(336)), ("butter", grams(231))])
     wait(each(0s, 5s, 10m))
     tab.back()
     expect becomes_true(15s, () => amounts(tab)[1] == "1½ cups + 2 tbsp (336 g)")
@@ -232,10 +230,10 @@ test "after Back, a tick is cleared if that line's brackets have changed meanwhi
 
 test "a tick is cleared by changed brackets, and not by new capitals in the line's name" {
   play(() => {
-    cast = muffins()
+    cast = tested_muffins()
     tab = open_as_reader(cast, 24, :cups)
     tick(tab, [0])
-    adjust(cast, 24, :grams, [(:sugar, grams(400))])
+    cast.adjust(24, :grams, [("sugar", grams(400))])
     expect becomes_true(15s, () => tab.count(css(".bracketed")) == 0)
     cast.revise(it => it.ingredients[1].name = "Granulated Sugar")
     expect becomes_true(15s, () => tab.texts(css(".ingredients .name"))[1] == "Granulated Sugar")
@@ -250,7 +248,7 @@ test "a tick is cleared by changed brackets, and not by new capitals in the line
 
 test "a new order isn't a change, even if the brackets are away when it's made" {
   play(() => {
-    cast = muffins()
+    cast = tested_muffins()
     tab = open_as_reader(cast, 24, :grams)
     tick(tab, [0, 1])
     no_cups = "The amounts in cups aren't available right now."
@@ -270,7 +268,7 @@ test "a new order isn't a change, even if the brackets are away when it's made" 
 
 test "a test's sheet has only the measure that's being tested" {
   play(() => {
-    cast = muffins()
+    cast = tested_muffins()
     tab = cast.bo.open_tab("/desk/{cast.id}?makes=12&measure=cups")
     tab.click("Start a test")
     expect amounts(tab) == [
@@ -285,8 +283,8 @@ test "a test's sheet has only the measure that's being tested" {
 test "a phone shows all of both measures, at the largest yield" {
   set_time_limit(2m)  // Layout needs a real browser.
   play(() => {
-    cast = muffins()
-    cast.ann.send(Server.offers.add_yield(cast.id, 500))
+    cast = tested_muffins()
+    cast.offer(500)
     tab = open_as_reader(cast, 500, :grams)
     expect amounts(tab)[0] == "12,917 g (107⅔ cups)"
       and amounts(tab)[2] == "500 g (2½ cups + 2 tbsp)"
@@ -306,7 +304,7 @@ test "a phone shows all of both measures, with the most and the longest names an
     })
 
     cast = Cast(Recipe { ..pancakes(), makes: 1, ingredients })
-    cast.ann.send(Server.offers.add_yield(cast.id, 500))
+    cast.offer(500)
     cast.cook(1, :grams, :worked)
     tab = open_as_reader(cast, 500, :grams)
     expect amounts(tab) == List.filled(40, Text("10,000,000 g (33,333,333⅓ cups)"))

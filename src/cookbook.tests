@@ -144,12 +144,8 @@ test "a reader is warned just when they've seen other amounts for the yield that
           cast.cook(10, :grams, outcome)
         }
         :test_cups(outcome) if not is_shelved => cast.cook(10, :cups, outcome)
-        :adjust_grams(milk) => {
-          card = cast.inspect(10, :grams).card
-          var amounts = card.lines.map(it => it.amount)
-          amounts[1] = :weighed([3_000, 3_100, 4_000][milk])
-          cast.ann.send(Server.adjusting.save(cast.id, Seen.of(card), amounts))
-        }
+        :adjust_grams(milk) =>
+          cast.adjust(10, :grams, [("milk", :weighed([3_000, 3_100, 4_000][milk]))])
         :toggle_shelved => {
           is_shelved = not is_shelved
           cast.ann.send(Server.offers.set_shelved(cast.id, is_shelved))

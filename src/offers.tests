@@ -29,9 +29,8 @@ test "a recipe keeps its own yield, and has at most twelve" {
   play(() => {
     cast = Cast()
     expect cast.ann.send(Server.offers.remove_yield(cast.id, 10)) fails e and e.kind is :invalid
-    for makes in 21..=29 { cast.ann.send(Server.offers.add_yield(cast.id, makes)) }
-    expect cast.ann.send(Server.offers.add_yield(cast.id, 30)) fails e
-      and e.message == "A recipe can have 12 yields."
+    for makes in 21..=29 { cast.offer(makes) }
+    expect cast.offer(30) fails e and e.message == "A recipe can have 12 yields."
   })
 }
 

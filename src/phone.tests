@@ -6,7 +6,6 @@ import ../share/recipe { Ingredient, Recipe }
 import ./account { joined }
 import ./cast { Cast }
 import ./main { play }
-import ./offers
 import ./trials
 
 with scenarios, test_tabs
@@ -16,7 +15,7 @@ test "a reader's phone has room for every yield" {
   play(() => {
     cast = Cast()
     cast.cook(10, :grams, :worked)
-    for makes in [12, 30] { cast.ann.send(Server.offers.add_yield(cast.id, makes)) }
+    for makes in [12, 30] { cast.offer(makes) }
     tab = joined("rae").open_tab("/recipes/{cast.id}")
     tab.resize(390, 800)
     expect tab.count(css("[aria-label=Yield] button")) == 4
@@ -32,7 +31,7 @@ test "every screen fits a phone, with the most yields and the longest words" {
   play(() => {
     (cast, word) = (Cast(), "W".repeat(78))
     _ = cast.ann.send(Server.account.rename(Edit.of("Ann", word)))
-    for makes in 491..=499 { cast.ann.send(Server.offers.add_yield(cast.id, makes)) }
+    for makes in 491..=499 { cast.offer(makes) }
     cast.revise(recipe => {
       recipe = Recipe { ..recipe, title: word, headnote: word, plural: word, method: word }
       for edit it in recipe.ingredients { it.name = "{word} {it.id}" }

@@ -1,11 +1,19 @@
-import test_tabs { css }
+import test_tabs { BrowserTab, css }
 import server/scenarios
-import ../share/recipe { Ingredient, pancakes }
+import ../share/recipe { Ingredient, Yield, pancakes }
+import ../share/version { Measure }
 import ./cast { Cast }
 import ./main { play }
 import ./people { invited }
 
 with scenarios
+
+// The status that the editor's preview shows for a version.
+pub fn previewed(tab: BrowserTab, makes: Yield, measure: Measure) -> Text {
+  row = tab.texts(css(".preview .versions b")).find_where(it => it.starts_with("{makes} "))
+    else panic("it's offered")
+  tab.texts(css(".preview .verdict"))[2 * row + (if measure is :grams { 0 } else { 1 })]
+}
 
 test "the editor warns of the versions that an edit would take from readers" with test_tabs {
   play(() => {
@@ -20,7 +28,7 @@ test "the editor warns of the versions that an edit would take from readers" wit
     // That's 5.1% from the test in grams. In cups, 10 pancakes round to 200 g and 315 g.
     tab.type("Grams of ingredient 1", "198")
     tab.type("Grams of ingredient 2", "313")
-    expect tab.texts(css(".preview .verdict"))[2..4] == ["Needs a test", "Covered"]
+    expect previewed(tab, 10, :grams) == "Needs a test" and previewed(tab, 10, :cups) == "Covered"
 
     tab.type("Grams of ingredient 1", "200")
     tab.type("Grams of ingredient 2", "400")
@@ -30,7 +38,7 @@ test "the editor warns of the versions that an edit would take from readers" wit
     // Gaining the two half batches doesn't make up for losing the others.
     tab.type("Grams of ingredient 2", "285")
     tab.type("Tolerance of ratio 2", "30")
-    expect tab.texts(css(".preview .verdict"))[..2] == ["Covered", "Covered"]
+    expect previewed(tab, 5, :grams) == "Covered" and previewed(tab, 5, :cups) == "Covered"
     expect tab.is_visible("Readers will lose 4 versions that they have now.")
 
     tab.type("Ingredient 2", "Flour")

@@ -1,13 +1,11 @@
 // A reader's ticks and warning, whatever changes and however they come back to the recipe. What's
 // expected comes only from the text that the page has shown.
-import calls { Seen }
 import test_tabs { BrowserTab, css }
 import server/scenarios { wait }
 import ../share/amount { Amount }
 import ../share/version { Measure, Outcome }
 import ./account { joined }
-import ./adjusting { muffins }
-import ./cast { Cast }
+import ./cast { Cast, tested_muffins }
 import ./main { play }
 
 with scenarios, test_tabs
@@ -27,13 +25,8 @@ type Return = stay | back | forward | link | past_the_grams | hidden_tab | reloa
 
 // Gives the sugar the first of these amounts, or the second if it has that already.
 fn toggle_sugar(cast: Cast, measure: Measure, first: Amount, second: Amount) {
-  card = cast.inspect(24, measure).card
-  amounts = card.lines.map(line => {
-    if plain(line.ingredient.name) != "granulated sugar" { return line.amount }
-    if line.amount == first { second } else { first }
-  })
-
-  cast.ann.send(Server.adjusting.save(cast.id, Seen.of(card), amounts))
+  has_first = cast.amount_of(24, measure, "sugar") == first.text()
+  cast.adjust(24, measure, [("sugar", if has_first { second } else { first })])
 }
 
 fn make(cast: Cast, change: Change) {
@@ -128,7 +121,7 @@ fn rows(tab: BrowserTab) -> List<Row> {
 
 // Before each change, the reader ticks every line but the salt's.
 fn check(rounds: [(Return, Change)]) {
-  cast = muffins()
+  cast = tested_muffins()
   tab = joined("rae").open_tab("/")
   open_24(tab, "Cups")
   var last_other = Map<Text, Text>()
