@@ -2,6 +2,7 @@
 import test_tabs { css }
 import server/scenarios { becomes_true }
 import ./cast { grams, tested_muffins }
+import ./ingredient_list { bold_amounts }
 import ./inspection
 import ./main { play }
 import ./offers
@@ -17,7 +18,7 @@ test "the desk marks each adjusted line beside its rounded amount, and a reader 
     cast.offer(9)
     cast.adjust(9, :grams, [("buttermilk", grams(148))])
     tab = cast.bo.open_tab("/recipes/{cast.id}?makes=9&measure=grams")
-    expect tab.texts(css(".ingredients b"))[4] == "148 g"
+    expect bold_amounts(tab)[4] == "148 g"
     expect not tab.screen().contains("173") and not tab.screen().contains("djust")
 
     cast.adjust(9, :grams, [("salt", grams(3))])
@@ -130,7 +131,7 @@ test "cups are entered in cups and spoons, and what can't be measured is refused
     tab.click("Save")
     expect tab.has_text(css(".panel h2"), "Covered")
     tab.click("Start a test")
-    expect tab.texts(css(".ingredients b"))[6] == "3 tbsp + 2 tsp"
+    expect bold_amounts(tab)[6] == "3 tbsp + 2 tsp"
   })
 }
 

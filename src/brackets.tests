@@ -6,6 +6,7 @@ import ../share/recipe { Ingredient, Recipe, Yield, pancakes }
 import ../share/version { Measure, Outcome }
 import ./account { joined }
 import ./cast { Cast, grams, tested_muffins }
+import ./ingredient_list { amount_of, amounts, bold_amounts, has_changed, names, tick, ticked }
 import ./main { play }
 
 with scenarios, test_tabs
@@ -19,8 +20,6 @@ fn open_as_reader(cast: Cast, makes: Yield, measure: Measure) -> BrowserTab {
   joined("rae").open_tab("/recipes/{cast.id}?makes={makes}&measure={measure.name}")
 }
 
-fn amounts(tab: BrowserTab) -> List<Text> { tab.texts(css(".ingredients .amount")) }
-
 fn notes(tab: BrowserTab) -> List<Text> { tab.texts(css(".hint")) }
 
 test "each amount is followed by the other measure's, unless the two read the same" {
@@ -31,8 +30,7 @@ test "each amount is followed by the other measure's, unless the two read the sa
       "230 g (¾ cup + 3 tbsp)", "2", "110 g (½ cup)", "225 g (1½ cups)",
     ]
 
-    expect tab.texts(css(".ingredients b"))[0] == "310 g"
-      and notes(tab) == [one_measure, level_cups]
+    expect bold_amounts(tab)[0] == "310 g" and notes(tab) == [one_measure, level_cups]
 
     tab.click("Cups")
     expect amounts(tab) == [
@@ -40,8 +38,7 @@ test "each amount is followed by the other measure's, unless the two read the sa
       "¾ cup + 3 tbsp (230 g)", "2", "½ cup (110 g)", "1½ cups (225 g)",
     ]
 
-    expect tab.texts(css(".ingredients b"))[0] == "2½ cups + 1 tbsp"
-      and notes(tab) == [one_measure, level_cups]
+    expect bold_amounts(tab)[0] == "2½ cups + 1 tbsp" and notes(tab) == [one_measure, level_cups]
   })
 }
 
@@ -64,9 +61,9 @@ test "brackets have the other measure's adjustment, and never a conversion" {
     desk.click("Use that amount")
     expect desk.texts(css(".amounts tbody tr:nth-child(7) td"))[2] == "52 g"
     tab = open_as_reader(cast, 6, :grams)
-    expect amounts(tab)[6] == "55 g (3 tbsp + 2 tsp)"
+    expect amount_of(tab, "butter") == "55 g (3 tbsp + 2 tsp)"
     tab.click("Cups")
-    expect amounts(tab)[6] == "3 tbsp + 2 tsp (55 g)"
+    expect amount_of(tab, "butter") == "3 tbsp + 2 tsp (55 g)"
   })
 }
 
@@ -76,9 +73,9 @@ test "eggs get brackets if the two measures have different numbers" {
     cast.adjust(24, :grams, [("eggs", :counted(5))])
     cast.cook(24, :grams, :worked)
     tab = open_as_reader(cast, 24, :grams)
-    expect amounts(tab)[5] == "5 (4)"
+    expect amount_of(tab, "eggs") == "5 (4)"
     tab.click("Cups")
-    expect amounts(tab)[5] == "4 (5)"
+    expect amount_of(tab, "eggs") == "4 (5)"
   })
 }
 
@@ -91,7 +88,7 @@ test "a measure that needs a test isn't shown in brackets, until it's released" 
     expect notes(tab) == [] and tab.count(css(".alert")) == 0
 
     cast.cook(6, :cups, :worked)
-    expect becomes_true(15s, () => amounts(tab)[6] == "55 g (3 tbsp + 2½ tsp)")
+    expect becomes_true(15s, () => amount_of(tab, "butter") == "55 g (3 tbsp + 2½ tsp)")
     expect notes(tab) == [one_measure, level_cups]
   })
 }
@@ -101,39 +98,22 @@ test "a measure that has failed isn't shown in brackets" {
     cast = tested_muffins()
     cast.cook(24, :grams, :failed)
     tab = open_as_reader(cast, 24, :cups)
-    expect amounts(tab)[1] == "1½ cups + 2 tbsp" and tab.count(css(".bracketed")) == 0
+    expect amount_of(tab, "sugar") == "1½ cups + 2 tbsp" and tab.count(css(".bracketed")) == 0
     expect notes(tab) == [level_cups]
   })
 }
 
 // ## Changes under an open page
 
-const has_changed = "The author has changed these ingredients since you first saw them."
-
-fn tick_box(line: Int) -> Text { css(".ingredients li:nth-child({line + 1}) input") }
-
-fn tick(tab: BrowserTab, lines: [Int]) {
-  for line in lines { tab.click(tick_box(line)) }
-}
-
-fn ticked(tab: BrowserTab) -> List<Int> {
-  var lines = List<Int>()
-  for line in 0..8 {
-    if tab.is_checked(tick_box(line)) { lines.push(line) }
-  }
-
-  lines
-}
-
 test "a change in brackets gives the warning, and clears just that line's tick" {
   play(() => {
     cast = tested_muffins()
     tab = open_as_reader(cast, 24, :cups)
-    tick(tab, [0, 1])
-    expect amounts(tab)[1] == "1½ cups + 2 tbsp (320 g)" and not tab.is_visible(has_changed)
+    tick(tab, ["flour", "sugar"])
+    expect amount_of(tab, "sugar") == "1½ cups + 2 tbsp (320 g)" and not tab.is_visible(has_changed)
     cast.adjust(24, :grams, [("sugar", grams(336)), ("butter", grams(231))])
-    expect becomes_true(15s, () => amounts(tab)[1] == "1½ cups + 2 tbsp (336 g)")
-    expect tab.is_visible(has_changed) and ticked(tab) == [0]
+    expect becomes_true(15s, () => amount_of(tab, "sugar") == "1½ cups + 2 tbsp (336 g)")
+    expect tab.is_visible(has_changed) and ticked(tab) == ["All-purpose flour"]
 
     // The reader has seen the grams, if only in brackets.
     tab.click("Grams")
@@ -142,10 +122,10 @@ test "a change in brackets gives the warning, and clears just that line's tick" 
     expect not tab.is_visible(has_changed)
 
     // Even a change back is news.
-    tick(tab, [0, 1])
+    tick(tab, ["flour", "sugar"])
     cast.adjust(24, :grams, [("sugar", grams(320)), ("butter", grams(220))])
-    expect becomes_true(15s, () => amounts(tab)[1] == "1½ cups + 2 tbsp (320 g)")
-    expect tab.is_visible(has_changed) and ticked(tab) == [0]
+    expect becomes_true(15s, () => amount_of(tab, "sugar") == "1½ cups + 2 tbsp (320 g)")
+    expect tab.is_visible(has_changed) and ticked(tab) == ["All-purpose flour"]
   })
 }
 
@@ -153,11 +133,12 @@ test "brackets that only appear, go or come back as they were aren't a change" {
   play(() => {
     cast = tested_muffins()
     tab = open_as_reader(cast, 6, :grams)
-    tick(tab, [0, 5, 6])
+    tick(tab, ["flour", "eggs", "butter"])
     for (outcome, brackets) in [(Outcome.worked, 7), (:failed, 0), (:worked, 7)] {
       cast.cook(6, :cups, outcome)
       expect becomes_true(15s, () => tab.count(css(".bracketed")) == brackets)
-      expect not tab.is_visible(has_changed) and ticked(tab) == [0, 5, 6]
+      expect not tab.is_visible(has_changed)
+        and ticked(tab) == ["All-purpose flour", "Large eggs", "Butter"]
     }
   })
 }
@@ -167,14 +148,14 @@ test "a reader is told if the measure that was in brackets is withdrawn" {
     cast = tested_muffins()
     tab = open_as_reader(cast, 24, :grams)
     cast.cook(24, :cups, :failed)
-    expect becomes_true(15s, () => amounts(tab)[1] == "320 g") and notes(tab) == []
+    expect becomes_true(15s, () => amount_of(tab, "sugar") == "320 g") and notes(tab) == []
     expect tab.texts(css(".alert")) == ["The amounts in cups aren't available right now."]
     tab.click("12 muffins")
     expect tab.count(css(".alert")) == 0
 
     tab.click("24 muffins")
     cast.cook(24, :cups, :worked)
-    expect becomes_true(15s, () => amounts(tab)[1] == "320 g (1½ cups + 2 tbsp)")
+    expect becomes_true(15s, () => amount_of(tab, "sugar") == "320 g (1½ cups + 2 tbsp)")
     expect tab.count(css(".alert")) == 0
   })
 }
@@ -184,14 +165,17 @@ test "brackets that come back with another amount are a change, even from one th
     cast = tested_muffins()
     tab = open_as_reader(cast, 24, :cups)
     for (eggs, was, now) in [(Amount.counted(5), "4", "4 (5)"), (:counted(4), "4 (5)", "4")] {
-      expect amounts(tab)[5] == was
-      if eggs == :counted(5) { tick(tab, [0]) }
-      tick(tab, [5])
+      expect amount_of(tab, "eggs") == was
+      if eggs == :counted(5) { tick(tab, ["flour"]) }
+      tick(tab, ["eggs"])
       cast.adjust(24, :grams, [("eggs", eggs)])
       wait(5s)
       cast.cook(24, :grams, :worked)
-      expect becomes_true(15s, () => amounts(tab)[5] == now and tab.count(css(".bracketed")) >= 7)
-      expect tab.is_visible(has_changed) and ticked(tab) == [0]
+      expect becomes_true(
+        15s,
+        () => amount_of(tab, "eggs") == now and tab.count(css(".bracketed")) >= 7,
+      )
+      expect tab.is_visible(has_changed) and ticked(tab) == ["All-purpose flour"]
       tab.click("Got it")
     }
   })
@@ -205,11 +189,11 @@ test "a tick that's made while the brackets are away is cleared if they come bac
     expect becomes_true(15s, () => tab.count(css(".bracketed")) == 0)
     tab.click("12 muffins")
     tab.click("24 muffins")
-    tick(tab, [0, 1])
+    tick(tab, ["flour", "sugar"])
     expect not tab.is_visible(has_changed)
     cast.cook(24, :grams, :worked)
-    expect becomes_true(15s, () => amounts(tab)[1] == "1½ cups + 2 tbsp (400 g)")
-    expect tab.is_visible(has_changed) and ticked(tab) == [0]
+    expect becomes_true(15s, () => amount_of(tab, "sugar") == "1½ cups + 2 tbsp (400 g)")
+    expect tab.is_visible(has_changed) and ticked(tab) == ["All-purpose flour"]
   })
 }
 
@@ -217,14 +201,14 @@ test "after Back, a tick is cleared if that line's brackets have changed meanwhi
   play(() => {
     cast = tested_muffins()
     tab = open_as_reader(cast, 24, :cups)
-    tick(tab, [0, 1])
-    expect amounts(tab)[1] == "1½ cups + 2 tbsp (320 g)"
+    tick(tab, ["flour", "sugar"])
+    expect amount_of(tab, "sugar") == "1½ cups + 2 tbsp (320 g)"
     tab.click("Cookbook")
     cast.adjust(24, :grams, [("sugar", grams(336)), ("butter", grams(231))])
     wait(each(0s, 5s, 10m))
     tab.back()
-    expect becomes_true(15s, () => amounts(tab)[1] == "1½ cups + 2 tbsp (336 g)")
-    expect tab.is_visible(has_changed) and ticked(tab) == [0]
+    expect becomes_true(15s, () => amount_of(tab, "sugar") == "1½ cups + 2 tbsp (336 g)")
+    expect tab.is_visible(has_changed) and ticked(tab) == ["All-purpose flour"]
   })
 }
 
@@ -232,17 +216,19 @@ test "a tick is cleared by changed brackets, and not by new capitals in the line
   play(() => {
     cast = tested_muffins()
     tab = open_as_reader(cast, 24, :cups)
-    tick(tab, [0])
+    tick(tab, ["flour"])
     cast.adjust(24, :grams, [("sugar", grams(400))])
     expect becomes_true(15s, () => tab.count(css(".bracketed")) == 0)
     cast.revise(it => it.ingredients[1].name = "Granulated Sugar")
-    expect becomes_true(15s, () => tab.texts(css(".ingredients .name"))[1] == "Granulated Sugar")
+    expect becomes_true(15s, () => names(tab)[1] == "Granulated Sugar")
     is_warned_of_capitals = tab.is_visible(has_changed)
 
-    tick(tab, [1])
+    tick(tab, ["sugar"])
     cast.cook(24, :grams, :worked)
-    expect becomes_true(15s, () => amounts(tab)[1] == "1½ cups + 2 tbsp (400 g)")
-    expect ticked(tab) == [0] and tab.is_visible(has_changed) and not is_warned_of_capitals
+    expect becomes_true(15s, () => amount_of(tab, "sugar") == "1½ cups + 2 tbsp (400 g)")
+    expect ticked(tab) == ["All-purpose flour"]
+      and tab.is_visible(has_changed)
+      and not is_warned_of_capitals
   })
 }
 
@@ -250,7 +236,7 @@ test "a new order isn't a change, even if the brackets are away when it's made" 
   play(() => {
     cast = tested_muffins()
     tab = open_as_reader(cast, 24, :grams)
-    tick(tab, [0, 1])
+    tick(tab, ["flour", "sugar"])
     no_cups = "The amounts in cups aren't available right now."
     cast.cook(24, :cups, :failed)
     expect becomes_true(15s, () => tab.texts(css(".alert")) == [no_cups])
@@ -260,7 +246,8 @@ test "a new order isn't a change, even if the brackets are away when it's made" 
 
     cast.cook(24, :cups, :worked)
     expect becomes_true(15s, () => amounts(tab)[0] == "320 g (1½ cups + 2 tbsp)")
-    expect tab.count(css(".alert")) == 0 and ticked(tab) == [0, 1]
+    expect tab.count(css(".alert")) == 0
+      and ticked(tab) == ["Granulated sugar", "All-purpose flour"]
   })
 }
 
@@ -286,8 +273,8 @@ test "a phone shows all of both measures, at the largest yield" {
     cast = tested_muffins()
     cast.offer(500)
     tab = open_as_reader(cast, 500, :grams)
-    expect amounts(tab)[0] == "12,917 g (107⅔ cups)"
-      and amounts(tab)[2] == "500 g (2½ cups + 2 tbsp)"
+    expect amount_of(tab, "flour") == "12,917 g (107⅔ cups)"
+      and amount_of(tab, "baking powder") == "500 g (2½ cups + 2 tbsp)"
     check_fits_a_phone(tab, 15)
   })
 }

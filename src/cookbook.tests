@@ -8,6 +8,7 @@ import ./adjusting
 import ./adjustment { card_with }
 import ./card { card_of }
 import ./cast { Cast }
+import ./ingredient_list { bold_amounts, ingredients, other_amounts }
 import ./main { play }
 import ./model { Call, History, Model }
 import ./recipes
@@ -15,13 +16,6 @@ import ./trials
 import ./offers
 
 with scenarios
-
-fn ingredients(tab: BrowserTab) -> List<Text> {
-  names = tab.texts(css(".ingredients .name"))
-  var lines = tab.texts(css(".ingredients b"))
-  for at, name in names { lines[at] = "{name} {lines[at]}" }
-  lines
-}
 
 test "a recipe appears once a test has worked, with just the versions that it covers"
     with test_tabs {
@@ -100,14 +94,13 @@ test "a reader is still told if the new amounts had to wait for a test" with tes
 // Of the three amounts of milk, a test of the first covers the second, and not the third.
 type Milk = Int where 0 <= it <= 2
 
-// The lines on the page, under the name of their measure. A list has none in the other measure
-// unless it has brackets, and then an amount without them is the same in both.
+// The amounts on the page, under the name of their measure.
 fn shown_by_measure(tab: BrowserTab) -> List<(Text, List<Text>)> {
-  (own, amounts) = (tab.texts(css(".ingredients b")), tab.texts(css(".ingredients .amount")))
+  own = bold_amounts(tab)
   if own.is_empty() { return [] }
   (chosen, other) = if tab.address().contains("grams") { ("g", "cups") } else { ("cups", "g") }
-  if amounts == own { return [(chosen, own)] }
-  [(chosen, own), (other, amounts.map(it => Text(it.cut('(').1?.strip_suffix(")") else it)))]
+  bracketed = other_amounts(tab) else return [(chosen, own)]
+  [(chosen, own), (other, bracketed)]
 }
 
 type Interruption =

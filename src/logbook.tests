@@ -3,14 +3,12 @@ import test_tabs { BrowserTab, css }
 import server/scenarios { kill, start, wait }
 import ./card { card_of }
 import ./cast { Cast }
+import ./ingredient_list { bold_amounts, names }
 import ./main { play }
 import ./offers
 import ./trials
-import ./offers
 
 with scenarios, test_tabs
-
-fn amounts(tab: BrowserTab) -> List<Text> { tab.texts(css(".ingredients b")) }
 
 test "a tester cooks a version from its sheet, reports, and can take that back" {
   play(() => {
@@ -18,7 +16,7 @@ test "a tester cooks a version from its sheet, reports, and can take that back" 
     tab = cast.bo.open_tab("/desk/{cast.id}")
     tab.click("20 pancakes in cups: Needs a test")
     tab.click("Start a test")
-    expect amounts(tab) == ["3⅓ cups", "2½ cups", "6", "1 tsp"]
+    expect bold_amounts(tab) == ["3⅓ cups", "2½ cups", "6", "1 tsp"]
     expect tab.texts(css(".steps li")) == ["Whisk it all together.", "Fry until golden."]
     tab.click("It worked")
     tab.type("Notes for the author", "Very fluffy.")
@@ -53,7 +51,7 @@ test "a report is for the amounts on the sheet, though the recipe changed while 
     start([])
     wait(2h)
     tab.reload()
-    expect amounts(tab) == ["200 g", "300 g", "3", "3 g"]
+    expect bold_amounts(tab) == ["200 g", "300 g", "3", "3 g"]
     expect tab.texts(css(".alert")) == [
       "Milk has changed by +33.4% a serving since, which is past its margin of 5%. So this test can't cover any other amounts.",
     ]
@@ -87,7 +85,7 @@ test "a test doesn't start if the amounts changed just as the tester pressed" {
     expect tab.has_text(css("body"), "The author has just changed these amounts.")
     expect cast.bo.send(Server.logbook.of_recipe(cast.id)).is_empty()
     tab.click("Start a test")
-    expect amounts(tab) == ["200 g", "400 g", "3", "3 g"]
+    expect bold_amounts(tab) == ["200 g", "400 g", "3", "3 g"]
   })
 }
 
@@ -112,7 +110,7 @@ test "a tester's own choice of another version isn't taken for a change, even on
     wait(10s)
     tab.set_network(:ok)
     tab.click("Start a test")
-    expect amounts(tab) == ["3⅓ cups", "2½ cups", "6", "1 tsp"]
+    expect bold_amounts(tab) == ["3⅓ cups", "2½ cups", "6", "1 tsp"]
   })
 }
 
@@ -154,12 +152,12 @@ test "whatever its author does, one press only starts the amounts that the teste
     shown = panel_amounts(tab)
     tab.click("Start a test")
     if tab.address().starts_with("/kitchen/") {
-      expect amounts(tab) == chosen
+      expect bold_amounts(tab) == chosen
     } else {
       // They've been told of the change, so a second press goes ahead.
       expect meddlings.any(it => it is :add_milk | :change_own_yield | :remove_yield)
       tab.click("Start a test")
-      expect amounts(tab) == shown
+      expect bold_amounts(tab) == shown
     }
   })
 }
@@ -209,7 +207,7 @@ test "a sheet never says that it was cooked without an ingredient that it lists"
     editor.click("Save the recipe")
 
     tab = cast.bo.open_tab("/kitchen/{trial}", browser: "Bo's")
-    expect tab.texts(css(".ingredients .name")).has("Salt")
+    expect names(tab).has("Salt")
     expect tab.texts(css(".alert")) == [
       "Salt has since been entered as a new ingredient. So this test can't cover any other amounts.",
     ]

@@ -1,11 +1,12 @@
 // A reader's ticks and warning, whatever changes and however they come back to the recipe. What's
 // expected comes only from the text that the page has shown.
-import test_tabs { BrowserTab, css }
+import test_tabs { BrowserTab }
 import server/scenarios { wait }
 import ../share/amount { Amount }
 import ../share/version { Measure, Outcome }
 import ./account { joined }
 import ./cast { Cast, tested_muffins }
+import ./ingredient_list { bold_amounts, names, other_amounts, tick, ticked }
 import ./main { play }
 
 with scenarios, test_tabs
@@ -102,20 +103,13 @@ data Row { name: Text, amount: Text, other: Text?, is_ticked: Bool }
 
 fn plain(name: Str) -> Text { name.trim().lower_ascii() }
 
-fn tick_box(line: Int) -> Text { css(".ingredients li:nth-child({line + 1}) input") }
-
 fn rows(tab: BrowserTab) -> List<Row> {
-  (names, bold) = (tab.texts(css(".ingredients .name")), tab.texts(css(".ingredients b")))
-  whole = tab.texts(css(".ingredients .amount"))
-  List.filled_by(names.size, at => Row {
-    name: plain(names[at]),
+  (listed, bold, others, ticks) = (names(tab), bold_amounts(tab), other_amounts(tab), ticked(tab))
+  List.filled_by(listed.size, at => Row {
+    name: plain(listed[at]),
     amount: bold[at],
-    other: if whole == bold {
-      none
-    } else {
-      Text(whole[at].cut('(').1?.strip_suffix(")") else bold[at])
-    },
-    is_ticked: tab.is_checked(tick_box(at)),
+    other: others.map(it => it[at]),
+    is_ticked: ticks.has(listed[at]),
   })
 }
 
@@ -127,8 +121,8 @@ fn check(rounds: [(Return, Change)]) {
   var last_other = Map<Text, Text>()
   for (way, change) in rounds {
     before = rows(tab)
-    for at, row in before {
-      if not row.is_ticked and row.name != "fine salt" { tab.click(tick_box(at)) }
+    for row in before {
+      if not row.is_ticked and row.name != "fine salt" { tick(tab, [row.name]) }
       if row.other is some(other) { last_other[row.name] = other }
     }
 
