@@ -1,13 +1,10 @@
 import ../share/recipe { Yield, pancakes }
 import ../share/version { Measure }
 import ./card { adjusted, card_of }
+import ./finding { failed, worked }
 import ./model { History, Model }
 import ./published { folder_of }
 import ./samples
-
-fn finding(card: Card, has_worked: Bool = true, started: Int = 1) -> Finding {
-  Finding { card, has_worked, started: "{started}", reported: "{started + 1}" }
-}
 
 fn suggest(card: Card, ratios: [Ratio], findings: [Finding]) -> Judged? {
   best(Judged { card, verdict: verdict.judge(card, ratios, findings) }, ratios, findings)
@@ -61,7 +58,7 @@ fn check_is_best(card: Card, ratios: [Ratio], findings: [Finding]) {
 
 test "after one test of the muffins, suggestions release 16 of the 26 versions that need a test" {
   recipe = samples.all()[0]
-  findings = [finding(card_of(12, :grams, recipe))]
+  findings = [worked(card_of(12, :grams, recipe))]
   var waiting = 0, released = 0
   for makes in 1..=36 {
     for measure in Measure.all {
@@ -83,7 +80,7 @@ test "it's as good as trying every amount, whichever versions of a sample were t
   wanted: (Batch, Measure),
 ) {
   for recipe in samples.all() {
-    findings = [first, second].map(((makes, measure)) => finding(card_of(makes, measure, recipe)))
+    findings = [first, second].map(((makes, measure)) => worked(card_of(makes, measure, recipe)))
     check_is_best(card_of(wanted.0, wanted.1, recipe), recipe.ratios, findings)
   }
 }
@@ -109,20 +106,20 @@ fn nine_with(buttermilk: Int) -> Card {
 // These follow a success with 12 muffins.
 fn buttermilk_after(later: List<Finding>) -> Text? {
   recipe = samples.all()[0]
-  findings = [finding(card_of(12, :grams, recipe))] + later
+  findings = [worked(card_of(12, :grams, recipe))] + later
   (try suggest(card_of(9, :grams, recipe), recipe.ratios, findings)).card.lines[4].amount.text()
 }
 
 test "a version that's held back is only offered small adjustments that have worked" {
-  failure = finding(nine_with(160), has_worked: false, started: 5)
+  failure = failed(nine_with(160), 5, 6)
   expect buttermilk_after([failure]) is none
-  expect buttermilk_after([finding(nine_with(155), started: 3), failure]) == "155 g"
-  expect buttermilk_after([finding(nine_with(140), started: 3), failure]) is none
+  expect buttermilk_after([worked(nine_with(155), 3, 4), failure]) == "155 g"
+  expect buttermilk_after([worked(nine_with(140), 3, 4), failure]) is none
 }
 
 test "amounts that have failed are passed over for the next best" {
-  failure = finding(nine_with(148), has_worked: false, started: 3)
-  lifts_the_hold = finding(adjusted(nine_with(198), 1, 1_260), started: 5)
+  failure = failed(nine_with(148), 3, 4)
+  lifts_the_hold = worked(adjusted(nine_with(198), 1, 1_260), 5, 6)
   expect buttermilk_after([failure, lifts_the_hold]) == "149 g"
 }
 
@@ -134,21 +131,21 @@ test "it finds the best of millions of amounts" {
   tested = adjusted(adjusted(card_of(1, :grams, recipe), 0, 150_000), 1, 240_000)
 
   // The test had 1.6 times as much milk as flour, and 60% more milk would be a large adjustment.
-  found = suggest(card_of(500, :grams, recipe), recipe.ratios, [finding(tested)])
+  found = suggest(card_of(500, :grams, recipe), recipe.ratios, [worked(tested)])
   expect found?.card.lines[0].amount.text() == "6,250,000 g"
 }
 
 test "a pinned success is passed over for one that would cover the version" {
   var recipe = copy samples.all()[0]
-  pinned = finding(card_of(12, :grams, recipe))
+  pinned = worked(card_of(12, :grams, recipe))
   recipe.ingredients[0].grams = 320
-  findings = [pinned, finding(card_of(12, :grams, recipe), has_worked: false, started: 3)]
+  findings = [pinned, failed(card_of(12, :grams, recipe), 3, 4)]
   card = card_of(9, :grams, recipe)
   expect suggest(card, recipe.ratios, findings[..1]) is not none
   expect suggest(card, recipe.ratios, findings) is none
 
   // Its sugar leaves less room than the pinned one's does.
-  retest = finding(adjusted(card_of(24, :grams, recipe), 1, 3_300), started: 5)
+  retest = worked(adjusted(card_of(24, :grams, recipe), 1, 3_300), 5, 6)
   expect suggest(card, recipe.ratios, findings + [retest])?.verdict == some(:covered(2))
   check_is_best(card, recipe.ratios, findings + [retest])
 }

@@ -1,14 +1,6 @@
 import ../share/recipe { Ingredient, Tenths, pancakes }
 import ./card { adjusted, card_of }
-
-// The test was started at one time, and reported at another.
-fn worked(card: Card, started: Int = 1, reported: Int = 2) -> Finding {
-  Finding { card, has_worked: true, started: "{started}", reported: "{reported}" }
-}
-
-fn failed(card: Card, started: Int = 1, reported: Int = 2) -> Finding {
-  Finding { ..worked(card, started, reported), has_worked: false }
-}
+import ./finding { failed, worked }
 
 fn with_milk(grams: Int, flour: Int = 200) -> Card {
   var recipe = pancakes()
