@@ -196,3 +196,16 @@ test "an author accepts a suggestion with a press, and nothing is adjusted until
     }
   })
 }
+
+test "the desk offers an amount that has worked, which would make the version tested" {
+  play(() => {
+    cast = tested_muffins()
+    cast.offer(9)
+    cast.adjust(9, :grams, [("buttermilk", grams(160))])
+    cast.cook(9, :grams, :worked)
+    expect cast.adjust(9, :grams, [("buttermilk", grams(173))]) == :needs_test
+    tab = cast.ann.open_tab("/desk/{cast.id}?makes=9&measure=grams")
+    expect tab.texts(css(".suggestion p"))
+      == ["With 160 g of Buttermilk in place of 173 g, this would be “Tested”."]
+  })
+}

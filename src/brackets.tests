@@ -251,7 +251,41 @@ test "a new order isn't a change, even if the brackets are away when it's made" 
   })
 }
 
+test "the warning stays with the yield that has changed, until it's dismissed" {
+  play(() => {
+    cast = tested_muffins()
+    tab = open_as_reader(cast, 12, :cups)
+    tab.click("24 muffins")
+    cast.adjust(24, :grams, [("sugar", grams(325))])
+    expect becomes_true(15s, () => tab.is_visible(has_changed))
+    tab.click("12 muffins")
+    expect not tab.is_visible(has_changed)
+    tab.click("24 muffins")
+    expect tab.is_visible(has_changed)
+
+    tab.click("Got it")
+    for label in ["12 muffins", "24 muffins"] {
+      tab.click(label)
+      expect not tab.is_visible(has_changed)
+    }
+  })
+}
+
 // ## A test's sheet, and a phone
+
+test "a test's sheet keeps its amounts and its ticks when the recipe changes" {
+  play(() => {
+    cast = tested_muffins()
+    tab = cast.bo.open_tab("/kitchen/{cast.start(24, :grams)}")
+    tick(tab, ["flour", "sugar"])
+    cast.set_grams([("sugar", 165)])
+    expect becomes_true(15s, () => tab.count(css(".alert")) > 0)
+    expect tab.texts(css(".alert"))
+      == ["The author has changed the amounts since. This test counts for the ones on its sheet."]
+    expect amount_of(tab, "sugar") == "320 g"
+    expect ticked(tab) == ["All-purpose flour", "Granulated sugar"]
+  })
+}
 
 test "a test's sheet has only the measure that's being tested" {
   play(() => {
@@ -263,7 +297,7 @@ test "a test's sheet has only the measure that's being tested" {
       "1½ cups",
     ]
 
-    expect not tab.is_visible(one_measure)
+    expect not tab.is_visible(one_measure) and not tab.is_visible(level_cups)
   })
 }
 
