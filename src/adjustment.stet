@@ -1,8 +1,9 @@
 // An author's own amount for one line of one version, in place of the rounded one.
 import ../share/amount { Amount }
+import ../share/line { Line }
 import ../share/recipe { Recipe, is_same_name, names_match }
 import ../share/version { Version }
-import ./card { Card, Line, can_measure }
+import ./card { Card, can_measure }
 import ./rounding
 
 // `rounded` is the amount that it was set against.

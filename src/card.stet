@@ -1,17 +1,11 @@
 // A card has the amounts of one version, which are what a cook would really use. A new card has the
 // rounded ones, and adjustment.stet puts an author's own in their place.
 import ../share/amount { Amount, cup }
+import ../share/line { Line, weighs, weight_of_tenth }
 import ../share/printed { Printed }
 import ../share/recipe { Ingredient, Recipe, Yield }
 import ../share/version { Measure, Version }
 import ./rounding
-
-// `ingredient` is as the author had written it when the card was made. If they had adjusted the
-// line, `adjusted_from` is the amount that rounding gave.
-pub data Line { ingredient: Ingredient, amount: Amount, adjusted_from: Amount? = none }
-  where (ingredient.unit is :piece) == (amount is :counted(_))
-
-pub fn Line.rounded(self) -> Amount { @adjusted_from else @amount }
 
 pub data Card { version: Version, written_for: Yield, lines: List<Line> }
 
@@ -64,17 +58,6 @@ pub spec fn can_measure(amount: Amount, ingredient: Ingredient, measure: Measure
   }
 }
 
-// What ends up in the bowl when a cook measures this amount. It never looks at the grams that the
-// author wrote. A cup is 16 tablespoons of 3 teaspoons.
-pub spec fn weighs(amount: Amount, ingredient: Ingredient) -> Int {
-  per_unit = ingredient.grams_per_unit.units
-  match amount {
-    :weighed(tenths) => tenths * weight_of_tenth
-    :spooned(eighths) => eighths * per_unit * (weight_of_tenth / (16 * 3 * 8))
-    :counted(pieces) => pieces * per_unit * weight_of_tenth
-  }
-}
-
 fn measure_out(ingredient: Ingredient, written_for: Yield, version: Version) -> Amount {
   claim is_rounded_from(result, ingredient, written_for, version)
 
@@ -91,27 +74,6 @@ fn measure_out(ingredient: Ingredient, written_for: Yield, version: Version) -> 
     (:piece, _) => :counted(rounding.to_pieces(scaled, per_unit))
     (:cup, :grams) => :weighed(rounding.to_scale(scaled, written_for))
     (:cup, :cups) => :spooned(rounding.to_spoons(scaled * cup, per_unit))
-  }
-}
-
-// Weights are in 384ths of a tenth of a gram, so that every spoonful's is a whole number.
-pub const weight_of_tenth = 384
-
-// What the printed amount weighs.
-pub fn Line.weight(self) -> Int {
-  claim result == weighs(@amount, @ingredient) and result > 0
-
-  weigh(@amount, @ingredient)
-}
-
-pub fn weigh(amount: Amount, ingredient: Ingredient) -> Int {
-  claim result == weighs(amount, ingredient) and result > 0
-
-  per_unit = ingredient.grams_per_unit.units
-  match amount {
-    :weighed(tenths) => tenths * weight_of_tenth
-    :spooned(eighths) => eighths * per_unit
-    :counted(pieces) => pieces * per_unit * weight_of_tenth
   }
 }
 

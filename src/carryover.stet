@@ -2,9 +2,10 @@
 // ingredients, and each of those has to be within its margin of what the author had written then.
 import unicode
 import ../share/amount { tenths_text }
+import ../share/line { Line }
 import ../share/percent
 import ../share/recipe { Ratio, Tolerance, is_same_name, names_match }
-import ./card { Card, Line }
+import ./card { Card }
 import ./drift { Drift, Exact, Proportion }
 
 pub spec fn carries_over(tested: Card, current: Card, ratios: [Ratio]) -> Bool {

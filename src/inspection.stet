@@ -3,12 +3,13 @@
 import fields
 import server/backend { User }
 import ../share/amount { Amount, grams_text }
+import ../share/line { Line, weight_of_tenth }
 import ../share/printed { Printed }
 import ../share/recipe { Ratio, Recipe, Yield }
 import ../share/version { Measure, Status, Version }
 import ./access
 import ./account
-import ./card { Card, Line, weight_of_tenth }
+import ./card { Card }
 import ./carryover
 import ./drift { Drift, Proportion }
 import ./folder { Filed, Folder, Judged }

@@ -1,7 +1,8 @@
 // Whether an adjustment is small or large. It all comes from the card's own figures and the ratios
 // that are passed, so a version and a test's sheet are judged alike.
+import ../share/line { Line, weigh, weighs, weight_of_tenth }
 import ../share/recipe { Ratio }
-import ./card { Card, Line, weigh, weighs, weight_of_tenth }
+import ./card { Card }
 import ./carryover { is_in, margin_of }
 
 pub spec fn has_large(card: Card, ratios: [Ratio]) -> Bool {

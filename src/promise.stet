@@ -1,9 +1,10 @@
 // What readers are promised, in terms of a recipe's tests as they're saved. None of this runs. The
 // tests may be listed in any order, since their ids say what happened when.
+import ../share/line { Line }
 import ../share/recipe { Ingredient, Ratio, Recipe, names_match }
 import ../share/version { Outcome, Version }
 import ./adjustment { Adjustment, card_with }
-import ./card { Card, Line }
+import ./card { Card }
 import ./carryover { carries_over, is_rewritten }
 import ./folder { Filed }
 import ./leeway { has_large }

@@ -1,9 +1,10 @@
 // Finds the one small adjustment that would best release a version. The search only proposes, and
 // `verdict.judge` decides.
 import ../share/amount { Amount }
+import ../share/line { Line, weigh }
 import ../share/recipe { Ratio, is_same_name }
 import ./adjustment
-import ./card { Card, Line, weigh }
+import ./card { Card }
 import ./carryover
 import ./drift { Drift, Proportion }
 import ./folder { Judged }

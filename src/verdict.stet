@@ -1,7 +1,8 @@
 // Decides whether readers may have a card, from the tests that have been reported.
+import ../share/line { Line }
 import ../share/recipe { Ratio, is_same_name, names_match }
 import ../share/version { Status, Version }
-import ./card { Card, Line }
+import ./card { Card }
 import ./carryover { Move }
 import ./drift
 import ./leeway { has_large }

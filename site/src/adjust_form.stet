@@ -1,12 +1,11 @@
 // Where an author sets one version's amounts, and sees the status that they would give it.
 import ../../share/amount { Amount, tablespoon }
+import ../../share/line { Line }
 import ../../share/typed_amount { TypedAmount, advice }
 import ../../share/version { Version }
 import ../../src/adjusting
-import ../../src/card { Card, Line }
+import ../../src/card { Card }
 import ./statuses { StatusBadge }
-
-fn rounded(line: Line) -> Amount { line.adjusted_from else line.amount }
 
 // The fields start from `card`, so it has to be the view's key too.
 pub view AdjustForm(id: Text, label: Text, card: Card, on.save: List<Amount>, on.close) {
@@ -37,7 +36,7 @@ pub view AdjustForm(id: Text, label: Text, card: Card, on.save: List<Amount>, on
       <button
         type="button"
         class="ghost end"
-        on.click={@typed = card.lines.map(line => TypedAmount(rounded(line)))}
+        on.click={@typed = card.lines.map(line => TypedAmount(line.rounded()))}
       >
         "Put back all"
       </button>
@@ -73,14 +72,14 @@ view AmountFields(line: Line, edit typed: TypedAmount) {
   <li class.in-cups={line.amount is :spooned(_)}>
     <div>
       <b>{@name}</b>
-      <small class="muted">"Rounds to {rounded(line).text()}"</small>
+      <small class="muted">"Rounds to {line.rounded().text()}"</small>
     </div>
-    if @typed.read_as(line.amount) != rounded(line) {
+    if @typed.read_as(line.amount) != line.rounded() {
       <button
         type="button"
         class="small"
         aria-label="Put back {@name}"
-        on.click={@typed = TypedAmount(rounded(line))}
+        on.click={@typed = TypedAmount(line.rounded())}
       >
         "Put back"
       </button>
