@@ -86,9 +86,7 @@ pub spec fn has_nothing_released(db: State, id: Str) -> Bool {
 pub spec fn is_on_file(found: Folder, db: State) -> Bool {
   row = db.recipes.row(found.id) else return false
   has_its_entry = found.author_id == row.owner
-    and found.recipe == inside(row).recipe
-    and found.other_yields == inside(row).other_yields
-    and found.adjustments == inside(row).adjustments
+    and found.entry == inside(row)
     and found.is_shelved == (db.shelved.row(found.id) is not none)
 
   are_its_own = every filed in found.trials { is_test_of(filed, found.id, db) }
@@ -113,7 +111,6 @@ fn load(db: State, id: Str) -> Folder? {
   claim if result is some(found) { found.id == id and is_on_file(found, db) }
 
   row = try db.recipes.get(id)
-  entry = inside(row)
   var trials = List<Filed>()
   for found in db.trials.all_with_key(it => it.recipe, id) {
     invariant every filed in trials { is_test_of(filed, id, db) }
@@ -129,15 +126,7 @@ fn load(db: State, id: Str) -> Folder? {
     trials.push(Filed { id: found.key(), tester_id: stored.owner, trial: inside(stored) })
   }
 
-  Folder {
-    id,
-    author_id: row.owner,
-    recipe: entry.recipe,
-    other_yields: entry.other_yields,
-    adjustments: entry.adjustments,
-    is_shelved: db.shelved.has(id),
-    trials,
-  }
+  Folder { id, author_id: row.owner, entry: inside(row), is_shelved: db.shelved.has(id), trials }
 }
 
 // ## Tests

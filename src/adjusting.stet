@@ -39,13 +39,13 @@ export mutation save(
 
   folder = access.own_folder(db, user, id)
   version = seen.value.version
-  check_offered(folder, version)
+  check_offered(folder.entry, version)
   seen.check_unchanged(
     folder.card(version),
     message: "This version's amounts have just changed. Check them, and then try again.",
   )
 
-  entry = Entry { ..folder.entry(), adjustments: adjustments_with(folder, version, amounts) }
+  entry = Entry { ..folder.entry, adjustments: adjustments_with(folder.entry, version, amounts) }
   db.recipes.put(id, Private(user.id, entry))
 }
 
@@ -54,7 +54,7 @@ spec fn may_save(db: State, user: User, id: Text, seen: Card, amounts: [Amount])
   entry = inside(row)
   user.role >= Role.author.rank()
     and row.owner == user.id
-    and entry.offers(seen.version.makes)
+    and entry.has_yield(seen.version.makes)
     and seen == card_with(entry.recipe, seen.version, entry.adjustments)
     and are_allowed(amounts, Card(entry.recipe, seen.version))
 }
@@ -99,45 +99,43 @@ export query forecast(
   amounts: List<Amount>,
 ) -> Forecast {
   var folder = access.own_folder(db, user, id)
-  check_offered(folder, version)
-  folder.adjustments = adjustments_with(folder, version, amounts)
+  check_offered(folder.entry, version)
+  folder.entry.adjustments = adjustments_with(folder.entry, version, amounts)
   judged = folder.judged_version(version)
   Forecast { status: judged.verdict.status(), reason: inspection.reason_for(db, folder, judged) }
 }
 
-fn check_offered(folder: Folder, version: Version) {
-  if not folder.yields().has(version.makes) {
-    fail calls.invalid("You no longer offer that yield.")
-  }
+fn check_offered(entry: Entry, version: Version) {
+  if not entry.offers(version.makes) { fail calls.invalid("You no longer offer that yield.") }
 }
 
 // All of the recipe's adjustments, once this version has these amounts.
-fn adjustments_with(folder: Folder, version: Version, amounts: [Amount]) -> List<Adjustment> {
-  claim succeeds == are_allowed(amounts, Card(folder.recipe, version))
+fn adjustments_with(entry: Entry, version: Version, amounts: [Amount]) -> List<Adjustment> {
+  claim succeeds == are_allowed(amounts, Card(entry.recipe, version))
   claim if succeeds {
-    are_kept_or_current(result, folder.adjustments, Card(folder.recipe, version))
+    are_kept_or_current(result, entry.adjustments, Card(entry.recipe, version))
   }
 
   claim if succeeds {
     every other: Version {
       other == version
         or result.filter(it => it.version == other)
-          == folder.adjustments.filter(it => it.version == other)
+          == entry.adjustments.filter(it => it.version == other)
     }
   }
 
-  claim if succeeds and folder.recipe.is_sound() {
-    card_with(folder.recipe, version, result).lines.map(line => line.amount) == amounts
+  claim if succeeds and entry.recipe.is_sound() {
+    card_with(entry.recipe, version, result).lines.map(line => line.amount) == amounts
   }
 
-  others = folder.adjustments.filter(it => it.version != version)
-  own = adjustments_to(Card(folder.recipe, version), amounts)
+  others = entry.adjustments.filter(it => it.version != version)
+  own = adjustments_to(Card(entry.recipe, version), amounts)
   prove every other: Version {
     other == version
       or (others + own).filter(it => it.version == other)
-        == folder.adjustments.filter(it => it.version == other)
+        == entry.adjustments.filter(it => it.version == other)
   } by {
-    others_stay(folder.adjustments, own, version, other)
+    others_stay(entry.adjustments, own, version, other)
   }
 
   others + own

@@ -29,7 +29,7 @@ export query list(user: User, db: State) -> RecipeList {
     statuses = folder.judged().map(it => it.verdict.status())
     Listed {
       id: folder.id,
-      title: folder.recipe.title,
+      title: folder.entry.recipe.title,
       author: account.name_of(db, folder.author_id),
       is_shelved: folder.is_shelved,
       released: if folder.is_shelved { 0 } else { statuses.count(status => status.is_released()) },
@@ -60,7 +60,7 @@ pub data Board {
 export query board(user: User, db: State, id: Text) -> Board {
   folder = access.folder(db, user, id)
   Board {
-    title: folder.recipe.title,
+    title: folder.entry.recipe.title,
     author: account.name_of(db, folder.author_id),
     is_shelved: folder.is_shelved,
     may_edit: access.may_edit(user, folder),
@@ -70,7 +70,7 @@ export query board(user: User, db: State, id: Text) -> Board {
 }
 
 pub fn yield_rows(folder: Folder) -> List<YieldRow> {
-  (recipe, judged) = (folder.recipe, folder.judged())
+  (recipe, judged) = (folder.entry.recipe, folder.judged())
   folder.yields().map(makes => YieldRow {
     makes,
     label: recipe.yield_text(makes),

@@ -12,37 +12,29 @@ pub data Filed { id: Text, tester_id: Text, trial: Trial }
 pub data Folder {
   id: Text,
   author_id: Text,
-  recipe: Recipe,
-  other_yields: List<Yield>,
-  adjustments: List<Adjustment> = [],
+  entry: Entry,
   is_shelved: Bool = false,
   trials: List<Filed>,  // in the order that they were started
 }
 
 pub data Judged { card: Card, verdict: Verdict }
 
-pub fn Folder.entry(self) -> Entry {
-  Entry { recipe: @recipe, other_yields: @other_yields, adjustments: @adjustments }
-}
-
 // A version's amounts as they are now.
-pub fn Folder.card(self, version: Version) -> Card { card_with(@recipe, version, @adjustments) }
-
-pub spec fn Folder.offers(self, makes: Yield) -> Bool {
-  makes == @recipe.makes or @other_yields.has(makes)
+pub fn Folder.card(self, version: Version) -> Card {
+  card_with(@entry.recipe, version, @entry.adjustments)
 }
 
 // From the smallest to the largest.
 pub fn Folder.yields(self) -> List<Yield> {
-  claim every makes: Yield { result.has(makes) == @offers(makes) }
+  claim every makes: Yield { result.has(makes) == @entry.has_yield(makes) }
 
-  var yields = @other_yields.filter(makes => makes != @recipe.makes)
-  yields.push(@recipe.makes)
+  var yields = @entry.other_yields.filter(makes => makes != @entry.recipe.makes)
+  yields.push(@entry.recipe.makes)
   yields.sorted()
 }
 
 pub fn Folder.versions(self) -> List<Version> {
-  claim every version: Version { result.has(version) == @offers(version.makes) }
+  claim every version: Version { result.has(version) == @entry.has_yield(version.makes) }
 
   @yields().flat_map(makes => Measure.all.map(measure => Version { makes, measure }))
 }
@@ -84,9 +76,9 @@ pub fn Folder.overturned(self) -> Set<Text> {
 // Every version as the recipe is now.
 pub fn Folder.judged(self) -> List<Judged> {
   claim result.map(it => it.card.version) == @versions()
-  claim every it in result { @is_fair(it) and @offers(it.card.version.makes) }
+  claim every it in result { @is_fair(it) and @entry.has_yield(it.card.version.makes) }
   claim every version: Version {
-    if @offers(version.makes) {
+    if @entry.has_yield(version.makes) {
       any it in result { it.card.version == version }
     }
   }
@@ -102,16 +94,16 @@ fn Folder.judge(self, version: Version, findings: [Finding]) -> Judged {
   claim result.card.version == version and @is_fair(result)
 
   card = @card(version)
-  proof promise.support_agrees(card, @recipe.ratios, findings, @reported(), @trials)
+  proof promise.support_agrees(card, @entry.recipe.ratios, findings, @reported(), @trials)
   proof promise.own_tests_agree(card, findings, @reported(), @trials)
-  proof promise.hold_agrees(version, @recipe.ratios, findings, @reported(), @trials)
-  Judged { card, verdict: verdict.judge(card, @recipe.ratios, findings) }
+  proof promise.hold_agrees(version, @entry.recipe.ratios, findings, @reported(), @trials)
+  Judged { card, verdict: verdict.judge(card, @entry.recipe.ratios, findings) }
 }
 
 // The card is the recipe's as it is now, and the verdict is the one that the saved tests call for.
 pub spec fn Folder.is_fair(self, judged: Judged) -> Bool {
   (card, status) = (judged.card, judged.verdict.status())
-  is_deserved = promise.is_deserved(card, @recipe.ratios, @trials)
+  is_deserved = promise.is_deserved(card, @entry.recipe.ratios, @trials)
   card == @card(card.version)
     and (status is :tested | :covered) == is_deserved
     and (status is :tested) == (is_deserved and promise.was_cooked(card, @trials))
@@ -137,8 +129,8 @@ pub spec fn Folder.earned_versions(self) -> [Version] {
 
 pub spec fn Folder.has_earned_release(self, version: Version) -> Bool {
   not @is_shelved
-    and @offers(version.makes)
-    and promise.is_deserved(@card(version), @recipe.ratios, @trials)
+    and @entry.has_yield(version.makes)
+    and promise.is_deserved(@card(version), @entry.recipe.ratios, @trials)
 }
 
 pub fn find(judged: [Judged], version: Version) -> read Judged? {

@@ -11,7 +11,8 @@ fn is_released_after(reports: [(Str, Str, Outcome)]) -> Bool {
     Filed { id, tester_id: "bo", trial }
   })
 
-  folder = Folder { id: "1", author_id: "ann", recipe: pancakes(), other_yields: [], trials }
+  entry = Entry { recipe: pancakes(), other_yields: [] }
+  folder = Folder { id: "1", author_id: "ann", entry, trials }
   not folder.released().is_empty()
 }
 

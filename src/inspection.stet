@@ -71,8 +71,8 @@ export query get(user: User, db: State, id: Text, makes: Yield?, measure: Measur
   }
 
   folder = access.folder(db, user, id)
-  recipe = folder.recipe
-  offered = if makes is some(it) and folder.yields().has(it) { it } else { recipe.makes }
+  recipe = folder.entry.recipe
+  offered = if makes is some(it) and folder.entry.offers(it) { it } else { recipe.makes }
   found = folder.judged_version(Version { makes: offered, measure })
   card = found.card
   tested = match found.verdict {
@@ -93,7 +93,7 @@ export query get(user: User, db: State, id: Text, makes: Yield?, measure: Measur
 }
 
 fn suggest(folder: Folder, waiting: Judged) -> Suggested? {
-  found = try suggestion.best(waiting, folder.recipe.ratios, folder.findings())
+  found = try suggestion.best(waiting, folder.entry.recipe.ratios, folder.findings())
   line =
     found.card.lines.first_where(it => it.adjusted_from is not none) else panic("one is adjusted")
   Suggested {
@@ -108,7 +108,7 @@ fn suggest(folder: Folder, waiting: Judged) -> Suggested? {
 pub fn reason_for(db: State, folder: Folder, judged: Judged) -> Text {
   why = explain(db, folder, judged.verdict)
   if judged.verdict.status() is not :needs_test { return why }
-  if leeway.first_large(judged.card, folder.recipe.ratios) is some(name) {
+  if leeway.first_large(judged.card, folder.entry.recipe.ratios) is some(name) {
     return "{why} The adjustment to {name} is a large one."
   }
 
@@ -121,7 +121,7 @@ pub fn reason_for(db: State, folder: Folder, judged: Judged) -> Text {
 // ingredient. If the desk has another reason to give, it has to be one that's otherwise near
 // enough.
 fn switch_in_the_way(folder: Folder, waiting: Judged) -> (Size, Text)? {
-  (card, ratios, findings) = (waiting.card, folder.recipe.ratios, folder.findings())
+  (card, ratios, findings) = (waiting.card, folder.entry.recipe.ratios, folder.findings())
   for at, it in reverse findings {
     if not it.has_worked { continue }
     name = carryover.first_switched(it.card, card) else continue

@@ -43,9 +43,9 @@ fn wanted(db: State, folder: Folder, step: Step) -> Wanted {
 
   Wanted {
     recipe_id: folder.id,
-    title: folder.recipe.title,
+    title: folder.entry.recipe.title,
     version: step.card.version,
-    label: step.card.version.text(folder.recipe),
+    label: step.card.version.text(folder.entry.recipe),
     releases: step.releases,
     cooks: cooking.map(it => account.name_of(db, it.tester_id)),
   }

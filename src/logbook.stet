@@ -85,7 +85,7 @@ fn caveat(folder: Folder, filed: Filed, findings: [Finding], is_overturned: Bool
   tested = filed.trial.sheet.card
   since = changes_since(filed, folder, findings)
   if filed.trial.report?.outcome == :failed { return since }
-  name = leeway.first_large(tested, folder.recipe.ratios) else return since
+  name = leeway.first_large(tested, folder.entry.recipe.ratios) else return since
   large = "The adjustment to {name} is a large one, so a success counts only for these very amounts. It covers nothing else, and lifts no hold after a failure."
   if since is some(more) { "{large} {more}" } else { large }
 }
@@ -93,7 +93,7 @@ fn caveat(folder: Folder, filed: Filed, findings: [Finding], is_overturned: Bool
 fn changes_since(filed: Filed, folder: Folder, findings: [Finding]) -> Text? {
   tested = filed.trial.sheet.card
   current = folder.card(tested.version)
-  if obstacle(tested, current, folder.recipe.ratios) is some(why) {
+  if obstacle(tested, current, folder.entry.recipe.ratios) is some(why) {
     return "{why} So this test can't cover any other amounts."
   }
 

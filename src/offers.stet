@@ -10,18 +10,17 @@ const max_other_yields = 11
 
 export mutation add_yield(user: User, edit db: State, id: Text, makes: Yield) {
   folder = access.own_folder(db, user, id)
-  var other_yields = folder.yields()
-  if other_yields.has(makes) {
+  if folder.entry.offers(makes) {
     fail calls.invalid("That's already offered.", field: "makes")
   }
 
-  other_yields.retain(other => other != folder.recipe.makes)
+  var other_yields = folder.yields().filter(other => other != folder.entry.recipe.makes)
   if other_yields.size >= max_other_yields {
     fail calls.invalid("A recipe can have {max_other_yields + 1} yields.", field: "makes")
   }
 
   other_yields.push(makes)
-  db.recipes.put(id, Private(user.id, folder.entry().revised(folder.recipe, other_yields)))
+  db.recipes.put(id, Private(user.id, folder.entry.revised(folder.entry.recipe, other_yields)))
 }
 
 // Tests of that yield go on counting. Its adjustments are lost, so the author has to have agreed to
@@ -33,17 +32,17 @@ export mutation remove_yield(
   makes: Yield,
   may_lose_adjustments: Bool = false,
 ) {
-  folder = access.own_folder(db, user, id)
-  if makes == folder.recipe.makes {
+  entry = access.own_folder(db, user, id).entry
+  if makes == entry.recipe.makes {
     fail calls.invalid("The recipe is written for that yield, so it's always offered.")
   }
 
-  if not may_lose_adjustments and folder.adjustments.any(it => it.version.makes == makes) {
+  if not may_lose_adjustments and entry.adjustments.any(it => it.version.makes == makes) {
     fail calls.invalid("That yield has just been adjusted. Check it, and then try again.")
   }
 
-  other_yields = folder.other_yields.filter(other => other != makes)
-  db.recipes.put(id, Private(user.id, folder.entry().revised(folder.recipe, other_yields)))
+  other_yields = entry.other_yields.filter(other => other != makes)
+  db.recipes.put(id, Private(user.id, entry.revised(entry.recipe, other_yields)))
 }
 
 export mutation set_shelved(user: User, edit db: State, edit tx: Tx, id: Text, is_shelved: Bool) {

@@ -11,7 +11,7 @@ pub data Step { card: Card, releases: Int }
 // Each step is the test that covers the most of what's left. A version whose amounts have failed
 // is left out, since it probably needs its author first.
 pub fn for_recipe(folder: Folder) -> List<Step> {
-  recipe = folder.recipe
+  recipe = folder.entry.recipe
   var waiting = folder.judged().filter(it => it.verdict.status() is :needs_test)
   var steps = List<Step>()
   while best_step(waiting, recipe) is some(step) {

@@ -3,10 +3,10 @@ import ./folder { Filed }
 import ./model { History, Model, Nudge, Pick }
 import ./published { folder_of }
 import ./samples
-import ./state { Report, Sheet, Trial }
+import ./state { Entry, Report, Sheet, Trial }
 
 fn untested(recipe: Recipe, other_yields: List<Yield>) -> Folder {
-  Folder { id: "1", author_id: "ann", recipe, other_yields, trials: [] }
+  Folder { id: "1", author_id: "ann", entry: Entry { recipe, other_yields }, trials: [] }
 }
 
 test "the most useful test comes first" {
@@ -24,7 +24,7 @@ test "following the plan releases just what it promises, and in the end everythi
   var promised = 0
   for at, step in for_recipe(copy folder) {
     report = Report { id: at.zero_pad(3), outcome: :worked, notes: "", at: Moment.epoch() }
-    sheet = Sheet(folder.recipe, step.card.version, [])
+    sheet = Sheet(folder.entry.recipe, step.card.version, [])
     trial = Trial { recipe_id: "1", sheet, started: Moment.epoch(), report }
     folder.trials.push(Filed { id: "{at}", tester_id: "bo", trial })
     promised += step.releases

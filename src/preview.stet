@@ -5,7 +5,7 @@ import ./access
 import ./desk { YieldRow }
 import ./folder { Folder, find }
 import ./recipes
-import ./state { State }
+import ./state { Entry, State }
 
 // `withdrawn` counts the versions that readers have now, and would lose. `unadjusted` names those
 // that would lose their adjustments.
@@ -17,8 +17,7 @@ export query get(user: User, db: State, id: Text?, draft: Recipe) -> Preview? {
   saved = id.map(it => access.own_folder(db, user, it))
   if draft.problem() is not none { return none }
   if saved is some(before) {
-    adjustments = before.entry().revised(draft, before.other_yields).adjustments
-    after = Folder { ..before, recipe: draft, adjustments }
+    after = Folder { ..before, entry: before.entry.revised(draft, before.entry.other_yields) }
     return Preview {
       rows: desk.yield_rows(after),
       withdrawn: count_withdrawn(before, after),
@@ -26,8 +25,8 @@ export query get(user: User, db: State, id: Text?, draft: Recipe) -> Preview? {
     }
   }
 
-  other_yields = recipes.half_and_double(draft.makes)
-  unsaved = Folder { id: "", author_id: user.id, recipe: draft, other_yields, trials: [] }
+  entry = Entry { recipe: draft, other_yields: recipes.half_and_double(draft.makes) }
+  unsaved = Folder { id: "", author_id: user.id, entry, trials: [] }
   Preview { rows: desk.yield_rows(unsaved), withdrawn: 0, unadjusted: [] }
 }
 
@@ -38,9 +37,9 @@ fn count_withdrawn(before: Folder, after: Folder) -> Int {
 
 fn name_unadjusted(before: Folder, after: Folder) -> List<Text> {
   lost = before.versions().filter(version => {
-    before.adjustments.any(it => it.version == version)
-      and not after.adjustments.any(it => it.version == version)
+    before.entry.adjustments.any(it => it.version == version)
+      and not after.entry.adjustments.any(it => it.version == version)
   })
 
-  lost.map(version => version.text(after.recipe))
+  lost.map(version => version.text(after.entry.recipe))
 }

@@ -23,7 +23,7 @@ pub data Published {
 // This is all that a reader gets of the folder: the recipe's words, and just the versions that have
 // earned their release. A new field won't compile until it's listed here.
 pub spec fn Published.is_true_to(self, folder: Folder, author: Text) -> Bool {
-  recipe = folder.recipe
+  recipe = folder.entry.recipe
   has_its_words = self == Published {
     id: folder.id,
     title: recipe.title,
@@ -57,7 +57,7 @@ spec fn Edition.is_true_to(self, folder: Folder) -> Bool {
   card = folder.card(@version)
   self == Edition {
     version: @version,
-    yield_text: folder.recipe.yield_text(@version.makes),
+    yield_text: folder.entry.recipe.yield_text(@version.makes),
     lines: card.printed(),
     was_cooked: promise.was_cooked(card, folder.trials),
   }
@@ -82,7 +82,7 @@ pub fn of(folder: Folder, author: Text) -> Published? {
   claim if result is some(found) {
     every edition in found.editions {
       edition.was_cooked
-        or promise.is_version_retested(edition.version, folder.recipe.ratios, folder.trials)
+        or promise.is_version_retested(edition.version, folder.entry.recipe.ratios, folder.trials)
     }
   }
 
@@ -103,7 +103,7 @@ pub fn of(folder: Folder, author: Text) -> Published? {
       card = folder.card(edition.version)
       any filed in folder.trials {
         filed.trial.report?.outcome == :worked
-          and verdict.supports(filed.trial.sheet.card, card, folder.recipe.ratios)
+          and verdict.supports(filed.trial.sheet.card, card, folder.entry.recipe.ratios)
           and promise.counts_the_same_foods(filed.trial.sheet.card, card)
       }
     }
@@ -114,7 +114,7 @@ pub fn of(folder: Folder, author: Text) -> Published? {
     every edition in found.editions {
       edition.was_cooked or any filed in folder.trials {
         filed.trial.report?.outcome == :worked
-          and promise.has_stayed_near(folder.recipe, filed.trial.sheet.card)
+          and promise.has_stayed_near(folder.entry.recipe, filed.trial.sheet.card)
       }
     }
   }
@@ -124,7 +124,11 @@ pub fn of(folder: Folder, author: Text) -> Published? {
   claim if result is some(found) {
     every edition in found.editions {
       edition.was_cooked
-        or promise.outlasts_failed_edits(folder.card(edition.version), folder.recipe, folder.trials)
+        or promise.outlasts_failed_edits(
+          folder.card(edition.version),
+          folder.entry.recipe,
+          folder.trials,
+        )
     }
   }
 
@@ -132,7 +136,7 @@ pub fn of(folder: Folder, author: Text) -> Published? {
   claim if result is some(found) {
     every edition in found.editions {
       card = folder.card(edition.version)
-      promise.was_cooked(card, folder.trials) or not has_large(card, folder.recipe.ratios)
+      promise.was_cooked(card, folder.trials) or not has_large(card, folder.entry.recipe.ratios)
     }
   }
 
@@ -140,7 +144,7 @@ pub fn of(folder: Folder, author: Text) -> Published? {
   claim if result is some(found) {
     every edition in found.editions {
       edition.was_cooked or any filed in folder.trials {
-        (tested, ratios) = (filed.trial.sheet.card, folder.recipe.ratios)
+        (tested, ratios) = (filed.trial.sheet.card, folder.entry.recipe.ratios)
         filed.trial.report?.outcome == :worked
           and not has_large(tested, ratios)
           and verdict.supports(tested, folder.card(edition.version), ratios)
@@ -148,7 +152,7 @@ pub fn of(folder: Folder, author: Text) -> Published? {
     }
   }
 
-  recipe = folder.recipe
+  recipe = folder.entry.recipe
   editions = folder.released().map(it => Edition {
     version: it.card.version,
     yield_text: recipe.yield_text(it.card.version.makes),
@@ -179,7 +183,7 @@ pub proof fn tests_are_hidden(
   b: Published,
 ) {
   require a.is_true_to(one, author) and b.is_true_to(other, author)
-  require one.id == other.id and one.recipe == other.recipe
+  require one.id == other.id and one.entry.recipe == other.entry.recipe
   require one.earned_versions() == other.earned_versions()
   require every version in one.earned_versions() {
     (ours, theirs) = (one.card(version), other.card(version))
@@ -200,7 +204,7 @@ pub proof fn brackets_are_exact(
   other: Edition,
   at: Int,
 ) {
-  require found.is_true_to(folder, author) and folder.recipe.is_sound()
+  require found.is_true_to(folder, author) and folder.entry.recipe.is_sound()
   require found.editions.has(chosen) and found.editions.has(other) and 0 <= at < chosen.lines.size
   require folder.card(chosen.version).printed() returns _
   require folder.card(other.version).printed() returns _
@@ -215,7 +219,7 @@ pub proof fn brackets_are_exact(
   lines_follow_the_recipe(folder, other)
 
   // Looking the name up finds this line, since no earlier one has it.
-  unfold folder.recipe.is_sound()
+  unfold folder.entry.recipe.is_sound()
   prove every earlier in 0..at { other.lines[earlier].name != line.name }
   prove amount_named(other.lines, line.name) == some(theirs.amount.text())
 }
@@ -224,10 +228,10 @@ proof fn lines_follow_the_recipe(folder: Folder, edition: Edition) {
   require edition.is_true_to(folder) and folder.card(edition.version).printed() returns _
 
   spec card = folder.card(edition.version)
-  claim edition.lines.size == folder.recipe.ingredients.size
+  claim edition.lines.size == folder.entry.recipe.ingredients.size
     and card.lines.size == edition.lines.size
   claim every at, line in edition.lines {
-    line.name == folder.recipe.ingredients[at].name
+    line.name == folder.entry.recipe.ingredients[at].name
       and line.name == card.lines[at].ingredient.name
       and line.amount == card.lines[at].amount.text()
   }

@@ -1,7 +1,7 @@
 import ../share/version { Measure }
 import ./folder { Filed }
 import ./model { Event, History, Model, other_yields }
-import ./state { Report, Sheet, Trial }
+import ./state { Entry, Report, Sheet, Trial }
 
 // The tests are in the order that they were started, as they are when they're loaded.
 pub fn folder_of(model: Model) -> Folder {
@@ -21,14 +21,8 @@ pub fn folder_of(model: Model) -> Folder {
     }
   }
 
-  Folder {
-    id: "1",
-    author_id: "ann",
-    recipe: model.recipe,
-    other_yields,
-    adjustments: model.adjustments,
-    trials,
-  }
+  entry = Entry { recipe: model.recipe, other_yields, adjustments: model.adjustments }
+  Folder { id: "1", author_id: "ann", entry, trials }
 }
 
 // Most histories begin with a success, so that there's something to lose.

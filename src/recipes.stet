@@ -13,7 +13,7 @@ import ./state { Entry, State, inside }
 export query check_may_write(user: User) { access.check_is_author(user) }
 
 export query own(user: User, db: State, id: Text) -> Recipe {
-  access.own_folder(db, user, id).recipe
+  access.own_folder(db, user, id).entry.recipe
 }
 
 // Returns the new recipe's id.
@@ -66,14 +66,14 @@ export mutation update(user: User, edit db: State, id: Text, change: Edit<Recipe
       and db.recipes.row(id) is some(after) {
     every it in inside(before).adjustments {
       is_same = adjustment.has_same_rounding(inside(before).recipe, result, it.version)
-      inside(after).adjustments.has(it) == (is_same and inside(after).offers(it.version.makes))
+      inside(after).adjustments.has(it) == (is_same and inside(after).has_yield(it.version.makes))
     }
   }
 
-  folder = access.own_folder(db, user, id)
-  recipe = change.over(folder.recipe)
+  entry = access.own_folder(db, user, id).entry
+  recipe = change.over(entry.recipe)
   check_sound(recipe)
-  db.recipes.put(id, Private(user.id, folder.entry().revised(recipe, folder.other_yields)))
+  db.recipes.put(id, Private(user.id, entry.revised(recipe, entry.other_yields)))
   recipe
 }
 

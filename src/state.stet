@@ -18,6 +18,13 @@ pub type UserName = Text
 pub data Entry { recipe: Recipe, other_yields: List<Yield>, adjustments: List<Adjustment> = [] }
 
 pub fn Entry.offers(self, makes: Yield) -> Bool {
+  claim result == @has_yield(makes)
+
+  makes == @recipe.makes or @other_yields.has(makes)
+}
+
+// Claims use this, so that they don't rest on the code that they check.
+pub spec fn Entry.has_yield(self, makes: Yield) -> Bool {
   makes == @recipe.makes or @other_yields.has(makes)
 }
 

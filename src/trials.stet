@@ -37,11 +37,11 @@ export mutation start(
   folder = access.folder(db, user, recipe_id)
   if folder.is_shelved { fail calls.invalid("This recipe has been shelved.") }
   version = seen.value.version
-  if not folder.yields().has(version.makes) {
+  if not folder.entry.offers(version.makes) {
     fail calls.invalid("The author no longer offers that yield.")
   }
 
-  sheet = Sheet(folder.recipe, version, folder.adjustments)
+  sheet = Sheet(folder.entry.recipe, version, folder.entry.adjustments)
   seen.check_unchanged(
     sheet.card,
     message: "The author has just changed these amounts. Check them, and then start again.",
