@@ -1,9 +1,10 @@
 // An author's own amount for one line of one version, in place of the rounded one.
 import ../share/amount { Amount }
 import ../share/line { Line }
-import ../share/recipe { Recipe, is_same_name, names_match }
+import ../share/recipe { Recipe, names_match }
 import ../share/version { Version }
 import ./card { Card, can_measure }
+import ./matching
 import ./rounding
 
 // `rounded` is the amount that it was set against.
@@ -101,16 +102,5 @@ spec fn has_lines_of(card: Card, other: Card) -> Bool {
 pub fn rounds_alike(before: Recipe, after: Recipe, version: Version) -> Bool {
   claim result == has_same_rounding(before, after, version)
 
-  (was, now) = (Card(before, version), Card(after, version))
-  is_all_on(was, now) and is_all_on(now, was)
-}
-
-fn is_all_on(card: Card, other: Card) -> Bool {
-  card.lines.all(line => {
-    other.lines.any(it => {
-      it.ingredient.id == line.ingredient.id
-        and it.amount == line.amount
-        and is_same_name(it.ingredient.name, line.ingredient.name)
-    })
-  })
+  matching.has_same_amounts_by_row(Card(before, version), Card(after, version))
 }

@@ -1,12 +1,12 @@
 // Whether a test still speaks for a recipe that has been edited since. The cards need the same
 // ingredients, and each of those has to be within its margin of what the author had written then.
-import unicode
 import ../share/amount { tenths_text }
 import ../share/line { Line }
 import ../share/percent
-import ../share/recipe { Ratio, Tolerance, is_same_name, names_match }
+import ../share/recipe { Ratio, Tolerance, names_match }
 import ./card { Card }
 import ./drift { Drift, Exact, Proportion }
+import ./matching { is_same_row, line_by_name, line_by_row }
 
 pub spec fn carries_over(tested: Card, current: Card, ratios: [Ratio]) -> Bool {
   has_same_ingredients(tested, current) and is_within_margins(tested, current, ratios)
@@ -25,18 +25,14 @@ pub type Change =
 pub spec fn has_same_ingredients(tested: Card, current: Card) -> Bool {
   opaque
   none_is_gone = every was in tested.lines {
-    any now in current.lines { is_one_ingredient(was, now) }
+    any now in current.lines { is_same_row(was, now) }
   }
 
   none_is_gone and every now in current.lines { is_accounted_for(now, tested) }
 }
 
-pub spec fn is_one_ingredient(was: Line, now: Line) -> Bool {
-  was.ingredient.id == now.ingredient.id and names_match(was.ingredient.name, now.ingredient.name)
-}
-
 pub spec fn is_accounted_for(now: Line, tested: Card) -> Bool {
-  was = tested.lines.first_where(line => is_one_ingredient(line, now)) else return false
+  was = tested.lines.first_where(line => is_same_row(line, now)) else return false
   (before, after) = (was.ingredient, now.ingredient)
   before.unit == after.unit
     and (was.amount is :weighed(_) or before.grams_per_unit == after.grams_per_unit)
@@ -56,28 +52,17 @@ pub fn change_since(tested: Card, current: Card) -> Change? {
 
   for line in current.lines {
     name = line.ingredient.name
-    earlier = line_for(line, tested) else {
-      return if has_name(tested, name) { :reentered(name) } else { :added(name) }
+    earlier = line_by_row(line, tested) else {
+      return if line_by_name(line, tested) is not none { :reentered(name) } else { :added(name) }
     }
 
     if earlier.ingredient.unit != line.ingredient.unit { return :switched(name) }
     if is_reweighed(earlier, line) { return :reweighed(name) }
   }
 
-  gone = (try tested.lines.first_where(line => line_for(line, current) is none)).ingredient.name
-  if has_name(current, gone) { :reentered(gone) } else { :removed(gone) }
-}
-
-fn has_name(card: Card, name: Str) -> Bool {
-  card.lines.any(line => is_same_name(line.ingredient.name, name))
-}
-
-// A row that has been given another name is another ingredient.
-fn line_for(wanted: Line, card: Card) -> Line? {
-  card.lines.first_where(line => {
-    line.ingredient.id == wanted.ingredient.id
-      and is_same_name(line.ingredient.name, wanted.ingredient.name)
-  })
+  gone = try tested.lines.first_where(line => line_by_row(line, current) is none)
+  name = gone.ingredient.name
+  if line_by_name(gone, current) is not none { :reentered(name) } else { :removed(name) }
 }
 
 // What a tester weighed is known for good, but a cup or a piece rests on the author's figure.
@@ -93,13 +78,13 @@ pub fn first_switched(tested: Card, current: Card) -> Text? {
   claim if result is some(name) {
     not has_same_ingredients(tested, current) and any now in current.lines {
       now.ingredient.name == name and any was in tested.lines {
-        is_one_ingredient(was, now) and was.ingredient.unit != now.ingredient.unit
+        is_same_row(was, now) and was.ingredient.unit != now.ingredient.unit
       }
     }
   }
 
   switched = try current.lines.first_where(line => {
-    line_for(line, tested) is some(earlier) and earlier.ingredient.unit != line.ingredient.unit
+    line_by_row(line, tested) is some(earlier) and earlier.ingredient.unit != line.ingredient.unit
   })
 
   switched.ingredient.name
@@ -127,7 +112,7 @@ pub spec fn is_within_margins(tested: Card, current: Card, ratios: [Ratio]) -> B
 
 // This compares the grams per serving that the author wrote, and not the rounded amounts.
 spec fn is_within_margin(now: Line, tested: Card, current: Card, ratios: [Ratio]) -> Bool {
-  was = tested.lines.first_where(line => is_one_ingredient(line, now)) else return true
+  was = tested.lines.first_where(line => is_same_row(line, now)) else return true
   before = Exact { first: was.ingredient.grams.units, second: tested.written_for }
   after = Exact { first: now.ingredient.grams.units, second: current.written_for }
   id = now.ingredient.id
@@ -151,7 +136,7 @@ pub fn move_since(tested: Card, current: Card, ratios: [Ratio]) -> Move? {
   }
 
   for line in current.lines {
-    earlier = line_for(line, tested) else continue
+    earlier = line_by_row(line, tested) else continue
     distance = drift.between(per_serving(line, current), per_serving(earlier, tested))
     margin = margin_of(line.ingredient.id, ratios)
     if distance.abs() > (margin?.units else 0) {
@@ -174,32 +159,4 @@ pub fn Move.text(self) -> Text {
   margin = @margin else return "The amount of {@name} has changed since, and no ratio covers that."
   moved = "{@name} has changed by {percent.signed(@distance)} a serving since"
   "{moved}, which is past its margin of {tenths_text(margin.units)}%."
-}
-
-// ## Exactly the same grams per serving
-
-// Something that's on both cards was written with other grams per serving. This goes by names, as a
-// failure does, so typing an ingredient in again doesn't hide that.
-pub spec fn is_rewritten(a: Card, b: Card) -> Bool {
-  opaque
-  any ours in a.lines {
-    any theirs in b.lines {
-      names_match(ours.ingredient.name, theirs.ingredient.name)
-        and ours.ingredient.grams.units * b.written_for
-          != theirs.ingredient.grams.units * a.written_for
-    }
-  }
-}
-
-pub fn has_other_servings(a: Card, b: Card) -> Bool {
-  claim result == is_rewritten(a, b)
-
-  // A name's key is slow to find, and each success may be compared with each failure.
-  keyed = b.lines.map(it => (unicode.name_key(it.ingredient.name), it.ingredient.grams))
-  a.lines.any(ours => {
-    key = unicode.name_key(ours.ingredient.name)
-    keyed.any(it => {
-      it.0 == key and ours.ingredient.grams.units * b.written_for != it.1.units * a.written_for
-    })
-  })
 }

@@ -6,6 +6,7 @@ import ./access
 import ./account
 import ./folder { Folder }
 import ./logbook { Logged }
+import ./matching
 import ./plan { Step }
 import ./state { State }
 import ./verdict
@@ -38,7 +39,7 @@ export query get(user: User, db: State) -> Kitchen {
 
 fn wanted(db: State, folder: Folder, step: Step) -> Wanted {
   cooking = folder.trials.filter(it => {
-    it.trial.report is none and verdict.has_same_amounts(it.trial.sheet.card, step.card)
+    it.trial.report is none and matching.has_same_amounts_by_name(it.trial.sheet.card, step.card)
   })
 
   Wanted {

@@ -70,11 +70,11 @@ pub fn is_large(line: Line, card: Card, ratios: [Ratio]) -> Bool {
   claim if line.adjusted_from is none { not result }
 
   rounded = line.adjusted_from else return false
-  (line.weight() - weigh(rounded, line.ingredient)).abs() > of(line, card, ratios)
+  (line.weight() - weigh(rounded, line.ingredient)).abs() > largest_small_change(line, card, ratios)
 }
 
 // The most that a small adjustment changes this line's weight by.
-pub fn of(line: Line, card: Card, ratios: [Ratio]) -> Int {
+pub fn largest_small_change(line: Line, card: Card, ratios: [Ratio]) -> Int {
   claim every change: Int {
     if change >= 0 {
       (change <= result) == is_small_change(change, line, card, ratios)

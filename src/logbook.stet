@@ -10,6 +10,7 @@ import ./card { Card }
 import ./carryover
 import ./folder { Filed, Folder }
 import ./leeway
+import ./matching
 import ./state { State, inside }
 import ./verdict { Finding }
 
@@ -102,7 +103,7 @@ fn changes_since(filed: Filed, folder: Folder, findings: [Finding]) -> Text? {
     return "Other grams per serving have failed since this test was started. So it covers no other amounts until the recipe has its grams per serving again."
   }
 
-  if verdict.has_same_amounts(tested, current) { return none }
+  if matching.has_same_amounts_by_name(tested, current) { return none }
   "The author has changed the amounts since. This test counts for the ones on its sheet."
 }
 

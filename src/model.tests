@@ -1,6 +1,6 @@
 // A plain model of one recipe's history, written from NOTES.md. It judges what readers should get
 // by the printed text alone, as a cook with a calculator would. It shares no code with the weights,
-// the drift, the carryover, the leeway or the verdict.
+// the drift, the matching, the carryover, the leeway or the verdict.
 import ../share/amount { Amount, measure_out }
 import ../share/printed { Printed }
 import ../share/recipe { Ingredient, Ratio, Recipe, Tenths, Tolerance, Yield, pancakes }
@@ -366,7 +366,10 @@ fn Model.is_covered(self, wanted: Cooked) -> Bool {
     tested = @tests[told.test]
     if told.outcome is :failed or @has_failed_since(tested) { continue }
     if not is_same_dish(tested, @recipe) or tested.has_large(@recipe.ratios) { continue }
-    if @has_an_edit_failed_since(tested) and is_rewritten(tested.recipe, @recipe) { continue }
+    if @has_an_edit_failed_since(tested) and differs_per_serving(tested.recipe, @recipe) {
+      continue
+    }
+
     if @recipe.ratios.all(ratio => is_close(wanted, tested, ratio)) { return true }
   }
 
@@ -377,12 +380,12 @@ fn Model.has_an_edit_failed_since(self, tested: Cooked) -> Bool {
   @reports.any(it => {
     it.outcome is :failed
       and it.sent > tested.started
-      and is_rewritten(tested.recipe, @tests[it.test].recipe)
+      and differs_per_serving(tested.recipe, @tests[it.test].recipe)
   })
 }
 
 // Whether anything that both recipes have has other grams per serving.
-fn is_rewritten(one: Recipe, other: Recipe) -> Bool {
+fn differs_per_serving(one: Recipe, other: Recipe) -> Bool {
   one.ingredients.any(ours => {
     theirs =
       other.ingredients.first_where(it => plain(it.name) == plain(ours.name)) else return false

@@ -3,6 +3,7 @@ import ../share/recipe { Recipe }
 import ./card { Card }
 import ./folder { Folder, Judged }
 import ./leeway
+import ./matching
 import ./verdict
 
 // `releases` counts the version itself, and none that an earlier step covers.
@@ -35,7 +36,7 @@ fn best_step(waiting: [Judged], recipe: Recipe) -> Step? {
 fn would_release(tested: Card, waiting: Judged, recipe: Recipe) -> Bool {
   needs_own_amounts = waiting.verdict is :held_back(_) | :large(_)
   if needs_own_amounts or leeway.first_large(tested, recipe.ratios) is not none {
-    return verdict.has_same_amounts(tested, waiting.card)
+    return matching.has_same_amounts_by_name(tested, waiting.card)
   }
 
   verdict.excess(waiting.card, tested, recipe.ratios) <= 0

@@ -5,10 +5,11 @@ import ../share/recipe { Ingredient, Ratio, Recipe, names_match }
 import ../share/version { Outcome, Version }
 import ./adjustment { Adjustment, card_with }
 import ./card { Card }
-import ./carryover { carries_over, is_rewritten }
+import ./carryover { carries_over }
 import ./folder { Filed }
 import ./leeway { has_large }
-import ./verdict { Finding, reads_the_same, supports }
+import ./matching { differs_per_serving, reads_the_same }
+import ./verdict { Finding, supports }
 
 // Readers get a card just when this is true of it.
 pub spec fn is_deserved(card: Card, ratios: [Ratio], tests: [Filed]) -> Bool {
@@ -44,7 +45,7 @@ pub spec fn is_supported(card: Card, ratios: [Ratio], tests: [Filed]) -> Bool {
     still_stands(success, tests)
       and supports(tested, card, ratios)
       and (reads_the_same(tested, card)
-        or not (is_pinned(success, tests) and is_rewritten(tested, card)))
+        or not (is_pinned(success, tests) and differs_per_serving(tested, card)))
   }
 }
 
@@ -53,7 +54,7 @@ pub spec fn is_pinned(success: Filed, tests: [Filed]) -> Bool {
   any failure in tests {
     failure.trial.report?.outcome == :failed
       and not began_after(success, failure)
-      and is_rewritten(success.trial.sheet.card, failure.trial.sheet.card)
+      and differs_per_serving(success.trial.sheet.card, failure.trial.sheet.card)
   }
 }
 
@@ -155,7 +156,7 @@ pub proof fn support_counts_the_same_foods(tested: Card, card: Card, ratios: [Ra
 }
 
 proof fn line_is_counted_alike(wanted: Line, tested: Card) {
-  claim if verdict.calls_for(tested, wanted) { is_counted_alike(wanted, tested) }
+  claim if matching.calls_for(tested, wanted) { is_counted_alike(wanted, tested) }
   claim if carryover.is_accounted_for(wanted, tested) { is_counted_alike(wanted, tested) }
 }
 
@@ -193,7 +194,7 @@ pub proof fn cover_stays_near(
   if carries_over(tested, card, recipe.ratios) {
     unfold carryover.is_within_margins(tested, card, recipe.ratios)
     prove every now in card.lines {
-      tested.lines.first_where(line => carryover.is_one_ingredient(line, now)) is some(line)
+      tested.lines.first_where(line => matching.is_same_row(line, now)) is some(line)
         and is_near_line(now.ingredient, recipe, line, tested)
     }
   }
@@ -242,9 +243,10 @@ pub proof fn cover_outlasts_failed_edits(card: Card, recipe: Recipe, tests: [Fil
 }
 
 proof fn pins_heed_failed_edits(card: Card, recipe: Recipe, success: Filed, tests: [Filed]) {
-  about heeds_failed_edits(recipe, success, tests), is_rewritten(success.trial.sheet.card, card)
+  about heeds_failed_edits(recipe, success, tests),
+    differs_per_serving(success.trial.sheet.card, card)
   claim if is_card_of(card, recipe) and not heeds_failed_edits(recipe, success, tests) {
-    is_pinned(success, tests) and is_rewritten(success.trial.sheet.card, card)
+    is_pinned(success, tests) and differs_per_serving(success.trial.sheet.card, card)
   }
 }
 

@@ -2,13 +2,14 @@
 // `verdict.judge` decides.
 import ../share/amount { Amount }
 import ../share/line { Line, weigh }
-import ../share/recipe { Ratio, is_same_name }
+import ../share/recipe { Ratio }
 import ./adjustment
 import ./card { Card }
 import ./carryover
 import ./drift { Drift, Proportion }
 import ./folder { Judged }
 import ./leeway
+import ./matching
 import ./rounding
 import ./verdict { Finding }
 
@@ -42,8 +43,7 @@ fn only_difference(card: Card, cooked: Card) -> Tweak? {
   if card.lines.size != cooked.lines.size { return none }
   var found: Tweak? = none
   for at, line in card.lines {
-    other =
-      try cooked.lines.first_where(it => is_same_name(it.ingredient.name, line.ingredient.name))
+    other = try matching.line_by_name(line, cooked)
     if other.amount == line.amount { continue }
     if found is not none { return none }
     found = Tweak { at, amount: other.amount }
@@ -125,7 +125,7 @@ fn best_amounts(
   line = card.lines[at]
   (rounded, weight_of_one) =
     (line.amount.count(), weigh(line.amount.with_count(1), line.ingredient))
-  reach = leeway.of(line, card, ratios) / weight_of_one
+  reach = leeway.largest_small_change(line, card, ratios) / weight_of_one
   var low = -reach, high = reach + 1
   while low < high {
     middle = (low + high).floor_div(2)

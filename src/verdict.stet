@@ -1,11 +1,11 @@
 // Decides whether readers may have a card, from the tests that have been reported.
-import ../share/line { Line }
-import ../share/recipe { Ratio, is_same_name, names_match }
+import ../share/recipe { Ratio }
 import ../share/version { Status, Version }
 import ./card { Card }
 import ./carryover { Move }
 import ./drift
 import ./leeway { has_large }
+import ./matching { differs_per_serving, has_same_amounts_by_name, reads_the_same }
 
 // A reported test. `started` is its id and `reported` is its report's, and ids sort in the order
 // that they were made. A list of these is always in the order that they were reported.
@@ -115,7 +115,7 @@ fn last_confirmation(card: Card, findings: [Finding]) -> Size? {
 
   findings.find_last_where(it => {
     it.has_worked
-      and has_same_amounts(it.card, card)
+      and has_same_amounts_by_name(it.card, card)
       and not is_overturned(it.card, it.started, findings)
   })
 }
@@ -126,7 +126,7 @@ fn last_refutation(card: Card, findings: [Finding]) -> Size? {
     if refutes(findings, other, card) { result is some(at) and other <= at }
   }
 
-  findings.find_last_where(it => not it.has_worked and has_same_amounts(it.card, card))
+  findings.find_last_where(it => not it.has_worked and has_same_amounts_by_name(it.card, card))
 }
 
 fn last_hold(version: Version, ratios: [Ratio], findings: [Finding]) -> Size? {
@@ -216,13 +216,13 @@ pub spec fn still_stands(findings: [Finding], at: Int) -> Bool {
 // A failure has pinned this test to its own grams per serving, and `card` has others.
 pub spec fn is_pinned(findings: [Finding], at: Int, card: Card) -> Bool {
   0 <= at < findings.size
-    and carryover.is_rewritten(findings[at].card, card)
+    and differs_per_serving(findings[at].card, card)
     and any other in findings { pins(other, findings[at].card, findings[at].started) }
 }
 
 // It failed with other grams per serving than `tested`, and was reported after that test began.
 pub spec fn pins(other: Finding, tested: Card, started: Str) -> Bool {
-  not other.has_worked and other.reported >= started and carryover.is_rewritten(tested, other.card)
+  not other.has_worked and other.reported >= started and differs_per_serving(tested, other.card)
 }
 
 // It's a success with the amounts on `card`, and it still stands.
@@ -247,18 +247,6 @@ pub spec fn holds_back(findings: [Finding], at: Int, version: Version, ratios: [
       and findings[at].reported < retest.started
       and still_stands(findings, other)
       and not has_large(retest.card, ratios)
-  }
-}
-
-// Whatever one card calls for, the other calls for the same amount of it.
-pub spec fn reads_the_same(a: Card, b: Card) -> Bool {
-  opaque
-  (every line in a.lines { calls_for(b, line) }) and (every line in b.lines { calls_for(a, line) })
-}
-
-pub spec fn calls_for(card: Card, wanted: Line) -> Bool {
-  any line in card.lines {
-    line.amount == wanted.amount and names_match(line.ingredient.name, wanted.ingredient.name)
   }
 }
 
@@ -306,7 +294,7 @@ pub fn is_overturned(card: Card, started: Str, findings: [Finding]) -> Bool {
   }
 
   findings.any(
-    it => not it.has_worked and it.reported >= started and has_same_amounts(it.card, card)
+    it => not it.has_worked and it.reported >= started and has_same_amounts_by_name(it.card, card)
   )
 }
 
@@ -315,12 +303,12 @@ pub fn is_overturned(card: Card, started: Str, findings: [Finding]) -> Bool {
 pub fn last_pin(tested: Card, started: Str, card: Card, findings: [Finding]) -> Size? {
   claim if result is some(at) { at < findings.size and pins(findings[at], tested, started) }
   claim (result is not none)
-    == (carryover.is_rewritten(tested, card) and any it in findings { pins(it, tested, started) })
+    == (differs_per_serving(tested, card) and any it in findings { pins(it, tested, started) })
 
-  if not carryover.has_other_servings(tested, card) { return none }
+  if not matching.has_other_grams_per_serving(tested, card) { return none }
   for at, it in reverse findings {
     if it.has_worked or it.reported < started { continue }
-    if carryover.has_other_servings(tested, it.card) { return at }
+    if matching.has_other_grams_per_serving(tested, it.card) { return at }
   }
 
   none
@@ -331,13 +319,6 @@ pub fn is_too_early(card: Card, started: Str, findings: [Finding]) -> Bool {
   is_overturned(card, started, findings) or findings.any(it => {
     not it.has_worked and it.reported >= started and it.card.version == card.version
   })
-}
-
-// So "the same amounts" sorts cards into groups, and a failure applies to its whole group.
-pub proof fn reading_the_same_is_an_equivalence(a: Card, b: Card, c: Card) {
-  about reads_the_same(a, b), reads_the_same(b, c)
-  claim reads_the_same(a, a) and reads_the_same(a, b) == reads_the_same(b, a)
-  claim if reads_the_same(a, b) and reads_the_same(b, c) { reads_the_same(a, c) }
 }
 
 proof fn groups_share_failures(findings: [Finding], at: Int, card: Card) {
@@ -356,19 +337,4 @@ proof fn unsettled_is_uncooked(findings: [Finding], card: Card) {
   }
 
   claim every finding in findings { not reads_the_same(finding.card, card) }
-}
-
-// Whether a cook would read the same thing on both cards, in whatever order.
-pub fn has_same_amounts(a: Card, b: Card) -> Bool {
-  claim result == reads_the_same(a, b)
-
-  is_all_on(a, b) and is_all_on(b, a)
-}
-
-fn is_all_on(card: Card, other: Card) -> Bool {
-  card.lines.all(line => {
-    other.lines.any(it => {
-      it.amount == line.amount and is_same_name(it.ingredient.name, line.ingredient.name)
-    })
-  })
 }
