@@ -1,6 +1,4 @@
 // Reported tests, for trying the rules without a server.
-import ./card { Card }
-import ./verdict { Finding }
 
 // The test was started at one time, and reported at another.
 pub fn worked(card: Card, started: u8 = 1, reported: u8 = 2) -> Finding {

@@ -3,9 +3,10 @@ import ../share/recipe { Recipe, Yield }
 import ../share/version { Measure, Version }
 import ./adjustment { Adjustment, card_with }
 import ./card { Card }
+import ./finding { Finding }
 import ./promise
 import ./state { Entry, Trial }
-import ./verdict { Finding, Verdict }
+import ./verdict { Verdict }
 
 pub data Filed { id: Text, tester_id: Text, trial: Trial }
 
@@ -67,7 +68,7 @@ pub fn Folder.overturned(self) -> Set<Text> {
   findings = @findings()
   for filed in @trials {
     if filed.trial.report?.outcome == :failed { continue }
-    if verdict.is_overturned(filed.trial.sheet.card, filed.id, findings) { ids.add(filed.id) }
+    if finding.is_overturned(filed.trial.sheet.card, filed.id, findings) { ids.add(filed.id) }
   }
 
   ids

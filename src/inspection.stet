@@ -12,6 +12,7 @@ import ./account
 import ./card { Card }
 import ./carryover
 import ./drift { Drift, Proportion }
+import ./finding
 import ./folder { Filed, Folder, Judged }
 import ./leeway
 import ./state { State }
@@ -125,7 +126,7 @@ fn switch_in_the_way(folder: Folder, waiting: Judged) -> (Size, Text)? {
   for at, it in reverse findings {
     if not it.has_worked { continue }
     name = carryover.first_switched(it.card, card) else continue
-    if verdict.is_overturned(it.card, it.started, findings) { continue }
+    if finding.is_overturned(it.card, it.started, findings) { continue }
     is_near_enough = verdict.excess(card, it.card, ratios) <= 0
       and carryover.move_since(it.card, card, ratios) is none
     if is_near_enough or waiting.verdict is :untested { return (at, name) }

@@ -8,11 +8,12 @@ import ./access
 import ./account
 import ./card { Card }
 import ./carryover
+import ./finding { Finding }
 import ./folder { Filed, Folder }
 import ./leeway
 import ./matching
 import ./state { State, inside }
-import ./verdict { Finding }
+import ./verdict
 
 // `outcome` is none while it's being cooked, and `at` is then when that began. `caveat` says what
 // limits what the test counts for.
@@ -99,7 +100,7 @@ fn changes_since(filed: Filed, folder: Folder, findings: [Finding]) -> Text? {
   }
 
   if filed.trial.report?.outcome != :failed
-      and verdict.last_pin(tested, filed.id, current, findings) is not none {
+      and verdict.pin_in_the_way(tested, filed.id, current, findings) is not none {
     return "Other grams per serving have failed since this test was started. So it covers no other amounts until the recipe has its grams per serving again."
   }
 

@@ -6,10 +6,11 @@ import ../share/version { Outcome, Version }
 import ./adjustment { Adjustment, card_with }
 import ./card { Card }
 import ./carryover { carries_over }
+import ./finding { Finding }
 import ./folder { Filed }
 import ./leeway { has_large }
 import ./matching { differs_per_serving, reads_the_same }
-import ./verdict { Finding, supports }
+import ./verdict { supports }
 
 // Readers get a card just when this is true of it.
 pub spec fn is_deserved(card: Card, ratios: [Ratio], tests: [Filed]) -> Bool {
@@ -286,11 +287,11 @@ pub proof fn support_agrees(
 pub proof fn own_tests_agree(card: Card, findings: [Finding], reported: [Filed], tests: [Filed]) {
   require are_the_reported(reported, tests) and are_findings_of(findings, reported)
 
-  spec is_confirmed = any at in 0..findings.size { verdict.confirms(findings, at, card) }
-  spec is_refuted = any at in 0..findings.size { verdict.refutes(findings, at, card) }
+  spec is_confirmed = any at in 0..findings.size { finding.confirms(findings, at, card) }
+  spec is_refuted = any at in 0..findings.size { finding.refutes(findings, at, card) }
   claim stands_failed(card, tests) == (is_refuted and not is_confirmed)
   claim was_cooked(card, tests)
-    == any finding in findings { finding.has_worked and reads_the_same(finding.card, card) }
+    == any it in findings { it.has_worked and reads_the_same(it.card, card) }
 }
 
 pub proof fn hold_agrees(
@@ -302,5 +303,5 @@ pub proof fn hold_agrees(
 ) {
   require are_the_reported(reported, tests) and are_findings_of(findings, reported)
   claim is_held_back(version, ratios, tests)
-    == any at in 0..findings.size { verdict.holds_back(findings, at, version, ratios) }
+    == any at in 0..findings.size { finding.holds_back(findings, at, version, ratios) }
 }

@@ -7,11 +7,12 @@ import ./adjustment
 import ./card { Card }
 import ./carryover
 import ./drift { Drift, Proportion }
+import ./finding { Finding }
 import ./folder { Judged }
 import ./leeway
 import ./matching
 import ./rounding
-import ./verdict { Finding }
+import ./verdict
 
 // Another amount for the line at this position.
 data Tweak { at: Size, amount: Amount }
@@ -65,7 +66,10 @@ fn roomiest_cover(card: Card, ratios: [Ratio], findings: [Finding]) -> Tweak? {
   for index, success in findings {
     if not verdict.can_vouch(findings, index, card, ratios) { continue }
     if carryover.move_since(success.card, card, ratios) is not none { continue }
-    if verdict.last_pin(success.card, success.started, card, findings) is not none { continue }
+    if verdict.pin_in_the_way(success.card, success.started, card, findings) is not none {
+      continue
+    }
+
     theirs = ratios.map(ratio => drift.on_card(ratio, success.card))
     for at, line in card.lines {
       dials = List.filled_by(ratios.size, n => Dial(line, ratios[n], ours[n], theirs[n]))

@@ -7,10 +7,10 @@ import ../share/recipe { Prose }
 import ../share/version { Outcome }
 import ./access
 import ./adjustment { card_with }
-import ./roles { Role }
 import ./card { Card }
+import ./finding
+import ./roles { Role }
 import ./state { Report, Sheet, State, Trial, inside }
-import ./verdict
 
 // Returns the test's id. If the tester is already cooking from the same sheet, it's that test's,
 // unless its amounts or its version have failed since it began.
@@ -52,7 +52,7 @@ export mutation start(
     it.tester_id == user.id
       and it.trial.report is none
       and it.trial.sheet == sheet
-      and not verdict.is_too_early(sheet.card, it.id, findings)
+      and not finding.is_too_early(sheet.card, it.id, findings)
   })
 
   if already is some(cooking) { return cooking.id }

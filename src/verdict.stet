@@ -4,12 +4,9 @@ import ../share/version { Status, Version }
 import ./card { Card }
 import ./carryover { Move }
 import ./drift
+import ./finding { Finding, confirms, holds_back, is_pinned, pins, refutes, still_stands }
 import ./leeway { has_large }
 import ./matching { differs_per_serving, has_same_amounts_by_name, reads_the_same }
-
-// A reported test. `started` is its id and `reported` is its report's, and ids sort in the order
-// that they were made. A list of these is always in the order that they were reported.
-pub data Finding { card: Card, has_worked: Bool, started: Text, reported: Text }
 
 // Each case but the last has the position of the finding that it rests on.
 pub type Verdict =
@@ -45,7 +42,7 @@ pub fn judge(card: Card, ratios: [Ratio], findings: [Finding]) -> Verdict {
     :failed(at) => refutes(findings, at, card) and every other in 0..findings.size {
       not confirms(findings, other, card) and not (other > at and refutes(findings, other, card))
     }
-    else => every finding in findings { not reads_the_same(finding.card, card) }
+    else => every it in findings { not reads_the_same(it.card, card) }
   }
 
   // Nobody is handed amounts that failed, unless a test that was started after that has worked.
@@ -88,14 +85,14 @@ pub fn judge(card: Card, ratios: [Ratio], findings: [Finding]) -> Verdict {
     }
   }
 
-  if last_confirmation(card, findings) is some(at) {
-    proof groups_share_failures(findings, at, card)
+  if finding.last_confirmation(card, findings) is some(at) {
+    proof finding.groups_share_failures(findings, at, card)
     return :worked(at)
   }
 
-  if last_refutation(card, findings) is some(at) { return :failed(at) }
-  proof unsettled_is_uncooked(findings, card)
-  if last_hold(card.version, ratios, findings) is some(at) { return :held_back(at) }
+  if finding.last_refutation(card, findings) is some(at) { return :failed(at) }
+  proof finding.unsettled_is_uncooked(findings, card)
+  if finding.last_hold(card.version, ratios, findings) is some(at) { return :held_back(at) }
 
   nearest = nearest_success(card, ratios, findings)
   if leeway.first_large(card, ratios) is not none { return :large(nearest) }
@@ -103,50 +100,8 @@ pub fn judge(card: Card, ratios: [Ratio], findings: [Finding]) -> Verdict {
   tested = findings[at].card
   if carryover.move_since(tested, card, ratios) is some(move) { return :moved(at, move) }
   if excess(card, tested, ratios) > 0 { return :drifted(at) }
-  failure = last_pin(tested, findings[at].started, card, findings) else return :covered(at)
+  failure = pin_in_the_way(tested, findings[at].started, card, findings) else return :covered(at)
   :pinned(at, failure)
-}
-
-fn last_confirmation(card: Card, findings: [Finding]) -> Size? {
-  claim if result is some(at) { confirms(findings, at, card) }
-  claim every other in 0..findings.size {
-    if confirms(findings, other, card) { result is some(at) and other <= at }
-  }
-
-  findings.find_last_where(it => {
-    it.has_worked
-      and has_same_amounts_by_name(it.card, card)
-      and not is_overturned(it.card, it.started, findings)
-  })
-}
-
-fn last_refutation(card: Card, findings: [Finding]) -> Size? {
-  claim if result is some(at) { refutes(findings, at, card) }
-  claim every other in 0..findings.size {
-    if refutes(findings, other, card) { result is some(at) and other <= at }
-  }
-
-  findings.find_last_where(it => not it.has_worked and has_same_amounts_by_name(it.card, card))
-}
-
-fn last_hold(version: Version, ratios: [Ratio], findings: [Finding]) -> Size? {
-  claim if result is some(at) { holds_back(findings, at, version, ratios) }
-  claim if result is none {
-    every at in 0..findings.size { not holds_back(findings, at, version, ratios) }
-  }
-
-  successes = findings.filter(it => {
-    it.has_worked
-      and it.card.version == version
-      and leeway.first_large(it.card, ratios) is none
-      and not is_overturned(it.card, it.started, findings)
-  })
-
-  findings.find_last_where(it => {
-    not it.has_worked
-      and it.card.version == version
-      and not successes.any(success => it.reported < success.started)
-  })
 }
 
 // Returns its position. One that covers the card comes first, then one that would if it weren't
@@ -157,26 +112,26 @@ fn nearest_success(card: Card, ratios: [Ratio], findings: [Finding]) -> Size? {
     if can_compare(findings, at, card, ratios) and is_near_enough(card, findings[at].card, ratios) {
       result is some(nearest)
         and is_near_enough(card, findings[nearest].card, ratios)
-        and (is_pinned(findings, at, card) or not is_pinned(findings, nearest, card))
+        and (is_stopped_by_pin(findings, at, card)
+          or not is_stopped_by_pin(findings, nearest, card))
     }
   }
 
   var nearest: (Size, (Bool, Bool, Int))? = none
-  for at, finding in findings {
+  for at, it in findings {
     invariant if nearest is some((best, rank)) {
       can_compare(findings, best, card, ratios)
         and rank.0 != is_near_enough(card, findings[best].card, ratios)
-        and rank.1 == (not rank.0 and is_pinned(findings, best, card))
+        and rank.1 == (not rank.0 and is_stopped_by_pin(findings, best, card))
     }
 
     if not can_vouch(findings, at, card, ratios) { continue }
-    over = excess(card, finding.card, ratios)
-    falls_short = over > 0 or carryover.move_since(finding.card, card, ratios) is not none
+    over = excess(card, it.card, ratios)
+    falls_short = over > 0 or carryover.move_since(it.card, card, ratios) is not none
 
     // Looking for a pin is slow, so that's left until it could matter.
     if nearest is some((_, least)) and least <= (falls_short, false, over) { continue }
-    has_pin =
-      not falls_short and last_pin(finding.card, finding.started, card, findings) is not none
+    has_pin = not falls_short and pin_in_the_way(it.card, it.started, card, findings) is not none
     if nearest is some((_, least)) and least <= (falls_short, has_pin, over) { continue }
     nearest = (at, (falls_short, has_pin, over))
   }
@@ -192,7 +147,7 @@ spec fn is_near_enough(card: Card, tested: Card, ratios: [Ratio]) -> Bool {
 pub spec fn releases(findings: [Finding], at: Int, card: Card, ratios: [Ratio]) -> Bool {
   still_stands(findings, at)
     and supports(findings[at].card, card, ratios)
-    and (reads_the_same(findings[at].card, card) or not is_pinned(findings, at, card))
+    and (reads_the_same(findings[at].card, card) or not is_stopped_by_pin(findings, at, card))
 }
 
 // Whether a success with the amounts on `tested` would be enough for `card`, if nothing had failed.
@@ -202,52 +157,6 @@ pub spec fn supports(tested: Card, card: Card, ratios: [Ratio]) -> Bool {
     or (are_small
       and carryover.carries_over(tested, card, ratios)
       and is_near(card, tested, ratios))
-}
-
-// It worked, and it was started after every failure of its amounts had been reported.
-pub spec fn still_stands(findings: [Finding], at: Int) -> Bool {
-  0 <= at < findings.size and findings[at].has_worked and every other in findings {
-    if not other.has_worked and reads_the_same(other.card, findings[at].card) {
-      other.reported < findings[at].started
-    }
-  }
-}
-
-// A failure has pinned this test to its own grams per serving, and `card` has others.
-pub spec fn is_pinned(findings: [Finding], at: Int, card: Card) -> Bool {
-  0 <= at < findings.size
-    and differs_per_serving(findings[at].card, card)
-    and any other in findings { pins(other, findings[at].card, findings[at].started) }
-}
-
-// It failed with other grams per serving than `tested`, and was reported after that test began.
-pub spec fn pins(other: Finding, tested: Card, started: Str) -> Bool {
-  not other.has_worked and other.reported >= started and differs_per_serving(tested, other.card)
-}
-
-// It's a success with the amounts on `card`, and it still stands.
-pub spec fn confirms(findings: [Finding], at: Int, card: Card) -> Bool {
-  still_stands(findings, at) and reads_the_same(findings[at].card, card)
-}
-
-// It's a failure with the amounts on `card`.
-pub spec fn refutes(findings: [Finding], at: Int, card: Card) -> Bool {
-  0 <= at < findings.size
-    and not findings[at].has_worked
-    and reads_the_same(findings[at].card, card)
-}
-
-// It's a failure of this version, and no success of it that was started since then still stands,
-// apart from any with a large adjustment.
-pub spec fn holds_back(findings: [Finding], at: Int, version: Version, ratios: [Ratio]) -> Bool {
-  is_its_failure =
-    0 <= at < findings.size and not findings[at].has_worked and findings[at].card.version == version
-  is_its_failure and not any other, retest in findings {
-    retest.card.version == version
-      and findings[at].reported < retest.started
-      and still_stands(findings, other)
-      and not has_large(retest.card, ratios)
-  }
 }
 
 spec fn is_near(card: Card, tested: Card, ratios: [Ratio]) -> Bool {
@@ -281,60 +190,18 @@ pub fn can_vouch(findings: [Finding], at: Size, card: Card, ratios: [Ratio]) -> 
   findings[at].has_worked
     and carryover.change_since(findings[at].card, card) is none
     and leeway.first_large(findings[at].card, ratios) is none
-    and not is_overturned(findings[at].card, findings[at].started, findings)
+    and not finding.is_overturned(findings[at].card, findings[at].started, findings)
 }
 
-// Whether a failure of these amounts has been reported since the test with the id `started` began.
-// That test then releases nothing, whenever it's reported.
-pub fn is_overturned(card: Card, started: Str, findings: [Finding]) -> Bool {
-  claim every at, it in findings {
-    if it.has_worked and it.card == card and it.started == started {
-      result != still_stands(findings, at)
-    }
-  }
-
-  findings.any(
-    it => not it.has_worked and it.reported >= started and has_same_amounts_by_name(it.card, card)
-  )
+spec fn is_stopped_by_pin(findings: [Finding], at: Int, card: Card) -> Bool {
+  0 <= at < findings.size
+    and differs_per_serving(findings[at].card, card)
+    and is_pinned(findings[at].card, findings[at].started, findings)
 }
 
-// Returns the position of the latest failure that has pinned the test with the id `started` to its
-// own grams per serving, if `card` has others. That test then can't cover it.
-pub fn last_pin(tested: Card, started: Str, card: Card, findings: [Finding]) -> Size? {
-  claim if result is some(at) { at < findings.size and pins(findings[at], tested, started) }
-  claim (result is not none)
-    == (differs_per_serving(tested, card) and any it in findings { pins(it, tested, started) })
-
+// Returns the position of the failure that has pinned a test, if `card` has other grams per
+// serving.
+pub fn pin_in_the_way(tested: Card, started: Str, card: Card, findings: [Finding]) -> Size? {
   if not matching.has_other_grams_per_serving(tested, card) { return none }
-  for at, it in reverse findings {
-    if it.has_worked or it.reported < started { continue }
-    if matching.has_other_grams_per_serving(tested, it.card) { return at }
-  }
-
-  none
-}
-
-// Whether that test began too early to lift a failure, either of these amounts or of their version.
-pub fn is_too_early(card: Card, started: Str, findings: [Finding]) -> Bool {
-  is_overturned(card, started, findings) or findings.any(it => {
-    not it.has_worked and it.reported >= started and it.card.version == card.version
-  })
-}
-
-proof fn groups_share_failures(findings: [Finding], at: Int, card: Card) {
-  require 0 <= at < findings.size
-  claim if reads_the_same(findings[at].card, card) {
-    every other in findings {
-      reads_the_same(other.card, findings[at].card) == reads_the_same(other.card, card)
-    }
-  }
-}
-
-// A success can only have fallen to a failure of the same amounts.
-proof fn unsettled_is_uncooked(findings: [Finding], card: Card) {
-  require every at in 0..findings.size {
-    not confirms(findings, at, card) and not refutes(findings, at, card)
-  }
-
-  claim every finding in findings { not reads_the_same(finding.card, card) }
+  finding.last_pin(tested, started, findings)
 }
