@@ -138,6 +138,7 @@ pub fn move_since(tested: Card, current: Card, ratios: [Ratio]) -> Move? {
   for line in current.lines {
     earlier = line_by_row(line, tested) else continue
     distance = drift.between(per_serving(line, current), per_serving(earlier, tested))
+    if distance == 0 { continue }  // Most haven't moved, and a margin is slow to find.
     margin = margin_of(line.ingredient.id, ratios)
     if distance.abs() > (margin?.units else 0) {
       return Move { name: line.ingredient.name, distance, margin }

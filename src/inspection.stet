@@ -11,6 +11,7 @@ import ./access
 import ./account
 import ./card { Card }
 import ./carryover
+import ./cover { Comparison }
 import ./drift { Drift, Proportion }
 import ./finding
 import ./folder { Filed, Folder, Judged }
@@ -126,10 +127,11 @@ fn switch_in_the_way(folder: Folder, waiting: Judged) -> (Size, Text)? {
   for at, it in reverse findings {
     if not it.has_worked { continue }
     name = carryover.first_switched(it.card, card) else continue
-    if finding.is_overturned(it.card, it.started, findings) { continue }
-    is_near_enough = verdict.excess(card, it.card, ratios) <= 0
-      and carryover.move_since(it.card, card, ratios) is none
-    if is_near_enough or waiting.verdict is :untested { return (at, name) }
+    match Comparison(findings, at, card, ratios).first_obstacle([:overturned, :moved, :drifted]) {
+      none => return (at, name)
+      some(:moved(_) | :drifted) if waiting.verdict is :untested => return (at, name)
+      else => {}
+    }
   }
 
   none

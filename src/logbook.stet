@@ -8,12 +8,12 @@ import ./access
 import ./account
 import ./card { Card }
 import ./carryover
+import ./cover { Comparison }
 import ./finding { Finding }
 import ./folder { Filed, Folder }
 import ./leeway
 import ./matching
 import ./state { State, inside }
-import ./verdict
 
 // `outcome` is none while it's being cooked, and `at` is then when that began. `caveat` says what
 // limits what the test counts for.
@@ -99,8 +99,9 @@ fn changes_since(filed: Filed, folder: Folder, findings: [Finding]) -> Text? {
     return "{why} So this test can't cover any other amounts."
   }
 
-  if filed.trial.report?.outcome != :failed
-      and verdict.pin_in_the_way(tested, filed.id, current, findings) is not none {
+  ratios = folder.entry.recipe.ratios
+  comparison = Comparison { tested, started: filed.id, card: current, ratios, findings }
+  if filed.trial.report?.outcome != :failed and comparison.first_obstacle([:pinned]) is not none {
     return "Other grams per serving have failed since this test was started. So it covers no other amounts until the recipe has its grams per serving again."
   }
 

@@ -1,10 +1,10 @@
 // Suggests a few tests that would release every version that's waiting for one, if they all worked.
 import ../share/recipe { Recipe }
 import ./card { Card }
+import ./cover
 import ./folder { Folder, Judged }
 import ./leeway
 import ./matching
-import ./verdict
 
 // `releases` counts the version itself, and none that an earlier step covers.
 pub data Step { card: Card, releases: Int }
@@ -39,5 +39,5 @@ fn would_release(tested: Card, waiting: Judged, recipe: Recipe) -> Bool {
     return matching.has_same_amounts_by_name(tested, waiting.card)
   }
 
-  verdict.excess(waiting.card, tested, recipe.ratios) <= 0
+  cover.excess(waiting.card, tested, recipe.ratios) <= 0
 }

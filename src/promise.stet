@@ -6,11 +6,11 @@ import ../share/version { Outcome, Version }
 import ./adjustment { Adjustment, card_with }
 import ./card { Card }
 import ./carryover { carries_over }
+import ./cover { supports }
 import ./finding { Finding }
 import ./folder { Filed }
 import ./leeway { has_large }
 import ./matching { differs_per_serving, reads_the_same }
-import ./verdict { supports }
 
 // Readers get a card just when this is true of it.
 pub spec fn is_deserved(card: Card, ratios: [Ratio], tests: [Filed]) -> Bool {
@@ -281,7 +281,7 @@ pub proof fn support_agrees(
 ) {
   require are_the_reported(reported, tests) and are_findings_of(findings, reported)
   claim is_supported(card, ratios, tests)
-    == any at in 0..findings.size { verdict.releases(findings, at, card, ratios) }
+    == any at in 0..findings.size { cover.releases(findings, at, card, ratios) }
 }
 
 pub proof fn own_tests_agree(card: Card, findings: [Finding], reported: [Filed], tests: [Filed]) {

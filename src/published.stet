@@ -2,10 +2,10 @@
 import ../share/printed { Printed, amount_named }
 import ../share/recipe { Yield }
 import ../share/version { Version }
+import ./cover
 import ./folder { Folder }
 import ./leeway { has_large }
 import ./promise
-import ./verdict
 
 // `was_cooked` is false for a version that's covered by a test of other amounts.
 pub data Edition { version: Version, yield_text: Text, lines: List<Printed>, was_cooked: Bool }
@@ -103,7 +103,7 @@ pub fn of(folder: Folder, author: Text) -> Published? {
       card = folder.card(edition.version)
       any filed in folder.trials {
         filed.trial.report?.outcome == :worked
-          and verdict.supports(filed.trial.sheet.card, card, folder.entry.recipe.ratios)
+          and cover.supports(filed.trial.sheet.card, card, folder.entry.recipe.ratios)
           and promise.counts_the_same_foods(filed.trial.sheet.card, card)
       }
     }
@@ -147,7 +147,7 @@ pub fn of(folder: Folder, author: Text) -> Published? {
         (tested, ratios) = (filed.trial.sheet.card, folder.entry.recipe.ratios)
         filed.trial.report?.outcome == :worked
           and not has_large(tested, ratios)
-          and verdict.supports(tested, folder.card(edition.version), ratios)
+          and cover.supports(tested, folder.card(edition.version), ratios)
       }
     }
   }

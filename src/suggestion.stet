@@ -5,7 +5,7 @@ import ../share/line { Line, weigh }
 import ../share/recipe { Ratio }
 import ./adjustment
 import ./card { Card }
-import ./carryover
+import ./cover { Comparison }
 import ./drift { Drift, Proportion }
 import ./finding { Finding }
 import ./folder { Judged }
@@ -62,14 +62,13 @@ fn roomiest_cover(card: Card, ratios: [Ratio], findings: [Finding]) -> Tweak? {
   failed =
     findings.filter_map(it => if it.has_worked { none } else { only_difference(card, it.card) })
   ours = ratios.map(ratio => drift.on_card(ratio, card))
+
+  // Drift is the only obstacle that an adjustment can mend.
+  checks = cover.checks_apart_from([:drifted])
   var candidates = List<Candidate>()
   for index, success in findings {
-    if not verdict.can_vouch(findings, index, card, ratios) { continue }
-    if carryover.move_since(success.card, card, ratios) is not none { continue }
-    if verdict.pin_in_the_way(success.card, success.started, card, findings) is not none {
-      continue
-    }
-
+    if not success.has_worked { continue }
+    if Comparison(findings, index, card, ratios).first_obstacle(checks) is not none { continue }
     theirs = ratios.map(ratio => drift.on_card(ratio, success.card))
     for at, line in card.lines {
       dials = List.filled_by(ratios.size, n => Dial(line, ratios[n], ours[n], theirs[n]))

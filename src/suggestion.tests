@@ -13,8 +13,8 @@ fn suggest(card: Card, ratios: [Ratio], findings: [Finding]) -> Judged? {
 // In the tightest ratio, from the success that releases the card.
 fn room(card: Card, ratios: [Ratio], findings: [Finding]) -> Int? {
   match verdict.judge(card, ratios, findings) {
-    :worked(_) => -verdict.excess(card, card, ratios)
-    :covered(at) => -verdict.excess(card, findings[at].card, ratios)
+    :worked(_) => -cover.excess(card, card, ratios)
+    :covered(at) => -cover.excess(card, findings[at].card, ratios)
     else => none
   }
 }

@@ -3,22 +3,22 @@ import ../share/recipe { Ratio }
 import ../share/version { Status, Version }
 import ./card { Card }
 import ./carryover { Move }
-import ./drift
-import ./finding { Finding, confirms, holds_back, is_pinned, pins, refutes, still_stands }
+import ./cover { Comparison, can_compare, is_near_enough, is_stopped_by_pin, releases, supports }
+import ./finding { Finding, confirms, holds_back, pins, refutes, still_stands }
 import ./leeway { has_large }
-import ./matching { differs_per_serving, has_same_amounts_by_name, reads_the_same }
+import ./matching { reads_the_same }
 
-// Each case but the last has the position of the finding that it rests on.
+// Each `success` and `failure` is a position in the list of findings.
 pub type Verdict =
-  | worked(Size)  // These very amounts were cooked.
-  | failed(Size)
-  | held_back(Size)     // This version failed with other amounts, and waits for a test of its own.
-  | covered(Size)       // Every ratio is within tolerance of this success.
-  | drifted(Size)       // This is the nearest success, and it isn't near enough.
-  | moved(Size, Move)   // This is the nearest success, and the recipe has moved away from it.
-  | pinned(Size, Size)  // This success is near enough, but that failure has pinned it.
-  | large(Size?)        // It has a large adjustment. This is the nearest success, if any.
-  | untested
+  | worked(success: Size)                 // These very amounts have worked.
+  | failed(failure: Size)                 // These very amounts have failed.
+  | held_back(failure: Size)              // This version has failed with other amounts.
+  | large(nearest_success: Size?)         // It has a large adjustment, so nothing can cover it.
+  | covered(success: Size)                // Nothing keeps this success from covering it.
+  | pinned(success: Size, failure: Size)  // Only that failure does.
+  | moved(success: Size, move: Move)      // The recipe has moved away from the nearest success.
+  | drifted(success: Size)                // A ratio is too far from the nearest success's.
+  | untested                              // No success can be compared with it.
 
 pub fn Verdict.is_released(self) -> Bool { self is :worked(_) | :covered(_) }
 
@@ -95,113 +95,94 @@ pub fn judge(card: Card, ratios: [Ratio], findings: [Finding]) -> Verdict {
   if finding.last_hold(card.version, ratios, findings) is some(at) { return :held_back(at) }
 
   nearest = nearest_success(card, ratios, findings)
-  if leeway.first_large(card, ratios) is not none { return :large(nearest) }
-  at = nearest else return :untested
-  tested = findings[at].card
-  if carryover.move_since(tested, card, ratios) is some(move) { return :moved(at, move) }
-  if excess(card, tested, ratios) > 0 { return :drifted(at) }
-  failure = pin_in_the_way(tested, findings[at].started, card, findings) else return :covered(at)
-  :pinned(at, failure)
+  if leeway.first_large(card, ratios) is not none { return :large(nearest?.at) }
+  nearest?.verdict else :untested
 }
 
-// Returns its position. One that covers the card comes first, then one that would if it weren't
-// pinned, and then it goes by their ratios. Of two that are as near, it's the earlier.
-fn nearest_success(card: Card, ratios: [Ratio], findings: [Finding]) -> Size? {
-  claim if result is some(at) { can_compare(findings, at, card, ratios) }
+// ## The nearest success
+
+// `verdict` is the one that the success at this position would give by itself.
+data Nearest { at: Size, verdict: Verdict, rank: Rank }
+
+// Less is nearer. So one that covers the card comes first, then one that would if it weren't
+// pinned, and then the rest. Those that are alike in that go by their worst ratios.
+data Rank { is_too_far: Bool, is_pinned: Bool, excess: Int }
+
+Rank is Ordered
+
+// Of two that are as near, it's the earlier.
+fn nearest_success(card: Card, ratios: [Ratio], findings: [Finding]) -> Nearest? {
+  claim if result is some(found) { is_given_by(found.verdict, findings, found.at, card, ratios) }
   claim every at in 0..findings.size {
     if can_compare(findings, at, card, ratios) and is_near_enough(card, findings[at].card, ratios) {
-      result is some(nearest)
-        and is_near_enough(card, findings[nearest].card, ratios)
+      result is some(found)
+        and is_near_enough(card, findings[found.at].card, ratios)
         and (is_stopped_by_pin(findings, at, card)
-          or not is_stopped_by_pin(findings, nearest, card))
+          or not is_stopped_by_pin(findings, found.at, card))
     }
   }
 
-  var nearest: (Size, (Bool, Bool, Int))? = none
+  var nearest: Nearest? = none
   for at, it in findings {
-    invariant if nearest is some((best, rank)) {
-      can_compare(findings, best, card, ratios)
-        and rank.0 != is_near_enough(card, findings[best].card, ratios)
-        and rank.1 == (not rank.0 and is_stopped_by_pin(findings, best, card))
+    invariant if nearest is some(best) {
+      is_given_by(best.verdict, findings, best.at, card, ratios)
+        and best.rank.is_too_far == (best.verdict is :moved(_, _) | :drifted(_))
+        and best.rank.is_pinned == (best.verdict is :pinned(_, _))
     }
 
-    if not can_vouch(findings, at, card, ratios) { continue }
-    over = excess(card, it.card, ratios)
-    falls_short = over > 0 or carryover.move_since(it.card, card, ratios) is not none
+    if not cover.can_vouch(findings, at, card, ratios) { continue }
+    excess = cover.excess(card, it.card, ratios)
 
-    // Looking for a pin is slow, so that's left until it could matter.
-    if nearest is some((_, least)) and least <= (falls_short, false, over) { continue }
-    has_pin = not falls_short and pin_in_the_way(it.card, it.started, card, findings) is not none
-    if nearest is some((_, least)) and least <= (falls_short, has_pin, over) { continue }
-    nearest = (at, (falls_short, has_pin, over))
+    // The other checks are slow, so they're left out for one that couldn't come first anyway.
+    at_best = Rank { is_too_far: excess > 0, is_pinned: false, excess }
+    if nearest is some(best) and best.rank <= at_best { continue }
+    verdict = judge_by(findings, at, card, ratios)
+    rank = Rank {
+      is_too_far: verdict is :moved(_, _) | :drifted(_),
+      is_pinned: verdict is :pinned(_, _),
+      excess,
+    }
+
+    if nearest is some(best) and best.rank <= rank { continue }
+    nearest = Nearest { at, verdict, rank }
   }
 
-  nearest?.0
+  nearest
 }
 
-spec fn is_near_enough(card: Card, tested: Card, ratios: [Ratio]) -> Bool {
-  is_near(card, tested, ratios) and carryover.is_within_margins(tested, card, ratios)
-}
+// Judges the card by just this success.
+fn judge_by(findings: [Finding], at: Size, card: Card, ratios: [Ratio]) -> Verdict {
+  proved require can_compare(findings, at, card, ratios)
+  claim is_given_by(result, findings, at, card, ratios)
 
-// It's a success that's enough for readers to have `card`, unless that has a failure of its own.
-pub spec fn releases(findings: [Finding], at: Int, card: Card, ratios: [Ratio]) -> Bool {
-  still_stands(findings, at)
-    and supports(findings[at].card, card, ratios)
-    and (reads_the_same(findings[at].card, card) or not is_stopped_by_pin(findings, at, card))
-}
-
-// Whether a success with the amounts on `tested` would be enough for `card`, if nothing had failed.
-pub spec fn supports(tested: Card, card: Card, ratios: [Ratio]) -> Bool {
-  are_small = not has_large(tested, ratios) and not has_large(card, ratios)
-  reads_the_same(tested, card)
-    or (are_small
-      and carryover.carries_over(tested, card, ratios)
-      and is_near(card, tested, ratios))
-}
-
-spec fn is_near(card: Card, tested: Card, ratios: [Ratio]) -> Bool {
-  every ratio in ratios {
-    drift.is_near(drift.in_bowl(ratio, card), drift.in_bowl(ratio, tested), ratio.tolerance)
+  match Comparison(findings, at, card, ratios).first_obstacle(cover.to_cover) {
+    none => :covered(at)
+    some(:pinned(failure)) => :pinned(at, failure)
+    some(:moved(move)) => :moved(at, move)
+    some(:drifted) => :drifted(at)
+    else => panic("the other checks weren't asked for")
   }
 }
 
-// How far the worst ratio is past its tolerance, in tenths of a percent.
-pub fn excess(card: Card, tested: Card, ratios: [Ratio]) -> Int {
-  claim (result <= 0) == is_near(card, tested, ratios)
-
-  var worst = -1_000
-  for ratio in ratios {
-    moved = drift.between(drift.on_card(ratio, card), drift.on_card(ratio, tested))
-    worst = max(worst, moved.abs() - ratio.tolerance.units)
+// The verdict rests on the success at this position, and is true of it.
+spec fn is_given_by(
+  verdict: Verdict,
+  findings: [Finding],
+  at: Int,
+  card: Card,
+  ratios: [Ratio],
+) -> Bool {
+  if not can_compare(findings, at, card, ratios) { return false }
+  is_near = is_near_enough(card, findings[at].card, ratios)
+  is_stopped = is_stopped_by_pin(findings, at, card)
+  match verdict {
+    :covered(success) => success == at and is_near and not is_stopped
+    :pinned(success, failure) => success == at
+      and is_near
+      and is_stopped
+      and failure < findings.size
+      and pins(findings[failure], findings[at].card, findings[at].started)
+    :moved(success, _) | :drifted(success) => success == at and not is_near
+    else => false
   }
-
-  worst
-}
-
-spec fn can_compare(findings: [Finding], at: Int, card: Card, ratios: [Ratio]) -> Bool {
-  still_stands(findings, at)
-    and not has_large(findings[at].card, ratios)
-    and carryover.has_same_ingredients(findings[at].card, card)
-}
-
-pub fn can_vouch(findings: [Finding], at: Size, card: Card, ratios: [Ratio]) -> Bool {
-  claim result == can_compare(findings, at, card, ratios)
-
-  findings[at].has_worked
-    and carryover.change_since(findings[at].card, card) is none
-    and leeway.first_large(findings[at].card, ratios) is none
-    and not finding.is_overturned(findings[at].card, findings[at].started, findings)
-}
-
-spec fn is_stopped_by_pin(findings: [Finding], at: Int, card: Card) -> Bool {
-  0 <= at < findings.size
-    and differs_per_serving(findings[at].card, card)
-    and is_pinned(findings[at].card, findings[at].started, findings)
-}
-
-// Returns the position of the failure that has pinned a test, if `card` has other grams per
-// serving.
-pub fn pin_in_the_way(tested: Card, started: Str, card: Card, findings: [Finding]) -> Size? {
-  if not matching.has_other_grams_per_serving(tested, card) { return none }
-  finding.last_pin(tested, started, findings)
 }
