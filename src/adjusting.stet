@@ -7,8 +7,8 @@ import ../share/version { Status, Version }
 import ./access
 import ./adjustment { Adjustment, card_with }
 import ./card { Card, can_measure }
+import ./explanation
 import ./folder { Folder }
-import ./inspection
 import ./roles { Role }
 import ./state { Entry, State, inside }
 
@@ -102,7 +102,7 @@ export query forecast(
   check_offered(folder.entry, version)
   folder.entry.adjustments = adjustments_with(folder.entry, version, amounts)
   judged = folder.judged_version(version)
-  Forecast { status: judged.verdict.status(), reason: inspection.reason_for(db, folder, judged) }
+  Forecast { status: judged.verdict.status(), reason: explanation.reason(db, folder, judged) }
 }
 
 fn check_offered(entry: Entry, version: Version) {

@@ -1,8 +1,6 @@
 // Whether a test still speaks for a recipe that has been edited since. The cards need the same
 // ingredients, and each of those has to be within its margin of what the author had written then.
-import ../share/amount { tenths_text }
 import ../share/line { Line }
-import ../share/percent
 import ../share/recipe { Ratio, Tolerance, names_match }
 import ./card { Card }
 import ./drift { Drift, Exact, Proportion }
@@ -90,16 +88,6 @@ pub fn first_switched(tested: Card, current: Card) -> Text? {
   switched.ingredient.name
 }
 
-pub fn Change.text(self) -> Text {
-  match self {
-    :added(name) => "It was cooked without {name}."
-    :removed(name) => "It had {name}, which the recipe no longer does."
-    :reentered(name) => "{name} has since been entered as a new ingredient."
-    :switched(name) => "The author has since switched {name} between cups and whole pieces."
-    :reweighed(name) => "The weight of a cup or a piece of {name} has changed since."
-  }
-}
-
 // ## Margins
 
 // An ingredient that has moved past its margin, which is none if it's in no ratio.
@@ -154,10 +142,4 @@ fn per_serving(line: Line, card: Card) -> Proportion {
 
 pub fn margin_of(id: Int, ratios: [Ratio]) -> Tolerance? {
   ratios.filter(it => it.first.has(id) or it.second.has(id)).map(it => it.tolerance).min()
-}
-
-pub fn Move.text(self) -> Text {
-  margin = @margin else return "The amount of {@name} has changed since, and no ratio covers that."
-  moved = "{@name} has changed by {percent.signed(@distance)} a serving since"
-  "{moved}, which is past its margin of {tenths_text(margin.units)}%."
 }

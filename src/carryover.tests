@@ -52,8 +52,8 @@ test "an ingredient that's in no ratio has to stay as it was" {
 test "an ingredient may move either way by its smallest tolerance, as a share of what it was" {
   expect move_after(it => it.ingredients[0].grams = each(190, 210)) is none
   expect move_after(it => it.ingredients[2].grams = each(120, 180)) is none
-  expect move_after(it => it.ingredients[0].grams = 189.9)?.text()
-    == "Flour has changed by −5.1% a serving since, which is past its margin of 5%."
+  expect move_after(it => it.ingredients[0].grams = 189.9)
+    == Move { name: "Flour", distance: -51, margin: 5 }
 
   // That's still three eggs for 10, but it's what the author wrote that counts.
   expect move_after(it => {

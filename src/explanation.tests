@@ -105,3 +105,6 @@ test "a sheet gives its large adjustment first, and then says that the amounts h
       == "The adjustment to Granulated sugar is a large one, so a success counts only for these very amounts. It covers nothing else, and lifts no hold after a failure. {has_other_amounts}"
   })
 }
+
+expect move_text(Move { name: "Flour", distance: -51, margin: 5 })
+  == "Flour has changed by −5.1% a serving since, which is past its margin of 5%."

@@ -61,19 +61,6 @@ pub fn Folder.findings(self) -> List<Finding> {
   })
 }
 
-// The ids of the tests that have worked or may yet, but that began before a failure of their
-// amounts was reported.
-pub fn Folder.overturned(self) -> Set<Text> {
-  var ids = Set<Text>()
-  findings = @findings()
-  for filed in @trials {
-    if filed.trial.report?.outcome == :failed { continue }
-    if finding.is_overturned(filed.trial.sheet.card, filed.id, findings) { ids.add(filed.id) }
-  }
-
-  ids
-}
-
 // Every version as the recipe is now.
 pub fn Folder.judged(self) -> List<Judged> {
   claim result.map(it => it.card.version) == @versions()

@@ -13,8 +13,8 @@ import ./card { Card }
 import ./carryover
 import ./cover { Comparison }
 import ./drift { Drift, Proportion }
-import ./finding
-import ./folder { Filed, Folder, Judged }
+import ./explanation
+import ./folder { Folder, Judged }
 import ./leeway
 import ./state { State }
 import ./suggestion
@@ -77,17 +77,12 @@ export query get(user: User, db: State, id: Text, makes: Yield?, measure: Measur
   offered = if makes is some(it) and folder.entry.offers(it) { it } else { recipe.makes }
   found = folder.judged_version(Version { makes: offered, measure })
   card = found.card
-  tested = match found.verdict {
-    :covered(at) | :drifted(at) | :moved(at, _) | :pinned(at, _) | :large(some(at)) =>
-      some(folder.reported()[at].trial.sheet.card)
-    else => none
-  }
-
+  tested = found.verdict.compared_with().map(at => folder.reported()[at].trial.sheet.card)
   Inspection {
     card,
     label: card.version.text(recipe),
     status: found.verdict.status(),
-    reason: reason_for(db, folder, found),
+    reason: explanation.reason(db, folder, found),
     amounts: card.lines.map(line => amount_row(line, card, recipe.ratios)),
     gauges: recipe.ratios.map(ratio => gauge(ratio, recipe, card, tested)),
     suggested: if access.may_edit(user, folder) { suggest(folder, found) } else { none },
@@ -105,57 +100,6 @@ fn suggest(folder: Folder, waiting: Judged) -> Suggested? {
     status: found.verdict.status(),
     amounts: found.card.lines.map(it => it.amount),
   }
-}
-
-pub fn reason_for(db: State, folder: Folder, judged: Judged) -> Text {
-  why = explain(db, folder, judged.verdict)
-  if judged.verdict.status() is not :needs_test { return why }
-  if leeway.first_large(judged.card, folder.entry.recipe.ratios) is some(name) {
-    return "{why} The adjustment to {name} is a large one."
-  }
-
-  (at, name) = switch_in_the_way(folder, judged) else return why
-  since = test_text(db, folder.reported()[at])
-  "{why} The author has switched {name} between cups and whole pieces since {since}."
-}
-
-// Returns the position of the latest success that has had an ingredient switched since, and that
-// ingredient. If the desk has another reason to give, it has to be one that's otherwise near
-// enough.
-fn switch_in_the_way(folder: Folder, waiting: Judged) -> (Size, Text)? {
-  (card, ratios, findings) = (waiting.card, folder.entry.recipe.ratios, folder.findings())
-  for at, it in reverse findings {
-    if not it.has_worked { continue }
-    name = carryover.first_switched(it.card, card) else continue
-    match Comparison(findings, at, card, ratios).first_obstacle([:overturned, :moved, :drifted]) {
-      none => return (at, name)
-      some(:moved(_) | :drifted) if waiting.verdict is :untested => return (at, name)
-      else => {}
-    }
-  }
-
-  none
-}
-
-fn explain(db: State, folder: Folder, verdict: Verdict) -> Text {
-  reported = folder.reported()
-  match verdict {
-    :worked(at) => "{tester(db, reported[at])} cooked exactly these amounts, and they worked."
-    :failed(at) => "{tester(db, reported[at])} cooked exactly these amounts, and they didn't work."
-    :held_back(at) => "{test_text(db, reported[at])} failed, with other amounts. No other test can cover this version until it has been cooked again and has worked."
-    :covered(at) => "Every ratio is within tolerance of {test_text(db, reported[at])}."
-    :drifted(at) => "It's too far from the nearest success, {test_text(db, reported[at])}."
-    :moved(at, move) => "The nearest success is {test_text(db, reported[at])}. {move.text()}"
-    :pinned(_, at) => "{test_text(db, reported[at])} failed, with other grams per serving than the success that would cover this version. That success now only covers its own grams per serving."
-    :large(_) => "Only a test of exactly these amounts can release them."
-    :untested => "No successful test counts for these amounts yet."
-  }
-}
-
-fn tester(db: State, filed: Filed) -> Text { account.name_of(db, filed.tester_id) }
-
-fn test_text(db: State, filed: Filed) -> Text {
-  "{tester(db, filed)}'s test of {filed.trial.sheet.label}"
 }
 
 fn amount_row(line: Line, card: Card, ratios: [Ratio]) -> AmountRow {

@@ -2,14 +2,13 @@
 import fields
 import server/backend { User }
 import ../share/printed { Printed }
-import ../share/recipe { Ratio }
 import ../share/version { Outcome }
 import ./access
 import ./account
 import ./card { Card }
 import ./carryover
 import ./cover { Comparison }
-import ./finding { Finding }
+import ./explanation
 import ./folder { Filed, Folder }
 import ./leeway
 import ./matching
@@ -65,7 +64,7 @@ export query sheet(user: User, db: State, id: Text) -> TestSheet {
 
 // Describes some of a recipe's tests.
 pub fn describe(db: State, folder: Folder, tests: [Filed]) -> List<Logged> {
-  (overturned, findings) = (folder.overturned(), folder.findings())
+  findings = folder.findings()
   tests.map(filed => Logged {
     id: filed.id,
     title: filed.trial.sheet.title,
@@ -75,41 +74,6 @@ pub fn describe(db: State, folder: Folder, tests: [Filed]) -> List<Logged> {
     outcome: filed.trial.report?.outcome,
     notes: filed.trial.report?.notes else "",
     at: filed.trial.report?.at else filed.trial.started,
-    caveat: caveat(folder, filed, findings, is_overturned: overturned.has(filed.id)),
+    caveat: explanation.caveat(folder, filed, findings),
   })
-}
-
-fn caveat(folder: Folder, filed: Filed, findings: [Finding], is_overturned: Bool) -> Text? {
-  if is_overturned {
-    return "These amounts were reported to have failed after this test was started. So it releases nothing, and can't undo that failure. A new test can."
-  }
-
-  tested = filed.trial.sheet.card
-  since = changes_since(filed, folder, findings)
-  if filed.trial.report?.outcome == :failed { return since }
-  name = leeway.first_large(tested, folder.entry.recipe.ratios) else return since
-  large = "The adjustment to {name} is a large one, so a success counts only for these very amounts. It covers nothing else, and lifts no hold after a failure."
-  if since is some(more) { "{large} {more}" } else { large }
-}
-
-fn changes_since(filed: Filed, folder: Folder, findings: [Finding]) -> Text? {
-  tested = filed.trial.sheet.card
-  current = folder.card(tested.version)
-  if obstacle(tested, current, folder.entry.recipe.ratios) is some(why) {
-    return "{why} So this test can't cover any other amounts."
-  }
-
-  ratios = folder.entry.recipe.ratios
-  comparison = Comparison { tested, started: filed.id, card: current, ratios, findings }
-  if filed.trial.report?.outcome != :failed and comparison.first_obstacle([:pinned]) is not none {
-    return "Other grams per serving have failed since this test was started. So it covers no other amounts until the recipe has its grams per serving again."
-  }
-
-  if matching.has_same_amounts_by_name(tested, current) { return none }
-  "The author has changed the amounts since. This test counts for the ones on its sheet."
-}
-
-fn obstacle(tested: Card, current: Card, ratios: [Ratio]) -> Text? {
-  if carryover.change_since(tested, current) is some(change) { return change.text() }
-  carryover.move_since(tested, current, ratios).map(move => move.text())
 }

@@ -30,6 +30,15 @@ pub table Verdict.status(self) -> Status {
   :large(_) or :untested => :needs_test
 }
 
+// The position of the success that the card's ratios were measured from, if it had other amounts.
+pub fn Verdict.compared_with(self) -> Size? {
+  match self {
+    :covered(at) | :pinned(at, _) | :moved(at, _) | :drifted(at) => at
+    :large(nearest) => nearest
+    :worked(_) | :failed(_) | :held_back(_) | :untested => none
+  }
+}
+
 pub fn judge(card: Card, ratios: [Ratio], findings: [Finding]) -> Verdict {
   // What's released rests on a success that still stands.
   claim if result is :worked(at) | :covered(at) { releases(findings, at, card, ratios) }
