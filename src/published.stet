@@ -2,7 +2,7 @@
 import ../share/printed { Printed, amount_named }
 import ../share/recipe { Yield }
 import ../share/version { Version }
-import ./cover
+import ./consequences
 import ./folder { Folder }
 import ./leeway { has_large }
 import ./promise
@@ -65,92 +65,22 @@ spec fn Edition.is_true_to(self, folder: Folder) -> Bool {
 
 // Returns none unless there's a version for readers.
 pub fn of(folder: Folder, author: Text) -> Published? {
+  // Readers get just what the rule in promise.stet says.
   claim if result is some(found) { found.is_true_to(folder, author) }
   claim if result is none {
     every version: Version { not folder.has_earned_release(version) }
   }
 
-  // Nobody is handed amounts that failed, unless a test that was started after that report has
-  // made them work.
-  claim if result is some(found) {
-    every edition in found.editions {
-      promise.is_retested(folder.card(edition.version), folder.trials)
-    }
-  }
-
-  // Nobody is handed uncooked amounts of a version that failed, until a new test of it has worked.
-  claim if result is some(found) {
-    every edition in found.editions {
-      edition.was_cooked
-        or promise.is_version_retested(edition.version, folder.entry.recipe.ratios, folder.trials)
-    }
-  }
-
-  // Nobody is handed a list of ingredients that no tester has made work.
-  claim if result is some(found) {
-    every edition in found.editions {
-      card = folder.card(edition.version)
-      any filed in folder.trials {
-        filed.trial.report?.outcome == :worked
-          and promise.has_same_foods(filed.trial.sheet.card, card)
-      }
-    }
-  }
-
-  // Nobody is told to count what was weighed or spooned in the test behind it, or the reverse.
-  claim if result is some(found) {
-    every edition in found.editions {
-      card = folder.card(edition.version)
-      any filed in folder.trials {
-        filed.trial.report?.outcome == :worked
-          and cover.supports(filed.trial.sheet.card, card, folder.entry.recipe.ratios)
-          and promise.counts_the_same_foods(filed.trial.sheet.card, card)
-      }
-    }
-  }
-
-  // Nobody is handed uncooked amounts of a recipe that has moved away from all of its successes.
-  claim if result is some(found) {
-    every edition in found.editions {
-      edition.was_cooked or any filed in folder.trials {
-        filed.trial.report?.outcome == :worked
-          and promise.has_stayed_near(folder.entry.recipe, filed.trial.sheet.card)
-      }
-    }
-  }
-
-  // Nobody is handed uncooked amounts of an edit, on the strength of a success that began before
-  // edited amounts failed.
-  claim if result is some(found) {
-    every edition in found.editions {
-      edition.was_cooked
-        or promise.outlasts_failed_edits(
-          folder.card(edition.version),
-          folder.entry.recipe,
-          folder.trials,
-        )
-    }
-  }
-
-  // Nobody is handed a large adjustment, unless a tester has made exactly those amounts work.
-  claim if result is some(found) {
-    every edition in found.editions {
-      card = folder.card(edition.version)
-      promise.was_cooked(card, folder.trials) or not has_large(card, folder.entry.recipe.ratios)
-    }
-  }
-
-  // Nobody is handed uncooked amounts on the strength of a test that had a large adjustment.
-  claim if result is some(found) {
-    every edition in found.editions {
-      edition.was_cooked or any filed in folder.trials {
-        (tested, ratios) = (filed.trial.sheet.card, folder.entry.recipe.ratios)
-        filed.trial.report?.outcome == :worked
-          and not has_large(tested, ratios)
-          and cover.supports(tested, folder.card(edition.version), ratios)
-      }
-    }
-  }
+  // These add nothing to the rule, but would catch a mistake in it.
+  spec given = result?.editions else []
+  claim every it in given { consequences.heeds_failed_amounts(it, folder) }
+  claim every it in given { consequences.heeds_failed_version(it, folder) }
+  claim every it in given { consequences.has_tested_foods(it, folder) }
+  claim every it in given { consequences.is_counted_as_tested(it, folder) }
+  claim every it in given { consequences.is_near_a_success(it, folder) }
+  claim every it in given { consequences.survives_failed_edits(it, folder) }
+  claim every it in given { consequences.is_small_or_cooked(it, folder) }
+  claim every it in given { consequences.rests_on_no_large_adjustment(it, folder) }
 
   recipe = folder.entry.recipe
   editions = folder.released().map(it => Edition {
