@@ -124,16 +124,22 @@ pub fn move_since(tested: Card, current: Card, ratios: [Ratio]) -> Move? {
   }
 
   for line in current.lines {
-    earlier = line_by_row(line, tested) else continue
-    distance = drift.between(per_serving(line, current), per_serving(earlier, tested))
-    if distance == 0 { continue }  // Most haven't moved, and a margin is slow to find.
-    margin = margin_of(line.ingredient.id, ratios)
-    if distance.abs() > (margin?.units else 0) {
-      return Move { name: line.ingredient.name, distance, margin }
-    }
+    if move_of(line, tested, current, ratios) is some(move) { return move }
   }
 
   none
+}
+
+fn move_of(line: Line, tested: Card, current: Card, ratios: [Ratio]) -> Move? {
+  claim (result is none) == is_within_margin(line, tested, current, ratios)
+  claim if result is some(found) { found.name == line.ingredient.name }
+
+  earlier = try line_by_row(line, tested)
+  distance = drift.between(per_serving(line, current), per_serving(earlier, tested))
+  if distance == 0 { return none }  // Most haven't moved, and a margin is slow to find.
+  margin = margin_of(line.ingredient.id, ratios)
+  if distance.abs() <= (margin?.units else 0) { return none }
+  Move { name: line.ingredient.name, distance, margin }
 }
 
 fn per_serving(line: Line, card: Card) -> Proportion {

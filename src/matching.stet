@@ -47,6 +47,8 @@ fn match_by_name(a: Line, b: Line) -> Bool { is_same_name(a.ingredient.name, b.i
 pub fn line_by_row(wanted: Line, card: Card) -> read Line? {
   from card
 
+  claim result == card.lines.first_where(line => is_same_row(line, wanted))
+
   card.lines.first_where(line => match_by_row(line, wanted))
 }
 

@@ -169,7 +169,10 @@ fn judge_by(findings: [Finding], at: Size, card: Card, ratios: [Ratio]) -> Verdi
     some(:pinned(failure)) => :pinned(at, failure)
     some(:moved(move)) => :moved(at, move)
     some(:drifted) => :drifted(at)
-    else => panic("the other checks weren't asked for")
+    else => {
+      prove false  // So the claims about a verdict don't hold just because this gives up.
+      panic("the other checks weren't asked for")
+    }
   }
 }
 
