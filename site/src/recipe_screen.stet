@@ -1,7 +1,6 @@
 // A recipe as a reader gets it. The address says which version is chosen.
 import icons { Icon }
 import router
-import ../../share/printed { Printed }
 import ../../share/recipe { Yield }
 import ../../share/version { Measure, Version }
 import ../../src/cookbook
@@ -9,7 +8,7 @@ import ../../src/published { Edition, Published }
 import ./addresses
 import ./layout { Shell }
 import ./recipe_body { RecipeBody }
-import ./shown { Listing }
+import ./ticks { Reading, Row }
 
 view RecipeScreen(
   id: Text,
@@ -55,16 +54,13 @@ view RecipeScreen(
 }
 
 view EditionBody(id: Text, edition: Edition, other: Edition?, method: Str) {
-  live others = other?.lines else []
-  live listing = Listing(id, edition.version, edition.lines)
+  live reading = Reading(id, edition, other)
+  live rows = ticks.rows_for_reader(@reading, edition.lines, other?.lines else [])
 
-  // Someone may be cooking from the brackets, so what they said still matters once they're gone.
-  live last_other = other.map(it => Listing(id, it.version, it.lines))
-    else shown.last(id, edition.version.in_other_measure())
-
-  live other_changes = edition.lines.map(line => {
-    if @last_other is some(last) { shown.count_changes(last, line.name) } else { 0 }
-  })
+  task remember {
+    restart on @reading
+    ticks.remember(@reading)
+  }
 
   <p class="assurance">
     <Icon name={icons.badge_check}/>
@@ -77,23 +73,17 @@ view EditionBody(id: Text, edition: Edition, other: Edition?, method: Str) {
       }
     </span>
   </p>
-  <ChangeWarning listings={if @last_other is some(last) { [@listing, last] } else { [@listing] }}/>
-  if other is none and @last_other is some(last) {
+  if ticks.needs_warning(@reading) { <ChangeWarning on.dismiss={ticks.dismiss_warning(@reading)}/> }
+  if other is none and @reading.has_had_brackets() {
     <p class="alert warning screen-only" role="status">
-      "The amounts in {last.version.measure.name} aren't available right now."
+      "The amounts in {edition.version.in_other_measure().measure.name} aren't available right now."
     </p>
   }
-  <RecipeBody
-    lines={edition.lines}
-    method={method}
-    others={@others}
-    other_changes={@other_changes}
-    notes={notes_for(edition, @others)}
-  />
+  <RecipeBody rows={@rows} method={method} notes={notes_for(edition, @rows)}/>
 }
 
-fn notes_for(edition: Edition, others: [Printed]) -> List<Text> {
-  has_brackets = edition.lines.any(line => line.in_brackets(others) is not none)
+fn notes_for(edition: Edition, rows: [Row]) -> List<Text> {
+  has_brackets = rows.any(row => row.bracketed is not none)
   var notes = List<Text>()
   if has_brackets {
     notes.push(
@@ -108,18 +98,11 @@ fn notes_for(edition: Edition, others: [Printed]) -> List<Text> {
   notes
 }
 
-view ChangeWarning(listings: List<Listing>) {
-  task remember {
-    restart on listings
-    shown.remember(listings)
-  }
-
-  if shown.has_changed(listings) {
-    <div class="alert warning row" role="alert">
-      <p>"The author has changed these ingredients since you first saw them."</p>
-      <button class="small end screen-only" on.click={shown.dismiss(listings)}>"Got it"</button>
-    </div>
-  }
+view ChangeWarning(on.dismiss) {
+  <div class="alert warning row" role="alert">
+    <p>"The author has changed these ingredients since you first saw them."</p>
+    <button class="small end screen-only" on.click={on.dismiss()}>"Got it"</button>
+  </div>
 }
 
 fn first_edition(recipe: Published, makes: Yield, measure: Measure?) -> Edition? {
