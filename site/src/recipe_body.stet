@@ -11,7 +11,9 @@ pub view RecipeBody(rows: List<Row>, method: Str, notes: List<Text> = []) {
     <div>
       <h2>"Ingredients"</h2>
       <ul class="ingredients">
-        for row in rows { <IngredientLine line={row.line} bracketed={row.bracketed}/> }
+        for row in rows {
+          <IngredientLine line={row.line} bracketed={row.bracketed}/>
+        }
       </ul>
       for note in notes { <p class="muted hint">{note}</p> }
     </div>

@@ -73,7 +73,9 @@ view EditionBody(id: Text, edition: Edition, other: Edition?, method: Str) {
       }
     </span>
   </p>
-  if ticks.needs_warning(@reading) { <ChangeWarning on.dismiss={ticks.dismiss_warning(@reading)}/> }
+  if ticks.needs_warning(@reading) {
+    <ChangeWarning on.dismiss={ticks.dismiss_warning(@reading)}/>
+  }
   if other is none and @reading.has_had_brackets() {
     <p class="alert warning screen-only" role="status">
       "The amounts in {edition.version.in_other_measure().measure.name} aren't available right now."

@@ -23,7 +23,9 @@ view SheetScreen(id: Text) at "/kitchen/{id}" in Shell {
     <a class="button ghost screen-only" href="/desk/{@sheet.recipe_id}">"All its versions"</a>
   </header>
   if @logged.caveat is some(caveat) { <p class="alert warning" role="status">{caveat}</p> }
-  <article class="card page"><RecipeBody rows={ticks.rows_for_sheet(@sheet.lines)} method={@sheet.method}/></article>
+  <article class="card page">
+    <RecipeBody rows={ticks.rows_for_sheet(@sheet.lines)} method={@sheet.method}/>
+  </article>
   if @sheet.report_id is some(report_id) {
     <Reported sheet={@sheet} report_id={report_id}/>
   } else if @sheet.is_own {

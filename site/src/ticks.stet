@@ -1,5 +1,6 @@
-// When a cook's tick is cleared, and when a reader is warned that the ingredients have changed. Both
-// go by names' keys and not by positions, since neither new capitals nor a new order is a change.
+// When a cook's tick is cleared, and when a reader is warned that the ingredients have changed.
+// Both go by names' keys and not by positions, since neither new capitals nor a new order is a
+// change.
 import unicode
 import ../../share/printed { Printed }
 import ../../share/version { Version }
