@@ -8,7 +8,6 @@ import ./access
 import ./adjustment { Adjustment, card_with }
 import ./card { Card, can_measure }
 import ./explanation
-import ./folder { Folder }
 import ./roles { Role }
 import ./state { Entry, State, inside }
 

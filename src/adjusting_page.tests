@@ -1,6 +1,7 @@
 // What the desk and the editor show of adjustments, and how an author makes one.
 import test_tabs { css }
 import server/scenarios { becomes_true }
+import ./adjusting
 import ./cast { grams, tested_muffins }
 import ./ingredient_list { bold_amounts }
 import ./inspection
@@ -8,7 +9,6 @@ import ./main { play }
 import ./offers
 import ./people { invited }
 import ./preview { previewed }
-import ./adjusting
 
 with scenarios, test_tabs
 

@@ -4,16 +4,16 @@ import server/scenarios { anonymous, becomes_true, kill, move_clock, start, wait
 import ../share/recipe { Recipe, Tenths, pancakes }
 import ../share/version { Outcome }
 import ./account { joined }
-import ./adjusting
 import ./adjustment { card_with }
 import ./card { card_of }
 import ./cast { Cast }
 import ./ingredient_list { bold_amounts, ingredients, other_amounts }
 import ./main { play }
 import ./model { Call, History, Model }
+import ./offers
 import ./recipes
 import ./trials
-import ./offers
+import ./adjusting
 
 with scenarios
 

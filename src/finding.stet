@@ -12,8 +12,9 @@ pub data Finding { card: Card, has_worked: Bool, started: Text, reported: Text }
 
 // ## What has failed since a test began
 
-// In each of these, that test has the id `started` and the amounts on `tested`.
-// It may not have been reported yet.
+// In each of these, that test has the id `started` and the amounts on `tested`. It may not have
+// been reported yet.
+
 fn Finding.has_failed_since(self, started: Str) -> Bool { not @has_worked and @reported >= started }
 
 // Its own amounts have failed since. It then releases nothing, whenever it's reported.
@@ -86,7 +87,7 @@ pub fn last_hold(version: Version, ratios: [Ratio], findings: [Finding]) -> Size
   findings.find_last_where(it => {
     not it.has_worked
       and it.card.version == version
-      and not successes.any(success => it.reported < success.started)
+      and successes.all(success => it.has_failed_since(success.started))
   })
 }
 

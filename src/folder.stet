@@ -1,7 +1,7 @@
 // A recipe with all of its tests, and what follows from them. access.stet hands these out.
-import ../share/recipe { Recipe, Yield }
+import ../share/recipe { Yield }
 import ../share/version { Measure, Version }
-import ./adjustment { Adjustment, card_with }
+import ./adjustment { card_with }
 import ./card { Card }
 import ./finding { Finding }
 import ./promise

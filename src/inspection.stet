@@ -8,17 +8,13 @@ import ../share/printed { Printed }
 import ../share/recipe { Ratio, Recipe, Yield }
 import ../share/version { Measure, Status, Version }
 import ./access
-import ./account
 import ./card { Card }
-import ./carryover
-import ./cover { Comparison }
 import ./drift { Drift, Proportion }
 import ./explanation
 import ./folder { Folder, Judged }
 import ./leeway
 import ./state { State }
 import ./suggestion
-import ./verdict { Verdict }
 
 // `exact` is the scaled weight before rounding, and `weighs` is that of the printed amount.
 pub data AmountRow {

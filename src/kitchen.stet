@@ -9,7 +9,6 @@ import ./logbook { Logged }
 import ./matching
 import ./plan { Step }
 import ./state { State }
-import ./verdict
 
 // `cooks` has the names of those who have started these amounts, and haven't reported.
 pub data Wanted {

@@ -5,13 +5,8 @@ import ../share/printed { Printed }
 import ../share/version { Outcome }
 import ./access
 import ./account
-import ./card { Card }
-import ./carryover
-import ./cover { Comparison }
 import ./explanation
 import ./folder { Filed, Folder }
-import ./leeway
-import ./matching
 import ./state { State, inside }
 
 // `outcome` is none while it's being cooked, and `at` is then when that began. `caveat` says what

@@ -2,7 +2,7 @@
 import calls { Seen }
 import test_tabs { css }
 import server/scenarios { becomes_true }
-import ../share/recipe { Grams, Ingredient, Unit, Yield }
+import ../share/recipe { Grams, Ingredient, Unit }
 import ./card { card_of }
 import ./cast { Cast, Statuses, muffins, tested_muffins }
 import ./main { play }

@@ -4,7 +4,6 @@ import ../share/recipe { Yield }
 import ../share/version { Version }
 import ./consequences
 import ./folder { Folder }
-import ./leeway { has_large }
 import ./promise
 
 // `was_cooked` is false for a version that's covered by a test of other amounts.

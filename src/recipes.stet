@@ -4,7 +4,6 @@ import server/backend { Tx, User }
 import server/private_rows { Private }
 import ../share/recipe { Recipe, Yield }
 import ./access
-import ./account
 import ./adjustment
 import ./samples
 import ./state { Entry, State, inside }

@@ -3,7 +3,7 @@
 import test_tabs { BrowserTab }
 import server/scenarios { wait }
 import ../share/amount { Amount }
-import ../share/version { Measure, Outcome }
+import ../share/version { Measure }
 import ./account { joined }
 import ./cast { Cast, tested_muffins }
 import ./ingredient_list { bold_amounts, names, other_amounts, tick, ticked }

@@ -115,7 +115,7 @@ data Nearest { at: Size, verdict: Verdict, rank: Rank }
 
 // Less is nearer. So one that covers the card comes first, then one that would if it weren't
 // pinned, and then the rest. Those that are alike in that go by their worst ratios.
-data Rank { is_too_far: Bool, is_pinned: Bool, excess: Int }
+data Rank { is_too_far: Bool, is_stopped_by_pin: Bool, excess: Int }
 
 Rank is Ordered
 
@@ -136,19 +136,19 @@ fn nearest_success(card: Card, ratios: [Ratio], findings: [Finding]) -> Nearest?
     invariant if nearest is some(best) {
       is_given_by(best.verdict, findings, best.at, card, ratios)
         and best.rank.is_too_far == (best.verdict is :moved(_, _) | :drifted(_))
-        and best.rank.is_pinned == (best.verdict is :pinned(_, _))
+        and best.rank.is_stopped_by_pin == (best.verdict is :pinned(_, _))
     }
 
     if not cover.can_vouch(findings, at, card, ratios) { continue }
     excess = cover.excess(card, it.card, ratios)
 
     // The other checks are slow, so they're left out for one that couldn't come first anyway.
-    at_best = Rank { is_too_far: excess > 0, is_pinned: false, excess }
+    at_best = Rank { is_too_far: excess > 0, is_stopped_by_pin: false, excess }
     if nearest is some(best) and best.rank <= at_best { continue }
     verdict = judge_by(findings, at, card, ratios)
     rank = Rank {
       is_too_far: verdict is :moved(_, _) | :drifted(_),
-      is_pinned: verdict is :pinned(_, _),
+      is_stopped_by_pin: verdict is :pinned(_, _),
       excess,
     }
 
