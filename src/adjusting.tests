@@ -109,6 +109,16 @@ test "only its author can adjust a version, and only from its current amounts" {
   })
 }
 
+test "an author can adjust a shelved recipe, which stays out of the cookbook" {
+  play(() => {
+    cast = tested_muffins()
+    cast.ann.send(Server.offers.set_shelved(cast.id, true))
+    expect cast.adjust(24, :grams, [("sugar", grams(325))]) == :covered
+    expect cast.amount_of(24, :grams, "sugar") == "325 g"
+    expect cast.bo.send(Server.cookbook.contents()).is_empty()
+  })
+}
+
 test "a success with a large adjustment releases nothing else, as the kitchen and its sheet say"
     with test_tabs {
   play(() => {

@@ -134,18 +134,19 @@ pub fn Cast.amount_of(self, makes: Yield, measure: Measure, food: Str) -> Text {
 // Each yield, with its status in grams and then in cups.
 pub type Statuses = List<(Yield, Status, Status)>
 
-// This also checks that the cookbook has just the versions that the desk says are released.
+// This also checks that the cookbook has just the versions that the desk says are released,
+// or none if the recipe is shelved.
 pub fn Cast.statuses(self) -> Statuses {
-  rows = @bo.send(Server.desk.board(@id)).rows
-  cells = rows.flat_map(row => [row.grams, row.cups])
+  board = @bo.send(Server.desk.board(@id))
+  cells = board.rows.flat_map(row => [row.grams, row.cups])
   released = cells.filter(it => it.status.is_released()).map(it => it.version)
-  if released.is_empty() {
+  if board.is_shelved or released.is_empty() {
     expect @bo.send(Server.cookbook.contents()).is_empty()
   } else {
     expect @bo.send(Server.cookbook.recipe(@id)).editions.map(it => it.version) == released
   }
 
-  rows.map(row => (row.makes, row.grams.status, row.cups.status))
+  board.rows.map(row => (row.makes, row.grams.status, row.cups.status))
 }
 
 // The board, the cookbook and the version's own panel all have to agree on it.
